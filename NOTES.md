@@ -1,0 +1,21 @@
+# Notes
+
+## Open questions about the spec
+- **What makes a set of grants consistent?** The spec doesn't say. Here the genie must grant a wish
+  when its condition is met and no granted wish cancels it, and must refuse it otherwise. If he
+  could refuse wishes at will, refusing them all would dodge every paradox.
+- **What does "needed" mean?** One wish can silence another's paradox, so more wishes don't always
+  mean more trouble. Here the listed wishes are a paradox with all the others withdrawn, and stop
+  being one if any one of them is withdrawn too.
+- **What "disturbs" an earlier grant?** Here, only taking it back. Granting a wish that had been
+  refused disturbs nothing.
+- **Is the ledger saved?** The spec doesn't ask for that, so it lasts for one run.
+
+## Rules that must always hold
+1. The granted wishes satisfy every condition in the active ledger, even while we haggle.
+2. The genie cries paradox only when no consistent set of grants exists.
+3. A paradox lists only wishes that are needed to produce it.
+4. Of the consistent outcomes, he picks one that takes back the fewest earlier grants.
+5. He says that a wish could go either way exactly when it could.
+6. I have a palace exactly when a wish for one is granted.
+7. No wish is withdrawn unless I agree, and I can always back out of a paradox.
