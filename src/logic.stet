@@ -1,0 +1,87 @@
+// The logic under the ledger. Each wish has a rule, and is granted exactly when its rule is met.
+// Wishes are named by their index, which is one less than their number in the ledger.
+
+pub type Rule =
+  | verdict(Size, Bool)  // That wish is granted (true), or refused (false).
+  | all_of(List<Rule>)
+  | any_of(List<Rule>)
+
+// A wish beyond the end of `grants` hasn't been made, so it's neither granted nor refused.
+pub spec fn meets(grants: [Bool], rule: Rule) -> Bool {
+  match rule {
+    :verdict(wish, wanted) => wish < grants.size and grants[wish] == wanted
+    :all_of(parts) => every part in parts { meets(grants, part) }
+    :any_of(parts) => any part in parts { meets(grants, part) }
+  }
+}
+
+pub spec fn obeys(grants: [Bool], rules: [Rule], wish: Int) -> Bool {
+  0 <= wish < rules.size and wish < grants.size and grants[wish] == meets(grants, rules[wish])
+}
+
+pub spec fn is_consistent(grants: [Bool], rules: [Rule]) -> Bool {
+  grants.size == rules.size and every wish in 0..rules.size { obeys(grants, rules, wish) }
+}
+
+pub spec fn is_paradox(rules: [Rule]) -> Bool {
+  every grants: List<Bool> { not is_consistent(grants, rules) }
+}
+
+// `known` holds the verdicts that are decided so far, and none for the others.
+pub spec fn agrees(grants: [Bool], known: [Bool?]) -> Bool {
+  grants.size == known.size
+    and every wish in 0..known.size { known[wish] is none or known[wish] == grants[wish] }
+}
+
+pub fn Rule.is_met(self, grants: [Bool]) -> Bool {
+  claim result == meets(grants, self)
+
+  match self {
+    :verdict(wish, wanted) => grants.get(wish) == wanted
+    :all_of(parts) => {
+      for part in parts {
+        if not part.is_met(grants) { return false }
+      }
+
+      true
+    }
+    :any_of(parts) => {
+      for part in parts {
+        if part.is_met(grants) { return true }
+      }
+
+      false
+    }
+  }
+}
+
+// Says whether the rule is met, or returns none if that waits on a wish that isn't decided.
+pub fn Rule.answer(self, known: [Bool?]) -> Bool? {
+  claim every grants: List<Bool> {
+    if agrees(grants, known) and result is some(answer) { meets(grants, self) == answer }
+  }
+
+  match self {
+    :verdict(wish, wanted) => if wish < known.size { (try known[wish]) == wanted } else { false }
+    :all_of(parts) => answer_of_parts(parts, known, decisive: false)
+    :any_of(parts) => answer_of_parts(parts, known, decisive: true)
+  }
+}
+
+// One part with the decisive answer decides the whole.
+fn answer_of_parts(parts: [Rule], known: [Bool?], decisive: Bool) -> Bool? {
+  claim every grants: List<Bool> {
+    if agrees(grants, known) and result is some(answer) {
+      (answer == decisive) == any part in parts { meets(grants, part) == decisive }
+    }
+  }
+
+  var is_open = false
+  for part in parts {
+    answer = part.answer(known)
+    if answer == decisive { return decisive }
+    if answer is none { is_open = true }
+  }
+
+  if is_open { none } else { not decisive }
+}
