@@ -85,3 +85,13 @@ fn answer_of_parts(parts: [Rule], known: [Bool?], decisive: Bool) -> Bool? {
 
   if is_open { none } else { not decisive }
 }
+
+// Lists the undecided wishes that could still change the rule's answer.
+pub fn Rule.waits_on(self, known: [Bool?]) -> List<Size> {
+  if @answer(known) is not none { return [] }
+
+  match self {
+    :verdict(wish, _) => [wish]
+    :all_of(parts) | :any_of(parts) => parts.flat_map(part => part.waits_on(known))
+  }
+}

@@ -1,0 +1,175 @@
+// Finds a consistent set of grants. That's as hard as satisfiability, so the search starts from
+// the outcome that it would like, and only guesses where that breaks a rule.
+import ./logic { Rule, agrees, is_consistent, is_paradox, obeys }
+
+// How many of the earlier grants an outcome takes back.
+pub spec fn disturbance(grants: [Bool], earlier: [Bool]) -> Int {
+  loss_among(range_list(0, grants.size), grants, earlier)
+}
+
+spec fn loss_among(scope: [Int], grants: [Bool], earlier: [Bool]) -> Int {
+  scope.count(wish => earlier.get(wish) == true and grants.get(wish) == false)
+}
+
+// Returns a consistent outcome that takes back the fewest of the `earlier` grants, or none if the
+// rules are a paradox. A new wish is one that's beyond the end of `earlier`.
+pub fn gentlest(rules: [Rule], earlier: [Bool]) -> List<Bool>? {
+  claim (result is none) == is_paradox(rules)
+  claim if result is some(grants) { is_consistent(grants, rules) }
+  claim every other: List<Bool> {
+    if result is some(grants) and is_consistent(other, rules) {
+      disturbance(grants, earlier) <= disturbance(other, earlier)
+    }
+  }
+
+  if rules.is_empty() { return [] }
+
+  hoped = List.filled_by(rules.size, wish => earlier.get(wish) else true)
+  search = Search { rules, hoped, earlier }
+  known = List<Bool?>.filled(rules.size, none)
+
+  // A tie goes to the first guess, so this grants a new wish unless that costs something.
+  newest = rules.size - 1
+  search.guess(all_wishes(rules), known, rules.size + 1, newest, hoped[newest])
+}
+
+fn all_wishes(rules: [Rule]) -> List<Int> {
+  claim result == range_list(0, rules.size)
+
+  List.filled_by(rules.size, wish => wish)
+}
+
+// `hoped` is the outcome to try first, and `earlier` has the grants that it costs to take back.
+type Search { rules: [Rule], hoped: [Bool], earlier: [Bool] }
+  claim @hoped.size == @rules.size
+  claim every wish in 0..@hoped.size { @hoped[wish] or @earlier.get(wish) != true }
+
+// A call of the search answers for the wishes in `scope`: it obeys their rules and counts their
+// losses, and ignores the rest.
+spec fn Search.is_in_range(self, scope: [Int], known: [Bool?]) -> Bool {
+  known.size == @rules.size and every wish in scope { 0 <= wish < @rules.size }
+}
+
+spec fn Search.allows(self, grants: [Bool], scope: [Int], known: [Bool?]) -> Bool {
+  agrees(grants, known) and every wish in scope { obeys(grants, @rules, wish) }
+}
+
+// `found` is an allowed outcome with the least loss, or none if they all lose `limit` or more.
+spec fn Search.is_best(self, found: List<Bool>?, scope: [Int], known: [Bool?], limit: Int) -> Bool {
+  least = if found is some(grants) { loss_among(scope, grants, @earlier) } else { limit }
+  (if found is some(grants) { @allows(grants, scope, known) and least < limit })
+    and every other: List<Bool> {
+      if @allows(other, scope, known) { least <= loss_among(scope, other, @earlier) }
+    }
+}
+
+fn Search.loss(self, scope: [Int], grants: [Bool]) -> Int {
+  claim result == loss_among(scope, grants, @earlier)
+
+  scope.count(wish => @earlier.get(wish) == true and grants.get(wish) == false)
+}
+
+fn Search.best(self, scope: [Int], given: [Bool?], limit: Int) -> List<Bool>? {
+  proved require @is_in_range(scope, given)
+  claim @is_best(result, scope, given, limit)
+
+  known = try @deduce(scope, given)
+  draft = @draft(scope, known)
+  if @loss(scope, draft) >= limit { return none }
+
+  broken = @first_broken(scope, draft) else return draft
+  wish = @suspect(broken, known)
+  @guess(scope, known, limit, wish, not draft[wish])
+}
+
+// Tries both verdicts on one wish. The second has to do better than the first.
+fn Search.guess(
+  self,
+  scope: [Int],
+  known: [Bool?],
+  limit: Int,
+  wish: Int,
+  first: Bool,
+) -> List<Bool>? {
+  proved require @is_in_range(scope, known) and 0 <= wish < known.size and known[wish] is none
+  claim @is_best(result, scope, known, limit)
+
+  var supposed = copy known
+  supposed[wish] = first
+  found = @best(scope, supposed, limit)
+
+  supposed[wish] = not first
+  to_beat = if found is some(grants) { @loss(scope, grants) } else { limit }
+  @best(scope, supposed, to_beat) else found
+}
+
+spec fn Search.follows(self, known: [Bool?], given: [Bool?], scope: [Int]) -> Bool {
+  known.size == given.size
+    and (every wish in 0..given.size { given[wish] is none or known[wish] == given[wish] })
+    and every grants: List<Bool> {
+      if @allows(grants, scope, given) { agrees(grants, known) }
+    }
+}
+
+// Adds every verdict that follows without a guess. Returns none if one contradicts what's known.
+fn Search.deduce(self, scope: [Int], given: [Bool?]) -> List<Bool?>? {
+  proved require @is_in_range(scope, given)
+  claim if result is some(known) {
+    @follows(known, given, scope)
+  } else {
+    every grants: List<Bool> { not @allows(grants, scope, given) }
+  }
+
+  var known = copy given, open = copy scope
+  loop {
+    invariant @follows(known, given, scope) and every wish in open { scope.has(wish) }
+
+    // Each pass runs the opposite way to the last, so a long chain is quick in either direction.
+    var still_open = List<Int>()
+    for wish in reverse open {
+      invariant @follows(known, given, scope) and every each in still_open { scope.has(each) }
+
+      if @rules[wish].answer(known) is some(verdict) {
+        if known[wish] == (not verdict) { return none }
+        known[wish] = verdict
+      } else {
+        still_open.push(wish)
+      }
+    }
+
+    if still_open.size == open.size { return known }
+    open = still_open
+  }
+}
+
+// Fills in the undecided wishes as we hoped. That may break rules, but nothing else loses less.
+fn Search.draft(self, scope: [Int], known: [Bool?]) -> List<Bool> {
+  proved require known.size == @rules.size
+  claim agrees(result, known)
+  claim every other: List<Bool> {
+    if agrees(other, known) {
+      loss_among(scope, result, @earlier) <= loss_among(scope, other, @earlier)
+    }
+  }
+
+  List.filled_by(known.size, wish => known[wish] else @hoped[wish])
+}
+
+fn Search.first_broken(self, scope: [Int], grants: [Bool]) -> Int? {
+  claim (result is none) == every wish in scope { obeys(grants, @rules, wish) }
+
+  for wish in scope {
+    if @rules[wish].is_met(grants) != grants[wish] { return wish }
+  }
+
+  none
+}
+
+// Picks an undecided wish whose verdict could mend a broken rule.
+fn Search.suspect(self, broken: Int, known: [Bool?]) -> Int {
+  claim 0 <= result < known.size and known[result] is none
+
+  if known[broken] is none { return broken }
+  @rules[broken].waits_on(known).first_where(wish => known[wish] is none)
+    else panic("a rule that waits on nothing was already deduced")
+}

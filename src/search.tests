@@ -1,0 +1,23 @@
+fn always_met() -> Rule { :all_of([]) }
+fn granted(wish: Size) -> Rule { :verdict(wish, true) }
+fn refused(wish: Size) -> Rule { :verdict(wish, false) }
+
+expect gentlest([], []) == []
+expect gentlest([refused(0)], []) is none
+expect gentlest([granted(1), refused(0)], [false]) is none
+
+test "an earlier grant is taken back only when it has to be" {
+  expect gentlest([refused(1), always_met()], [true]) == [false, true]
+  expect gentlest([refused(1), refused(0)], [true]) == [true, false]
+  expect gentlest([refused(1), refused(0)], [false]) == [false, true]
+}
+
+test "one grant is given up to save two" {
+  rules = [refused(3), granted(3), granted(3), granted(3)]
+  expect gentlest(rules, [true, true, true]) == [false, true, true, true]
+}
+
+test "a new wish is granted when that costs nothing" {
+  expect gentlest([granted(0)], []) == [true]
+  expect gentlest([granted(1), granted(0)], [false]) == [true, true]
+}
