@@ -1,5 +1,6 @@
 // Finds a consistent set of grants. That's as hard as satisfiability, so the search starts from
 // the outcome that it would like, and only guesses where that breaks a rule.
+import graph
 import ./logic { Rule, agrees, is_consistent, is_paradox, obeys }
 
 // How many of the earlier grants an outcome takes back.
@@ -78,8 +79,55 @@ fn Search.best(self, scope: [Int], given: [Bool?], limit: Int) -> List<Bool>? {
   if @loss(scope, draft) >= limit { return none }
 
   broken = @first_broken(scope, draft) else return draft
+
+  // Separate tangles are solved separately, so that their costs add up and don't multiply.
+  tangle = @tangle_around(broken, scope, known)
+  inside = scope.filter(wish => tangle[wish])
+  outside = scope.filter(wish => not tangle[wish])
+  if not outside.is_empty() {
+    prove every grants: List<Bool> { @splits(grants, scope, inside, outside, known) }
+
+    first = try @best(inside, known, limit - @loss(outside, draft))
+    second = try @best(outside, known, limit - @loss(inside, first))
+    joined =
+      List.filled_by(known.size, wish => if tangle[wish] { first[wish] } else { second[wish] })
+
+    // This holds whenever the parts really are separate. Testing it means that a wrong split
+    // could only cost time.
+    least = @loss(inside, first) + @loss(outside, second)
+    if @first_broken(scope, joined) is none and @loss(scope, joined) == least { return joined }
+  }
+
   wish = @suspect(broken, known)
   @guess(scope, known, limit, wish, not draft[wish])
+}
+
+spec fn Search.splits(
+  self,
+  grants: [Bool],
+  scope: [Int],
+  inside: [Int],
+  outside: [Int],
+  known: [Bool?],
+) -> Bool {
+  loss_among(scope, grants, @earlier)
+      == loss_among(inside, grants, @earlier) + loss_among(outside, grants, @earlier)
+    and if @allows(grants, scope, known) {
+      @allows(grants, inside, known) and @allows(grants, outside, known)
+    }
+}
+
+// Marks the wishes that are linked to `start` through verdicts that aren't decided yet.
+fn Search.tangle_around(self, start: Int, scope: [Int], known: [Bool?]) -> List<Bool> {
+  claim result.size == known.size
+
+  var tangles = graph.UnionFind.new()
+  for wish in scope {
+    for other in @rules[wish].waits_on(known) { _ = tangles.union(wish, other) }
+  }
+
+  labels = tangles.labels(known.size)
+  List.filled_by(known.size, wish => labels[wish] == labels[start])
 }
 
 // Tries both verdicts on one wish. The second has to do better than the first.

@@ -21,3 +21,29 @@ test "a new wish is granted when that costs nothing" {
   expect gentlest([granted(0)], []) == [true]
   expect gentlest([granted(1), granted(0)], [false]) == [true, true]
 }
+
+// Adds two wishes that are each granted when the other is refused.
+fn add_rivals(edit rules: List<Rule>) {
+  first = rules.size
+  rules.extend([refused(first + 1), refused(first)])
+}
+
+test "a paradox is found behind a hundred open choices" {
+  var rules = List<Rule>()
+  for _ in 0..100 { add_rivals(edit rules) }
+  rules.extend([refused(rules.size), always_met()])
+
+  expect gentlest(rules, List.filled(201, false)) is none
+}
+
+test "a hundred separate losses are each kept to the least" {
+  var rules = List<Rule>(), earlier = List<Bool>()
+  for _ in 0..100 {
+    first = rules.size
+    add_rivals(edit rules)
+    rules.extend([refused(first), refused(first + 1), refused(first + 1)])
+    earlier.extend([false, false, true, true, true])
+  }
+
+  expect gentlest(rules, earlier) == [true, false, false, true, true].repeat(100)
+}
