@@ -34,6 +34,50 @@ pub fn gentlest(rules: [Rule], earlier: [Bool]) -> List<Bool>? {
   search.guess(all_wishes(rules), known, rules.size + 1, newest, hoped[newest])
 }
 
+pub spec fn could_differ(grants: [Bool], rules: [Rule], wish: Int) -> Bool {
+  any other: List<Bool> {
+    is_consistent(other, rules) and other.get(wish) != grants.get(wish)
+  }
+}
+
+// Returns a consistent outcome that has the opposite verdict on `wish`, if there is one.
+pub fn alternative(rules: [Rule], grants: [Bool], wish: Size) -> List<Bool>? {
+  require grants.size == rules.size and wish < rules.size
+  claim (result is not none) == could_differ(grants, rules, wish)
+  claim if result is some(other) { is_consistent(other, rules) and other[wish] != grants[wish] }
+
+  var known = List<Bool?>.filled(rules.size, none)
+  known[wish] = not grants[wish]
+  Search { rules, hoped: grants, earlier: [] }.best(all_wishes(rules), known, 1)
+}
+
+// Says of each wish whether some consistent outcome gives it the opposite verdict.
+pub fn either_way(rules: [Rule], grants: [Bool]) -> List<Bool> {
+  proved require is_consistent(grants, rules)
+  claim result.size == rules.size
+  claim every wish in 0..rules.size { result[wish] == could_differ(grants, rules, wish) }
+
+  search = Search { rules, hoped: grants, earlier: [] }
+  forced = search.deduce(all_wishes(rules), List<Bool?>.filled(rules.size, none))
+    else panic("the grants are consistent")
+
+  var is_open = List.filled(rules.size, false)
+  for wish in 0..rules.size {
+    invariant is_open.size == rules.size
+    invariant every each in 0..rules.size {
+      if is_open[each] { could_differ(grants, rules, each) }
+    }
+
+    invariant every each in 0..wish { is_open[each] or not could_differ(grants, rules, each) }
+
+    if forced[wish] is not none or is_open[wish] { continue }
+    other = alternative(rules, grants, wish) else continue
+    is_open = List.filled_by(rules.size, each => is_open[each] or other[each] != grants[each])
+  }
+
+  is_open
+}
+
 fn all_wishes(rules: [Rule]) -> List<Int> {
   claim result == range_list(0, rules.size)
 

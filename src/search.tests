@@ -47,3 +47,17 @@ test "a hundred separate losses are each kept to the least" {
 
   expect gentlest(rules, earlier) == [true, false, false, true, true].repeat(100)
 }
+
+test "rivals could go either way, and a wish that needs just one of them couldn't" {
+  rules: List<Rule> = [refused(1), refused(0), :any_of([granted(0), granted(1)]), granted(0)]
+  grants = [true, false, true, true]
+
+  expect either_way(rules, grants) == [true, true, false, true]
+  expect alternative(rules, grants, 1) == [false, true, true, false]
+  expect alternative(rules, grants, 2) is none
+}
+
+test "a choice isn't open if one side of it leads to a paradox" {
+  rules: List<Rule> = [granted(0), :all_of([granted(0), refused(1)])]
+  expect either_way(rules, [false, false]) == [false, false]
+}
