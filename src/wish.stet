@@ -1,0 +1,60 @@
+// What a wish asks for. Other wishes are named by their index, as in logic.stet.
+import ./thing { Thing }
+
+pub data Wish { ask: Ask, condition: Condition = :all_of([]) }
+
+pub type Ask =
+  | things(List<Thing>)
+  | banish(Thing)  // Cancels every wish for such a thing.
+  | cancel(List<Target>)
+  | endorse(List<Target>)  // Asks that other wishes be granted, and comes true when they are.
+
+pub type Target = one(Size) | span(Span)
+
+// A span is measured from the wish that names it, and leaves out withdrawn wishes.
+pub table Span | noun: Str {
+  earlier      | "earlier wish"
+  later        | "later wish"
+  others       | "other wish"
+  whole        | "wish"
+}
+
+pub table Span.covers(self, owner: Int, wish: Int) -> Bool {
+  :earlier | _ | _ => wish < owner
+  :later   | _ | _ => wish > owner
+  :others  | _ | _ => wish != owner
+  :whole   | _ | _ => true
+}
+
+// Each Bool is true for "granted" or "there is", and false for "refused" or "there isn't".
+pub type Condition =
+  | verdict(Size, Bool)
+  | each_in(Span, Bool)
+  | some_in(Span, Bool)
+  | exists(Thing, Bool)
+  | all_of(List<Condition>)
+  | any_of(List<Condition>)
+
+pub fn Condition.opposite(self) -> Condition {
+  match self {
+    :verdict(wish, wanted) => :verdict(wish, not wanted)
+    :each_in(span, wanted) => :some_in(span, not wanted)
+    :some_in(span, wanted) => :each_in(span, not wanted)
+    :exists(thing, wanted) => :exists(thing, not wanted)
+    :all_of(parts) => :any_of(parts.map(part => part.opposite()))
+    :any_of(parts) => :all_of(parts.map(part => part.opposite()))
+  }
+}
+
+pub fn Wish.is_endorsement(self) -> Bool { @ask is :endorse(_) }
+
+// All that the wish depends on: its condition, and the wishes that it endorses.
+pub fn Wish.needs(self) -> Condition {
+  :endorse(targets) = @ask else return @condition
+  endorsed = targets.map(target => match target {
+    :one(wish) => Condition.verdict(wish, true)
+    :span(span) => Condition.each_in(span, true)
+  })
+
+  :all_of(endorsed + [@condition])
+}
