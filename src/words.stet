@@ -1,0 +1,103 @@
+// A typed line as a list of words, which is read from the front. Phrases match in any case.
+import printf
+
+pub type Words { typed: List<Text>, at: Size = 0 }
+
+const final_marks = ascii_set(".!?")
+
+// A comma is a word of its own, and contractions are spelled out.
+pub fn Words.new(line: Str) -> Words {
+  var typed = List<Text>()
+  for piece in line.replace("’", "'").words() {
+    word = printf.replace_control_chars(piece.trim_chars(final_marks))
+    bare = word.trim_suffix(",")
+    typed.extend(spelled_out(bare))
+    if bare.size < word.size { typed.push(",") }
+  }
+
+  Words { typed }
+}
+
+fn spelled_out(word: Str) -> List<Text> {
+  match word.lower_ascii() {
+    "" => []
+    "there's" => ["there", "is"]
+    "isn't" | "aren't" | "wasn't" | "weren't" => ["is", "not"]
+    "don't" | "doesn't" => ["do", "not"]
+    else => [word]
+  }
+}
+
+pub fn Words.is_finished(self) -> Bool { @at == @typed.size }
+
+// The words that are left, as they were typed.
+pub fn Words.text(self) -> Text { @typed[@at..].join(" ").replace(" ,", ",") }
+
+pub fn Words.starts_with(self, phrases: [Str]) -> Bool { @match_at(@at, phrases) is not none }
+
+pub fn Words.contains(self, phrases: [Str]) -> Bool { @find(phrases) is not none }
+
+// Reads the first of the phrases that comes next, and returns its place in the list.
+pub fn Words.choose(edit self, phrases: [Str]) -> Int? {
+  choice = try @match_at(@at, phrases)
+  @at += phrases[choice].words().count()
+  choice
+}
+
+pub fn Words.eat(edit self, phrases: [Str]) -> ignorable Bool { @choose(phrases) is not none }
+
+// Reads a word such as 12 or #12, and returns its digits.
+pub fn Words.eat_digits(edit self) -> Text? {
+  digits = Text((try @typed.get(@at)).trim_prefix("#"))
+  if digits.is_empty() or not digits.bytes.all(byte => byte.is_digit()) { return none }
+  @at += 1
+  digits
+}
+
+// Removes one of the phrases from the end.
+pub fn Words.drop_last(edit self, phrases: [Str]) -> ignorable Bool {
+  for phrase in phrases {
+    start = @typed.size - phrase.words().count()
+    if start >= @at and @match_at(start, [phrase]) is not none {
+      @typed.truncate(start)
+      return true
+    }
+  }
+
+  false
+}
+
+// Reads up to the first of the phrases, or else to the end, and returns what it passed.
+pub fn Words.take_until(edit self, phrases: [Str]) -> Words {
+  end = @find(phrases) else @typed.size
+  passed = Words { typed: copy @typed[@at..end] }
+  @at = end
+  passed
+}
+
+// Runs `parse`, and goes back to where it started if that finds nothing.
+pub fn Words.attempt<T, E>(edit self, parse: fn(edit Words) -> T? fails E) -> T? {
+  start = @at
+  found = parse(edit self)
+  if found is none { @at = start }
+  found
+}
+
+fn Words.find(self, phrases: [Str]) -> Size? {
+  for start in @at..@typed.size {
+    if @match_at(start, phrases) is not none { return start }
+  }
+
+  none
+}
+
+fn Words.match_at(self, start: Int, phrases: [Str]) -> Int? {
+  phrases.find_where(phrase => {
+    for offset, word in phrase.words().list() {
+      typed = @typed.get(start + offset) else return false
+      if not typed.equals_no_case_ascii(word) { return false }
+    }
+
+    true
+  })
+}
