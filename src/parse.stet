@@ -1,0 +1,220 @@
+// Reads a wish from plain English.
+import ./thing { Thing }
+import ./wish { Ask, Span, Target, Wish }
+import ./words { Words }
+
+// Where the new wish will stand. `previous` is the latest wish that hasn't been withdrawn.
+pub data Place { own: Size, previous: Size? }
+
+pub type Problem = unclear | no_previous | bad_number | more_wishes
+
+const refusing_verbs: [Str] = [
+  "cancel", "refuse", "revoke", "deny", "undo", "banish", "do not grant",
+]
+
+const refused_words: [Str] = ["refused", "cancelled", "canceled", "revoked", "denied", "undone"]
+const granted_words: [Str] = ["granted", "comes true", "come true", "came true"]
+const linking_verbs: [Str] = ["is", "are", "was", "were", "be", "been"]
+const helping_verbs: [Str] = ["to", "would", "will", "should", "has", "had", "get", "gets", "do"]
+
+const vanishing_words: [Str] = [
+  "would vanish", "to vanish", "would disappear", "to disappear", "were gone", "was gone",
+  "be gone",
+]
+
+const articles: [Str] = ["a", "an", "the", "some", "any", "my", "all", "every", "another"]
+
+const ordinals: [Str] = [
+  "first", "second", "third", "fourth", "fifth", "sixth", "seventh", "eighth", "ninth", "tenth",
+]
+
+pub fn parse(take words: Words, place: Place) -> Wish {
+  while words.eat(["please", "kindly", "genie", ","]) {}
+  while words.drop_last(["please", ","]) {}
+
+  Wish { ask: parse_ask(words, place) }
+}
+
+fn parse_ask(take words: Words, place: Place) -> Ask {
+  if not words.eat(["i wish", "wish", "i want"]) {
+    return parse_order(edit words, place) else fail Problem.unclear
+  }
+
+  is_for = words.eat(["for"])
+  if not is_for { words.eat(["that"]) }
+  if words.attempt(rest => parse_verdict_ask(edit rest, place)) is some(ask) { return ask }
+
+  is_for_deed = words.eat(["to", "i could"])
+  if is_for_deed or words.eat(["you would", "you to", "you"]) {
+    if parse_order(edit words, place) is some(ask) { return ask }
+    return if is_for_deed { license_to(words, "") } else { fail Problem.unclear }
+  }
+
+  if words.eat(["i were", "i was"]) { return license_to(words, "be ") }
+  if words.drop_last(vanishing_words) { return :banish(parse_thing(words)) }
+
+  is_for_thing = words.eat(["there were", "there was", "there be", "there to be", "i had"])
+  if not is_for and not is_for_thing and not words.starts_with(articles) { fail Problem.unclear }
+  if words.eat(["no more", "no", "not"]) { return :banish(parse_thing(words)) }
+  :things(parse_things(words))
+}
+
+// Reads "cancel wish 2", "grant the next wish" or "banish the palace".
+fn parse_order(edit words: Words, place: Place) -> Ask? {
+  is_grant = words.eat(["grant"])
+  if not is_grant and not words.eat(refusing_verbs) { return none }
+  if words.eat(["me"]) and is_grant { return :things(parse_things(words)) }
+
+  if words.attempt(rest => parse_subject(edit rest, place)) is some(subject) {
+    if not words.is_finished() { fail Problem.unclear }
+    return ask_about(subject, is_grant)
+  }
+
+  if is_grant { fail Problem.unclear }
+  :banish(parse_thing(words))
+}
+
+// Reads "wish 2 were refused".
+fn parse_verdict_ask(edit words: Words, place: Place) -> Ask? {
+  subject = try parse_subject(edit words, place)
+  wanted = try parse_verdict(edit words)
+  if not words.is_finished() { fail Problem.unclear }
+  ask_about(subject, wanted)
+}
+
+fn ask_about(subject: Subject, wanted: Bool) -> Ask {
+  // The genie won't pick which of "1 or 2" was meant.
+  if subject.amount is :at_least_one { fail Problem.unclear }
+  if wanted == (subject.amount is :each) {
+    :endorse(subject.targets)
+  } else {
+    :cancel(subject.targets)
+  }
+}
+
+// Reads "is granted" as true, and "is refused" or "isn't granted" as false.
+fn parse_verdict(edit words: Words) -> Bool? {
+  var is_positive = true
+  loop {
+    if words.eat(granted_words) { return is_positive }
+    if words.eat(refused_words) { return not is_positive }
+    if words.eat(["not", "never"]) {
+      is_positive = not is_positive
+    } else if not words.eat(linking_verbs) and not words.eat(helping_verbs) {
+      return none
+    }
+  }
+}
+
+// The wishes that a sentence is about, and how many of them it means.
+type Subject { targets: List<Target>, amount: Amount }
+type Amount = each | at_least_one | not_one
+
+// Reads "wishes 1, 2 and 5", "this wish or the next" or "any earlier wish".
+fn parse_subject(edit words: Words, place: Place) -> Subject? {
+  if words.attempt(rest => parse_group(edit rest)) is some(group) { return group }
+
+  var targets: List<Target> = [:one(try parse_target(edit words, place))]
+  var has_and = false, has_or = false
+  loop {
+    next = words.attempt(rest => {
+      has_comma = rest.eat([","])
+      joiner = rest.choose(["and", "or"])
+      if joiner is none and not has_comma { return none }
+      some((joiner, try parse_target(edit rest, place)))
+    })
+
+    (joiner, wish) = next else break
+    has_and = has_and or joiner == 0
+    has_or = has_or or joiner == 1
+    targets.push(:one(wish))
+  }
+
+  if has_and and has_or { fail Problem.unclear }
+  Subject { targets, amount: if has_or { :at_least_one } else { :each } }
+}
+
+fn parse_group(edit words: Words) -> Subject? {
+  amount: Amount = if words.eat(["all", "every", "each"]) {
+    :each
+  } else if words.eat(["any", "some"]) {
+    :at_least_one
+  } else if words.eat(["no", "none"]) {
+    :not_one
+  } else {
+    return none
+  }
+
+  words.eat(["of"])
+  words.eat(["the", "my"])
+  span: Span = if words.eat(["earlier", "previous"]) {
+    :earlier
+  } else if words.eat(["later", "future"]) {
+    :later
+  } else if words.eat(["other"]) {
+    :others
+  } else {
+    :whole
+  }
+
+  if words.eat(["wish", "wishes"]) { Subject { targets: [:span(span)], amount } } else { none }
+}
+
+// Reads a reference to one wish, such as "wish 3", "this wish" or "the next one".
+pub fn parse_target(edit words: Words, place: Place) -> Size? {
+  words.eat(["wish", "wishes"])
+  words.eat(["number"])
+  if words.eat_digits() is some(digits) {
+    number = digits.to_int() else fail Problem.bad_number
+    return Size.of(number - 1) else fail Problem.bad_number
+  }
+
+  if words.eat(["this very wish", "this wish", "this one", "itself"]) { return place.own }
+
+  words.eat(["the", "my"])
+  found: Size? = if words.eat(["next"]) {
+    place.own + 1
+  } else if words.eat(["previous", "last"]) {
+    place.previous
+  } else {
+    try words.choose(ordinals)
+  }
+
+  // "The last unicorn" isn't a wish, but a bare "the last" is.
+  is_wish = words.eat(["wish", "one"])
+    or words.is_finished()
+    or words.starts_with(linking_verbs)
+    or words.starts_with(["and", "or", ","])
+  if not is_wish { return none }
+  found else fail Problem.no_previous
+}
+
+// Reads "a palace, a camel and some dates". "Fish and chips" is one thing.
+fn parse_things(take words: Words) -> List<Thing> {
+  separators: [Str] = [",", "and a", "and an", "and the", "and some"]
+  var things = [parse_thing(words.take_until(separators))].list()
+  while words.eat([", and", ",", "and"]) { things.push(parse_thing(words.take_until(separators))) }
+  things
+}
+
+fn parse_thing(take words: Words) -> Thing {
+  if words.contains(["wishes"]) and not words.contains(refused_words + granted_words) {
+    if words.contains(["more", "unlimited", "infinite", "extra"]) { fail Problem.more_wishes }
+  }
+
+  article = if words.choose(articles) is some(choice) { articles[choice] } else { "" }
+  if words.contains(linking_verbs) or words.starts_with(["no"]) { fail Problem.unclear }
+  Thing { article, noun: plain_text(words) }
+}
+
+// The genie can't make anyone fly or be king, but he can do the paperwork.
+fn license_to(words: Words, verb: Str) -> Ask {
+  :things([Thing { article: "a", noun: "license to {verb}{plain_text(words)}" }])
+}
+
+// A sentence about wishes that wasn't understood mustn't be granted as an oddly named thing.
+fn plain_text(words: Words) -> Text {
+  is_about_wishes = words.contains(["wish", "wishes"] + refused_words + granted_words)
+  if words.is_finished() or is_about_wishes { fail Problem.unclear }
+  words.text()
+}

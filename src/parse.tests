@@ -1,0 +1,73 @@
+// Reads the line as wish 5, where wish 4 has been withdrawn.
+fn wish_in(line: Str) -> Wish { parse(Words(line), Place { own: 4, previous: 2 }) }
+fn ask_in(line: Str) -> Ask { wish_in(line).ask }
+fn a(noun: Str) -> Thing { Thing { article: "a", noun } }
+
+test "a wish for things" {
+  line = each(
+    "I wish for a palace.",
+    "wish for a palace",
+    "I wish I had a palace",
+    "Grant me a palace, please",
+  )
+  expect wish_in(line) == Wish { ask: :things([a("palace")]) }
+  expect ask_in("I want a Ming vase, a cat and a bow and arrow")
+    == :things([a("Ming vase"), a("cat"), a("bow and arrow")])
+  expect ask_in("I wish for the last unicorn")
+    == :things([Thing { article: "the", noun: "last unicorn" }])
+  expect ask_in("I wish for 3 camels") == :things([Thing { article: "", noun: "3 camels" }])
+  expect ask_in("I wish I could fly") == :things([a("license to fly")])
+  expect ask_in("I wish I were king") == :things([a("license to be king")])
+}
+
+test "a banishment" {
+  line = each(
+    "I wish for no palace",
+    "I wish there were no palaces",
+    "I wish the palace would vanish",
+    "banish the palace",
+  )
+  expect ask_in(line) is :banish(thing) and thing.key() == a("palace").key()
+}
+
+test "a cancellation" {
+  line = each(
+    "Cancel wish 3",
+    "cancel #3",
+    "I wish that wish 3 were refused",
+    "I wish wish 3 weren't granted",
+    "I wish for the previous wish to be cancelled",
+    "I wish you would refuse my third wish",
+    "I wish to undo the last one",
+  )
+  expect wish_in(line) == Wish { ask: :cancel([:one(2)]) }
+}
+
+test "wishes about this wish, the next, and several" {
+  expect ask_in("Kindly refuse this wish") == :cancel([:one(4)])
+  expect ask_in("I wish the next wish were granted") == :endorse([:one(5)])
+  expect ask_in("cancel wishes 1, 2, and the next") == :cancel([:one(0), :one(1), :one(5)])
+  expect ask_in("refuse all of my earlier wishes") == :cancel([:span(:earlier)])
+  expect ask_in("I wish no later wish be granted") == :cancel([:span(:later)])
+  expect ask_in("grant every wish") == :endorse([:span(:whole)])
+}
+
+test "what isn't understood isn't guessed at" {
+  line = each(
+    "",
+    "a palace",
+    "I wish for",
+    "I wish it would rain",
+    "cancel 1 or 2",
+    "cancel wish 1 tomorrow",
+    "I wish for wish 2 to be pondered",
+    "I wish for a palace, no camel",
+  )
+  expect wish_in(line) fails Problem.unclear
+  expect wish_in(each("cancel 0", "cancel wish 99999999999999999999")) fails Problem.bad_number
+  expect wish_in("I wish for more wishes") fails Problem.more_wishes
+  expect parse(Words("cancel the last wish"), Place {
+    own: 0,
+    previous: none,
+  }) fails Problem.no_previous
+}
