@@ -1,6 +1,6 @@
 // Reads a wish from plain English.
 import ./thing { Thing }
-import ./wish { Ask, Span, Target, Wish }
+import ./wish { Ask, Condition, Span, Target, Wish }
 import ./words { Words }
 
 // Where the new wish will stand. `previous` is the latest wish that hasn't been withdrawn.
@@ -24,6 +24,11 @@ const vanishing_words: [Str] = [
 
 const articles: [Str] = ["a", "an", "the", "some", "any", "my", "all", "every", "another"]
 
+const clause_starts: [Str] = [
+  "if and only if", "only if", "if", "unless", "provided that", "provided", "as long as",
+  "so long as", "depending on",
+]
+
 const ordinals: [Str] = [
   "first", "second", "third", "fourth", "fifth", "sixth", "seventh", "eighth", "ninth", "tenth",
 ]
@@ -32,7 +37,88 @@ pub fn parse(take words: Words, place: Place) -> Wish {
   while words.eat(["please", "kindly", "genie", ","]) {}
   while words.drop_last(["please", ","]) {}
 
-  Wish { ask: parse_ask(words, place) }
+  // The conditions may come first, as in "If wish 2 is granted, I wish for a camel".
+  var conditions = parse_clauses(edit words, place)
+  while words.eat([",", "then"]) {}
+
+  var request = words.take_until(clause_starts)
+  while request.drop_last([",", "but"]) {}
+  ask = parse_ask(request, place)
+
+  conditions.append(parse_clauses(edit words, place))
+  if not words.is_finished() { fail Problem.unclear }
+  Wish { ask, condition: all_of(conditions) }
+}
+
+fn all_of(take parts: List<Condition>) -> Condition {
+  if parts.size == 1 { parts[0] } else { :all_of(parts) }
+}
+
+fn any_of(take parts: List<Condition>) -> Condition {
+  if parts.size == 1 { parts[0] } else { :any_of(parts) }
+}
+
+// Reads any number of clauses, such as "if wish 1 is granted, unless there is a camel".
+fn parse_clauses(edit words: Words, place: Place) -> List<Condition> {
+  var conditions = List<Condition>()
+  while words.choose(clause_starts) is some(choice) {
+    conditions.push(match clause_starts[choice] {
+      "unless" => parse_condition(edit words, place).opposite()
+      "depending on" => subject_is(parse_subject(edit words, place) else fail Problem.unclear, true)
+      else => parse_condition(edit words, place)
+    })
+
+    while words.eat([",", "but"]) {}
+  }
+
+  conditions
+}
+
+// "And" binds more tightly than "or".
+fn parse_condition(edit words: Words, place: Place) -> Condition {
+  var choices = List<Condition>()
+  var tests: List<Condition> = [parse_test(edit words, place, is_first: true)]
+  loop {
+    if words.eat(["or", ", or"]) {
+      choices.push(all_of(replace(edit tests, [])))
+    } else if not words.eat(["and", ", and"]) {
+      break
+    }
+
+    words.eat(["if"])
+    tests.push(parse_test(edit words, place, is_first: false))
+  }
+
+  any_of(choices + [all_of(tests)])
+}
+
+// Reads "wish 2 is granted" or "there is no palace". After the first, "there is" can be left out.
+fn parse_test(edit words: Words, place: Place, is_first: Bool) -> Condition {
+  if words.attempt(rest => parse_subject(edit rest, place)) is some(subject) {
+    return subject_is(subject, parse_verdict(edit words) else fail Problem.unclear)
+  }
+
+  is_denial = words.eat(["i do not have"])
+  has_opening = is_denial or words.eat(["there is", "there are", "there were", "i have"])
+  if not has_opening and (is_first or not words.starts_with(["a", "an", "some", "no"])) {
+    fail Problem.unclear
+  }
+
+  is_absent = is_denial or words.eat(["no", "not"])
+  name = words.take_until([",", "and", "or", "but", "then", "i wish"] + clause_starts)
+  :exists(parse_thing(name), not is_absent)
+}
+
+fn subject_is(subject: Subject, verdict: Bool) -> Condition {
+  wanted = if subject.amount is :not_one { not verdict } else { verdict }
+  is_one_enough = subject.amount is :at_least_one
+  tests = subject.targets.map(target => match target {
+    :one(wish) => Condition.verdict(wish, wanted)
+    :span(span) if is_one_enough => Condition.some_in(span, wanted)
+    :span(span) => Condition.each_in(span, wanted)
+  })
+
+  if is_one_enough { any_of(tests) } else { all_of(tests) }
 }
 
 fn parse_ask(take words: Words, place: Place) -> Ask {

@@ -71,3 +71,43 @@ test "what isn't understood isn't guessed at" {
     previous: none,
   }) fails Problem.no_previous
 }
+
+fn condition_in(clause: Str) -> Condition { wish_in("I wish for a camel {clause}").condition }
+
+test "a condition can come first or last" {
+  line = each(
+    "I wish for a camel if the next one is granted",
+    "I wish for a camel, but only if wish 6 comes true",
+    "I wish for a camel unless the next is refused",
+    "I wish for a camel, depending on the next wish",
+    "If the next wish isn't refused, then I wish for a camel",
+  )
+  expect wish_in(line) == Wish { ask: :things([a("camel")]), condition: :verdict(5, true) }
+}
+
+test "conditions on several wishes" {
+  expect condition_in("if wishes 1 and 2 are refused")
+    == :all_of([:verdict(0, false), :verdict(1, false)])
+  expect condition_in("unless 1 or 2 is granted")
+    == :all_of([:verdict(0, false), :verdict(1, false)])
+  expect condition_in("if 1 is granted or 2 is granted and 3 is refused")
+    == :any_of([:verdict(0, true), :all_of([:verdict(1, true), :verdict(2, false)])])
+  expect condition_in("if no later wish is granted") == :each_in(:later, false)
+  expect condition_in("unless every other wish is granted") == :some_in(:others, false)
+}
+
+test "conditions on things" {
+  expect condition_in(
+    each("unless there's a palace", "if I don't have a palace", "if there isn't a palace")
+  ) == :exists(a("palace"), false)
+  expect condition_in("if there is a palace or a tent, unless wish 1 is granted") == :all_of([
+    :any_of([:exists(a("palace"), true), :exists(a("tent"), true)]),
+    :verdict(0, false),
+  ])
+}
+
+test "a condition that isn't understood isn't dropped" {
+  clause =
+    each("if", "if it rains", "if wish 1", "if 1 is granted twice", "if 1 and 2 or 3 are granted")
+  expect condition_in(clause) fails Problem.unclear
+}
