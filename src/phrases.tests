@@ -1,0 +1,21 @@
+import ./parse { Place }
+import ./words { Words }
+
+expect names([0]) == "wish 1"
+expect names([0, 1, 2]) == "wishes 1, 2 and 3"
+expect names([0, 2, 3, 4, 5, 9]) == "wishes 1, 3 to 6 and 10"
+expect capitalized("wish") == "Wish" and capitalized("élan") == "élan"
+
+fn read_back(line: Str) -> Text {
+  reading(parse.parse(Words(line), Place { own: 2, previous: 1 }), 2)
+}
+
+test "a wish is read back as the genie understood it" {
+  expect read_back("I want a cat, a dog, and some hay") == "for a cat, a dog and some hay"
+  expect read_back("banish the palace") == "for no palace"
+  expect read_back("cancel 3 and the next") == "that this wish and wish 4 be refused"
+  expect read_back("grant all later wishes unless there is a cat")
+    == "that every later wish be granted, if you have no cat"
+  expect read_back("I wish for tea if 1 or 2 is granted and this wish is refused")
+    == "for tea, if (wish 1 is granted or wish 2 is granted) and this wish is refused"
+}
