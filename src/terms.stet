@@ -39,11 +39,14 @@ pub fn Terms.new(wishes: [Wish], active: [Size]) -> Terms {
 }
 
 // Returns a rule for each wish. A withdrawn wish has one that's never met.
-pub fn Terms.rules(self) -> List<Rule> {
-  var rules = List.filled(@wishes.size, Rule.any_of([]))
-  for wish in @active {
-    needs = @rule_for(@wishes[wish].needs(), wish)
-    rules[wish] = :all_of(verdicts(@blockers[wish], false) + [needs])
+pub fn rules_among(wishes: [Wish], active: [Size]) -> List<Rule> {
+  claim result.size == wishes.size
+
+  terms = Terms(wishes, active)
+  var rules = List.filled(wishes.size, Rule.any_of([]))
+  for wish in active {
+    needs = terms.rule_for(wishes[wish].needs(), wish)
+    rules[wish] = :all_of(verdicts(terms.blockers[wish], false) + [needs])
   }
 
   rules

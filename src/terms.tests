@@ -7,7 +7,7 @@ fn endorse(wish: Size) -> Wish { Wish { ask: :endorse([:one(wish)]) } }
 
 fn outcome(wishes: [Wish], withdrawn: [Int] = []) -> List<Bool>? {
   active = List.filled_by(wishes.size, wish => Size(wish)).filter(wish => not withdrawn.has(wish))
-  search.gentlest(Terms(wishes, active).rules(), [])
+  search.gentlest(rules_among(wishes, active), [])
 }
 
 test "a cancellation holds until it's canceled or withdrawn" {
