@@ -1,0 +1,60 @@
+// Cuts a paradox down to the wishes that are needed to produce it.
+import ./ledger { Book }
+import ./logic { is_paradox }
+import ./search
+import ./terms { rules_among }
+import ./wish { Wish }
+
+// Returns wishes that are a paradox by themselves, and aren't if any one of them is left out.
+// `earlier` has the last verdicts that were consistent.
+pub fn find(book: Book, earlier: [Bool]) -> List<Size> {
+  proved require is_paradox(book.rules())
+  claim every wish in result { book.active.has(wish) }
+  claim is_paradox(rules_among(book.wishes, result))
+  claim every wish in result {
+    not is_paradox(rules_among(book.wishes, without(result, [wish])))
+  }
+
+  // Refused wishes go first. One of them may be a liar that a granted wish keeps quiet, and it
+  // would take the blame if that wish were left out before it.
+  refused = book.active.filter(wish => earlier.get(wish) == false)
+  var circle = thin_out(book.wishes, book.active, refused)
+  circle = thin_out(book.wishes, circle, copy circle)
+
+  // Leaving one wish out can make another needless, even one that was needed before.
+  loop {
+    invariant every wish in circle { book.active.has(wish) }
+    invariant is_paradox(rules_among(book.wishes, circle))
+
+    spare =
+      circle.first_where(wish => is_stuck(book.wishes, without(circle, [wish]))) else return circle
+    circle = without(circle, [spare])
+  }
+}
+
+// Leaves out as many of the candidates as it easily can: all at once, or else a half at a time.
+fn thin_out(wishes: [Wish], circle: [Size], candidates: [Size]) -> List<Size> {
+  proved require is_paradox(rules_among(wishes, circle))
+  claim every wish in result { circle.has(wish) }
+  claim is_paradox(rules_among(wishes, result))
+
+  rest = without(circle, candidates)
+  if is_stuck(wishes, rest) { return rest }
+  if candidates.size <= 1 { return copy circle }
+
+  half = candidates.size / 2
+  thin_out(wishes, thin_out(wishes, circle, candidates[..half]), candidates[half..])
+}
+
+fn is_stuck(wishes: [Wish], active: [Size]) -> Bool {
+  claim result == is_paradox(rules_among(wishes, active))
+
+  search.gentlest(rules_among(wishes, active), []) is none
+}
+
+fn without(circle: [Size], left_out: [Size]) -> List<Size> {
+  claim result == circle.filter(wish => not left_out.has(wish))
+
+  lookup = Set.of(left_out)
+  circle.filter(wish => not lookup.has(wish))
+}

@@ -1,0 +1,43 @@
+import ./helpers { book_of }
+
+// The circle that the last line closes, when the lines before it were consistent.
+fn circle_in(lines: [Str]) -> List<Size> {
+  earlier = search.gentlest(book_of(lines[..lines.size - 1]).rules(), []) else panic("a paradox")
+  find(book_of(lines), earlier)
+}
+
+test "bystanders aren't listed" {
+  lines: [Str] = [
+    "cancel 3",
+    "I wish for tea",
+    "cancel 5",
+    "I wish for jam if 1 is granted",
+    "cancel 1",
+  ]
+  expect circle_in(lines) == [0, 2, 4]
+}
+
+test "a wish that sets the paradox off is listed" {
+  expect circle_in(["refuse this wish if there is a cat", "I wish for tea", "I wish for a cat"])
+    == [0, 2]
+}
+
+test "of two wishes that would each set it off, only one is listed" {
+  expect circle_in(["I wish for a cat", "I wish for a cat", "refuse this wish if there is a cat"])
+    == [1, 2]
+}
+
+test "a liar that's kept quiet isn't blamed for another's paradox" {
+  expect circle_in(["cancel 2", "refuse this wish", "refuse this wish"]) == [2]
+  expect circle_in(["cancel 2", "refuse this wish", "refuse this wish if 2 is refused"]) == [2]
+  expect circle_in([
+    "refuse this wish if there is a cat",
+    "cancel 3",
+    "refuse this wish",
+    "I wish for a cat",
+  ]) == [0, 3]
+}
+
+test "a liar that's set loose is listed without the wishes that held and freed it" {
+  expect circle_in(["cancel 2", "refuse this wish", "cancel 1"]) == [1]
+}
