@@ -23,6 +23,10 @@ pub fn names(wishes: [Int]) -> Text {
   "wishes {series(parts)}"
 }
 
+pub fn is_or_are(wishes: [Int]) -> Str {
+  if wishes.size == 1 { "is" } else { "are" }
+}
+
 // Joins items as in "a, b and c".
 pub fn series(items: [Text]) -> Text {
   last = items.last() else return ""

@@ -77,7 +77,7 @@ fn Terms.victims(self, owner: Size) -> List<Size> {
   }
 }
 
-fn Terms.members(self, span: Span, owner: Size) -> List<Size> {
+pub fn Terms.members(self, span: Span, owner: Size) -> List<Size> {
   @active.filter(wish => span.covers(owner, wish))
 }
 
