@@ -1,4 +1,4 @@
-import ./ledger { Book }
+import ./ledger { Book, Ledger }
 import ./parse { Place }
 import ./words { Words }
 
@@ -12,4 +12,14 @@ pub fn book_of(lines: [Str]) -> Book {
   }
 
   book
+}
+
+// Settles the ledger after each wish in turn.
+pub fn ledger_of(lines: [Str]) -> Ledger {
+  var ledger = Ledger()
+  for count in 1..=lines.size {
+    ledger = ledger.settle(book_of(lines[..count])) else panic("a paradox")
+  }
+
+  ledger
 }

@@ -19,6 +19,10 @@ pub fn Book.add(edit self, take wish: Wish) {
 // The wish keeps its number, since others may refer to it.
 pub fn Book.withdraw(edit self, wish: Int) { @active.retain(each => each != wish) }
 
+pub fn Book.things_of(self, wishes: [Size]) -> List<Thing> {
+  wishes.flat_map(wish => if @wishes[wish].ask is :things(things) { things } else { [] })
+}
+
 // A book whose grants have been worked out. One that holds a paradox can't become a Ledger.
 pub type Ledger { pub readonly book: Book, pub readonly grants: List<Bool> }
   claim is_consistent(@grants, @book.rules())
@@ -56,6 +60,4 @@ pub fn Ledger.is_granted(self, wish: Int) -> Bool { @grants.get(wish) == true }
 pub fn Ledger.granted(self) -> List<Size> { @book.active.filter(wish => @grants[wish]) }
 
 // What the granted wishes have put in the world, in the order that it was wished for.
-pub fn Ledger.world(self) -> List<Thing> {
-  @granted().flat_map(wish => if @book.wishes[wish].ask is :things(things) { things } else { [] })
-}
+pub fn Ledger.world(self) -> List<Thing> { @book.things_of(@granted()) }

@@ -1,14 +1,4 @@
-import ./helpers { book_of }
-
-// Settles the ledger after each wish in turn.
-fn ledger_of(lines: [Str]) -> Ledger {
-  var ledger = Ledger()
-  for count in 1..=lines.size {
-    ledger = ledger.settle(book_of(lines[..count])) else panic("a paradox")
-  }
-
-  ledger
-}
+import ./helpers { ledger_of }
 
 fn world_of(lines: [Str]) -> List<Text> { ledger_of(lines).world().map(thing => thing.text()) }
 

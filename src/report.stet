@@ -1,0 +1,111 @@
+// What the genie says about a ledger that's settled.
+import ./ledger { Book, Ledger }
+import ./phrases { capitalized, name, names, series }
+import ./reasons
+import ./thing { Thing }
+
+// Above this, changed verdicts are listed together, without a reason for each.
+const max_explained = 3
+
+// Each is the words before and after a list of things.
+const arrivals: [(Str, Str)] = [
+  ("I raise ", " out of the sand."),
+  ("I clap twice, and the smoke clears to reveal ", "."),
+  ("I rummage in my sleeve and produce ", "."),
+  ("I pour ", " from the spout of the lamp."),
+  ("I find a mirage of ", ", and have it notarized."),
+]
+
+const departures: [(Str, Str)] = [
+  ("I fold ", " back into the lamp."),
+  ("With my apologies, I let the wind have ", "."),
+  ("I reclassify ", " as a mirage."),
+  ("I sigh, and the dunes close over ", "."),
+]
+
+// One wish as it's written in the ledger.
+pub fn entry(book: Book, wish: Size) -> Text {
+  "{capitalized(name(wish))}: you wish {phrases.reading(book.wishes[wish], wish)}."
+}
+
+// Tells what has changed, and how things now stand.
+pub fn outcome(before: Ledger, after: Ledger) -> List<Text> {
+  new = after.book.active.filter(wish => wish >= before.grants.size)
+  gained = after.granted().filter(wish => not before.is_granted(wish))
+  lost = before.granted().filter(wish => not after.is_granted(wish))
+  taken_back = lost.filter(wish => after.book.active.has(wish))
+
+  var lines = List<Text>()
+  for wish in new {
+    lines.push(
+      if after.grants[wish] {
+        "{capitalized(name(wish))} is granted."
+      } else {
+        "{capitalized(name(wish))} is refused for now, because {reason(after, wish)}."
+      }
+    )
+  }
+
+  lines.append(changes(after, "I take back", taken_back))
+  lines.append(changes(after, "I now grant", gained.filter(wish => wish < before.grants.size)))
+  lines.append(choice(after, taken_back.size))
+  lines.push(standing(after))
+  lines.append(flourish(departures, after.book.things_of(lost), after.grants.size))
+  lines.append(flourish(arrivals, after.book.things_of(gained), after.grants.size))
+  lines + [world(after)]
+}
+
+fn reason(ledger: Ledger, wish: Size) -> Text {
+  reasons.reason(ledger.book.terms(), wish, ledger.grants.map(grant => some(grant)))
+}
+
+fn changes(ledger: Ledger, opening: Str, wishes: [Size]) -> List<Text> {
+  if wishes.size > max_explained { return ["{opening} {names(wishes)}."] }
+  wishes.map(wish => "{opening} {name(wish)}, because {reason(ledger, wish)}.")
+}
+
+fn choice(ledger: Ledger, taken_back: Int) -> List<Text> {
+  open = ledger.either_way()
+  if open.is_empty() { return [] }
+
+  cost = if taken_back == 0 { "no earlier grant" } else { "the fewest earlier grants" }
+  [
+    "More than one outcome is consistent: {names(open)} could go either way.",
+    "I have picked one that disturbs {cost}.",
+  ]
+}
+
+fn standing(ledger: Ledger) -> Text {
+  granted = ledger.granted()
+  match granted {
+    [] => "No wish stands."
+    [only] => "{capitalized(name(only))} stands alone."
+    else => "{capitalized(names(granted))} stand together."
+  }
+}
+
+fn flourish(choices: [(Str, Str)], things: [Thing], turn: Size) -> List<Text> {
+  if things.is_empty() { return [] }
+  (opening, closing) = choices[(turn - 1) % choices.size]
+  ["{opening}{inventory(things)}{closing}"]
+}
+
+pub fn world(ledger: Ledger) -> Text {
+  things = ledger.world()
+  if things.is_empty() {
+    "Around you: nothing but sand."
+  } else {
+    "Around you: {inventory(things)}."
+  }
+}
+
+pub fn inventory(things: [Thing]) -> Text {
+  var counts = Map<Text, Int>()
+  for thing in things { counts.increment(thing.text()) }
+
+  series(counts.map((text, count) => match count {
+    1 => text
+    2 => "{text} (twice over)"
+    else => "{text} ({count} times over)"
+  }))
+}
