@@ -5,15 +5,19 @@ import ./search
 import ./terms { rules_among }
 import ./wish { Wish }
 
-// Returns wishes that are a paradox by themselves, and aren't if any one of them is left out.
+// These wishes are a paradox by themselves, and aren't if any one of them is left out.
+pub spec fn is_circle(book: Book, circle: [Size]) -> Bool {
+  (every wish in circle { book.active.has(wish) })
+    and is_paradox(rules_among(book.wishes, circle))
+    and every wish in circle {
+      not is_paradox(rules_among(book.wishes, without(circle, [wish])))
+    }
+}
+
 // `earlier` has the last verdicts that were consistent.
 pub fn find(book: Book, earlier: [Bool]) -> List<Size> {
   proved require is_paradox(book.rules())
-  claim every wish in result { book.active.has(wish) }
-  claim is_paradox(rules_among(book.wishes, result))
-  claim every wish in result {
-    not is_paradox(rules_among(book.wishes, without(result, [wish])))
-  }
+  claim is_circle(book, result)
 
   // Refused wishes go first. One of them may be a liar that a granted wish keeps quiet, and it
   // would take the blame if that wish were left out before it.

@@ -1,10 +1,8 @@
 // The conversation: the genie hears a line, and answers with some.
-import ./circle
+import ./haggle { Haggle }
 import ./ledger { Book, Ledger }
 import ./parse { Place, Problem }
-import ./phrases { name, names }
 import ./report
-import ./walk
 import ./words { Words }
 
 pub const greeting: List<Text> = [
@@ -32,30 +30,9 @@ pub fn Genie.hear(edit self, line: Str) -> List<Text> {
 
 // Adopts a changed book if it can be settled.
 fn Genie.consider(edit self, book: Book) -> List<Text> {
-  settled = @ledger.settle(book) else return paradox(book, circle.find(book, @ledger.grants))
+  settled = @ledger.settle(book) else return Haggle(@ledger, book).opening()
   before = replace(edit @ledger, settled)
   report.outcome(before, @ledger)
-}
-
-fn paradox(book: Book, circle: [Size]) -> List<Text> {
-  culprits = if circle is [only] {
-    "{name(only)} chases its own tail"
-  } else {
-    "{names(circle)} chase their own tails, and it takes every one of them"
-  }
-
-  var lines: List<Text> = ["A paradox! No set of grants is consistent: {culprits}."]
-  for wish in circle { lines.push("  {report.entry(book, wish)}") }
-  lines.push(
-    if circle.size == book.active.size {
-      "Walk around it with me."
-    } else {
-      "Put the other wishes out of play, and walk around it with me."
-    }
-  )
-
-  for step in walk.walk(book, circle) { lines.push("  {step}") }
-  lines + ["Every road leads back on itself, so the world stays as it was."]
 }
 
 table apology(problem: Problem) -> Str {

@@ -50,7 +50,7 @@ fn Walker.argue(self, take known: List<Bool?>, indent: Str, edit lines: List<Tex
       "{indent}{if is_granted { "Suppose I grant" } else { "So suppose I refuse" }} {name(pivot)}."
     )
     known[pivot] = is_granted
-    @argue(known, "{indent}  ", edit lines)
+    @argue(copy known, "{indent}  ", edit lines)
   }
 }
 

@@ -1,0 +1,103 @@
+// A paradox that's on the table, and the genie's offers for getting rid of it.
+import ./circle
+import ./ledger { Book, Ledger }
+import ./logic { is_paradox }
+import ./phrases { name, names }
+import ./report
+import ./walk
+
+// `book` is the ledger's, with the changes that couldn't be settled. The ledger itself is left as
+// it was until the haggle ends.
+pub type Haggle {
+  pub readonly book: Book,
+  pub readonly circle: List<Size>,
+  offers: List<Offer>,
+  refusals: Size = 0,
+}
+  claim is_paradox(@book.rules())
+  claim circle.is_circle(@book, @circle)
+
+// `lost` has the grants that withdrawing the wish would cost, or none if a paradox would remain.
+type Offer { wish: Size, lost: List<Size>? }
+
+const pleas: [Str] = [
+  "You drive a hard bargain.",
+  "I have a family, you know. In a smaller lamp.",
+  "I once spent three centuries on a barber who wouldn't budge.",
+  "The auditors come every thousand years, and it has been nine hundred and ninety-nine.",
+]
+
+pub fn Haggle.new(ledger: Ledger, take book: Book) -> Haggle {
+  proved require is_paradox(book.rules())
+
+  needed = circle.find(book, ledger.grants)
+  var offers = needed.map(wish => offer(ledger, book, wish))
+
+  // A new wish can set an old paradox loose without being part of it.
+  for wish in book.active {
+    if wish < ledger.grants.size or needed.has(wish) { continue }
+    extra = offer(ledger, book, wish)
+    if extra.lost is not none { offers.push(extra) }
+  }
+
+  offers.sort_by(each => (each.lost is none, each.lost?.size else 0, -each.wish))
+  Haggle { book, circle: needed, offers }
+}
+
+fn offer(ledger: Ledger, book: Book, wish: Size) -> Offer {
+  var rest = copy book
+  rest.withdraw(wish)
+  lost = ledger.settle(rest).map(next => ledger.granted().filter(each => not next.is_granted(each)))
+  Offer { wish, lost }
+}
+
+fn Haggle.current_offer(self) -> Offer { @offers[@refusals % @offers.size] }
+
+// The wish that "yes" would withdraw.
+pub fn Haggle.proposed(self) -> Size { @current_offer().wish }
+
+pub fn Haggle.question(self) -> Text {
+  terms = match @current_offer().lost {
+    none => "It won't end the matter, but it's a start."
+    some(lost) if lost.is_empty() => "It would cost you nothing that I've granted."
+    some(lost) => {
+      things = @book.things_of(lost)
+      "It would cost you {names(lost)}{if things.is_empty() { "" } else { ", and so {report.inventory(things)}" }}."
+    }
+  }
+
+  "Will you withdraw {name(@proposed())}? {terms}"
+}
+
+// Moves on to the next offer, and starts again after the last.
+pub fn Haggle.decline(edit self) -> List<Text> {
+  plea = pleas[@refusals % pleas.size]
+  @refusals += 1
+  if @refusals % @offers.size != 0 { return [plea, @question()] }
+  [plea, "But I have no other offer, short of \"never mind\", so I must ask again.", @question()]
+}
+
+// Lists the circle, walks around it and makes the first offer.
+pub fn Haggle.opening(self) -> List<Text> {
+  var lines: List<Text> = ["A paradox! No set of grants is consistent: {@complaint()}."]
+  for wish in @circle { lines.push("  {report.entry(@book, wish)}") }
+  lines.push(
+    if @circle.size == @book.active.size {
+      "Walk around it with me."
+    } else {
+      "Put the other wishes out of play, and walk around it with me."
+    }
+  )
+
+  for step in walk.walk(@book, @circle) { lines.push("  {step}") }
+  lines + [
+    "Every road ends in a contradiction, so the world stays as it was until we agree.",
+    @question(),
+    "(Say \"yes\" or \"no\", withdraw another, wish your way out, or say \"never mind\".)",
+  ]
+}
+
+pub fn Haggle.complaint(self) -> Text {
+  if @circle is [only] { return "{name(only)} chases its own tail" }
+  "{names(@circle)} chase their own tails, and it takes {if @circle.size == 2 { "both" } else { "all" }} of them"
+}
