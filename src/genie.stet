@@ -1,9 +1,11 @@
 // The conversation: the genie hears a line, and answers with some.
+import ./command { read_command }
 import ./haggle { Haggle }
 import ./ledger { Book, Ledger }
-import ./parse { Place, Problem }
+import ./parse { Problem }
+import ./phrases { name, names }
 import ./report
-import ./words { Words }
+import ./wish { Wish }
 
 pub const greeting: List<Text> = [
   "The lamp coughs, and out comes a genie with a ledger under his arm.",
@@ -13,26 +15,93 @@ pub const greeting: List<Text> = [
 
 pub const farewell = "He blots the ledger, bows, and pours himself back into the lamp."
 
-pub type Genie { pub readonly ledger: Ledger }
+// The ledger is always settled. Changes that make a paradox wait in the haggle.
+pub type Genie {
+  pub readonly ledger: Ledger,
+  pub readonly haggle: Haggle? = none,
+  pub readonly is_dismissed: Bool = false,
+}
+
+const nothing_to_haggle = "We aren't haggling over anything just now. What do you wish?"
 
 pub fn Genie.new() -> Genie { Genie { ledger: Ledger() } }
 
-pub fn Genie.hear(edit self, line: Str) -> List<Text> {
-  words = Words(line)
-  if words.is_finished() { return [] }
-
-  var book = copy @ledger.book
-  place = Place { own: book.wishes.size, previous: book.active.last() }
-  wish = parse.parse(words, place) catch problem { return [apology(problem)] }
-  book.add(wish)
-  [report.entry(book, place.own)] + @consider(book)
+// The book as the wisher sees it, with any changes that are being haggled over.
+pub fn Genie.book(self) -> read Book {
+  if @haggle is some(haggle) { haggle.book } else { @ledger.book }
 }
 
-// Adopts a changed book if it can be settled.
+pub fn Genie.hear(edit self, line: Str) -> List<Text> {
+  command = read_command(line, @book()) catch problem { return [apology(problem)] }
+  match command {
+    :wish(wish) => @enter(wish)
+    :withdraw(wishes) => @withdraw(wishes)
+    :yes => if @haggle is some(haggle) {
+      @withdraw([haggle.proposed()])
+    } else {
+      [nothing_to_haggle]
+    }
+    :no => if edit @haggle is some(haggle) { haggle.decline() } else { [nothing_to_haggle] }
+    :never_mind => @back_out()
+    :quit => {
+      @is_dismissed = true
+      []
+    }
+    :silence => []
+  }
+}
+
+fn Genie.enter(edit self, wish: Wish) -> List<Text> {
+  var book = copy @book()
+  book.add(wish)
+  [report.entry(book, book.wishes.size - 1)] + @consider(book)
+}
+
+fn Genie.withdraw(edit self, wishes: [Size]) -> List<Text> {
+  var book = copy @book()
+  for wish in wishes {
+    if absence(book, wish) is some(excuse) { return [excuse] }
+    book.withdraw(wish)
+  }
+
+  ["I rule a neat line through {names(wishes)}."] + @consider(book)
+}
+
+fn absence(book: Book, wish: Size) -> Text? {
+  if wish >= book.wishes.size { return "You haven't made {name(wish)} yet." }
+  if book.active.has(wish) { none } else { "You have already withdrawn {name(wish)}." }
+}
+
+// Adopts a changed book if it can be settled, and otherwise haggles over it.
 fn Genie.consider(edit self, book: Book) -> List<Text> {
-  settled = @ledger.settle(book) else return Haggle(@ledger, book).opening()
-  before = replace(edit @ledger, settled)
-  report.outcome(before, @ledger)
+  earlier = @haggle.take()
+  if @ledger.settle(book) is some(settled) {
+    before = replace(edit @ledger, settled)
+    relief: List<Text> = if earlier is none { [] } else { ["The paradox is gone. I can breathe."] }
+    return relief + report.outcome(before, @ledger)
+  }
+
+  haggle = Haggle(@ledger, book)
+  lines: List<Text> = if earlier?.circle == haggle.circle {
+    ["That doesn't get us out. It's still so that {haggle.complaint()}.", haggle.question()]
+  } else {
+    haggle.opening()
+  }
+
+  @haggle = haggle
+  lines
+}
+
+// Forgets every change since the ledger was last settled.
+fn Genie.back_out(edit self) -> List<Text> {
+  haggle = @haggle.take() else return [nothing_to_haggle]
+  unmade = List.filled_by(haggle.book.wishes.size, wish => wish)[@ledger.grants.size..].list()
+  restored = @ledger.book.active.filter(wish => not haggle.book.active.has(wish))
+
+  var lines = List<Text>()
+  if not unmade.is_empty() { lines.push("We'll say that you never made {names(unmade)}.") }
+  if not restored.is_empty() { lines.push("I rub out the line through {names(restored)}.") }
+  lines + [report.world(@ledger)]
 }
 
 table apology(problem: Problem) -> Str {

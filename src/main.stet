@@ -18,7 +18,9 @@ fn main() -> u8 {
 
 fn converse() {
   var host = Genie(), input = io.stdin()
-  while input.read_line() is some(line) { say(host.hear(line.utf8_lossy())) }
+  while not host.is_dismissed and input.read_line() is some(line) {
+    say(host.hear(line.utf8_lossy()))
+  }
 }
 
 // The genie's lines are indented, to set them apart from what's typed.

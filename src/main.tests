@@ -33,6 +33,7 @@ test "a whole conversation" with scenarios {
 
       """
     expect transcript("Kindly refuse this wish\n").contains("wish 1 chases its own tail")
+    expect transcript("quit\nI wish for a palace\n") == transcript("")
     expect run_command("--nope").exit_code == 2
   })
 }

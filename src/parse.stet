@@ -34,12 +34,11 @@ const ordinals: [Str] = [
 ]
 
 pub fn parse(take words: Words, place: Place) -> Wish {
-  while words.eat(["please", "kindly", "genie", ","]) {}
-  while words.drop_last(["please", ","]) {}
+  words.drop_courtesies()
 
   // The conditions may come first, as in "If wish 2 is granted, I wish for a camel".
   var conditions = parse_clauses(edit words, place)
-  while words.eat([",", "then"]) {}
+  while words.eat([",", "then", "please", "kindly"]) {}
 
   var request = words.take_until(clause_starts)
   while request.drop_last([",", "but"]) {}

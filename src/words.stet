@@ -67,6 +67,11 @@ pub fn Words.drop_last(edit self, phrases: [Str]) -> ignorable Bool {
   false
 }
 
+pub fn Words.drop_courtesies(edit self) {
+  while @eat(["please", "kindly", "genie", ","]) {}
+  while @drop_last(["please", "thanks", "thank you", ","]) {}
+}
+
 // Reads up to the first of the phrases, or else to the end, and returns what it passed.
 pub fn Words.take_until(edit self, phrases: [Str]) -> Words {
   end = @find(phrases) else @typed.size

@@ -1,0 +1,43 @@
+// Tells the things that can be said to the genie apart.
+import ./ledger { Book }
+import ./parse { Place, Problem }
+import ./wish { Wish }
+import ./words { Words }
+
+pub type Command = wish(Wish) | withdraw(List<Size>) | yes | no | never_mind | quit | silence
+
+// `book` is what "the previous wish" and the like refer to.
+pub fn read_command(line: Str, book: Book) -> Command {
+  var words = Words(line)
+  if words.is_finished() { return :silence }
+
+  words.drop_courtesies()
+  if fixed_command(words.text().lower_ascii()) is some(command) { return command }
+
+  if words.eat(["withdraw", "i withdraw", "i wish to withdraw", "no , withdraw"]) {
+    return :withdraw(existing_wishes(words, book))
+  }
+
+  :wish(parse.parse(words, Place { own: book.wishes.size, previous: book.active.last() }))
+}
+
+table fixed_command(text: Str) -> Command? {
+  "yes" or "y" or "ok" or "fine" or "deal" or "very well" or "withdraw it" => :yes
+  "no" or "n" or "never" or "no deal"    => :no
+  "never mind" or "nevermind"            => :never_mind
+  "quit" or "exit" or "bye" or "goodbye" => :quit
+  else                                   => none
+}
+
+// Reads "1, 2 and the last". No new wish is being made, so "this wish" is the newest.
+fn existing_wishes(take words: Words, book: Book) -> List<Size> {
+  newest = Size.of(book.wishes.size - 1) else fail Problem.no_previous
+  place = Place { own: newest, previous: book.active.last() }
+
+  var wishes = List<Size>()
+  loop {
+    wishes.push_unique(parse.parse_target(edit words, place) else fail Problem.unclear)
+    if words.is_finished() { return wishes.sorted() }
+    if not words.eat([", and", ",", "and"]) { fail Problem.unclear }
+  }
+}

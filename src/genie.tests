@@ -1,0 +1,61 @@
+fn genie_after(lines: [Str]) -> Genie {
+  var genie = Genie()
+  for line in lines { _ = genie.hear(line) }
+  genie
+}
+
+fn Genie.answer(edit self, line: Str) -> Text { @hear(line).join("\n") }
+
+test "the card paradox, haggled over and withdrawn" {
+  var genie = genie_after(["I wish for tea", "I wish the next wish were granted"])
+  expect genie.answer("I wish the previous wish were refused") == """
+    Wish 3: you wish that wish 2 be refused.
+    A paradox! No set of grants is consistent: wishes 2 and 3 chase their own tails, and it takes both of them.
+      Wish 2: you wish that wish 3 be granted.
+      Wish 3: you wish that wish 2 be refused.
+    Put the other wishes out of play, and walk around it with me.
+      Suppose I grant wish 3.
+        Then wish 2 must be granted, because wish 3 is granted.
+        But then wish 3 must be refused, because wish 2 has come true, and is past canceling.
+      So suppose I refuse wish 3.
+        Then wish 2 must be refused, because wish 3 is refused.
+        But then wish 3 must be granted, because wish 2 is refused, just as it asked.
+    Every road ends in a contradiction, so the world stays as it was until we agree.
+    Will you withdraw wish 3? It would cost you nothing that I've granted.
+    (Say "yes" or "no", withdraw another, wish your way out, or say "never mind".)
+    """
+  expect genie.answer("No, thank you.").contains("Will you withdraw wish 2?")
+  expect genie.answer("yes") == """
+    I rule a neat line through wish 2.
+    The paradox is gone. I can breathe.
+    Wish 3 is granted.
+    Wishes 1 and 3 stand together.
+    Around you: tea.
+    """
+}
+
+test "the world waits while we haggle, and a new wish can end the paradox" {
+  var genie = genie_after(["refuse this wish"])
+  expect genie.answer("I wish for tea").contains("That doesn't get us out")
+  expect genie.ledger.grants == []
+  expect genie.answer("cancel wish 1").ends_with("Around you: tea.")
+  expect genie.haggle is none and genie.ledger.grants == [false, true, true]
+}
+
+test "never mind undoes both wishes and withdrawals" {
+  var genie = genie_after(["cancel 2", "refuse this wish", "withdraw 1", "I wish for tea"])
+  expect genie.answer("never mind") == """
+    We'll say that you never made wish 3.
+    I rub out the line through wish 1.
+    Around you: nothing but sand.
+    """
+  expect genie.haggle is none and genie.book().active == [0, 1]
+}
+
+test "a withdrawal that can't be made changes nothing" {
+  var genie = genie_after(["I wish for tea", "I wish for jam", "withdraw the last wish"])
+  expect genie.answer("withdraw 1 and 2") == "You have already withdrawn wish 2."
+  expect genie.answer("withdraw 1, 3") == "You haven't made wish 3 yet."
+  expect genie.answer(each("yes", "no", "never mind")) == nothing_to_haggle
+  expect genie.book().active == [0]
+}
