@@ -4,7 +4,18 @@ import ./parse { Place, Problem }
 import ./wish { Wish }
 import ./words { Words }
 
-pub type Command = wish(Wish) | withdraw(List<Size>) | yes | no | never_mind | quit | silence
+pub type Command =
+  | wish(Wish)
+  | withdraw(List<Size>)
+  | yes
+  | no
+  | never_mind
+  | why(List<Size>)  // With no wishes, it asks about the paradox or else the latest wish.
+  | ledger
+  | world
+  | help
+  | quit
+  | silence
 
 // `book` is what "the previous wish" and the like refer to.
 pub fn read_command(line: Str, book: Book) -> Command {
@@ -18,6 +29,8 @@ pub fn read_command(line: Str, book: Book) -> Command {
     return :withdraw(existing_wishes(words, book))
   }
 
+  if words.eat(["why", "explain"]) { return :why(existing_wishes(words, book)) }
+
   :wish(parse.parse(words, Place { own: book.wishes.size, previous: book.active.last() }))
 }
 
@@ -25,6 +38,10 @@ table fixed_command(text: Str) -> Command? {
   "yes" or "y" or "ok" or "fine" or "deal" or "very well" or "withdraw it" => :yes
   "no" or "n" or "never" or "no deal"    => :no
   "never mind" or "nevermind"            => :never_mind
+  "why" or "explain"                     => :why([])
+  "ledger" or "list"                     => :ledger
+  "world" or "look"                      => :world
+  "help"                                 => :help
   "quit" or "exit" or "bye" or "goodbye" => :quit
   else                                   => none
 }

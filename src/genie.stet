@@ -15,6 +15,28 @@ pub const greeting: List<Text> = [
 
 pub const farewell = "He blots the ledger, bows, and pours himself back into the lamp."
 
+const help = """
+  I grant a wish whenever its condition is met and no granted wish cancels it.
+  You may wish for things, or about wishes:
+    I wish for a palace and a camel
+    I wish there were no palace
+    Cancel wish 2
+    Kindly refuse this wish
+    Refuse all earlier wishes (or later, or other)
+    I wish the next wish were granted (and once it is, that can't be canceled)
+  Any wish may have conditions, joined by "and" or "or":
+    I wish for a moat if there is a palace
+    I wish for a fig unless the next wish is granted
+    Cancel wish 1 if wish 2 is refused or any later wish is granted
+  These aren't wishes:
+    ledger       lists the wishes
+    why 2        explains a verdict
+    look         describes the world
+    withdraw 2   strikes a wish out
+    never mind   backs out of a paradox
+    quit         sends me home
+  """
+
 // The ledger is always settled. Changes that make a paradox wait in the haggle.
 pub type Genie {
   pub readonly ledger: Ledger,
@@ -43,6 +65,10 @@ pub fn Genie.hear(edit self, line: Str) -> List<Text> {
     }
     :no => if edit @haggle is some(haggle) { haggle.decline() } else { [nothing_to_haggle] }
     :never_mind => @back_out()
+    :why(wishes) => @explain(wishes)
+    :ledger => report.listing(@ledger, @book()) + @reminder()
+    :world => [report.world(@ledger)].list() + @reminder()
+    :help => help.lines().map(each => Text(each))
     :quit => {
       @is_dismissed = true
       []
@@ -65,6 +91,31 @@ fn Genie.withdraw(edit self, wishes: [Size]) -> List<Text> {
   }
 
   ["I rule a neat line through {names(wishes)}."] + @consider(book)
+}
+
+fn Genie.explain(self, asked: [Size]) -> List<Text> {
+  if asked.is_empty() and @haggle is some(haggle) { return haggle.opening() }
+  wishes = if asked.is_empty() { @book().active.last_items(1) } else { asked }
+  if wishes.is_empty() {
+    return ["With no wish in play, that is a question for a philosopher."]
+  }
+
+  var lines = List<Text>()
+  for wish in wishes {
+    if absence(@book(), wish) is some(excuse) { return [excuse] }
+    lines.push(report.entry(@book(), wish))
+    if wish < @ledger.grants.size {
+      lines.append(report.explanation(@ledger, wish))
+    } else {
+      lines.push("It has no verdict until we're rid of the paradox.")
+    }
+  }
+
+  lines + @reminder()
+}
+
+fn Genie.reminder(self) -> List<Text> {
+  if @haggle is some(haggle) { [haggle.question()] } else { [] }
 }
 
 fn absence(book: Book, wish: Size) -> Text? {

@@ -59,3 +59,40 @@ test "a withdrawal that can't be made changes nothing" {
   expect genie.answer(each("yes", "no", "never mind")) == nothing_to_haggle
   expect genie.book().active == [0]
 }
+
+test "the ledger shows where each wish stands" {
+  var genie =
+    genie_after(["I wish for tea", "withdraw 1", "cancel 3", "cancel 2", "refuse this wish"])
+  expect genie.answer("ledger") == """
+    Wish 1: you wish for tea. [withdrawn]
+    Wish 2: you wish that wish 3 be refused. [granted, but could go either way]
+    Wish 3: you wish that wish 2 be refused. [refused, but could go either way]
+    Wish 4: you wish that this wish be refused. [on the table]
+    Will you withdraw wish 4? It would cost you nothing that I've granted.
+    """
+  expect genie.answer("why").starts_with("A paradox!")
+  expect genie.answer("why 4").contains("no verdict")
+}
+
+test "why gives a reason, and the other way that it could go" {
+  var genie = genie_after(["cancel 2", "cancel 1", "I wish for tea"])
+  expect genie.answer("Why wish 2?") == """
+    Wish 2: you wish that wish 1 be refused.
+    It is refused, because wish 1 cancels it.
+    It could go either way: it would be just as consistent to grant wish 2, and refuse wish 1.
+    """
+  expect genie.answer("why") == """
+    Wish 3: you wish for tea.
+    It is granted, because nothing stands in its way.
+    No consistent outcome has it otherwise.
+    """
+  expect genie.answer("look") == "Around you: tea."
+}
+
+test "every example in the help is understood" {
+  examples = help.lines().filter(line => line.starts_with("  ") and not line[2..].contains("  "))
+  expect examples.size == 9
+
+  var genie = Genie()
+  expect genie.answer(examples[each(0..9)].cut('(').0).starts_with("Wish 1: you wish")
+}

@@ -2,6 +2,7 @@
 import ./ledger { Book, Ledger }
 import ./phrases { capitalized, name, names, series }
 import ./reasons
+import ./search
 import ./thing { Thing }
 
 // Above this, changed verdicts are listed together, without a reason for each.
@@ -53,6 +54,38 @@ pub fn outcome(before: Ledger, after: Ledger) -> List<Text> {
   lines.append(flourish(departures, after.book.things_of(lost), after.grants.size))
   lines.append(flourish(arrivals, after.book.things_of(gained), after.grants.size))
   lines + [world(after)]
+}
+
+// Lists the wishes of `book`, which is the ledger's own or one that's being haggled over.
+pub fn listing(ledger: Ledger, book: Book) -> List<Text> {
+  if book.wishes.is_empty() { return ["The ledger is blank, and perfectly consistent."] }
+
+  open = Set.of(ledger.either_way())
+  List.filled_by(book.wishes.size, wish => {
+    status: Text = if not book.active.has(wish) {
+      "withdrawn"
+    } else if wish >= ledger.grants.size {
+      "on the table"
+    } else {
+      "{phrases.verdict(ledger.grants[wish])}{if open.has(wish) { ", but could go either way" } else { "" }}"
+    }
+
+    "{entry(book, wish)} [{status}]"
+  })
+}
+
+// Gives the reason for an active wish's verdict, and shows another outcome if there is one.
+pub fn explanation(ledger: Ledger, wish: Size) -> List<Text> {
+  verdict = "It is {phrases.verdict(ledger.grants[wish])}, because {reason(ledger, wish)}."
+  other = search.alternative(ledger.book.rules(), ledger.grants, wish)
+    else return [verdict, "No consistent outcome has it otherwise."]
+
+  granting = ledger.book.active.filter(each => other[each] and not ledger.grants[each])
+  refusing = ledger.granted().filter(each => not other[each])
+  var swaps = List<Text>()
+  if not granting.is_empty() { swaps.push("grant {names(granting)}") }
+  if not refusing.is_empty() { swaps.push("refuse {names(refusing)}") }
+  [verdict, "It could go either way: it would be just as consistent to {swaps.join(", and ")}."]
 }
 
 fn reason(ledger: Ledger, wish: Size) -> Text {
