@@ -29,7 +29,10 @@ pub fn read_command(line: Str, book: Book) -> Command {
     return :withdraw(existing_wishes(words, book))
   }
 
-  if words.eat(["why", "explain"]) { return :why(existing_wishes(words, book)) }
+  if words.eat(["why is", "why was", "why not", "why", "explain"]) {
+    words.drop_last(["granted", "refused"])
+    return :why(existing_wishes(words, book))
+  }
 
   :wish(parse.parse(words, Place { own: book.wishes.size, previous: book.active.last() }))
 }

@@ -76,7 +76,7 @@ test "the ledger shows where each wish stands" {
 
 test "why gives a reason, and the other way that it could go" {
   var genie = genie_after(["cancel 2", "cancel 1", "I wish for tea"])
-  expect genie.answer("Why wish 2?") == """
+  expect genie.answer(each("Why wish 2?", "why not 2", "Why is wish 2 refused?")) == """
     Wish 2: you wish that wish 1 be refused.
     It is refused, because wish 1 cancels it.
     It could go either way: it would be just as consistent to grant wish 2, and refuse wish 1.

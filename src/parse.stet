@@ -22,11 +22,11 @@ const vanishing_words: [Str] = [
   "be gone",
 ]
 
-const articles: [Str] = ["a", "an", "the", "some", "any", "my", "all", "every", "another"]
+const articles: [Str] = ["a", "an", "the", "some", "any", "all", "every", "another"]
 
 const clause_starts: [Str] = [
   "if and only if", "only if", "if", "unless", "provided that", "provided", "as long as",
-  "so long as", "depending on",
+  "so long as", "depending on", "when", "whenever", "while",
 ]
 
 const ordinals: [Str] = [
@@ -129,6 +129,8 @@ fn parse_ask(take words: Words, place: Place) -> Ask {
   if not is_for { words.eat(["that"]) }
   if words.attempt(rest => parse_verdict_ask(edit rest, place)) is some(ask) { return ask }
 
+  if words.text().equals_no_case_ascii("no more wishes") { return :cancel([:span(:later)]) }
+
   is_for_deed = words.eat(["to", "i could"])
   if is_for_deed or words.eat(["you would", "you to", "you"]) {
     if parse_order(edit words, place) is some(ask) { return ask }
@@ -139,7 +141,10 @@ fn parse_ask(take words: Words, place: Place) -> Ask {
   if words.drop_last(vanishing_words) { return :banish(parse_thing(words)) }
 
   is_for_thing = words.eat(["there were", "there was", "there be", "there to be", "i had"])
-  if not is_for and not is_for_thing and not words.starts_with(articles) { fail Problem.unclear }
+  if not is_for and not is_for_thing and not words.starts_with(articles + ["my"]) {
+    fail Problem.unclear
+  }
+
   if words.eat(["no more", "no", "not"]) { return :banish(parse_thing(words)) }
   :things(parse_things(words))
 }
@@ -220,6 +225,11 @@ fn parse_subject(edit words: Words, place: Place) -> Subject? {
 }
 
 fn parse_group(edit words: Words) -> Subject? {
+  if words.eat(["everything"]) {
+    span: Span = if words.eat(["else"]) { :others } else { :whole }
+    return Subject { targets: [:span(span)], amount: :each }
+  }
+
   amount: Amount = if words.eat(["all", "every", "each"]) {
     :each
   } else if words.eat(["any", "some"]) {
@@ -287,8 +297,16 @@ fn parse_thing(take words: Words) -> Thing {
     if words.contains(["more", "unlimited", "infinite", "extra"]) { fail Problem.more_wishes }
   }
 
-  article = if words.choose(articles) is some(choice) { articles[choice] } else { "" }
-  if words.contains(linking_verbs) or words.starts_with(["no"]) { fail Problem.unclear }
+  article = if words.choose(articles) is some(choice) {
+    articles[choice]
+  } else if words.eat(["my"]) {
+    "your"
+  } else {
+    ""
+  }
+
+  is_more_than_a_name = words.contains(linking_verbs + refusing_verbs + ["no", "or"])
+  if is_more_than_a_name or words.starts_with(["it", "that", "them"]) { fail Problem.unclear }
   Thing { article, noun: plain_text(words) }
 }
 
@@ -297,9 +315,18 @@ fn license_to(words: Words, verb: Str) -> Ask {
   :things([Thing { article: "a", noun: "license to {verb}{plain_text(words)}" }])
 }
 
-// A sentence about wishes that wasn't understood mustn't be granted as an oddly named thing.
+// Returns the words as the genie would say them back. A sentence about wishes that wasn't
+// understood mustn't be granted as an oddly named thing.
 fn plain_text(words: Words) -> Text {
   is_about_wishes = words.contains(["wish", "wishes"] + refused_words + granted_words)
   if words.is_finished() or is_about_wishes { fail Problem.unclear }
-  words.text()
+  words.text().words().map(in_second_person).join(" ")
+}
+
+table in_second_person(word: Str) -> Str {
+  "my"     => "your"
+  "me"     => "you"
+  "myself" => "yourself"
+  "your"   => "my"
+  else     => word
 }

@@ -16,6 +16,8 @@ test "a wish for things" {
   expect ask_in("I wish for the last unicorn")
     == :things([Thing { article: "the", noun: "last unicorn" }])
   expect ask_in("I wish for 3 camels") == :things([Thing { article: "", noun: "3 camels" }])
+  expect ask_in("I wish for my portrait of me")
+    == :things([Thing { article: "your", noun: "portrait of you" }])
   expect ask_in("I wish I could fly") == :things([a("license to fly")])
   expect ask_in("I wish I were king") == :things([a("license to be king")])
 }
@@ -49,6 +51,8 @@ test "wishes about this wish, the next, and several" {
   expect ask_in("cancel wishes 1, 2, and the next") == :cancel([:one(0), :one(1), :one(5)])
   expect ask_in("refuse all of my earlier wishes") == :cancel([:span(:earlier)])
   expect ask_in("I wish no later wish be granted") == :cancel([:span(:later)])
+  expect ask_in("I wish for no more wishes") == :cancel([:span(:later)])
+  expect ask_in("cancel everything else") == :cancel([:span(:others)])
   expect ask_in("grant every wish") == :endorse([:span(:whole)])
 }
 
@@ -62,6 +66,11 @@ test "what isn't understood isn't guessed at" {
     "cancel wish 1 tomorrow",
     "I wish for wish 2 to be pondered",
     "I wish for a palace, no camel",
+    "I wish for a palace and no camel",
+    "I wish for a palace or a tent",
+    "I wish for a palace, and cancel 2",
+    "I wish for a hat when it rains",
+    "cancel it",
   )
   expect wish_in(line) fails Problem.unclear
   expect wish_in(each("cancel 0", "cancel wish 99999999999999999999")) fails Problem.bad_number

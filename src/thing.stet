@@ -18,14 +18,16 @@ pub fn Thing.text(self) -> Text {
 pub fn Thing.key(self) -> Text { unicode.lower(@noun).words().map(stem).join(" ") }
 
 // The keys that this thing answers to. A golden palace of ice is also a golden palace, a palace of
-// ice and a palace, but it isn't ice.
+// ice and a palace, but it isn't ice. Gold and silver is both gold and silver.
 pub fn Thing.keys(self) -> Set<Text> {
+  var keys = Set.of([@key()])
   words = unicode.lower(@noun).words().map(word => Text(word))
   stems = words.map(word => stem(word))
   head_size = words.find_where(word => joining_words.has(word)) else words.size
 
-  var keys = Set.of([@key()])
   for start in 0..head_size {
+    end = words[start..head_size].find_where(word => word == "and") else head_size - start
+    keys.add(stems[start..start + end].join(" "))
     keys.add(stems[start..head_size].join(" "))
     keys.add(stems[start..].join(" "))
   }

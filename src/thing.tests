@@ -13,6 +13,8 @@ test "a thing doesn't answer to its trimmings alone" {
   expect not answers_to("cape", "cap")
 }
 
+expect answers_to("gold and silver", each("gold", "silver", "gold and silver"))
+
 test "plurals match their singulars" {
   expect answers_to("rubies", "ruby") and answers_to("fox", "foxes")
   expect answers_to("glass", "glasses") and answers_to("horse", "horses")
