@@ -33,6 +33,12 @@ pub spec fn agrees(grants: [Bool], known: [Bool?]) -> Bool {
     and every wish in 0..known.size { known[wish] is none or known[wish] == grants[wish] }
 }
 
+// `known` has every verdict that `given` has.
+pub spec fn narrows(known: [Bool?], given: [Bool?]) -> Bool {
+  known.size == given.size
+    and every wish in 0..given.size { given[wish] is none or known[wish] == given[wish] }
+}
+
 pub fn Rule.is_met(self, grants: [Bool]) -> Bool {
   claim result == meets(grants, self)
 
@@ -94,4 +100,67 @@ pub fn Rule.waits_on(self, known: [Bool?]) -> List<Size> {
     :verdict(wish, _) => [wish]
     :all_of(parts) | :any_of(parts) => parts.flat_map(part => part.waits_on(known))
   }
+}
+
+// Adds the verdicts without which the rule plainly couldn't have the answer `wanted`, and says
+// whether there were any.
+pub fn Rule.insist(self, wanted: Bool, edit known: List<Bool?>) -> Bool {
+  claim narrows(known, old known)
+  claim every grants: List<Bool> {
+    if agrees(grants, old known) and meets(grants, self) == wanted { agrees(grants, known) }
+  }
+
+  match self {
+    :verdict(wish, verdict) => {
+      if wish >= known.size or known[wish] is not none { return false }
+      known[wish] = verdict == wanted
+      true
+    }
+    :all_of(parts) | :any_of(parts) => {
+      if wanted == (self is :any_of(_)) {
+        only = only_hope(parts, wanted, known) else return false
+        return parts[only].insist(wanted, edit known)
+      }
+
+      var has_added = false
+      for part in parts {
+        invariant narrows(known, old known)
+        invariant every grants: List<Bool> {
+          if agrees(grants, old known) and meets(grants, self) == wanted { agrees(grants, known) }
+        }
+
+        if part.insist(wanted, edit known) { has_added = true }
+      }
+
+      has_added
+    }
+  }
+}
+
+// Finds the one part that could still have the answer `wanted`, if there's just one.
+fn only_hope(parts: [Rule], wanted: Bool, known: [Bool?]) -> Size? {
+  claim if result is some(only) { only < parts.size }
+  claim every grants: List<Bool> {
+    every at, part in parts {
+      if result is some(only) and agrees(grants, known) and meets(grants, part) == wanted {
+        at == only
+      }
+    }
+  }
+
+  var hope: Size? = none
+  for at, part in parts {
+    invariant if hope is some(only) { only < at }
+    invariant every grants: List<Bool> {
+      every each in 0..at {
+        if agrees(grants, known) and meets(grants, parts[each]) == wanted { hope == each }
+      }
+    }
+
+    if part.answer(known) == (not wanted) { continue }
+    if hope is not none { return none }
+    hope = at
+  }
+
+  hope
 }

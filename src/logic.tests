@@ -24,3 +24,12 @@ test "a rule is answered as soon as one part decides it" {
 test "every rule is answered once all the verdicts are known" (rule: Rule, grants: List<Bool>) {
   expect rule.answer(grants.map(grant => some(grant))) == rule.is_met(grants)
 }
+
+test "insisting on an answer decides only the verdicts that it has to" {
+  var known: List<Bool?> = [none, none]
+  expect not first_or_second().insist(true, edit known)
+  expect first_or_second().insist(false, edit known) and known == [false, false]
+
+  known = [true, none]
+  expect first_but_not_second().insist(false, edit known) and known == [true, true]
+}

@@ -1,7 +1,7 @@
 // Finds a consistent set of grants. That's as hard as satisfiability, so the search starts from
 // the outcome that it would like, and only guesses where that breaks a rule.
 import graph
-import ./logic { Rule, agrees, is_consistent, is_paradox, obeys }
+import ./logic { Rule, agrees, is_consistent, is_paradox, narrows, obeys }
 
 // How many of the earlier grants an outcome takes back.
 pub spec fn disturbance(grants: [Bool], earlier: [Bool]) -> Int {
@@ -142,8 +142,8 @@ fn Search.best(self, scope: [Int], given: [Bool?], limit: Int) -> List<Bool>? {
     if @first_broken(scope, joined) is none and @loss(scope, joined) == least { return joined }
   }
 
-  wish = @suspect(broken, known)
-  @guess(scope, known, limit, wish, not draft[wish])
+  wish = @busiest(inside, known)
+  @guess(scope, known, limit, wish, @rules[wish].is_met(draft))
 }
 
 spec fn Search.splits(
@@ -196,11 +196,9 @@ fn Search.guess(
 }
 
 spec fn Search.follows(self, known: [Bool?], given: [Bool?], scope: [Int]) -> Bool {
-  known.size == given.size
-    and (every wish in 0..given.size { given[wish] is none or known[wish] == given[wish] })
-    and every grants: List<Bool> {
-      if @allows(grants, scope, given) { agrees(grants, known) }
-    }
+  narrows(known, given) and every grants: List<Bool> {
+    if @allows(grants, scope, given) { agrees(grants, known) }
+  }
 }
 
 // Adds every verdict that follows without a guess. Returns none if one contradicts what's known.
@@ -217,7 +215,7 @@ fn Search.deduce(self, scope: [Int], given: [Bool?]) -> List<Bool?>? {
     invariant @follows(known, given, scope) and every wish in open { scope.has(wish) }
 
     // Each pass runs the opposite way to the last, so a long chain is quick in either direction.
-    var still_open = List<Int>()
+    var still_open = List<Int>(), has_added = false
     for wish in reverse open {
       invariant @follows(known, given, scope) and every each in still_open { scope.has(each) }
 
@@ -226,10 +224,13 @@ fn Search.deduce(self, scope: [Int], given: [Bool?]) -> List<Bool?>? {
         known[wish] = verdict
       } else {
         still_open.push(wish)
+        if known[wish] is some(wanted) and @rules[wish].insist(wanted, edit known) {
+          has_added = true
+        }
       }
     }
 
-    if still_open.size == open.size { return known }
+    if still_open.size == open.size and not has_added { return known }
     open = still_open
   }
 }
@@ -257,11 +258,17 @@ fn Search.first_broken(self, scope: [Int], grants: [Bool]) -> Int? {
   none
 }
 
-// Picks an undecided wish whose verdict could mend a broken rule.
-fn Search.suspect(self, broken: Int, known: [Bool?]) -> Int {
+// Picks the undecided wish that the most rules are waiting on, since deciding it deduces the most.
+fn Search.busiest(self, scope: [Int], known: [Bool?]) -> Int {
   claim 0 <= result < known.size and known[result] is none
 
-  if known[broken] is none { return broken }
-  @rules[broken].waits_on(known).first_where(wish => known[wish] is none)
+  var weights = List.filled(known.size, 0)
+  for wish in scope {
+    // A decided wish's rule is the nearest to breaking, so it counts for more.
+    weight = if known[wish] is none { 1 } else { 4 }
+    for other in @rules[wish].waits_on(known) { weights[other] += weight }
+  }
+
+  scope.filter(wish => known[wish] is none).max_by(wish => weights[wish])
     else panic("a rule that waits on nothing was already deduced")
 }
