@@ -1,6 +1,7 @@
 import cli
 import io
 import ./genie { Genie }
+import ./layout
 
 // A genie who grants wishes about wishes. Type one on each line, or "help".
 data Options {}
@@ -26,6 +27,17 @@ fn converse() {
 // The genie's lines are indented, to set them apart from what's typed.
 fn say(lines: [Text]) {
   if lines.is_empty() { return }
-  for line in lines { Console.print("  {line}") }
+
+  // A pipe or a file gets each line unbroken.
+  columns = if Terminal.size(:output) is :ok(width, _) and width > 0 {
+    width
+  } else {
+    Int.max_value()
+  }
+
+  for line in lines {
+    for row in layout.wrap("  {line}", columns) { Console.print(row) }
+  }
+
   Console.print("")
 }

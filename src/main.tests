@@ -1,4 +1,4 @@
-import server/scenarios { CommandResult, run_command }
+import server/scenarios { becomes_true, run_command, start_command }
 
 fn transcript(input: Str) -> Text {
   result = run_command("", input: input)
@@ -35,5 +35,17 @@ test "a whole conversation" with scenarios {
     expect transcript("Kindly refuse this wish\n").contains("wish 1 chases its own tail")
     expect transcript("quit\nI wish for a palace\n") == transcript("")
     expect run_command("--nope").exit_code == 2
+  })
+}
+
+test "on a terminal, he answers each line as it comes, within its width" with scenarios {
+  scenarios.run(main, autostart: false, () => {
+    process = start_command("", has_terminal: true)
+    process.type_text("I wish for a cat if there is no cat\n")
+    expect becomes_true(1s, () => process.terminal_output().contains("Will you withdraw wish 1?"))
+
+    process.type_text("quit\n")
+    expect process.wait_for_exit(1s) == 0
+    expect process.terminal_output().lines().all(line => line.size <= 80)
   })
 }
