@@ -1,29 +1,27 @@
 // Turns the wishes into rules. A wish is granted exactly when all that it needs is so, and no wish
 // that blocks it is granted.
 import ./logic { Rule }
-import ./thing { Thing }
+import ./thing { Outline, Thing }
 import ./wish { Condition, Span, Wish }
 
 // The terms on which the `active` wishes would be granted, if all the others were withdrawn.
 pub type Terms {
   pub readonly wishes: [Wish],
   pub readonly active: [Size],
-  // For each key of a thing, the wishes that ask for one.
-  givers: Map<Text, List<Size>>,
+  // Each thing that's asked for, with the wish that asks.
+  gifts: List<(Size, Outline)>,
   // For each wish, those that stop it from being granted when they are.
   pub readonly blockers: List<List<Size>>,
 }
 
 pub fn Terms.new(wishes: [Wish], active: [Size]) -> Terms {
-  var givers = Map<Text, List<Size>>()
+  var gifts = List<(Size, Outline)>()
   for wish in active {
     :things(things) = wishes[wish].ask else continue
-    for thing in things {
-      for key in thing.keys() { givers.get_or_insert(key, []).push(wish) }
-    }
+    for thing in things { gifts.push((wish, thing.outline())) }
   }
 
-  var terms = Terms { wishes, active, givers, blockers: List.filled(wishes.size, []) }
+  var terms = Terms { wishes, active, gifts, blockers: List.filled(wishes.size, []) }
   for wish in active {
     for victim in terms.victims(wish) {
       // An endorsement that has come true can't be refused, so it's the canceler that gives way.
@@ -81,7 +79,10 @@ pub fn Terms.members(self, span: Span, owner: Size) -> List<Size> {
   @active.filter(wish => span.covers(owner, wish))
 }
 
-fn Terms.givers_of(self, thing: Thing) -> List<Size> { @givers.get(thing.key()) else [] }
+fn Terms.givers_of(self, thing: Thing) -> List<Size> {
+  key = thing.key()
+  @gifts.filter_map(((wish, outline)) => if outline.answers_to(key) { some(wish) } else { none })
+}
 
 fn verdicts(wishes: [Size], wanted: Bool) -> List<Rule> {
   wishes.map(wish => Rule.verdict(wish, wanted))

@@ -14,25 +14,29 @@ pub fn Thing.text(self) -> Text {
   if @article.is_empty() { @noun } else { "{@article} {@noun}" }
 }
 
-// The spelling by which things are compared, which ignores case and regular plurals.
-pub fn Thing.key(self) -> Text { unicode.lower(@noun).words().map(stem).join(" ") }
+// The words by which things are compared, which ignore case and regular plurals.
+pub fn Thing.key(self) -> List<Text> { unicode.lower(@noun).words().map(stem) }
 
-// The keys that this thing answers to. A golden palace of ice is also a golden palace, a palace of
-// ice and a palace, but it isn't ice. Gold and silver is both gold and silver.
-pub fn Thing.keys(self) -> Set<Text> {
-  var keys = Set.of([@key()])
+// A thing's key, ready to be compared with others. The first `head_size` words say what kind of
+// thing it is, and `ends` has the places where a name for it may stop.
+pub type Outline { key: List<Text>, head_size: Size, ends: List<Size> }
+
+pub fn Thing.outline(self) -> Outline {
   words = unicode.lower(@noun).words().map(word => Text(word))
-  stems = words.map(word => stem(word))
   head_size = words.find_where(word => joining_words.has(word)) else words.size
 
-  for start in 0..head_size {
-    end = words[start..head_size].find_where(word => word == "and") else head_size - start
-    keys.add(stems[start..start + end].join(" "))
-    keys.add(stems[start..head_size].join(" "))
-    keys.add(stems[start..].join(" "))
+  var ends: List<Size> = [words.size, head_size]
+  for at, word in words[..head_size] {
+    if word == "and" { ends.push(at) }
   }
 
-  keys
+  Outline { key: @key(), head_size, ends }
+}
+
+// A golden palace of ice is also a golden palace, a palace of ice and a palace, but it isn't ice.
+// Gold and silver is both gold and silver.
+pub fn Outline.answers_to(self, key: [Text]) -> Bool {
+  @key == key or @ends.any(end => end - key.size < @head_size and @key[..end].ends_with(key))
 }
 
 // Cuts a singular and its plural down to the same letters, as "ruby" and "rubies" to "rubi".

@@ -1,5 +1,5 @@
 fn answers_to(noun: Str, name: Str) -> Bool {
-  Thing { article: "a", noun }.keys().has(Thing { article: "", noun: name }.key())
+  Thing { article: "a", noun }.outline().answers_to(Thing { article: "", noun: name }.key())
 }
 
 test "a thing answers to its kind, with or without its trimmings" {

@@ -26,6 +26,11 @@ has 'wish 401 chases its own tail'
 repeat 100 'cancel all other wishes' | "$PROGRAM" > out
 [ "$(grep -c 'Wish 1 stands alone' out)" = 100 ]
 
+# A thing with a very long name.
+{ echo "I wish for a $(repeat 100000 very | tr '\n' ' ') big cat"; echo 'banish the big cat'; } |
+  "$PROGRAM" > out
+has 'I take back wish 1'
+
 # Bytes that aren't UTF-8, and a terminal escape.
 printf 'I wish for a \377\033[2J cat\n' | "$PROGRAM" > out
 has 'Wish 1 is granted.'
