@@ -60,4 +60,12 @@ pub fn Ledger.is_granted(self, wish: Int) -> Bool { @grants.get(wish) == true }
 pub fn Ledger.granted(self) -> List<Size> { @book.active.filter(wish => @grants[wish]) }
 
 // What the granted wishes have put in the world, in the order that it was wished for.
-pub fn Ledger.world(self) -> List<Thing> { @book.things_of(@granted()) }
+pub fn Ledger.world(self) -> List<Thing> {
+  claim every thing: Thing {
+    result.has(thing) == any wish in @book.active {
+      @grants[wish] and @book.wishes[wish].ask is :things(things) and things.has(thing)
+    }
+  }
+
+  @book.things_of(@granted())
+}

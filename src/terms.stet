@@ -1,6 +1,6 @@
 // Turns the wishes into rules. A wish is granted exactly when all that it needs is so, and no wish
 // that blocks it is granted.
-import ./logic { Rule }
+import ./logic { Rule, is_consistent, meets }
 import ./thing { Outline, Thing }
 import ./wish { Condition, Span, Wish }
 
@@ -14,7 +14,28 @@ pub type Terms {
   pub readonly blockers: List<List<Size>>,
 }
 
+// The wish `owner` asks, by number or as "this" or "the next", that `victim` be refused.
+pub spec fn names_for_refusal(wishes: [Wish], owner: Int, victim: Size) -> Bool {
+  0 <= owner < wishes.size
+    and victim < wishes.size
+    and wishes[owner].ask is :cancel(targets)
+    and targets.has(:one(victim))
+}
+
+spec fn are_at_odds(blockers: [List<Size>], owner: Size, victim: Size) -> Bool {
+  owner < blockers.size
+    and victim < blockers.size
+    and (blockers[owner].has(victim) or blockers[victim].has(owner))
+}
+
 pub fn Terms.new(wishes: [Wish], active: [Size]) -> Terms {
+  claim result.blockers.size == wishes.size
+  claim every owner in active {
+    every victim: Size {
+      if names_for_refusal(wishes, owner, victim) { are_at_odds(result.blockers, owner, victim) }
+    }
+  }
+
   var gifts = List<(Size, Outline)>()
   for wish in active {
     :things(things) = wishes[wish].ask else continue
@@ -22,8 +43,24 @@ pub fn Terms.new(wishes: [Wish], active: [Size]) -> Terms {
   }
 
   var terms = Terms { wishes, active, gifts, blockers: List.filled(wishes.size, []) }
-  for wish in active {
-    for victim in terms.victims(wish) {
+  for at, wish in active {
+    invariant terms.wishes == wishes and terms.blockers.size == wishes.size
+    invariant every owner in active[..at] {
+      every victim: Size {
+        if names_for_refusal(wishes, owner, victim) { are_at_odds(terms.blockers, owner, victim) }
+      }
+    }
+
+    spec before = terms.blockers
+    victims = terms.victims(wish)
+    for done, victim in victims {
+      invariant terms.wishes == wishes and terms.blockers.size == wishes.size
+      invariant every each in 0..wishes.size {
+        every blocker in before[each] { terms.blockers[each].has(blocker) }
+      }
+
+      invariant every each in victims[..done] { are_at_odds(terms.blockers, wish, each) }
+
       // An endorsement that has come true can't be refused, so it's the canceler that gives way.
       if wishes[victim].is_endorsement() {
         terms.blockers[wish].push(victim)
@@ -40,9 +77,31 @@ pub fn Terms.new(wishes: [Wish], active: [Size]) -> Terms {
 pub fn rules_among(wishes: [Wish], active: [Size]) -> List<Rule> {
   claim result.size == wishes.size
 
+  // Whatever else the rules say, a withdrawn wish is never granted, and nor is one that a granted
+  // wish names for refusal.
+  claim every grants: List<Bool> {
+    every wish in 0..wishes.size {
+      if is_consistent(grants, result) and grants[wish] {
+        active.has(wish) and every victim: Size {
+          if names_for_refusal(wishes, wish, victim) { not grants[victim] }
+        }
+      }
+    }
+  }
+
   terms = Terms(wishes, active)
   var rules = List.filled(wishes.size, Rule.any_of([]))
   for wish in active {
+    invariant rules.size == wishes.size
+    invariant every grants: List<Bool> {
+      every each in 0..wishes.size {
+        if meets(grants, rules[each]) {
+          active.has(each)
+            and every blocker in terms.blockers[each] { grants.get(blocker) == false }
+        }
+      }
+    }
+
     needs = terms.rule_for(wishes[wish].needs(), wish)
     rules[wish] = :all_of(verdicts(terms.blockers[wish], false) + [needs])
   }
@@ -65,6 +124,10 @@ pub fn Terms.rule_for(self, condition: Condition, owner: Size) -> Rule {
 
 // The wishes that `owner` asks to have refused, among those that have been made.
 fn Terms.victims(self, owner: Size) -> List<Size> {
+  claim every victim: Size {
+    if names_for_refusal(@wishes, owner, victim) { result.has(victim) }
+  }
+
   match @wishes[owner].ask {
     :things(_) | :endorse(_) => []
     :banish(thing) => @givers_of(thing)
