@@ -124,11 +124,6 @@ pub fn Rule.insist(self, wanted: Bool, edit known: List<Bool?>) -> Bool {
 
       var has_added = false
       for part in parts {
-        invariant narrows(known, old known)
-        invariant every grants: List<Bool> {
-          if agrees(grants, old known) and meets(grants, self) == wanted { agrees(grants, known) }
-        }
-
         if part.insist(wanted, edit known) { has_added = true }
       }
 
@@ -150,7 +145,6 @@ fn only_hope(parts: [Rule], wanted: Bool, known: [Bool?]) -> Size? {
 
   var hope: Size? = none
   for at, part in parts {
-    invariant if hope is some(only) { only < at }
     invariant every grants: List<Bool> {
       every each in 0..at {
         if agrees(grants, known) and meets(grants, parts[each]) == wanted { hope == each }

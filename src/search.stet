@@ -217,8 +217,6 @@ fn Search.deduce(self, scope: [Int], given: [Bool?]) -> List<Bool?>? {
     // Each pass runs the opposite way to the last, so a long chain is quick in either direction.
     var still_open = List<Int>(), has_added = false
     for wish in reverse open {
-      invariant @follows(known, given, scope) and every each in still_open { scope.has(each) }
-
       if @rules[wish].answer(known) is some(verdict) {
         if known[wish] == (not verdict) { return none }
         known[wish] = verdict

@@ -44,21 +44,14 @@ pub fn Terms.new(wishes: [Wish], active: [Size]) -> Terms {
 
   var terms = Terms { wishes, active, gifts, blockers: List.filled(wishes.size, []) }
   for at, wish in active {
-    invariant terms.wishes == wishes and terms.blockers.size == wishes.size
     invariant every owner in active[..at] {
       every victim: Size {
         if names_for_refusal(wishes, owner, victim) { are_at_odds(terms.blockers, owner, victim) }
       }
     }
 
-    spec before = terms.blockers
     victims = terms.victims(wish)
     for done, victim in victims {
-      invariant terms.wishes == wishes and terms.blockers.size == wishes.size
-      invariant every each in 0..wishes.size {
-        every blocker in before[each] { terms.blockers[each].has(blocker) }
-      }
-
       invariant every each in victims[..done] { are_at_odds(terms.blockers, wish, each) }
 
       // An endorsement that has come true can't be refused, so it's the canceler that gives way.
@@ -92,7 +85,6 @@ pub fn rules_among(wishes: [Wish], active: [Size]) -> List<Rule> {
   terms = Terms(wishes, active)
   var rules = List.filled(wishes.size, Rule.any_of([]))
   for wish in active {
-    invariant rules.size == wishes.size
     invariant every grants: List<Bool> {
       every each in 0..wishes.size {
         if meets(grants, rules[each]) {
