@@ -19,3 +19,19 @@
 5. He says that a wish could go either way exactly when it could.
 6. I have a palace exactly when a wish for one is granted.
 7. No wish is withdrawn unless I agree, and I can always back out of a paradox.
+
+## Other rules
+- Among outcomes that take back equally few grants, he prefers one that grants the new wish.
+- "The previous wish" is the latest one that hasn't been withdrawn. In `withdraw` and `why`, "this
+  wish" is the newest.
+- "And" binds more tightly than "or".
+- A line that he doesn't understand changes nothing, and uses no number.
+- Things match whatever their case, regular plural or trimmings: a golden palace of ice is a palace.
+- A wish for several things is granted or refused whole, so banishing one of them loses them all.
+- A wish to do or be something is granted as a license to.
+- His offers start with the one that ends the paradox at the cost of the fewest grants, and then the
+  newest wish. They may include a new wish that set the paradox loose but isn't needed for it.
+- `never mind` undoes every wish and withdrawal since the ledger was last consistent, and frees
+  those wishes' numbers.
+- Lines are wrapped on a terminal, and never in a pipe or a file. There's no prompt.
+- The end of input ends the run with exit code 0, even in the middle of a haggle.
