@@ -2,6 +2,9 @@ import ./ledger { Book, Ledger }
 import ./parse { Place }
 import ./words { Words }
 
+pub const turned_away =
+  "I don't follow, and I never guess at a wish. Say \"help\" for the forms I know."
+
 pub fn book_of(lines: [Str]) -> Book {
   var book = Book {}
   for line in lines {

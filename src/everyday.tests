@@ -1,0 +1,66 @@
+// Everyday lines that are easy to misread, with the genie's whole answer to each.
+import ./genie { Genie }
+import ./helpers { turned_away }
+
+fn Genie.answer(edit self, line: Str) -> Text { @hear(line).join("\n") }
+
+test "one wish banishes several things" {
+  var genie = Genie()
+  expect genie.answer("I wish for a palace") == """
+    Wish 1: you wish for a palace.
+    Wish 1 is granted.
+    Wish 1 stands alone.
+    I raise a palace out of the sand.
+    Around you: a palace.
+    """
+  expect genie.answer("I wish for a camel") == """
+    Wish 2: you wish for a camel.
+    Wish 2 is granted.
+    Wishes 1 and 2 stand together.
+    I clap twice, and the smoke clears to reveal a camel.
+    Around you: a palace and a camel.
+    """
+  expect genie.answer("Banish the palace and the camel") == """
+    Wish 3: you wish for no palace and no camel.
+    Wish 3 is granted.
+    I take back wish 1, because wish 3 allows no palace.
+    I take back wish 2, because wish 3 allows no camel.
+    Wish 3 stands alone.
+    I reclassify a palace and a camel as a mirage.
+    Around you: nothing but sand.
+    """
+  expect genie.answer("Cancel wish 3") == """
+    Wish 4: you wish that wish 3 be refused.
+    Wish 4 is granted.
+    I take back wish 3, because wish 4 cancels it.
+    I now grant wish 1, because wish 3, which would cancel it, is refused.
+    I now grant wish 2, because wish 3, which would cancel it, is refused.
+    Wishes 1, 2 and 4 stand together.
+    I pour a palace and a camel from the spout of the lamp.
+    Around you: a palace and a camel.
+    """
+}
+
+test "after no, each banished thing has its own no" {
+  var genie = Genie()
+  expect genie.answer("I wish for no palace and a camel") == turned_away
+  expect genie.answer("I wish there were no palace, no camel and no moat") == """
+    Wish 1: you wish for no palace, no camel and no moat.
+    Wish 1 is granted.
+    Wish 1 stands alone.
+    Around you: nothing but sand.
+    """
+  expect genie.answer("I wish for a moat and a camel") == """
+    Wish 2: you wish for a moat and a camel.
+    Wish 2 is refused for now, because wish 1 allows no camel.
+    Wish 1 stands alone.
+    Around you: nothing but sand.
+    """
+  expect genie.answer("I wish for a fig") == """
+    Wish 3: you wish for a fig.
+    Wish 3 is granted.
+    Wishes 1 and 3 stand together.
+    I rummage in my sleeve and produce a fig.
+    Around you: a fig.
+    """
+}
