@@ -6,14 +6,34 @@ import ./phrases
 table Item | noun: Str {
   palace   | "palace"
   camel    | "camel"
+  moat     | "moat"
 }
+
+table Divider | text: Str {
+  comma       | ", "
+  plain_and   | " and "
+  comma_and   | ", and "
+}
+
+// The ways to word a banishment. `each` comes before each thing.
+table Ban   | opening: Str               | each: Str | closing: Str {
+  banish    | "Banish "                  | "the"     | ""
+  you_would | "I wish you would banish " | "a"       | ""
+  for_no    | "I wish for "              | "no"      | ""
+  were_no   | "I wish there were "       | "no"      | ""
+  no_more   | "I wish I had "            | "no more" | ""
+  vanish    | "I wish "                  | "the"     | " would vanish"
+  disappear | "I want "                  | "the"     | " to disappear"
+}
+
+type Items = List<Item> where 1 <= it.size <= 3
 
 type Number = Int where 0 <= it < 6
 type Whom = one(Number) | itself | next | earlier | later | others
 type Fact = all_are(Whom, Bool) | one_is(Whom, Bool) | there_is(Item, Bool)
 type Proviso = only_if(Fact) | unless(Fact) | both(Fact, Fact) | either(Fact, Fact)
-type Desire = item(Item) | no_item(Item) | cancel(Whom) | grant(Whom)
-type Plan { desire: Desire, proviso: Proviso? }
+type Desire = items(Items) | no_items(Items, Ban) | cancel(Whom) | grant(Whom)
+type Plan { desire: Desire, proviso: Proviso?, divider: Divider = :comma }
 type Move = wish(Plan) | withdraw(Number) | yes | no | never_mind
 
 fn Whom.phrase(self, amount: Str) -> Text {
@@ -46,10 +66,14 @@ fn Move.line(self) -> Text {
   }
 }
 
+fn Plan.list(self, each: Str, items: [Item]) -> Text {
+  items.map(item => "{each} {item.noun}").join(@divider.text)
+}
+
 fn Plan.line(self) -> Text {
   ask = match @desire {
-    :item(item) => "I wish for a {item.noun}"
-    :no_item(item) => "I wish there were no {item.noun}"
+    :items(items) => "I wish for {@list("a", items)}"
+    :no_items(items, ban) => "{ban.opening}{@list(ban.each, items)}{ban.closing}"
     :cancel(whom) => "Cancel {whom.phrase("every")}"
     :grant(whom) => "I wish that {whom.phrase("every")} be granted"
   }
@@ -82,8 +106,12 @@ fn Model.meant(self, whom: Whom, own: Int) -> List<Int> {
 
 fn Model.desire(self, wish: Int) -> Desire? { (try try @plans.get(wish)).desire }
 
+fn Model.asks_for(self, wish: Int, item: Item) -> Bool {
+  @desire(wish) is some(:items(items)) and items.has(item)
+}
+
 fn Model.has_item(self, item: Item, grants: [Bool]) -> Bool {
-  @active().any(wish => grants[wish] and @desire(wish) == :item(item))
+  @active().any(wish => grants[wish] and @asks_for(wish, item))
 }
 
 // With `is_denied`, it asks for the opposite. Neither is so of a wish that hasn't been made.
@@ -101,7 +129,7 @@ fn Model.is_so(self, fact: Fact, own: Int, grants: [Bool], is_denied: Bool = fal
 fn Model.cancels(self, wish: Int, victim: Int) -> Bool {
   match @desire(wish) else return false {
     :cancel(whom) => @meant(whom, wish).has(victim)
-    :no_item(item) => @desire(victim) == :item(item)
+    :no_items(items, _) => items.any(item => @asks_for(victim, item))
     else => false
   }
 }
@@ -156,6 +184,12 @@ fn check_outcome(model: Model, before: [Bool], grants: [Bool], reply: Str) {
     expect world.contains(item.noun) == model.has_item(item, grants)
   }
 
+  // Whatever the rules say, nothing that a granted wish banishes is around me.
+  for wish in model.active() {
+    some(:no_items(items, _)) = model.desire(wish) else continue
+    expect not grants[wish] or not items.any(item => world.contains(item.noun))
+  }
+
   // Whatever the rules say, a granted cancellation has to have worked.
   for wish in model.active() {
     expect not grants[wish]
@@ -170,6 +204,15 @@ fn check_paradox(model: Model, circle: [Int], reply: Str) {
   }
 
   expect reply.contains("{phrases.names(circle)} chase")
+}
+
+// A banishment that's given as a reason names the first of its things that `wish` asks for.
+fn check_reason(model: Model, wish: Int, reply: Str) {
+  for other in model.active() {
+    some(:no_items(items, _)) = model.desire(other) else continue
+    named = reply.cut_text("wish {other + 1} allows no ").1 else continue
+    expect named.cut('.').0 == items.first_where(item => model.asks_for(wish, item))?.noun
+  }
 }
 
 // The wish that the genie's last question was about.
@@ -208,7 +251,11 @@ fn play(moves: [Move]) {
 
     expect (genie.haggle is none) == not model.outcomes().is_empty()
     offer = if genie.haggle is none { none } else { offered(reply) else offer }
-    for wish in model.active() { expect genie.hear("why {wish + 1}").size >= 2 }
+    for wish in model.active() {
+      explanation = genie.hear("why {wish + 1}")
+      expect explanation.size >= 2
+      check_reason(model, wish, explanation[1])
+    }
   }
 }
 
