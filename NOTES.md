@@ -19,6 +19,7 @@
 5. He says that a wish could go either way exactly when it could.
 6. I have a palace exactly when a wish for one is granted.
 7. No wish is withdrawn unless I agree, and I can always back out of a paradox.
+8. While a wish to banish things is granted, none of those things is around me.
 
 ## Other rules
 - Among outcomes that take back equally few grants, he prefers one that grants the new wish.
@@ -28,6 +29,10 @@
 - A line that he doesn't understand changes nothing, and uses no number.
 - Things match whatever their case, regular plural or trimmings: a golden palace of ice is a palace.
 - A wish for several things is granted or refused whole, so banishing one of them loses them all.
+- Any form of banishment may list several things, divided as in a wish for things. After "no", each
+  needs its own "no", or the line is turned away.
+- A banishment reads back as "no palace, no camel and no moat". As a reason, it names the first thing
+  in its list that the canceled wish asks for.
 - A wish to do or be something is granted as a license to.
 - His offers start with the one that ends the paradox at the cost of the fewest grants, and then the
   newest wish. They may include a new wish that set the paradox loose but isn't needed for it.

@@ -32,7 +32,7 @@ Some pairs to try, each on a fresh ledger:
 
 ## His rules
 - A wish is granted exactly when its condition is met and no granted wish cancels it. A wish for
-  no palace cancels every wish for one, earlier or later.
+  no palace and no camel cancels every wish for either, earlier or later.
 - A wish that others be granted is granted exactly when they are, and its own condition is met.
   It's then past canceling, so a wish to cancel it is refused.
 - A wish that hasn't been made is neither granted nor refused. A withdrawn one keeps its number and

@@ -138,14 +138,14 @@ fn parse_ask(take words: Words, place: Place) -> Ask {
   }
 
   if words.eat(["i were", "i was"]) { return license_to(words, "be ") }
-  if words.drop_last(vanishing_words) { return :banish(parse_thing(words)) }
+  if words.ends_with(vanishing_words) { return :banish(parse_vanishing(words)) }
 
   is_for_thing = words.eat(["there were", "there was", "there be", "there to be", "i had"])
   if not is_for and not is_for_thing and not words.starts_with(articles + ["my"]) {
     fail Problem.unclear
   }
 
-  if words.eat(["no more", "no", "not"]) { return :banish(parse_thing(words)) }
+  if words.eat(["no more", "no", "not"]) { return :banish(parse_absences(words)) }
   :things(parse_things(words))
 }
 
@@ -161,7 +161,7 @@ fn parse_order(edit words: Words, place: Place) -> Ask? {
   }
 
   if is_grant { fail Problem.unclear }
-  :banish(parse_thing(words))
+  :banish(parse_things(words))
 }
 
 // Reads "wish 2 were refused".
@@ -284,12 +284,32 @@ pub fn parse_target(edit words: Words, place: Place) -> Size? {
   found else fail Problem.no_previous
 }
 
-// Reads "a palace, a camel and some dates". "Fish and chips" is one thing.
-fn parse_things(take words: Words) -> List<Thing> {
-  separators: [Str] = [",", "and a", "and an", "and the", "and some"]
-  var things = [parse_thing(words.take_until(separators))].list()
-  while words.eat([", and", ",", "and"]) { things.push(parse_thing(words.take_until(separators))) }
-  things
+// Divides "a palace, a camel and some dates". "Fish and chips" is one name.
+fn split_names(take words: Words) -> List<Words> {
+  separators: [Str] = [",", "and a", "and an", "and the", "and some", "and no"]
+  var names: List<Words> = [words.take_until(separators)]
+  while words.eat([", and", ",", "and"]) { names.push(words.take_until(separators)) }
+  names
+}
+
+fn parse_things(take words: Words) -> List<Thing> { split_names(words).map(parse_thing) }
+
+// Reads what follows the first "no" of "no palace and no camel". Without a "no" of its own, the
+// camel might be wanted.
+fn parse_absences(take words: Words) -> List<Thing> {
+  var names = split_names(words)
+  for edit name in names[1..] {
+    if not name.eat(["no more", "no"]) { fail Problem.unclear }
+  }
+
+  names.map(parse_thing)
+}
+
+// Reads "the palace and the camel would vanish". The palace may have a verb of its own.
+fn parse_vanishing(take words: Words) -> List<Thing> {
+  var names = split_names(words)
+  for edit name in names { name.drop_last(vanishing_words) }
+  names.map(parse_thing)
 }
 
 fn parse_thing(take words: Words) -> Thing {

@@ -29,7 +29,15 @@ test "a banishment" {
     "I wish the palace would vanish",
     "banish the palace",
   )
-  expect ask_in(line) is :banish(thing) and thing.key() == a("palace").key()
+  expect ask_in(line) is :banish([thing]) and thing.key() == a("palace").key()
+}
+
+test "a banishment is divided as a wish for things is" {
+  line = each(
+    "banish a palace, and a bow and arrow",
+    "I wish a palace would vanish and a bow and arrow would disappear",
+  )
+  expect ask_in(line) == :banish([a("palace"), a("bow and arrow")])
 }
 
 test "a cancellation" {
@@ -67,6 +75,10 @@ test "what isn't understood isn't guessed at" {
     "I wish for wish 2 to be pondered",
     "I wish for a palace, no camel",
     "I wish for a palace and no camel",
+    "I wish for no palace, a camel",
+    "I wish for no palace, no camel and the moat",
+    "I wish for no palace and no",
+    "banish the palace and no camel",
     "I wish for a palace or a tent",
     "I wish for a palace, and cancel 2",
     "I wish for a hat when it rains",

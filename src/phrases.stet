@@ -46,7 +46,7 @@ pub fn verdict(is_granted: Bool) -> Str {
 pub fn reading(wish: Wish, own: Int) -> Text {
   ask = match wish.ask {
     :things(things) => "for {series(things.map(thing => thing.text()))}"
-    :banish(thing) => "for no {thing.noun}"
+    :banish(things) => "for {series(things.map(thing => "no {thing.noun}"))}"
     :cancel(targets) => "that {series(targets.map(target => target_name(target, own)))} be refused"
     :endorse(targets) => "that {series(targets.map(target => target_name(target, own)))} be granted"
   }

@@ -1,7 +1,8 @@
 // Says why a wish gets its verdict, in words that can follow "because".
 import ./phrases { name, names, series }
 import ./terms { Terms }
-import ./wish { Condition }
+import ./thing { Thing }
+import ./wish { Condition, Wish }
 
 // `known` has to hold enough verdicts to answer the wish's rule.
 pub fn reason(terms: Terms, wish: Size, known: [Bool?]) -> Text {
@@ -10,7 +11,8 @@ pub fn reason(terms: Terms, wish: Size, known: [Bool?]) -> Text {
     if blocker == wish { return "it demands its own refusal" }
     return match terms.wishes[blocker].ask {
       :endorse(_) => "{name(blocker)} has come true, and is past canceling"
-      :banish(thing) => "{name(blocker)} allows no {thing.noun}"
+      :banish(things) =>
+        "{name(blocker)} allows no {first_asked_for(terms.wishes[wish], things).noun}"
       :cancel(_) | :things(_) => "{name(blocker)} cancels it"
     }
   }
@@ -20,6 +22,13 @@ pub fn reason(terms: Terms, wish: Size, known: [Bool?]) -> Text {
   var facts = evidence(terms, needs, is_met, wish, known)
   if is_met { facts.append(cleared_way(terms, wish)) }
   if facts.is_empty() { "nothing stands in its way" } else { series(facts) }
+}
+
+fn first_asked_for(wish: Wish, banished: [Thing]) -> Thing {
+  :things(things) = wish.ask else panic("a banishment only blocks wishes for things")
+  outlines = things.map(thing => thing.outline())
+  banished.first_where(thing => thing.is_among(outlines))
+    else panic("a banishment only blocks wishes for what it names")
 }
 
 // Describes the blockers of a wish, when they're all refused.

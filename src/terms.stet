@@ -122,7 +122,7 @@ fn Terms.victims(self, owner: Size) -> List<Size> {
 
   match @wishes[owner].ask {
     :things(_) | :endorse(_) => []
-    :banish(thing) => @givers_of(thing)
+    :banish(things) => things.flat_map(thing => @givers_of(thing))
     :cancel(targets) => targets.flat_map(target => match target {
       :one(wish) => if wish < @wishes.size { [wish] } else { [] }
       :span(span) => @members(span, owner)

@@ -27,7 +27,7 @@ test "an endorsement that has come true can't be canceled" {
 }
 
 test "a banishment reaches earlier and later wishes" {
-  banish = Wish { ask: :banish(palace()) }
+  banish = Wish { ask: :banish([palace()]) }
   expect outcome([for_palace(), banish, for_palace()]) == [false, true, false]
   expect outcome([Wish { ..for_palace(), condition: :exists(palace(), false) }]) is none
 }

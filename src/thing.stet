@@ -39,6 +39,12 @@ pub fn Outline.answers_to(self, key: [Text]) -> Bool {
   @key == key or @ends.any(end => end - key.size < @head_size and @key[..end].ends_with(key))
 }
 
+// Says whether any of the others answers to this thing's name.
+pub fn Thing.is_among(self, others: [Outline]) -> Bool {
+  key = @key()
+  others.any(other => other.answers_to(key))
+}
+
 // Cuts a singular and its plural down to the same letters, as "ruby" and "rubies" to "rubi".
 fn stem(word: Str) -> Text {
   singular = if word.ends_with("ss") { word } else { word.trim_suffix("s") }

@@ -5,7 +5,7 @@ pub data Wish { ask: Ask, condition: Condition = :all_of([]) }
 
 pub type Ask =
   | things(List<Thing>)
-  | banish(Thing)  // Cancels every wish for such a thing.
+  | banish(List<Thing>)  // Cancels every wish for any such thing.
   | cancel(List<Target>)
   | endorse(List<Target>)  // Asks that other wishes be granted, and comes true when they are.
 

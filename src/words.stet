@@ -35,6 +35,8 @@ pub fn Words.text(self) -> Text { @typed[@at..].join(" ").replace(" ,", ",") }
 
 pub fn Words.starts_with(self, phrases: [Str]) -> Bool { @match_at(@at, phrases) is not none }
 
+pub fn Words.ends_with(self, phrases: [Str]) -> Bool { @find_ending(phrases) is not none }
+
 pub fn Words.contains(self, phrases: [Str]) -> Bool { @find(phrases) is not none }
 
 // Reads the first of the phrases that comes next, and returns its place in the list.
@@ -56,15 +58,9 @@ pub fn Words.eat_digits(edit self) -> Text? {
 
 // Removes one of the phrases from the end.
 pub fn Words.drop_last(edit self, phrases: [Str]) -> ignorable Bool {
-  for phrase in phrases {
-    start = @typed.size - phrase.words().count()
-    if start >= @at and @match_at(start, [phrase]) is not none {
-      @typed.truncate(start)
-      return true
-    }
-  }
-
-  false
+  start = @find_ending(phrases) else return false
+  @typed.truncate(start)
+  true
 }
 
 pub fn Words.drop_courtesies(edit self) {
@@ -91,6 +87,15 @@ pub fn Words.attempt<T, E>(edit self, parse: fn(edit Words) -> T? fails E) -> T?
 fn Words.find(self, phrases: [Str]) -> Size? {
   for start in @at..@typed.size {
     if @match_at(start, phrases) is not none { return start }
+  }
+
+  none
+}
+
+fn Words.find_ending(self, phrases: [Str]) -> Size? {
+  for phrase in phrases {
+    start = @typed.size - phrase.words().count()
+    if start >= @at and @match_at(start, [phrase]) is not none { return start }
   }
 
   none
