@@ -64,3 +64,39 @@ test "after no, each banished thing has its own no" {
     Around you: a fig.
     """
 }
+
+test "not if and except when mean unless" {
+  var genie = Genie()
+  expect genie.answer("I wish for a moat, but not if there is a palace") == """
+    Wish 1: you wish for a moat, if you have no palace.
+    Wish 1 is granted.
+    Wish 1 stands alone.
+    I raise a moat out of the sand.
+    Around you: a moat.
+    """
+  expect genie.answer("I wish for a tent except when there is a palace") == """
+    Wish 2: you wish for a tent, if you have no palace.
+    Wish 2 is granted.
+    Wishes 1 and 2 stand together.
+    I clap twice, and the smoke clears to reveal a tent.
+    Around you: a moat and a tent.
+    """
+  expect genie.answer("I wish for a flag only when there is a palace") == """
+    Wish 3: you wish for a flag, if you have a palace.
+    Wish 3 is refused for now, because you have no palace.
+    Wishes 1 and 2 stand together.
+    Around you: a moat and a tent.
+    """
+  expect genie.answer("I wish for a fig even if there is a palace") == turned_away
+  expect genie.answer("I wish for a palace") == """
+    Wish 4: you wish for a palace.
+    Wish 4 is granted.
+    I take back wish 1, because you have a palace.
+    I take back wish 2, because you have a palace.
+    I now grant wish 3, because you have a palace.
+    Wishes 3 and 4 stand together.
+    I sigh, and the dunes close over a moat and a tent.
+    I pour a flag and a palace from the spout of the lamp.
+    Around you: a flag and a palace.
+    """
+}
