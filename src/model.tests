@@ -1,6 +1,7 @@
 // Plays random conversations against a model that tries every set of grants. The model is written
 // from README.md's rules, and shares nothing with the genie but the lines that it types.
 import ./genie { Genie }
+import ./helpers { turned_away }
 import ./phrases
 
 table Item | noun: Str {
@@ -26,12 +27,31 @@ table Ban   | opening: Str               | each: Str | closing: Str {
   disappear | "I want "                  | "the"     | " to disappear"
 }
 
+// The ways to bring in a condition, and what each means.
+table Hinge     | text: Str         | sense: Sense {
+  plain_if      | " if"             | :only_if
+  plain_when    | " when"           | :only_if
+  only_if       | ", but only if"   | :only_if
+  only_when     | " only when"      | :only_if
+  but_only_when | ", but only when" | :only_if
+  unless        | " unless"         | :unless
+  not_if        | ", but not if"    | :unless
+  not_when      | " but not when"   | :unless
+  except_if     | ", except if"     | :unless
+  except_when   | " except when"    | :unless
+  even_if       | " even if"        | :unclear
+  even_when     | ", even when"     | :unclear
+  just_if       | ", but just if"   | :unclear
+  just_when     | " just when"      | :unclear
+}
+
+type Sense = only_if | unless | unclear
 type Items = List<Item> where 1 <= it.size <= 3
 
 type Number = Int where 0 <= it < 6
 type Whom = one(Number) | itself | next | earlier | later | others
 type Fact = all_are(Whom, Bool) | one_is(Whom, Bool) | there_is(Item, Bool)
-type Proviso = only_if(Fact) | unless(Fact) | both(Fact, Fact) | either(Fact, Fact)
+type Proviso = single(Hinge, Fact) | both(Fact, Fact) | either(Fact, Fact)
 type Desire = items(Items) | no_items(Items, Ban) | cancel(Whom) | grant(Whom)
 type Plan { desire: Desire, proviso: Proviso?, divider: Divider = :comma }
 type Move = wish(Plan) | withdraw(Number) | yes | no | never_mind
@@ -79,11 +99,14 @@ fn Plan.line(self) -> Text {
   }
 
   match @proviso else return ask {
-    :only_if(fact) => "{ask} if {fact.phrase()}"
-    :unless(fact) => "{ask} unless {fact.phrase()}"
+    :single(hinge, fact) => "{ask}{hinge.text} {fact.phrase()}"
     :both(a, b) => "{ask} if {a.phrase()} and {b.phrase()}"
     :either(a, b) => "{ask} if {a.phrase()} or {b.phrase()}"
   }
+}
+
+fn Plan.is_unclear(self) -> Bool {
+  @proviso is some(:single(hinge, _)) and hinge.sense is :unclear
 }
 
 // A withdrawn wish is none.
@@ -138,8 +161,7 @@ fn Model.deserves(self, wish: Int, grants: [Bool]) -> Bool {
   plan = @plans[wish] else return false
   is_met = match plan.proviso {
     none => true
-    some(:only_if(fact)) => @is_so(fact, wish, grants)
-    some(:unless(fact)) => @is_so(fact, wish, grants, is_denied: true)
+    some(:single(hinge, fact)) => @is_so(fact, wish, grants, is_denied: hinge.sense is :unless)
     some(:both(a, b)) => @is_so(a, wish, grants) and @is_so(b, wish, grants)
     some(:either(a, b)) => @is_so(a, wish, grants) or @is_so(b, wish, grants)
   }
@@ -226,6 +248,13 @@ fn play(moves: [Move]) {
   for move in moves {
     // The model tries 2^n sets of grants.
     if move is :wish(_) and model.plans.size == 7 { continue }
+
+    if move is :wish(plan) and plan.is_unclear() {
+      untouched = genie
+      expect genie.hear(move.line()) == [turned_away]
+      expect genie == untouched
+      continue
+    }
 
     before = genie.ledger.grants
     reply = genie.hear(move.line()).join("\n")

@@ -106,6 +106,32 @@ test "a condition can come first or last" {
   expect wish_in(line) == Wish { ask: :things([a("camel")]), condition: :verdict(5, true) }
 }
 
+test "not or except before if or when means unless, wherever the clause stands" {
+  hinge = "{each("not", "except")} {each("if", "when")}"
+  (before, after) = each(
+    ("I wish for a camel ", ""),
+    ("Cancel wish 1, but ", " or a tent"),
+    ("I wish for a camel if 1 is granted, but ", ""),
+    ("I wish for a camel if there is a tent ", ""),
+    ("", ", I wish for a camel"),
+  )
+  expect wish_in("{before}{hinge} there is a palace{after}")
+    == wish_in("{before}unless there is a palace{after}")
+}
+
+test "only when means if, and even or just is turned away, wherever the clause stands" {
+  (before, after) = each(
+    ("I wish for a camel ", ""),
+    ("I wish for a camel if there is a tent ", ""),
+    ("", ", I wish for a camel"),
+  )
+  expect wish_in("{before}only when there is a palace{after}")
+    == wish_in("{before}if there is a palace{after}")
+
+  hinge = "{each("even", "just", "not even")} {each("if", "when")}"
+  expect wish_in("{before}{hinge} there is a palace{after}") fails Problem.unclear
+}
+
 test "conditions on several wishes" {
   expect condition_in("if wishes 1 and 2 are refused")
     == :all_of([:verdict(0, false), :verdict(1, false)])
