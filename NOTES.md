@@ -20,13 +20,15 @@
 6. I have a palace exactly when a wish for one is granted.
 7. No wish is withdrawn unless I agree, and I can always back out of a paradox.
 8. While a wish to banish things is granted, none of those things is around me.
+9. A line that he turns away changes nothing and uses no number.
 
 ## Other rules
 - Among outcomes that take back equally few grants, he prefers one that grants the new wish.
 - "The previous wish" is the latest one that hasn't been withdrawn. In `withdraw` and `why`, "this
   wish" is the newest.
 - "And" binds more tightly than "or".
-- A line that he doesn't understand changes nothing, and uses no number.
+- "Not" or "except" before "if" or "when" means "unless", and "only when" means "if". "Even" or
+  "just" before "if" or "when" is turned away.
 - Things match whatever their case, regular plural or trimmings: a golden palace of ice is a palace.
 - A wish for several things is granted or refused whole, so banishing one of them loses them all.
 - Any form of banishment may list several things, divided as in a wish for things. After "no", each

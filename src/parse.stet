@@ -26,7 +26,8 @@ const articles: [Str] = ["a", "an", "the", "some", "any", "all", "every", "anoth
 
 const clause_starts: [Str] = [
   "if and only if", "only if", "if", "unless", "provided that", "provided", "as long as",
-  "so long as", "depending on", "when", "whenever", "while",
+  "so long as", "depending on", "when", "whenever", "while", "only when", "not if", "not when",
+  "except if", "except when", "even if", "even when", "just if", "just when",
 ]
 
 const ordinals: [Str] = [
@@ -62,7 +63,9 @@ fn parse_clauses(edit words: Words, place: Place) -> List<Condition> {
   var conditions = List<Condition>()
   while words.choose(clause_starts) is some(choice) {
     conditions.push(match clause_starts[choice] {
-      "unless" => parse_condition(edit words, place).opposite()
+      "unless" | "not if" | "not when" | "except if" | "except when" =>
+        parse_condition(edit words, place).opposite()
+      "even if" | "even when" | "just if" | "just when" => fail Problem.unclear
       "depending on" => subject_is(parse_subject(edit words, place) else fail Problem.unclear, true)
       else => parse_condition(edit words, place)
     })
@@ -84,7 +87,7 @@ fn parse_condition(edit words: Words, place: Place) -> Condition {
       break
     }
 
-    words.eat(["if"])
+    words.eat(["if", "only when"])
     tests.push(parse_test(edit words, place, is_first: false))
   }
 

@@ -123,6 +123,7 @@ test "only when means if, and even or just is turned away, wherever the clause s
   (before, after) = each(
     ("I wish for a camel ", ""),
     ("I wish for a camel if there is a tent ", ""),
+    ("I wish for a camel if there is a tent, and ", ""),
     ("", ", I wish for a camel"),
   )
   expect wish_in("{before}only when there is a palace{after}")
