@@ -100,3 +100,38 @@ test "not if and except when mean unless" {
     Around you: a flag and a palace.
     """
 }
+
+test "a sentence banishes or is turned away, and never becomes a thing" {
+  var genie = Genie()
+  expect genie.answer("I wish for a palace") == """
+    Wish 1: you wish for a palace.
+    Wish 1 is granted.
+    Wish 1 stands alone.
+    I raise a palace out of the sand.
+    Around you: a palace.
+    """
+  expect genie.answer("I wish my palace had a moat") == turned_away
+  expect genie.answer("I wish the palace would go away") == """
+    Wish 2: you wish for no palace.
+    Wish 2 is granted.
+    I take back wish 1, because wish 2 allows no palace.
+    Wish 2 stands alone.
+    With my apologies, I let the wind have a palace.
+    Around you: nothing but sand.
+    """
+  expect genie.answer("withdraw 2") == """
+    I rule a neat line through wish 2.
+    I now grant wish 1, because nothing stands in its way.
+    Wish 1 stands alone.
+    I clap twice, and the smoke clears to reveal a palace.
+    Around you: a palace.
+    """
+  expect genie.answer("I wish the palace didn't exist") == """
+    Wish 3: you wish for no palace.
+    Wish 3 is granted.
+    I take back wish 1, because wish 3 allows no palace.
+    Wish 3 stands alone.
+    I reclassify a palace as a mirage.
+    Around you: nothing but sand.
+    """
+}
