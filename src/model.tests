@@ -25,6 +25,9 @@ table Ban   | opening: Str               | each: Str | closing: Str {
   no_more   | "I wish I had "            | "no more" | ""
   vanish    | "I wish "                  | "the"     | " would vanish"
   disappear | "I want "                  | "the"     | " to disappear"
+  go_away   | "I wish that "             | "the"     | " would go away"
+  not_exist | "I wish "                  | "the"     | " didn't exist"
+  did_not   | "I wish "                  | "the"     | " did not exist"
 }
 
 // The ways to bring in a condition, and what each means.

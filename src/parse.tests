@@ -3,6 +3,8 @@ fn wish_in(line: Str) -> Wish { parse(Words(line), Place { own: 4, previous: 2 }
 fn ask_in(line: Str) -> Ask { wish_in(line).ask }
 fn a(noun: Str) -> Thing { Thing { article: "a", noun } }
 
+type Letter = u8 where 'a' <= it <= 'z'
+
 test "a wish for things" {
   line = each(
     "I wish for a palace.",
@@ -91,6 +93,15 @@ test "what isn't understood isn't guessed at" {
     own: 0,
     previous: none,
   }) fails Problem.no_previous
+}
+
+test "without for, a verb that he doesn't know is turned away" (verb: List<Letter>) {
+  opening = each("I wish", "I wish that", "Wish")
+  subject = each("the palace", "a camel", "my palace", "some dates", "every cat", "gold")
+  object = each("", " gold", " a moat", " in the sun")
+  expect wish_in(
+    "{opening} {subject} z{verb.map(letter => "{Char(letter)}").join("")}{object}"
+  ) fails Problem.unclear
 }
 
 fn condition_in(clause: Str) -> Condition { wish_in("I wish for a camel {clause}").condition }
