@@ -35,6 +35,8 @@
   needs its own "no", or the line is turned away.
 - A banishment reads back as "no palace, no camel and no moat". As a reason, it names the first thing
   in its list that the canceled wish asks for.
+- "Would go away" and "didn't exist" banish, as "would vanish" does. After "I wish" with no "for", a
+  sentence is turned away unless he knows its verb. So is "I wish a palace", which has none.
 - A wish to do or be something is granted as a license to.
 - His offers start with the one that ends the paradox at the cost of the fewest grants, and then the
   newest wish. They may include a new wish that set the paradox loose but isn't needed for it.

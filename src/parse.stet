@@ -19,7 +19,7 @@ const helping_verbs: [Str] = ["to", "would", "will", "should", "has", "had", "ge
 
 const vanishing_words: [Str] = [
   "would vanish", "to vanish", "would disappear", "to disappear", "were gone", "was gone",
-  "be gone",
+  "be gone", "would go away", "didn't exist", "did not exist",
 ]
 
 const articles: [Str] = ["a", "an", "the", "some", "any", "all", "every", "another"]
@@ -124,7 +124,8 @@ fn subject_is(subject: Subject, verdict: Bool) -> Condition {
 }
 
 fn parse_ask(take words: Words, place: Place) -> Ask {
-  if not words.eat(["i wish", "wish", "i want"]) {
+  is_want = words.eat(["i want"])
+  if not is_want and not words.eat(["i wish", "wish"]) {
     return parse_order(edit words, place) else fail Problem.unclear
   }
 
@@ -143,10 +144,11 @@ fn parse_ask(take words: Words, place: Place) -> Ask {
   if words.eat(["i were", "i was"]) { return license_to(words, "be ") }
   if words.ends_with(vanishing_words) { return :banish(parse_vanishing(words)) }
 
+  // A thing follows "I want", but a whole sentence follows a bare "I wish", so it needs a known
+  // verb.
   is_for_thing = words.eat(["there were", "there was", "there be", "there to be", "i had"])
-  if not is_for and not is_for_thing and not words.starts_with(articles + ["my"]) {
-    fail Problem.unclear
-  }
+    or (is_want and words.starts_with(articles + ["my"]))
+  if not is_for and not is_for_thing { fail Problem.unclear }
 
   if words.eat(["no more", "no", "not"]) { return :banish(parse_absences(words)) }
   :things(parse_things(words))
