@@ -135,3 +135,49 @@ test "a sentence banishes or is turned away, and never becomes a thing" {
     Around you: nothing but sand.
     """
 }
+
+test "he only cancels what has been wished for, and this means this wish" {
+  var genie = Genie()
+  expect genie.answer("I wish for a palace") == """
+    Wish 1: you wish for a palace.
+    Wish 1 is granted.
+    Wish 1 stands alone.
+    I raise a palace out of the sand.
+    Around you: a palace.
+    """
+  expect genie.answer("Cancel both") == turned_away
+  expect genie.answer("Cancel the camel") == turned_away
+  expect genie.answer("Refuse this") == """
+    Wish 2: you wish that this wish be refused.
+    A paradox! No set of grants is consistent: wish 2 chases its own tail.
+      Wish 2: you wish that this wish be refused.
+    Put the other wishes out of play, and walk around it with me.
+      Suppose I grant wish 2.
+        But then wish 2 must be refused, because it demands its own refusal.
+      So suppose I refuse wish 2.
+        But then wish 2 must be granted, because its refusal is just what it asked for.
+    Every road ends in a contradiction, so the world stays as it was until we agree.
+    Will you withdraw wish 2? It would cost you nothing that I've granted.
+    (Say "yes" or "no", withdraw another, wish your way out, or say "never mind".)
+    """
+  expect genie.answer("yes") == """
+    I rule a neat line through wish 2.
+    The paradox is gone. I can breathe.
+    Wish 1 stands alone.
+    Around you: a palace.
+    """
+  expect genie.answer("Cancel the palace") == """
+    Wish 3: you wish for no palace.
+    Wish 3 is granted.
+    I take back wish 1, because wish 3 allows no palace.
+    Wish 3 stands alone.
+    I reclassify a palace as a mirage.
+    Around you: nothing but sand.
+    """
+  expect genie.answer("Banish the camel") == """
+    Wish 4: you wish for no camel.
+    Wish 4 is granted.
+    Wishes 3 and 4 stand together.
+    Around you: nothing but sand.
+    """
+}
