@@ -1,3 +1,5 @@
+import ./helpers { turned_away }
+
 fn genie_after(lines: [Str]) -> Genie {
   var genie = Genie()
   for line in lines { _ = genie.hear(line) }
@@ -58,6 +60,21 @@ test "a withdrawal that can't be made changes nothing" {
   expect genie.answer("withdraw 1, 3") == "You haven't made wish 3 yet."
   expect genie.answer(each("yes", "no", "never mind")) == nothing_to_haggle
   expect genie.book().active == [0]
+}
+
+test "a thing can be canceled while an active wish asks for it, whatever its verdict" {
+  var genie = genie_after([
+    "I wish for golden figs if there is a camel",
+    "I wish for tea",
+    "withdraw 2",
+    "banish the moat",
+    "refuse this",
+    "I wish for jam",
+  ])
+  expect genie.answer("cancel the {each("camel", "tea", "moat", "fig and the tea")}") == turned_away
+  expect genie.answer("cancel the fig and the jam")
+    .starts_with("Wish 6: you wish for no fig and no jam.")
+  expect genie.answer("withdraw this").starts_with("I rule a neat line through wish 6.")
 }
 
 test "the ledger shows where each wish stands" {

@@ -16,18 +16,25 @@ table Divider | text: Str {
   comma_and   | ", and "
 }
 
-// The ways to word a banishment. `each` comes before each thing.
-table Ban   | opening: Str               | each: Str | closing: Str {
-  banish    | "Banish "                  | "the"     | ""
-  you_would | "I wish you would banish " | "a"       | ""
-  for_no    | "I wish for "              | "no"      | ""
-  were_no   | "I wish there were "       | "no"      | ""
-  no_more   | "I wish I had "            | "no more" | ""
-  vanish    | "I wish "                  | "the"     | " would vanish"
-  disappear | "I want "                  | "the"     | " to disappear"
-  go_away   | "I wish that "             | "the"     | " would go away"
-  not_exist | "I wish "                  | "the"     | " didn't exist"
-  did_not   | "I wish "                  | "the"     | " did not exist"
+// The ways to word a banishment. `each` comes before each thing. Some only reach things that an
+// active wish asks for.
+table Ban      | opening: Str               | each: Str | closing: Str     | needs_a_wish: Bool {
+  banish       | "Banish "                  | "the"     | ""               | false
+  you_would    | "I wish you would banish " | "a"       | ""               | false
+  for_no       | "I wish for "              | "no"      | ""               | false
+  were_no      | "I wish there were "       | "no"      | ""               | false
+  no_more      | "I wish I had "            | "no more" | ""               | false
+  vanish       | "I wish "                  | "the"     | " would vanish"  | false
+  disappear    | "I want "                  | "the"     | " to disappear"  | false
+  go_away      | "I wish that "             | "the"     | " would go away" | false
+  not_exist    | "I wish "                  | "the"     | " didn't exist"  | false
+  did_not      | "I wish "                  | "the"     | " did not exist" | false
+  cancel       | "Cancel "                  | "the"     | ""               | true
+  refuse       | "Kindly refuse "           | "the"     | ""               | true
+  revoke       | "I wish to revoke "        | "the"     | ""               | true
+  deny         | "Deny me "                 | "a"       | ""               | true
+  undo         | "I wish you would undo "   | "the"     | ""               | true
+  do_not_grant | "Don't grant "             | "the"     | ""               | true
 }
 
 // The ways to bring in a condition, and what each means.
@@ -52,7 +59,7 @@ type Sense = only_if | unless | unclear
 type Items = List<Item> where 1 <= it.size <= 3
 
 type Number = Int where 0 <= it < 6
-type Whom = one(Number) | itself | next | earlier | later | others
+type Whom = one(Number) | itself | bare_this | next | earlier | later | others
 type Fact = all_are(Whom, Bool) | one_is(Whom, Bool) | there_is(Item, Bool)
 type Proviso = single(Hinge, Fact) | both(Fact, Fact) | either(Fact, Fact)
 type Desire = items(Items) | no_items(Items, Ban) | cancel(Whom) | grant(Whom)
@@ -63,6 +70,7 @@ fn Whom.phrase(self, amount: Str) -> Text {
   match self {
     :one(wish) => "wish {wish + 1}"
     :itself => "this wish"
+    :bare_this => "this"
     :next => "the next wish"
     :earlier => "{amount} earlier wish"
     :later => "{amount} later wish"
@@ -108,10 +116,6 @@ fn Plan.line(self) -> Text {
   }
 }
 
-fn Plan.is_unclear(self) -> Bool {
-  @proviso is some(:single(hinge, _)) and hinge.sense is :unclear
-}
-
 // A withdrawn wish is none.
 type Model { plans: List<Plan?> = [] }
 
@@ -122,7 +126,7 @@ fn Model.active(self) -> List<Int> {
 fn Model.meant(self, whom: Whom, own: Int) -> List<Int> {
   match whom {
     :one(wish) => [wish]
-    :itself => [own]
+    :itself | :bare_this => [own]
     :next => [own + 1]
     :earlier => @active().filter(wish => wish < own)
     :later => @active().filter(wish => wish > own)
@@ -134,6 +138,13 @@ fn Model.desire(self, wish: Int) -> Desire? { (try try @plans.get(wish)).desire 
 
 fn Model.asks_for(self, wish: Int, item: Item) -> Bool {
   @desire(wish) is some(:items(items)) and items.has(item)
+}
+
+fn Model.turns_away(self, plan: Plan) -> Bool {
+  if plan.proviso is some(:single(hinge, _)) and hinge.sense is :unclear { return true }
+  plan.desire is :no_items(items, ban)
+    and ban.needs_a_wish
+    and not items.all(item => @active().any(wish => @asks_for(wish, item)))
 }
 
 fn Model.has_item(self, item: Item, grants: [Bool]) -> Bool {
@@ -252,7 +263,7 @@ fn play(moves: [Move]) {
     // The model tries 2^n sets of grants.
     if move is :wish(_) and model.plans.size == 7 { continue }
 
-    if move is :wish(plan) and plan.is_unclear() {
+    if move is :wish(plan) and model.turns_away(plan) {
       untouched = genie
       expect genie.hear(move.line()) == [turned_away]
       expect genie == untouched

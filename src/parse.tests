@@ -66,6 +66,29 @@ test "wishes about this wish, the next, and several" {
   expect ask_in("grant every wish") == :endorse([:span(:whole)])
 }
 
+test "a bare this means this wish, wherever it stands" {
+  (before, after) = each(
+    ("Refuse ", ""),
+    ("Banish ", " if there is a cat"),
+    ("Grant ", " and the next"),
+    ("Cancel 1, ", ", and 2"),
+    ("I wish ", " weren't granted"),
+    ("I wish ", " would come true"),
+    ("I wish for ", " to be refused"),
+    ("I want a cat if ", " comes true"),
+    ("I want a cat if ", " or 1 is granted"),
+    ("I want a cat depending on ", " unless there is a dog"),
+    ("Depending on ", " I wish for a cat"),
+  )
+  expect wish_in("{before}this{after}") == wish_in("{before}this wish{after}")
+}
+
+test "a bare this is never a thing, though a name may begin with it" {
+  line = each("I wish for this", "I wish this would vanish", "Banish the palace, this")
+  expect wish_in(line) fails Problem.unclear
+  expect ask_in("Banish this palace") == :banish([Thing { article: "", noun: "this palace" }])
+}
+
 test "what isn't understood isn't guessed at" {
   line = each(
     "",
