@@ -26,6 +26,10 @@
 - Among outcomes that take back equally few grants, he prefers one that grants the new wish.
 - "The previous wish" is the latest one that hasn't been withdrawn. In `withdraw` and `why`, "this
   wish" is the newest.
+- A bare "this" means "this wish", so it's never the name of a thing.
+- After cancel, refuse, revoke, deny, undo or "do not grant", words that name no wish are a
+  banishment only if an active wish asks for each thing, whether that wish is granted, refused or on
+  the table. Otherwise the line is turned away. "Banish" may name anything.
 - "And" binds more tightly than "or".
 - "Not" or "except" before "if" or "when" means "unless", and "only when" means "if". "Even" or
   "just" before "if" or "when" is turned away.

@@ -34,7 +34,15 @@ pub fn read_command(line: Str, book: Book) -> Command {
     return :why(existing_wishes(words, book))
   }
 
-  :wish(parse.parse(words, Place { own: book.wishes.size, previous: book.active.last() }))
+  :wish(parse.parse(words, next_place(book)))
+}
+
+pub fn next_place(book: Book) -> Place {
+  Place {
+    own: book.wishes.size,
+    previous: book.active.last(),
+    asked_for: book.things_of(book.active),
+  }
 }
 
 table fixed_command(text: Str) -> Command? {

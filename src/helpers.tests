@@ -1,5 +1,6 @@
+import ./command { next_place }
 import ./ledger { Book, Ledger }
-import ./parse { Place }
+import ./parse
 import ./words { Words }
 
 pub const turned_away =
@@ -7,13 +8,7 @@ pub const turned_away =
 
 pub fn book_of(lines: [Str]) -> Book {
   var book = Book {}
-  for line in lines {
-    book.add(parse.parse(Words(line), Place {
-      own: book.wishes.size,
-      previous: book.active.last(),
-    }))
-  }
-
+  for line in lines { book.add(parse.parse(Words(line), next_place(book))) }
   book
 }
 

@@ -3,8 +3,9 @@ import ./thing { Thing }
 import ./wish { Ask, Condition, Span, Target, Wish }
 import ./words { Words }
 
-// Where the new wish will stand. `previous` is the latest wish that hasn't been withdrawn.
-pub data Place { own: Size, previous: Size? }
+// Where the new wish will stand. `previous` is the latest wish that hasn't been withdrawn, and
+// `asked_for` has the things that the active wishes ask for.
+pub data Place { own: Size, previous: Size?, asked_for: List<Thing> = [] }
 
 pub type Problem = unclear | no_previous | bad_number | more_wishes
 
@@ -29,6 +30,14 @@ const clause_starts: [Str] = [
   "so long as", "depending on", "when", "whenever", "while", "only when", "not if", "not when",
   "except if", "except when", "even if", "even when", "just if", "just when",
 ]
+
+// What can follow a reference to a wish. Before any other word, "this" begins a name.
+const after_a_wish: List<Str> = linking_verbs
+  + helping_verbs
+  + granted_words
+  + refused_words
+  + clause_starts
+  + ["not", "never", ",", "and", "or", "but", "then", "i wish"]
 
 const ordinals: [Str] = [
   "first", "second", "third", "fourth", "fifth", "sixth", "seventh", "eighth", "ninth", "tenth",
@@ -157,6 +166,7 @@ fn parse_ask(take words: Words, place: Place) -> Ask {
 // Reads "cancel wish 2", "grant the next wish" or "banish the palace".
 fn parse_order(edit words: Words, place: Place) -> Ask? {
   is_grant = words.eat(["grant"])
+  is_banish = words.starts_with(["banish"])
   if not is_grant and not words.eat(refusing_verbs) { return none }
   if words.eat(["me"]) and is_grant { return :things(parse_things(words)) }
 
@@ -166,7 +176,13 @@ fn parse_order(edit words: Words, place: Place) -> Ask? {
   }
 
   if is_grant { fail Problem.unclear }
-  :banish(parse_things(words))
+  things = parse_things(words)
+  if is_banish { return :banish(things) }
+
+  // The "both" of "cancel both" looks like any other name, but nobody has wished for one.
+  asked_for = place.asked_for.map(thing => thing.outline())
+  if not things.all(thing => thing.is_among(asked_for)) { fail Problem.unclear }
+  :banish(things)
 }
 
 // Reads "wish 2 were refused".
@@ -270,6 +286,9 @@ pub fn parse_target(edit words: Words, place: Place) -> Size? {
   }
 
   if words.eat(["this very wish", "this wish", "this one", "itself"]) { return place.own }
+  if words.eat(["this"]) {
+    return if words.is_finished() or words.starts_with(after_a_wish) { place.own } else { none }
+  }
 
   words.eat(["the", "my"])
   found: Size? = if words.eat(["next"]) {
@@ -331,7 +350,9 @@ fn parse_thing(take words: Words) -> Thing {
   }
 
   is_more_than_a_name = words.contains(linking_verbs + refusing_verbs + ["no", "or"])
-  if is_more_than_a_name or words.starts_with(["it", "that", "them"]) { fail Problem.unclear }
+  is_pronoun =
+    words.starts_with(["it", "that", "them"]) or words.text().equals_no_case_ascii("this")
+  if is_more_than_a_name or is_pronoun { fail Problem.unclear }
   Thing { article, noun: plain_text(words) }
 }
 
