@@ -181,3 +181,44 @@ test "he only cancels what has been wished for, and this means this wish" {
     Around you: nothing but sand.
     """
 }
+
+test "a palace near the sea is a palace, and a moat without one isn't" {
+  var genie = Genie()
+  expect genie.answer("I wish for a palace near the sea") == """
+    Wish 1: you wish for a palace near the sea.
+    Wish 1 is granted.
+    Wish 1 stands alone.
+    I raise a palace near the sea out of the sand.
+    Around you: a palace near the sea.
+    """
+  expect genie.answer("I wish for a moat without a palace") == """
+    Wish 2: you wish for a moat without a palace.
+    Wish 2 is granted.
+    Wishes 1 and 2 stand together.
+    I clap twice, and the smoke clears to reveal a moat without a palace.
+    Around you: a palace near the sea and a moat without a palace.
+    """
+  expect genie.answer("I wish for a full moon if there is a moat") == """
+    Wish 3: you wish for a full moon, if you have a moat.
+    Wish 3 is granted.
+    Wishes 1, 2 and 3 stand together.
+    I rummage in my sleeve and produce a full moon.
+    Around you: a palace near the sea, a moat without a palace and a full moon.
+    """
+  expect genie.answer("Banish the palace") == """
+    Wish 4: you wish for no palace.
+    Wish 4 is granted.
+    I take back wish 1, because wish 4 allows no palace.
+    Wishes 2, 3 and 4 stand together.
+    I sigh, and the dunes close over a palace near the sea.
+    Around you: a moat without a palace and a full moon.
+    """
+  expect genie.answer("Banish the moon") == """
+    Wish 5: you wish for no moon.
+    Wish 5 is granted.
+    I take back wish 3, because wish 5 allows no moon.
+    Wishes 2, 4 and 5 stand together.
+    I fold a full moon back into the lamp.
+    Around you: a moat without a palace.
+    """
+}
