@@ -13,6 +13,26 @@ test "a thing doesn't answer to its trimmings alone" {
   expect not answers_to("cape", "cap")
 }
 
+// Written out from the rules, so that a word that's missing from the code's list is noticed.
+const trimming_starts: [Str] = [
+  "of", "with", "in", "on", "at", "by", "for", "from", "to", "full", "made", "that", "which",
+  "named", "called", "near", "under", "over", "above", "below", "behind", "beside", "beneath",
+  "inside", "outside", "around", "beyond", "without", "like",
+]
+
+test "every kind of trimming ends the kind, and none begins at the first word" {
+  start = trimming_starts[each(0..trimming_starts.size)]
+  for first in ["", "golden"] + trimming_starts {
+    kind = "{first} palace"
+    expect answers_to(kind, "palace")
+    for trimmings in ["{start} the sea", "{start.upper_ascii()} a moat by the sea"] {
+      noun = "{kind} {trimmings}"
+      expect ["palace", kind, "palace {trimmings}", noun].all(name => answers_to(noun, name))
+      expect not ["sea", "moat", start, trimmings].any(name => answers_to(noun, name))
+    }
+  }
+}
+
 expect answers_to("gold and silver", each("gold", "silver", "gold and silver"))
 
 test "plurals match their singulars" {
