@@ -33,7 +33,6 @@
 - "And" binds more tightly than "or".
 - "Not" or "except" before "if" or "when" means "unless", and "only when" means "if". "Even" or
   "just" before "if" or "when" is turned away.
-- Things match whatever their case, regular plural or trimmings: a golden palace of ice is a palace.
 - A wish for several things is granted or refused whole, so banishing one of them loses them all.
 - Any form of banishment may list several things, divided as in a wish for things. After "no", each
   needs its own "no", or the line is turned away.

@@ -40,6 +40,21 @@ Some pairs to try, each on a fresh ledger:
 - A change that makes a paradox stays on the table, and the world stays as it was, until you
   withdraw something, wish your way out or say `never mind`.
 
+## How he reads a name
+He knows no more English than these rules.
+- A list is divided at each comma, and at "and" before "a", "an", "the", "some" or "no". Any other
+  "and" stays inside one name. So fish and chips is one thing, which goes if you banish either, but
+  `Banish fish and chips` spares a plain fish, and "my palace and my camel" is one thing too.
+- A name is an article, if it has one, then a kind, and then any trimmings. Those begin at of, with,
+  in, on, at, by, for, from, to, full, made, that, which, named, called, near, under, over, above,
+  below, behind, beside, beneath, inside, outside, around, beyond, without or like, but never at the
+  first word of the kind. So an inside joke is a joke, and a full moon is a moon.
+- A thing answers to the last words of its kind, with all of its trimmings or none. A golden palace
+  near the sea is a palace and a golden palace, but it isn't a sea.
+- Case and regular plurals don't matter, though he misses a few, such as buses and ashes. He doesn't
+  know irregular plurals, so mice aren't a mouse.
+- He doesn't count things. Three camels are camels, and banishing a camel takes them all.
+
 ## How sure he is
 Each wish is translated into a rule of logic. For those rules, it's **proved** that:
 - The grants in the ledger always satisfy every rule, and he finds a paradox only when no set of

@@ -7,7 +7,8 @@ pub data Thing { article: Text, noun: Text }
 // In "palace of ice", these end the part that says what kind of thing it is.
 const joining_words: List<Text> = [
   "of", "with", "in", "on", "at", "by", "for", "from", "to", "full", "made", "that", "which",
-  "named", "called",
+  "named", "called", "near", "under", "over", "above", "below", "behind", "beside", "beneath",
+  "inside", "outside", "around", "beyond", "without", "like",
 ]
 
 pub fn Thing.text(self) -> Text {
@@ -23,7 +24,7 @@ pub type Outline { key: List<Text>, head_size: Size, ends: List<Size> }
 
 pub fn Thing.outline(self) -> Outline {
   words = unicode.lower(@noun).words().map(word => Text(word))
-  head_size = words.find_where(word => joining_words.has(word)) else words.size
+  head_size = size_of_head(words)
 
   var ends: List<Size> = [words.size, head_size]
   for at, word in words[..head_size] {
@@ -31,6 +32,15 @@ pub fn Thing.outline(self) -> Outline {
   }
 
   Outline { key: @key(), head_size, ends }
+}
+
+// Trimmings never begin at the first word, so that a full moon is a moon.
+fn size_of_head(words: [Text]) -> Size {
+  for at in 1..words.size {
+    if joining_words.has(words[at]) { return at }
+  }
+
+  words.size
 }
 
 // A golden palace of ice is also a golden palace, a palace of ice and a palace, but it isn't ice.
