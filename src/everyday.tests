@@ -222,3 +222,28 @@ test "a palace near the sea is a palace, and a moat without one isn't" {
     Around you: a moat without a palace.
     """
 }
+
+test "too and now aren't part of a name, and nor is but not" {
+  var genie = Genie()
+  expect genie.answer("I wish for a palace too") == """
+    Wish 1: you wish for a palace.
+    Wish 1 is granted.
+    Wish 1 stands alone.
+    I raise a palace out of the sand.
+    Around you: a palace.
+    """
+  expect genie.answer("I wish for a moat if there is neither a palace nor a camel") == turned_away
+  expect genie.answer("I wish for a moat but not a palace") == turned_away
+  expect genie.answer("Banish the palace now") == """
+    Wish 2: you wish for no palace.
+    Wish 2 is granted.
+    I take back wish 1, because wish 2 allows no palace.
+    Wish 2 stands alone.
+    With my apologies, I let the wind have a palace.
+    Around you: nothing but sand.
+    """
+  expect genie.answer("ledger") == """
+    Wish 1: you wish for a palace. [refused]
+    Wish 2: you wish for no palace. [granted]
+    """
+}
