@@ -8,6 +8,11 @@ test "palaces appear and vanish" {
   expect world_of(lines[..each(2, 4)]) == []
 }
 
+test "a license is banished by the words that it was wished in" {
+  deed = each("fly again", "fly as well", "fly, too")
+  expect world_of(["I wish I could {deed}", "banish the license to {deed}"]) == []
+}
+
 test "a wish that depends on the next one waits for it" {
   first = "I wish for a palace if the next wish is {each("granted", "refused")}"
   expect world_of([first]) == []

@@ -1,3 +1,5 @@
+import ./phrases
+
 // Reads the line as wish 5, where wish 4 has been withdrawn.
 fn wish_in(line: Str) -> Wish { parse(Words(line), Place { own: 4, previous: 2 }) }
 fn ask_in(line: Str) -> Ask { wish_in(line).ask }
@@ -125,6 +127,63 @@ test "without for, a verb that he doesn't know is turned away" (verb: List<Lette
   expect wish_in(
     "{opening} {subject} z{verb.map(letter => "{Char(letter)}").join("")}{object}"
   ) fails Problem.unclear
+}
+
+// The words before and after each place where a name can stand.
+const name_places: [(Str, Str)] = [
+  ("I wish for a ", ""),
+  ("I wish I had a ", " and a camel"),
+  ("Grant me a camel, a ", " if 1 is granted"),
+  ("Banish the ", ""),
+  ("Banish the ", ", the camel"),
+  ("I wish for no ", " and no camel"),
+  ("I wish there were no camel and no ", ""),
+  ("I wish the ", " would vanish"),
+  ("I wish for a camel unless there is a ", ""),
+  ("If there is no ", " or a tent, I wish for a camel"),
+]
+
+const endings: [Str] = [" too", " again", " now", " anymore", " as well", " AGAIN now"]
+
+test "an afterthought is dropped from the end of any name, and nowhere else" {
+  (before, after) = name_places[each(0..name_places.size)]
+  for name in ["palace", "well", "palace near the sea", "now famous tattoo"] {
+    plain = wish_in("{before}{name}{after}")
+    expect phrases.reading(plain, 4).contains(name)
+    for ending in endings { expect wish_in("{before}{name}{ending}{after}") == plain }
+  }
+
+  for ending in endings {
+    expect wish_in("{before}{ending}{after}") fails Problem.unclear
+  }
+}
+
+test "an afterthought may follow a comma, or a verb that banishes" {
+  (before, after) = each(
+    ("I wish for a palace", ""),
+    ("Banish the palace and the camel", ""),
+    ("I wish the palace didn't exist", ""),
+    ("I wish the palace would go away", " if there is a camel"),
+  )
+  for ending in endings {
+    expect wish_in("{before}{ending}{after}") == wish_in("{before}{after}")
+    expect wish_in("{before},{ending}{after}") == wish_in("{before}{after}")
+  }
+}
+
+test "a word that makes more than a name is turned away anywhere before the trimmings" {
+  (before, after) = name_places[each(0..name_places.size)]
+  for word in ["a", "an", "not", "nor", "but", "instead", "NOT"] {
+    for name in ["the {word} palace", "moat {word} palace", "full moat {word} red palace of ice"] {
+      expect wish_in("{before}{name}{after}") fails Problem.unclear
+    }
+  }
+}
+
+test "trimmings and deeds may have those words" {
+  expect ask_in("I wish for a palace with a moat but not an ox")
+    == :things([a("palace with a moat but not an ox")])
+  expect ask_in("I wish I were a king again") == :things([a("license to be a king again")])
 }
 
 fn condition_in(clause: Str) -> Condition { wish_in("I wish for a camel {clause}").condition }
