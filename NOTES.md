@@ -40,7 +40,10 @@
   in its list that the canceled wish asks for.
 - "Would go away" and "didn't exist" banish, as "would vanish" does. After "I wish" with no "for", a
   sentence is turned away unless he knows its verb. So is "I wish a palace", which has none.
-- A wish to do or be something is granted as a license to.
+- A wish to do or be something is granted as a license to. It keeps its words, as in "a license to
+  be a king again".
+- "Too", "now" and the like may also follow a comma at the end of a list, or a verb that banishes,
+  as in "I wish the palace didn't exist anymore". A name that has nothing else is turned away.
 - His offers start with the one that ends the paradox at the cost of the fewest grants, and then the
   newest wish. They may include a new wish that set the paradox loose but isn't needed for it.
 - `never mind` undoes every wish and withdrawal since the ledger was last consistent, and frees

@@ -25,6 +25,10 @@ const vanishing_words: [Str] = [
 
 const articles: [Str] = ["a", "an", "the", "some", "any", "all", "every", "another"]
 
+// Before a name's trimmings, these show that it's more than a name, as "a moat but not a palace"
+// is.
+const stray_words: List<Text> = ["a", "an", "not", "nor", "but", "instead"]
+
 const clause_starts: [Str] = [
   "if and only if", "only if", "if", "unless", "provided that", "provided", "as long as",
   "so long as", "depending on", "when", "whenever", "while", "only when", "not if", "not when",
@@ -151,6 +155,8 @@ fn parse_ask(take words: Words, place: Place) -> Ask {
   }
 
   if words.eat(["i were", "i was"]) { return license_to(words, "be ") }
+
+  words.drop_afterthoughts()
   if words.ends_with(vanishing_words) { return :banish(parse_vanishing(words)) }
 
   // A thing follows "I want", but a whole sentence follows a bare "I wish", so it needs a known
@@ -311,6 +317,7 @@ pub fn parse_target(edit words: Words, place: Place) -> Size? {
 // Divides "a palace, a camel and some dates". "Fish and chips" is one name.
 fn split_names(take words: Words) -> List<Words> {
   separators: [Str] = [",", "and a", "and an", "and the", "and some", "and no"]
+  words.drop_afterthoughts()  // The comma of "a palace, too" divides nothing.
   var names: List<Words> = [words.take_until(separators)]
   while words.eat([", and", ",", "and"]) { names.push(words.take_until(separators)) }
   names
@@ -332,11 +339,16 @@ fn parse_absences(take words: Words) -> List<Thing> {
 // Reads "the palace and the camel would vanish". The palace may have a verb of its own.
 fn parse_vanishing(take words: Words) -> List<Thing> {
   var names = split_names(words)
-  for edit name in names { name.drop_last(vanishing_words) }
+  for edit name in names {
+    name.drop_afterthoughts()
+    name.drop_last(vanishing_words)
+  }
+
   names.map(parse_thing)
 }
 
 fn parse_thing(take words: Words) -> Thing {
+  words.drop_afterthoughts()
   if words.contains(["wishes"]) and not words.contains(refused_words + granted_words) {
     if words.contains(["more", "unlimited", "infinite", "extra"]) { fail Problem.more_wishes }
   }
@@ -353,7 +365,10 @@ fn parse_thing(take words: Words) -> Thing {
   is_pronoun =
     words.starts_with(["it", "that", "them"]) or words.text().equals_no_case_ascii("this")
   if is_more_than_a_name or is_pronoun { fail Problem.unclear }
-  Thing { article, noun: plain_text(words) }
+
+  named = Thing { article, noun: plain_text(words) }
+  if named.head().any(word => stray_words.has(word)) { fail Problem.unclear }
+  named
 }
 
 // The genie can't make anyone fly or be king, but he can do the paperwork.

@@ -1,5 +1,6 @@
 // The things that people wish for, and how one wish refers to another's thing.
 import unicode
+import ./words { afterthoughts }
 
 // `article` is "a", "the" or the like, and may be empty. `noun` is the rest, as it was typed.
 pub data Thing { article: Text, noun: Text }
@@ -11,19 +12,39 @@ const joining_words: List<Text> = [
   "inside", "outside", "around", "beyond", "without", "like",
 ]
 
+const idle_endings: List<List<Text>> =
+  afterthoughts.map(phrase => phrase.words().map(word => Text(word)))
+
 pub fn Thing.text(self) -> Text {
   if @article.is_empty() { @noun } else { "{@article} {@noun}" }
 }
 
+// The noun's words, in lower case. A license to fly again keeps its afterthought when it's read
+// back, but a name for it never has one, so that's left out here.
+fn Thing.words(self) -> List<Text> {
+  var words = unicode.lower(@noun).words().map(word => Text(word.trim_suffix(",")))
+  while idle_endings.first_where(ending => words.ends_with(ending)) is some(ending) {
+    words.truncate(words.size - ending.size)
+  }
+
+  words
+}
+
 // The words by which things are compared, which ignore case and regular plurals.
-pub fn Thing.key(self) -> List<Text> { unicode.lower(@noun).words().map(stem) }
+pub fn Thing.key(self) -> List<Text> { @words().map(word => stem(word)) }
+
+// The words that come before any trimmings.
+pub fn Thing.head(self) -> List<Text> {
+  words = @words()
+  copy words[..size_of_head(words)]
+}
 
 // A thing's key, ready to be compared with others. The first `head_size` words say what kind of
 // thing it is, and `ends` has the places where a name for it may stop.
 pub type Outline { key: List<Text>, head_size: Size, ends: List<Size> }
 
 pub fn Thing.outline(self) -> Outline {
-  words = unicode.lower(@noun).words().map(word => Text(word))
+  words = @words()
   head_size = size_of_head(words)
 
   var ends: List<Size> = [words.size, head_size]
@@ -31,7 +52,7 @@ pub fn Thing.outline(self) -> Outline {
     if word == "and" { ends.push(at) }
   }
 
-  Outline { key: @key(), head_size, ends }
+  Outline { key: words.map(word => stem(word)), head_size, ends }
 }
 
 // Trimmings never begin at the first word, so that a full moon is a moon.

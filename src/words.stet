@@ -3,6 +3,8 @@ import printf
 
 pub type Words { typed: List<Text>, at: Size = 0 }
 
+pub const afterthoughts: [Str] = ["too", "again", "now", "anymore", "as well"]
+
 const final_marks = ascii_set(".!?")
 
 // A comma is a word of its own, and contractions are spelled out.
@@ -66,6 +68,10 @@ pub fn Words.drop_last(edit self, phrases: [Str]) -> ignorable Bool {
 pub fn Words.drop_courtesies(edit self) {
   while @eat(["please", "kindly", "genie", ","]) {}
   while @drop_last(["please", "thanks", "thank you", ","]) {}
+}
+
+pub fn Words.drop_afterthoughts(edit self) {
+  while @drop_last(afterthoughts) { @drop_last([","]) }
 }
 
 // Reads up to the first of the phrases, or else to the end, and returns what it passed.
