@@ -107,8 +107,8 @@ pub fn Terms.rule_for(self, condition: Condition, owner: Size) -> Rule {
     :verdict(wish, wanted) => :verdict(wish, wanted)
     :each_in(span, wanted) => :all_of(verdicts(@members(span, owner), wanted))
     :some_in(span, wanted) => :any_of(verdicts(@members(span, owner), wanted))
-    :exists(thing, true) => :any_of(verdicts(@givers_of(thing), true))
-    :exists(thing, false) => :all_of(verdicts(@givers_of(thing), false))
+    :exists(thing, true) => :any_of(verdicts(@givers_of([thing]), true))
+    :exists(thing, false) => :all_of(verdicts(@givers_of([thing]), false))
     :all_of(parts) => :all_of(parts.map(part => @rule_for(part, owner)))
     :any_of(parts) => :any_of(parts.map(part => @rule_for(part, owner)))
   }
@@ -122,7 +122,7 @@ fn Terms.victims(self, owner: Size) -> List<Size> {
 
   match @wishes[owner].ask {
     :things(_) | :endorse(_) => []
-    :banish(things) => things.flat_map(thing => @givers_of(thing))
+    :banish(things) => @givers_of(things)
     :cancel(targets) => targets.flat_map(target => match target {
       :one(wish) => if wish < @wishes.size { [wish] } else { [] }
       :span(span) => @members(span, owner)
@@ -134,9 +134,14 @@ pub fn Terms.members(self, span: Span, owner: Size) -> List<Size> {
   @active.filter(wish => span.covers(owner, wish))
 }
 
-fn Terms.givers_of(self, thing: Thing) -> List<Size> {
-  key = thing.key()
-  @gifts.filter_map(((wish, outline)) => if outline.answers_to(key) { some(wish) } else { none })
+// The active wishes that ask for any of the things.
+fn Terms.givers_of(self, things: [Thing]) -> List<Size> {
+  keys = things.map(thing => thing.key())
+  @gifts.filter_map(((wish, outline)) => if keys.any(key => outline.answers_to(key)) {
+    some(wish)
+  } else {
+    none
+  })
 }
 
 fn verdicts(wishes: [Size], wanted: Bool) -> List<Rule> {

@@ -6,11 +6,11 @@ import ./words { afterthoughts }
 pub data Thing { article: Text, noun: Text }
 
 // In "palace of ice", these end the part that says what kind of thing it is.
-const joining_words: List<Text> = [
+const joining_words = Set<Text>.of([
   "of", "with", "in", "on", "at", "by", "for", "from", "to", "full", "made", "that", "which",
   "named", "called", "near", "under", "over", "above", "below", "behind", "beside", "beneath",
   "inside", "outside", "around", "beyond", "without", "like",
-]
+])
 
 const idle_endings: List<List<Text>> =
   afterthoughts.map(phrase => phrase.words().map(word => Text(word)))

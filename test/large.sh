@@ -31,6 +31,12 @@ repeat 100 'cancel all other wishes' | "$PROGRAM" > out
   "$PROGRAM" > out
 has 'I take back wish 1'
 
+# One wish for thousands of things, and one that cancels each by name.
+list() { seq 5000 | sed "s/.*/$1 cat&/" | paste -sd , - | sed 's/,/, /g'; }
+{ echo "I wish for $(list a)"; echo "cancel $(list the)"; } | "$PROGRAM" > out
+has 'no cat4999 and no cat5000.'
+has 'I take back wish 1, because wish 2 allows no cat1.'
+
 # Bytes that aren't UTF-8, and a terminal escape.
 printf 'I wish for a \377\033[2J cat\n' | "$PROGRAM" > out
 has 'Wish 1 is granted.'
