@@ -70,10 +70,13 @@ Each wish is translated into a rule of logic. For those rules, it's **proved** t
 - A withdrawn wish is never granted. Nor is one that a granted wish cancels by number, or as "this",
   "the next" or "the previous" wish.
 - The world holds just the things that the granted wishes ask for.
+- While a wish to banish things is granted, nothing in the world answers to any of their names.
 
-The rest is only **tested**: reading your English, the rest of the translation, the haggling, the
-walk around a paradox, and putting all of the above into words. Random conversations are compared
-with a model that tries every set of grants.
+It's also proved that a line that he can't read changes nothing and uses no number.
+
+The rest is only **tested**: reading your English, which lines he turns away, which things answer to
+a name, the rest of the translation, the haggling, the walk around a paradox, and putting all of the
+above into words. Random conversations are compared with a model that tries every set of grants.
 
 It isn't proved that he always answers, or how soon. Ledgers of a thousand wishes in chains, circles
 and pairs take under a second for each answer. But the problem is as hard as satisfiability, so if

@@ -54,6 +54,9 @@ pub fn Genie.book(self) -> read Book {
 }
 
 pub fn Genie.hear(edit self, line: Str) -> List<Text> {
+  // A line that he turns away changes nothing, and so uses no number.
+  claim read_command returned _ or identical(self, old self)
+
   command = read_command(line, @book()) catch problem { return [apology(problem)] }
   match command {
     :wish(wish) => @enter(wish)

@@ -67,5 +67,14 @@ pub fn Ledger.world(self) -> List<Thing> {
     }
   }
 
+  // Nothing that a granted wish banishes is around me.
+  claim every wish in @book.active {
+    if @grants[wish] and @book.wishes[wish].ask is :banish(kinds) {
+      every thing in result {
+        every kind in kinds { not thing.is_a(kind) }
+      }
+    }
+  }
+
   @book.things_of(@granted())
 }

@@ -13,6 +13,13 @@ pub type Terms {
   // For each wish, those that stop it from being granted when they are.
   pub readonly blockers: List<List<Size>>,
 }
+  claim every wish in @active { has_gifts_of(@gifts, @wishes, wish) }
+
+spec fn has_gifts_of(gifts: [(Size, Outline)], wishes: [Wish], wish: Size) -> Bool {
+  if wish < wishes.size and wishes[wish].ask is :things(things) {
+    every thing in things { gifts.has((wish, thing.outline())) }
+  }
+}
 
 // The wish `owner` asks, by number or as "this" or "the next", that `victim` be refused.
 pub spec fn names_for_refusal(wishes: [Wish], owner: Int, victim: Size) -> Bool {
@@ -20,6 +27,21 @@ pub spec fn names_for_refusal(wishes: [Wish], owner: Int, victim: Size) -> Bool 
     and victim < wishes.size
     and wishes[owner].ask is :cancel(targets)
     and targets.has(:one(victim))
+}
+
+// The wish asks for a thing of one of these kinds.
+spec fn asks_for(wish: Wish, kinds: [Thing]) -> Bool {
+  wish.ask is :things(things) and any thing in things {
+    any kind in kinds { thing.is_a(kind) }
+  }
+}
+
+// The wish `owner` banishes something that `victim` asks for.
+pub spec fn banishes(wishes: [Wish], owner: Int, victim: Size) -> Bool {
+  0 <= owner < wishes.size
+    and victim < wishes.size
+    and wishes[owner].ask is :banish(kinds)
+    and asks_for(wishes[victim], kinds)
 }
 
 spec fn are_at_odds(blockers: [List<Size>], owner: Size, victim: Size) -> Bool {
@@ -36,6 +58,12 @@ pub fn Terms.new(wishes: [Wish], active: [Size]) -> Terms {
     }
   }
 
+  claim every owner in active {
+    every victim in active {
+      if banishes(wishes, owner, victim) { are_at_odds(result.blockers, owner, victim) }
+    }
+  }
+
   var gifts = List<(Size, Outline)>()
   for wish in active {
     :things(things) = wishes[wish].ask else continue
@@ -47,6 +75,12 @@ pub fn Terms.new(wishes: [Wish], active: [Size]) -> Terms {
     invariant every owner in active[..at] {
       every victim: Size {
         if names_for_refusal(wishes, owner, victim) { are_at_odds(terms.blockers, owner, victim) }
+      }
+    }
+
+    invariant every owner in active[..at] {
+      every victim in active {
+        if banishes(wishes, owner, victim) { are_at_odds(terms.blockers, owner, victim) }
       }
     }
 
@@ -77,6 +111,17 @@ pub fn rules_among(wishes: [Wish], active: [Size]) -> List<Rule> {
       if is_consistent(grants, result) and grants[wish] {
         active.has(wish) and every victim: Size {
           if names_for_refusal(wishes, wish, victim) { not grants[victim] }
+        }
+      }
+    }
+  }
+
+  // Nor is a wish for anything that a granted wish banishes.
+  claim every grants: List<Bool> {
+    every wish in active {
+      every victim in active {
+        if is_consistent(grants, result) and banishes(wishes, wish, victim) {
+          not (grants[wish] and grants[victim])
         }
       }
     }
@@ -118,6 +163,10 @@ pub fn Terms.rule_for(self, condition: Condition, owner: Size) -> Rule {
 fn Terms.victims(self, owner: Size) -> List<Size> {
   claim every victim: Size {
     if names_for_refusal(@wishes, owner, victim) { result.has(victim) }
+  }
+
+  claim every victim in @active {
+    if banishes(@wishes, owner, victim) { result.has(victim) }
   }
 
   match @wishes[owner].ask {

@@ -70,6 +70,8 @@ pub fn Outline.answers_to(self, key: [Text]) -> Bool {
   @key == key or @ends.any(end => end - key.size < @head_size and @key[..end].ends_with(key))
 }
 
+pub spec fn Thing.is_a(self, kind: Thing) -> Bool { @outline().answers_to(kind.key()) }
+
 // Says whether any of the others answers to this thing's name.
 pub fn Thing.is_among(self, others: [Outline]) -> Bool {
   key = @key()
