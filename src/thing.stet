@@ -23,7 +23,8 @@ pub fn Thing.text(self) -> Text {
 // back, but a name for it never has one, so that's left out here.
 fn Thing.words(self) -> List<Text> {
   var words = unicode.lower(@noun).words().map(word => Text(word.trim_suffix(",")))
-  while idle_endings.first_where(ending => words.ends_with(ending)) is some(ending) {
+  while idle_endings.first_where(ending => words.size > ending.size and words.ends_with(ending))
+      is some(ending) {
     words.truncate(words.size - ending.size)
   }
 

@@ -35,6 +35,9 @@ test "every kind of trimming ends the kind, and none begins at the first word" {
 
 expect answers_to("gold and silver", each("gold", "silver", "gold and silver"))
 
+// "Banish too,," gives this name, which mustn't be cut down to nothing.
+expect not answers_to("gold and silver", "too,")
+
 test "plurals match their singulars" {
   expect answers_to("rubies", "ruby") and answers_to("fox", "foxes")
   expect answers_to("glass", "glasses") and answers_to("horse", "horses")
