@@ -1,15 +1,9 @@
 # Notes
 
 ## Open questions about the spec
-- **What makes a set of grants consistent?** The spec doesn't say. Here the genie must grant a wish
-  when its condition is met and no granted wish cancels it, and must refuse it otherwise. If he
-  could refuse wishes at will, refusing them all would dodge every paradox.
-- **What does "needed" mean?** One wish can silence another's paradox, so more wishes don't always
-  mean more trouble. Here the listed wishes are a paradox with all the others withdrawn, and stop
-  being one if any one of them is withdrawn too.
-- **What "disturbs" an earlier grant?** Here, only taking it back. Granting a wish that had been
-  refused disturbs nothing.
-- **Is the ledger saved?** The spec doesn't ask for that, so it lasts for one run.
+- **Should the rules for English reach a little further?** No rule covers these, so he misreads
+  them: "Banish my palace and my camel" and "Banish all the palaces" banish nothing, "I wish for the
+  palace to go away" is a wish for a thing, and "except while" is read as "if".
 
 ## Rules that must always hold
 1. The granted wishes satisfy every condition in the active ledger, even while we haggle.
@@ -23,6 +17,12 @@
 9. A line that he turns away changes nothing and uses no number.
 
 ## Other rules
+- A set of grants is consistent when it follows "His rules" in README.md. He can't refuse a wish at
+  will.
+- A paradox's wishes are "needed" when they're a paradox with all the others withdrawn, and stop
+  being one if any one of them is withdrawn too.
+- Only taking a grant back "disturbs" it. Granting a wish that had been refused disturbs nothing.
+- The ledger isn't saved, and lasts for one run.
 - Among outcomes that take back equally few grants, he prefers one that grants the new wish.
 - "The previous wish" is the latest one that hasn't been withdrawn. In `withdraw` and `why`, "this
   wish" is the newest.
@@ -36,8 +36,8 @@
 - A wish for several things is granted or refused whole, so banishing one of them loses them all.
 - Any form of banishment may list several things, divided as in a wish for things. After "no", each
   needs its own "no", or the line is turned away.
-- A banishment reads back as "no palace, no camel and no moat". As a reason, it names the first thing
-  in its list that the canceled wish asks for.
+- A banishment reads back as "no palace, no camel and no moat". As a reason, it names the first
+  thing in its list that the canceled wish asks for.
 - "Would go away" and "didn't exist" banish, as "would vanish" does. After "I wish" with no "for", a
   sentence is turned away unless he knows its verb. So is "I wish a palace", which has none.
 - A wish to do or be something is granted as a license to. It keeps its words, as in "a license to
