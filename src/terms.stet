@@ -1,6 +1,7 @@
 // Turns the wishes into rules. A wish is granted exactly when all that it needs is so, and no wish
 // that blocks it is granted.
 import ./logic { Rule, is_consistent, meets }
+import ./meaning { Outcome, asks_for, cancels, is_fair, is_within }
 import ./thing { Outline, Thing }
 import ./wish { Condition, Span, Wish }
 
@@ -13,7 +14,8 @@ pub type Terms {
   // For each wish, those that stop it from being granted when they are.
   pub readonly blockers: List<List<Size>>,
 }
-  claim every wish in @active { has_gifts_of(@gifts, @wishes, wish) }
+  claim every wish in @active { wish < @wishes.size and has_gifts_of(@gifts, @wishes, wish) }
+  claim every gift in @gifts { @active.has(gift.0) and is_gift_of(@wishes, gift.0, gift.1) }
 
 spec fn has_gifts_of(gifts: [(Size, Outline)], wishes: [Wish], wish: Size) -> Bool {
   if wish < wishes.size and wishes[wish].ask is :things(things) {
@@ -21,48 +23,38 @@ spec fn has_gifts_of(gifts: [(Size, Outline)], wishes: [Wish], wish: Size) -> Bo
   }
 }
 
-// The wish `owner` asks, by number or as "this" or "the next", that `victim` be refused.
-pub spec fn names_for_refusal(wishes: [Wish], owner: Int, victim: Size) -> Bool {
-  0 <= owner < wishes.size
-    and victim < wishes.size
-    and wishes[owner].ask is :cancel(targets)
-    and targets.has(:one(victim))
+spec fn is_gift_of(wishes: [Wish], wish: Size, outline: Outline) -> Bool {
+  wish < wishes.size
+    and wishes[wish].ask is :things(things)
+    and any thing in things { thing.outline() == outline }
 }
 
-// The wish asks for a thing of one of these kinds.
-spec fn asks_for(wish: Wish, kinds: [Thing]) -> Bool {
-  wish.ask is :things(things) and any thing in things {
-    any kind in kinds { thing.is_a(kind) }
+// `wish` gives way to `blocker`, because one of the `owners` cancels the other of the two.
+spec fn blocks(wishes: [Wish], active: [Size], owners: [Size], blocker: Size, wish: Size) -> Bool {
+  (owners.has(blocker)
+      and cancels(wishes, active, blocker, wish)
+      and wishes[wish].ask is not :endorse(_))
+    or (owners.has(wish)
+      and cancels(wishes, active, wish, blocker)
+      and wishes[blocker].ask is :endorse(_))
+}
+
+spec fn lists_blockers(
+  blockers: [List<Size>],
+  wishes: [Wish],
+  active: [Size],
+  owners: [Size],
+) -> Bool {
+  blockers.size == wishes.size and every wish in 0..wishes.size {
+    every blocker: Size {
+      blockers[wish].has(blocker) == blocks(wishes, active, owners, blocker, wish)
+    }
   }
-}
-
-// The wish `owner` banishes something that `victim` asks for.
-pub spec fn banishes(wishes: [Wish], owner: Int, victim: Size) -> Bool {
-  0 <= owner < wishes.size
-    and victim < wishes.size
-    and wishes[owner].ask is :banish(kinds)
-    and asks_for(wishes[victim], kinds)
-}
-
-spec fn are_at_odds(blockers: [List<Size>], owner: Size, victim: Size) -> Bool {
-  owner < blockers.size
-    and victim < blockers.size
-    and (blockers[owner].has(victim) or blockers[victim].has(owner))
 }
 
 pub fn Terms.new(wishes: [Wish], active: [Size]) -> Terms {
-  claim result.blockers.size == wishes.size
-  claim every owner in active {
-    every victim: Size {
-      if names_for_refusal(wishes, owner, victim) { are_at_odds(result.blockers, owner, victim) }
-    }
-  }
-
-  claim every owner in active {
-    every victim in active {
-      if banishes(wishes, owner, victim) { are_at_odds(result.blockers, owner, victim) }
-    }
-  }
+  claim result.wishes == wishes and result.active == active
+  claim lists_blockers(result.blockers, wishes, active, active)
 
   var gifts = List<(Size, Outline)>()
   for wish in active {
@@ -72,21 +64,23 @@ pub fn Terms.new(wishes: [Wish], active: [Size]) -> Terms {
 
   var terms = Terms { wishes, active, gifts, blockers: List.filled(wishes.size, []) }
   for at, wish in active {
-    invariant every owner in active[..at] {
-      every victim: Size {
-        if names_for_refusal(wishes, owner, victim) { are_at_odds(terms.blockers, owner, victim) }
-      }
-    }
-
-    invariant every owner in active[..at] {
-      every victim in active {
-        if banishes(wishes, owner, victim) { are_at_odds(terms.blockers, owner, victim) }
-      }
-    }
+    invariant lists_blockers(terms.blockers, wishes, active, active[..at])
 
     victims = terms.victims(wish)
     for done, victim in victims {
-      invariant every each in victims[..done] { are_at_odds(terms.blockers, wish, each) }
+      invariant terms.blockers.size == wishes.size
+      invariant every each in 0..wishes.size {
+        every blocker: Size {
+          terms.blockers[each].has(blocker)
+            == (blocks(wishes, active, active[..at], blocker, each)
+              or (blocker == wish
+                and victims[..done].has(each)
+                and wishes[each].ask is not :endorse(_))
+              or (each == wish
+                and victims[..done].has(blocker)
+                and wishes[blocker].ask is :endorse(_)))
+        }
+      }
 
       // An endorsement that has come true can't be refused, so it's the canceler that gives way.
       if wishes[victim].is_endorsement() {
@@ -100,9 +94,29 @@ pub fn Terms.new(wishes: [Wish], active: [Size]) -> Terms {
   terms
 }
 
+// The wish `owner` asks, by number or as "this" or "the next", that `victim` be refused.
+spec fn names_for_refusal(wishes: [Wish], owner: Int, victim: Size) -> Bool {
+  0 <= owner < wishes.size
+    and victim < wishes.size
+    and wishes[owner].ask is :cancel(targets)
+    and targets.has(:one(victim))
+}
+
+// The wish `owner` banishes something that `victim` asks for.
+spec fn banishes(wishes: [Wish], owner: Int, victim: Size) -> Bool {
+  0 <= owner < wishes.size
+    and wishes[owner].ask is :banish(kinds)
+    and any kind in kinds { asks_for(wishes, victim, kind) }
+}
+
 // Returns a rule for each wish. A withdrawn wish has one that's never met.
 pub fn rules_among(wishes: [Wish], active: [Size]) -> List<Rule> {
   claim result.size == wishes.size
+
+  // The rules allow every outcome that the wishes do, and no other.
+  claim every grants: List<Bool> {
+    is_consistent(grants, result) == is_fair(grants, wishes, active)
+  }
 
   // Whatever else the rules say, a withdrawn wish is never granted, and nor is one that a granted
   // wish names for refusal.
@@ -129,31 +143,58 @@ pub fn rules_among(wishes: [Wish], active: [Size]) -> List<Rule> {
 
   terms = Terms(wishes, active)
   var rules = List.filled(wishes.size, Rule.any_of([]))
-  for wish in active {
+  for at, wish in active {
+    invariant rules.size == wishes.size
     invariant every grants: List<Bool> {
       every each in 0..wishes.size {
-        if meets(grants, rules[each]) {
-          active.has(each)
-            and every blocker in terms.blockers[each] { grants.get(blocker) == false }
+        if grants.size == wishes.size {
+          meets(grants, rules[each])
+            == (active[..at].has(each) and Outcome { wishes, active, grants }.deserves(each))
         }
       }
     }
 
-    needs = terms.rule_for(wishes[wish].needs(), wish)
-    rules[wish] = :all_of(verdicts(terms.blockers[wish], false) + [needs])
+    rules[wish] = terms.rule_of(wish)
   }
 
   rules
 }
 
+// The whole rule for an active wish.
+fn Terms.rule_of(self, wish: Size) -> Rule {
+  proved require @active.has(wish) and lists_blockers(@blockers, @wishes, @active, @active)
+  claim every grants: List<Bool> {
+    if grants.size == @wishes.size { meets(grants, result) == @outcome(grants).deserves(wish) }
+  }
+
+  needs = @rule_for(@wishes[wish].needs(), wish)
+  :all_of(verdicts(@blockers[wish], false) + [needs])
+}
+
+spec fn Terms.outcome(self, grants: [Bool]) -> Outcome {
+  Outcome { wishes: @wishes, active: @active, grants }
+}
+
 // Translates one of the conditions of the wish `owner`.
 pub fn Terms.rule_for(self, condition: Condition, owner: Size) -> Rule {
+  claim every grants: List<Bool> {
+    if grants.size == @wishes.size {
+      meets(grants, result) == @outcome(grants).is_so(condition, owner)
+    }
+  }
+
   match condition {
     :verdict(wish, wanted) => :verdict(wish, wanted)
     :each_in(span, wanted) => :all_of(verdicts(@members(span, owner), wanted))
     :some_in(span, wanted) => :any_of(verdicts(@members(span, owner), wanted))
-    :exists(thing, true) => :any_of(verdicts(@givers_of([thing]), true))
-    :exists(thing, false) => :all_of(verdicts(@givers_of([thing]), false))
+    :exists(thing, wanted) => {
+      givers = @givers_of([thing])
+      prove every wish: Size {
+        givers.has(wish) == (@active.has(wish) and asks_for(@wishes, wish, thing))
+      }
+
+      if wanted { :any_of(verdicts(givers, true)) } else { :all_of(verdicts(givers, false)) }
+    }
     :all_of(parts) => :all_of(parts.map(part => @rule_for(part, owner)))
     :any_of(parts) => :any_of(parts.map(part => @rule_for(part, owner)))
   }
@@ -162,11 +203,7 @@ pub fn Terms.rule_for(self, condition: Condition, owner: Size) -> Rule {
 // The wishes that `owner` asks to have refused, among those that have been made.
 fn Terms.victims(self, owner: Size) -> List<Size> {
   claim every victim: Size {
-    if names_for_refusal(@wishes, owner, victim) { result.has(victim) }
-  }
-
-  claim every victim in @active {
-    if banishes(@wishes, owner, victim) { result.has(victim) }
+    result.has(victim) == cancels(@wishes, @active, owner, victim)
   }
 
   match @wishes[owner].ask {
@@ -180,11 +217,19 @@ fn Terms.victims(self, owner: Size) -> List<Size> {
 }
 
 pub fn Terms.members(self, span: Span, owner: Size) -> List<Size> {
+  claim every wish: Size {
+    result.has(wish) == (@active.has(wish) and is_within(span, owner, wish))
+  }
+
   @active.filter(wish => span.covers(owner, wish))
 }
 
 // The active wishes that ask for any of the things.
 fn Terms.givers_of(self, things: [Thing]) -> List<Size> {
+  claim every wish: Size {
+    result.has(wish) == (@active.has(wish) and any kind in things { asks_for(@wishes, wish, kind) })
+  }
+
   keys = things.map(thing => thing.key())
   @gifts.filter_map(((wish, outline)) => if keys.any(key => outline.answers_to(key)) {
     some(wish)
@@ -194,5 +239,15 @@ fn Terms.givers_of(self, things: [Thing]) -> List<Size> {
 }
 
 fn verdicts(wishes: [Size], wanted: Bool) -> List<Rule> {
+  claim every grants: List<Bool> {
+    (every rule in result { meets(grants, rule) })
+      == every wish in wishes { grants.get(wish) == wanted }
+  }
+
+  claim every grants: List<Bool> {
+    (any rule in result { meets(grants, rule) })
+      == any wish in wishes { grants.get(wish) == wanted }
+  }
+
   wishes.map(wish => Rule.verdict(wish, wanted))
 }
