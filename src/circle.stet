@@ -1,6 +1,6 @@
 // Cuts a paradox down to the wishes that are needed to produce it.
 import ./ledger { Book }
-import ./logic { is_paradox }
+import ./meaning { has_fair_outcome }
 import ./search
 import ./terms { rules_among }
 import ./wish { Wish }
@@ -8,15 +8,13 @@ import ./wish { Wish }
 // These wishes are a paradox by themselves, and aren't if any one of them is left out.
 pub spec fn is_circle(book: Book, circle: [Size]) -> Bool {
   (every wish in circle { book.active.has(wish) })
-    and is_paradox(rules_among(book.wishes, circle))
-    and every wish in circle {
-      not is_paradox(rules_among(book.wishes, without(circle, [wish])))
-    }
+    and not has_fair_outcome(book.wishes, circle)
+    and every wish in circle { has_fair_outcome(book.wishes, without(circle, [wish])) }
 }
 
 // `earlier` has the last verdicts that were consistent.
 pub fn find(book: Book, earlier: [Bool]) -> List<Size> {
-  proved require is_paradox(book.rules())
+  proved require not has_fair_outcome(book.wishes, book.active)
   claim is_circle(book, result)
 
   // Refused wishes go first. One of them may be a liar that a granted wish keeps quiet, and it
@@ -28,6 +26,7 @@ pub fn find(book: Book, earlier: [Bool]) -> List<Size> {
   // Leaving one wish out can make another needless, even one that was needed before.
   loop {
     invariant every wish in circle { book.active.has(wish) }
+    invariant not has_fair_outcome(book.wishes, circle)
 
     spare =
       circle.first_where(wish => is_stuck(book.wishes, without(circle, [wish]))) else return circle
@@ -37,9 +36,9 @@ pub fn find(book: Book, earlier: [Bool]) -> List<Size> {
 
 // Leaves out as many of the candidates as it easily can: all at once, or else a half at a time.
 fn thin_out(wishes: [Wish], circle: [Size], candidates: [Size]) -> List<Size> {
-  proved require is_paradox(rules_among(wishes, circle))
+  proved require not has_fair_outcome(wishes, circle)
   claim every wish in result { circle.has(wish) }
-  claim is_paradox(rules_among(wishes, result))
+  claim not has_fair_outcome(wishes, result)
 
   rest = without(circle, candidates)
   if is_stuck(wishes, rest) { return rest }
@@ -50,7 +49,7 @@ fn thin_out(wishes: [Wish], circle: [Size], candidates: [Size]) -> List<Size> {
 }
 
 fn is_stuck(wishes: [Wish], active: [Size]) -> Bool {
-  claim result == is_paradox(rules_among(wishes, active))
+  claim result == not has_fair_outcome(wishes, active)
 
   search.gentlest(rules_among(wishes, active), []) is none
 }

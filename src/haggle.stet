@@ -1,7 +1,7 @@
 // A paradox that's on the table, and the genie's offers for getting rid of it.
 import ./circle
 import ./ledger { Book, Ledger }
-import ./logic { is_paradox }
+import ./meaning { has_fair_outcome }
 import ./phrases { name, names }
 import ./report
 import ./walk
@@ -14,7 +14,7 @@ pub type Haggle {
   offers: List<Offer>,
   refusals: Size = 0,
 }
-  claim is_paradox(@book.rules())
+  claim not has_fair_outcome(@book.wishes, @book.active)
   claim circle.is_circle(@book, @circle)
 
 // `lost` has the grants that withdrawing the wish would cost, or none if a paradox would remain.
@@ -28,7 +28,7 @@ const pleas: [Str] = [
 ]
 
 pub fn Haggle.new(ledger: Ledger, take book: Book) -> Haggle {
-  proved require is_paradox(book.rules())
+  proved require not has_fair_outcome(book.wishes, book.active)
 
   needed = circle.find(book, ledger.grants)
   var offers = needed.map(wish => offer(ledger, book, wish))

@@ -1,9 +1,10 @@
 // The numbered ledger, and the grants that go with it.
-import ./logic { Rule, is_consistent, is_paradox }
-import ./search { could_differ, disturbance }
+import ./logic { Rule, is_consistent }
+import ./meaning { Outcome, cancels, has_fair_outcome, is_fair, is_within }
+import ./search { disturbance }
 import ./terms { Terms }
 import ./thing { Thing }
-import ./wish { Wish }
+import ./wish { Span, Target, Wish }
 
 // Every wish that was made, and in order the indexes of those that haven't been withdrawn.
 pub data Book { wishes: List<Wish> = [], active: List<Size> = [] }
@@ -26,15 +27,16 @@ pub fn Book.things_of(self, wishes: [Size]) -> List<Thing> {
 // A book whose grants have been worked out. One that holds a paradox can't become a Ledger.
 pub type Ledger { pub readonly book: Book, pub readonly grants: List<Bool> }
   claim is_consistent(@grants, @book.rules())
+  claim is_fair(@grants, @book.wishes, @book.active)
 
 pub fn Ledger.new() -> Ledger { Ledger { book: Book {}, grants: [] } }
 
 // Works out the grants for a changed book, or returns none if it holds a paradox.
 pub fn Ledger.settle(self, book: Book) -> Ledger? {
-  claim (result is none) == is_paradox(book.rules())
+  claim (result is not none) == has_fair_outcome(book.wishes, book.active)
   claim if result is some(next) { next.book == book }
   claim every other: List<Bool> {
-    if result is some(next) and is_consistent(other, book.rules()) {
+    if result is some(next) and is_fair(other, book.wishes, book.active) {
       disturbance(next.grants, @grants) <= disturbance(other, @grants)
     }
   }
@@ -44,9 +46,9 @@ pub fn Ledger.settle(self, book: Book) -> Ledger? {
 
 // The wishes whose verdict is different in some other consistent outcome.
 pub fn Ledger.either_way(self) -> List<Size> {
-  claim every wish in @book.active {
-    if wish < @grants.size {
-      result.has(wish) == could_differ(@grants, @book.rules(), wish)
+  claim every wish: Size {
+    result.has(wish) == any other: List<Bool> {
+      is_fair(other, @book.wishes, @book.active) and other.get(wish) != @grants.get(wish)
     }
   }
 
@@ -77,4 +79,46 @@ pub fn Ledger.world(self) -> List<Thing> {
   }
 
   @book.things_of(@granted())
+}
+
+spec fn Ledger.outcome(self) -> Outcome {
+  Outcome { wishes: @book.wishes, active: @book.active, grants: @grants }
+}
+
+// This and the next rule out what would wrong the wisher. They don't use `deserves`, so they'd
+// catch a mistake in it. Here, a granted wish has come true: its condition is met, what it endorses
+// is granted, and what it cancels isn't.
+pub proof fn no_grant_is_hollow(ledger: Ledger, wish: Size) {
+  require ledger.grants.get(wish) == true
+
+  claim ledger.book.active.has(wish)
+  claim ledger.outcome().is_so(ledger.book.wishes[wish].condition, wish)
+  claim if ledger.book.wishes[wish].ask is :endorse(targets) {
+    every other: Size {
+      if is_among(ledger.book, targets, wish, other) { ledger.grants.get(other) == true }
+    }
+  }
+
+  claim if ledger.book.wishes[wish].ask is :cancel(targets) {
+    every other: Size {
+      if is_among(ledger.book, targets, wish, other) { ledger.grants.get(other) != true }
+    }
+  }
+}
+
+// I get the things that I wish for, if my condition is met and no granted wish cancels them.
+pub proof fn no_thing_is_withheld(ledger: Ledger, wish: Size) {
+  require ledger.book.active.has(wish) and wish < ledger.book.wishes.size
+  require ledger.outcome().is_so(ledger.book.wishes[wish].condition, wish)
+  require every other in 0..ledger.grants.size {
+    not (ledger.grants[other] and cancels(ledger.book.wishes, ledger.book.active, other, wish))
+  }
+
+  claim if ledger.book.wishes[wish].ask is :things(_) { ledger.grants[wish] }
+}
+
+spec fn is_among(book: Book, targets: [Target], owner: Size, wish: Size) -> Bool {
+  targets.has(:one(wish))
+    or book.active.has(wish)
+      and any span: Span { targets.has(:span(span)) and is_within(span, owner, wish) }
 }

@@ -13,6 +13,11 @@ pub spec fn is_fair(grants: [Bool], wishes: [Wish], active: [Size]) -> Bool {
   }
 }
 
+pub spec fn has_fair_outcome(wishes: [Wish], active: [Size]) -> Bool {
+  opaque
+  any grants: List<Bool> { is_fair(grants, wishes, active) }
+}
+
 pub spec fn Outcome.deserves(self, wish: Size) -> Bool {
   wish < @wishes.size
     and @active.has(wish)

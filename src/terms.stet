@@ -1,7 +1,7 @@
 // Turns the wishes into rules. A wish is granted exactly when all that it needs is so, and no wish
 // that blocks it is granted.
-import ./logic { Rule, is_consistent, meets }
-import ./meaning { Outcome, asks_for, cancels, is_fair, is_within }
+import ./logic { Rule, is_consistent, is_paradox, meets }
+import ./meaning { Outcome, asks_for, cancels, has_fair_outcome, is_fair, is_within }
 import ./thing { Outline, Thing }
 import ./wish { Condition, Span, Wish }
 
@@ -118,6 +118,10 @@ pub fn rules_among(wishes: [Wish], active: [Size]) -> List<Rule> {
     is_consistent(grants, result) == is_fair(grants, wishes, active)
   }
 
+  claim is_paradox(result) == not has_fair_outcome(wishes, active) by {
+    same_paradoxes(result, wishes, active)
+  }
+
   // Whatever else the rules say, a withdrawn wish is never granted, and nor is one that a granted
   // wish names for refusal.
   claim every grants: List<Bool> {
@@ -158,6 +162,14 @@ pub fn rules_among(wishes: [Wish], active: [Size]) -> List<Rule> {
   }
 
   rules
+}
+
+proof fn same_paradoxes(rules: [Rule], wishes: [Wish], active: [Size]) {
+  require every grants: List<Bool> {
+    is_consistent(grants, rules) == is_fair(grants, wishes, active)
+  }
+
+  claim is_paradox(rules) == not has_fair_outcome(wishes, active)
 }
 
 // The whole rule for an active wish.
