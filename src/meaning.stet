@@ -46,6 +46,16 @@ pub spec fn Outcome.is_so(self, condition: Condition, owner: Size) -> Bool {
   }
 }
 
+// Every wish that the condition is about has been made.
+pub spec fn Outcome.has_verdicts_for(self, condition: Condition) -> Bool {
+  match condition {
+    :verdict(wish, _) => wish < @grants.size
+    :each_in(_, _) | :some_in(_, _) => every wish in @active { wish < @grants.size }
+    :exists(_, _) => true
+    :all_of(parts) | :any_of(parts) => every part in parts { @has_verdicts_for(part) }
+  }
+}
+
 pub spec fn Outcome.is_granted(self, wish: Size) -> Bool { @grants.get(wish) == true }
 
 pub spec fn Outcome.has_a(self, kind: Thing) -> Bool {

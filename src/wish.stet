@@ -1,4 +1,5 @@
 // What a wish asks for. Other wishes are named by their index, as in logic.stet.
+import ./meaning { Outcome }
 import ./thing { Thing }
 
 pub data Wish { ask: Ask, condition: Condition = :all_of([]) }
@@ -35,7 +36,19 @@ pub type Condition =
   | all_of(List<Condition>)
   | any_of(List<Condition>)
 
+// What "unless" asks for.
 pub fn Condition.opposite(self) -> Condition {
+  // They're never both met. Neither may be, if they're about a wish that hasn't been made.
+  claim every outcome: Outcome {
+    every owner: Size {
+      if outcome.is_so(self, owner) {
+        not outcome.is_so(result, owner)
+      } else if outcome.has_verdicts_for(self) {
+        outcome.is_so(result, owner)
+      }
+    }
+  }
+
   match self {
     :verdict(wish, wanted) => :verdict(wish, not wanted)
     :each_in(span, wanted) => :some_in(span, not wanted)
