@@ -1,6 +1,6 @@
 // Cuts a paradox down to the wishes that are needed to produce it.
 import ./ledger { Book }
-import ./meaning { has_fair_outcome }
+import ./meaning { has_fair_outcome, no_wishes_no_paradox }
 import ./search
 import ./terms { rules_among }
 import ./wish { Wish }
@@ -16,6 +16,7 @@ pub spec fn is_circle(book: Book, circle: [Size]) -> Bool {
 pub fn find(book: Book, earlier: [Bool]) -> List<Size> {
   proved require not has_fair_outcome(book.wishes, book.active)
   claim is_circle(book, result)
+  claim result.size > 0 by { no_wishes_no_paradox(book.wishes) }
 
   // Refused wishes go first. One of them may be a liar that a granted wish keeps quiet, and it
   // would take the blame if that wish were left out before it.

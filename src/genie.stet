@@ -1,5 +1,5 @@
 // The conversation: the genie hears a line, and answers with some.
-import ./command { read_command }
+import ./command { Command, read_command }
 import ./haggle { Haggle }
 import ./ledger { Book, Ledger }
 import ./parse { Problem }
@@ -57,7 +57,55 @@ pub fn Genie.hear(edit self, line: Str) -> List<Text> {
   // A line that he turns away changes nothing, and so uses no number.
   claim read_command returned _ or identical(self, old self)
 
+  // No wish is withdrawn unless I agree, and I can always back out of a paradox.
+  claim every read_command(heard, _) returned command {
+    heard == line and keeps_faith(old self, command, self)
+  }
+
   command = read_command(line, @book()) catch problem { return [apology(problem)] }
+  @obey(command)
+}
+
+// What a command may do to my wishes, and what it has to.
+spec fn keeps_faith(before: Genie, command: Command, after: Genie) -> Bool {
+  was = before.book()
+  now = after.book()
+
+  // The ledger waits while we haggle, so it's there for "never mind" to go back to.
+  (after.haggle is none or after.ledger == before.ledger) and match command {
+    :never_mind => after.haggle is none and after.ledger == before.ledger
+    :wish(wish) =>
+      now.wishes == was.wishes + [wish] and now.active == was.active + [was.wishes.size]
+    :withdraw(wishes) => if is_all_active(was, wishes) {
+      has_lost_only(was, wishes, now)
+    } else {
+      after == before
+    }
+    :yes => if before.haggle is some(haggle) {
+      has_lost_only(was, [haggle.proposed()], now)
+    } else {
+      after == before
+    }
+    :no | :quit => now == was and after.ledger == before.ledger
+    :why(_) | :ledger | :world | :help | :silence => after == before
+  }
+}
+
+spec fn is_all_active(book: Book, wishes: [Size]) -> Bool {
+  every at, wish in wishes {
+    wish < book.wishes.size and book.active.has(wish) and not wishes[..at].has(wish)
+  }
+}
+
+spec fn has_lost_only(was: Book, wishes: [Size], now: Book) -> Bool {
+  now.wishes == was.wishes and every wish: Size {
+    now.active.has(wish) == (was.active.has(wish) and not wishes.has(wish))
+  }
+}
+
+fn Genie.obey(edit self, command: Command) -> List<Text> {
+  claim keeps_faith(old self, command, self)
+
   match command {
     :wish(wish) => @enter(wish)
     :withdraw(wishes) => @withdraw(wishes)
@@ -87,8 +135,12 @@ fn Genie.enter(edit self, wish: Wish) -> List<Text> {
 }
 
 fn Genie.withdraw(edit self, wishes: [Size]) -> List<Text> {
+  claim keeps_faith(old self, :withdraw(wishes), self)
+
   var book = copy @book()
-  for wish in wishes {
+  for at, wish in wishes {
+    invariant is_all_active(@book(), wishes[..at]) and has_lost_only(@book(), wishes[..at], book)
+
     if absence(book, wish) is some(excuse) { return [excuse] }
     book.withdraw(wish)
   }
@@ -128,6 +180,9 @@ fn absence(book: Book, wish: Size) -> Text? {
 
 // Adopts a changed book if it can be settled, and otherwise haggles over it.
 fn Genie.consider(edit self, book: Book) -> List<Text> {
+  claim @book() == book
+  claim @haggle is none or @ledger == old @ledger
+
   earlier = @haggle.take()
   if @ledger.settle(book) is some(settled) {
     before = replace(edit @ledger, settled)

@@ -16,6 +16,8 @@ pub type Haggle {
 }
   claim not has_fair_outcome(@book.wishes, @book.active)
   claim circle.is_circle(@book, @circle)
+  claim @offers.size > 0
+  claim every each in @offers { @book.active.has(each.wish) }
 
 // `lost` has the grants that withdrawing the wish would cost, or none if a paradox would remain.
 type Offer { wish: Size, lost: List<Size>? }
@@ -29,6 +31,7 @@ const pleas: [Str] = [
 
 pub fn Haggle.new(ledger: Ledger, take book: Book) -> Haggle {
   proved require not has_fair_outcome(book.wishes, book.active)
+  claim result.book == book
 
   needed = circle.find(book, ledger.grants)
   var offers = needed.map(wish => offer(ledger, book, wish))

@@ -7,7 +7,7 @@ pub const turned_away =
   "I don't follow, and I never guess at a wish. Say \"help\" for the forms I know."
 
 pub fn book_of(lines: [Str]) -> Book {
-  var book = Book {}
+  var book = Book()
   for line in lines { book.add(parse.parse(Words(line), next_place(book))) }
   book
 }

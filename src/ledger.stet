@@ -7,7 +7,13 @@ import ./thing { Thing }
 import ./wish { Span, Target, Wish }
 
 // Every wish that was made, and in order the indexes of those that haven't been withdrawn.
-pub data Book { wishes: List<Wish> = [], active: List<Size> = [] }
+pub type Book { pub readonly wishes: List<Wish> = [], pub readonly active: List<Size> = [] }
+  claim every wish in @active { wish < @wishes.size }
+  claim every later in 0..@active.size {
+    every earlier in 0..later { @active[earlier] < @active[later] }
+  }
+
+pub fn Book.new() -> Book { Book {} }
 
 pub fn Book.terms(self) -> Terms { Terms(@wishes, @active) }
 pub fn Book.rules(self) -> List<Rule> { terms.rules_among(@wishes, @active) }
@@ -29,7 +35,7 @@ pub type Ledger { pub readonly book: Book, pub readonly grants: List<Bool> }
   claim is_consistent(@grants, @book.rules())
   claim is_fair(@grants, @book.wishes, @book.active)
 
-pub fn Ledger.new() -> Ledger { Ledger { book: Book {}, grants: [] } }
+pub fn Ledger.new() -> Ledger { Ledger { book: Book(), grants: [] } }
 
 // Works out the grants for a changed book, or returns none if it holds a paradox.
 pub fn Ledger.settle(self, book: Book) -> Ledger? {

@@ -18,6 +18,13 @@ pub spec fn has_fair_outcome(wishes: [Wish], active: [Size]) -> Bool {
   any grants: List<Bool> { is_fair(grants, wishes, active) }
 }
 
+// So withdrawing wishes always ends a paradox, sooner or later.
+pub proof fn no_wishes_no_paradox(wishes: [Wish]) {
+  claim has_fair_outcome(wishes, [])
+
+  prove is_fair(wishes.map(_ => false), wishes, [])
+}
+
 pub spec fn Outcome.deserves(self, wish: Size) -> Bool {
   wish < @wishes.size
     and @active.has(wish)
