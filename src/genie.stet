@@ -1,6 +1,6 @@
 // The conversation: the genie hears a line, and answers with some.
 import ./command { Command, read_command }
-import ./haggle { Haggle }
+import ./haggle { Haggle, is_loss }
 import ./ledger { Book, Ledger }
 import ./parse { Problem }
 import ./phrases { name, names }
@@ -43,6 +43,7 @@ pub type Genie {
   pub readonly haggle: Haggle? = none,
   pub readonly is_dismissed: Bool = false,
 }
+  claim if @haggle is some(haggle) { haggle.is_priced_for(@ledger) }
 
 const nothing_to_haggle = "We aren't haggling over anything just now. What do you wish?"
 
@@ -82,7 +83,10 @@ spec fn keeps_faith(before: Genie, command: Command, after: Genie) -> Bool {
       after == before
     }
     :yes => if before.haggle is some(haggle) {
-      has_lost_only(was, [haggle.proposed()], now)
+      has_lost_only(was, [haggle.proposed()], now) and match haggle.price() {
+        none => after.haggle is not none
+        some(lost) => after.haggle is none and is_loss(lost, before.ledger, after.ledger)
+      }
     } else {
       after == before
     }
@@ -137,9 +141,16 @@ fn Genie.enter(edit self, wish: Wish) -> List<Text> {
 fn Genie.withdraw(edit self, wishes: [Size]) -> List<Text> {
   claim keeps_faith(old self, :withdraw(wishes), self)
 
+  // It's the very book that an offer was priced with, so it settles in the same way.
+  claim if wishes is [wish] and (old self).book().active.has(wish) {
+    @book() == (old self).book().without(wish) and has_settled(old self, self)
+  }
+
   var book = copy @book()
   for at, wish in wishes {
     invariant is_all_active(@book(), wishes[..at]) and has_lost_only(@book(), wishes[..at], book)
+    invariant if at == 0 { book == @book() }
+    invariant if at == 1 { book == @book().without(wishes[0]) }
 
     if absence(book, wish) is some(excuse) { return [excuse] }
     book.withdraw(wish)
@@ -178,10 +189,16 @@ fn absence(book: Book, wish: Size) -> Text? {
   if book.active.has(wish) { none } else { "You have already withdrawn {name(wish)}." }
 }
 
+spec fn has_settled(before: Genie, after: Genie) -> Bool {
+  match before.ledger.settle(after.book()) {
+    none => after.haggle is not none and after.ledger == before.ledger
+    some(next) => after.haggle is none and after.ledger == next
+  }
+}
+
 // Adopts a changed book if it can be settled, and otherwise haggles over it.
 fn Genie.consider(edit self, book: Book) -> List<Text> {
-  claim @book() == book
-  claim @haggle is none or @ledger == old @ledger
+  claim @book() == book and has_settled(old self, self)
 
   earlier = @haggle.take()
   if @ledger.settle(book) is some(settled) {

@@ -31,7 +31,7 @@ const pleas: [Str] = [
 
 pub fn Haggle.new(ledger: Ledger, take book: Book) -> Haggle {
   proved require not has_fair_outcome(book.wishes, book.active)
-  claim result.book == book
+  claim result.book == book and result.is_priced_for(ledger)
 
   needed = circle.find(book, ledger.grants)
   var offers = needed.map(wish => offer(ledger, book, wish))
@@ -48,11 +48,33 @@ pub fn Haggle.new(ledger: Ledger, take book: Book) -> Haggle {
 }
 
 fn offer(ledger: Ledger, book: Book, wish: Size) -> Offer {
-  var rest = copy book
-  rest.withdraw(wish)
-  lost = ledger.settle(rest).map(next => ledger.granted().filter(each => not next.is_granted(each)))
+  claim result.wish == wish and is_true_price(result, ledger, book)
+
+  next = ledger.settle(book.without(wish))
+  lost = next.map(after => ledger.granted().filter(each => not after.is_granted(each)))
   Offer { wish, lost }
 }
+
+spec fn is_true_price(offer: Offer, ledger: Ledger, book: Book) -> Bool {
+  match ledger.settle(book.without(offer.wish)) {
+    none => offer.lost is none
+    some(next) => offer.lost is some(lost) and is_loss(lost, ledger, next)
+  }
+}
+
+// `lost` has just the grants that are gone.
+pub spec fn is_loss(lost: [Size], before: Ledger, after: Ledger) -> Bool {
+  every wish: Size {
+    lost.has(wish) == (before.grants.get(wish) == true and after.grants.get(wish) != true)
+  }
+}
+
+pub spec fn Haggle.is_priced_for(self, ledger: Ledger) -> Bool {
+  every each in @offers { is_true_price(each, ledger, @book) }
+}
+
+// What "yes" is said to cost.
+pub fn Haggle.price(self) -> List<Size>? { @current_offer().lost }
 
 fn Haggle.current_offer(self) -> Offer { @offers[@refusals % @offers.size] }
 
@@ -60,7 +82,7 @@ fn Haggle.current_offer(self) -> Offer { @offers[@refusals % @offers.size] }
 pub fn Haggle.proposed(self) -> Size { @current_offer().wish }
 
 pub fn Haggle.question(self) -> Text {
-  terms = match @current_offer().lost {
+  terms = match @price() {
     none => "It won't end the matter, but it's a start."
     some(lost) if lost.is_empty() => "It would cost you nothing that I've granted."
     some(lost) => {

@@ -26,6 +26,12 @@ pub fn Book.add(edit self, take wish: Wish) {
 // The wish keeps its number, since others may refer to it.
 pub fn Book.withdraw(edit self, wish: Int) { @active.retain(each => each != wish) }
 
+pub fn Book.without(self, wish: Int) -> Book {
+  var rest = copy self
+  rest.withdraw(wish)
+  rest
+}
+
 pub fn Book.things_of(self, wishes: [Size]) -> List<Thing> {
   wishes.flat_map(wish => if @wishes[wish].ask is :things(things) { things } else { [] })
 }
