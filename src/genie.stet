@@ -2,9 +2,11 @@
 import ./command { Command, read_command }
 import ./haggle { Haggle, is_loss }
 import ./ledger { Book, Ledger }
+import ./meaning { is_fair }
 import ./parse { Problem }
 import ./phrases { name, names }
 import ./report
+import ./search { disturbance }
 import ./wish { Wish }
 
 pub const greeting: List<Text> = [
@@ -63,6 +65,10 @@ pub fn Genie.hear(edit self, line: Str) -> List<Text> {
     heard == line and keeps_faith(old self, command, self)
   }
 
+  // Whatever I say, he takes back no more grants than he has to, and a new haggle starts with his
+  // best offer.
+  claim is_considerate(old self, self)
+
   command = read_command(line, @book()) catch problem { return [apology(problem)] }
   @obey(command)
 }
@@ -107,8 +113,21 @@ spec fn has_lost_only(was: Book, wishes: [Size], now: Book) -> Bool {
   }
 }
 
+spec fn is_considerate(before: Genie, after: Genie) -> Bool {
+  if after.haggle is some(haggle) {
+    haggle.book == before.book() or haggle.is_at_best_offer()
+  } else {
+    every other: List<Bool> {
+      if is_fair(other, after.book().wishes, after.book().active) {
+        disturbance(after.ledger.grants, before.ledger.grants)
+          <= disturbance(other, before.ledger.grants)
+      }
+    }
+  }
+}
+
 fn Genie.obey(edit self, command: Command) -> List<Text> {
-  claim keeps_faith(old self, command, self)
+  claim keeps_faith(old self, command, self) and is_considerate(old self, self)
 
   match command {
     :wish(wish) => @enter(wish)
@@ -139,7 +158,7 @@ fn Genie.enter(edit self, wish: Wish) -> List<Text> {
 }
 
 fn Genie.withdraw(edit self, wishes: [Size]) -> List<Text> {
-  claim keeps_faith(old self, :withdraw(wishes), self)
+  claim keeps_faith(old self, :withdraw(wishes), self) and is_considerate(old self, self)
 
   // It's the very book that an offer was priced with, so it settles in the same way.
   claim if wishes is [wish] and (old self).book().active.has(wish) {
@@ -198,7 +217,7 @@ spec fn has_settled(before: Genie, after: Genie) -> Bool {
 
 // Adopts a changed book if it can be settled, and otherwise haggles over it.
 fn Genie.consider(edit self, book: Book) -> List<Text> {
-  claim @book() == book and has_settled(old self, self)
+  claim @book() == book and has_settled(old self, self) and is_considerate(old self, self)
 
   earlier = @haggle.take()
   if @ledger.settle(book) is some(settled) {

@@ -1,6 +1,6 @@
 // A paradox that's on the table, and the genie's offers for getting rid of it.
 import ./circle
-import ./ledger { Book, Ledger }
+import ./ledger { Book, Ledger, is_ascending }
 import ./meaning { has_fair_outcome }
 import ./phrases { name, names }
 import ./report
@@ -18,9 +18,30 @@ pub type Haggle {
   claim circle.is_circle(@book, @circle)
   claim @offers.size > 0
   claim every each in @offers { @book.active.has(each.wish) }
+  claim every wish in @circle {
+    any each in @offers { each.wish == wish }
+  }
+  claim every later in 0..@offers.size {
+    every earlier in 0..later { not is_better(@offers[later], @offers[earlier]) }
+  }
 
 // `lost` has the grants that withdrawing the wish would cost, or none if a paradox would remain.
 type Offer { wish: Size, lost: List<Size>? }
+
+// An offer that ends the paradox beats one that doesn't. Then the cheaper wins, and then the newer.
+spec fn is_better(offer: Offer, other: Offer) -> Bool {
+  match (offer.lost, other.lost) {
+    (some(lost), some(more)) if lost.size != more.size => lost.size < more.size
+    (some(_), none) => true
+    (none, some(_)) => false
+    else => offer.wish > other.wish
+  }
+}
+
+// The offer on the table is as good as any that he has.
+pub spec fn Haggle.is_at_best_offer(self) -> Bool {
+  every each in @offers { not is_better(each, @current_offer()) }
+}
 
 const pleas: [Str] = [
   "You drive a hard bargain.",
@@ -31,7 +52,7 @@ const pleas: [Str] = [
 
 pub fn Haggle.new(ledger: Ledger, take book: Book) -> Haggle {
   proved require not has_fair_outcome(book.wishes, book.active)
-  claim result.book == book and result.is_priced_for(ledger)
+  claim result.book == book and result.is_priced_for(ledger) and result.is_at_best_offer()
 
   needed = circle.find(book, ledger.grants)
   var offers = needed.map(wish => offer(ledger, book, wish))
@@ -62,9 +83,9 @@ spec fn is_true_price(offer: Offer, ledger: Ledger, book: Book) -> Bool {
   }
 }
 
-// `lost` has just the grants that are gone.
+// `lost` has just the grants that are gone, each once.
 pub spec fn is_loss(lost: [Size], before: Ledger, after: Ledger) -> Bool {
-  every wish: Size {
+  is_ascending(lost) and every wish: Size {
     lost.has(wish) == (before.grants.get(wish) == true and after.grants.get(wish) != true)
   }
 }

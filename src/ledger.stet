@@ -9,9 +9,13 @@ import ./wish { Span, Target, Wish }
 // Every wish that was made, and in order the indexes of those that haven't been withdrawn.
 pub type Book { pub readonly wishes: List<Wish> = [], pub readonly active: List<Size> = [] }
   claim every wish in @active { wish < @wishes.size }
-  claim every later in 0..@active.size {
-    every earlier in 0..later { @active[earlier] < @active[later] }
+  claim is_ascending(@active)
+
+pub spec fn is_ascending(wishes: [Size]) -> Bool {
+  every later in 0..wishes.size {
+    every earlier in 0..later { wishes[earlier] < wishes[later] }
   }
+}
 
 pub fn Book.new() -> Book { Book {} }
 
@@ -71,7 +75,11 @@ pub fn Ledger.either_way(self) -> List<Size> {
 // A wish that was made after this ledger was settled isn't granted in it.
 pub fn Ledger.is_granted(self, wish: Int) -> Bool { @grants.get(wish) == true }
 
-pub fn Ledger.granted(self) -> List<Size> { @book.active.filter(wish => @grants[wish]) }
+pub fn Ledger.granted(self) -> List<Size> {
+  claim is_ascending(result)
+
+  @book.active.filter(wish => @grants[wish])
+}
 
 // What the granted wishes have put in the world, in the order that it was wished for.
 pub fn Ledger.world(self) -> List<Thing> {
