@@ -1,0 +1,145 @@
+// Plays random conversations, and compares what the genie does and says with the model.
+import ./genie { Genie }
+import ./helpers { turned_away }
+import ./model { Item, Model, Move, Plan, Whom }
+import ./phrases
+
+fn taken_back(before: [Bool], after: [Bool]) -> Int {
+  List.filled_by(before.size, wish => before[wish] and not after[wish]).count(is_lost => is_lost)
+}
+
+// Checks what the genie says of a ledger that he has just settled.
+fn check_outcome(model: Model, before: [Bool], grants: [Bool], reply: Str) {
+  outcomes = model.outcomes()
+  expect outcomes.has(copy grants)
+  expect outcomes.all(other => taken_back(before, grants) <= taken_back(before, other))
+
+  open = model.active().filter(wish => outcomes.any(other => other[wish] != grants[wish]))
+  expect reply.contains("More than one outcome") == (outcomes.size > 1)
+  expect open.is_empty() or reply.contains(": {phrases.names(open)} could go either way.")
+
+  world = reply.cut_text("Around you: ").1 else panic("he describes the world")
+  for item in Item.all {
+    expect world.contains(item.noun) == model.has_item(item, grants)
+  }
+
+  // Whatever the rules say, nothing that a granted wish banishes is around me.
+  for wish in model.active() {
+    some(:no_items(items, _)) = model.desire(wish) else continue
+    expect not grants[wish] or not items.any(item => world.contains(item.noun))
+  }
+
+  // Whatever the rules say, a granted cancellation has to have worked.
+  for wish in model.active() {
+    expect not grants[wish]
+      or not model.active().any(other => grants[other] and model.cancels(wish, other))
+  }
+}
+
+fn check_paradox(model: Model, circle: [Int], reply: Str) {
+  expect model.outcomes().is_empty() and model.keeping(circle).outcomes().is_empty()
+  for wish in circle {
+    expect not model.keeping(circle.filter(each => each != wish)).outcomes().is_empty()
+  }
+
+  expect reply.contains("{phrases.names(circle)} chase")
+}
+
+// A banishment that's given as a reason names the first of its things that `wish` asks for.
+fn check_reason(model: Model, wish: Int, reply: Str) {
+  for other in model.active() {
+    some(:no_items(items, _)) = model.desire(other) else continue
+    named = reply.cut_text("wish {other + 1} allows no ").1 else continue
+    expect named.cut('.').0 == items.first_where(item => model.asks_for(wish, item))?.noun
+  }
+}
+
+// The wish that the genie's last question was about.
+fn offered(reply: Str) -> Int? {
+  question = try reply.cut_text("Will you withdraw wish ").1
+  (try question.cut('?').0.to_int()) - 1
+}
+
+fn play(moves: [Move]) {
+  var genie = Genie(), settled = Model {}, model = Model {}, offer: Int? = none
+  for move in moves {
+    // The model tries 2^n sets of grants.
+    if move is :wish(_) and model.plans.size == 7 { continue }
+
+    if move is :wish(plan) and model.turns_away(plan) {
+      untouched = genie
+      expect genie.hear(move.line()) == [turned_away]
+      expect genie == untouched
+      continue
+    }
+
+    before = genie.ledger.grants
+    reply = genie.hear(move.line()).join("\n")
+    earlier = model
+    match move {
+      :wish(plan) => model.plans.push(plan)
+      :withdraw(wish) => if wish < model.plans.size { model.plans[wish] = none }
+      :yes => if offer is some(wish) { model.plans[wish] = none }
+      :no => {}
+      :never_mind => model = settled
+    }
+
+    expect genie.book().active == model.active()
+    if model == earlier or move is :never_mind {
+      expect genie.ledger.grants == before
+    } else if genie.haggle is some(haggle) {
+      check_paradox(model, haggle.circle, reply)
+      expect genie.ledger.grants == before
+    } else {
+      check_outcome(model, before, genie.ledger.grants, reply)
+      settled = model
+    }
+
+    expect (genie.haggle is none) == not model.outcomes().is_empty()
+    offer = if genie.haggle is none { none } else { offered(reply) else offer }
+    for wish in model.active() {
+      explanation = genie.hear("why {wish + 1}")
+      expect explanation.size >= 2
+      check_reason(model, wish, explanation[1])
+    }
+  }
+}
+
+test "any conversation agrees with the model" (moves: List<Move>) { play(moves) }
+
+test "a run of wishes agrees with the model" (plans: [Plan; 7], is_agreeable: Bool) {
+  play(plans.flat_map(plan => [Move.wish(plan), if is_agreeable { Move.yes } else { Move.no }]))
+}
+
+// Random plans seldom make long circles, so this has every ledger of four plain wishes in which
+// each one cancels or endorses one of the four.
+test "every tangle of four wishes agrees with the model" {
+  set_time_limit(120s)
+  for code in 0..4096 {
+    play(List.filled_by(4, wish => {
+      digit = (code >> (3 * wish)) % 8
+      whom = Whom.one(digit % 4)
+      Move.wish(Plan {
+        desire: if digit < 4 { :cancel(whom) } else { :grant(whom) },
+        proviso: none,
+      })
+    }))
+  }
+}
+
+const vocabulary: [Str] = [
+  "I wish", "for", "that", "a", "no", "the", "palace", "wish", "wishes", "1", "2", "0", "this wish",
+  "next", "last", "all", "other", "cancel", "grant", "is", "not", "granted", "refused", "if",
+  "unless", "there is", "and", "or", ",", "to", "withdraw", "why", "please", "é", "s",
+]
+
+test "no jumble of words upsets him" (lines: List<List<u8>>, noise: Text) {
+  var genie = Genie()
+  for line in lines {
+    jumble = line.map(pick => vocabulary[Int(pick) % vocabulary.size]).join(" ")
+    for opening in ["", "I wish for ", "Cancel 1 if "] { _ = genie.hear("{opening}{jumble}") }
+  }
+
+  expect genie.hear("I wish for {noise}")
+    .all(line => not line.chars.any(c => c.is_unsafe_to_print()))
+}
