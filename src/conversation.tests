@@ -2,6 +2,7 @@
 import ./genie { Genie }
 import ./helpers { turned_away }
 import ./model { Item, Model, Move, Plan, Whom }
+import ./offers { check_offers, quote_in }
 import ./phrases
 
 fn taken_back(before: [Bool], after: [Bool]) -> Int {
@@ -54,12 +55,6 @@ fn check_reason(model: Model, wish: Int, reply: Str) {
   }
 }
 
-// The wish that the genie's last question was about.
-fn offered(reply: Str) -> Int? {
-  question = try reply.cut_text("Will you withdraw wish ").1
-  (try question.cut('?').0.to_int()) - 1
-}
-
 fn play(moves: [Move]) {
   var genie = Genie(), settled = Model {}, model = Model {}, offer: Int? = none
   for move in moves {
@@ -89,6 +84,7 @@ fn play(moves: [Move]) {
       expect genie.ledger.grants == before
     } else if genie.haggle is some(haggle) {
       check_paradox(model, haggle.circle, reply)
+      check_offers(genie, settled, model, haggle.circle, reply)
       expect genie.ledger.grants == before
     } else {
       check_outcome(model, before, genie.ledger.grants, reply)
@@ -96,7 +92,7 @@ fn play(moves: [Move]) {
     }
 
     expect (genie.haggle is none) == not model.outcomes().is_empty()
-    offer = if genie.haggle is none { none } else { offered(reply) else offer }
+    offer = if genie.haggle is none { none } else { quote_in(reply)?.wish else offer }
     for wish in model.active() {
       explanation = genie.hear("why {wish + 1}")
       expect explanation.size >= 2

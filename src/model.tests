@@ -192,6 +192,19 @@ pub fn Model.outcomes(self) -> List<List<Bool>> {
     .filter(grants => List.filled_by(size, wish => @deserves(wish, grants)) == grants)
 }
 
+pub fn Model.without(self, wish: Int) -> Model { @keeping(@active().filter(each => each != wish)) }
+
+// How many of each item these wishes ask for.
+pub fn Model.items_of(self, wishes: [Int]) -> List<Int> {
+  asked = wishes.flat_map(wish => if @desire(wish) is some(:items(items)) {
+    items[..].list()
+  } else {
+    []
+  })
+
+  Item.all.map(item => asked.count(each => each == item))
+}
+
 pub fn Model.keeping(self, wishes: [Int]) -> Model {
   Model {
     plans: List.filled_by(@plans.size, wish => if wishes.has(wish) { @plans[wish] } else { none }),
