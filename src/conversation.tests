@@ -1,4 +1,6 @@
 // Plays random conversations, and compares what the genie does and says with the model.
+import random
+import ./draw { draw_move }
 import ./genie { Genie }
 import ./helpers { turned_away }
 import ./model { Item, Model, Move, Plan, Whom }
@@ -55,7 +57,9 @@ fn check_reason(model: Model, wish: Int, reply: Str) {
   }
 }
 
-fn play(moves: [Move]) {
+// Returns the genie's replies to the lines that he could read.
+fn play(moves: [Move]) -> ignorable List<Text> {
+  var replies = List<Text>()
   var genie = Genie(), settled = Model {}, model = Model {}, offer: Int? = none
   for move in moves {
     // The model tries 2^n sets of grants.
@@ -70,6 +74,7 @@ fn play(moves: [Move]) {
 
     before = genie.ledger.grants
     reply = genie.hear(move.line()).join("\n")
+    replies.push(reply)
     earlier = model
     match move {
       :wish(plan) => model.plans.push(plan)
@@ -99,6 +104,8 @@ fn play(moves: [Move]) {
       check_reason(model, wish, explanation[1])
     }
   }
+
+  replies
 }
 
 test "any conversation agrees with the model" (moves: List<Move>) { play(moves) }
@@ -122,6 +129,35 @@ test "every tangle of four wishes agrees with the model" {
     }))
   }
 }
+
+// Generated moves seldom get deep into a haggle. These do, as the count of rare remarks shows.
+test "quarrelsome conversations agree with the model" {
+  set_time_limit(120s)
+  var rng = random.new(1), replies = List<Text>()
+  for _ in 0..5000 {
+    replies.append(play(List.filled_by(10, _ => draw_move(edit rng))))
+  }
+
+  for remark in rare_remarks { expect replies.count(reply => reply.contains(remark)) >= 5 }
+}
+
+const rare_remarks: [Str] = [
+  "it takes all of them",
+  "Put the other wishes out of play",
+  "That doesn't get us out",
+  "It would cost you wishes",
+  ", and so a",
+  "It won't end the matter",
+  "The paradox is gone",
+  "We'll say that you never made",
+  "I rub out the line",
+  "    Suppose I grant",
+  "We know wish",
+  "is past canceling",
+  "is out of play",
+  "could go either way",
+  "the fewest earlier grants",
+]
 
 const vocabulary: [Str] = [
   "I wish", "for", "that", "a", "no", "the", "palace", "wish", "wishes", "1", "2", "0", "this wish",

@@ -56,7 +56,7 @@ pub type Sense = only_if | unless | unclear
 pub type Items = List<Item> where 1 <= it.size <= 3
 
 pub type Number = Int where 0 <= it < 6
-pub type Whom = one(Number) | itself | bare_this | next | earlier | later | others
+pub type Whom = one(Number) | itself | bare_this | next | earlier | later | others | whole
 pub type Fact = all_are(Whom, Bool) | one_is(Whom, Bool) | there_is(Item, Bool)
 pub type Proviso = single(Hinge, Fact) | both(Fact, Fact) | either(Fact, Fact)
 pub type Desire = items(Items) | no_items(Items, Ban) | cancel(Whom) | grant(Whom)
@@ -72,6 +72,7 @@ fn Whom.phrase(self, amount: Str) -> Text {
     :earlier => "{amount} earlier wish"
     :later => "{amount} later wish"
     :others => "{amount} other wish"
+    :whole => "{amount} wish"
   }
 }
 
@@ -128,6 +129,7 @@ fn Model.meant(self, whom: Whom, own: Int) -> List<Int> {
     :earlier => @active().filter(wish => wish < own)
     :later => @active().filter(wish => wish > own)
     :others => @active().filter(wish => wish != own)
+    :whole => @active()
   }
 }
 

@@ -1,0 +1,48 @@
+// Draws moves that often make paradoxes, since their wishes are mostly about each other.
+import random { Rng }
+import ./model { Desire, Fact, Item, Move, Plan, Proviso, Whom }
+
+pub fn draw_move(edit rng: Rng) -> Move {
+  match rng.below(12) {
+    0 | 1 => :withdraw(rng.below(4))
+    2 => :yes
+    3 => :no
+    4 => :never_mind
+    else => :wish(Plan { desire: draw_desire(edit rng), proviso: draw_proviso(edit rng) })
+  }
+}
+
+fn draw_desire(edit rng: Rng) -> Desire {
+  match rng.below(10) {
+    0..=2 => :items(List.filled_by(rng.between(1, 2), _ => draw_item(edit rng)))
+    3 => :no_items(List.filled_by(rng.between(1, 2), _ => draw_item(edit rng)), :banish)
+    4 | 5 => :grant(draw_whom(edit rng))
+    else => :cancel(draw_whom(edit rng))
+  }
+}
+
+fn draw_proviso(edit rng: Rng) -> Proviso? {
+  match rng.below(8) {
+    0 => :single(:plain_if, draw_fact(edit rng))
+    1 => :single(:unless, draw_fact(edit rng))
+    2 => :both(draw_fact(edit rng), draw_fact(edit rng))
+    3 => :either(draw_fact(edit rng), draw_fact(edit rng))
+    else => none
+  }
+}
+
+fn draw_fact(edit rng: Rng) -> Fact {
+  wanted = rng.chance(0.5)
+  match rng.below(3) {
+    0 => :all_are(draw_whom(edit rng), wanted)
+    1 => :one_is(draw_whom(edit rng), wanted)
+    else => :there_is(draw_item(edit rng), wanted)
+  }
+}
+
+fn draw_whom(edit rng: Rng) -> Whom {
+  words: [Whom] = [:itself, :next, :next, :earlier, :later, :others, :whole]
+  if rng.chance(0.5) { :one(rng.below(4)) } else { words[rng.below(words.size)] }
+}
+
+fn draw_item(edit rng: Rng) -> Item { Item.all[rng.below(Item.all.size)] }
