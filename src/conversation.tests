@@ -1,11 +1,13 @@
 // Plays random conversations, and compares what the genie does and says with the model.
 import random
+import ./because { check_because, check_reasons }
 import ./draw { draw_move }
 import ./genie { Genie }
 import ./helpers { turned_away }
 import ./model { Item, Model, Move, Plan, Whom }
 import ./offers { check_offers, quote_in }
 import ./phrases
+import ./transcript { wishes_after }
 
 fn taken_back(before: [Bool], after: [Bool]) -> Int {
   List.filled_by(before.size, wish => before[wish] and not after[wish]).count(is_lost => is_lost)
@@ -48,13 +50,24 @@ fn check_paradox(model: Model, circle: [Int], reply: Str) {
   expect reply.contains("{phrases.names(circle)} chase")
 }
 
-// A banishment that's given as a reason names the first of its things that `wish` asks for.
-fn check_reason(model: Model, wish: Int, reply: Str) {
-  for other in model.active() {
-    some(:no_items(items, _)) = model.desire(other) else continue
-    named = reply.cut_text("wish {other + 1} allows no ").1 else continue
-    expect named.cut('.').0 == items.first_where(item => model.asks_for(wish, item))?.noun
+// Checks his answer to "why". While we haggle, it's about the ledger as it was last `settled`.
+fn check_explanation(settled: Model, grants: [Bool], wish: Int, lines: [Text]) {
+  if wish >= grants.size {
+    expect lines[1] == "It has no verdict until we're rid of the paradox."
+    return
   }
+
+  opening = "It is {if grants[wish] { "granted" } else { "refused" }}, because "
+  reason = lines[1].strip_prefix(opening) else panic("he gives the wrong verdict")
+  check_because(settled, grants.map(grant => some(grant)), wish, grants[wish], reason)
+
+  others = settled.outcomes().filter(other => other[wish] != grants[wish])
+  expect others.is_empty() == (lines[2] == "No consistent outcome has it otherwise.")
+
+  var swapped = copy grants
+  for each in wishes_after(lines[2], " grant ") { swapped[each] = true }
+  for each in wishes_after(lines[2], " refuse ") { swapped[each] = false }
+  expect others.is_empty() or others.has(swapped)
 }
 
 // Returns the genie's replies to the lines that he could read.
@@ -93,6 +106,7 @@ fn play(moves: [Move]) -> ignorable List<Text> {
       expect genie.ledger.grants == before
     } else {
       check_outcome(model, before, genie.ledger.grants, reply)
+      check_reasons(model, genie.ledger.grants, reply)
       settled = model
     }
 
@@ -100,8 +114,7 @@ fn play(moves: [Move]) -> ignorable List<Text> {
     offer = if genie.haggle is none { none } else { quote_in(reply)?.wish else offer }
     for wish in model.active() {
       explanation = genie.hear("why {wish + 1}")
-      expect explanation.size >= 2
-      check_reason(model, wish, explanation[1])
+      check_explanation(settled, genie.ledger.grants, wish, explanation)
     }
   }
 

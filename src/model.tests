@@ -63,7 +63,7 @@ pub type Desire = items(Items) | no_items(Items, Ban) | cancel(Whom) | grant(Who
 pub data Plan { desire: Desire, proviso: Proviso?, divider: Divider = :comma }
 pub type Move = wish(Plan) | withdraw(Number) | yes | no | never_mind
 
-fn Whom.phrase(self, amount: Str) -> Text {
+pub fn Whom.phrase(self, amount: Str) -> Text {
   match self {
     :one(wish) => "wish {wish + 1}"
     :itself => "this wish"
@@ -121,7 +121,7 @@ pub fn Model.active(self) -> List<Int> {
   List.filled_by(@plans.size, wish => wish).filter(wish => @plans[wish] is not none)
 }
 
-fn Model.meant(self, whom: Whom, own: Int) -> List<Int> {
+pub fn Model.meant(self, whom: Whom, own: Int) -> List<Int> {
   match whom {
     :one(wish) => [wish]
     :itself | :bare_this => [own]
@@ -151,7 +151,7 @@ pub fn Model.has_item(self, item: Item, grants: [Bool]) -> Bool {
 }
 
 // With `is_denied`, it asks for the opposite. Neither is so of a wish that hasn't been made.
-fn Model.is_so(self, fact: Fact, own: Int, grants: [Bool], is_denied: Bool = false) -> Bool {
+pub fn Model.is_so(self, fact: Fact, own: Int, grants: [Bool], is_denied: Bool = false) -> Bool {
   match fact {
     :there_is(item, wanted) => @has_item(item, grants) == (wanted != is_denied)
     :all_are(whom, wanted) | :one_is(whom, wanted) => {
@@ -170,7 +170,7 @@ pub fn Model.cancels(self, wish: Int, victim: Int) -> Bool {
   }
 }
 
-fn Model.deserves(self, wish: Int, grants: [Bool]) -> Bool {
+pub fn Model.deserves(self, wish: Int, grants: [Bool]) -> Bool {
   plan = @plans[wish] else return false
   is_met = match plan.proviso {
     none => true
@@ -187,11 +187,19 @@ fn Model.deserves(self, wish: Int, grants: [Bool]) -> Bool {
     )
 }
 
-pub fn Model.outcomes(self) -> List<List<Bool>> {
+// Every set of grants among the active wishes, consistent or not.
+pub fn Model.suppositions(self) -> List<List<Bool>> {
   size = @plans.size
-  List
-    .filled_by(1 << size, bits => List.filled_by(size, wish => (bits >> wish) % 2 == 1))
-    .filter(grants => List.filled_by(size, wish => @deserves(wish, grants)) == grants)
+  active = @active()
+  List.filled_by(
+    1 << active.size,
+    bits => List.filled_by(size, wish => active.find(wish) is some(at) and (bits >> at) % 2 == 1),
+  )
+}
+
+pub fn Model.outcomes(self) -> List<List<Bool>> {
+  @suppositions()
+    .filter(grants => List.filled_by(grants.size, wish => @deserves(wish, grants)) == grants)
 }
 
 pub fn Model.without(self, wish: Int) -> Model { @keeping(@active().filter(each => each != wish)) }
