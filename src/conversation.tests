@@ -1,5 +1,6 @@
 // Plays random conversations, and compares what the genie does and says with the model.
 import random
+import ./argument { check_walk }
 import ./because { check_because, check_reasons }
 import ./draw { draw_move }
 import ./genie { Genie }
@@ -101,8 +102,13 @@ fn play(moves: [Move]) -> ignorable List<Text> {
     if model == earlier or move is :never_mind {
       expect genie.ledger.grants == before
     } else if genie.haggle is some(haggle) {
-      check_paradox(model, haggle.circle, reply)
-      check_offers(genie, settled, model, haggle.circle, reply)
+      circle = copy haggle.circle
+      check_paradox(model, circle, reply)
+
+      // If the circle is the same as before, he only walks around it again when he's asked.
+      opening = if reply.contains("A paradox!") { copy reply } else { genie.hear("why").join("\n") }
+      check_walk(model.keeping(circle), opening)
+      check_offers(genie, settled, model, circle, reply)
       expect genie.ledger.grants == before
     } else {
       check_outcome(model, before, genie.ledger.grants, reply)
