@@ -7,8 +7,7 @@ import ./genie { Genie }
 import ./helpers { turned_away }
 import ./model { Item, Model, Move, Plan, Whom }
 import ./offers { check_offers, quote_in }
-import ./phrases
-import ./transcript { wishes_after }
+import ./transcript { count_items, wishes_after, wishes_before }
 
 fn taken_back(before: [Bool], after: [Bool]) -> Int {
   List.filled_by(before.size, wish => before[wish] and not after[wish]).count(is_lost => is_lost)
@@ -22,7 +21,7 @@ fn check_outcome(model: Model, before: [Bool], grants: [Bool], reply: Str) {
 
   open = model.active().filter(wish => outcomes.any(other => other[wish] != grants[wish]))
   expect reply.contains("More than one outcome") == (outcomes.size > 1)
-  expect open.is_empty() or reply.contains(": {phrases.names(open)} could go either way.")
+  expect wishes_before(reply.replace("consistent: ", "\n"), " could go either way.") == open
 
   world = reply.cut_text("Around you: ").1 else panic("he describes the world")
   for item in Item.all {
@@ -48,7 +47,67 @@ fn check_paradox(model: Model, circle: [Int], reply: Str) {
     expect not model.keeping(circle.filter(each => each != wish)).outcomes().is_empty()
   }
 
-  expect reply.contains("{phrases.names(circle)} chase")
+  expect wishes_after(
+    reply,
+    if reply.contains("A paradox!") { "consistent: " } else { "still so that " },
+  ) == circle
+}
+
+// Checks that he tells me of each change, and of nothing that didn't happen.
+fn check_news(settled: Model, model: Model, before: [Bool], grants: [Bool], reply: Str) {
+  (known, new) = (
+    model.active().filter(wish => wish < before.size),
+    model.active().filter(wish => wish >= before.size),
+  )
+  lost = known.filter(wish => before[wish] and not grants[wish])
+  expect wishes_after(reply, "I take back ") == lost
+  expect wishes_after(reply, "I now grant ")
+    == known.filter(wish => grants[wish] and not before[wish])
+  expect wishes_before(reply, " is granted.") == new.filter(wish => grants[wish])
+  expect wishes_before(reply, " is refused for now") == new.filter(wish => not grants[wish])
+  expect not reply.contains("disturbs no earlier grant") or lost.is_empty()
+
+  granted = model.active().filter(wish => grants[wish])
+  expect wishes_before(reply, " stand") == granted
+  expect count_items(reply.cut_text("Around you: ").1 else "") == model.items_of(granted)
+
+  // Things vanish and then appear, in the lines between what stands and the world.
+  gone = settled.items_of(settled.active().filter(wish => before[wish] and not grants[wish]))
+  come = model.items_of(granted.filter(wish => before.get(wish) != true))
+  lines = reply.lines()
+  standing = lines.find_last_where(line => line.contains(" stand")) else panic("nothing stands")
+  expect lines[standing + 1..lines.size - 1].map(count_items)
+    == [gone, come].filter(counts => counts.sum() > 0)
+}
+
+// Checks the status at the end of each line of the ledger.
+fn check_listing(settled: Model, model: Model, grants: [Bool], lines: [Text]) {
+  outcomes = settled.outcomes()
+  for wish, plan in model.plans {
+    status = if plan is none {
+      "withdrawn"
+    } else if wish >= settled.plans.size {
+      "on the table"
+    } else if outcomes.all(other => other[wish] == grants[wish]) {
+      verdict(grants[wish])
+    } else {
+      "{verdict(grants[wish])}, but could go either way"
+    }
+
+    expect lines[wish].starts_with("Wish {wish + 1}: ") and lines[wish].ends_with("[{status}]")
+  }
+}
+
+fn verdict(is_granted: Bool) -> Text {
+  if is_granted { "granted" } else { "refused" }
+}
+
+// Checks his account of what "never mind" has undone.
+fn check_retreat(settled: Model, abandoned: Model, reply: Str) {
+  made = List.filled_by(abandoned.plans.size, wish => wish)
+  expect wishes_after(reply, "you never made ") == made[settled.plans.size..]
+  expect wishes_after(reply, "I rub out the line through ")
+    == settled.active().filter(wish => abandoned.plans[wish] is none)
 }
 
 // Checks his answer to "why". While we haggle, it's about the ledger as it was last `settled`.
@@ -58,7 +117,7 @@ fn check_explanation(settled: Model, grants: [Bool], wish: Int, lines: [Text]) {
     return
   }
 
-  opening = "It is {if grants[wish] { "granted" } else { "refused" }}, because "
+  opening = "It is {verdict(grants[wish])}, because "
   reason = lines[1].strip_prefix(opening) else panic("he gives the wrong verdict")
   check_because(settled, grants.map(grant => some(grant)), wish, grants[wish], reason)
 
@@ -99,6 +158,8 @@ fn play(moves: [Move]) -> ignorable List<Text> {
     }
 
     expect genie.book().active == model.active()
+    expect genie.book().wishes.size == model.plans.size
+    if move is :never_mind { check_retreat(settled, earlier, reply) }
     if model == earlier or move is :never_mind {
       expect genie.ledger.grants == before
     } else if genie.haggle is some(haggle) {
@@ -112,12 +173,15 @@ fn play(moves: [Move]) -> ignorable List<Text> {
       expect genie.ledger.grants == before
     } else {
       check_outcome(model, before, genie.ledger.grants, reply)
+      check_news(settled, model, before, genie.ledger.grants, reply)
       check_reasons(model, genie.ledger.grants, reply)
       settled = model
     }
 
     expect (genie.haggle is none) == not model.outcomes().is_empty()
     offer = if genie.haggle is none { none } else { quote_in(reply)?.wish else offer }
+    listing = genie.hear("ledger")
+    check_listing(settled, model, genie.ledger.grants, listing)
     for wish in model.active() {
       explanation = genie.hear("why {wish + 1}")
       check_explanation(settled, genie.ledger.grants, wish, explanation)

@@ -30,6 +30,16 @@ pub fn wishes_after(reply: Str, opening: Str) -> List<Int> {
   pieces[1..].flat_map(piece => (read_wishes(piece) else panic("no wish follows")).0)
 }
 
+// The wishes that begin a line, and are followed by `closing`.
+pub fn wishes_before(reply: Str, closing: Str) -> List<Int> {
+  reply.lines()
+    .flat_map(line => if read_wishes(line) is some((wishes, rest)) and rest.starts_with(closing) {
+      wishes
+    } else {
+      []
+    })
+}
+
 // How many of each item there are in "a palace (twice over) and a moat".
 pub fn count_items(text: Str) -> List<Int> {
   Item.all.map(item => {
