@@ -53,6 +53,12 @@ fn check_paradox(model: Model, circle: [Int], reply: Str) {
   ) == circle
 }
 
+// The wishes that he writes out under "A paradox!".
+fn listed_in(opening: Str) -> List<Int> {
+  indented = opening.lines().filter_map(line => line.strip_prefix("  "))
+  wishes_before(indented.join("\n"), ": you wish")
+}
+
 // Checks that he tells me of each change, and of nothing that didn't happen.
 fn check_news(settled: Model, model: Model, before: [Bool], grants: [Bool], reply: Str) {
   (known, new) = (
@@ -168,6 +174,8 @@ fn play(moves: [Move]) -> ignorable List<Text> {
 
       // If the circle is the same as before, he only walks around it again when he's asked.
       opening = if reply.contains("A paradox!") { copy reply } else { genie.hear("why").join("\n") }
+      expect listed_in(opening) == circle
+      expect opening.contains("Put the other wishes out of play") == (circle != model.active())
       check_walk(model.keeping(circle), opening)
       check_offers(genie, settled, model, circle, reply)
       expect genie.ledger.grants == before
@@ -180,7 +188,13 @@ fn play(moves: [Move]) -> ignorable List<Text> {
 
     expect (genie.haggle is none) == not model.outcomes().is_empty()
     offer = if genie.haggle is none { none } else { quote_in(reply)?.wish else offer }
-    listing = genie.hear("ledger")
+
+    // These all tell of the settled ledger, and remind me of the offer that "yes" would take.
+    (listing, look) = (genie.hear("ledger"), genie.hear("look"))
+    granted = settled.active().filter(wish => genie.ledger.grants[wish])
+    expect count_items(look[0]) == settled.items_of(granted)
+    expect move is not :never_mind or earlier == settled or reply.ends_with(look[0])
+    expect [listing, look].all(lines => quote_in(lines.join("\n"))?.wish == offer)
     check_listing(settled, model, genie.ledger.grants, listing)
     for wish in model.active() {
       explanation = genie.hear("why {wish + 1}")

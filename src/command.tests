@@ -1,0 +1,53 @@
+// The proof that nothing is withdrawn unless I agree starts from a Command. These check which lines
+// become one.
+import ./helpers { book_of }
+
+// Wish 3, the newest, has been withdrawn.
+fn heard(line: Str) -> Command? {
+  book = book_of(["I wish for tea", "I wish for jam", "I wish for figs"]).without(2)
+  read_command(line, book) catch _ { return none }
+}
+
+const consents: [Str] = ["yes", "y", "ok", "fine", "deal", "very well", "withdraw it"]
+
+test "the ways to agree, to decline and to back out" {
+  expect consents.all(line => heard(line) == :yes)
+  expect heard(each("Yes, please!", "OK.", "Genie, withdraw it")) == :yes
+  expect heard(each("no", "n", "Never!", "no deal", "No, thank you")) == :no
+  expect heard(each("never mind", "nevermind", "Never mind, thanks.")) == :never_mind
+}
+
+test heard {
+  "withdraw 2, 1 and 2"               => :withdraw([0, 1])
+  "I wish to withdraw the first wish" => :withdraw([0])
+  "No, withdraw wish 2"               => :withdraw([1])
+  "withdraw this wish"                => :withdraw([2])
+  "withdraw the previous wish"        => :withdraw([1])
+  "why 2 and 1"                       => :why([0, 1])
+  "cancel the previous wish"          => :wish(Wish { ask: :cancel([:one(1)]), condition: :all_of([]) })
+}
+
+const hedges: [Str] = [
+  "no",
+  "not",
+  "never",
+  "don't",
+  "do not",
+  "I won't",
+  "why",
+  "maybe",
+  "if wish 1 is granted",
+  "unless there is tea",
+  "or 2",
+  "but not 1",
+]
+
+test "a consent that's denied or hedged isn't one" {
+  for consent in consents + ["withdraw 1", "I withdraw wish 1"] {
+    for hedge in hedges {
+      for line in ["{hedge} {consent}", "{consent} {hedge}", "{consent}, {hedge}"] {
+        expect heard(line) is not some(:yes | :withdraw(_))
+      }
+    }
+  }
+}
