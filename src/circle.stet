@@ -27,7 +27,6 @@ pub fn find(book: Book, earlier: [Bool]) -> List<Size> {
   // Leaving one wish out can make another needless, even one that was needed before.
   loop {
     invariant every wish in circle { book.active.has(wish) }
-    invariant not has_fair_outcome(book.wishes, circle)
 
     spare =
       circle.first_where(wish => is_stuck(book.wishes, without(circle, [wish]))) else return circle

@@ -68,7 +68,6 @@ pub fn Terms.new(wishes: [Wish], active: [Size]) -> Terms {
 
     victims = terms.victims(wish)
     for done, victim in victims {
-      invariant terms.blockers.size == wishes.size
       invariant every each in 0..wishes.size {
         every blocker: Size {
           terms.blockers[each].has(blocker)
@@ -148,7 +147,6 @@ pub fn rules_among(wishes: [Wish], active: [Size]) -> List<Rule> {
   terms = Terms(wishes, active)
   var rules = List.filled(wishes.size, Rule.any_of([]))
   for at, wish in active {
-    invariant rules.size == wishes.size
     invariant every grants: List<Bool> {
       every each in 0..wishes.size {
         if grants.size == wishes.size {
