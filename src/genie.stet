@@ -57,13 +57,14 @@ pub fn Genie.book(self) -> read Book {
 }
 
 pub fn Genie.hear(edit self, line: Str) -> List<Text> {
+  // He reads every line, so the claims below can't be kept by ignoring one.
+  claim read_command(line, (old self).book()) called and read_command.calls.size == 1
+
   // A line that he turns away changes nothing, and so uses no number.
   claim read_command returned _ or identical(self, old self)
 
   // No wish is withdrawn unless I agree, and I can always back out of a paradox.
-  claim every read_command(heard, _) returned command {
-    heard == line and keeps_faith(old self, command, self)
-  }
+  claim every read_command(_, _) returned command { keeps_faith(old self, command, self) }
 
   // Whatever I say, he takes back no more grants than he has to, and a new haggle starts with his
   // best offer.
