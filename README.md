@@ -61,23 +61,47 @@ He knows no more English than these rules.
 - He doesn't count things. Three camels are camels, and banishing a camel takes them all.
 
 ## How sure he is
-Each wish is translated into a rule of logic. For those rules, it's **proved** that:
-- The grants in the ledger always satisfy every rule, and he finds a paradox only when no set of
-  grants would.
+src/meaning.stet states "His rules" of the wishes themselves, and an outcome is consistent when it
+follows them. For every ledger, it's **proved** that:
+- The grants are always consistent, even while you haggle, and he finds a paradox only when no set
+  of grants would be.
+- So a granted wish's condition is met, the wishes that it endorses are granted, and those that it
+  cancels aren't, whether by number or as "all earlier wishes" and the like. A withdrawn wish is
+  never granted. A wish for things is granted if its condition is met and no granted wish cancels
+  it.
 - No consistent outcome takes back fewer earlier grants than the one that he picks.
-- The wishes that he finds could go either way are exactly the active ones that could.
+- The wishes that he finds could go either way are exactly the ones that could.
 - The wishes that he finds for a paradox are one with all the others withdrawn, and stop being one
   if any one of them is withdrawn too.
-- A withdrawn wish is never granted. Nor is one that a granted wish cancels by number, or as "this",
-  "the next" or "the previous" wish.
 - The world holds just the things that the granted wishes ask for.
 - While a wish to banish things is granted, nothing in the world answers to any of their names.
+- A condition and its opposite, which is what "unless" asks for, are never both met. One of them is,
+  once the wishes that they're about have been made.
 
-It's also proved that a line that he can't read changes nothing and uses no number.
+For every conversation, it's **proved** that:
+- `withdraw` takes out just the wishes that you name, or changes nothing if one isn't in play. `yes`
+  takes out just the wish on offer. Nothing else withdraws or rewrites a wish.
+- The ledger and its grants stay as they were throughout a haggle. `never mind` always ends the
+  haggle and goes back to them, which forgets any wishes that you made in it.
+- `yes` costs just the grants that the offer lists, and ends the paradox exactly when the offer says
+  that it will.
+- He has an offer for each wish of a paradox, and starts with the best that he has. Those that end
+  it come first, then the cheapest, then the newest.
+- A line that he can't read changes nothing and uses no number.
 
-The rest is only **tested**: reading your English, which lines he turns away, which things answer to
-a name, the rest of the translation, the haggling, the walk around a paradox, and putting all of the
-above into words. Random conversations are compared with a model that tries every set of grants.
+The proofs begin once a line has been read, and end before his answer is put into words. So these
+are only **tested**:
+- Reading your English: which lines he turns away, which mean `yes` or `withdraw`, which wish is
+  "the previous" one, and which things answer to a name.
+- His words: that he reads a wish back as it was meant, and tells you the verdicts, the world, the
+  paradox and the offer that he has worked out.
+- That each reason is true and is enough for its verdict, and that each step of a walk around a
+  paradox follows, with a contradiction at the end of every road.
+- That he also offers a new wish that set a paradox loose, and that `no` goes through every offer.
+
+Thousands of random conversations, of up to seven wishes, are compared with a model that tries every
+set of grants. They take up each offer, and check each reason and each step of each walk. Names,
+rarer wordings and reading a wish back have tests of their own.
 
 It isn't proved that he always answers, or how soon. Ledgers of a thousand wishes in chains, circles
 and pairs take under a second for each answer. But the problem is as hard as satisfiability, so if
