@@ -41,3 +41,16 @@ test "a liar that's kept quiet isn't blamed for another's paradox" {
 test "a liar that's set loose is listed without the wishes that held and freed it" {
   expect circle_in(["cancel 2", "refuse this wish", "cancel 1"]) == [1]
 }
+
+test "a wish that would only be a paradox without the others isn't blamed" {
+  expect circle_in([
+    "cancel 4",
+    "I wish for tea",
+    "I wish for a cat if there is no cat or there is tea",
+    "grant 1",
+  ]) == [0, 3]
+}
+
+test "a liar that's made during a haggle, and is kept quiet, isn't blamed" {
+  expect find(book_of(["cancel 3", "refuse this wish", "refuse this wish"]), [true]) == [1]
+}
