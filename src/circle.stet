@@ -12,10 +12,21 @@ pub spec fn is_circle(book: Book, circle: [Size]) -> Bool {
     and every wish in circle { has_fair_outcome(book.wishes, without(circle, [wish])) }
 }
 
+// The wishes of a paradox that it couldn't do without: withdrawing any one of them would end it.
+spec fn ways_out(wishes: [Wish], active: [Size]) -> List<Size> {
+  active.filter(wish => has_fair_outcome(wishes, without(active, [wish])))
+}
+
 // `earlier` has the last verdicts that were consistent.
 pub fn find(book: Book, earlier: [Bool]) -> List<Size> {
   proved require not has_fair_outcome(book.wishes, book.active)
   claim is_circle(book, result)
+
+  // A wish that the others keep quiet is a circle too, but it's not the one that's in my way.
+  claim if not has_fair_outcome(book.wishes, ways_out(book.wishes, book.active)) {
+    every wish in result { has_fair_outcome(book.wishes, without(book.active, [wish])) }
+  }
+
   claim result.size > 0 by { no_wishes_no_paradox(book.wishes) }
 
   // Refused wishes go first. One of them may be a liar that a granted wish keeps quiet, and it

@@ -1,3 +1,4 @@
+import random { Rng }
 import ./helpers { book_of }
 
 // The circle that the last line closes, when the lines before it were consistent.
@@ -53,4 +54,36 @@ test "a wish that would only be a paradox without the others isn't blamed" {
 
 test "a liar that's made during a haggle, and is kept quiet, isn't blamed" {
   expect find(book_of(["cancel 3", "refuse this wish", "refuse this wish"]), [true]) == [1]
+}
+
+// Draws a wish that's only about these things and itself.
+fn draw_wish(edit rng: Rng, things: [Str]) -> Text {
+  [thing, first, second] =
+    List.filled_by(3, _ => things[rng.below(things.size)]) else panic("three were drawn")
+  asks: [Str] = ["I wish for a {thing}", "I want a {thing}", "Banish the {thing}", "Refuse this"]
+  conditions: [Str] = [
+    "",
+    "if there is a {first}",
+    "if there is no {first}",
+    "if there is no {first} or there is a {second}",
+  ]
+
+  "{asks[rng.below(asks.size)]} {conditions[rng.below(conditions.size)]}"
+}
+
+test "wishes that stand together, and have nothing to do with a paradox, are never blamed" {
+  var rng = random.new(1), paradoxes = 0
+  for _ in 0..5000 {
+    is_pet = List.filled_by(8, _ => rng.chance(0.5))
+    lines =
+      is_pet.map(each => draw_wish(edit rng, if each { ["cat", "dog"] } else { ["fig", "yam"] }))
+    book = book_of(lines.map(line => line[..]))
+    pets = book.active.filter(wish => is_pet[wish])
+    if is_stuck(book.wishes, pets) or not is_stuck(book.wishes, book.active) { continue }
+
+    paradoxes += 1
+    expect not find(book, []).any(wish => is_pet[wish])
+  }
+
+  expect paradoxes >= 500
 }
