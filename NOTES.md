@@ -21,6 +21,9 @@
   will.
 - A paradox's wishes are "needed" when they're a paradox with all the others withdrawn, and stop
   being one if any one of them is withdrawn too.
+- Several sets of wishes may be "needed" in that sense. If the wishes whose withdrawal would each
+  end the paradox are a paradox by themselves, he lists only those. He never lists a wish from a
+  group that's consistent and has nothing to do with the rest.
 - Only taking a grant back "disturbs" it. Granting a wish that had been refused disturbs nothing.
 - The ledger isn't saved, and lasts for one run.
 - Among outcomes that take back equally few grants, he prefers one that grants the new wish.

@@ -1,4 +1,5 @@
 // Cuts a paradox down to the wishes that are needed to produce it.
+import graph
 import ./ledger { Book }
 import ./meaning { has_fair_outcome, no_wishes_no_paradox }
 import ./search
@@ -10,11 +11,6 @@ pub spec fn is_circle(book: Book, circle: [Size]) -> Bool {
   (every wish in circle { book.active.has(wish) })
     and not has_fair_outcome(book.wishes, circle)
     and every wish in circle { has_fair_outcome(book.wishes, without(circle, [wish])) }
-}
-
-// The wishes of a paradox that it couldn't do without: withdrawing any one of them would end it.
-spec fn ways_out(wishes: [Wish], active: [Size]) -> List<Size> {
-  active.filter(wish => has_fair_outcome(wishes, without(active, [wish])))
 }
 
 // `earlier` has the last verdicts that were consistent.
@@ -29,18 +25,74 @@ pub fn find(book: Book, earlier: [Bool]) -> List<Size> {
 
   claim result.size > 0 by { no_wishes_no_paradox(book.wishes) }
 
+  // The first circle that's found is nearly always right, and that's cheap to see.
+  circle = cut_down(book.wishes, book.active, earlier)
+  if circle.all(wish => not is_stuck(book.wishes, without(book.active, [wish]))) { return circle }
+  cut_down(book.wishes, suspects(book.wishes, book.active), earlier)
+}
+
+// Narrows a paradox to where the trouble is, without setting loose a wish that's kept quiet.
+fn suspects(wishes: [Wish], active: [Size]) -> List<Size> {
+  proved require not has_fair_outcome(wishes, active)
+  claim every wish in result { active.has(wish) }
+  claim not has_fair_outcome(wishes, result)
+  claim if not has_fair_outcome(wishes, ways_out(wishes, active)) {
+    result == ways_out(wishes, active)
+  }
+
+  needed = ways_out(wishes, active)
+  if is_stuck(wishes, needed) { return needed }
+
+  // There's more than one paradox, or more than one wish could play the same part in it.
+  group = unrelated_groups(wishes, active).last_where(each => is_stuck(wishes, each))
+    else panic("unrelated groups that are each consistent are consistent together")
+  if group.size < active.size { suspects(wishes, group) } else { group }
+}
+
+// The wishes that a paradox couldn't do without: withdrawing any one of them would end it.
+fn ways_out(wishes: [Wish], active: [Size]) -> List<Size> {
+  claim result == active.filter(wish => has_fair_outcome(wishes, without(active, [wish])))
+
+  active.filter(wish => not is_stuck(wishes, without(active, [wish])))
+}
+
+// Divides the wishes so that no verdict in one group depends on a wish in another.
+fn unrelated_groups(wishes: [Wish], active: [Size]) -> List<List<Size>> {
+  claim every group in result {
+    every wish in group { active.has(wish) }
+  }
+
+  var known = List<Bool?>.filled(wishes.size, false), links = graph.UnionFind.new()
+  for wish in active { known[wish] = none }
+  for wish, rule in rules_among(wishes, active) {
+    for other in rule.waits_on(known) { _ = links.union(wish, other) }
+  }
+
+  labels = links.labels(wishes.size)
+  Set.of(active.map(wish => labels[wish]))
+    .map(label => active.filter(wish => labels[wish] == label))
+}
+
+// Leaves wishes out until each one that remains is needed.
+fn cut_down(wishes: [Wish], active: [Size], earlier: [Bool]) -> List<Size> {
+  proved require not has_fair_outcome(wishes, active)
+  claim every wish in result {
+    active.has(wish) and has_fair_outcome(wishes, without(result, [wish]))
+  }
+
+  claim not has_fair_outcome(wishes, result)
+
   // Refused wishes go first. One of them may be a liar that a granted wish keeps quiet, and it
   // would take the blame if that wish were left out before it.
-  refused = book.active.filter(wish => earlier.get(wish) == false)
-  var circle = thin_out(book.wishes, book.active, refused)
-  circle = thin_out(book.wishes, circle, copy circle)
+  refused = active.filter(wish => earlier.get(wish) == false)
+  var circle = thin_out(wishes, active, refused)
+  circle = thin_out(wishes, circle, copy circle)
 
   // Leaving one wish out can make another needless, even one that was needed before.
   loop {
-    invariant every wish in circle { book.active.has(wish) }
+    invariant every wish in circle { active.has(wish) }
 
-    spare =
-      circle.first_where(wish => is_stuck(book.wishes, without(circle, [wish]))) else return circle
+    spare = circle.first_where(wish => is_stuck(wishes, without(circle, [wish]))) else return circle
     circle = without(circle, [spare])
   }
 }
