@@ -247,3 +247,20 @@ test "too and now aren't part of a name, and nor is but not" {
     Wish 2: you wish for no palace. [granted]
     """
 }
+
+// What he says that I wish, when the line is the first on his ledger.
+fn read_back(line: Str) -> Text {
+  var genie = Genie()
+  genie.hear(line)[0].trim_prefix("Wish 1: you wish ")
+}
+
+test "a word before while or whenever is part of the condition" {
+  expect read_back("I wish for tea except while there is a palace")
+    == "for tea, if you have no palace."
+  expect read_back("I wish to fly, but not while there is a palace")
+    == "for a license to fly, if you have no palace."
+  expect read_back("I wish for tea only as long as there is a palace")
+    == "for tea, if you have a palace."
+  expect read_back("I wish for tea even while there is a palace") == turned_away
+  expect read_back("I wish for a cup of tea but not unless there is a palace") == turned_away
+}
