@@ -226,6 +226,41 @@ test "only when means if, and even or just is turned away, wherever the clause s
   expect wish_in("{before}{hinge} there is a palace{after}") fails Problem.unclear
 }
 
+// Written out from the rules, so that a word that's missing from the code's list is noticed.
+const plain_hinges: [Str] = [
+  "if", "when", "whenever", "while", "as long as", "so long as", "provided", "provided that",
+]
+
+// The words before and after each place where a clause can begin.
+const clause_places: [(Str, Str)] = [
+  ("I wish for tea ", ""),
+  ("I wish for a cup of tea, but ", ""),
+  ("I wish to fly but ", ""),
+  ("Cancel wish 1, ", ""),
+  ("I wish for tea if there is a tent ", ""),
+  ("", ", I wish for tea"),
+]
+
+test "the word before a condition means the same, however the condition begins" {
+  (before, after) = clause_places[each(0..clause_places.size)]
+  plain = wish_in("{before}if there is a palace{after}")
+  opposite = wish_in("{before}unless there is a palace{after}")
+  for hinge in plain_hinges {
+    clause = "{hinge} there is a palace{after}"
+    for word in ["", "only"] { expect wish_in("{before}{word} {clause}") == plain }
+    for word in ["not", "never", "except"] { expect wish_in("{before}{word} {clause}") == opposite }
+    for word in ["even", "just", "especially", "not only", "not even"] {
+      expect wish_in("{before}{word} {clause}") fails Problem.unclear
+    }
+  }
+
+  for word in ["not", "never", "except", "only", "even", "just", "especially"] {
+    for clause in ["unless there is a palace", "depending on wish 1"] {
+      expect wish_in("{before}{word} {clause}{after}") fails Problem.unclear
+    }
+  }
+}
+
 test "conditions on several wishes" {
   expect condition_in("if wishes 1 and 2 are refused")
     == :all_of([:verdict(0, false), :verdict(1, false)])
