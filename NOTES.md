@@ -2,8 +2,8 @@
 
 ## Open questions about the spec
 - **Should the rules for English reach a little further?** No rule covers these, so he misreads
-  them: "Banish my palace and my camel" and "Banish all the palaces" banish nothing, "I wish for the
-  palace to go away" is a wish for a thing, and "except while" is read as "if".
+  them: "Banish my palace and my camel" and "Banish all the palaces" banish nothing, and "I wish for
+  the palace to go away" is a wish for a thing.
 
 ## Rules that must always hold
 1. The granted wishes satisfy every condition in the active ledger, even while we haggle.
@@ -34,8 +34,9 @@
   banishment only if an active wish asks for each thing, whether that wish is granted, refused or on
   the table. Otherwise the line is turned away. "Banish" may name anything.
 - "And" binds more tightly than "or".
-- "Not" or "except" before "if" or "when" means "unless", and "only when" means "if". "Even" or
-  "just" before "if" or "when" is turned away.
+- "When", "whenever", "while", "provided" and "as long as" mean "if", with or without "only" before
+  them. After "not", "never" or "except", they and "if" mean "unless". After "even", "just" or
+  "especially" they're turned away, and so is "unless" after any of those words.
 - A wish for several things is granted or refused whole, so banishing one of them loses them all.
 - Any form of banishment may list several things, divided as in a wish for things. After "no", each
   needs its own "no", or the line is turned away.

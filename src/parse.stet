@@ -30,10 +30,12 @@ const articles: [Str] = ["a", "an", "the", "some", "any", "all", "every", "anoth
 const stray_words: List<Text> = ["a", "an", "not", "nor", "but", "instead"]
 
 const clause_starts: [Str] = [
-  "if and only if", "only if", "if", "unless", "provided that", "provided", "as long as",
-  "so long as", "depending on", "when", "whenever", "while", "only when", "not if", "not when",
-  "except if", "except when", "even if", "even when", "just if", "just when",
+  "if and only if", "if", "unless", "provided that", "provided", "as long as", "so long as",
+  "depending on", "when", "whenever", "while",
 ]
+
+// Just before the start of a clause, these belong to it, as in "except while there is a palace".
+const lead_ins: [Str] = ["only", "not", "never", "except", "even", "just", "especially"]
 
 // What can follow a reference to a wish. Before any other word, "this" begins a name.
 const after_a_wish: List<Str> = linking_verbs
@@ -41,7 +43,8 @@ const after_a_wish: List<Str> = linking_verbs
   + granted_words
   + refused_words
   + clause_starts
-  + ["not", "never", ",", "and", "or", "but", "then", "i wish"]
+  + lead_ins
+  + [",", "and", "or", "but", "then", "i wish"]
 
 const ordinals: [Str] = [
   "first", "second", "third", "fourth", "fifth", "sixth", "seventh", "eighth", "ninth", "tenth",
@@ -54,7 +57,7 @@ pub fn parse(take words: Words, place: Place) -> Wish {
   var conditions = parse_clauses(edit words, place)
   while words.eat([",", "then", "please", "kindly"]) {}
 
-  var request = words.take_until(clause_starts)
+  var request = take_until_clause(edit words, [])
   while request.drop_last([",", "but"]) {}
   ask = parse_ask(request, place)
 
@@ -74,19 +77,46 @@ fn any_of(take parts: List<Condition>) -> Condition {
 // Reads any number of clauses, such as "if wish 1 is granted, unless there is a camel".
 fn parse_clauses(edit words: Words, place: Place) -> List<Condition> {
   var conditions = List<Condition>()
-  while words.choose(clause_starts) is some(choice) {
-    conditions.push(match clause_starts[choice] {
-      "unless" | "not if" | "not when" | "except if" | "except when" =>
-        parse_condition(edit words, place).opposite()
-      "even if" | "even when" | "just if" | "just when" => fail Problem.unclear
-      "depending on" => subject_is(parse_subject(edit words, place) else fail Problem.unclear, true)
-      else => parse_condition(edit words, place)
+  while words.attempt(rest => parse_clause_start(edit rest)) is some(sense) {
+    conditions.push(match sense {
+      :only_if => parse_condition(edit words, place)
+      :unless => parse_condition(edit words, place).opposite()
+      :depending_on => subject_is(parse_subject(edit words, place) else fail Problem.unclear, true)
     })
 
     while words.eat([",", "but"]) {}
   }
 
   conditions
+}
+
+type Sense = only_if | unless | depending_on
+
+// Reads "if", "unless", "except while" and the like.
+fn parse_clause_start(edit words: Words) -> Sense? {
+  var leading = List<Str>()
+  while words.choose(lead_ins) is some(choice) { leading.push(lead_ins[choice]) }
+  start = clause_starts[try words.choose(clause_starts)]
+  sense_of(leading.join(" "), start) else fail Problem.unclear
+}
+
+table sense_of(lead_in: Str, start: Str) -> Sense? {
+  ""                           | "unless"                   => :unless
+  ""                           | "depending on"             => :depending_on
+  _                            | "unless" or "depending on" => none
+  "" or "only"                 | _                          => :only_if
+  "not" or "never" or "except" | _                          => :unless
+  _                            | _                          => none
+}
+
+// Reads up to the next clause or one of the `stops`, and returns what it passed.
+fn take_until_clause(edit words: Words, stops: [Str]) -> Words {
+  var passed = words.take_until(stops + clause_starts)
+  if words.starts_with(clause_starts) {
+    while passed.drop_last(lead_ins) { words.step_back() }
+  }
+
+  passed
 }
 
 // "And" binds more tightly than "or".
@@ -120,7 +150,7 @@ fn parse_test(edit words: Words, place: Place, is_first: Bool) -> Condition {
   }
 
   is_absent = is_denial or words.eat(["no", "not"])
-  name = words.take_until([",", "and", "or", "but", "then", "i wish"] + clause_starts)
+  name = take_until_clause(edit words, [",", "and", "or", "but", "then", "i wish"])
   :exists(parse_thing(name), not is_absent)
 }
 

@@ -82,6 +82,9 @@ pub fn Words.take_until(edit self, phrases: [Str]) -> Words {
   passed
 }
 
+// Leaves the last word that was read to be read again.
+pub fn Words.step_back(edit self) { @at -= 1 }
+
 // Runs `parse`, and goes back to where it started if that finds nothing.
 pub fn Words.attempt<T, E>(edit self, parse: fn(edit Words) -> T? fails E) -> T? {
   start = @at
