@@ -264,3 +264,18 @@ test "a word before while or whenever is part of the condition" {
   expect read_back("I wish for tea even while there is a palace") == turned_away
   expect read_back("I wish for a cup of tea but not unless there is a palace") == turned_away
 }
+
+test "the second half of a condition isn't read backward" {
+  line = each(
+    "I wish for tea if there isn't a palace or a camel",
+    "I wish for tea unless there is a cat, and only when there is a dog",
+    "I wish for tea if wish 2 is granted, and a palace",
+  )
+  expect read_back(line) == turned_away
+}
+
+test "there is no more gold only when there is no gold" {
+  var genie = Genie()
+  _ = genie.hear("I wish for gold")
+  expect genie.answer("I wish for tea if there is no more gold").ends_with("Around you: gold.")
+}
