@@ -282,6 +282,43 @@ test "conditions on things" {
   ])
 }
 
+// The ways to say that a thing is there, and that it isn't.
+const presences: [Str] = ["there is a", "there's a", "there are some", "I have a"]
+const absences: [Str] = ["there is no", "I have no", "there is no more", "I have no more"]
+const denials: [Str] = ["there isn't a", "there aren't any", "there is not a", "I don't have a"]
+
+test "every way to say that a thing is there, or isn't, is about that thing" {
+  for opening in presences + absences + denials {
+    expect condition_in("if {opening} cat") is :exists(thing, wanted)
+      and thing.noun == "cat"
+      and wanted == presences.has(opening)
+  }
+}
+
+test "there is can be left out only where it was just said, and wasn't denied" {
+  hinge = each("if", "unless")
+  joiner = each(" and", " or", ", and", ", or")
+  rest = each("a dog", "no dog")
+  for opening in presences + absences {
+    expect condition_in("{hinge} {opening} cat{joiner} {rest}")
+      == condition_in("{hinge} {opening} cat{joiner} there is {rest}")
+  }
+
+  for first in denials.map(opening => "{opening} cat") + ["1 is granted"] {
+    expect condition_in("{hinge} {first}{joiner} {rest}") fails Problem.unclear
+    expect condition_in("{hinge} {first}{joiner} there is {rest}") is :all_of(_) | :any_of(_)
+  }
+}
+
+test "a clause that asks for something isn't swallowed by one that asks for its opposite" {
+  first = "{each("unless", "but not if", "except while")} there is a cat"
+  for joiner in [" and if", ", and if", " and only when", " or only when"] {
+    expect condition_in("{first}{joiner} there is a dog") fails Problem.unclear
+  }
+
+  expect condition_in("{first} or if there is a dog") == condition_in("{first} or there is a dog")
+}
+
 test "a condition that isn't understood isn't dropped" {
   clause =
     each("if", "if it rains", "if wish 1", "if 1 is granted twice", "if 1 and 2 or 3 are granted")
