@@ -34,6 +34,8 @@
   banishment only if an active wish asks for each thing, whether that wish is granted, refused or on
   the table. Otherwise the line is turned away. "Banish" may name anything.
 - "And" binds more tightly than "or".
+- "There is" can be left out only right after another thing, as in "if there is a cat or a dog".
+  "If there isn't a cat or a dog" is turned away. So is "and if" or "only when" inside an "unless".
 - "When", "whenever", "while", "provided" and "as long as" mean "if", with or without "only" before
   them. After "not", "never" or "except", they and "if" mean "unless". After "even", "just" or
   "especially" they're turned away, and so is "unless" after any of those words.

@@ -79,8 +79,8 @@ fn parse_clauses(edit words: Words, place: Place) -> List<Condition> {
   var conditions = List<Condition>()
   while words.attempt(rest => parse_clause_start(edit rest)) is some(sense) {
     conditions.push(match sense {
-      :only_if => parse_condition(edit words, place)
-      :unless => parse_condition(edit words, place).opposite()
+      :only_if => parse_condition(edit words, place, is_unless: false)
+      :unless => parse_condition(edit words, place, is_unless: true).opposite()
       :depending_on => subject_is(parse_subject(edit words, place) else fail Problem.unclear, true)
     })
 
@@ -120,36 +120,48 @@ fn take_until_clause(edit words: Words, stops: [Str]) -> Words {
 }
 
 // "And" binds more tightly than "or".
-fn parse_condition(edit words: Words, place: Place) -> Condition {
-  var choices = List<Condition>()
-  var tests: List<Condition> = [parse_test(edit words, place, is_first: true)]
+fn parse_condition(edit words: Words, place: Place, is_unless: Bool) -> Condition {
+  var choices = List<Condition>(), tests = List<Condition>(), may_omit_opening = false
   loop {
+    // In "there isn't a cat or a dog", the "not" might cover the dog too.
+    is_denial = words.starts_with(denials)
+    test = parse_test(edit words, place, may_omit_opening)
+    may_omit_opening = test is :exists(_, _) and not is_denial
+    tests.push(test)
+
+    // After "unless", these might begin a clause of their own, which asks for the opposite.
+    if is_unless and words.starts_with(new_clauses) { fail Problem.unclear }
+
     if words.eat(["or", ", or"]) {
       choices.push(all_of(replace(edit tests, [])))
     } else if not words.eat(["and", ", and"]) {
-      break
+      return any_of(choices + [all_of(tests)])
     }
 
     words.eat(["if", "only when"])
-    tests.push(parse_test(edit words, place, is_first: false))
   }
-
-  any_of(choices + [all_of(tests)])
 }
 
-// Reads "wish 2 is granted" or "there is no palace". After the first, "there is" can be left out.
-fn parse_test(edit words: Words, place: Place, is_first: Bool) -> Condition {
+const new_clauses: [Str] = ["and if", ", and if", "and only", ", and only", "or only", ", or only"]
+
+const denials: [Str] = [
+  "there is not", "there are not", "there were not", "i have not", "i do not have",
+]
+
+// Reads "wish 2 is granted" or "there is no palace".
+fn parse_test(edit words: Words, place: Place, may_omit_opening: Bool) -> Condition {
   if words.attempt(rest => parse_subject(edit rest, place)) is some(subject) {
     return subject_is(subject, parse_verdict(edit words) else fail Problem.unclear)
   }
 
-  is_denial = words.eat(["i do not have"])
+  is_denial = words.eat(denials)
   has_opening = is_denial or words.eat(["there is", "there are", "there were", "i have"])
-  if not has_opening and (is_first or not words.starts_with(["a", "an", "some", "no"])) {
+  if not has_opening and not (may_omit_opening and words.starts_with(["a", "an", "some", "no"])) {
     fail Problem.unclear
   }
 
-  is_absent = is_denial or words.eat(["no", "not"])
+  if is_denial { words.eat(["any more"]) }
+  is_absent = is_denial or words.eat(["no more", "no"])
   name = take_until_clause(edit words, [",", "and", "or", "but", "then", "i wish"])
   :exists(parse_thing(name), not is_absent)
 }

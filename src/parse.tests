@@ -285,10 +285,17 @@ test "conditions on things" {
 // The ways to say that a thing is there, and that it isn't.
 const presences: [Str] = ["there is a", "there's a", "there are some", "I have a"]
 const absences: [Str] = ["there is no", "I have no", "there is no more", "I have no more"]
-const denials: [Str] = ["there isn't a", "there aren't any", "there is not a", "I don't have a"]
+
+const negations: [Str] = [
+  "there isn't a",
+  "there aren't any",
+  "there is not a",
+  "I don't have a",
+  "there isn't any more",
+]
 
 test "every way to say that a thing is there, or isn't, is about that thing" {
-  for opening in presences + absences + denials {
+  for opening in presences + absences + negations {
     expect condition_in("if {opening} cat") is :exists(thing, wanted)
       and thing.noun == "cat"
       and wanted == presences.has(opening)
@@ -304,7 +311,7 @@ test "there is can be left out only where it was just said, and wasn't denied" {
       == condition_in("{hinge} {opening} cat{joiner} there is {rest}")
   }
 
-  for first in denials.map(opening => "{opening} cat") + ["1 is granted"] {
+  for first in negations.map(opening => "{opening} cat") + ["1 is granted"] {
     expect condition_in("{hinge} {first}{joiner} {rest}") fails Problem.unclear
     expect condition_in("{hinge} {first}{joiner} there is {rest}") is :all_of(_) | :any_of(_)
   }
