@@ -279,3 +279,21 @@ test "there is no more gold only when there is no gold" {
   _ = genie.hear("I wish for gold")
   expect genie.answer("I wish for tea if there is no more gold").ends_with("Around you: gold.")
 }
+
+test "what I banish goes, however I point at it" {
+  var genie = Genie()
+  _ = genie.hear("I wish for a palace")
+  line = each(
+    "Banish my palace and my camel",
+    "Banish all the palaces",
+    "Banish this palace",
+    "I wish for the palace to go away",
+    "I want the palace to be gone",
+  )
+  expect genie.answer(line).ends_with("Around you: nothing but sand.")
+}
+
+test "a banishment that he can't carry out isn't granted" {
+  line = each("Banish all camels except the white one", "I wish for the palace never to vanish")
+  expect read_back(line) == turned_away
+}
