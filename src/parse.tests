@@ -44,6 +44,56 @@ test "a banishment is divided as a wish for things is" {
   expect ask_in(line) == :banish([a("palace"), a("bow and arrow")])
 }
 
+// Written out from the rules, so that a word that's missing from the code's list is noticed.
+const ways_to_point: [Str] = [
+  "a", "an", "the", "some", "any", "all", "every", "each", "both", "another", "my", "your", "this",
+  "these", "those", "all the", "all my", "all of the", "all of those", "both the", "both of my",
+  "each of the", "some of my", "any of these",
+]
+
+// The words before and after the things, in each way to banish them.
+const ways_to_banish: [(Str, Str)] = [
+  ("Banish", ""),
+  ("I wish", "would vanish"),
+  ("I wish", "would disappear"),
+  ("I wish", "would go away"),
+  ("I wish", "would be gone"),
+  ("I wish", "were gone"),
+  ("I wish that", "be gone"),
+  ("I wish for", "to vanish"),
+  ("I wish for", "to disappear"),
+  ("I wish for", "to go away"),
+  ("I want", "to be gone"),
+]
+
+test "a banishment names just its things, whatever points at them" {
+  (before, after) = ways_to_banish[each(0..ways_to_banish.size)]
+  for article in ways_to_point {
+    for joiner in [",", " and", ", and"] {
+      expect ask_in("{before} {article} palace{joiner} {article} camel {after}") is :banish(things)
+        and things.map(thing => thing.noun) == ["palace", "camel"]
+    }
+  }
+}
+
+test "a thing is wished for, and asked after, with the same words" {
+  for article in ways_to_point {
+    expect ask_in("I wish for {article} palace and {article} camel") is :things(things)
+      and things.map(thing => thing.noun) == ["palace", "camel"]
+    expect condition_in("if I have {article} palace") is :exists(thing, true)
+      and thing.noun == "palace"
+  }
+}
+
+test "a verb that banishes doesn't, when it's denied or only describes the thing" {
+  (before, after) = ways_to_banish[each(1..ways_to_banish.size)]
+  for name in ["the palace", "a palace of ice"] {
+    for word in ["not", "never", "that", "which", "will", "should", "could"] {
+      expect wish_in("{before} {name} {word} {after}") fails Problem.unclear
+    }
+  }
+}
+
 test "a cancellation" {
   line = each(
     "Cancel wish 3",
@@ -173,7 +223,7 @@ test "an afterthought may follow a comma, or a verb that banishes" {
 
 test "a word that makes more than a name is turned away anywhere before the trimmings" {
   (before, after) = name_places[each(0..name_places.size)]
-  for word in ["a", "an", "not", "nor", "but", "instead", "NOT"] {
+  for word in ["a", "an", "nor", "but", "instead", "until", "not", "NOT", "except"] {
     for name in ["the {word} palace", "moat {word} palace", "full moat {word} red palace of ice"] {
       expect wish_in("{before}{name}{after}") fails Problem.unclear
     }
