@@ -1,9 +1,8 @@
 # Notes
 
 ## Open questions about the spec
-- **Should the rules for English reach a little further?** No rule covers these, so he misreads
-  them: "Banish my palace and my camel" and "Banish all the palaces" banish nothing, and "I wish for
-  the palace to go away" is a wish for a thing.
+- **Should a bare "and" divide a banishment?** "Banish palaces and camels" is granted, and both
+  stay, because "palaces and camels" is one name.
 
 ## Rules that must always hold
 1. The granted wishes satisfy every condition in the active ledger, even while we haggle.
@@ -44,8 +43,10 @@
   needs its own "no", or the line is turned away.
 - A banishment reads back as "no palace, no camel and no moat". As a reason, it names the first
   thing in its list that the canceled wish asks for.
-- "Would go away" and "didn't exist" banish, as "would vanish" does. After "I wish" with no "for", a
-  sentence is turned away unless he knows its verb. So is "I wish a palace", which has none.
+- "Would" or "to" before "vanish", "disappear", "go away" or "be gone" banishes, and so do "were
+  gone" and "didn't exist". "Never to vanish" and "a ring that would vanish" are turned away.
+- After "I wish" with no "for", a sentence is turned away unless he knows its verb. So is "I wish a
+  palace", which has none.
 - A wish to do or be something is granted as a license to. It keeps its words, as in "a license to
   be a king again".
 - "Too", "now" and the like may also follow a comma at the end of a list, or a verb that banishes,

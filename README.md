@@ -42,18 +42,19 @@ Some pairs to try, each on a fresh ledger:
 
 ## How he reads a name
 He knows no more English than these rules.
-- A list is divided at each comma, and at "and" before "a", "an", "the", "some" or "no". Any other
-  "and" stays inside one name. So fish and chips is one thing, which goes if you banish either, but
-  `Banish fish and chips` spares a plain fish, and "my palace and my camel" is one thing too.
-  In a condition, every "and" ends the name.
+- An article is a, an, the, some, any, all, both, each, every, another, my, your, this, these or
+  those, or a pair such as "all the" or "both of my". It makes no difference to what's meant.
+- A list is divided at each comma, and at "and" before an article or "no". Any other "and" stays
+  inside one name. So fish and chips is one thing, which goes if you banish either, but
+  `Banish fish and chips` spares a plain fish. In a condition, every "and" ends the name.
 - A name is at most one article, then a kind, and then any trimmings. Those begin at of, with, in,
   on, at, by, for, from, to, full, made, that, which, named, called, near, under, over, above,
   below, behind, beside, beneath, inside, outside, around, beyond, without or like, but never at the
   first word of the kind. So an inside joke is a joke, and a full moon is a moon.
 - "Too", "again", "now", "anymore" and "as well" are dropped from the end of a name.
-- He turns a name away if its kind has "a", "an", "not", "nor", "but" or "instead", as "a moat but
-  not a palace" does. He does the same if any part of it has "no", "or", a verb such as "is" or
-  "cancel", or talk of wishes.
+- He turns a name away if its kind has "a", "an", "not", "nor", "but", "instead", "except" or
+  "until", as "a moat but not a palace" does. He does the same if any part of it has "no", "or", a
+  verb such as "is" or "cancel", or talk of wishes.
 - A thing answers to the last words of its kind, with all of its trimmings or none. A golden palace
   near the sea is a palace and a golden palace, but it isn't a sea.
 - Case and regular plurals don't matter, though he misses a few, such as buses and ashes. He doesn't

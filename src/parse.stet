@@ -18,16 +18,22 @@ const granted_words: [Str] = ["granted", "comes true", "come true", "came true"]
 const linking_verbs: [Str] = ["is", "are", "was", "were", "be", "been"]
 const helping_verbs: [Str] = ["to", "would", "will", "should", "has", "had", "get", "gets", "do"]
 
+// A phrase comes before any that it ends with.
 const vanishing_words: [Str] = [
-  "would vanish", "to vanish", "would disappear", "to disappear", "were gone", "was gone",
-  "be gone", "would go away", "didn't exist", "did not exist",
+  "would vanish", "to vanish", "would disappear", "to disappear", "would go away", "to go away",
+  "would be gone", "to be gone", "be gone", "were gone", "was gone", "didn't exist",
+  "did not exist",
 ]
 
-const articles: [Str] = ["a", "an", "the", "some", "any", "all", "every", "another"]
+// A name may begin with one of each, as "all of my camels" does.
+const amounts: [Str] = ["all", "both", "each", "some", "any"]
+const pointers: [Str] = ["the", "my", "your", "this", "these", "those"]
+
+const articles: List<Str> = amounts + pointers + ["a", "an", "every", "another"]
 
 // Before a name's trimmings, these show that it's more than a name, as "a moat but not a palace"
 // is.
-const stray_words: List<Text> = ["a", "an", "not", "nor", "but", "instead"]
+const stray_words: List<Text> = ["a", "an", "not", "nor", "but", "instead", "except", "until"]
 
 const clause_starts: [Str] = [
   "if and only if", "if", "unless", "provided that", "provided", "as long as", "so long as",
@@ -204,7 +210,7 @@ fn parse_ask(take words: Words, place: Place) -> Ask {
   // A thing follows "I want", but a whole sentence follows a bare "I wish", so it needs a known
   // verb.
   is_for_thing = words.eat(["there were", "there was", "there be", "there to be", "i had"])
-    or (is_want and words.starts_with(articles + ["my"]))
+    or (is_want and words.starts_with(articles))
   if not is_for and not is_for_thing { fail Problem.unclear }
 
   if words.eat(["no more", "no", "not"]) { return :banish(parse_absences(words)) }
@@ -358,7 +364,8 @@ pub fn parse_target(edit words: Words, place: Place) -> Size? {
 
 // Divides "a palace, a camel and some dates". "Fish and chips" is one name.
 fn split_names(take words: Words) -> List<Words> {
-  separators: [Str] = [",", "and a", "and an", "and the", "and some", "and no"]
+  phrases = (articles + ["no"]).map(article => "and {article}")
+  separators = phrases.map(phrase => phrase[..]) + [","]
   words.drop_afterthoughts()  // The comma of "a palace, too" divides nothing.
   var names: List<Words> = [words.take_until(separators)]
   while words.eat([", and", ",", "and"]) { names.push(words.take_until(separators)) }
@@ -383,7 +390,12 @@ fn parse_vanishing(take words: Words) -> List<Thing> {
   var names = split_names(words)
   for edit name in names {
     name.drop_afterthoughts()
-    name.drop_last(vanishing_words)
+
+    // "The palace never to vanish" and "a ring that would vanish" banish nothing.
+    if name.drop_last(vanishing_words)
+        and name.ends_with(["not", "never", "that", "which", "will", "should", "could"]) {
+      fail Problem.unclear
+    }
   }
 
   names.map(parse_thing)
@@ -395,22 +407,27 @@ fn parse_thing(take words: Words) -> Thing {
     if words.contains(["more", "unlimited", "infinite", "extra"]) { fail Problem.more_wishes }
   }
 
-  article = if words.choose(articles) is some(choice) {
-    articles[choice]
-  } else if words.eat(["my"]) {
-    "your"
-  } else {
-    ""
-  }
-
+  article = parse_article(edit words)
   is_more_than_a_name = words.contains(linking_verbs + refusing_verbs + ["no", "or"])
-  is_pronoun =
-    words.starts_with(["it", "that", "them"]) or words.text().equals_no_case_ascii("this")
+  is_pronoun = words.starts_with(["it", "that", "them"])
   if is_more_than_a_name or is_pronoun { fail Problem.unclear }
 
   named = Thing { article, noun: plain_text(words) }
   if named.head().any(word => stray_words.has(word)) { fail Problem.unclear }
   named
+}
+
+// Reads "a", "my" or "all of the", and returns it as the genie would say it back.
+fn parse_article(edit words: Words) -> Text {
+  article = articles[words.choose(articles) else return ""]
+  if not amounts.has(article) { return in_second_person(article) }
+
+  longer = words.attempt(rest => {
+    link = if rest.eat(["of"]) { " of " } else { " " }
+    some("{article}{link}{in_second_person(pointers[try rest.choose(pointers)])}")
+  })
+
+  longer else article
 }
 
 // The genie can't make anyone fly or be king, but he can do the paperwork.

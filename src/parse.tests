@@ -138,7 +138,7 @@ test "a bare this means this wish, wherever it stands" {
 test "a bare this is never a thing, though a name may begin with it" {
   line = each("I wish for this", "I wish this would vanish", "Banish the palace, this")
   expect wish_in(line) fails Problem.unclear
-  expect ask_in("Banish this palace") == :banish([Thing { article: "", noun: "this palace" }])
+  expect ask_in("Banish this palace") == :banish([Thing { article: "this", noun: "palace" }])
 }
 
 test "what isn't understood isn't guessed at" {
