@@ -297,3 +297,11 @@ test "a banishment that he can't carry out isn't granted" {
   line = each("Banish all camels except the white one", "I wish for the palace never to vanish")
   expect read_back(line) == turned_away
 }
+
+test "a comma or a mark isn't part of a name, however it's spaced" {
+  var genie = Genie()
+  _ = genie.hear(
+    "I wish for {each("a palace,a camel", "a palace!, please", "a palace…", "a\u{a0}palace")}"
+  )
+  expect genie.answer("Banish the palace").ends_with("Around you: nothing but sand.")
+}
