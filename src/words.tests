@@ -17,3 +17,24 @@ test "an attempt that finds nothing reads nothing" {
     is none
   expect words.attempt(rest => if rest.eat(["wish"]) { rest.eat_digits() } else { none }) == "12"
 }
+
+table Gap     | text: Str {
+  space       | " "
+  tab         | "\t"
+  no_break    | "\u{a0}"
+  comma       | ","
+  stop        | ". "
+  exclamation | "! "
+  ellipsis    | "… "
+  cut_off     | "?!,"
+}
+
+test "whatever comes between two words, they're the same words" (gaps: List<Gap>) {
+  between = gaps.map(gap => gap.text).join("") + each(" ", ",")
+  commas = List<Text>.filled(between.count(","), ",")
+  expect Words("palace{between}camel{between}").typed == ["palace"] + commas + ["camel"] + commas
+}
+
+test "only a comma between digits stays inside a word" {
+  expect Words("1,000,1, 2 ,3,a,4").typed == ["1,000,1", ",", "2", ",", "3", ",", "a", ",", "4"]
+}
