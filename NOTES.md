@@ -38,6 +38,8 @@
 - "When", "whenever", "while", "provided" and "as long as" mean "if", with or without "only" before
   them. After "not", "never" or "except", they and "if" mean "unless". After "even", "just" or
   "especially" they're turned away, and so is "unless" after any of those words.
+- A comma between digits divides nothing, so "1,000 camels" is one name, and "cancel 1,2" is turned
+  away.
 - A wish for several things is granted or refused whole, so banishing one of them loses them all.
 - Any form of banishment may list several things, divided as in a wish for things. After "no", each
   needs its own "no", or the line is turned away.

@@ -35,7 +35,7 @@ test "every kind of trimming ends the kind, and none begins at the first word" {
 
 expect answers_to("gold and silver", each("gold", "silver", "gold and silver"))
 
-// "Banish too,," gives this name, which mustn't be cut down to nothing.
+// A name mustn't be cut down to nothing, which would match other things.
 expect not answers_to("gold and silver", "too,")
 
 test "plurals match their singulars" {

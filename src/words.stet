@@ -1,5 +1,6 @@
 // A typed line as a list of words, which is read from the front. Phrases match in any case.
 import printf
+import unicode
 
 pub type Words { typed: List<Text>, at: Size = 0 }
 
@@ -10,14 +11,26 @@ const final_marks = ascii_set(".!?")
 // A comma is a word of its own, and contractions are spelled out.
 pub fn Words.new(line: Str) -> Words {
   var typed = List<Text>()
-  for piece in line.replace("’", "'").words() {
-    word = printf.replace_control_chars(piece.trim_chars(final_marks))
-    bare = word.trim_suffix(",")
-    typed.extend(spelled_out(bare))
-    if bare.size < word.size { typed.push(",") }
+  spaced = with_commas_apart(line.replace("’", "'").replace("…", "..."))
+  for piece in unicode.words(spaced) {
+    typed.extend(spelled_out(printf.replace_control_chars(piece.trim_chars(final_marks))))
   }
 
   Words { typed }
+}
+
+// Puts spaces around each comma, unless it's inside a number such as 1,000.
+fn with_commas_apart(line: Str) -> Text {
+  pieces = line.split(',').list()
+  var spaced = Text(pieces[0])
+  for at in 1..pieces.size {
+    is_in_number = pieces[at - 1].bytes.last()?.is_digit() == true
+      and pieces[at].bytes.first()?.is_digit() == true
+    spaced.add(if is_in_number { "," } else { " , " })
+    spaced.add(pieces[at])
+  }
+
+  spaced
 }
 
 fn spelled_out(word: Str) -> List<Text> {
