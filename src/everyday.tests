@@ -305,3 +305,11 @@ test "a comma or a mark isn't part of a name, however it's spaced" {
   )
   expect genie.answer("Banish the palace").ends_with("Around you: nothing but sand.")
 }
+
+test "good manners aren't granted as a thing" {
+  expect read_back("I wish for a palace, please, if there is a camel")
+    == "for a palace, if you have a camel."
+  expect read_back("Banish the palace please unless there is a camel")
+    == "for no palace, if you have no camel."
+  expect read_back("I wish for a palace, genie") == "for a palace."
+}
