@@ -221,6 +221,22 @@ test "an afterthought may follow a comma, or a verb that banishes" {
   }
 }
 
+test "please can follow any name" {
+  (before, after) = name_places[each(0..name_places.size)]
+  expect wish_in("{before}palace please{after}") == wish_in("{before}palace{after}")
+}
+
+test "a courtesy can follow any request, whether or not a condition comes next" {
+  request = each("I wish for a palace", "Banish the palace", "Cancel wish 1", "I wish to fly")
+  for courtesy in [" please", ", please", ", thanks", ", thank you", ", genie", ", please, genie"] {
+    for rest in ["", " if there is a cat", ", but not if there is a cat"] {
+      expect wish_in("{request}{courtesy}{rest}") == wish_in("{request}{rest}")
+    }
+  }
+
+  expect ask_in("I wish for a genie") == :things([a("genie")])
+}
+
 test "a word that makes more than a name is turned away anywhere before the trimmings" {
   (before, after) = name_places[each(0..name_places.size)]
   for word in ["a", "an", "nor", "but", "instead", "until", "not", "NOT", "except"] {
