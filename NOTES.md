@@ -53,6 +53,7 @@
   be a king again".
 - "Too", "now" and the like may also follow a comma at the end of a list, or a verb that banishes,
   as in "I wish the palace didn't exist anymore". A name that has nothing else is turned away.
+- "Please", "thanks" and ", genie" are ignored at the end of a line, or just before a condition.
 - His offers start with the one that ends the paradox at the cost of the fewest grants, and then the
   newest wish. They may include a new wish that set the paradox loose but isn't needed for it.
 - An offer's price is every grant that I'd be without, compared with the last consistent ledger. So

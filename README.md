@@ -51,7 +51,7 @@ He knows no more English than these rules.
   on, at, by, for, from, to, full, made, that, which, named, called, near, under, over, above,
   below, behind, beside, beneath, inside, outside, around, beyond, without or like, but never at the
   first word of the kind. So an inside joke is a joke, and a full moon is a moon.
-- "Too", "again", "now", "anymore" and "as well" are dropped from the end of a name.
+- "Too", "again", "now", "anymore", "as well" and "please" are dropped from the end of a name.
 - He turns a name away if its kind has "a", "an", "not", "nor", "but", "instead", "except" or
   "until", as "a moat but not a palace" does. He does the same if any part of it has "no", "or", a
   verb such as "is" or "cancel", or talk of wishes.

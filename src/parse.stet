@@ -65,6 +65,7 @@ pub fn parse(take words: Words, place: Place) -> Wish {
 
   var request = take_until_clause(edit words, [])
   while request.drop_last([",", "but"]) {}
+  request.drop_courtesies()
   ask = parse_ask(request, place)
 
   conditions.append(parse_clauses(edit words, place))

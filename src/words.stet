@@ -4,7 +4,7 @@ import unicode
 
 pub type Words { typed: List<Text>, at: Size = 0 }
 
-pub const afterthoughts: [Str] = ["too", "again", "now", "anymore", "as well"]
+pub const afterthoughts: [Str] = ["too", "again", "now", "anymore", "as well", "please"]
 
 const final_marks = ascii_set(".!?")
 
@@ -80,7 +80,7 @@ pub fn Words.drop_last(edit self, phrases: [Str]) -> ignorable Bool {
 
 pub fn Words.drop_courtesies(edit self) {
   while @eat(["please", "kindly", "genie", ","]) {}
-  while @drop_last(["please", "thanks", "thank you", ","]) {}
+  while @drop_last(["please", "thanks", "thank you", ", genie", ","]) {}
 }
 
 pub fn Words.drop_afterthoughts(edit self) {
