@@ -313,3 +313,12 @@ test "good manners aren't granted as a thing" {
     == "for no palace, if you have no camel."
   expect read_back("I wish for a palace, genie") == "for a palace."
 }
+
+test "a plane isn't a plan, and flies are more than one fly" {
+  var genie = Genie()
+  for line in ["I wish for a plane", "I wish for flies", "I wish for a bus"] {
+    _ = genie.hear(line)
+  }
+
+  expect genie.answer("Banish the plan, the fly and the buses").ends_with("Around you: a plane.")
+}
