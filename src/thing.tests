@@ -43,3 +43,44 @@ test "plurals match their singulars" {
   expect answers_to("glass", "glasses") and answers_to("horse", "horses")
   expect answers_to("monkeys", "monkey") and answers_to("peach", "peaches")
 }
+
+type Letter = u8 where 'a' <= it <= 'z'
+
+// How a word may end, and how its plural then does.
+const plural_endings: [(Str, Str)] = [
+  ("t", "ts"),
+  ("te", "tes"),
+  ("se", "ses"),
+  ("ie", "ies"),
+  ("ey", "eys"),
+  ("ly", "lies"),
+  ("us", "uses"),
+  ("ss", "sses"),
+  ("x", "xes"),
+  ("z", "zes"),
+  ("ch", "ches"),
+  ("sh", "shes"),
+  ("to", "toes"),
+  ("no", "nos"),
+  ("l", "ls"),
+  ("le", "les"),
+  ("n", "ns"),
+  ("ne", "nes"),
+]
+
+test "a word answers to itself and its plural, and to no other word" (letters: List<Letter>) {
+  start = letters.map(letter => "{Char(letter)}").join("")
+  for row, (singular, plural) in plural_endings {
+    for other_row, (other_singular, other_plural) in plural_endings {
+      for (noun, name) in [
+        (singular, other_singular),
+        (singular, other_plural),
+        (plural, other_singular),
+      ] {
+        expect answers_to("{start}{noun}", "{start}{name}") == (row == other_row)
+      }
+    }
+  }
+}
+
+expect not answers_to("princess", "princes") and not answers_to("tease", "tea")
