@@ -57,8 +57,7 @@ He knows no more English than these rules.
   verb such as "is" or "cancel", or talk of wishes.
 - A thing answers to the last words of its kind, with all of its trimmings or none. A golden palace
   near the sea is a palace and a golden palace, but it isn't a sea.
-- Case and regular plurals don't matter, though he misses a few, such as buses and ashes. He doesn't
-  know irregular plurals, so mice aren't a mouse.
+- Case and regular plurals don't matter. He doesn't know irregular ones, so mice aren't a mouse.
 - He doesn't count things. Three camels are camels, and banishing a camel takes them all.
 
 ## How sure he is

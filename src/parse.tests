@@ -33,7 +33,7 @@ test "a banishment" {
     "I wish the palace would vanish",
     "banish the palace",
   )
-  expect ask_in(line) is :banish([thing]) and thing.key() == a("palace").key()
+  expect ask_in(line) is :banish([thing]) and thing.is_among([a("palace").outline()])
 }
 
 test "a banishment is divided as a wish for things is" {

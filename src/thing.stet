@@ -19,9 +19,9 @@ pub fn Thing.text(self) -> Text {
   if @article.is_empty() { @noun } else { "{@article} {@noun}" }
 }
 
-// The noun's words, in lower case. A license to fly again keeps its afterthought when it's read
-// back, but a name for it never has one, so that's left out here.
-fn Thing.words(self) -> List<Text> {
+// The words by which things are compared, in lower case. A license to fly again keeps its
+// afterthought when it's read back, but a name for it never has one, so that's left out here.
+pub fn Thing.key(self) -> List<Text> {
   var words = unicode.lower(@noun).words().map(word => Text(word.trim_suffix(",")))
   while idle_endings.first_where(ending => words.size > ending.size and words.ends_with(ending))
       is some(ending) {
@@ -31,12 +31,9 @@ fn Thing.words(self) -> List<Text> {
   words
 }
 
-// The words by which things are compared, which ignore case and regular plurals.
-pub fn Thing.key(self) -> List<Text> { @words().map(word => stem(word)) }
-
 // The words that come before any trimmings.
 pub fn Thing.head(self) -> List<Text> {
-  words = @words()
+  words = @key()
   copy words[..size_of_head(words)]
 }
 
@@ -45,7 +42,7 @@ pub fn Thing.head(self) -> List<Text> {
 pub type Outline { key: List<Text>, head_size: Size, ends: List<Size> }
 
 pub fn Thing.outline(self) -> Outline {
-  words = @words()
+  words = @key()
   head_size = size_of_head(words)
 
   var ends: List<Size> = [words.size, head_size]
@@ -53,7 +50,7 @@ pub fn Thing.outline(self) -> Outline {
     if word == "and" { ends.push(at) }
   }
 
-  Outline { key: words.map(word => stem(word)), head_size, ends }
+  Outline { key: words, head_size, ends }
 }
 
 // Trimmings never begin at the first word, so that a full moon is a moon.
@@ -68,7 +65,7 @@ fn size_of_head(words: [Text]) -> Size {
 // A golden palace of ice is also a golden palace, a palace of ice and a palace, but it isn't ice.
 // Gold and silver is both gold and silver.
 pub fn Outline.answers_to(self, key: [Text]) -> Bool {
-  @key == key or @ends.any(end => end - key.size < @head_size and @key[..end].ends_with(key))
+  @ends.any(end => end - key.size < @head_size and ends_with_name(@key[..end], key))
 }
 
 pub spec fn Thing.is_a(self, kind: Thing) -> Bool { @outline().answers_to(kind.key()) }
@@ -79,9 +76,28 @@ pub fn Thing.is_among(self, others: [Outline]) -> Bool {
   others.any(other => other.answers_to(key))
 }
 
-// Cuts a singular and its plural down to the same letters, as "ruby" and "rubies" to "rubi".
-fn stem(word: Str) -> Text {
-  singular = if word.ends_with("ss") { word } else { word.trim_suffix("s") }
-  if singular.strip_suffix("y") is some(start) { return "{start}i" }
-  if singular.size > 4 or singular.ends_with("xe") { singular.trim_suffix("e") } else { singular }
+fn ends_with_name(words: [Text], name: [Text]) -> Bool {
+  start = words.size - name.size
+  if start < 0 { return false }
+
+  for at, word in name {
+    own = words[start + at]
+    if own != word and not is_plural_of(own, word) and not is_plural_of(word, own) { return false }
+  }
+
+  true
+}
+
+// Words are compared in pairs, since no one stem would do for "buses" and "bus" and also keep
+// "tease" from "tea".
+fn is_plural_of(plural: Str, singular: Str) -> Bool {
+  if singular.strip_suffix("y") is some(start) and plural.strip_prefix(start) == "ies" {
+    return true
+  }
+
+  match plural.strip_prefix(singular) else return false {
+    "s" => not singular.ends_with("s")
+    "es" => ["s", "x", "z", "ch", "sh", "o"].any(ending => singular.ends_with(ending))
+    else => false
+  }
 }
