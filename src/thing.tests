@@ -84,3 +84,7 @@ test "a word answers to itself and its plural, and to no other word" (letters: L
 }
 
 expect not answers_to("princess", "princes") and not answers_to("tease", "tea")
+
+test "an accent is the same whether it's typed as one character or two" {
+  expect answers_to("caf\u{e9}", "CAFE\u{301}") and not answers_to("caf\u{e9}", "cafe")
+}
