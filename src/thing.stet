@@ -22,7 +22,7 @@ pub fn Thing.text(self) -> Text {
 // The words by which things are compared, in lower case. A license to fly again keeps its
 // afterthought when it's read back, but a name for it never has one, so that's left out here.
 pub fn Thing.key(self) -> List<Text> {
-  var words = unicode.lower(@noun).words().map(word => Text(word.trim_suffix(",")))
+  var words = unicode.name_key(@noun).words().map(word => Text(word.trim_suffix(",")))
   while idle_endings.first_where(ending => words.size > ending.size and words.ends_with(ending))
       is some(ending) {
     words.truncate(words.size - ending.size)
