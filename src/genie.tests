@@ -106,6 +106,17 @@ test "why gives a reason, and the other way that it could go" {
   expect genie.answer("look") == "Around you: tea."
 }
 
+test "while we haggle, why says that its reason is from before the paradox" {
+  var genie = genie_after(["I wish the next wish were granted", "cancel the previous wish"])
+  expect genie.answer("why 1") == """
+    Wish 1: you wish that wish 2 be granted.
+    Until we agree, I can only read you what I wrote before the paradox:
+    It is refused, because wish 2 hasn't been made yet.
+    No consistent outcome has it otherwise.
+    Will you withdraw wish 2? It would cost you nothing that I've granted.
+    """
+}
+
 test "every example in the help is understood" {
   examples = help.lines().filter(line => line.starts_with("  ") and not line[2..].contains("  "))
   expect examples.size == 9
