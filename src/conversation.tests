@@ -197,7 +197,12 @@ fn play(moves: [Move]) -> ignorable List<Text> {
     expect [listing, look].all(lines => quote_in(lines.join("\n"))?.wish == offer)
     check_listing(settled, model, genie.ledger.grants, listing)
     for wish in model.active() {
-      explanation = genie.hear("why {wish + 1}")
+      var explanation = genie.hear("why {wish + 1}")
+
+      // He says so exactly when his reason is about a ledger that isn't the one on the table.
+      is_dated = explanation[1].ends_with("before the paradox:")
+      expect is_dated == (model != settled and wish < settled.plans.size)
+      if is_dated { _ = explanation.remove(1) }
       check_explanation(settled, genie.ledger.grants, wish, explanation)
     }
   }
