@@ -58,8 +58,8 @@
   newest wish. They may include a new wish that set the paradox loose but isn't needed for it.
 - An offer's price is every grant that I'd be without, compared with the last consistent ledger. So
   it includes any that I've already withdrawn during the haggle.
-- While we haggle, `why 1` gives the reason as it stood when the ledger was last consistent. So it
-  may say that a wish on the table "hasn't been made yet", or cite one that I've since withdrawn.
+- While we haggle, `why 1` gives the reason as it stood when the ledger was last consistent, and
+  says so.
 - `never mind` undoes every wish and withdrawal since the ledger was last consistent, and frees
   those wishes' numbers.
 - Lines are wrapped on a terminal, and never in a pipe or a file. There's no prompt.

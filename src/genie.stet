@@ -191,6 +191,10 @@ fn Genie.explain(self, asked: [Size]) -> List<Text> {
     if absence(@book(), wish) is some(excuse) { return [excuse] }
     lines.push(report.entry(@book(), wish))
     if wish < @ledger.grants.size {
+      if @haggle is not none {
+        lines.push("Until we agree, I can only read you what I wrote before the paradox:")
+      }
+
       lines.append(report.explanation(@ledger, wish))
     } else {
       lines.push("It has no verdict until we're rid of the paradox.")
