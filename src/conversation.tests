@@ -19,6 +19,14 @@ fn check_outcome(model: Model, before: [Bool], grants: [Bool], reply: Str) {
   expect outcomes.has(copy grants)
   expect outcomes.all(other => taken_back(before, grants) <= taken_back(before, other))
 
+  // A tie goes to the new wish.
+  newest = grants.size - 1
+  if newest >= before.size and not grants[newest] {
+    expect outcomes.all(
+      other => not other[newest] or taken_back(before, grants) < taken_back(before, other)
+    )
+  }
+
   open = model.active().filter(wish => outcomes.any(other => other[wish] != grants[wish]))
   expect reply.contains("More than one outcome") == (outcomes.size > 1)
   expect wishes_before(reply.replace("consistent: ", "\n"), " could go either way.") == open

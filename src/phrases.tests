@@ -19,3 +19,13 @@ test "a wish is read back as the genie understood it" {
   expect read_back("I wish for tea if 1 or 2 is granted and this wish is refused")
     == "for tea, if (wish 1 is granted or wish 2 is granted) and this wish is refused"
 }
+
+test "any wish number is read back as it was typed" (wish: Size, shift: u8) {
+  // Shifting it gives numbers of every length. Wish 3 would be read back as "this wish".
+  number = (wish >> (Int(shift) % 57)) + 1
+  named = if number == 3 { "this wish" } else { "wish {number}" }
+  expect read_back("cancel {number}") == "that {named} be refused"
+  expect read_back("grant #{number} unless {number} is granted")
+    == "that {named} be granted, if {named} is refused"
+  expect names([number - 1, number + 1]) == "wishes {number} and {number + 2}"
+}
