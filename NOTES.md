@@ -1,8 +1,19 @@
 # Notes
 
 ## Open questions about the spec
+- **Should a paradox be allowed to list a wish that only keeps another quiet?** After "I wish for
+  tea", "I wish for a cat if there is no cat or there is tea" and "Refuse this wish if there is a
+  cat", he lists wish 2 alone, since it's a paradox without the tea. Listing all three would tell it
+  better, but would break the rule for "needed" below. In a tangle that no one withdrawal ends, or
+  in which two wishes could play the same part, he may also still list a quiet wish.
 - **Should a bare "and" divide a banishment?** "Banish palaces and camels" is granted, and both
   stay, because "palaces and camels" is one name.
+- **Should the rules for English reach further?** "I want the palace gone" is a wish for a thing, "I
+  wish for the power to disappear" banishes power, and "a big, red palace" is two things.
+- **Should "withdraw this one" take up his offer?** It takes out the newest wish, even when he has
+  just asked about another.
+- **Should an offer that won't end the paradox name its price?** He says only that "it's a start".
+  I learn that it cost me a grant from the next offer, when `never mind` can still undo it.
 
 ## Rules that must always hold
 1. The granted wishes satisfy every condition in the active ledger, even while we haggle.

@@ -73,6 +73,9 @@ follows them. For every ledger, it's **proved** that:
 - The wishes that he finds could go either way are exactly the ones that could.
 - The wishes that he finds for a paradox are one with all the others withdrawn, and stop being one
   if any one of them is withdrawn too.
+- Take the wishes whose withdrawal would each end a paradox. If they're a paradox by themselves, as
+  they usually are, he blames no others. Otherwise he may blame a wish that would only be trouble
+  with the rest withdrawn.
 - The world holds just the things that the granted wishes ask for.
 - While a wish to banish things is granted, nothing in the world answers to any of their names.
 - A condition and its opposite, which is what "unless" asks for, are never both met. One of them is,
@@ -83,20 +86,22 @@ For every conversation, it's **proved** that:
   takes out just the wish on offer. Nothing else withdraws or rewrites a wish.
 - The ledger and its grants stay as they were throughout a haggle. `never mind` always ends the
   haggle and goes back to them, which forgets any wishes that you made in it.
-- `yes` costs just the grants that the offer lists, and ends the paradox exactly when the offer says
-  that it will.
+- `yes` ends the paradox exactly when the offer says that it will, and then costs just the grants
+  that the offer lists. An offer that's only "a start" lists none, though its wish may be one.
 - He has an offer for each wish of a paradox, and starts with the best that he has. Those that end
   it come first, then the cheapest, then the newest.
 - A line that he can't read changes nothing and uses no number.
 
-The proofs begin once a line has been read, and end before his answer is put into words. So these
-are only **tested**:
+The proofs begin once a line has been read, and end before his answer is put into words. These are
+only **tested**:
 - Reading your English: which lines he turns away, which mean `yes` or `withdraw`, which wish is
   "the previous" one, and which things answer to a name.
 - His words: that he reads a wish back as it was meant, and tells you the verdicts, the world, the
   paradox and the offer that he has worked out.
 - That each reason is true and is enough for its verdict, and that each step of a walk around a
   paradox follows, with a contradiction at the end of every road.
+- That he never blames wishes that stand together and have nothing to do with the rest.
+- That a tie goes to the new wish.
 - That he also offers a new wish that set a paradox loose, and that `no` goes through every offer.
 
 Thousands of random conversations, of up to seven wishes, are compared with a model that tries every
@@ -104,6 +109,6 @@ set of grants. They take up each offer, and check each reason and each step of e
 rarer wordings and reading a wish back have tests of their own.
 
 It isn't proved that he always answers, or how soon. Ledgers of a thousand wishes in chains, circles
-and pairs take under a second for each answer. But the problem is as hard as satisfiability, so if
-you tie well over a hundred wishes into a single knot, with several conditions each, he may think
-for minutes or more.
+and pairs take under a second for each answer, or a few if they hold two paradoxes at once. But the
+problem is as hard as satisfiability, so fifty wishes that are tied into a single knot, with several
+conditions each, can make him think for minutes or more.
