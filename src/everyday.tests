@@ -322,3 +322,42 @@ test "a plane isn't a plan, and flies are more than one fly" {
 
   expect genie.answer("Banish the plan, the fly and the buses").ends_with("Around you: a plane.")
 }
+
+test "he asks which wish this one is, unless he has offered the newest" {
+  var genie = Genie()
+  expect genie.answer("I wish the next wish were granted") == """
+    Wish 1: you wish that wish 2 be granted.
+    Wish 1 is refused for now, because wish 2 hasn't been made yet.
+    No wish stands.
+    Around you: nothing but sand.
+    """
+  _ = genie.hear("I wish the previous wish were refused")
+  expect genie.answer("no") == """
+    You drive a hard bargain.
+    Will you withdraw wish 1? It would cost you nothing that I've granted.
+    """
+  expect genie.answer("withdraw this one") == """
+    Which one? Tell me its number.
+    Will you withdraw wish 1? It would cost you nothing that I've granted.
+    """
+  expect genie.answer("withdraw this wish and wish 1") == """
+    Which one? Tell me its number.
+    Will you withdraw wish 1? It would cost you nothing that I've granted.
+    """
+  expect genie.answer("ledger") == """
+    Wish 1: you wish that wish 2 be granted. [refused]
+    Wish 2: you wish that wish 1 be refused. [on the table]
+    Will you withdraw wish 1? It would cost you nothing that I've granted.
+    """
+  expect genie.answer("no") == """
+    I have a family, you know. In a smaller lamp.
+    But I have no other offer, short of "never mind", so I must ask again.
+    Will you withdraw wish 2? It would cost you nothing that I've granted.
+    """
+  expect genie.answer("withdraw this one") == """
+    I rule a neat line through wish 2.
+    The paradox is gone. I can breathe.
+    No wish stands.
+    Around you: nothing but sand.
+    """
+}
