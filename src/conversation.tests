@@ -159,6 +159,17 @@ fn play(moves: [Move]) -> ignorable List<Text> {
       continue
     }
 
+    // "This" could be the newest wish or the one on offer, so he asks unless they're the same.
+    newest = model.plans.size - 1
+    if move is :withdraw_this(_, _) and offer is some(offered) and offered != newest {
+      untouched = genie
+      [question, reminder] = genie.hear(move.line()) else panic("he doesn't ask which one")
+      expect question == "Which one? Tell me its number." and quote_in(reminder)?.wish == offered
+      expect genie == untouched
+      replies.push(question)
+      continue
+    }
+
     before = genie.ledger.grants
     reply = genie.hear(move.line()).join("\n")
     replies.push(reply)
@@ -166,6 +177,12 @@ fn play(moves: [Move]) -> ignorable List<Text> {
     match move {
       :wish(plan) => model.plans.push(plan)
       :withdraw(wish) => if wish < model.plans.size { model.plans[wish] = none }
+      :withdraw_this(_, other) => {
+        meant = [newest, other else newest]
+        if meant.all(wish => model.active().has(wish)) {
+          for wish in meant { model.plans[wish] = none }
+        }
+      }
       :yes => if offer is some(wish) { model.plans[wish] = none }
       :no => {}
       :never_mind => model = settled
@@ -213,6 +230,11 @@ fn play(moves: [Move]) -> ignorable List<Text> {
       if is_dated { _ = explanation.remove(1) }
       check_explanation(settled, genie.ledger.grants, wish, explanation)
     }
+
+    // Asking does no harm, so here "this" is the newest wish whatever he has offered.
+    if not model.plans.is_empty() {
+      expect genie.hear("why this one") == genie.hear("why {model.plans.size}")
+    }
   }
 
   replies
@@ -259,6 +281,7 @@ const rare_remarks: [Str] = [
   ", and so a",
   "It won't end the matter",
   "The paradox is gone",
+  "Which one?",
   "We'll say that you never made",
   "I rub out the line",
   "    Suppose I grant",

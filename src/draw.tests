@@ -1,13 +1,17 @@
 // Draws moves that often make paradoxes, since their wishes are mostly about each other.
 import random { Rng }
-import ./model { Desire, Fact, Item, Move, Plan, Proviso, Whom }
+import ./model { Desire, Fact, Item, Move, Plan, Pointer, Proviso, Whom }
 
 pub fn draw_move(edit rng: Rng) -> Move {
-  match rng.below(12) {
+  match rng.below(13) {
     0 | 1 => :withdraw(rng.below(4))
     2 => :yes
     3 => :no
     4 => :never_mind
+    5 => :withdraw_this(
+      Pointer.all[rng.below(Pointer.all.size)],
+      if rng.chance(0.5) { some(rng.below(4)) } else { none },
+    )
     else => :wish(Plan { desire: draw_desire(edit rng), proviso: draw_proviso(edit rng) })
   }
 }

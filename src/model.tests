@@ -52,6 +52,15 @@ pub table Hinge | text: Str         | sense: Sense {
   just_when     | " just when"      | :unclear
 }
 
+// The ways to point at a wish without saying which it is.
+pub table Pointer | text: Str {
+  bare | "this"
+  this_one | "this one"
+  this_wish | "This wish"
+  very_wish | "this very wish"
+  itself | "itself"
+}
+
 pub type Sense = only_if | unless | unclear
 pub type Items = List<Item> where 1 <= it.size <= 3
 
@@ -61,7 +70,14 @@ pub type Fact = all_are(Whom, Bool) | one_is(Whom, Bool) | there_is(Item, Bool)
 pub type Proviso = single(Hinge, Fact) | both(Fact, Fact) | either(Fact, Fact)
 pub type Desire = items(Items) | no_items(Items, Ban) | cancel(Whom) | grant(Whom)
 pub data Plan { desire: Desire, proviso: Proviso?, divider: Divider = :comma }
-pub type Move = wish(Plan) | withdraw(Number) | yes | no | never_mind
+
+pub type Move =
+  | wish(Plan)
+  | withdraw(Number)
+  | withdraw_this(Pointer, Number?)  // It may name a second wish too.
+  | yes
+  | no
+  | never_mind
 
 pub fn Whom.phrase(self, amount: Str) -> Text {
   match self {
@@ -89,6 +105,8 @@ pub fn Move.line(self) -> Text {
   match self {
     :wish(plan) => plan.line()
     :withdraw(wish) => "withdraw {wish + 1}"
+    :withdraw_this(pointer, none) => "withdraw {pointer.text}"
+    :withdraw_this(pointer, some(wish)) => "No, withdraw {wish + 1} and {pointer.text}"
     :yes => "yes"
     :no => "no"
     :never_mind => "never mind"
