@@ -10,8 +10,9 @@
   stay, because "palaces and camels" is one name.
 - **Should the rules for English reach further?** "I want the palace gone" is a wish for a thing, "I
   wish for the power to disappear" banishes power, and "a big, red palace" is two things.
-- **Should "withdraw this one" take up his offer?** It takes out the newest wish, even when he has
-  just asked about another.
+- **Could other words for a wish "as well mean another"?** He takes "withdraw the first one" for
+  wish 1, even if he has just listed a paradox that begins with another. He takes "withdraw the
+  previous wish" for the latest wish in play, and not the one before it or his previous offer.
 - **Should an offer that won't end the paradox name its price?** He says only that "it's a start".
   I learn that it cost me a grant from the next offer, when `never mind` can still undo it.
 
@@ -25,6 +26,7 @@
 7. No wish is withdrawn unless I agree, and I can always back out of a paradox.
 8. While a wish to banish things is granted, none of those things is around me.
 9. A line that he turns away changes nothing and uses no number.
+10. He never withdraws a wish when my words could as well mean another.
 
 ## Other rules
 - A set of grants is consistent when it follows "His rules" in README.md. He can't refuse a wish at
@@ -39,6 +41,9 @@
 - Among outcomes that take back equally few grants, he prefers one that grants the new wish.
 - "The previous wish" is the latest one that hasn't been withdrawn. In `withdraw` and `why`, "this
   wish" is the newest.
+- While his offer is for any wish but the newest, a `withdraw` that has "this", "this one", "this
+  wish", "this very wish" or "itself" changes nothing. He asks for its number, and repeats the offer.
+  "Withdraw it" means yes.
 - A bare "this" means "this wish", so it's never the name of a thing.
 - After cancel, refuse, revoke, deny, undo or "do not grant", words that name no wish are a
   banishment only if an active wish asks for each thing, whether that wish is granted, refused or on

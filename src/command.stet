@@ -1,12 +1,13 @@
 // Tells the things that can be said to the genie apart.
 import ./ledger { Book }
-import ./parse { Place, Problem }
+import ./parse { Place, Problem, own_names }
 import ./wish { Wish }
 import ./words { Words }
 
 pub type Command =
   | wish(Wish)
   | withdraw(List<Size>)
+  | withdraw_this(List<Size>)  // The same, where the newest wish was called "this".
   | yes
   | no
   | never_mind
@@ -26,7 +27,9 @@ pub fn read_command(line: Str, book: Book) -> Command {
   if fixed_command(words.text().lower_ascii()) is some(command) { return command }
 
   if words.eat(["withdraw", "i withdraw", "i wish to withdraw", "no , withdraw"]) {
-    return :withdraw(existing_wishes(words, book))
+    wishes = existing_wishes(words, book)
+    has_this = words.contains(own_names + ["this"])
+    return if has_this { :withdraw_this(wishes) } else { :withdraw(wishes) }
   }
 
   if words.eat(["why is", "why was", "why not", "why", "explain"]) {

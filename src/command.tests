@@ -21,7 +21,9 @@ test heard {
   "withdraw 2, 1 and 2"               => :withdraw([0, 1])
   "I wish to withdraw the first wish" => :withdraw([0])
   "No, withdraw wish 2"               => :withdraw([1])
-  "withdraw this wish"                => :withdraw([2])
+  "withdraw this wish"                => :withdraw_this([2])
+  "I withdraw THIS ONE and wish 1"    => :withdraw_this([0, 2])
+  "I wish to withdraw this, please"   => :withdraw_this([2])
   "withdraw the previous wish"        => :withdraw([1])
   "why 2 and 1"                       => :why([0, 1])
   "cancel the previous wish"          => :wish(Wish { ask: :cancel([:one(1)]), condition: :all_of([]) })
@@ -43,10 +45,10 @@ const hedges: [Str] = [
 ]
 
 test "a consent that's denied or hedged isn't one" {
-  for consent in consents + ["withdraw 1", "I withdraw wish 1"] {
+  for consent in consents + ["withdraw 1", "I withdraw wish 1", "withdraw this one"] {
     for hedge in hedges {
       for line in ["{hedge} {consent}", "{consent} {hedge}", "{consent}, {hedge}"] {
-        expect heard(line) is not some(:yes | :withdraw(_))
+        expect heard(line) is not some(:yes | :withdraw(_) | :withdraw_this(_))
       }
     }
   }

@@ -84,7 +84,11 @@ spec fn keeps_faith(before: Genie, command: Command, after: Genie) -> Bool {
     :never_mind => after.haggle is none and after.ledger == before.ledger
     :wish(wish) =>
       now.wishes == was.wishes + [wish] and now.active == was.active + [was.wishes.size]
-    :withdraw(wishes) => if is_all_active(was, wishes) {
+    // "This" could as well be the wish that he has just asked about.
+    :withdraw_this(_)
+      if before.haggle is some(haggle) and haggle.proposed() + 1 != was.wishes.size =>
+        after == before
+    :withdraw(wishes) | :withdraw_this(wishes) => if is_all_active(was, wishes) {
       has_lost_only(was, wishes, now)
     } else {
       after == before
@@ -132,7 +136,9 @@ fn Genie.obey(edit self, command: Command) -> List<Text> {
 
   match command {
     :wish(wish) => @enter(wish)
-    :withdraw(wishes) => @withdraw(wishes)
+    :withdraw_this(_) if @is_offering_older_wish() =>
+      ["Which one? Tell me its number."] + @reminder()
+    :withdraw(wishes) | :withdraw_this(wishes) => @withdraw(wishes)
     :yes => if @haggle is some(haggle) {
       @withdraw([haggle.proposed()])
     } else {
@@ -150,6 +156,10 @@ fn Genie.obey(edit self, command: Command) -> List<Text> {
     }
     :silence => []
   }
+}
+
+fn Genie.is_offering_older_wish(self) -> Bool {
+  @haggle is some(haggle) and haggle.proposed() < haggle.book.wishes.size - 1
 }
 
 fn Genie.enter(edit self, wish: Wish) -> List<Text> {

@@ -74,7 +74,8 @@ test "a thing can be canceled while an active wish asks for it, whatever its ver
   expect genie.answer("cancel the {each("camel", "tea", "moat", "fig and the tea")}") == turned_away
   expect genie.answer("cancel the fig and the jam")
     .starts_with("Wish 6: you wish for no fig and no jam.")
-  expect genie.answer("withdraw this").starts_with("I rule a neat line through wish 6.")
+  expect genie.answer("withdraw this").starts_with("Which one?")
+  expect genie.answer("withdraw 6").starts_with("I rule a neat line through wish 6.")
 }
 
 test "the ledger shows where each wish stands" {

@@ -54,11 +54,11 @@ pub table Hinge | text: Str         | sense: Sense {
 
 // The ways to point at a wish without saying which it is.
 pub table Pointer | text: Str {
-  bare | "this"
-  this_one | "this one"
-  this_wish | "This wish"
-  very_wish | "this very wish"
-  itself | "itself"
+  bare            | "this"
+  this_one        | "this one"
+  this_wish       | "This wish"
+  very_wish       | "this very wish"
+  itself          | "itself"
 }
 
 pub type Sense = only_if | unless | unclear

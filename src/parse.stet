@@ -52,6 +52,9 @@ const after_a_wish: List<Str> = linking_verbs
   + lead_ins
   + [",", "and", "or", "but", "then", "i wish"]
 
+// The ways for a wish to name itself, besides a bare "this".
+pub const own_names: [Str] = ["this very wish", "this wish", "this one", "itself"]
+
 const ordinals: [Str] = [
   "first", "second", "third", "fourth", "fifth", "sixth", "seventh", "eighth", "ninth", "tenth",
 ]
@@ -340,7 +343,7 @@ pub fn parse_target(edit words: Words, place: Place) -> Size? {
     return Size.of(number - 1) else fail Problem.bad_number
   }
 
-  if words.eat(["this very wish", "this wish", "this one", "itself"]) { return place.own }
+  if words.eat(own_names) { return place.own }
   if words.eat(["this"]) {
     return if words.is_finished() or words.starts_with(after_a_wish) { place.own } else { none }
   }
