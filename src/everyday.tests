@@ -361,3 +361,60 @@ test "he asks which wish this one is, unless he has offered the newest" {
     Around you: nothing but sand.
     """
 }
+
+test "a bare and divides a banishment" {
+  var genie = Genie()
+  _ = genie.hear("I wish for a palace")
+  _ = genie.hear("I wish for a camel")
+  expect genie.answer("Banish palaces and camels") == """
+    Wish 3: you wish for no palaces and no camels.
+    Wish 3 is granted.
+    I take back wish 1, because wish 3 allows no palaces.
+    I take back wish 2, because wish 3 allows no camels.
+    Wish 3 stands alone.
+    I reclassify a palace and a camel as a mirage.
+    Around you: nothing but sand.
+    """
+  _ = genie.hear("withdraw 3")
+  expect genie.answer("Cancel the palace and camel") == """
+    Wish 4: you wish for no palace and no camel.
+    Wish 4 is granted.
+    I take back wish 1, because wish 4 allows no palace.
+    I take back wish 2, because wish 4 allows no camel.
+    Wish 4 stands alone.
+    I sigh, and the dunes close over a palace and a camel.
+    Around you: nothing but sand.
+    """
+}
+
+test "and divides neither trimmings nor a wish for things" {
+  var genie = Genie()
+  expect genie.answer("I wish for fish and chips") == """
+    Wish 1: you wish for fish and chips.
+    Wish 1 is granted.
+    Wish 1 stands alone.
+    I raise fish and chips out of the sand.
+    Around you: fish and chips.
+    """
+  _ = genie.hear("I wish for a fish")
+  _ = genie.hear("I wish for a palace of gold and silver")
+  _ = genie.hear("I wish for silver")
+  expect genie.answer("Banish the palace of gold and silver") == """
+    Wish 5: you wish for no palace of gold and silver.
+    Wish 5 is granted.
+    I take back wish 3, because wish 5 allows no palace of gold and silver.
+    Wishes 1, 2, 4 and 5 stand together.
+    I fold a palace of gold and silver back into the lamp.
+    Around you: fish and chips, a fish and silver.
+    """
+  expect genie.answer("I wish there were no fish and chips") == """
+    Wish 6: you wish for no fish and no chips.
+    Wish 6 is granted.
+    I take back wish 1, because wish 6 allows no fish.
+    I take back wish 2, because wish 6 allows no fish.
+    Wishes 4, 5 and 6 stand together.
+    With my apologies, I let the wind have fish and chips and a fish.
+    Around you: silver.
+    """
+  expect genie.answer("I wish for no silver and a camel") == turned_away
+}
