@@ -11,6 +11,7 @@ pub table Divider | text: Str {
   comma           | ", "
   plain_and       | " and "
   comma_and       | ", and "
+  bare_and        | " and "  // In a banishment, only the first thing has a word before it.
 }
 
 // The ways to word a banishment. `each` comes before each thing. Some only reach things that an
@@ -120,6 +121,8 @@ fn Plan.list(self, each: Str, items: [Item]) -> Text {
 fn Plan.line(self) -> Text {
   ask = match @desire {
     :items(items) => "I wish for {@list("a", items)}"
+    :no_items(items, ban) if @divider is :bare_and =>
+      "{ban.opening}{ban.each} {items.map(item => item.noun).join(" and ")}{ban.closing}"
     :no_items(items, ban) => "{ban.opening}{@list(ban.each, items)}{ban.closing}"
     :cancel(whom) => "Cancel {whom.phrase("every")}"
     :grant(whom) => "I wish that {whom.phrase("every")} be granted"

@@ -1,7 +1,14 @@
+import ./model { Ban }
 import ./phrases
 
 // Reads the line as wish 5, where wish 4 has been withdrawn.
 fn wish_in(line: Str) -> Wish { parse(Words(line), Place { own: 4, previous: 2 }) }
+
+// The same, where a wish in play asks for each of the nouns.
+fn wish_among(nouns: [Str], line: Str) -> Wish {
+  parse(Words(line), Place { own: 4, previous: 2, asked_for: nouns.map(a) })
+}
+
 fn ask_in(line: Str) -> Ask { wish_in(line).ask }
 fn a(noun: Str) -> Thing { Thing { article: "a", noun } }
 
@@ -34,6 +41,49 @@ test "a banishment" {
     "banish the palace",
   )
   expect ask_in(line) is :banish([thing]) and thing.is_among([a("palace").outline()])
+}
+
+// The names that a wish banishes.
+fn banished(wish: Wish) -> List<Text> {
+  if wish.ask is :banish(things) { things.map(thing => thing.noun) } else { [] }
+}
+
+// "Full" and "inside" begin trimmings, but not as the first word of a name.
+table Kind     | noun: Str {
+  fish         | "fish"
+  red_camels   | "red camels"
+  full_moon    | "full moon"
+  inside_jokes | "inside jokes"
+}
+
+test "every and before the trimmings divides a banishment, and none after" (kinds: List<Kind>) {
+  for ban in Ban.all {
+    for last in ["palace", "palace of gold and silver", "full moat near fish and chips and tea"] {
+      nouns = kinds.map(kind => kind.noun) + [last]
+      listed = nouns.join(" and ")
+      line = "{ban.opening}{ban.each} {listed}, {ban.each} {listed}{ban.closing}"
+      expect banished(wish_among(nouns, line)) == (nouns + nouns).map(noun => Text(noun))
+      expect ask_in("I wish for a {listed}") == :things([a(listed)])
+    }
+  }
+}
+
+test "and divides after a verb that banishes, whatever came before the verb" {
+  (before, after) = ways_to_banish[each(1..ways_to_banish.size)]
+  for name in ["palace", "palace of gold and silver"] {
+    for ending in ["", " too"] {
+      line = "{before} the {name} {after}{ending} and camels {after}"
+      expect banished(wish_among([name, "camel"], line)) == [name, "camels"]
+    }
+  }
+}
+
+test "a name after a bare and has to pass as a name" {
+  ban = each(Ban.all)
+  for rest in ["", "it", "this", "too", "not camels", "full moat but not tea"] {
+    line = "{ban.opening}{ban.each} palace and {rest}{ban.closing}"
+    expect wish_among(["palace and {rest}"], line) fails Problem.unclear
+  }
 }
 
 test "a banishment is divided as a wish for things is" {
