@@ -6,8 +6,6 @@
   cat", he lists wish 2 alone, since it's a paradox without the tea. Listing all three would tell it
   better, but would break the rule for "needed" below. In a tangle that no one withdrawal ends, or
   in which two wishes could play the same part, he may also still list a quiet wish.
-- **Should a bare "and" divide a banishment?** "Banish palaces and camels" is granted, and both
-  stay, because "palaces and camels" is one name.
 - **Should the rules for English reach further?** "I want the palace gone" is a wish for a thing, "I
   wish for the power to disappear" banishes power, and "a big, red palace" is two things.
 - **Could other words for a wish "as well mean another"?** He takes "withdraw the first one" for
@@ -57,8 +55,9 @@
 - A comma between digits divides nothing, so "1,000 camels" is one name, and "cancel 1,2" is turned
   away.
 - A wish for several things is granted or refused whole, so banishing one of them loses them all.
-- Any form of banishment may list several things, divided as in a wish for things. After "no", each
-  needs its own "no", or the line is turned away.
+- Any form of banishment may list several things. After "no", each that follows a comma or has an
+  article needs its own "no", so "no silver and a camel" is turned away, but "no fish and chips"
+  isn't. An "and" after a verb that banishes always divides the list.
 - A banishment reads back as "no palace, no camel and no moat". As a reason, it names the first
   thing in its list that the canceled wish asks for.
 - "Would" or "to" before "vanish", "disappear", "go away" or "be gone" banishes, and so do "were

@@ -44,9 +44,11 @@ Some pairs to try, each on a fresh ledger:
 He knows no more English than these rules.
 - An article is a, an, the, some, any, all, both, each, every, another, my, your, this, these or
   those, or a pair such as "all the" or "both of my". It makes no difference to what's meant.
-- A list is divided at each comma, and at "and" before an article or "no". Any other "and" stays
-  inside one name. So fish and chips is one thing, which goes if you banish either, but
-  `Banish fish and chips` spares a plain fish. In a condition, every "and" ends the name.
+- A list is divided at each comma, and at "and" before an article or "no". In a wish for things, any
+  other "and" stays inside one name, so fish and chips is one thing, which goes if you banish either.
+- A banishment is also divided at any "and" that comes before a name's trimmings. So `Banish fish and
+  chips` takes a plain fish too, but the palace of gold and silver is one name. In a condition,
+  every "and" ends the name.
 - A name is at most one article, then a kind, and then any trimmings. Those begin at of, with, in,
   on, at, by, for, from, to, full, made, that, which, named, called, near, under, over, above,
   below, behind, beside, beneath, inside, outside, around, beyond, without or like, but never at the

@@ -234,7 +234,7 @@ fn parse_order(edit words: Words, place: Place) -> Ask? {
   }
 
   if is_grant { fail Problem.unclear }
-  things = parse_things(words)
+  things = split_names(words).flat_map(parse_banished)
   if is_banish { return :banish(things) }
 
   // The "both" of "cancel both" looks like any other name, but nobody has wished for one.
@@ -378,6 +378,18 @@ fn split_names(take words: Words) -> List<Words> {
 
 fn parse_things(take words: Words) -> List<Thing> { split_names(words).map(parse_thing) }
 
+// Reads one of those names in a banishment. There "fish and chips" is two things, though "the
+// palace of gold and silver" is still one.
+fn parse_banished(words: Words) -> List<Thing> {
+  var is_in_trimmings = false
+  names = words.split_at_and(before => {
+    is_in_trimmings = is_in_trimmings or parse_thing(before).has_trimmings()
+    not is_in_trimmings
+  })
+
+  names.map(parse_thing)
+}
+
 // Reads what follows the first "no" of "no palace and no camel". Without a "no" of its own, the
 // camel might be wanted.
 fn parse_absences(take words: Words) -> List<Thing> {
@@ -386,12 +398,12 @@ fn parse_absences(take words: Words) -> List<Thing> {
     if not name.eat(["no more", "no"]) { fail Problem.unclear }
   }
 
-  names.map(parse_thing)
+  names.flat_map(parse_banished)
 }
 
 // Reads "the palace and the camel would vanish". The palace may have a verb of its own.
 fn parse_vanishing(take words: Words) -> List<Thing> {
-  var names = split_names(words)
+  var names = split_names(words).flat_map(name => name.split_at_and(ends_with_verb))
   for edit name in names {
     name.drop_afterthoughts()
 
@@ -402,7 +414,13 @@ fn parse_vanishing(take words: Words) -> List<Thing> {
     }
   }
 
-  names.map(parse_thing)
+  names.flat_map(parse_banished)
+}
+
+fn ends_with_verb(words: Words) -> Bool {
+  var name = copy words
+  name.drop_afterthoughts()
+  name.ends_with(vanishing_words)
 }
 
 fn parse_thing(take words: Words) -> Thing {

@@ -86,12 +86,12 @@ test "a name after a bare and has to pass as a name" {
   }
 }
 
-test "a banishment is divided as a wish for things is" {
+test "a banishment is divided where a wish for things is, and at a bare and" {
   line = each(
     "banish a palace, and a bow and arrow",
     "I wish a palace would vanish and a bow and arrow would disappear",
   )
-  expect ask_in(line) == :banish([a("palace"), a("bow and arrow")])
+  expect ask_in(line) == :banish([a("palace"), a("bow"), Thing { article: "", noun: "arrow" }])
 }
 
 // Written out from the rules, so that a word that's missing from the code's list is noticed.

@@ -37,6 +37,8 @@ pub fn Thing.head(self) -> List<Text> {
   copy words[..size_of_head(words)]
 }
 
+pub fn Thing.has_trimmings(self) -> Bool { @head() != @key() }
+
 // A thing's key, ready to be compared with others. The first `head_size` words say what kind of
 // thing it is, and `ends` has the places where a name for it may stop.
 pub type Outline { key: List<Text>, head_size: Size, ends: List<Size> }

@@ -90,9 +90,26 @@ pub fn Words.drop_afterthoughts(edit self) {
 // Reads up to the first of the phrases, or else to the end, and returns what it passed.
 pub fn Words.take_until(edit self, phrases: [Str]) -> Words {
   end = @find(phrases) else @typed.size
-  passed = Words { typed: copy @typed[@at..end] }
+  passed = @between(@at, end)
   @at = end
   passed
+}
+
+// Divides the words that are left at some of their "and"s. `divides` is asked about each in turn,
+// and is given the words since the one before.
+pub fn Words.split_at_and<E>(self, divides: fn(Words) -> Bool fails E) -> List<Words> {
+  var parts = List<Words>(), start = @at, since = @at
+  for at in @at..@typed.size {
+    if not @typed[at].equals_no_case_ascii("and") { continue }
+    if divides(@between(since, at)) {
+      parts.push(@between(start, at))
+      start = at + 1
+    }
+
+    since = at + 1
+  }
+
+  parts + [@between(start, @typed.size)]
 }
 
 // Leaves the last word that was read to be read again.
@@ -105,6 +122,8 @@ pub fn Words.attempt<T, E>(edit self, parse: fn(edit Words) -> T? fails E) -> T?
   if found is none { @at = start }
   found
 }
+
+fn Words.between(self, start: Int, end: Int) -> Words { Words { typed: copy @typed[start..end] } }
 
 fn Words.find(self, phrases: [Str]) -> Size? {
   for start in @at..@typed.size {
