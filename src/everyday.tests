@@ -418,3 +418,8 @@ test "and divides neither trimmings nor a wish for things" {
     """
   expect genie.answer("I wish for no silver and a camel") == turned_away
 }
+
+test "the power to disappear isn't a wish for no power" {
+  line = each("I wish for the power to disappear", "I wish for a chance to go away")
+  expect read_back(line) == turned_away
+}
