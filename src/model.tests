@@ -23,7 +23,11 @@ pub table Ban  | opening: Str               | each: Str | closing: Str     | nee
   were_no      | "I wish there were "       | "no"      | ""               | false
   no_more      | "I wish I had "            | "no more" | ""               | false
   vanish       | "I wish "                  | "the"     | " would vanish"  | false
-  disappear    | "I want "                  | "the"     | " to disappear"  | false
+  disappear    | "I want "                  | "the"     | " to disappear"  | true
+  to_vanish    | "I wish for "              | "a"       | " to vanish"     | true
+  to_go_away   | "I wish for "              | "the"     | " to go away"    | true
+  to_be_gone   | "I want "                  | "my"      | " to be gone"    | true
+  be_gone      | "I wish that "             | "the"     | " be gone"       | false
   go_away      | "I wish that "             | "the"     | " would go away" | false
   not_exist    | "I wish "                  | "the"     | " didn't exist"  | false
   did_not      | "I wish "                  | "the"     | " did not exist" | false

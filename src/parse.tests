@@ -78,6 +78,30 @@ test "and divides after a verb that banishes, whatever came before the verb" {
   }
 }
 
+test "words that might mean something else banish only what a wish in play asks for" {
+  ban = each(Ban.all)
+  line = "{ban.opening}{ban.each} power and camels, {ban.each} moat{ban.closing}"
+  nouns: [Str] = ["magic power", "camel", "moat of ice"]
+  expect banished(wish_among(nouns, line)) == ["power", "camels", "moat"]
+  for missing in nouns {
+    others = nouns.filter(noun => noun != missing)
+    if ban.needs_a_wish {
+      expect wish_among(others, line) fails Problem.unclear
+    } else {
+      expect wish_among(others, line) == wish_among(nouns, line)
+    }
+  }
+}
+
+test "each name in a list goes by the next verb" {
+  line = each(
+    "I wish for the hat and the power to disappear, and the moat and the camel would vanish",
+    "I wish the moat and the camel would vanish, and the hat and the power to disappear",
+  )
+  expect banished(wish_among(["hat", "power"], line)).sorted() == ["camel", "hat", "moat", "power"]
+  expect wish_among([each("hat", "power"), "moat", "camel"], line) fails Problem.unclear
+}
+
 test "a name after a bare and has to pass as a name" {
   ban = each(Ban.all)
   for rest in ["", "it", "this", "too", "not camels", "full moat but not tea"] {
