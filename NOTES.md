@@ -6,8 +6,7 @@
   cat", he lists wish 2 alone, since it's a paradox without the tea. Listing all three would tell it
   better, but would break the rule for "needed" below. In a tangle that no one withdrawal ends, or
   in which two wishes could play the same part, he may also still list a quiet wish.
-- **Should the rules for English reach further?** "I want the palace gone" is a wish for a thing, "I
-  wish for the power to disappear" banishes power, and "a big, red palace" is two things.
+- **Should the rules for English reach further?** "I want the palace gone" is a wish for a thing.
 - **Could other words for a wish "as well mean another"?** He takes "withdraw the first one" for
   wish 1, even if he has just listed a paradox that begins with another. He takes "withdraw the
   previous wish" for the latest wish in play, and not the one before it or his previous offer.
@@ -62,6 +61,8 @@
   thing in its list that the canceled wish asks for.
 - "Would" or "to" before "vanish", "disappear", "go away" or "be gone" banishes, and so do "were
   gone" and "didn't exist". "Never to vanish" and "a ring that would vanish" are turned away.
+- The forms with "to" banish only if an active wish asks for each thing, as after "cancel". Otherwise
+  the line is turned away. In a list with several verbs, each name goes by the next one.
 - After "I wish" with no "for", a sentence is turned away unless he knows its verb. So is "I wish a
   palace", which has none.
 - A wish to do or be something is granted as a license to. It keeps its words, as in "a license to

@@ -62,6 +62,9 @@ He knows no more English than these rules.
 - Case and regular plurals don't matter. He doesn't know irregular ones, so mice aren't a mouse.
 - He doesn't count things. Three camels are camels, and banishing a camel takes them all.
 
+So "a big, red palace" is two things. And `I wish for the power to disappear` is turned away, unless
+you've wished for some power, in which case it banishes that.
+
 ## How sure he is
 src/meaning.stet states "His rules" of the wishes themselves, and an outcome is consistent when it
 follows them. For every ledger, it's **proved** that:

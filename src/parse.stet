@@ -7,6 +7,12 @@ import ./words { Words }
 // `asked_for` has the things that the active wishes ask for.
 pub data Place { own: Size, previous: Size?, asked_for: List<Thing> = [] }
 
+// Says whether each name fits something that an active wish asks for.
+fn Place.is_asking_for(self, names: [Thing]) -> Bool {
+  asked_for = @asked_for.map(thing => thing.outline())
+  names.all(name => name.is_among(asked_for))
+}
+
 pub type Problem = unclear | no_previous | bad_number | more_wishes
 
 const refusing_verbs: [Str] = [
@@ -18,11 +24,13 @@ const granted_words: [Str] = ["granted", "comes true", "come true", "came true"]
 const linking_verbs: [Str] = ["is", "are", "was", "were", "be", "been"]
 const helping_verbs: [Str] = ["to", "would", "will", "should", "has", "had", "get", "gets", "do"]
 
+// These may only be the end of a name, as in "the power to disappear".
+const doubtful_verbs: [Str] = ["to vanish", "to disappear", "to go away", "to be gone"]
+
 // A phrase comes before any that it ends with.
-const vanishing_words: [Str] = [
-  "would vanish", "to vanish", "would disappear", "to disappear", "would go away", "to go away",
-  "would be gone", "to be gone", "be gone", "were gone", "was gone", "didn't exist",
-  "did not exist",
+const vanishing_words: List<Str> = doubtful_verbs + [
+  "would vanish", "would disappear", "would go away", "would be gone", "be gone", "were gone",
+  "was gone", "didn't exist", "did not exist",
 ]
 
 // A name may begin with one of each, as "all of my camels" does.
@@ -209,7 +217,7 @@ fn parse_ask(take words: Words, place: Place) -> Ask {
   if words.eat(["i were", "i was"]) { return license_to(words, "be ") }
 
   words.drop_afterthoughts()
-  if words.ends_with(vanishing_words) { return :banish(parse_vanishing(words)) }
+  if words.ends_with(vanishing_words) { return :banish(parse_vanishing(words, place)) }
 
   // A thing follows "I want", but a whole sentence follows a bare "I wish", so it needs a known
   // verb.
@@ -238,8 +246,7 @@ fn parse_order(edit words: Words, place: Place) -> Ask? {
   if is_banish { return :banish(things) }
 
   // The "both" of "cancel both" looks like any other name, but nobody has wished for one.
-  asked_for = place.asked_for.map(thing => thing.outline())
-  if not things.all(thing => thing.is_among(asked_for)) { fail Problem.unclear }
+  if not place.is_asking_for(things) { fail Problem.unclear }
   :banish(things)
 }
 
@@ -401,20 +408,28 @@ fn parse_absences(take words: Words) -> List<Thing> {
   names.flat_map(parse_banished)
 }
 
-// Reads "the palace and the camel would vanish". The palace may have a verb of its own.
-fn parse_vanishing(take words: Words) -> List<Thing> {
+// Reads "the palace and the camel would vanish". The palace may have a verb of its own, and
+// otherwise goes by the next one.
+fn parse_vanishing(take words: Words, place: Place) -> List<Thing> {
   var names = split_names(words).flat_map(name => name.split_at_and(ends_with_verb))
+  var things = List<Thing>(), doubtful = List<Thing>(), first_without_verb = 0
   for edit name in names {
     name.drop_afterthoughts()
+    is_doubtful = name.ends_with(doubtful_verbs)
+    has_verb = name.drop_last(vanishing_words)
 
     // "The palace never to vanish" and "a ring that would vanish" banish nothing.
-    if name.drop_last(vanishing_words)
-        and name.ends_with(["not", "never", "that", "which", "will", "should", "could"]) {
+    if has_verb and name.ends_with(["not", "never", "that", "which", "will", "should", "could"]) {
       fail Problem.unclear
     }
+
+    things.append(parse_banished(name))
+    if is_doubtful { doubtful.extend(things[first_without_verb..]) }
+    if has_verb { first_without_verb = things.size }
   }
 
-  names.flat_map(parse_banished)
+  if not place.is_asking_for(doubtful) { fail Problem.unclear }
+  things
 }
 
 fn ends_with_verb(words: Words) -> Bool {

@@ -144,8 +144,8 @@ test "a banishment names just its things, whatever points at them" {
   (before, after) = ways_to_banish[each(0..ways_to_banish.size)]
   for article in ways_to_point {
     for joiner in [",", " and", ", and"] {
-      expect ask_in("{before} {article} palace{joiner} {article} camel {after}") is :banish(things)
-        and things.map(thing => thing.noun) == ["palace", "camel"]
+      line = "{before} {article} palace{joiner} {article} camel {after}"
+      expect banished(wish_among(["palace", "camel"], line)) == ["palace", "camel"]
     }
   }
 }
@@ -163,7 +163,9 @@ test "a verb that banishes doesn't, when it's denied or only describes the thing
   (before, after) = ways_to_banish[each(1..ways_to_banish.size)]
   for name in ["the palace", "a palace of ice"] {
     for word in ["not", "never", "that", "which", "will", "should", "could"] {
-      expect wish_in("{before} {name} {word} {after}") fails Problem.unclear
+      // It's turned away for its wording, and not because nobody has asked for such a thing.
+      noun = "{name} {word}"
+      expect wish_among([noun], "{before} {name} {word} {after}") fails Problem.unclear
     }
   }
 }
