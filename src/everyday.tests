@@ -423,3 +423,28 @@ test "the power to disappear isn't a wish for no power" {
   line = each("I wish for the power to disappear", "I wish for a chance to go away")
   expect read_back(line) == turned_away
 }
+
+test "I want the palace gone banishes it, if a wish in play asks for one" {
+  var genie = Genie()
+  expect genie.answer("I wish for the power to disappear") == turned_away
+  expect genie.answer("I wish for a chance to go away") == turned_away
+  _ = genie.hear("I wish for a palace")
+  expect genie.answer("I want the palace and the camel gone") == turned_away
+  expect genie.answer("I want the palace gone") == """
+    Wish 2: you wish for no palace.
+    Wish 2 is granted.
+    I take back wish 1, because wish 2 allows no palace.
+    Wish 2 stands alone.
+    With my apologies, I let the wind have a palace.
+    Around you: nothing but sand.
+    """
+  _ = genie.hear("withdraw 2")
+  expect genie.answer("I wish for the palace to vanish") == """
+    Wish 3: you wish for no palace.
+    Wish 3 is granted.
+    I take back wish 1, because wish 3 allows no palace.
+    Wish 3 stands alone.
+    I reclassify a palace as a mirage.
+    Around you: nothing but sand.
+    """
+}
