@@ -28,6 +28,8 @@ pub table Ban  | opening: Str               | each: Str | closing: Str     | nee
   to_go_away   | "I wish for "              | "the"     | " to go away"    | true
   to_be_gone   | "I want "                  | "my"      | " to be gone"    | true
   be_gone      | "I wish that "             | "the"     | " be gone"       | false
+  want_gone    | "I want "                  | "the"     | " gone"          | true
+  for_gone     | "I wish for "              | "the"     | " gone"          | true
   go_away      | "I wish that "             | "the"     | " would go away" | false
   not_exist    | "I wish "                  | "the"     | " didn't exist"  | false
   did_not      | "I wish "                  | "the"     | " did not exist" | false

@@ -93,6 +93,42 @@ test "words that might mean something else banish only what a wish in play asks 
   }
 }
 
+// Returns none for a line that's turned away.
+fn wish_beside_palace(line: Str) -> Wish? {
+  wish_among(["palace"], line) catch _ { return none }
+}
+
+test "a final gone means to be gone, whatever comes before it" {
+  opening = each("I want", "I wish for", "If 1 is granted, I want")
+  for subject in [
+    "the palace",
+    "palaces",
+    "the camel",
+    "the palace and a camel",
+    "the palace not",
+    "no palace",
+    "the palace,",
+    "it",
+    "you",
+    "this",
+    "wish 1",
+    "every wish",
+  ] {
+    for rest in ["", " now", ", please", " unless there is a cat"] {
+      expect wish_beside_palace("{opening} {subject} GONE{rest}")
+        == wish_beside_palace("{opening} {subject} to be gone{rest}")
+    }
+  }
+}
+
+test "gone isn't a verb by itself anywhere else" {
+  expect wish_beside_palace("I wish the palace gone") is none
+  expect ask_in("I want a love gone wrong") == :things([a("love gone wrong")])
+  expect ask_in("I wish I had a summer long gone") == :things([a("summer long gone")])
+  expect ask_in("I want to be gone") == :things([a("license to be gone")])
+  expect ask_in("I wish for a camel {each("be", "were", "would be")} gone") == :banish([a("camel")])
+}
+
 test "each name in a list goes by the next verb" {
   line = each(
     "I wish for the hat and the power to disappear, and the moat and the camel would vanish",
@@ -138,6 +174,8 @@ const ways_to_banish: [(Str, Str)] = [
   ("I wish for", "to disappear"),
   ("I wish for", "to go away"),
   ("I want", "to be gone"),
+  ("I want", "gone"),
+  ("I wish for", "gone"),
 ]
 
 test "a banishment names just its things, whatever points at them" {
