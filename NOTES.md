@@ -6,7 +6,6 @@
   cat", he lists wish 2 alone, since it's a paradox without the tea. Listing all three would tell it
   better, but would break the rule for "needed" below. In a tangle that no one withdrawal ends, or
   in which two wishes could play the same part, he may also still list a quiet wish.
-- **Should the rules for English reach further?** "I want the palace gone" is a wish for a thing.
 - **Could other words for a wish "as well mean another"?** He takes "withdraw the first one" for
   wish 1, even if he has just listed a paradox that begins with another. He takes "withdraw the
   previous wish" for the latest wish in play, and not the one before it or his previous offer.
@@ -63,6 +62,8 @@
   gone" and "didn't exist". "Never to vanish" and "a ring that would vanish" are turned away.
 - The forms with "to" banish only if an active wish asks for each thing, as after "cancel". Otherwise
   the line is turned away. In a list with several verbs, each name goes by the next one.
+- After "I want" or "I wish for", a final "gone" means "to be gone". Each name in that list may have
+  its own, as in "I want the palace gone and the camel gone".
 - After "I wish" with no "for", a sentence is turned away unless he knows its verb. So is "I wish a
   palace", which has none.
 - A wish to do or be something is granted as a license to. It keeps its words, as in "a license to

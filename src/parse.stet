@@ -24,14 +24,15 @@ const granted_words: [Str] = ["granted", "comes true", "come true", "came true"]
 const linking_verbs: [Str] = ["is", "are", "was", "were", "be", "been"]
 const helping_verbs: [Str] = ["to", "would", "will", "should", "has", "had", "get", "gets", "do"]
 
-// These may only be the end of a name, as in "the power to disappear".
-const doubtful_verbs: [Str] = ["to vanish", "to disappear", "to go away", "to be gone"]
-
 // A phrase comes before any that it ends with.
-const vanishing_words: List<Str> = doubtful_verbs + [
-  "would vanish", "would disappear", "would go away", "would be gone", "be gone", "were gone",
-  "was gone", "didn't exist", "did not exist",
+const vanishing_words: [Str] = [
+  "would vanish", "to vanish", "would disappear", "to disappear", "would go away", "to go away",
+  "would be gone", "to be gone", "be gone", "were gone", "was gone", "didn't exist",
+  "did not exist",
 ]
+
+// These might just be the end of a name, as in "the power to disappear".
+const doubtful_verbs: [Str] = ["to vanish", "to disappear", "to go away", "to be gone", "gone"]
 
 // A name may begin with one of each, as "all of my camels" does.
 const amounts: [Str] = ["all", "both", "each", "some", "any"]
@@ -216,8 +217,11 @@ fn parse_ask(take words: Words, place: Place) -> Ask {
 
   if words.eat(["i were", "i was"]) { return license_to(words, "be ") }
 
+  // "I want the palace gone" leaves out "to be".
+  var verbs = vanishing_words.list()
+  if is_want or is_for { verbs.push("gone") }
   words.drop_afterthoughts()
-  if words.ends_with(vanishing_words) { return :banish(parse_vanishing(words, place)) }
+  if words.ends_with(verbs) { return :banish(parse_vanishing(words, verbs, place)) }
 
   // A thing follows "I want", but a whole sentence follows a bare "I wish", so it needs a known
   // verb.
@@ -410,13 +414,15 @@ fn parse_absences(take words: Words) -> List<Thing> {
 
 // Reads "the palace and the camel would vanish". The palace may have a verb of its own, and
 // otherwise goes by the next one.
-fn parse_vanishing(take words: Words, place: Place) -> List<Thing> {
-  var names = split_names(words).flat_map(name => name.split_at_and(ends_with_verb))
+fn parse_vanishing(take words: Words, verbs: [Str], place: Place) -> List<Thing> {
+  var names =
+    split_names(words).flat_map(name => name.split_at_and(before => ends_with_verb(before, verbs)))
   var things = List<Thing>(), doubtful = List<Thing>(), first_without_verb = 0
   for edit name in names {
     name.drop_afterthoughts()
-    is_doubtful = name.ends_with(doubtful_verbs)
-    has_verb = name.drop_last(vanishing_words)
+    is_doubtful =
+      verbs.first_where(each => name.ends_with([each])) is some(verb) and doubtful_verbs.has(verb)
+    has_verb = name.drop_last(verbs)
 
     // "The palace never to vanish" and "a ring that would vanish" banish nothing.
     if has_verb and name.ends_with(["not", "never", "that", "which", "will", "should", "could"]) {
@@ -432,10 +438,10 @@ fn parse_vanishing(take words: Words, place: Place) -> List<Thing> {
   things
 }
 
-fn ends_with_verb(words: Words) -> Bool {
+fn ends_with_verb(words: Words, verbs: [Str]) -> Bool {
   var name = copy words
   name.drop_afterthoughts()
-  name.ends_with(vanishing_words)
+  name.ends_with(verbs)
 }
 
 fn parse_thing(take words: Words) -> Thing {
