@@ -46,6 +46,7 @@ test "after no, each banished thing has its own no" {
   expect genie.answer("I wish for no palace and a camel") == turned_away
   expect genie.answer("I wish there were no palace, no camel and no moat") == """
     Wish 1: you wish for no palace, no camel and no moat.
+    No wish in play asks for "palace", "camel" or "moat", so there is none to banish yet.
     Wish 1 is granted.
     Wish 1 stands alone.
     Around you: nothing but sand.
@@ -176,6 +177,7 @@ test "he only cancels what has been wished for, and this means this wish" {
     """
   expect genie.answer("Banish the camel") == """
     Wish 4: you wish for no camel.
+    No wish in play asks for "camel", so there is none to banish yet.
     Wish 4 is granted.
     Wishes 3 and 4 stand together.
     Around you: nothing but sand.
@@ -445,6 +447,63 @@ test "I want the palace gone banishes it, if a wish in play asks for one" {
     I take back wish 1, because wish 3 allows no palace.
     Wish 3 stands alone.
     I reclassify a palace as a mirage.
+    Around you: nothing but sand.
+    """
+}
+
+test "he says once which names have nothing to banish" {
+  var genie = Genie()
+  _ = genie.hear("I wish for a palace")
+  expect genie.answer("Banish the palace forever") == """
+    Wish 2: you wish for no palace forever.
+    No wish in play asks for "palace forever", so there is none to banish yet.
+    Wish 2 is granted.
+    Wishes 1 and 2 stand together.
+    Around you: a palace.
+    """
+  expect genie.answer("Banish the camel, the palace and the moat if there is a fig") == """
+    Wish 3: you wish for no camel, no palace and no moat, if you have a fig.
+    No wish in play asks for "camel" or "moat", so there is none to banish yet.
+    Wish 3 is refused for now, because you have no fig.
+    Wishes 1 and 2 stand together.
+    Around you: a palace.
+    """
+  expect genie.answer("why 2") == """
+    Wish 2: you wish for no palace forever.
+    It is granted, because nothing stands in its way.
+    No consistent outcome has it otherwise.
+    """
+  expect genie.answer("ledger") == """
+    Wish 1: you wish for a palace. [granted]
+    Wish 2: you wish for no palace forever. [granted]
+    Wish 3: you wish for no camel, no palace and no moat, if you have a fig. [refused]
+    """
+}
+
+test "a wish on the table is in play, and a withdrawn one isn't" {
+  var genie = Genie()
+  _ = genie.hear("I wish for a camel")
+  _ = genie.hear("withdraw 1")
+  _ = genie.hear("Refuse this wish")
+  expect genie.answer("I wish the camel would vanish") == """
+    Wish 3: you wish for no camel.
+    No wish in play asks for "camel", so there is none to banish yet.
+    That doesn't get us out. It's still so that wish 2 chases its own tail.
+    Will you withdraw wish 2? It would cost you nothing that I've granted.
+    """
+  _ = genie.hear("I wish for a moat")
+  expect genie.answer("Banish the moat") == """
+    Wish 5: you wish for no moat.
+    That doesn't get us out. It's still so that wish 2 chases its own tail.
+    Will you withdraw wish 2? It would cost you nothing that I've granted.
+    """
+  expect genie.answer("yes") == """
+    I rule a neat line through wish 2.
+    The paradox is gone. I can breathe.
+    Wish 3 is granted.
+    Wish 4 is refused for now, because wish 5 allows no moat.
+    Wish 5 is granted.
+    Wishes 3 and 5 stand together.
     Around you: nothing but sand.
     """
 }
