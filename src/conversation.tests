@@ -94,6 +94,26 @@ fn check_news(settled: Model, model: Model, before: [Bool], grants: [Bool], repl
     == [gone, come].filter(counts => counts.sum() > 0)
 }
 
+// Checks that he tells me of just the banished things that no wish in play asks for.
+fn check_hint(model: Model, move: Move, reply: Str) {
+  unasked = if move is :wish(plan) and plan.desire is :no_items(items, _) {
+    items.filter(item => not model.active().any(wish => model.asks_for(wish, item)))
+  } else {
+    []
+  }
+
+  expect reply.count("none to banish") == if unasked.is_empty() { 0 } else { 1 }
+  listed = match unasked.map(item => "\"{item.noun}\"") {
+    [] => return
+    [only] => only
+    [first, second] => "{first} or {second}"
+    [first, second, third] => "{first}, {second} or {third}"
+    else => panic("a plan has at most three items")
+  }
+
+  expect reply.lines()[1] == "No wish in play asks for {listed}, so there is none to banish yet."
+}
+
 // Checks the status at the end of each line of the ledger.
 fn check_listing(settled: Model, model: Model, grants: [Bool], lines: [Text]) {
   outcomes = settled.outcomes()
@@ -190,6 +210,7 @@ fn play(moves: [Move]) -> ignorable List<Text> {
 
     expect genie.book().active == model.active()
     expect genie.book().wishes.size == model.plans.size
+    check_hint(earlier, move, reply)
     if move is :never_mind { check_retreat(settled, earlier, reply) }
     if model == earlier or move is :never_mind {
       expect genie.ledger.grants == before
@@ -282,6 +303,7 @@ const rare_remarks: [Str] = [
   "It won't end the matter",
   "The paradox is gone",
   "Which one?",
+  "none to banish yet.\nA paradox!",
   "We'll say that you never made",
   "I rub out the line",
   "    Suppose I grant",

@@ -125,3 +125,24 @@ test "every example in the help is understood" {
   var genie = Genie()
   expect genie.answer(examples[each(0..9)].cut('(').0).starts_with("Wish 1: you wish")
 }
+
+test "a banished name either takes its thing, or is said to fit nothing" {
+  nouns: [Str] = [
+    "palace",
+    "Palaces",
+    "golden palace",
+    "palace of ice",
+    "palace forever",
+    "ice",
+    "mice",
+    "mouse",
+    "PALACE near the sea",
+  ]
+  for noun in nouns {
+    for banished in nouns {
+      var genie = genie_after(["I wish for a {noun}"])
+      reply = genie.answer("Banish the {banished}")
+      expect reply.contains("asks for \"{banished}\", so") != reply.ends_with("nothing but sand.")
+    }
+  }
+}
