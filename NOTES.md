@@ -23,6 +23,8 @@
 8. While a wish to banish things is granted, none of those things is around me.
 9. A line that he turns away changes nothing and uses no number.
 10. He never withdraws a wish when my words could as well mean another.
+11. Each name in a new banishment either fits something that a wish in play asks for, or he tells me
+    that it doesn't.
 
 ## Other rules
 - A set of grants is consistent when it follows "His rules" in README.md. He can't refuse a wish at
@@ -58,6 +60,9 @@
   isn't. An "and" after a verb that banishes always divides the list.
 - A banishment reads back as "no palace, no camel and no moat". As a reason, it names the first
   thing in its list that the canceled wish asks for.
+- If any of a new banishment's names fit nothing that an active wish asks for, the line after its
+  read-back gives just those, spelled, ordered and repeated as they are there. He says it once,
+  whatever the verdict, and the wish still counts.
 - "Would" or "to" before "vanish", "disappear", "go away" or "be gone" banishes, and so do "were
   gone" and "didn't exist". "Never to vanish" and "a ring that would vanish" are turned away.
 - The forms with "to" banish only if an active wish asks for each thing, as after "cancel". Otherwise

@@ -63,7 +63,8 @@ He knows no more English than these rules.
 - He doesn't count things. Three camels are camels, and banishing a camel takes them all.
 
 So "a big, red palace" is two things. And `I wish for the power to disappear` is turned away, unless
-you've wished for some power, in which case it banishes that.
+you've wished for some power, in which case it banishes that. If you banish something that no wish in
+play asks for, he says so, which is how you learn that he took "the palace forever" for a name.
 
 ## How sure he is
 src/meaning.stet states "His rules" of the wishes themselves, and an outcome is consistent when it
@@ -96,6 +97,9 @@ For every conversation, it's **proved** that:
   that the offer lists. An offer that's only "a start" lists none, though its wish may be one.
 - He has an offer for each wish of a paradox, and starts with the best that he has. Those that end
   it come first, then the cheapest, then the newest.
+- If any names in a new banishment fit nothing that a wish in play asks for, he follows the
+  read-back with a line about just those names. Its wording is only tested, and so is his leaving it
+  out at other times.
 - A line that he can't read changes nothing and uses no number.
 
 The proofs begin once a line has been read, and end before his answer is put into words. These are

@@ -66,6 +66,9 @@ pub fn Genie.hear(edit self, line: Str) -> List<Text> {
   // No wish is withdrawn unless I agree, and I can always back out of a paradox.
   claim every read_command(_, _) returned command { keeps_faith(old self, command, self) }
 
+  // Each name in a new banishment fits something that a wish in play asks for, or he tells me.
+  claim every read_command(_, _) returned command { is_candid((old self).book(), command, result) }
+
   // Whatever I say, he takes back no more grants than he has to, and a new haggle starts with his
   // best offer.
   claim is_considerate(old self, self)
@@ -118,6 +121,14 @@ spec fn has_lost_only(was: Book, wishes: [Size], now: Book) -> Bool {
   }
 }
 
+// The line after the read-back tells of just the names that fit nothing.
+spec fn is_candid(book: Book, command: Command, reply: [Text]) -> Bool {
+  if command is :wish(wish) and wish.ask is :banish(kinds) {
+    unasked = book.unasked_for(kinds)
+    unasked.is_empty() or reply.get(1) == report.none_to_banish(unasked)
+  }
+}
+
 spec fn is_considerate(before: Genie, after: Genie) -> Bool {
   if after.haggle is some(haggle) {
     haggle.book == before.book() or haggle.is_at_best_offer()
@@ -133,6 +144,7 @@ spec fn is_considerate(before: Genie, after: Genie) -> Bool {
 
 fn Genie.obey(edit self, command: Command) -> List<Text> {
   claim keeps_faith(old self, command, self) and is_considerate(old self, self)
+  claim is_candid((old self).book(), command, result)
 
   match command {
     :wish(wish) => @enter(wish)
@@ -165,7 +177,13 @@ fn Genie.is_offering_older_wish(self) -> Bool {
 fn Genie.enter(edit self, wish: Wish) -> List<Text> {
   var book = copy @book()
   book.add(wish)
-  [report.entry(book, book.wishes.size - 1)] + @consider(book)
+  var lines: List<Text> = [report.entry(book, book.wishes.size - 1)]
+  if wish.ask is :banish(kinds) {
+    unasked = @book().unasked_for(kinds)
+    if not unasked.is_empty() { lines.push(report.none_to_banish(unasked)) }
+  }
+
+  lines + @consider(book)
 }
 
 fn Genie.withdraw(edit self, wishes: [Size]) -> List<Text> {

@@ -1,9 +1,9 @@
 // The numbered ledger, and the grants that go with it.
 import ./logic { Rule, is_consistent }
-import ./meaning { Outcome, cancels, has_fair_outcome, is_fair, is_within }
+import ./meaning { Outcome, asks_for, cancels, has_fair_outcome, is_fair, is_within }
 import ./search { disturbance }
 import ./terms { Terms }
-import ./thing { Thing }
+import ./thing { Thing, unanswered }
 import ./wish { Span, Target, Wish }
 
 // Every wish that was made, and in order the indexes of those that haven't been withdrawn.
@@ -38,6 +38,16 @@ pub fn Book.without(self, wish: Int) -> Book {
 
 pub fn Book.things_of(self, wishes: [Size]) -> List<Thing> {
   wishes.flat_map(wish => if @wishes[wish].ask is :things(things) { things } else { [] })
+}
+
+// The names that fit nothing that an active wish asks for.
+pub fn Book.unasked_for(self, kinds: [Thing]) -> List<Thing> {
+  claim every kind: Thing {
+    result.has(kind)
+      == (kinds.has(kind) and not any wish in @active { asks_for(@wishes, wish, kind) })
+  }
+
+  unanswered(kinds, @things_of(@active))
 }
 
 // A book whose grants have been worked out. One that holds a paradox can't become a Ledger.

@@ -1,17 +1,11 @@
 // Reads a wish from plain English.
-import ./thing { Thing }
+import ./thing { Thing, unanswered }
 import ./wish { Ask, Condition, Span, Target, Wish }
 import ./words { Words }
 
 // Where the new wish will stand. `previous` is the latest wish that hasn't been withdrawn, and
 // `asked_for` has the things that the active wishes ask for.
 pub data Place { own: Size, previous: Size?, asked_for: List<Thing> = [] }
-
-// Says whether each name fits something that an active wish asks for.
-fn Place.is_asking_for(self, names: [Thing]) -> Bool {
-  asked_for = @asked_for.map(thing => thing.outline())
-  names.all(name => name.is_among(asked_for))
-}
 
 pub type Problem = unclear | no_previous | bad_number | more_wishes
 
@@ -250,7 +244,7 @@ fn parse_order(edit words: Words, place: Place) -> Ask? {
   if is_banish { return :banish(things) }
 
   // The "both" of "cancel both" looks like any other name, but nobody has wished for one.
-  if not place.is_asking_for(things) { fail Problem.unclear }
+  if not unanswered(things, place.asked_for).is_empty() { fail Problem.unclear }
   :banish(things)
 }
 
@@ -434,7 +428,7 @@ fn parse_vanishing(take words: Words, verbs: [Str], place: Place) -> List<Thing>
     if has_verb { first_without_verb = things.size }
   }
 
-  if not place.is_asking_for(doubtful) { fail Problem.unclear }
+  if not unanswered(doubtful, place.asked_for).is_empty() { fail Problem.unclear }
   things
 }
 

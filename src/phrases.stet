@@ -28,9 +28,9 @@ pub fn is_or_are(wishes: [Int]) -> Str {
 }
 
 // Joins items as in "a, b and c".
-pub fn series(items: [Text]) -> Text {
+pub fn series(items: [Text], joiner: Str = "and") -> Text {
   last = items.last() else return ""
-  if items.size == 1 { last } else { "{items[..items.size - 1].join(", ")} and {last}" }
+  if items.size == 1 { last } else { "{items[..items.size - 1].join(", ")} {joiner} {last}" }
 }
 
 pub fn capitalized(text: Str) -> Text {

@@ -29,6 +29,12 @@ pub fn entry(book: Book, wish: Size) -> Text {
   "{capitalized(name(wish))}: you wish {phrases.reading(book.wishes[wish], wish)}."
 }
 
+// Tells me of the names in a new banishment that fit nothing.
+pub fn none_to_banish(kinds: [Thing]) -> Text {
+  quoted = kinds.map(kind => "\"{kind.noun}\"")
+  "No wish in play asks for {series(quoted, "or")}, so there is none to banish yet."
+}
+
 // Tells what has changed, and how things now stand.
 pub fn outcome(before: Ledger, after: Ledger) -> List<Text> {
   new = after.book.active.filter(wish => wish >= before.grants.size)

@@ -78,6 +78,12 @@ pub fn Thing.is_among(self, others: [Outline]) -> Bool {
   others.any(other => other.answers_to(key))
 }
 
+// The names that none of the things answers to.
+pub fn unanswered(names: [Thing], things: [Thing]) -> List<Thing> {
+  outlines = things.map(thing => thing.outline())
+  names.filter(name => not name.is_among(outlines))
+}
+
 fn ends_with_name(words: [Text], name: [Text]) -> Bool {
   start = words.size - name.size
   if start < 0 { return false }
