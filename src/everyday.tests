@@ -507,3 +507,35 @@ test "a wish on the table is in play, and a withdrawn one isn't" {
     Around you: nothing but sand.
     """
 }
+
+test "nothing, anything and everything aren't things" {
+  var genie = Genie()
+  _ = genie.hear("I wish for a palace")
+  expect genie.answer("I wish for nothing") == turned_away
+  expect genie.answer("I wish for tea if there is anything") == turned_away
+  expect genie.answer("I wish everything would vanish") == turned_away
+  expect genie.answer("I wish for an everything bagel") == """
+    Wish 2: you wish for an everything bagel.
+    Wish 2 is granted.
+    Wishes 1 and 2 stand together.
+    I clap twice, and the smoke clears to reveal an everything bagel.
+    Around you: a palace and an everything bagel.
+    """
+  expect genie.answer("Banish everything") == """
+    Wish 3: you wish that every wish be refused.
+    A paradox! No set of grants is consistent: wish 3 chases its own tail.
+      Wish 3: you wish that every wish be refused.
+    Put the other wishes out of play, and walk around it with me.
+      Suppose I grant wish 3.
+        But then wish 3 must be refused, because it demands its own refusal.
+      So suppose I refuse wish 3.
+        But then wish 3 must be granted, because its refusal is just what it asked for.
+    Every road ends in a contradiction, so the world stays as it was until we agree.
+    Will you withdraw wish 3? It would cost you nothing that I've granted.
+    (Say "yes" or "no", withdraw another, wish your way out, or say "never mind".)
+    """
+  expect genie.answer("never mind") == """
+    We'll say that you never made wish 3.
+    Around you: a palace and an everything bagel.
+    """
+}
