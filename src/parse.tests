@@ -360,6 +360,41 @@ test "a word that makes more than a name is turned away anywhere before the trim
   }
 }
 
+const vague_words: [Str] = ["nothing", "anything", "everything", "Nothing", "EVERYTHING"]
+
+test "nothing, anything or everything is never a whole name, but may be part of one" {
+  (before, after) = name_places[each(0..name_places.size)]
+  for word in vague_words {
+    for ending in [""] + endings {
+      expect wish_in("{before}{word}{ending}{after}") fails Problem.unclear
+    }
+
+    for name in ["{word} bagel", "sweet {word}", "theory of {word}"] {
+      expect phrases.reading(wish_in("{before}{name}{after}"), 4).contains(name)
+    }
+  }
+}
+
+test "nor is it one with no article, or beside another name" {
+  (before, after) = each(
+    ("I wish for ", ""),
+    ("I wish there were ", ""),
+    ("Grant me a camel, ", ""),
+    ("Banish palaces and ", ""),
+    ("I wish ", " would vanish"),
+    ("I wish for tea if there is ", ""),
+    ("I wish for tea unless I don't have ", ""),
+  )
+  for word in vague_words {
+    expect wish_in("{before}{word}{after}") fails Problem.unclear
+  }
+}
+
+test "everything is still every wish, where a wish can be meant" {
+  line = each("Banish everything", "Cancel everything", "I wish everything were refused")
+  expect ask_in(line) == :cancel([:span(:whole)])
+}
+
 test "trimmings and deeds may have those words" {
   expect ask_in("I wish for a palace with a moat but not an ox")
     == :things([a("palace with a moat but not an ox")])
