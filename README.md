@@ -57,6 +57,8 @@ He knows no more English than these rules.
 - He turns a name away if its kind has "a", "an", "not", "nor", "but", "instead", "except" or
   "until", as "a moat but not a palace" does. He does the same if any part of it has "no", "or", a
   verb such as "is" or "cancel", or talk of wishes.
+- He turns away a name that's only "nothing", "anything" or "everything", with or without an article.
+  `Banish everything` and `Cancel everything` are about wishes, and refuse them all.
 - A thing answers to the last words of its kind, with all of its trimmings or none. A golden palace
   near the sea is a palace and a golden palace, but it isn't a sea.
 - Case and regular plurals don't matter. He doesn't know irregular ones, so mice aren't a mouse.

@@ -38,6 +38,9 @@ const articles: List<Str> = amounts + pointers + ["a", "an", "every", "another"]
 // is.
 const stray_words: List<Text> = ["a", "an", "not", "nor", "but", "instead", "except", "until"]
 
+// None of these is a name by itself, though "an everything bagel" is.
+const not_names: List<Text> = ["nothing", "anything", "everything"]
+
 const clause_starts: [Str] = [
   "if and only if", "if", "unless", "provided that", "provided", "as long as", "so long as",
   "depending on", "when", "whenever", "while",
@@ -451,6 +454,7 @@ fn parse_thing(take words: Words) -> Thing {
 
   named = Thing { article, noun: plain_text(words) }
   if named.head().any(word => stray_words.has(word)) { fail Problem.unclear }
+  if named.key() is [word] and not_names.has(word) { fail Problem.unclear }
   named
 }
 
