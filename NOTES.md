@@ -1,16 +1,9 @@
 # Notes
 
 ## Open questions about the spec
-- **Should a paradox be allowed to list a wish that only keeps another quiet?** After "I wish for
-  tea", "I wish for a cat if there is no cat or there is tea" and "Refuse this wish if there is a
-  cat", he lists wish 2 alone, since it's a paradox without the tea. Listing all three would tell it
-  better, but would break the rule for "needed" below. In a tangle that no one withdrawal ends, or
-  in which two wishes could play the same part, he may also still list a quiet wish.
 - **Could other words for a wish "as well mean another"?** He takes "withdraw the first one" for
   wish 1, even if he has just listed a paradox that begins with another. He takes "withdraw the
   previous wish" for the latest wish in play, and not the one before it or his previous offer.
-- **Should an offer that won't end the paradox name its price?** He says only that "it's a start".
-  I learn that it cost me a grant from the next offer, when `never mind` can still undo it.
 
 ## Rules that must always hold
 1. The granted wishes satisfy every condition in the active ledger, even while we haggle.
@@ -79,7 +72,8 @@
 - His offers start with the one that ends the paradox at the cost of the fewest grants, and then the
   newest wish. They may include a new wish that set the paradox loose but isn't needed for it.
 - An offer's price is every grant that I'd be without, compared with the last consistent ledger. So
-  it includes any that I've already withdrawn during the haggle.
+  it includes any that I've already withdrawn during the haggle. An offer that's only "a start"
+  names no price, since `never mind` can still undo it.
 - While we haggle, `why 1` gives the reason as it stood when the ledger was last consistent, and
   says so.
 - `never mind` undoes every wish and withdrawal since the ledger was last consistent, and frees

@@ -39,6 +39,13 @@ Some pairs to try, each on a fresh ledger:
   counts as refused, but "every earlier wish" and the like leave it out.
 - A change that makes a paradox stays on the table, and the world stays as it was, until you
   withdraw something, wish your way out or say `never mind`.
+- A paradox lists only wishes that are needed: they're a paradox with all the others withdrawn, and
+  stop being one if any of them is withdrawn too.
+
+That last rule has a limit. After `I wish for tea`, `I wish for a cat if there is no cat or there is
+tea` and `Refuse this wish if there is a cat`, he lists wish 2 alone, since it's a paradox without
+the tea. Listing all three would tell it better, but they aren't all needed. He may also list such a
+quiet wish in a tangle that no one withdrawal ends, or in which two wishes could play the same part.
 
 ## How he reads a name
 He knows no more English than these rules.
