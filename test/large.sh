@@ -37,6 +37,16 @@ list() { seq 5000 | sed "s/.*/$1 cat&/" | paste -sd , - | sed 's/,/, /g'; }
 has 'no cat4999 and no cat5000.'
 has 'I take back wish 1, because wish 2 allows no cat1.'
 
+# Thousands of names with only "and" between them, and then each with a verb of its own.
+joined() { seq 5000 | sed "s/.*/$1&$2/" | paste -sd , - | sed 's/,/ and /g'; }
+{
+  echo "I wish for $(list a)"
+  echo "banish $(joined dog)"
+  echo "I want $(joined cat ' gone')"
+} | "$PROGRAM" > out
+has '"dog4999" or "dog5000", so there is none to banish yet.'
+has 'I take back wish 1, because wish 3 allows no cat1.'
+
 # Bytes that aren't UTF-8, and a terminal escape.
 printf 'I wish for a \377\033[2J cat\n' | "$PROGRAM" > out
 has 'Wish 1 is granted.'
