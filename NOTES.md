@@ -4,6 +4,8 @@
 - **Could other words for a wish "as well mean another"?** He takes "withdraw the first one" for
   wish 1, even if he has just listed a paradox that begins with another. He takes "withdraw the
   previous wish" for the latest wish in play, and not the one before it or his previous offer.
+- **Should "I wish for a palace and nothing" be turned away?** It's granted as one thing, as fish
+  and chips is, since "nothing" isn't its whole name. So is "nothing else".
 
 ## Rules that must always hold
 1. The granted wishes satisfy every condition in the active ledger, even while we haggle.
@@ -22,19 +24,18 @@
 ## Other rules
 - A set of grants is consistent when it follows "His rules" in README.md. He can't refuse a wish at
   will.
-- A paradox's wishes are "needed" when they're a paradox with all the others withdrawn, and stop
-  being one if any one of them is withdrawn too.
-- Several sets of wishes may be "needed" in that sense. If the wishes whose withdrawal would each
-  end the paradox are a paradox by themselves, he lists only those. He never lists a wish from a
-  group that's consistent and has nothing to do with the rest.
+- Several sets of wishes may be "needed" in README.md's sense. If the wishes whose withdrawal would
+  each end the paradox are a paradox by themselves, he lists only those. He never lists a wish from
+  a group that's consistent and has nothing to do with the rest.
 - Only taking a grant back "disturbs" it. Granting a wish that had been refused disturbs nothing.
 - The ledger isn't saved, and lasts for one run.
 - Among outcomes that take back equally few grants, he prefers one that grants the new wish.
 - "The previous wish" is the latest one that hasn't been withdrawn. In `withdraw` and `why`, "this
   wish" is the newest.
 - While his offer is for any wish but the newest, a `withdraw` that has "this", "this one", "this
-  wish", "this very wish" or "itself" changes nothing. He asks for its number, and repeats the offer.
-  "Withdraw it" means yes.
+  wish", "this very wish" or "itself" changes nothing. He asks for its number, and repeats the
+  offer. One that he can't read, such as "withdraw this or 2", is turned away. "Withdraw it" means
+  yes.
 - A bare "this" means "this wish", so it's never the name of a thing.
 - After cancel, refuse, revoke, deny, undo or "do not grant", words that name no wish are a
   banishment only if an active wish asks for each thing, whether that wish is granted, refused or on
@@ -58,8 +59,8 @@
   whatever the verdict, and the wish still counts.
 - "Would" or "to" before "vanish", "disappear", "go away" or "be gone" banishes, and so do "were
   gone" and "didn't exist". "Never to vanish" and "a ring that would vanish" are turned away.
-- The forms with "to" banish only if an active wish asks for each thing, as after "cancel". Otherwise
-  the line is turned away. In a list with several verbs, each name goes by the next one.
+- The forms with "to" banish only if an active wish asks for each thing, as after "cancel".
+  Otherwise the line is turned away. In a list with several verbs, each name goes by the next one.
 - After "I want" or "I wish for", a final "gone" means "to be gone". Each name in that list may have
   its own, as in "I want the palace gone and the camel gone".
 - After "I wish" with no "for", a sentence is turned away unless he knows its verb. So is "I wish a

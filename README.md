@@ -52,9 +52,10 @@ He knows no more English than these rules.
 - An article is a, an, the, some, any, all, both, each, every, another, my, your, this, these or
   those, or a pair such as "all the" or "both of my". It makes no difference to what's meant.
 - A list is divided at each comma, and at "and" before an article or "no". In a wish for things, any
-  other "and" stays inside one name, so fish and chips is one thing, which goes if you banish either.
-- A banishment is also divided at any "and" that comes before a name's trimmings. So `Banish fish and
-  chips` takes a plain fish too, but the palace of gold and silver is one name. In a condition,
+  other "and" stays inside one name, so fish and chips is one thing, which goes if you banish
+  either.
+- A banishment is also divided at any "and" that comes before a name's trimmings. So `Banish fish
+  and chips` takes a plain fish too, but the palace of gold and silver is one name. In a condition,
   every "and" ends the name.
 - A name is at most one article, then a kind, and then any trimmings. Those begin at of, with, in,
   on, at, by, for, from, to, full, made, that, which, named, called, near, under, over, above,
@@ -64,16 +65,16 @@ He knows no more English than these rules.
 - He turns a name away if its kind has "a", "an", "not", "nor", "but", "instead", "except" or
   "until", as "a moat but not a palace" does. He does the same if any part of it has "no", "or", a
   verb such as "is" or "cancel", or talk of wishes.
-- He turns away a name that's only "nothing", "anything" or "everything", with or without an article.
-  `Banish everything` and `Cancel everything` are about wishes, and refuse them all.
+- He turns away a name that's only "nothing", "anything" or "everything", with or without an
+  article. `Banish everything` and `Cancel everything` are about wishes, and refuse them all.
 - A thing answers to the last words of its kind, with all of its trimmings or none. A golden palace
   near the sea is a palace and a golden palace, but it isn't a sea.
 - Case and regular plurals don't matter. He doesn't know irregular ones, so mice aren't a mouse.
 - He doesn't count things. Three camels are camels, and banishing a camel takes them all.
 
 So "a big, red palace" is two things. And `I wish for the power to disappear` is turned away, unless
-you've wished for some power, in which case it banishes that. If you banish something that no wish in
-play asks for, he says so, which is how you learn that he took "the palace forever" for a name.
+you've wished for some power, in which case it banishes that. If you banish something that no wish
+in play asks for, he says so, which is how you learn that he took "the palace forever" for a name.
 
 ## How sure he is
 src/meaning.stet states "His rules" of the wishes themselves, and an outcome is consistent when it
