@@ -1,17 +1,18 @@
 # Notes
 
 ## Open questions about the spec
-- **Could other words for a wish "as well mean another"?** He takes "withdraw the first one" for
-  wish 1, even if he has just listed a paradox that begins with another. He takes "withdraw the
-  previous wish" for the latest wish in play, and not the one before it or his previous offer.
-- **Should "I wish for a palace and nothing" be turned away?** It's granted as one thing, as fish
-  and chips is, since "nothing" isn't its whole name. So is "nothing else".
+- **Is "There is no consistent outcome where ..." a list?** He takes it not to be, so the letters of
+  the list before it can still be chosen.
+- **In a haggle, what does a condition that names an unmade wish get?** He can read it, so he says
+  that there's no consistent outcome until we're rid of the paradox, and not "You haven't made wish
+  9 yet."
 
 ## Rules that must always hold
 1. The granted wishes satisfy every condition in the active ledger, even while we haggle.
 2. The genie cries paradox only when no consistent set of grants exists.
 3. A paradox lists only wishes that are needed to produce it.
-4. Of the consistent outcomes, he picks one that takes back the fewest earlier grants.
+4. Of the consistent outcomes, he picks one that takes back the fewest earlier grants. Only a choice
+   of mine may take back more.
 5. He says that a wish could go either way exactly when it could.
 6. I have a palace exactly when a wish for one is granted.
 7. No wish is withdrawn unless I agree, and I can always back out of a paradox.
@@ -20,6 +21,10 @@
 10. He never withdraws a wish when my words could as well mean another.
 11. Each name in a new banishment either fits something that a wish in play asks for, or he tells me
     that it doesn't.
+12. He lists only consistent outcomes that meet my condition, each once, and leaves none out unless
+    he says that there are more.
+13. A choice gives me exactly the outcome that he showed under that letter, or one that meets my
+    condition at the cost of the fewest grants. It changes no wish.
 
 ## Other rules
 - A set of grants is consistent when it follows "His rules" in README.md. He can't refuse a wish at
@@ -36,6 +41,8 @@
   wish", "this very wish" or "itself" changes nothing. He asks for its number, and repeats the
   offer. One that he can't read, such as "withdraw this or 2", is turned away. "Withdraw it" means
   yes.
+- In a haggle, a `withdraw` that names any wish by its place, as "the first one", "the last", "the
+  next" and "the previous wish" do, gets that question whatever he has offered, and changes nothing.
 - A bare "this" means "this wish", so it's never the name of a thing.
 - After cancel, refuse, revoke, deny, undo or "do not grant", words that name no wish are a
   banishment only if an active wish asks for each thing, whether that wish is granted, refused or on
@@ -48,6 +55,7 @@
   "especially" they're turned away, and so is "unless" after any of those words.
 - A comma between digits divides nothing, so "1,000 camels" is one name, and "cancel 1,2" is turned
   away.
+- "A palace and nothing" and "nothing else" are each granted as one thing.
 - A wish for several things is granted or refused whole, so banishing one of them loses them all.
 - Any form of banishment may list several things. After "no", each that follows a comma or has an
   article needs its own "no", so "no silver and a camel" is turned away, but "no fish and chips"
@@ -79,5 +87,20 @@
   says so.
 - `never mind` undoes every wish and withdrawal since the ledger was last consistent, and frees
   those wishes' numbers.
+- `outcomes` lists the present outcome first, and then those that take back the fewest of its
+  grants. In a tie, the one that grants the newest wish on which they differ comes first. He lists
+  at most eight, and gives the hint about `choose` only if one of them isn't the present one.
+- Letters lapse once a wish is made or withdrawn, even if `never mind` undoes that, or once a choice
+  changes the grants. Any one letter from A to Z is read as a letter, and "choose 2" is turned away.
+- A choice is told as a withdrawal's changes are, but without "I have picked". The chosen grants are
+  then the earlier ones, for my next wish, his offers and `never mind`.
+- After "where" comes anything that may follow "if", including further clauses such as "unless there
+  is a cat". "This wish", "the next wish" and earlier, later or other wishes are turned away, but
+  "the previous wish", "every wish" and "this palace" aren't. If it names wishes that haven't been
+  made, he tells me only of the one that it names first.
+- In a haggle, `outcomes` and `choose` change nothing. He says that there's no consistent outcome,
+  and repeats the offer.
+- With 500 pairs of wishes that cancel each other, `outcomes` and `choose` answer within a few
+  seconds.
 - Lines are wrapped on a terminal, and never in a pipe or a file. There's no prompt.
 - The end of input ends the run with exit code 0, even in the middle of a haggle.
