@@ -100,7 +100,8 @@ follows them. For every ledger, it's **proved** that:
 For every conversation, it's **proved** that:
 - `withdraw` takes out just the wishes that you name, or changes nothing if one isn't in play. `yes`
   takes out just the wish on offer. Nothing else withdraws or rewrites a wish.
-- `withdraw this one` changes nothing while his offer is for any wish but the newest.
+- `withdraw this one` changes nothing while his offer is for any wish but the newest. In a
+  haggle, `withdraw the first one` and the like never change anything.
 - The ledger and its grants stay as they were throughout a haggle. `never mind` always ends the
   haggle and goes back to them, which forgets any wishes that you made in it.
 - `yes` ends the paradox exactly when the offer says that it will, and then costs just the grants
@@ -114,8 +115,9 @@ For every conversation, it's **proved** that:
 
 The proofs begin once a line has been read, and end before his answer is put into words. These are
 only **tested**:
-- Reading your English: which lines he turns away, which mean `yes`, `withdraw` or `withdraw this
-  one`, which wish is "the previous" one, and which things answer to a name.
+- Reading your English: which lines he turns away, which mean `yes`, `withdraw`, `withdraw this
+  one` or `withdraw the first one`, which wish is "the previous" one, and which things answer to a
+  name.
 - His words: that he reads a wish back as it was meant, and tells you the verdicts, the world, the
   paradox and the offer that he has worked out.
 - That each reason is true and is enough for its verdict, and that each step of a walk around a

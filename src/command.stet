@@ -1,13 +1,14 @@
 // Tells the things that can be said to the genie apart.
 import ./ledger { Book }
-import ./parse { Place, Problem, own_names }
+import ./parse { Place, Problem, own_names, place_words }
 import ./wish { Wish }
 import ./words { Words }
 
 pub type Command =
   | wish(Wish)
   | withdraw(List<Size>)
-  | withdraw_this(List<Size>)  // The same, where the newest wish was called "this".
+  | withdraw_this(List<Size>)      // The same, where the newest wish was called "this".
+  | withdraw_by_place(List<Size>)  // The same, where one was "the first", "the last" or the like.
   | yes
   | no
   | never_mind
@@ -28,6 +29,7 @@ pub fn read_command(line: Str, book: Book) -> Command {
 
   if words.eat(["withdraw", "i withdraw", "i wish to withdraw", "no , withdraw"]) {
     wishes = existing_wishes(words, book)
+    if words.contains(place_words) { return :withdraw_by_place(wishes) }
     has_this = words.contains(own_names + ["this"])
     return if has_this { :withdraw_this(wishes) } else { :withdraw(wishes) }
   }

@@ -180,8 +180,11 @@ fn play(moves: [Move]) -> ignorable List<Text> {
     }
 
     // "This" could be the newest wish or the one on offer, so he asks unless they're the same.
+    // In a haggle, he always asks about a place.
     newest = model.plans.size - 1
-    if move is :withdraw_this(_, _) and offer is some(offered) and offered != newest {
+    if offer is some(offered)
+        and (move is :withdraw_by_place(_)
+          or (move is :withdraw_this(_, _) and offered != newest)) {
       untouched = genie
       [question, reminder] = genie.hear(move.line()) else panic("he doesn't ask which one")
       expect question == "Which one? Tell me its number." and quote_in(reminder)?.wish == offered
@@ -202,6 +205,10 @@ fn play(moves: [Move]) -> ignorable List<Text> {
         if meant.all(wish => model.active().has(wish)) {
           for wish in meant { model.plans[wish] = none }
         }
+      }
+      :withdraw_by_place(position) => if model.wish_at(position) is some(wish)
+          and wish < model.plans.size {
+        model.plans[wish] = none
       }
       :yes => if offer is some(wish) { model.plans[wish] = none }
       :no => {}
@@ -288,7 +295,7 @@ test "quarrelsome conversations agree with the model" {
   set_time_limit(120s)
   var rng = random.new(1), replies = List<Text>()
   for _ in 0..5000 {
-    replies.append(play(List.filled_by(10, _ => draw_move(edit rng))))
+    replies.append(play(List.filled_by(12, _ => draw_move(edit rng))))
   }
 
   for remark in rare_remarks { expect replies.count(reply => reply.contains(remark)) >= 5 }

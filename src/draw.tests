@@ -1,9 +1,9 @@
 // Draws moves that often make paradoxes, since their wishes are mostly about each other.
 import random { Rng }
-import ./model { Desire, Fact, Item, Move, Plan, Pointer, Proviso, Whom }
+import ./model { Desire, Fact, Item, Move, Plan, Pointer, Position, Proviso, Whom }
 
 pub fn draw_move(edit rng: Rng) -> Move {
-  match rng.below(13) {
+  match rng.below(14) {
     0 | 1 => :withdraw(rng.below(4))
     2 => :yes
     3 => :no
@@ -12,6 +12,7 @@ pub fn draw_move(edit rng: Rng) -> Move {
       Pointer.all[rng.below(Pointer.all.size)],
       if rng.chance(0.5) { some(rng.below(4)) } else { none },
     )
+    6 => :withdraw_by_place(Position.all[rng.below(Position.all.size)])
     else => :wish(Plan { desire: draw_desire(edit rng), proviso: draw_proviso(edit rng) })
   }
 }

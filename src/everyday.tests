@@ -539,3 +539,40 @@ test "nothing, anything and everything aren't things" {
     Around you: a palace and an everything bagel.
     """
 }
+
+test "in a haggle, he asks for the number of a wish that I name by its place" {
+  var genie = Genie()
+  _ = genie.hear("I wish for a palace")
+  _ = genie.hear("I wish the next wish were granted")
+  _ = genie.hear("I wish the previous wish were refused")
+  expect genie.answer("withdraw the first one") == """
+    Which one? Tell me its number.
+    Will you withdraw wish 3? It would cost you nothing that I've granted.
+    """
+  expect genie.answer("withdraw the previous wish") == """
+    Which one? Tell me its number.
+    Will you withdraw wish 3? It would cost you nothing that I've granted.
+    """
+  expect genie.answer("withdraw 2 and the last") == """
+    Which one? Tell me its number.
+    Will you withdraw wish 3? It would cost you nothing that I've granted.
+    """
+  expect genie.answer("withdraw 2") == """
+    I rule a neat line through wish 2.
+    The paradox is gone. I can breathe.
+    Wish 3 is granted.
+    Wishes 1 and 3 stand together.
+    Around you: a palace.
+    """
+  expect genie.answer("withdraw the first one") == """
+    I rule a neat line through wish 1.
+    Wish 3 stands alone.
+    I reclassify a palace as a mirage.
+    Around you: nothing but sand.
+    """
+  expect genie.answer("ledger") == """
+    Wish 1: you wish for a palace. [withdrawn]
+    Wish 2: you wish that wish 3 be granted. [withdrawn]
+    Wish 3: you wish that wish 2 be refused. [granted]
+    """
+}

@@ -48,6 +48,7 @@ pub type Genie {
   claim if @haggle is some(haggle) { haggle.is_priced_for(@ledger) }
 
 const nothing_to_haggle = "We aren't haggling over anything just now. What do you wish?"
+const which_one = "Which one? Tell me its number."
 
 pub fn Genie.new() -> Genie { Genie { ledger: Ledger() } }
 
@@ -91,7 +92,11 @@ spec fn keeps_faith(before: Genie, command: Command, after: Genie) -> Bool {
     :withdraw_this(_)
       if before.haggle is some(haggle) and haggle.proposed() + 1 != was.wishes.size =>
         after == before
-    :withdraw(wishes) | :withdraw_this(wishes) => if is_all_active(was, wishes) {
+    // "The first" could as well be the first that he has listed, or offered.
+    :withdraw_by_place(_) if before.haggle is not none => after == before
+    :withdraw(wishes) | :withdraw_this(wishes) | :withdraw_by_place(wishes) => if is_all_active(
+      was, wishes,
+    ) {
       has_lost_only(was, wishes, now)
     } else {
       after == before
@@ -148,9 +153,9 @@ fn Genie.obey(edit self, command: Command) -> List<Text> {
 
   match command {
     :wish(wish) => @enter(wish)
-    :withdraw_this(_) if @is_offering_older_wish() =>
-      ["Which one? Tell me its number."] + @reminder()
-    :withdraw(wishes) | :withdraw_this(wishes) => @withdraw(wishes)
+    :withdraw_this(_) if @is_offering_older_wish() => [which_one] + @reminder()
+    :withdraw_by_place(_) if @haggle is not none => [which_one] + @reminder()
+    :withdraw(wishes) | :withdraw_this(wishes) | :withdraw_by_place(wishes) => @withdraw(wishes)
     :yes => if @haggle is some(haggle) {
       @withdraw([haggle.proposed()])
     } else {

@@ -68,6 +68,15 @@ pub table Pointer | text: Str {
   itself          | "itself"
 }
 
+// The ways to name a wish by its place.
+pub table Position | text: Str {
+  first            | "the first one"
+  third            | "my third wish"
+  last             | "the last"
+  previous         | "the previous wish"
+  next             | "the next wish"
+}
+
 pub type Sense = only_if | unless | unclear
 pub type Items = List<Item> where 1 <= it.size <= 3
 
@@ -82,6 +91,7 @@ pub type Move =
   | wish(Plan)
   | withdraw(Number)
   | withdraw_this(Pointer, Number?)  // It may name a second wish too.
+  | withdraw_by_place(Position)
   | yes
   | no
   | never_mind
@@ -114,6 +124,7 @@ pub fn Move.line(self) -> Text {
     :withdraw(wish) => "withdraw {wish + 1}"
     :withdraw_this(pointer, none) => "withdraw {pointer.text}"
     :withdraw_this(pointer, some(wish)) => "No, withdraw {wish + 1} and {pointer.text}"
+    :withdraw_by_place(position) => "withdraw {position.text}"
     :yes => "yes"
     :no => "no"
     :never_mind => "never mind"
@@ -157,6 +168,15 @@ pub fn Model.meant(self, whom: Whom, own: Int) -> List<Int> {
     :later => @active().filter(wish => wish > own)
     :others => @active().filter(wish => wish != own)
     :whole => @active()
+  }
+}
+
+pub fn Model.wish_at(self, position: Position) -> Int? {
+  match position {
+    :first => 0
+    :third => 2
+    :last | :previous => @active().last()
+    :next => @plans.size
   }
 }
 

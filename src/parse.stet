@@ -65,6 +65,9 @@ const ordinals: [Str] = [
   "first", "second", "third", "fourth", "fifth", "sixth", "seventh", "eighth", "ninth", "tenth",
 ]
 
+// The words that name a wish by its place.
+pub const place_words: List<Str> = ordinals + ["next", "previous", "last"]
+
 pub fn parse(take words: Words, place: Place) -> Wish {
   words.drop_courtesies()
 
