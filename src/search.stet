@@ -1,5 +1,7 @@
 // Finds a consistent set of grants. That's as hard as satisfiability, so the search starts from
 // the outcome that it would like, and only guesses where that breaks a rule.
+part ranking
+
 import graph
 import ./logic { Rule, agrees, is_consistent, is_paradox, narrows, obeys }
 
@@ -165,13 +167,18 @@ spec fn Search.splits(
 fn Search.tangle_around(self, start: Int, scope: [Int], known: [Bool?]) -> List<Bool> {
   claim result.size == known.size
 
+  labels = @tangle_labels(scope, known)
+  List.filled_by(known.size, wish => labels[wish] == labels[start])
+}
+
+// Gives each wish a label, which is the same for those that are linked.
+fn Search.tangle_labels(self, scope: [Int], known: [Bool?]) -> List<Size> {
   var tangles = graph.UnionFind.new()
   for wish in scope {
     for other in @rules[wish].waits_on(known) { _ = tangles.union(wish, other) }
   }
 
-  labels = tangles.labels(known.size)
-  List.filled_by(known.size, wish => labels[wish] == labels[start])
+  tangles.labels(known.size)
 }
 
 // Tries both verdicts on one wish. The second has to do better than the first.

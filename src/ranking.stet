@@ -1,0 +1,107 @@
+// Lists the first few consistent outcomes, of which there may be far too many to visit. Those that
+// take back the fewest earlier grants come first. In a tie, the first is the one that grants the
+// newest wish on which they differ.
+part of search
+
+// Returns the first `count` outcomes, or all of them if there are no more.
+pub fn ranked(rules: [Rule], earlier: [Bool], count: Count) -> List<List<Bool>> {
+  search = Search { rules, hoped: List.filled(rules.size, true), earlier }
+  known = List<Bool?>.filled(rules.size, none)
+  search.firsts(all_wishes(rules), known, count, rules.size + 1)
+}
+
+pub type Count = Int where it >= 1
+
+// Lists the first outcomes that lose less than `limit`. Each undecided wish has to be in `scope`.
+fn Search.firsts(self, scope: [Int], given: [Bool?], count: Count, limit: Int) -> List<List<Bool>> {
+  known = @deduce(scope, given) else return []
+  draft = @draft(scope, known)
+  if @loss(scope, draft) >= limit { return [] }
+
+  newest = scope.last_where(wish => known[wish] is none)
+    else return if @first_broken(scope, draft) is none { [draft] } else { [] }
+  if @halve(scope, known) is some(is_inside) {
+    return @firsts_of_halves(scope, known, is_inside, count, limit)
+  }
+
+  // Granting the newest wish wins every tie, so refusing it has to lose less to get on a full list.
+  var supposed = copy known
+  supposed[newest] = true
+  granting = @firsts(scope, supposed, count, limit)
+
+  supposed[newest] = false
+  to_beat = if granting.size == count { @loss(scope, granting[count - 1]) } else { limit }
+  @shortlist(scope, granting + @firsts(scope, supposed, count, to_beat), count, limit)
+}
+
+// Marks half of the tangles that still have a verdict to decide, if there's more than one.
+fn Search.halve(self, scope: [Int], known: [Bool?]) -> List<Bool>? {
+  labels = @tangle_labels(scope, known)
+  var open = scope.filter(wish => known[wish] is none).map(wish => labels[wish]).sorted()
+  open.dedup()
+  if open.size < 2 { return none }
+
+  middle = open[open.size / 2]
+  is_inside = labels.map(label => label < middle)
+
+  // This always holds. Testing it means that a wrong split could only cost time.
+  is_separate = scope.all(
+    wish => @rules[wish].waits_on(known).all(other => is_inside[other] == is_inside[wish])
+  )
+  if is_separate { is_inside } else { none }
+}
+
+// Neither half affects the other, so the first outcomes of the whole are made of the first of each.
+fn Search.firsts_of_halves(
+  self,
+  scope: [Int],
+  known: [Bool?],
+  is_inside: [Bool],
+  count: Count,
+  limit: Int,
+) -> List<List<Bool>> {
+  inside = scope.filter(wish => is_inside[wish])
+  outside = scope.filter(wish => not is_inside[wish])
+
+  spent = @loss(outside, @draft(outside, known))
+  insides = @firsts(inside, set_aside(known, outside), count, limit - spent)
+  best = insides.first() else return []
+  outsides = @firsts(outside, set_aside(known, inside), count, limit - @loss(inside, best))
+
+  wholes = insides.flat_map(first => outsides.map(second => joined(first, second, outside)))
+  @shortlist(scope, wholes, count, limit)
+}
+
+// Gives a verdict to each of the wishes that has none, so that the search leaves them alone.
+fn set_aside(known: [Bool?], wishes: [Int]) -> List<Bool?> {
+  var decided = copy known
+  for wish in wishes { decided[wish] = known[wish] else true }
+  decided
+}
+
+// Has the verdicts of `second` on these wishes, and those of `first` on the rest.
+fn joined(first: [Bool], second: [Bool], wishes: [Int]) -> List<Bool> {
+  var grants = copy first
+  for wish in wishes { grants[wish] = second[wish] }
+  grants
+}
+
+// Puts outcomes that only differ within `scope` in order, and keeps the first of them, each once.
+fn Search.shortlist(
+  self,
+  scope: [Int],
+  take outcomes: List<List<Bool>>,
+  count: Count,
+  limit: Int,
+) -> List<List<Bool>> {
+  newest_first = scope.reversed()
+  outcomes.retain(grants => @loss(scope, grants) < limit)
+  outcomes.sort_by(grants => (@loss(scope, grants), newest_first.map(wish => not grants[wish])))
+
+  var firsts = List<List<Bool>>()
+  for grants in outcomes {
+    if firsts.size < count { firsts.push_unique(grants) }
+  }
+
+  firsts
+}

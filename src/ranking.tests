@@ -1,0 +1,78 @@
+import random { Rng }
+
+fn is_granted(wish: Size, wanted: Bool = true) -> Rule { :verdict(wish, wanted) }
+
+// Pairs of wishes that are each granted when the other is refused.
+fn rivals(pairs: Int) -> List<Rule> {
+  List.filled_by(2 * pairs, wish => is_granted(wish ^ 1, false))
+}
+
+// The wishes on which each outcome differs from `earlier`.
+fn changes(outcomes: [List<Bool>], earlier: [Bool]) -> List<List<Int>> {
+  wishes = List.filled_by(earlier.size, wish => wish)
+  outcomes.map(grants => wishes.filter(wish => grants[wish] != earlier[wish]))
+}
+
+expect ranked([], [], 9) == [[]]
+expect ranked([is_granted(0, false)], [], 9) == []
+
+test "among a hundred open choices, a tie goes to the newest wish" {
+  older = [true, false].repeat(100)
+  expect changes(ranked(rivals(100), older, 3), older) == [[], [198, 199], [196, 197]]
+
+  newer = [false, true].repeat(100)
+  expect changes(ranked(rivals(100), newer, 3), newer) == [[], [0, 1], [2, 3]]
+}
+
+// Tries every set of grants, and compares them in the ticket's words.
+fn plainly_ranked(rules: [Rule], earlier: [Bool]) -> List<List<Bool>> {
+  wishes = List.filled_by(rules.size, wish => wish)
+  var outcomes = List
+    .filled_by(1 << rules.size, bits => wishes.map(wish => (bits >> wish) % 2 == 1))
+    .filter(grants => rules.map(rule => rule.is_met(grants)) == grants)
+
+  outcomes.sort_with((a, b) => {
+    extra = wishes.count(wish => earlier[wish] and not a[wish])
+      - wishes.count(wish => earlier[wish] and not b[wish])
+    extra < 0
+      or (extra == 0
+        and wishes.last_where(wish => a[wish] != b[wish]) is some(newest)
+        and a[newest])
+  })
+
+  outcomes
+}
+
+// It may be about a wish that hasn't been made.
+fn draw_rule(edit rng: Rng, wishes: Int, depth: Int) -> Rule {
+  if depth == 0 or rng.chance(0.3) { return is_granted(rng.below(wishes + 1), rng.chance(0.5)) }
+  parts = List.filled_by(rng.below(4), _ => draw_rule(edit rng, wishes, depth - 1))
+  if rng.chance(0.5) { :all_of(parts) } else { :any_of(parts) }
+}
+
+// Most of these leave their wish a choice, so there are often many outcomes, in several tangles.
+fn draw_rules(edit rng: Rng) -> List<Rule> {
+  wishes = rng.between(1, 9)
+  List.filled_by(wishes, wish => match rng.below(6) {
+    0 => draw_rule(edit rng, wishes, 2)
+    1 => :all_of([is_granted(wish), draw_rule(edit rng, wishes, 1)])
+    2 => :any_of([is_granted(wish), draw_rule(edit rng, wishes, 1)])
+    3 => is_granted(wish)
+    else => is_granted(wish ^ 1, false)
+  })
+}
+
+test "the list is the start of the one that trying every set of grants gives" {
+  set_time_limit(120s)
+  var rng = random.new(1), cut_short = 0
+  for _ in 0..10_000 {
+    rules = draw_rules(edit rng)
+    earlier = rules.map(_ => rng.chance(0.6))
+    count = rng.between(1, 9)
+    expected = plainly_ranked(rules, earlier)
+    expect ranked(rules, earlier, count) == expected.first_items(count)
+    if expected.size > count { cut_short += 1 }
+  }
+
+  expect cut_short >= 1000
+}
