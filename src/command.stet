@@ -13,6 +13,7 @@ pub type Command =
   | no
   | never_mind
   | why(List<Size>)  // With no wishes, it asks about the paradox or else the latest wish.
+  | outcomes
   | ledger
   | world
   | help
@@ -55,6 +56,7 @@ table fixed_command(text: Str) -> Command? {
   "no" or "n" or "never" or "no deal"    => :no
   "never mind" or "nevermind"            => :never_mind
   "why" or "explain"                     => :why([])
+  "outcomes"                             => :outcomes
   "ledger" or "list"                     => :ledger
   "world" or "look"                      => :world
   "help"                                 => :help

@@ -34,6 +34,7 @@ const help = """
     ledger       lists the wishes
     why 2        explains a verdict
     look         describes the world
+    outcomes     lists the consistent outcomes
     withdraw 2   strikes a wish out
     never mind   backs out of a paradox
     quit         sends me home
@@ -48,6 +49,7 @@ pub type Genie {
   claim if @haggle is some(haggle) { haggle.is_priced_for(@ledger) }
 
 const nothing_to_haggle = "We aren't haggling over anything just now. What do you wish?"
+const no_outcome_yet = "There is no consistent outcome until we're rid of the paradox."
 const which_one = "Which one? Tell me its number."
 
 pub fn Genie.new() -> Genie { Genie { ledger: Ledger() } }
@@ -110,7 +112,7 @@ spec fn keeps_faith(before: Genie, command: Command, after: Genie) -> Bool {
       after == before
     }
     :no | :quit => now == was and after.ledger == before.ledger
-    :why(_) | :ledger | :world | :help | :silence => after == before
+    :why(_) | :outcomes | :ledger | :world | :help | :silence => after == before
   }
 }
 
@@ -164,6 +166,8 @@ fn Genie.obey(edit self, command: Command) -> List<Text> {
     :no => if edit @haggle is some(haggle) { haggle.decline() } else { [nothing_to_haggle] }
     :never_mind => @back_out()
     :why(wishes) => @explain(wishes)
+    :outcomes if @haggle is not none => [no_outcome_yet] + @reminder()
+    :outcomes => report.outcomes(@ledger, @ledger.survey())
     :ledger => report.listing(@ledger, @book()) + @reminder()
     :world => [report.world(@ledger)].list() + @reminder()
     :help => help.lines().map(each => Text(each))

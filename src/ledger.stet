@@ -82,6 +82,19 @@ pub fn Ledger.either_way(self) -> List<Size> {
   @book.active.filter(wish => is_open[wish])
 }
 
+pub const max_listed = 8
+
+// The first few consistent outcomes, each as the ledger that it would make.
+pub data Survey { listed: List<Ledger>, has_more: Bool }
+
+// The present outcome comes first, and then those that take back the fewest of its grants.
+pub fn Ledger.survey(self) -> Survey {
+  ranked = search.ranked(@book.rules(), @grants, max_listed + 1)
+  others = ranked.filter(grants => grants != @grants).map(grants => Ledger { book: @book, grants })
+  found = [copy self].list() + others
+  Survey { listed: found.first_items(max_listed), has_more: found.size > max_listed }
+}
+
 // A wish that was made after this ledger was settled isn't granted in it.
 pub fn Ledger.is_granted(self, wish: Int) -> Bool { @grants.get(wish) == true }
 

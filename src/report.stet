@@ -1,5 +1,5 @@
 // What the genie says about a ledger that's settled.
-import ./ledger { Book, Ledger }
+import ./ledger { Book, Ledger, Survey }
 import ./phrases { capitalized, name, names, series }
 import ./reasons
 import ./search
@@ -86,12 +86,47 @@ pub fn explanation(ledger: Ledger, wish: Size) -> List<Text> {
   other = search.alternative(ledger.book.rules(), ledger.grants, wish)
     else return [verdict, "No consistent outcome has it otherwise."]
 
+  [
+    verdict,
+    "It could go either way: it would be just as consistent to {swaps(ledger, other, "refuse")}.",
+  ]
+}
+
+// Lists the outcomes under their letters, each as a change from `ledger`.
+pub fn outcomes(ledger: Ledger, survey: Survey) -> List<Text> {
+  count = survey.listed.size
+  heading = if count == 1 {
+    "There is 1 consistent outcome"
+  } else {
+    "There are {if survey.has_more { "more than " } else { "" }}{count} consistent outcomes"
+  }
+
+  var lines: List<Text> = ["{heading}."]
+  for at, other in survey.listed {
+    change: Text = if other.grants == ledger.grants {
+      "As things stand"
+    } else {
+      "I would {swaps(ledger, other.grants, "take back")}"
+    }
+
+    lines.push("  {Char(u8(at) + 'A')}: {change}. {world(other)}")
+  }
+
+  if survey.listed.any(other => other.grants != ledger.grants) {
+    lines.push("(Say \"choose\" and a letter.)")
+  }
+
+  lines
+}
+
+// What it takes to get to the `other` grants, as in "grant wish 2, and refuse wish 1".
+fn swaps(ledger: Ledger, other: [Bool], refusing_verb: Str) -> Text {
   granting = ledger.book.active.filter(each => other[each] and not ledger.grants[each])
   refusing = ledger.granted().filter(each => not other[each])
-  var swaps = List<Text>()
-  if not granting.is_empty() { swaps.push("grant {names(granting)}") }
-  if not refusing.is_empty() { swaps.push("refuse {names(refusing)}") }
-  [verdict, "It could go either way: it would be just as consistent to {swaps.join(", and ")}."]
+  var parts = List<Text>()
+  if not granting.is_empty() { parts.push("grant {names(granting)}") }
+  if not refusing.is_empty() { parts.push("{refusing_verb} {names(refusing)}") }
+  parts.join(", and ")
 }
 
 fn reason(ledger: Ledger, wish: Size) -> Text {
@@ -110,7 +145,7 @@ fn choice(ledger: Ledger, taken_back: Int) -> List<Text> {
   cost = if taken_back == 0 { "no earlier grant" } else { "the fewest earlier grants" }
   [
     "More than one outcome is consistent: {names(open)} could go either way.",
-    "I have picked one that disturbs {cost}.",
+    "I have picked one that disturbs {cost}. Say \"outcomes\" to see the rest.",
   ]
 }
 

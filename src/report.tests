@@ -24,7 +24,7 @@ test "he says when there was a choice" {
   expect after_last(["cancel the next wish", "cancel the previous wish"]) == """
     Wish 2 is refused for now, because wish 1 cancels it.
     More than one outcome is consistent: wishes 1 and 2 could go either way.
-    I have picked one that disturbs no earlier grant.
+    I have picked one that disturbs no earlier grant. Say "outcomes" to see the rest.
     Wish 1 stands alone.
     Around you: nothing but sand.
     """
