@@ -20,6 +20,47 @@ test "he shows the cat and the dog, and I may have either" {
       B: I would grant wish 2, and take back wish 1. Around you: a dog.
     (Say "choose" and a letter.)
     """
+  expect genie.answer("choose B") == """
+    As you prefer.
+    I take back wish 1, because you have a dog.
+    I now grant wish 2, because you have no cat.
+    More than one outcome is consistent: wishes 1 and 2 could go either way.
+    Wish 2 stands alone.
+    With my apologies, I let the wind have a cat.
+    I clap twice, and the smoke clears to reveal a dog.
+    Around you: a dog.
+    """
+  expect genie.answer("ledger") == """
+    Wish 1: you wish for a cat, if you have no dog. [refused, but could go either way]
+    Wish 2: you wish for a dog, if you have no cat. [granted, but could go either way]
+    """
+  expect genie.answer("I wish for a kennel if there is a dog") == """
+    Wish 3: you wish for a kennel, if you have a dog.
+    Wish 3 is granted.
+    More than one outcome is consistent: wishes 1, 2 and 3 could go either way.
+    I have picked one that disturbs no earlier grant. Say "outcomes" to see the rest.
+    Wishes 2 and 3 stand together.
+    I rummage in my sleeve and produce a kennel.
+    Around you: a dog and a kennel.
+    """
+  expect genie.answer("outcomes") == """
+    There are 2 consistent outcomes.
+      A: As things stand. Around you: a dog and a kennel.
+      B: I would grant wish 1, and take back wishes 2 and 3. Around you: a cat.
+    (Say "choose" and a letter.)
+    """
+  expect genie.answer("choose a") == "Things already stand that way."
+  expect genie.answer("choose b") == """
+    As you prefer.
+    I take back wish 2, because you have a cat.
+    I take back wish 3, because you have no dog.
+    I now grant wish 1, because you have no dog.
+    More than one outcome is consistent: wishes 1, 2 and 3 could go either way.
+    Wish 1 stands alone.
+    I reclassify a dog and a kennel as a mirage.
+    I rummage in my sleeve and produce a cat.
+    Around you: a cat.
+    """
 }
 
 test "he lists at most eight, and a tie goes to the newest wish" {
@@ -40,6 +81,15 @@ test "he lists at most eight, and a tie goes to the newest wish" {
       H: I would take back wishes 2 and 3. Around you: a fig and a lime.
     (Say "choose" and a letter.)
     """
+  expect genie.answer("choose H") == """
+    As you prefer.
+    I take back wish 2, because you have no plum.
+    I take back wish 3, because you have no pear.
+    More than one outcome is consistent: wishes 1 to 4 could go either way.
+    Wishes 1 and 4 stand together.
+    I sigh, and the dunes close over a plum and a pear.
+    Around you: a fig and a lime.
+    """
 }
 
 test "there is one outcome until there's a choice, and none in a haggle" {
@@ -53,4 +103,27 @@ test "there is one outcome until there's a choice, and none in a haggle" {
     There is no consistent outcome until we're rid of the paradox.
     Will you withdraw wish 1? It would cost you nothing that I've granted.
     """
+}
+
+fn genie_with_a_list() -> Genie {
+  var genie = Genie()
+  for line in ["Cancel the next wish", "Cancel the previous wish", "I wish for tea", "outcomes"] {
+    _ = genie.hear(line)
+  }
+
+  genie
+}
+
+test "letters lapse once a wish is made or withdrawn, or a choice changes the grants" {
+  var genie = genie_with_a_list()
+  _ = genie.hear(each("I wish for jam", "withdraw 3", "choose B", "refuse this wish"))
+  _ = genie.hear("never mind")
+  expect genie.answer(each("choose A", "choose B"))
+    == "No outcome has that letter just now. Say \"outcomes\" for a list."
+}
+
+test "letters outlast a line that changes nothing" {
+  var genie = genie_with_a_list()
+  _ = genie.hear(each("choose A", "choose Z", "withdraw 9", "why", "never mind", "what?"))
+  expect genie.answer("choose B").starts_with("As you prefer.")
 }

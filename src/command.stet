@@ -14,6 +14,7 @@ pub type Command =
   | never_mind
   | why(List<Size>)  // With no wishes, it asks about the paradox or else the latest wish.
   | outcomes
+  | choose(Size)  // The place of a letter in the alphabet, from 0.
   | ledger
   | world
   | help
@@ -38,6 +39,11 @@ pub fn read_command(line: Str, book: Book) -> Command {
   if words.eat(["why is", "why was", "why not", "why", "explain"]) {
     words.drop_last(["granted", "refused"])
     return :why(existing_wishes(words, book))
+  }
+
+  if words.eat(["choose"]) {
+    [letter] = words.text().lower_ascii().bytes else fail Problem.unclear
+    return if letter.is_letter() { :choose(letter - 'a') } else { fail Problem.unclear }
   }
 
   :wish(parse.parse(words, next_place(book)))

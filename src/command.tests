@@ -57,3 +57,9 @@ test "a consent that's denied or hedged isn't one" {
     }
   }
 }
+
+test "a choice is one letter, in either case" {
+  expect heard(each("choose B", "Choose b.", "Kindly choose B, please")) == :choose(1)
+  expect heard("choose a") == :choose(0) and heard("choose Z") == :choose(25)
+  expect heard("choose {each("", "2", "AB", "A or B", "é", "@", "a world", "the first")}") is none
+}

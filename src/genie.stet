@@ -35,21 +35,26 @@ const help = """
     why 2        explains a verdict
     look         describes the world
     outcomes     lists the consistent outcomes
+    choose B     moves to an outcome that I've listed
     withdraw 2   strikes a wish out
     never mind   backs out of a paradox
     quit         sends me home
   """
 
-// The ledger is always settled. Changes that make a paradox wait in the haggle.
+// The ledger is always settled. Changes that make a paradox wait in the haggle. `lettered`
+// has the outcomes of his latest list, until their letters lapse.
 pub type Genie {
   pub readonly ledger: Ledger,
   pub readonly haggle: Haggle? = none,
+  lettered: List<Ledger> = [],
   pub readonly is_dismissed: Bool = false,
 }
   claim if @haggle is some(haggle) { haggle.is_priced_for(@ledger) }
+  claim every other in @lettered { other.book == @ledger.book }
 
 const nothing_to_haggle = "We aren't haggling over anything just now. What do you wish?"
 const no_outcome_yet = "There is no consistent outcome until we're rid of the paradox."
+const no_such_letter = "No outcome has that letter just now. Say \"outcomes\" for a list."
 const which_one = "Which one? Tell me its number."
 
 pub fn Genie.new() -> Genie { Genie { ledger: Ledger() } }
@@ -72,9 +77,11 @@ pub fn Genie.hear(edit self, line: Str) -> List<Text> {
   // Each name in a new banishment fits something that a wish in play asks for, or he tells me.
   claim every read_command(_, _) returned command { is_candid((old self).book(), command, result) }
 
-  // Whatever I say, he takes back no more grants than he has to, and a new haggle starts with his
-  // best offer.
-  claim is_considerate(old self, self)
+  // Unless I choose the outcome, he takes back no more grants than he has to. A new haggle starts
+  // with his best offer.
+  claim every read_command(_, _) returned command {
+    command is :choose(_) or is_considerate(old self, self)
+  }
 
   command = read_command(line, @book()) catch problem { return [apology(problem)] }
   @obey(command)
@@ -112,7 +119,10 @@ spec fn keeps_faith(before: Genie, command: Command, after: Genie) -> Bool {
       after == before
     }
     :no | :quit => now == was and after.ledger == before.ledger
-    :why(_) | :outcomes | :ledger | :world | :help | :silence => after == before
+    :outcomes | :choose(_) if before.haggle is not none => after == before
+    :outcomes => now == was and after.ledger == before.ledger
+    :choose(_) => now == was
+    :why(_) | :ledger | :world | :help | :silence => after == before
   }
 }
 
@@ -150,7 +160,8 @@ spec fn is_considerate(before: Genie, after: Genie) -> Bool {
 }
 
 fn Genie.obey(edit self, command: Command) -> List<Text> {
-  claim keeps_faith(old self, command, self) and is_considerate(old self, self)
+  claim keeps_faith(old self, command, self)
+  claim command is :choose(_) or is_considerate(old self, self)
   claim is_candid((old self).book(), command, result)
 
   match command {
@@ -166,8 +177,9 @@ fn Genie.obey(edit self, command: Command) -> List<Text> {
     :no => if edit @haggle is some(haggle) { haggle.decline() } else { [nothing_to_haggle] }
     :never_mind => @back_out()
     :why(wishes) => @explain(wishes)
-    :outcomes if @haggle is not none => [no_outcome_yet] + @reminder()
-    :outcomes => report.outcomes(@ledger, @ledger.survey())
+    :outcomes | :choose(_) if @haggle is not none => [no_outcome_yet] + @reminder()
+    :outcomes => @list_outcomes()
+    :choose(letter) => @move_to(@lettered.get(letter) else return [no_such_letter])
     :ledger => report.listing(@ledger, @book()) + @reminder()
     :world => [report.world(@ledger)].list() + @reminder()
     :help => help.lines().map(each => Text(each))
@@ -241,6 +253,20 @@ fn Genie.explain(self, asked: [Size]) -> List<Text> {
   lines + @reminder()
 }
 
+fn Genie.list_outcomes(edit self) -> List<Text> {
+  survey = @ledger.survey()
+  @lettered = survey.listed
+  report.outcomes(@ledger, survey)
+}
+
+fn Genie.move_to(edit self, take chosen: Ledger) -> List<Text> {
+  if chosen.grants == @ledger.grants { return ["Things already stand that way."] }
+
+  @lettered = []
+  before = replace(edit @ledger, chosen)
+  ["As you prefer."] + report.outcome(before, @ledger, is_chosen: true)
+}
+
 fn Genie.reminder(self) -> List<Text> {
   if @haggle is some(haggle) { [haggle.question()] } else { [] }
 }
@@ -261,6 +287,7 @@ spec fn has_settled(before: Genie, after: Genie) -> Bool {
 fn Genie.consider(edit self, book: Book) -> List<Text> {
   claim @book() == book and has_settled(old self, self) and is_considerate(old self, self)
 
+  @lettered = []
   earlier = @haggle.take()
   if @ledger.settle(book) is some(settled) {
     before = replace(edit @ledger, settled)

@@ -35,8 +35,8 @@ pub fn none_to_banish(kinds: [Thing]) -> Text {
   "No wish in play asks for {series(quoted, "or")}, so there is none to banish yet."
 }
 
-// Tells what has changed, and how things now stand.
-pub fn outcome(before: Ledger, after: Ledger) -> List<Text> {
+// Tells what has changed, and how things now stand. `is_chosen` says that I picked the outcome.
+pub fn outcome(before: Ledger, after: Ledger, is_chosen: Bool = false) -> List<Text> {
   new = after.book.active.filter(wish => wish >= before.grants.size)
   gained = after.granted().filter(wish => not before.is_granted(wish))
   lost = before.granted().filter(wish => not after.is_granted(wish))
@@ -55,7 +55,7 @@ pub fn outcome(before: Ledger, after: Ledger) -> List<Text> {
 
   lines.append(changes(after, "I take back", taken_back))
   lines.append(changes(after, "I now grant", gained.filter(wish => wish < before.grants.size)))
-  lines.append(choice(after, taken_back.size))
+  lines.append(choice(after, taken_back.size, is_chosen))
   lines.push(standing(after))
   lines.append(flourish(departures, after.book.things_of(lost), after.grants.size))
   lines.append(flourish(arrivals, after.book.things_of(gained), after.grants.size))
@@ -138,15 +138,15 @@ fn changes(ledger: Ledger, opening: Str, wishes: [Size]) -> List<Text> {
   wishes.map(wish => "{opening} {name(wish)}, because {reason(ledger, wish)}.")
 }
 
-fn choice(ledger: Ledger, taken_back: Int) -> List<Text> {
+fn choice(ledger: Ledger, taken_back: Int, is_chosen: Bool) -> List<Text> {
   open = ledger.either_way()
   if open.is_empty() { return [] }
 
+  notice = "More than one outcome is consistent: {names(open)} could go either way."
+  if is_chosen { return [notice] }
+
   cost = if taken_back == 0 { "no earlier grant" } else { "the fewest earlier grants" }
-  [
-    "More than one outcome is consistent: {names(open)} could go either way.",
-    "I have picked one that disturbs {cost}. Say \"outcomes\" to see the rest.",
-  ]
+  [notice, "I have picked one that disturbs {cost}. Say \"outcomes\" to see the rest."]
 }
 
 fn standing(ledger: Ledger) -> Text {
