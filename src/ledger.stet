@@ -89,7 +89,7 @@ pub data Survey { listed: List<Ledger>, has_more: Bool }
 
 // The present outcome comes first, and then those that take back the fewest of its grants.
 pub fn Ledger.survey(self) -> Survey {
-  ranked = search.ranked(@book.rules(), @grants, max_listed + 1)
+  ranked = search.ranked(@book.rules(), @grants, :all_of([]), max_listed + 1)
   others = ranked.filter(grants => grants != @grants).map(grants => Ledger { book: @book, grants })
   found = [copy self].list() + others
   Survey { listed: found.first_items(max_listed), has_more: found.size > max_listed }

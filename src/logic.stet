@@ -61,6 +61,30 @@ pub fn Rule.is_met(self, grants: [Bool]) -> Bool {
   }
 }
 
+// Divides the rule at its outermost "or", since each part is often far easier to search for than
+// the whole. A choice among plain verdicts is easy as it is, and may have very many.
+pub fn Rule.alternatives(self) -> List<Rule> {
+  if self is :any_of(parts) and parts.any(part => part is not :verdict(_, _)) {
+    parts
+  } else {
+    [self]
+  }
+}
+
+// Divides the rule at each "and" that isn't inside an "or".
+pub fn Rule.demands(self) -> List<Rule> {
+  if self is :all_of(parts) { parts.flat_map(part => part.demands()) } else { [self] }
+}
+
+// The same rule for a ledger of `count` wishes, which stays the same if more are added.
+pub fn Rule.among(self, count: Size) -> Rule {
+  match self {
+    :verdict(wish, _) => if wish < count { self } else { :any_of([]) }
+    :all_of(parts) => :all_of(parts.map(part => part.among(count)))
+    :any_of(parts) => :any_of(parts.map(part => part.among(count)))
+  }
+}
+
 // Says whether the rule is met, or returns none if that waits on a wish that isn't decided.
 pub fn Rule.answer(self, known: [Bool?]) -> Bool? {
   claim every grants: List<Bool> {

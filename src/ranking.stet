@@ -3,11 +3,21 @@
 // newest wish on which they differ.
 part of search
 
-// Returns the first `count` outcomes, or all of them if there are no more.
-pub fn ranked(rules: [Rule], earlier: [Bool], count: Count) -> List<List<Bool>> {
-  search = Search { rules, hoped: List.filled(rules.size, true), earlier }
-  known = List<Bool?>.filled(rules.size, none)
-  search.firsts(all_wishes(rules), known, count, rules.size + 1)
+// Returns the first `count` outcomes that meet the condition, or all of them if there are no more.
+pub fn ranked(rules: [Rule], earlier: [Bool], condition: Rule, count: Count) -> List<List<Bool>> {
+  found =
+    condition.alternatives().flat_map(each => ranked_with(rules, earlier, each.demands(), count))
+  shortlist(all_wishes(rules), earlier, found, count, rules.size + 1)
+}
+
+// Each demand joins the rules as one more wish, which has to be granted. So demands that have
+// nothing to do with each other are in separate tangles.
+fn ranked_with(rules: [Rule], earlier: [Bool], demands: [Rule], count: Count) -> List<List<Bool>> {
+  extended = (rules + demands).map(rule => rule.among(rules.size))
+  search = Search { rules: extended, hoped: List.filled(extended.size, true), earlier }
+  known = List.filled_by(extended.size, wish => if wish < rules.size { none } else { some(true) })
+  search.firsts(all_wishes(extended), known, count, rules.size + 1)
+    .map(grants => copy grants[..rules.size])
 }
 
 pub type Count = Int where it >= 1
@@ -31,7 +41,7 @@ fn Search.firsts(self, scope: [Int], given: [Bool?], count: Count, limit: Int) -
 
   supposed[newest] = false
   to_beat = if granting.size == count { @loss(scope, granting[count - 1]) } else { limit }
-  @shortlist(scope, granting + @firsts(scope, supposed, count, to_beat), count, limit)
+  shortlist(scope, @earlier, granting + @firsts(scope, supposed, count, to_beat), count, limit)
 }
 
 // Marks half of the tangles that still have a verdict to decide, if there's more than one.
@@ -69,7 +79,7 @@ fn Search.firsts_of_halves(
   outsides = @firsts(outside, set_aside(known, inside), count, limit - @loss(inside, best))
 
   wholes = insides.flat_map(first => outsides.map(second => joined(first, second, outside)))
-  @shortlist(scope, wholes, count, limit)
+  shortlist(scope, @earlier, wholes, count, limit)
 }
 
 // Gives a verdict to each of the wishes that has none, so that the search leaves them alone.
@@ -87,16 +97,18 @@ fn joined(first: [Bool], second: [Bool], wishes: [Int]) -> List<Bool> {
 }
 
 // Puts outcomes that only differ within `scope` in order, and keeps the first of them, each once.
-fn Search.shortlist(
-  self,
+fn shortlist(
   scope: [Int],
+  earlier: [Bool],
   take outcomes: List<List<Bool>>,
   count: Count,
   limit: Int,
 ) -> List<List<Bool>> {
   newest_first = scope.reversed()
-  outcomes.retain(grants => @loss(scope, grants) < limit)
-  outcomes.sort_by(grants => (@loss(scope, grants), newest_first.map(wish => not grants[wish])))
+  outcomes.retain(grants => loss(scope, grants, earlier) < limit)
+  outcomes.sort_by(
+    grants => (loss(scope, grants, earlier), newest_first.map(wish => not grants[wish]))
+  )
 
   var firsts = List<List<Bool>>()
   for grants in outcomes {

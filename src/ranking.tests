@@ -13,15 +13,28 @@ fn changes(outcomes: [List<Bool>], earlier: [Bool]) -> List<List<Int>> {
   outcomes.map(grants => wishes.filter(wish => grants[wish] != earlier[wish]))
 }
 
-expect ranked([], [], 9) == [[]]
-expect ranked([is_granted(0, false)], [], 9) == []
+expect ranked([], [], :all_of([]), 9) == [[]]
+expect ranked([is_granted(0, false)], [], :all_of([]), 9) == []
 
 test "among a hundred open choices, a tie goes to the newest wish" {
   older = [true, false].repeat(100)
-  expect changes(ranked(rivals(100), older, 3), older) == [[], [198, 199], [196, 197]]
+  expect changes(ranked(rivals(100), older, :all_of([]), 3), older) == [[], [198, 199], [196, 197]]
 
   newer = [false, true].repeat(100)
-  expect changes(ranked(rivals(100), newer, 3), newer) == [[], [0, 1], [2, 3]]
+  expect changes(ranked(rivals(100), newer, :all_of([]), 3), newer) == [[], [0, 1], [2, 3]]
+}
+
+test "fifty demands are met separately, and so are fifty alternatives" {
+  older = [true, false].repeat(100)
+  demands = List.filled_by(50, at => Rule.any_of([is_granted(4 * at + 1), is_granted(4 * at + 3)]))
+  expect ranked(rivals(100), older, :all_of(demands), 1) == [[true, false, false, true].repeat(50)]
+
+  absurd = List.filled_by(50, at => Rule.all_of([is_granted(2 * at), is_granted(2 * at + 1)]))
+  expect ranked(rivals(100), older, :any_of(absurd), 1) == []
+}
+
+test "a demand isn't taken for the wish that hasn't been made yet" {
+  expect ranked([is_granted(1)], [false], is_granted(0, false), 9) == [[false]]
 }
 
 // Tries every set of grants, and compares them in the ticket's words.
@@ -64,15 +77,19 @@ fn draw_rules(edit rng: Rng) -> List<Rule> {
 
 test "the list is the start of the one that trying every set of grants gives" {
   set_time_limit(120s)
-  var rng = random.new(1), cut_short = 0
+  var rng = random.new(1), cut_short = 0, narrowed = 0
   for _ in 0..10_000 {
     rules = draw_rules(edit rng)
     earlier = rules.map(_ => rng.chance(0.6))
     count = rng.between(1, 9)
-    expected = plainly_ranked(rules, earlier)
-    expect ranked(rules, earlier, count) == expected.first_items(count)
-    if expected.size > count { cut_short += 1 }
+    outcomes = plainly_ranked(rules, earlier)
+    for condition in [Rule.all_of([]), draw_rule(edit rng, rules.size, 3)] {
+      expected = outcomes.filter(grants => condition.is_met(grants))
+      expect ranked(rules, earlier, condition, count) == expected.first_items(count)
+      if count < expected.size { cut_short += 1 }
+      if count < expected.size < outcomes.size { narrowed += 1 }
+    }
   }
 
-  expect cut_short >= 1000
+  expect cut_short >= 1000 and narrowed >= 100
 }

@@ -110,10 +110,12 @@ spec fn Search.is_best(self, found: List<Bool>?, scope: [Int], known: [Bool?], l
     }
 }
 
-fn Search.loss(self, scope: [Int], grants: [Bool]) -> Int {
-  claim result == loss_among(scope, grants, @earlier)
+fn Search.loss(self, scope: [Int], grants: [Bool]) -> Int { loss(scope, grants, @earlier) }
 
-  scope.count(wish => @earlier.get(wish) == true and grants.get(wish) == false)
+fn loss(scope: [Int], grants: [Bool], earlier: [Bool]) -> Int {
+  claim result == loss_among(scope, grants, earlier)
+
+  scope.count(wish => earlier.get(wish) == true and grants.get(wish) == false)
 }
 
 fn Search.best(self, scope: [Int], given: [Bool?], limit: Int) -> List<Bool>? {
