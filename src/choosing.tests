@@ -1,5 +1,6 @@
 // Conversations about the other outcomes, with the genie's whole answer to each line.
 import ./genie { Genie }
+import ./helpers { turned_away }
 
 fn Genie.answer(edit self, line: Str) -> Text { @hear(line).join("\n") }
 
@@ -90,6 +91,54 @@ test "he lists at most eight, and a tie goes to the newest wish" {
     I sigh, and the dunes close over a plum and a pear.
     Around you: a fig and a lime.
     """
+  expect genie.answer("outcomes where wish 4 is granted") == """
+    There are 8 consistent outcomes where wish 4 is granted.
+      A: As things stand. Around you: a fig and a lime.
+      B: I would grant wishes 2 and 3. Around you: a fig, a plum, a pear and a lime.
+      C: I would grant wish 3. Around you: a fig, a pear and a lime.
+      D: I would grant wish 2. Around you: a fig, a plum and a lime.
+      E: I would grant wishes 2 and 3, and take back wish 1. Around you: a plum, a pear and a lime.
+      F: I would grant wish 3, and take back wish 1. Around you: a pear and a lime.
+      G: I would grant wish 2, and take back wish 1. Around you: a plum and a lime.
+      H: I would take back wish 1. Around you: a lime.
+    (Say "choose" and a letter.)
+    """
+}
+
+test "a condition narrows the list, and its letters" {
+  var genie = Genie()
+  _ = genie.hear("I wish for a cat unless there is a dog")
+  _ = genie.hear("I wish for a dog unless there is a cat")
+  _ = genie.hear("I wish for tea unless there is coffee")
+  _ = genie.hear("I wish for coffee unless there is tea")
+  expect genie.answer("outcomes") == """
+    There are 4 consistent outcomes.
+      A: As things stand. Around you: a cat and tea.
+      B: I would grant wish 4, and take back wish 3. Around you: a cat and coffee.
+      C: I would grant wish 2, and take back wish 1. Around you: a dog and tea.
+      D: I would grant wishes 2 and 4, and take back wishes 1 and 3. Around you: a dog and coffee.
+    (Say "choose" and a letter.)
+    """
+  expect genie.answer("outcomes where there is a dog") == """
+    There are 2 consistent outcomes where you have a dog.
+      A: I would grant wish 2, and take back wish 1. Around you: a dog and tea.
+      B: I would grant wishes 2 and 4, and take back wishes 1 and 3. Around you: a dog and coffee.
+    (Say "choose" and a letter.)
+    """
+  expect genie.answer("choose B") == """
+    As you prefer.
+    I take back wish 1, because you have a dog.
+    I take back wish 3, because you have some coffee.
+    I now grant wish 2, because you have no cat.
+    I now grant wish 4, because you have no tea.
+    More than one outcome is consistent: wishes 1 to 4 could go either way.
+    Wishes 2 and 4 stand together.
+    I sigh, and the dunes close over a cat and tea.
+    I pour a dog and coffee from the spout of the lamp.
+    Around you: a dog and coffee.
+    """
+  expect genie.answer("outcomes where wishes 1 and 2 are granted")
+    == "There is no consistent outcome where wish 1 is granted and wish 2 is granted."
 }
 
 test "there is one outcome until there's a choice, and none in a haggle" {
@@ -125,5 +174,60 @@ test "letters lapse once a wish is made or withdrawn, or a choice changes the gr
 test "letters outlast a line that changes nothing" {
   var genie = genie_with_a_list()
   _ = genie.hear(each("choose A", "choose Z", "withdraw 9", "why", "never mind", "what?"))
+  _ = genie.hear(each("look", "outcomes where there is jam", "outcomes where wish 9 is granted"))
   expect genie.answer("choose B").starts_with("As you prefer.")
+}
+
+const conditions: [Str] = [
+  "there is no tea",
+  "I have this tea or a dog",
+  "the previous wish is granted",
+  "wish 1 or the second one isn't granted, and there's some tea",
+  "any wish is refused",
+  "everything is granted or no wish is granted",
+  "there is tea, but not if wish 2 is granted",
+  "wish 2 is granted or there is a dog unless there is jam",
+]
+
+test "a condition is read back as a wish's would be" {
+  condition = conditions[each(0..conditions.size)]
+  var genie = genie_with_a_list()
+  heading = genie.hear("Outcomes, please, where {condition}?")[0]
+  entry = genie.hear("I wish for jam if {condition}")[0]
+  expect heading.cut_text(" where ").1
+    == (entry.cut_text(", if ").1 else panic("it has a condition"))
+}
+
+test "a condition that only a wish could have is turned away" {
+  subject = each(
+    "this",
+    "this wish",
+    "this one",
+    "itself",
+    "the next wish",
+    "wish 1 or the next",
+    "every earlier wish",
+    "every previous wish",
+    "any later wish",
+    "no other wish",
+    "everything else",
+  )
+  opening = each("", "wish 9 is granted or ", "there is tea unless ")
+  var genie = genie_with_a_list()
+  untouched = genie
+  expect genie.answer("outcomes where {opening}{subject} is granted") == turned_away
+  expect genie == untouched
+}
+
+test "so is one that's missing, or has more after it" {
+  var genie = genie_with_a_list()
+  rest = each("where", "where a dog", "if there is tea", "where there is tea, I wish for jam")
+  expect genie.answer("outcomes {rest}") == turned_away
+}
+
+test "he tells me of the first wish that I name and haven't made" {
+  var genie = genie_with_a_list()
+  expect genie.answer("outcomes where wish 4 is refused") == "You haven't made wish 4 yet."
+  expect genie.answer("outcomes where there is tea or wishes 1, 9 and 5 are granted")
+    == "You haven't made wish 9 yet."
 }

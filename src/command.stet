@@ -1,7 +1,7 @@
 // Tells the things that can be said to the genie apart.
 import ./ledger { Book }
 import ./parse { Place, Problem, own_names, place_words }
-import ./wish { Wish }
+import ./wish { Condition, Wish }
 import ./words { Words }
 
 pub type Command =
@@ -13,7 +13,7 @@ pub type Command =
   | no
   | never_mind
   | why(List<Size>)  // With no wishes, it asks about the paradox or else the latest wish.
-  | outcomes
+  | outcomes(Condition)
   | choose(Size)  // The place of a letter in the alphabet, from 0.
   | ledger
   | world
@@ -41,6 +41,8 @@ pub fn read_command(line: Str, book: Book) -> Command {
     return :why(existing_wishes(words, book))
   }
 
+  if words.eat(["outcomes"]) { return :outcomes(where_clause(words, book)) }
+
   if words.eat(["choose"]) {
     [letter] = words.text().lower_ascii().bytes else fail Problem.unclear
     return if letter.is_letter() { :choose(letter - 'a') } else { fail Problem.unclear }
@@ -62,12 +64,19 @@ table fixed_command(text: Str) -> Command? {
   "no" or "n" or "never" or "no deal"    => :no
   "never mind" or "nevermind"            => :never_mind
   "why" or "explain"                     => :why([])
-  "outcomes"                             => :outcomes
+  "outcomes"                             => :outcomes(:all_of([]))
   "ledger" or "list"                     => :ledger
   "world" or "look"                      => :world
   "help"                                 => :help
   "quit" or "exit" or "bye" or "goodbye" => :quit
   else                                   => none
+}
+
+// Reads "where there is a dog".
+fn where_clause(take words: Words, book: Book) -> Condition {
+  while words.eat([", genie", ",", "please", "thanks", "thank you"]) {}
+  if not words.eat(["where"]) { fail Problem.unclear }
+  parse.parse_where(words, book.active.last())
 }
 
 // Reads "1, 2 and the last". No new wish is being made, so "this wish" is the newest.

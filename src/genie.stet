@@ -7,7 +7,7 @@ import ./parse { Problem }
 import ./phrases { name, names }
 import ./report
 import ./search { disturbance }
-import ./wish { Wish }
+import ./wish { Condition, Wish }
 
 pub const greeting: List<Text> = [
   "The lamp coughs, and out comes a genie with a ledger under his arm.",
@@ -34,7 +34,7 @@ const help = """
     ledger       lists the wishes
     why 2        explains a verdict
     look         describes the world
-    outcomes     lists the consistent outcomes
+    outcomes     lists the consistent outcomes (or: outcomes where there is a dog)
     choose B     moves to an outcome that I've listed
     withdraw 2   strikes a wish out
     never mind   backs out of a paradox
@@ -119,8 +119,8 @@ spec fn keeps_faith(before: Genie, command: Command, after: Genie) -> Bool {
       after == before
     }
     :no | :quit => now == was and after.ledger == before.ledger
-    :outcomes | :choose(_) if before.haggle is not none => after == before
-    :outcomes => now == was and after.ledger == before.ledger
+    :outcomes(_) | :choose(_) if before.haggle is not none => after == before
+    :outcomes(_) => now == was and after.ledger == before.ledger
     :choose(_) => now == was
     :why(_) | :ledger | :world | :help | :silence => after == before
   }
@@ -177,8 +177,8 @@ fn Genie.obey(edit self, command: Command) -> List<Text> {
     :no => if edit @haggle is some(haggle) { haggle.decline() } else { [nothing_to_haggle] }
     :never_mind => @back_out()
     :why(wishes) => @explain(wishes)
-    :outcomes | :choose(_) if @haggle is not none => [no_outcome_yet] + @reminder()
-    :outcomes => @list_outcomes()
+    :outcomes(_) | :choose(_) if @haggle is not none => [no_outcome_yet] + @reminder()
+    :outcomes(condition) => @list_outcomes(condition)
     :choose(letter) => @move_to(@lettered.get(letter) else return [no_such_letter])
     :ledger => report.listing(@ledger, @book()) + @reminder()
     :world => [report.world(@ledger)].list() + @reminder()
@@ -253,10 +253,12 @@ fn Genie.explain(self, asked: [Size]) -> List<Text> {
   lines + @reminder()
 }
 
-fn Genie.list_outcomes(edit self) -> List<Text> {
-  survey = @ledger.survey()
-  @lettered = survey.listed
-  report.outcomes(@ledger, survey)
+fn Genie.list_outcomes(edit self, condition: Condition) -> List<Text> {
+  if first_unmade(@ledger.book, condition) is some(wish) { return [not_made(wish)] }
+
+  survey = @ledger.survey(condition)
+  if not survey.listed.is_empty() { @lettered = survey.listed }
+  report.outcomes(@ledger, condition, survey)
 }
 
 fn Genie.move_to(edit self, take chosen: Ledger) -> List<Text> {
@@ -272,9 +274,15 @@ fn Genie.reminder(self) -> List<Text> {
 }
 
 fn absence(book: Book, wish: Size) -> Text? {
-  if wish >= book.wishes.size { return "You haven't made {name(wish)} yet." }
+  if wish >= book.wishes.size { return not_made(wish) }
   if book.active.has(wish) { none } else { "You have already withdrawn {name(wish)}." }
 }
+
+fn first_unmade(book: Book, condition: Condition) -> Size? {
+  condition.named_wishes().first_where(wish => wish >= book.wishes.size)
+}
+
+fn not_made(wish: Size) -> Text { "You haven't made {name(wish)} yet." }
 
 spec fn has_settled(before: Genie, after: Genie) -> Bool {
   match before.ledger.settle(after.book()) {

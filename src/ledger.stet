@@ -4,7 +4,7 @@ import ./meaning { Outcome, asks_for, cancels, has_fair_outcome, is_fair, is_wit
 import ./search { disturbance }
 import ./terms { Terms }
 import ./thing { Thing, unanswered }
-import ./wish { Span, Target, Wish }
+import ./wish { Condition, Span, Target, Wish }
 
 // Every wish that was made, and in order the indexes of those that haven't been withdrawn.
 pub type Book { pub readonly wishes: List<Wish> = [], pub readonly active: List<Size> = [] }
@@ -87,11 +87,14 @@ pub const max_listed = 8
 // The first few consistent outcomes, each as the ledger that it would make.
 pub data Survey { listed: List<Ledger>, has_more: Bool }
 
-// The present outcome comes first, and then those that take back the fewest of its grants.
-pub fn Ledger.survey(self) -> Survey {
-  ranked = search.ranked(@book.rules(), @grants, :all_of([]), max_listed + 1)
+// Lists those that meet the condition. The present outcome comes first, if it's one of them, and
+// then those that take back the fewest of its grants.
+pub fn Ledger.survey(self, condition: Condition) -> Survey {
+  // The condition is no wish's own, so it stands after them all.
+  wanted = @book.terms().rule_for(condition, @book.wishes.size)
+  ranked = search.ranked(@book.rules(), @grants, wanted, max_listed + 1)
   others = ranked.filter(grants => grants != @grants).map(grants => Ledger { book: @book, grants })
-  found = [copy self].list() + others
+  found = if wanted.is_met(@grants) { [copy self].list() + others } else { others }
   Survey { listed: found.first_items(max_listed), has_more: found.size > max_listed }
 }
 

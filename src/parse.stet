@@ -3,9 +3,10 @@ import ./thing { Thing, unanswered }
 import ./wish { Ask, Condition, Span, Target, Wish }
 import ./words { Words }
 
-// Where the new wish will stand. `previous` is the latest wish that hasn't been withdrawn, and
-// `asked_for` has the things that the active wishes ask for.
-pub data Place { own: Size, previous: Size?, asked_for: List<Thing> = [] }
+// Where the new wish will stand. `own` is none for a condition that belongs to no wish. `previous`
+// is the latest wish that hasn't been withdrawn, and `asked_for` has the things that the active
+// wishes ask for.
+pub data Place { own: Size?, previous: Size?, asked_for: List<Thing> = [] }
 
 pub type Problem = unclear | no_previous | bad_number | more_wishes
 
@@ -83,6 +84,17 @@ pub fn parse(take words: Words, place: Place) -> Wish {
   conditions.append(parse_clauses(edit words, place))
   if not words.is_finished() { fail Problem.unclear }
   Wish { ask, condition: all_of(conditions) }
+}
+
+// Reads what follows "where", which is anything that could follow a wish's "if".
+pub fn parse_where(take words: Words, previous: Size?) -> Condition {
+  place = Place { own: none, previous }
+  var conditions: List<Condition> = [parse_condition(edit words, place, is_unless: false)]
+  while words.eat([",", "but"]) {}
+
+  conditions.append(parse_clauses(edit words, place))
+  if not words.is_finished() { fail Problem.unclear }
+  all_of(conditions)
 }
 
 fn all_of(take parts: List<Condition>) -> Condition {
@@ -292,7 +304,10 @@ type Amount = each | at_least_one | not_one
 
 // Reads "wishes 1, 2 and 5", "this wish or the next" or "any earlier wish".
 fn parse_subject(edit words: Words, place: Place) -> Subject? {
-  if words.attempt(rest => parse_group(edit rest)) is some(group) { return group }
+  if words.attempt(rest => parse_group(edit rest)) is some(group) {
+    if place.own is none and group.targets != [:span(:whole)] { fail Problem.unclear }
+    return group
+  }
 
   var targets: List<Target> = [:one(try parse_target(edit words, place))]
   var has_and = false, has_or = false
@@ -354,14 +369,18 @@ pub fn parse_target(edit words: Words, place: Place) -> Size? {
     return Size.of(number - 1) else fail Problem.bad_number
   }
 
-  if words.eat(own_names) { return place.own }
+  if words.eat(own_names) { return place.this_wish() }
   if words.eat(["this"]) {
-    return if words.is_finished() or words.starts_with(after_a_wish) { place.own } else { none }
+    return if words.is_finished() or words.starts_with(after_a_wish) {
+      place.this_wish()
+    } else {
+      none
+    }
   }
 
   words.eat(["the", "my"])
   found: Size? = if words.eat(["next"]) {
-    place.own + 1
+    place.this_wish() + 1
   } else if words.eat(["previous", "last"]) {
     place.previous
   } else {
@@ -376,6 +395,8 @@ pub fn parse_target(edit words: Words, place: Place) -> Size? {
   if not is_wish { return none }
   found else fail Problem.no_previous
 }
+
+fn Place.this_wish(self) -> Size { @own else fail Problem.unclear }
 
 // Divides "a palace, a camel and some dates". "Fish and chips" is one name.
 fn split_names(take words: Words) -> List<Words> {

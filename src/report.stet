@@ -4,6 +4,7 @@ import ./phrases { capitalized, name, names, series }
 import ./reasons
 import ./search
 import ./thing { Thing }
+import ./wish { Condition }
 
 // Above this, changed verdicts are listed together, without a reason for each.
 const max_explained = 3
@@ -93,15 +94,21 @@ pub fn explanation(ledger: Ledger, wish: Size) -> List<Text> {
 }
 
 // Lists the outcomes under their letters, each as a change from `ledger`.
-pub fn outcomes(ledger: Ledger, survey: Survey) -> List<Text> {
-  count = survey.listed.size
-  heading = if count == 1 {
-    "There is 1 consistent outcome"
-  } else {
-    "There are {if survey.has_more { "more than " } else { "" }}{count} consistent outcomes"
+pub fn outcomes(ledger: Ledger, condition: Condition, survey: Survey) -> List<Text> {
+  heading: Text = match survey.listed.size {
+    0 => "There is no consistent outcome"
+    1 => "There is 1 consistent outcome"
+    count =>
+      "There are {if survey.has_more { "more than " } else { "" }}{count} consistent outcomes"
   }
 
-  var lines: List<Text> = ["{heading}."]
+  clause: Text = if condition == :all_of([]) {
+    ""
+  } else {
+    " where {phrases.statement(condition, none)}"
+  }
+
+  var lines: List<Text> = ["{heading}{clause}."]
   for at, other in survey.listed {
     change: Text = if other.grants == ledger.grants {
       "As things stand"

@@ -59,6 +59,15 @@ pub fn Condition.opposite(self) -> Condition {
   }
 }
 
+// The wishes that the condition names one by one, in the order that it names them.
+pub fn Condition.named_wishes(self) -> List<Size> {
+  match self {
+    :verdict(wish, _) => [wish]
+    :each_in(_, _) | :some_in(_, _) | :exists(_, _) => []
+    :all_of(parts) | :any_of(parts) => parts.flat_map(part => part.named_wishes())
+  }
+}
+
 pub fn Wish.is_endorsement(self) -> Bool { @ask is :endorse(_) }
 
 // All that the wish depends on: its condition, and the wishes that it endorses.
