@@ -103,9 +103,18 @@ test "he lists at most eight, and a tie goes to the newest wish" {
       H: I would take back wish 1. Around you: a lime.
     (Say "choose" and a letter.)
     """
+  expect genie.answer("choose a world where every wish is refused") == """
+    As you prefer.
+    I take back wish 1, because you have no fig.
+    I take back wish 4, because you have no lime.
+    More than one outcome is consistent: wishes 1 to 4 could go either way.
+    No wish stands.
+    I sigh, and the dunes close over a fig and a lime.
+    Around you: nothing but sand.
+    """
 }
 
-test "a condition narrows the list, and its letters" {
+test "a condition narrows the list, or chooses from it" {
   var genie = Genie()
   _ = genie.hear("I wish for a cat unless there is a dog")
   _ = genie.hear("I wish for a dog unless there is a cat")
@@ -139,6 +148,228 @@ test "a condition narrows the list, and its letters" {
     """
   expect genie.answer("outcomes where wishes 1 and 2 are granted")
     == "There is no consistent outcome where wish 1 is granted and wish 2 is granted."
+  expect genie.answer("choose a world where there is a cat and there is a dog")
+    == "There is no consistent outcome where you have a cat and you have a dog."
+  expect genie.answer("choose a world where there is a cat or there is no coffee") == """
+    As you prefer.
+    I take back wish 2, because you have a cat.
+    I now grant wish 1, because you have no dog.
+    More than one outcome is consistent: wishes 1 to 4 could go either way.
+    Wishes 1 and 4 stand together.
+    I sigh, and the dunes close over a dog.
+    I pour a cat from the spout of the lamp.
+    Around you: a cat and coffee.
+    """
+  expect genie.answer("choose a world where wish 3 is granted") == """
+    As you prefer.
+    I take back wish 4, because you have some tea.
+    I now grant wish 3, because you have no coffee.
+    More than one outcome is consistent: wishes 1 to 4 could go either way.
+    Wishes 1 and 3 stand together.
+    I sigh, and the dunes close over coffee.
+    I pour tea from the spout of the lamp.
+    Around you: a cat and tea.
+    """
+}
+
+test "letters lapse, and a condition belongs to no wish" {
+  var genie = Genie()
+  expect genie.answer("choose A")
+    == "No outcome has that letter just now. Say \"outcomes\" for a list."
+  expect genie.answer("outcomes") == """
+    There is 1 consistent outcome.
+      A: As things stand. Around you: nothing but sand.
+    """
+  expect genie.answer("choose A") == "Things already stand that way."
+  expect genie.answer("Cancel the next wish") == """
+    Wish 1: you wish that wish 2 be refused.
+    Wish 1 is granted.
+    Wish 1 stands alone.
+    Around you: nothing but sand.
+    """
+  expect genie.answer("Cancel the previous wish") == """
+    Wish 2: you wish that wish 1 be refused.
+    Wish 2 is refused for now, because wish 1 cancels it.
+    More than one outcome is consistent: wishes 1 and 2 could go either way.
+    I have picked one that disturbs no earlier grant. Say "outcomes" to see the rest.
+    Wish 1 stands alone.
+    Around you: nothing but sand.
+    """
+  expect genie.answer("outcomes") == """
+    There are 2 consistent outcomes.
+      A: As things stand. Around you: nothing but sand.
+      B: I would grant wish 2, and take back wish 1. Around you: nothing but sand.
+    (Say "choose" and a letter.)
+    """
+  expect genie.answer("I wish for a palace if wish 1 is granted") == """
+    Wish 3: you wish for a palace, if wish 1 is granted.
+    Wish 3 is granted.
+    More than one outcome is consistent: wishes 1, 2 and 3 could go either way.
+    I have picked one that disturbs no earlier grant. Say "outcomes" to see the rest.
+    Wishes 1 and 3 stand together.
+    I rummage in my sleeve and produce a palace.
+    Around you: a palace.
+    """
+  expect genie.answer("choose B")
+    == "No outcome has that letter just now. Say \"outcomes\" for a list."
+  expect genie.answer("outcomes") == """
+    There are 2 consistent outcomes.
+      A: As things stand. Around you: a palace.
+      B: I would grant wish 2, and take back wishes 1 and 3. Around you: nothing but sand.
+    (Say "choose" and a letter.)
+    """
+  expect genie.answer("choose C")
+    == "No outcome has that letter just now. Say \"outcomes\" for a list."
+  expect genie.answer("choose 2") == turned_away
+  expect genie.answer("outcomes where this wish is granted") == turned_away
+  expect genie.answer("choose a world where every earlier wish is granted") == turned_away
+  expect genie.answer("choose a world where wish 2 is granted or wish 9 is granted")
+    == "You haven't made wish 9 yet."
+  expect genie.answer("choose B") == """
+    As you prefer.
+    I take back wish 1, because wish 2 cancels it.
+    I take back wish 3, because wish 1 is refused.
+    I now grant wish 2, because wish 1, which would cancel it, is refused.
+    More than one outcome is consistent: wishes 1, 2 and 3 could go either way.
+    Wish 2 stands alone.
+    I reclassify a palace as a mirage.
+    Around you: nothing but sand.
+    """
+  expect genie.answer("choose B")
+    == "No outcome has that letter just now. Say \"outcomes\" for a list."
+  expect genie.answer("outcomes") == """
+    There are 2 consistent outcomes.
+      A: As things stand. Around you: nothing but sand.
+      B: I would grant wishes 1 and 3, and take back wish 2. Around you: a palace.
+    (Say "choose" and a letter.)
+    """
+  expect genie.answer("withdraw 3") == """
+    I rule a neat line through wish 3.
+    More than one outcome is consistent: wishes 1 and 2 could go either way.
+    I have picked one that disturbs no earlier grant. Say "outcomes" to see the rest.
+    Wish 2 stands alone.
+    Around you: nothing but sand.
+    """
+  expect genie.answer("choose B")
+    == "No outcome has that letter just now. Say \"outcomes\" for a list."
+  expect genie.answer("outcomes where wish 3 is refused and wish 2 is granted") == """
+    There is 1 consistent outcome where wish 3 is refused and wish 2 is granted.
+      A: As things stand. Around you: nothing but sand.
+    """
+}
+
+test "a haggle has no outcomes, and goes back to the one that I chose" {
+  var genie = Genie()
+  expect genie.answer("I wish for a cat unless there is a dog") == """
+    Wish 1: you wish for a cat, if you have no dog.
+    Wish 1 is granted.
+    Wish 1 stands alone.
+    I raise a cat out of the sand.
+    Around you: a cat.
+    """
+  expect genie.answer("I wish for a dog unless there is a cat") == """
+    Wish 2: you wish for a dog, if you have no cat.
+    Wish 2 is refused for now, because you have a cat.
+    More than one outcome is consistent: wishes 1 and 2 could go either way.
+    I have picked one that disturbs no earlier grant. Say "outcomes" to see the rest.
+    Wish 1 stands alone.
+    Around you: a cat.
+    """
+  expect genie.answer("choose a world where there is a dog") == """
+    As you prefer.
+    I take back wish 1, because you have a dog.
+    I now grant wish 2, because you have no cat.
+    More than one outcome is consistent: wishes 1 and 2 could go either way.
+    Wish 2 stands alone.
+    With my apologies, I let the wind have a cat.
+    I clap twice, and the smoke clears to reveal a dog.
+    Around you: a dog.
+    """
+  expect genie.answer("outcomes") == """
+    There are 2 consistent outcomes.
+      A: As things stand. Around you: a dog.
+      B: I would grant wish 1, and take back wish 2. Around you: a cat.
+    (Say "choose" and a letter.)
+    """
+  expect genie.answer("Kindly refuse this wish") == """
+    Wish 3: you wish that this wish be refused.
+    A paradox! No set of grants is consistent: wish 3 chases its own tail.
+      Wish 3: you wish that this wish be refused.
+    Put the other wishes out of play, and walk around it with me.
+      Suppose I grant wish 3.
+        But then wish 3 must be refused, because it demands its own refusal.
+      So suppose I refuse wish 3.
+        But then wish 3 must be granted, because its refusal is just what it asked for.
+    Every road ends in a contradiction, so the world stays as it was until we agree.
+    Will you withdraw wish 3? It would cost you nothing that I've granted.
+    (Say "yes" or "no", withdraw another, wish your way out, or say "never mind".)
+    """
+  expect genie.answer("outcomes") == """
+    There is no consistent outcome until we're rid of the paradox.
+    Will you withdraw wish 3? It would cost you nothing that I've granted.
+    """
+  expect genie.answer("choose B") == """
+    There is no consistent outcome until we're rid of the paradox.
+    Will you withdraw wish 3? It would cost you nothing that I've granted.
+    """
+  expect genie.answer("choose a world where there is a cat") == """
+    There is no consistent outcome until we're rid of the paradox.
+    Will you withdraw wish 3? It would cost you nothing that I've granted.
+    """
+  expect genie.answer("withdraw 2") == """
+    I rule a neat line through wish 2.
+    That doesn't get us out. It's still so that wish 3 chases its own tail.
+    Will you withdraw wish 3? It would cost you wish 2, and so a dog.
+    """
+  expect genie.answer("never mind") == """
+    We'll say that you never made wish 3.
+    I rub out the line through wish 2.
+    Around you: a dog.
+    """
+  expect genie.answer("choose B")
+    == "No outcome has that letter just now. Say \"outcomes\" for a list."
+  expect genie.answer("ledger") == """
+    Wish 1: you wish for a cat, if you have no dog. [refused, but could go either way]
+    Wish 2: you wish for a dog, if you have no cat. [granted, but could go either way]
+    """
+}
+
+test "a chosen world lasts through why and a withdrawal" {
+  var genie = Genie()
+  _ = genie.hear("I wish for a cat unless there is a dog")
+  _ = genie.hear("I wish for a dog unless there is a cat")
+  _ = genie.hear("I wish for a palace")
+  _ = genie.hear("Banish the palace if there is a dog")
+  _ = genie.hear("I wish wish 2 were granted")
+  expect genie.answer("outcomes where there is a dog and there is a palace")
+    == "There is no consistent outcome where you have a dog and you have a palace."
+  expect genie.answer("choose a world where wish 5 is granted") == """
+    As you prefer.
+    I take back wish 1, because you have a dog.
+    I take back wish 3, because wish 4 allows no palace.
+    I now grant wish 2, because you have no cat.
+    I now grant wish 4, because you have a dog.
+    I now grant wish 5, because wish 2 is granted.
+    More than one outcome is consistent: wishes 1 to 5 could go either way.
+    Wishes 2, 4 and 5 stand together.
+    I fold a cat and a palace back into the lamp.
+    I find a mirage of a dog, and have it notarized.
+    Around you: a dog.
+    """
+  expect genie.answer("why 3") == """
+    Wish 3: you wish for a palace.
+    It is refused, because wish 4 allows no palace.
+    It could go either way: it would be just as consistent to grant wishes 1 and 3, and refuse wishes 2, 4 and 5.
+    """
+  expect genie.answer("withdraw 4") == """
+    I rule a neat line through wish 4.
+    I now grant wish 3, because nothing stands in its way.
+    More than one outcome is consistent: wishes 1, 2 and 5 could go either way.
+    I have picked one that disturbs no earlier grant. Say "outcomes" to see the rest.
+    Wishes 2, 3 and 5 stand together.
+    I find a mirage of a palace, and have it notarized.
+    Around you: a dog and a palace.
+    """
 }
 
 test "there is one outcome until there's a choice, and none in a haggle" {
@@ -174,7 +405,9 @@ test "letters lapse once a wish is made or withdrawn, or a choice changes the gr
 test "letters outlast a line that changes nothing" {
   var genie = genie_with_a_list()
   _ = genie.hear(each("choose A", "choose Z", "withdraw 9", "why", "never mind", "what?"))
-  _ = genie.hear(each("look", "outcomes where there is jam", "outcomes where wish 9 is granted"))
+  condition = each("there is jam", "wish 9 is granted")
+  _ = genie.hear(each("outcomes where {condition}", "choose a world where {condition}"))
+  expect genie.answer("choose a world where there is tea") == "Things already stand that way."
   expect genie.answer("choose B").starts_with("As you prefer.")
 }
 
@@ -215,14 +448,15 @@ test "a condition that only a wish could have is turned away" {
   opening = each("", "wish 9 is granted or ", "there is tea unless ")
   var genie = genie_with_a_list()
   untouched = genie
-  expect genie.answer("outcomes where {opening}{subject} is granted") == turned_away
+  command = each("outcomes", "choose a world")
+  expect genie.answer("{command} where {opening}{subject} is granted") == turned_away
   expect genie == untouched
 }
 
 test "so is one that's missing, or has more after it" {
   var genie = genie_with_a_list()
   rest = each("where", "where a dog", "if there is tea", "where there is tea, I wish for jam")
-  expect genie.answer("outcomes {rest}") == turned_away
+  expect genie.answer("{each("outcomes", "choose a world")} {rest}") == turned_away
 }
 
 test "he tells me of the first wish that I name and haven't made" {

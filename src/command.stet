@@ -15,6 +15,7 @@ pub type Command =
   | why(List<Size>)  // With no wishes, it asks about the paradox or else the latest wish.
   | outcomes(Condition)
   | choose(Size)  // The place of a letter in the alphabet, from 0.
+  | choose_where(Condition)
   | ledger
   | world
   | help
@@ -43,6 +44,7 @@ pub fn read_command(line: Str, book: Book) -> Command {
 
   if words.eat(["outcomes"]) { return :outcomes(where_clause(words, book)) }
 
+  if words.eat(["choose a world"]) { return :choose_where(where_clause(words, book)) }
   if words.eat(["choose"]) {
     [letter] = words.text().lower_ascii().bytes else fail Problem.unclear
     return if letter.is_letter() { :choose(letter - 'a') } else { fail Problem.unclear }

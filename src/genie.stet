@@ -35,7 +35,7 @@ const help = """
     why 2        explains a verdict
     look         describes the world
     outcomes     lists the consistent outcomes (or: outcomes where there is a dog)
-    choose B     moves to an outcome that I've listed
+    choose B     moves to one of them (or: choose a world where there is a dog)
     withdraw 2   strikes a wish out
     never mind   backs out of a paradox
     quit         sends me home
@@ -80,7 +80,7 @@ pub fn Genie.hear(edit self, line: Str) -> List<Text> {
   // Unless I choose the outcome, he takes back no more grants than he has to. A new haggle starts
   // with his best offer.
   claim every read_command(_, _) returned command {
-    command is :choose(_) or is_considerate(old self, self)
+    command is :choose(_) | :choose_where(_) or is_considerate(old self, self)
   }
 
   command = read_command(line, @book()) catch problem { return [apology(problem)] }
@@ -119,9 +119,9 @@ spec fn keeps_faith(before: Genie, command: Command, after: Genie) -> Bool {
       after == before
     }
     :no | :quit => now == was and after.ledger == before.ledger
-    :outcomes(_) | :choose(_) if before.haggle is not none => after == before
+    :outcomes(_) | :choose(_) | :choose_where(_) if before.haggle is not none => after == before
     :outcomes(_) => now == was and after.ledger == before.ledger
-    :choose(_) => now == was
+    :choose(_) | :choose_where(_) => now == was
     :why(_) | :ledger | :world | :help | :silence => after == before
   }
 }
@@ -161,7 +161,7 @@ spec fn is_considerate(before: Genie, after: Genie) -> Bool {
 
 fn Genie.obey(edit self, command: Command) -> List<Text> {
   claim keeps_faith(old self, command, self)
-  claim command is :choose(_) or is_considerate(old self, self)
+  claim command is :choose(_) | :choose_where(_) or is_considerate(old self, self)
   claim is_candid((old self).book(), command, result)
 
   match command {
@@ -177,9 +177,11 @@ fn Genie.obey(edit self, command: Command) -> List<Text> {
     :no => if edit @haggle is some(haggle) { haggle.decline() } else { [nothing_to_haggle] }
     :never_mind => @back_out()
     :why(wishes) => @explain(wishes)
-    :outcomes(_) | :choose(_) if @haggle is not none => [no_outcome_yet] + @reminder()
+    :outcomes(_) | :choose(_) | :choose_where(_) if @haggle is not none =>
+      [no_outcome_yet] + @reminder()
     :outcomes(condition) => @list_outcomes(condition)
     :choose(letter) => @move_to(@lettered.get(letter) else return [no_such_letter])
+    :choose_where(condition) => @choose_where(condition)
     :ledger => report.listing(@ledger, @book()) + @reminder()
     :world => [report.world(@ledger)].list() + @reminder()
     :help => help.lines().map(each => Text(each))
@@ -259,6 +261,13 @@ fn Genie.list_outcomes(edit self, condition: Condition) -> List<Text> {
   survey = @ledger.survey(condition)
   if not survey.listed.is_empty() { @lettered = survey.listed }
   report.outcomes(@ledger, condition, survey)
+}
+
+fn Genie.choose_where(edit self, condition: Condition) -> List<Text> {
+  if first_unmade(@ledger.book, condition) is some(wish) { return [not_made(wish)] }
+
+  survey = @ledger.survey(condition)
+  @move_to(survey.listed.first() else return report.outcomes(@ledger, condition, survey))
 }
 
 fn Genie.move_to(edit self, take chosen: Ledger) -> List<Text> {
