@@ -61,19 +61,27 @@ pub fn Rule.is_met(self, grants: [Bool]) -> Bool {
   }
 }
 
-// Divides the rule at its outermost "or", since each part is often far easier to search for than
-// the whole. A choice among plain verdicts is easy as it is, and may have very many.
-pub fn Rule.alternatives(self) -> List<Rule> {
+// The ways to meet the rule, each as a list of demands. It's divided at its longest "or", since
+// each way is often far easier to search for than the whole. Dividing at them all would multiply
+// them.
+pub fn Rule.ways(self) -> List<List<Rule>> {
+  demands = @demands()
+  at = demands.find_max_by(demand => demand.alternatives().size) else return [demands]
+  demands[at].alternatives().map(each => each.demands() + demands[..at] + demands[at + 1..])
+}
+
+// Divides the rule at each "and" that isn't inside an "or".
+fn Rule.demands(self) -> List<Rule> {
+  if self is :all_of(parts) { parts.flat_map(part => part.demands()) } else { [self] }
+}
+
+// A choice among plain verdicts is left whole, since it's easy as it is, and may have very many.
+fn Rule.alternatives(self) -> List<Rule> {
   if self is :any_of(parts) and parts.any(part => part is not :verdict(_, _)) {
     parts
   } else {
     [self]
   }
-}
-
-// Divides the rule at each "and" that isn't inside an "or".
-pub fn Rule.demands(self) -> List<Rule> {
-  if self is :all_of(parts) { parts.flat_map(part => part.demands()) } else { [self] }
 }
 
 // The same rule for a ledger of `count` wishes, which stays the same if more are added.

@@ -5,8 +5,7 @@ part of search
 
 // Returns the first `count` outcomes that meet the condition, or all of them if there are no more.
 pub fn ranked(rules: [Rule], earlier: [Bool], condition: Rule, count: Count) -> List<List<Bool>> {
-  found =
-    condition.alternatives().flat_map(each => ranked_with(rules, earlier, each.demands(), count))
+  found = condition.ways().flat_map(demands => ranked_with(rules, earlier, demands, count))
   shortlist(all_wishes(rules), earlier, found, count, rules.size + 1)
 }
 

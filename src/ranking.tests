@@ -31,6 +31,7 @@ test "fifty demands are met separately, and so are fifty alternatives" {
 
   absurd = List.filled_by(50, at => Rule.all_of([is_granted(2 * at), is_granted(2 * at + 1)]))
   expect ranked(rivals(100), older, :any_of(absurd), 1) == []
+  expect ranked(rivals(100), older, :all_of([is_granted(199), :any_of(absurd)]), 1) == []
 }
 
 test "a demand isn't taken for the wish that hasn't been made yet" {
