@@ -5,18 +5,29 @@ part of search
 
 // Returns the first `count` outcomes that meet the condition, or all of them if there are no more.
 pub fn ranked(rules: [Rule], earlier: [Bool], condition: Rule, count: Count) -> List<List<Bool>> {
-  found = condition.ways().flat_map(demands => ranked_with(rules, earlier, demands, count))
-  shortlist(all_wishes(rules), earlier, found, count, rules.size + 1)
+  // The search is far quicker when it may only lose a little, and that's usually enough.
+  var limit = 1
+  loop {
+    found = condition.ways().flat_map(demands => ranked_with(rules, earlier, demands, count, limit))
+    firsts = shortlist(all_wishes(rules), earlier, found, count, limit)
+    if firsts.size == count or limit > rules.size { return firsts }
+    limit *= 2
+  }
 }
 
 // Each demand joins the rules as one more wish, which has to be granted. So demands that have
 // nothing to do with each other are in separate tangles.
-fn ranked_with(rules: [Rule], earlier: [Bool], demands: [Rule], count: Count) -> List<List<Bool>> {
+fn ranked_with(
+  rules: [Rule],
+  earlier: [Bool],
+  demands: [Rule],
+  count: Count,
+  limit: Int,
+) -> List<List<Bool>> {
   extended = (rules + demands).map(rule => rule.among(rules.size))
   search = Search { rules: extended, hoped: List.filled(extended.size, true), earlier }
   known = List.filled_by(extended.size, wish => if wish < rules.size { none } else { some(true) })
-  search.firsts(all_wishes(extended), known, count, rules.size + 1)
-    .map(grants => copy grants[..rules.size])
+  search.firsts(all_wishes(extended), known, count, limit).map(grants => copy grants[..rules.size])
 }
 
 pub type Count = Int where it >= 1
@@ -27,20 +38,37 @@ fn Search.firsts(self, scope: [Int], given: [Bool?], count: Count, limit: Int) -
   draft = @draft(scope, known)
   if @loss(scope, draft) >= limit { return [] }
 
-  newest = scope.last_where(wish => known[wish] is none)
-    else return if @first_broken(scope, draft) is none { [draft] } else { [] }
+  open = scope.filter(wish => known[wish] is none)
+  newest = open.last() else return if @first_broken(scope, draft) is none { [draft] } else { [] }
   if @halve(scope, known) is some(is_inside) {
     return @firsts_of_halves(scope, known, is_inside, count, limit)
   }
 
-  // Granting the newest wish wins every tie, so refusing it has to lose less to get on a full list.
+  // Deciding the middle of a chain cuts it in two.
+  middle = open[open.size / 2]
+  wish = if @cuts(scope, known, middle) { middle } else { newest }
   var supposed = copy known
-  supposed[newest] = true
+  supposed[wish] = true
   granting = @firsts(scope, supposed, count, limit)
 
-  supposed[newest] = false
-  to_beat = if granting.size == count { @loss(scope, granting[count - 1]) } else { limit }
+  // Granting the newest wish wins every tie, so refusing it has to lose less to get on a full list.
+  supposed[wish] = false
+  to_beat = if granting.size == count {
+    @loss(scope, granting[count - 1]) + if wish == newest { 0 } else { 1 }
+  } else {
+    limit
+  }
+
   shortlist(scope, @earlier, granting + @firsts(scope, supposed, count, to_beat), count, limit)
+}
+
+// Says whether either verdict on the wish would leave more than one tangle.
+fn Search.cuts(self, scope: [Int], known: [Bool?], wish: Int) -> Bool {
+  [false, true].all(verdict => {
+    var supposed = copy known
+    supposed[wish] = verdict
+    @deduce(scope, supposed) is some(next) and @halve(scope, next) is not none
+  })
 }
 
 // Marks half of the tangles that still have a verdict to decide, if there's more than one.

@@ -34,6 +34,13 @@ test "fifty demands are met separately, and so are fifty alternatives" {
   expect ranked(rivals(100), older, :all_of([is_granted(199), :any_of(absurd)]), 1) == []
 }
 
+test "a long chain of demands is met, and each tie still goes to the newest wish" {
+  older = [true, false].repeat(100)
+  demands = List.filled_by(99, at => Rule.any_of([is_granted(2 * at + 1), is_granted(2 * at + 3)]))
+  first = [true, false, false, true].repeat(50)
+  expect ranked(rivals(100), older, :all_of(demands), 1) == [first]
+}
+
 test "a demand isn't taken for the wish that hasn't been made yet" {
   expect ranked([is_granted(1)], [false], is_granted(0, false), 9) == [[false]]
 }
@@ -64,9 +71,18 @@ fn draw_rule(edit rng: Rng, wishes: Int, depth: Int) -> Rule {
   if rng.chance(0.5) { :all_of(parts) } else { :any_of(parts) }
 }
 
+// Ties each wish to the next.
+fn draw_chain(edit rng: Rng, wishes: Int) -> Rule {
+  :all_of(List.filled_by(wishes - 1, wish => Rule.any_of([
+    is_granted(wish, rng.chance(0.5)),
+    is_granted(wish + 1, rng.chance(0.5)),
+  ])))
+}
+
 // Most of these leave their wish a choice, so there are often many outcomes, in several tangles.
 fn draw_rules(edit rng: Rng) -> List<Rule> {
   wishes = rng.between(1, 9)
+  if rng.chance(0.1) { return List.filled_by(wishes, wish => is_granted(wish)) }
   List.filled_by(wishes, wish => match rng.below(6) {
     0 => draw_rule(edit rng, wishes, 2)
     1 => :all_of([is_granted(wish), draw_rule(edit rng, wishes, 1)])
@@ -84,7 +100,11 @@ test "the list is the start of the one that trying every set of grants gives" {
     earlier = rules.map(_ => rng.chance(0.6))
     count = rng.between(1, 9)
     outcomes = plainly_ranked(rules, earlier)
-    for condition in [Rule.all_of([]), draw_rule(edit rng, rules.size, 3)] {
+    for condition in [
+      Rule.all_of([]),
+      draw_rule(edit rng, rules.size, 3),
+      draw_chain(edit rng, rules.size),
+    ] {
       expected = outcomes.filter(grants => condition.is_met(grants))
       expect ranked(rules, earlier, condition, count) == expected.first_items(count)
       if count < expected.size { cut_short += 1 }

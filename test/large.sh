@@ -51,3 +51,30 @@ has 'I take back wish 1, because wish 3 allows no cat1.'
 printf 'I wish for a \377\033[2J cat\n' | "$PROGRAM" > out
 has 'Wish 1 is granted.'
 if grep -q "$(printf '\033')" out; then echo 'an escape got through'; exit 1; fi
+
+# 500 pairs have 2^500 outcomes. Conditions tie them together by "or", by "and" and in a chain.
+each_pair() { seq 2 "$1" 998 | awk -v form="$2" -v joiner="$3" \
+  '{ printf "%s" form, (NR > 1 ? joiner : ""), $1, $1 + 2 } END { print "" }'; }
+{
+  repeat 1000 "$(printf 'cancel the next wish\ncancel the previous wish')"
+  echo outcomes
+  echo 'outcomes where every wish is refused'
+  echo "outcomes where $(each_pair 4 'wishes %d and %d are granted' ' or ')"
+  echo "outcomes where $(each_pair 4 'wish %d or %d is granted' ' and ')"
+  echo "outcomes where $(each_pair 2 'wish %d or %d is granted' ' and ')"
+  echo outcomes
+  echo 'choose H'
+  echo 'choose a world where wish 2 is granted or wish 4 is granted'
+} | timeout 60 "$PROGRAM" > out
+[ "$(grep -c 'There are more than 8 consistent outcomes' out)" = 5 ]
+has 'H: I would grant wish 988, and take back wish 987.'
+has 'There is no consistent outcome where every wish is refused.'
+has 'A: I would grant wishes 998 and 1000, and take back wishes 997 and 999.'
+[ "$(grep -c 'A: I would grant wishes 4, 8, 12, ' out)" = 2 ]
+has 'I now grant wish 988, because'
+has 'I now grant wish 4, because'
+
+# A row of wishes, each of which cancels both of its neighbors.
+{ echo 'cancel 2'; repeat 499 'cancel the next wish and the previous wish'; echo outcomes; } |
+  timeout 60 "$PROGRAM" > out
+has 'B: I would grant wish 500, and take back wish 499.'
