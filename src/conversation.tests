@@ -2,10 +2,11 @@
 import random
 import ./argument { check_walk }
 import ./because { check_because, check_reasons }
-import ./draw { draw_move }
+import ./draw { draw_choosy_move, draw_move }
 import ./genie { Genie }
 import ./helpers { turned_away }
-import ./model { Item, Model, Move, Plan, Whom }
+import ./lists { check_list, in_order }
+import ./model { Item, Model, Move, Plan, Request, Whom }
 import ./offers { check_offers, quote_in }
 import ./transcript { count_items, wishes_after, wishes_before }
 
@@ -164,9 +165,63 @@ fn check_explanation(settled: Model, grants: [Bool], wish: Int, lines: [Text]) {
   expect others.is_empty() or others.has(swapped)
 }
 
+// Checks his answer to "outcomes" or "choose". `lettered` has the outcomes that I may choose by
+// letter, and `offer` is the wish that he has asked me to withdraw.
+fn check_request(
+  edit genie: Genie,
+  model: Model,
+  offer: Int?,
+  request: Request,
+  edit lettered: List<List<Bool>>,
+) -> Text {
+  untouched = genie
+  present = untouched.ledger.grants
+  lines = genie.hear(Move.request(request).line())
+  reply = lines.join("\n")
+  expect genie.book() == untouched.book()
+
+  unmade = request.subjects().first_where(whom => whom is :one(wish) and wish >= model.plans.size)
+  if request.subjects().any(whom => whom is not :one(_) | :whole) {
+    expect reply == turned_away
+  } else if offer is not none {
+    expect lines[0] == "There is no consistent outcome until we're rid of the paradox."
+    expect lines.size == 2 and quote_in(lines[1])?.wish == offer
+  } else if unmade is some(:one(wish)) {
+    expect reply == "You haven't made wish {wish + 1} yet."
+  } else {
+    outcomes = in_order(model, present, request.condition())
+    chosen = if request is :choose(letter) { lettered.get(letter) } else { outcomes.first() }
+    if request is :outcomes(_) or outcomes.is_empty() {
+      check_list(model, present, outcomes, lines)
+      expect genie.ledger.grants == present
+      if not outcomes.is_empty() { lettered = outcomes.first_items(8) }
+      return reply
+    }
+
+    if chosen is some(grants) and grants != present {
+      expect genie.ledger.grants == grants
+      expect lines[0] == "As you prefer." and not reply.contains("I have picked")
+      check_news(model, model, present, grants, reply)
+      check_reasons(model, grants, reply)
+      lettered = []
+      return reply
+    }
+
+    expect reply
+      == if chosen is none {
+        "No outcome has that letter just now. Say \"outcomes\" for a list."
+      } else {
+        "Things already stand that way."
+      }
+  }
+
+  expect genie == untouched
+  reply
+}
+
 // Returns the genie's replies to the lines that he could read.
 fn play(moves: [Move]) -> ignorable List<Text> {
-  var replies = List<Text>()
+  var replies = List<Text>(), lettered = List<List<Bool>>()
   var genie = Genie(), settled = Model {}, model = Model {}, offer: Int? = none
   for move in moves {
     // The model tries 2^n sets of grants.
@@ -176,6 +231,11 @@ fn play(moves: [Move]) -> ignorable List<Text> {
       untouched = genie
       expect genie.hear(move.line()) == [turned_away]
       expect genie == untouched
+      continue
+    }
+
+    if move is :request(request) {
+      replies.push(check_request(edit genie, model, offer, request, edit lettered))
       continue
     }
 
@@ -211,9 +271,11 @@ fn play(moves: [Move]) -> ignorable List<Text> {
         model.plans[wish] = none
       }
       :yes => if offer is some(wish) { model.plans[wish] = none }
-      :no => {}
+      :no | :request(_) => {}
       :never_mind => model = settled
     }
+
+    if model != earlier { lettered = [] }
 
     expect genie.book().active == model.active()
     expect genie.book().wishes.size == model.plans.size
@@ -237,6 +299,15 @@ fn play(moves: [Move]) -> ignorable List<Text> {
       check_news(settled, model, before, genie.ledger.grants, reply)
       check_reasons(model, genie.ledger.grants, reply)
       settled = model
+
+      // A copy of him is asked, since a list would renew the letters.
+      var asked = copy genie
+      check_list(
+        model,
+        genie.ledger.grants,
+        in_order(model, genie.ledger.grants, none),
+        asked.hear("outcomes"),
+      )
     }
 
     expect (genie.haggle is none) == not model.outcomes().is_empty()
@@ -321,6 +392,31 @@ const rare_remarks: [Str] = [
   "the fewest earlier grants",
 ]
 
+test "choosy conversations agree with the model" {
+  set_time_limit(120s)
+  var rng = random.new(1), replies = List<Text>()
+  for _ in 0..1000 {
+    replies.append(play(List.filled_by(16, _ => draw_choosy_move(edit rng))))
+  }
+
+  for remark in choosy_remarks { expect replies.count(reply => reply.contains(remark)) >= 5 }
+}
+
+const choosy_remarks: [Str] = [
+  "more than 8 consistent outcomes.",
+  "more than 8 consistent outcomes where",
+  "There are 8 consistent outcomes",
+  "There is no consistent outcome where",
+  "until we're rid of the paradox",
+  "A: I would",
+  ", and take back",
+  "As you prefer.\nI take back wishes",
+  "As you prefer.\nI now grant",
+  "Things already stand that way",
+  "No outcome has that letter",
+  "You haven't made",
+]
+
 const vocabulary: [Str] = [
   "I wish", "for", "that", "a", "no", "the", "palace", "wish", "wishes", "1", "2", "0", "this wish",
   "next", "last", "all", "other", "cancel", "grant", "is", "not", "granted", "refused", "if",
@@ -331,7 +427,16 @@ test "no jumble of words upsets him" (lines: List<List<u8>>, noise: Text) {
   var genie = Genie()
   for line in lines {
     jumble = line.map(pick => vocabulary[Int(pick) % vocabulary.size]).join(" ")
-    for opening in ["", "I wish for ", "Cancel 1 if "] { _ = genie.hear("{opening}{jumble}") }
+    for opening in [
+      "",
+      "I wish for ",
+      "Cancel 1 if ",
+      "outcomes where ",
+      "choose ",
+      "choose a world where ",
+    ] {
+      _ = genie.hear("{opening}{jumble}")
+    }
   }
 
   expect genie.hear("I wish for {noise}")

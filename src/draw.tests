@@ -1,6 +1,6 @@
 // Draws moves that often make paradoxes, since their wishes are mostly about each other.
 import random { Rng }
-import ./model { Desire, Fact, Item, Move, Plan, Pointer, Position, Proviso, Whom }
+import ./model { Desire, Fact, Item, Move, Plan, Pointer, Position, Proviso, Request, Where, Whom }
 
 pub fn draw_move(edit rng: Rng) -> Move {
   match rng.below(14) {
@@ -14,6 +14,35 @@ pub fn draw_move(edit rng: Rng) -> Move {
     )
     6 => :withdraw_by_place(Position.all[rng.below(Position.all.size)])
     else => :wish(Plan { desire: draw_desire(edit rng), proviso: draw_proviso(edit rng) })
+  }
+}
+
+// These leave many outcomes open, and often ask about them.
+pub fn draw_choosy_move(edit rng: Rng) -> Move {
+  match rng.below(10) {
+    0 => draw_move(edit rng)
+    1..=4 => {
+      fact: Fact = if rng.chance(0.6) { :all_are(:itself, true) } else { draw_fact(edit rng) }
+      :wish(Plan { desire: :items([draw_item(edit rng)]), proviso: :single(:plain_if, fact) })
+    }
+    else => :request(draw_request(edit rng))
+  }
+}
+
+fn draw_request(edit rng: Rng) -> Request {
+  match rng.below(6) {
+    0 => :outcomes(none)
+    1 => :outcomes(draw_where(edit rng))
+    2 | 3 => :choose(rng.below(rng.between(2, 9)))
+    else => :choose_where(draw_where(edit rng))
+  }
+}
+
+fn draw_where(edit rng: Rng) -> Where {
+  match rng.below(4) {
+    0 => :both(draw_fact(edit rng), draw_fact(edit rng))
+    1 => :either(draw_fact(edit rng), draw_fact(edit rng))
+    else => :only(draw_fact(edit rng))
   }
 }
 

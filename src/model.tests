@@ -87,6 +87,10 @@ pub type Proviso = single(Hinge, Fact) | both(Fact, Fact) | either(Fact, Fact)
 pub type Desire = items(Items) | no_items(Items, Ban) | cancel(Whom) | grant(Whom)
 pub data Plan { desire: Desire, proviso: Proviso?, divider: Divider = :comma }
 
+pub type Where = only(Fact) | both(Fact, Fact) | either(Fact, Fact)
+pub type Letter = Int where 0 <= it < 9
+pub type Request = outcomes(Where?) | choose(Letter) | choose_where(Where)
+
 pub type Move =
   | wish(Plan)
   | withdraw(Number)
@@ -95,6 +99,7 @@ pub type Move =
   | yes
   | no
   | never_mind
+  | request(Request)
 
 pub fn Whom.phrase(self, amount: Str) -> Text {
   match self {
@@ -128,7 +133,39 @@ pub fn Move.line(self) -> Text {
     :yes => "yes"
     :no => "no"
     :never_mind => "never mind"
+    :request(:outcomes(none)) => "outcomes"
+    :request(:outcomes(some(condition))) => "outcomes where {condition.phrase()}"
+    :request(:choose(letter)) => "choose {"AbCdEfGhI"[letter..letter + 1]}"
+    :request(:choose_where(condition)) => "choose a world where {condition.phrase()}"
   }
+}
+
+fn Where.phrase(self) -> Text {
+  @facts().map(fact => fact.phrase()).join(if self is :both(_, _) { " and " } else { " or " })
+}
+
+fn Where.facts(self) -> List<Fact> {
+  match self {
+    :only(fact) => [fact]
+    :both(a, b) | :either(a, b) => [a, b]
+  }
+}
+
+pub fn Request.condition(self) -> Where? {
+  match self {
+    :outcomes(condition) => condition
+    :choose(_) => none
+    :choose_where(condition) => condition
+  }
+}
+
+// The wishes that the request is about, in the order that it names them.
+pub fn Request.subjects(self) -> List<Whom> {
+  condition = @condition() else return []
+  condition.facts().filter_map(fact => match fact {
+    :all_are(whom, _) | :one_is(whom, _) => some(whom)
+    :there_is(_, _) => none
+  })
 }
 
 fn Plan.list(self, each: Str, items: [Item]) -> Text {
@@ -207,6 +244,11 @@ pub fn Model.is_so(self, fact: Fact, own: Int, grants: [Bool], is_denied: Bool =
       if (fact is :all_are(_, _)) != is_denied { matching == meant.size } else { matching > 0 }
     }
   }
+}
+
+pub fn Model.meets(self, condition: Where, grants: [Bool]) -> Bool {
+  answers = condition.facts().map(fact => @is_so(fact, 0, grants))
+  if condition is :either(_, _) { answers.has(true) } else { not answers.has(false) }
 }
 
 pub fn Model.cancels(self, wish: Int, victim: Int) -> Bool {
