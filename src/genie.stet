@@ -264,6 +264,8 @@ fn Genie.list_outcomes(edit self, condition: Condition) -> List<Text> {
 }
 
 fn Genie.choose_where(edit self, condition: Condition) -> List<Text> {
+  proved require @haggle is none
+
   if first_unmade(@ledger.book, condition) is some(wish) { return [not_made(wish)] }
 
   survey = @ledger.survey(condition)
@@ -271,6 +273,8 @@ fn Genie.choose_where(edit self, condition: Condition) -> List<Text> {
 }
 
 fn Genie.move_to(edit self, take chosen: Ledger) -> List<Text> {
+  proved require @haggle is none and chosen.book == @ledger.book
+
   if chosen.grants == @ledger.grants { return ["Things already stand that way."] }
 
   @lettered = []

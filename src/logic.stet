@@ -15,6 +15,10 @@ pub spec fn meets(grants: [Bool], rule: Rule) -> Bool {
   }
 }
 
+pub spec fn meets_all(grants: [Bool], rules: [Rule]) -> Bool {
+  every rule in rules { meets(grants, rule) }
+}
+
 pub spec fn obeys(grants: [Bool], rules: [Rule], wish: Int) -> Bool {
   0 <= wish < rules.size and wish < grants.size and grants[wish] == meets(grants, rules[wish])
 }
@@ -65,6 +69,10 @@ pub fn Rule.is_met(self, grants: [Bool]) -> Bool {
 // each way is often far easier to search for than the whole. Dividing at them all would multiply
 // them.
 pub fn Rule.ways(self) -> List<List<Rule>> {
+  claim every grants: List<Bool> {
+    meets(grants, self) == any way in result { meets_all(grants, way) }
+  }
+
   demands = @demands()
   at = demands.find_max_by(demand => demand.alternatives().size) else return [demands]
   demands[at].alternatives().map(each => each.demands() + demands[..at] + demands[at + 1..])
@@ -72,11 +80,17 @@ pub fn Rule.ways(self) -> List<List<Rule>> {
 
 // Divides the rule at each "and" that isn't inside an "or".
 fn Rule.demands(self) -> List<Rule> {
+  claim every grants: List<Bool> { meets(grants, self) == meets_all(grants, result) }
+
   if self is :all_of(parts) { parts.flat_map(part => part.demands()) } else { [self] }
 }
 
 // A choice among plain verdicts is left whole, since it's easy as it is, and may have very many.
 fn Rule.alternatives(self) -> List<Rule> {
+  claim every grants: List<Bool> {
+    meets(grants, self) == any each in result { meets(grants, each) }
+  }
+
   if self is :any_of(parts) and parts.any(part => part is not :verdict(_, _)) {
     parts
   } else {
@@ -86,6 +100,10 @@ fn Rule.alternatives(self) -> List<Rule> {
 
 // The same rule for a ledger of `count` wishes, which stays the same if more are added.
 pub fn Rule.among(self, count: Size) -> Rule {
+  claim every grants: List<Bool> {
+    if count <= grants.size { meets(grants, result) == meets(grants[..count], self) }
+  }
+
   match self {
     :verdict(wish, _) => if wish < count { self } else { :any_of([]) }
     :all_of(parts) => :all_of(parts.map(part => part.among(count)))
@@ -124,13 +142,37 @@ fn answer_of_parts(parts: [Rule], known: [Bool?], decisive: Bool) -> Bool? {
   if is_open { none } else { not decisive }
 }
 
+// Given what's known, the verdicts on these wishes are enough to answer the rule.
+pub spec fn hangs_on(rule: Rule, known: [Bool?], wishes: [Size]) -> Bool {
+  every one: List<Bool> {
+    every other: List<Bool> {
+      if agrees(one, known)
+          and agrees(other, known)
+          and every wish in wishes { one.get(wish) == other.get(wish) } {
+        meets(one, rule) == meets(other, rule)
+      }
+    }
+  }
+}
+
 // Lists the undecided wishes that could still change the rule's answer.
 pub fn Rule.waits_on(self, known: [Bool?]) -> List<Size> {
+  claim hangs_on(self, known, result)
+
   if @answer(known) is not none { return [] }
 
   match self {
     :verdict(wish, _) => [wish]
-    :all_of(parts) | :any_of(parts) => parts.flat_map(part => part.waits_on(known))
+    :all_of(parts) | :any_of(parts) => {
+      var waited = List<Size>()
+      for at, part in parts {
+        invariant every each in parts[..at] { hangs_on(each, known, waited) }
+
+        waited.append(part.waits_on(known))
+      }
+
+      waited
+    }
   }
 }
 

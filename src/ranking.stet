@@ -3,13 +3,106 @@
 // newest wish on which they differ.
 part of search
 
+// A list is cut off after `count` outcomes, and at the first whose loss in `scope` reaches `limit`.
+spec data Cutoff { scope: [Int], earlier: [Bool], count: Int, limit: Int }
+
+spec fn Cutoff.loss(self, grants: [Bool]) -> Int { loss_among(@scope, grants, @earlier) }
+
+// The list has each outcome once, in order of loss, and doesn't run past the cutoff.
+spec fn Cutoff.fits(self, list: [List<Bool>]) -> Bool {
+  list.size <= @count
+    and list.all_distinct(each => each)
+    and (every each in list { @loss(each) < @limit })
+    and every later in 0..list.size {
+      every at in 0..later { @loss(list[at]) <= @loss(list[later]) }
+    }
+}
+
+// The outcome is on the list, or past the cutoff.
+spec fn Cutoff.covers(self, list: [List<Bool>], grants: List<Bool>) -> Bool {
+  list.has(grants)
+    or @loss(grants) >= @limit
+    or (list.size == @count and every each in list { @loss(each) <= @loss(grants) })
+}
+
+spec fn Search.are_firsts(self, list: [List<Bool>], known: [Bool?], cutoff: Cutoff) -> Bool {
+  cutoff.fits(list)
+    and (every each in list { @allows(each, cutoff.scope, known) })
+    and every other: List<Bool> {
+      if @allows(other, cutoff.scope, known) { cutoff.covers(list, other) }
+    }
+}
+
+// Each wish that's undecided is in `scope`.
+spec fn Search.is_whole(self, scope: [Int], known: [Bool?]) -> Bool {
+  @is_in_range(scope, known)
+    and every wish in 0..known.size { known[wish] is not none or scope.has(wish) }
+}
+
+// Whether a wish in `scope` obeys its rule depends only on the verdicts on its own side.
+spec fn Search.is_divided(self, scope: [Int], known: [Bool?], is_inside: [Bool]) -> Bool {
+  is_inside.size == known.size and every wish in scope {
+    every one: List<Bool> {
+      every other: List<Bool> {
+        if agrees(one, known)
+            and agrees(other, known)
+            and is_alike(one, other, is_inside, is_inside.get(wish) == true) {
+          obeys(one, @rules, wish) == obeys(other, @rules, wish)
+        }
+      }
+    }
+  }
+}
+
+spec fn is_alike(one: [Bool], other: [Bool], is_inside: [Bool], side: Bool) -> Bool {
+  every wish in 0..is_inside.size { is_inside[wish] != side or one.get(wish) == other.get(wish) }
+}
+
 // Returns the first `count` outcomes that meet the condition, or all of them if there are no more.
 pub fn ranked(rules: [Rule], earlier: [Bool], condition: Rule, count: Count) -> List<List<Bool>> {
+  claim result.size <= count and result.all_distinct(each => each)
+  claim every each in result { is_consistent(each, rules) and meets(each, condition) }
+  claim every later in 0..result.size {
+    every at in 0..later {
+      disturbance(result[at], earlier) <= disturbance(result[later], earlier)
+    }
+  }
+
+  // An outcome is only left off a full list, and then it's no gentler than any that's on it.
+  claim every other: List<Bool> {
+    if is_consistent(other, rules) and meets(other, condition) and not result.has(other) {
+      result.size == count
+        and every each in result { disturbance(each, earlier) <= disturbance(other, earlier) }
+    }
+  }
+
   // The search is far quicker when it may only lose a little, and that's usually enough.
+  ways = condition.ways()
   var limit = 1
   loop {
-    found = condition.ways().flat_map(demands => ranked_with(rules, earlier, demands, count, limit))
+    found = ways.flat_map(demands => ranked_with(rules, earlier, demands, count, limit))
     firsts = shortlist(all_wishes(rules), earlier, found, count, limit)
+    spec cutoff = Cutoff { scope: range_list(0, rules.size), earlier, count, limit }
+    prove every demands in ways {
+      every each in ranked_with(rules, earlier, demands, count, limit) { found.has(each) }
+    }
+
+    prove every demands in ways {
+      every other: List<Bool> {
+        if is_consistent(other, rules) and meets_all(other, demands) {
+          cutoff.covers(firsts, other)
+        }
+      }
+    } by {
+      covers_in_turn(cutoff, firsts, ranked_with(rules, earlier, demands, count, limit))
+    }
+
+    prove every other: List<Bool> {
+      if is_consistent(other, rules) and meets(other, condition) { cutoff.covers(firsts, other) }
+    }
+
+    prove every other: List<Bool> { cutoff.loss(other) <= rules.size }
+
     if firsts.size == count or limit > rules.size { return firsts }
     limit *= 2
   }
@@ -24,16 +117,52 @@ fn ranked_with(
   count: Count,
   limit: Int,
 ) -> List<List<Bool>> {
+  spec cutoff = Cutoff { scope: range_list(0, rules.size), earlier, count, limit }
+  claim result.all_distinct(each => each)
+  claim every each in result { is_consistent(each, rules) and meets_all(each, demands) }
+  claim every other: List<Bool> {
+    if is_consistent(other, rules) and meets_all(other, demands) { cutoff.covers(result, other) }
+  }
+
   extended = (rules + demands).map(rule => rule.among(rules.size))
   search = Search { rules: extended, hoped: List.filled(extended.size, true), earlier }
   known = List.filled_by(extended.size, wish => if wish < rules.size { none } else { some(true) })
-  search.firsts(all_wishes(extended), known, count, limit).map(grants => copy grants[..rules.size])
+  firsts = search.firsts(all_wishes(extended), known, count, limit)
+  outcomes = firsts.map(grants => copy grants[..rules.size])
+
+  spec scope = range_list(0, extended.size)
+  spec wide = Cutoff { scope, earlier, count, limit }
+  prove every grants: List<Bool> {
+    if agrees(grants, known) {
+      grants == padded(grants[..rules.size], demands.size)
+        and wide.loss(grants) == cutoff.loss(grants[..rules.size])
+        and search.allows(grants, scope, known)
+          == (is_consistent(grants[..rules.size], rules)
+            and meets_all(grants[..rules.size], demands))
+    }
+  } by {
+    demands_are_wishes(search, rules, demands, known, grants)
+    padding_loses_nothing(grants, earlier, rules.size)
+  }
+
+  prove every other: List<Bool> {
+    if is_consistent(other, rules) and meets_all(other, demands) { cutoff.covers(outcomes, other) }
+  } by {
+    spec grants = padded(other, demands.size)
+    prove agrees(grants, known) and grants[..rules.size] == other
+    prove wide.covers(firsts, grants)
+  }
+
+  outcomes
 }
 
 pub type Count = Int where it >= 1
 
-// Lists the first outcomes that lose less than `limit`. Each undecided wish has to be in `scope`.
+// Lists the first outcomes that lose less than `limit`.
 fn Search.firsts(self, scope: [Int], given: [Bool?], count: Count, limit: Int) -> List<List<Bool>> {
+  proved require @is_whole(scope, given)
+  claim @are_firsts(result, given, Cutoff { scope, earlier: @earlier, count, limit })
+
   known = @deduce(scope, given) else return []
   draft = @draft(scope, known)
   if @loss(scope, draft) >= limit { return [] }
@@ -59,11 +188,30 @@ fn Search.firsts(self, scope: [Int], given: [Bool?], count: Count, limit: Int) -
     limit
   }
 
-  shortlist(scope, @earlier, granting + @firsts(scope, supposed, count, to_beat), count, limit)
+  refusing = @firsts(scope, supposed, count, to_beat)
+  spec (granted, refused) = (granting, refusing)
+  firsts = shortlist(scope, @earlier, granting + refusing, count, limit)
+
+  spec cutoff = Cutoff { scope, earlier: @earlier, count, limit }
+  proof covers_in_turn(cutoff, firsts, granted)
+  proof covers_in_turn(cutoff, firsts, refused)
+  prove every other: List<Bool> {
+    if cutoff.loss(other) >= to_beat { cutoff.covers(granted, other) }
+  }
+
+  prove every other: List<Bool> {
+    if @allows(other, scope, known) {
+      cutoff.covers(granted, other) or cutoff.covers(refused, other)
+    }
+  }
+
+  firsts
 }
 
 // Says whether either verdict on the wish would leave more than one tangle.
 fn Search.cuts(self, scope: [Int], known: [Bool?], wish: Int) -> Bool {
+  proved require @is_in_range(scope, known)
+
   [false, true].all(verdict => {
     var supposed = copy known
     supposed[wish] = verdict
@@ -73,6 +221,8 @@ fn Search.cuts(self, scope: [Int], known: [Bool?], wish: Int) -> Bool {
 
 // Marks half of the tangles that still have a verdict to decide, if there's more than one.
 fn Search.halve(self, scope: [Int], known: [Bool?]) -> List<Bool>? {
+  claim if result is some(is_inside) { @is_divided(scope, known, is_inside) }
+
   labels = @tangle_labels(scope, known)
   var open = scope.filter(wish => known[wish] is none).map(wish => labels[wish]).sorted()
   open.dedup()
@@ -97,48 +247,122 @@ fn Search.firsts_of_halves(
   count: Count,
   limit: Int,
 ) -> List<List<Bool>> {
+  proved require @is_whole(scope, known) and @is_divided(scope, known, is_inside)
+  claim @are_firsts(result, known, Cutoff { scope, earlier: @earlier, count, limit })
+
   inside = scope.filter(wish => is_inside[wish])
   outside = scope.filter(wish => not is_inside[wish])
+  (inner, outer) = (set_aside(known, outside), set_aside(known, inside))
 
   spent = @loss(outside, @draft(outside, known))
-  insides = @firsts(inside, set_aside(known, outside), count, limit - spent)
-  best = insides.first() else return []
-  outsides = @firsts(outside, set_aside(known, inside), count, limit - @loss(inside, best))
+  insides = @firsts(inside, inner, count, limit - spent)
 
-  wholes = insides.flat_map(first => outsides.map(second => joined(first, second, outside)))
-  shortlist(scope, @earlier, wholes, count, limit)
+  spec cutoff = Cutoff { scope, earlier: @earlier, count, limit }
+  spec halves = Halves { scope, known, is_inside, inside, outside, inner, outer }
+  prove @has_halves(halves)
+  prove every other: List<Bool> {
+    if @allows(other, scope, known) and cutoff.loss(other) < limit { insides.size > 0 }
+  } by {
+    comes_apart(self, halves, other)
+    prove spent <= loss_among(outside, other, @earlier)
+  }
+
+  best = insides.first() else return []
+  outsides = @firsts(outside, outer, count, limit - @loss(inside, best))
+
+  wholes = pairings(insides, outsides, outside)
+  firsts = shortlist(scope, @earlier, wholes, count, limit)
+
+  prove every first in insides {
+    every second in outsides { @allows(blend(first, second, outside), scope, known) }
+  } by {
+    goes_together(self, halves, first, second)
+  }
+
+  prove every each in wholes { @allows(each, scope, known) }
+  prove every first in insides {
+    every second in outsides { wholes.has(blend(first, second, outside)) }
+  }
+
+  prove every other: List<Bool> {
+    if @allows(other, scope, known) { cutoff.covers(firsts, other) }
+  } by {
+    prove spent <= loss_among(outside, other, @earlier)
+    covers_the_whole(self, halves, cutoff, spent, insides, outsides, firsts, other)
+  }
+
+  firsts
 }
 
 // Gives a verdict to each of the wishes that has none, so that the search leaves them alone.
 fn set_aside(known: [Bool?], wishes: [Int]) -> List<Bool?> {
+  claim is_set_aside(result, known, wishes)
+
   var decided = copy known
   for wish in wishes { decided[wish] = known[wish] else true }
   decided
 }
 
+spec fn is_set_aside(decided: [Bool?], known: [Bool?], wishes: [Int]) -> Bool {
+  decided.size == known.size and every wish in 0..known.size {
+    decided[wish] == if wishes.has(wish) { some(known[wish] else true) } else { known[wish] }
+  }
+}
+
+fn pairings(firsts: [List<Bool>], seconds: [List<Bool>], wishes: [Int]) -> List<List<Bool>> {
+  claim every grants: List<Bool> {
+    result.has(grants) == any first in firsts {
+      any second in seconds { grants == blend(first, second, wishes) }
+    }
+  }
+
+  firsts.flat_map(first => seconds.map(second => joined(first, second, wishes)))
+}
+
 // Has the verdicts of `second` on these wishes, and those of `first` on the rest.
 fn joined(first: [Bool], second: [Bool], wishes: [Int]) -> List<Bool> {
+  claim result == blend(first, second, wishes)
+
   var grants = copy first
   for wish in wishes { grants[wish] = second[wish] }
   grants
+}
+
+spec fn blend(first: [Bool], second: [Bool], wishes: [Int]) -> List<Bool> {
+  range_list(0, first.size)
+    .map(wish => if wishes.has(wish) { second.get(wish) == true } else { first[wish] })
 }
 
 // Puts outcomes that only differ within `scope` in order, and keeps the first of them, each once.
 fn shortlist(
   scope: [Int],
   earlier: [Bool],
-  take outcomes: List<List<Bool>>,
+  candidates: [List<Bool>],
   count: Count,
   limit: Int,
 ) -> List<List<Bool>> {
+  spec cutoff = Cutoff { scope, earlier, count, limit }
+  claim cutoff.fits(result) and every each in result { candidates.has(each) }
+  claim every each in candidates { cutoff.covers(result, each) }
+
   newest_first = scope.reversed()
-  outcomes.retain(grants => loss(scope, grants, earlier) < limit)
-  outcomes.sort_by(
-    grants => (loss(scope, grants, earlier), newest_first.map(wish => not grants[wish]))
-  )
+  var outcomes = candidates.filter(grants => loss(scope, grants, earlier) < limit)
+  outcomes.sort_by(grants => newest_first.map(wish => not grants[wish]))
+  outcomes.sort_by_int(grants => loss(scope, grants, earlier))  // Ties keep their order.
+
+  prove every later in 0..outcomes.size {
+    every at in 0..later { cutoff.loss(outcomes[at]) <= cutoff.loss(outcomes[later]) }
+  }
 
   var firsts = List<List<Bool>>()
-  for grants in outcomes {
+  for done, grants in outcomes {
+    invariant cutoff.fits(firsts) and every each in firsts { outcomes[..done].has(each) }
+    invariant every each in firsts {
+      every at in done..outcomes.size { cutoff.loss(each) <= cutoff.loss(outcomes[at]) }
+    }
+
+    invariant every each in outcomes[..done] { cutoff.covers(firsts, each) }
+
     if firsts.size < count { firsts.push_unique(grants) }
   }
 

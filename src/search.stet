@@ -1,9 +1,9 @@
 // Finds a consistent set of grants. That's as hard as satisfiability, so the search starts from
 // the outcome that it would like, and only guesses where that breaks a rule.
-part ranking
+part ranking, ranking_proofs
 
 import graph
-import ./logic { Rule, agrees, is_consistent, is_paradox, narrows, obeys }
+import ./logic { Rule, agrees, is_consistent, is_paradox, meets, meets_all, narrows, obeys }
 
 // How many of the earlier grants an outcome takes back.
 pub spec fn disturbance(grants: [Bool], earlier: [Bool]) -> Int {
@@ -110,7 +110,11 @@ spec fn Search.is_best(self, found: List<Bool>?, scope: [Int], known: [Bool?], l
     }
 }
 
-fn Search.loss(self, scope: [Int], grants: [Bool]) -> Int { loss(scope, grants, @earlier) }
+fn Search.loss(self, scope: [Int], grants: [Bool]) -> Int {
+  claim result == loss_among(scope, grants, @earlier)
+
+  loss(scope, grants, @earlier)
+}
 
 fn loss(scope: [Int], grants: [Bool], earlier: [Bool]) -> Int {
   claim result == loss_among(scope, grants, earlier)
@@ -175,6 +179,8 @@ fn Search.tangle_around(self, start: Int, scope: [Int], known: [Bool?]) -> List<
 
 // Gives each wish a label, which is the same for those that are linked.
 fn Search.tangle_labels(self, scope: [Int], known: [Bool?]) -> List<Size> {
+  claim result.size == known.size
+
   var tangles = graph.UnionFind.new()
   for wish in scope {
     for other in @rules[wish].waits_on(known) { _ = tangles.union(wish, other) }
