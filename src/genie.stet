@@ -1,7 +1,7 @@
 // The conversation: the genie hears a line, and answers with some.
 import ./command { Command, read_command }
 import ./haggle { Haggle, is_loss }
-import ./ledger { Book, Ledger }
+import ./ledger { Book, Ledger, Survey }
 import ./meaning { is_fair }
 import ./parse { Problem }
 import ./phrases { name, names }
@@ -51,6 +51,7 @@ pub type Genie {
 }
   claim if @haggle is some(haggle) { haggle.is_priced_for(@ledger) }
   claim every other in @lettered { other.book == @ledger.book }
+  claim @haggle is none or @lettered.is_empty()
 
 const nothing_to_haggle = "We aren't haggling over anything just now. What do you wish?"
 const no_outcome_yet = "There is no consistent outcome until we're rid of the paradox."
@@ -76,6 +77,11 @@ pub fn Genie.hear(edit self, line: Str) -> List<Text> {
 
   // Each name in a new banishment fits something that a wish in play asks for, or he tells me.
   claim every read_command(_, _) returned command { is_candid((old self).book(), command, result) }
+
+  // His lists are true and complete, and I get the outcome that I choose.
+  claim every read_command(_, _) returned command {
+    honors_choices(old self, command, self, result)
+  }
 
   // Unless I choose the outcome, he takes back no more grants than he has to. A new haggle starts
   // with his best offer.
@@ -146,6 +152,47 @@ spec fn is_candid(book: Book, command: Command, reply: [Text]) -> Bool {
   }
 }
 
+spec fn honors_choices(before: Genie, command: Command, after: Genie, reply: [Text]) -> Bool {
+  ledger = before.ledger
+  match command {
+    :outcomes(_) | :choose(_) | :choose_where(_) if before.haggle is not none => after == before
+    :outcomes(condition) | :choose_where(condition)
+      if not ledger.outcome().has_verdicts_for(condition) => after == before
+    // The letters stand for the very outcomes that he has shown.
+    :outcomes(condition) => any survey: Survey {
+      survey.is_true_of(ledger, condition)
+        and reply == report.outcomes(ledger, condition, survey)
+        and after.lettered == if survey.listed.is_empty() { before.lettered } else { survey.listed }
+    }
+    :choose(letter) =>
+      after.ledger == (before.lettered.get(letter) else ledger) and has_fresh_letters(before, after)
+    :choose_where(condition) =>
+      is_cheapest_way(ledger, condition, after.ledger) and has_fresh_letters(before, after)
+    else => has_fresh_letters(before, after)
+  }
+}
+
+// The letters keep their meaning until they lapse, which they do once a wish or a grant changes.
+spec fn has_fresh_letters(before: Genie, after: Genie) -> Bool {
+  after.lettered.is_empty()
+    or (after.lettered == before.lettered
+      and after.ledger == before.ledger
+      and after.book() == before.book())
+}
+
+// If any outcome meets the condition, `after` does, at the least cost. Otherwise nothing changes.
+spec fn is_cheapest_way(before: Ledger, condition: Condition, after: Ledger) -> Bool {
+  (after == before
+      or (before.book.allows(after.grants, condition)
+        and not before.book.allows(before.grants, condition)))
+    and every other: List<Bool> {
+      if before.book.allows(other, condition) {
+        before.book.allows(after.grants, condition)
+          and disturbance(after.grants, before.grants) <= disturbance(other, before.grants)
+      }
+    }
+}
+
 spec fn is_considerate(before: Genie, after: Genie) -> Bool {
   if after.haggle is some(haggle) {
     haggle.book == before.book() or haggle.is_at_best_offer()
@@ -163,6 +210,7 @@ fn Genie.obey(edit self, command: Command) -> List<Text> {
   claim keeps_faith(old self, command, self)
   claim command is :choose(_) | :choose_where(_) or is_considerate(old self, self)
   claim is_candid((old self).book(), command, result)
+  claim honors_choices(old self, command, self, result)
 
   match command {
     :wish(wish) => @enter(wish)
@@ -211,6 +259,7 @@ fn Genie.enter(edit self, wish: Wish) -> List<Text> {
 
 fn Genie.withdraw(edit self, wishes: [Size]) -> List<Text> {
   claim keeps_faith(old self, :withdraw(wishes), self) and is_considerate(old self, self)
+  claim has_fresh_letters(old self, self)
 
   // It's the very book that an offer was priced with, so it settles in the same way.
   claim if wishes is [wish] and (old self).book().active.has(wish) {
@@ -256,6 +305,8 @@ fn Genie.explain(self, asked: [Size]) -> List<Text> {
 }
 
 fn Genie.list_outcomes(edit self, condition: Condition) -> List<Text> {
+  proved require @haggle is none
+
   if first_unmade(@ledger.book, condition) is some(wish) { return [not_made(wish)] }
 
   survey = @ledger.survey(condition)
@@ -307,6 +358,7 @@ spec fn has_settled(before: Genie, after: Genie) -> Bool {
 // Adopts a changed book if it can be settled, and otherwise haggles over it.
 fn Genie.consider(edit self, book: Book) -> List<Text> {
   claim @book() == book and has_settled(old self, self) and is_considerate(old self, self)
+  claim @lettered.is_empty()
 
   @lettered = []
   earlier = @haggle.take()

@@ -61,6 +61,12 @@ pub fn Condition.opposite(self) -> Condition {
 
 // The wishes that the condition names one by one, in the order that it names them.
 pub fn Condition.named_wishes(self) -> List<Size> {
+  claim every outcome: Outcome {
+    if every wish in outcome.active { wish < outcome.grants.size } {
+      outcome.has_verdicts_for(self) == every wish in result { wish < outcome.grants.size }
+    }
+  }
+
   match self {
     :verdict(wish, _) => [wish]
     :each_in(_, _) | :some_in(_, _) | :exists(_, _) => []
