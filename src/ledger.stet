@@ -150,7 +150,6 @@ pub fn Ledger.survey(self, condition: Condition) -> Survey {
     }
   }
 
-  prove every grants in ranked { found.has(grants) }
   proof pigeonhole(ranked, grants => grants, found)
 
   var listed = List<Ledger>()

@@ -97,12 +97,6 @@ pub fn ranked(rules: [Rule], earlier: [Bool], condition: Rule, count: Count) -> 
       covers_in_turn(cutoff, firsts, ranked_with(rules, earlier, demands, count, limit))
     }
 
-    prove every other: List<Bool> {
-      if is_consistent(other, rules) and meets(other, condition) { cutoff.covers(firsts, other) }
-    }
-
-    prove every other: List<Bool> { cutoff.loss(other) <= rules.size }
-
     if firsts.size == count or limit > rules.size { return firsts }
     limit *= 2
   }
@@ -195,15 +189,6 @@ fn Search.firsts(self, scope: [Int], given: [Bool?], count: Count, limit: Int) -
   spec cutoff = Cutoff { scope, earlier: @earlier, count, limit }
   proof covers_in_turn(cutoff, firsts, granted)
   proof covers_in_turn(cutoff, firsts, refused)
-  prove every other: List<Bool> {
-    if cutoff.loss(other) >= to_beat { cutoff.covers(granted, other) }
-  }
-
-  prove every other: List<Bool> {
-    if @allows(other, scope, known) {
-      cutoff.covers(granted, other) or cutoff.covers(refused, other)
-    }
-  }
 
   firsts
 }

@@ -37,16 +37,6 @@ proof fn demands_are_wishes(
   prove every at in 0..demands.size {
     obeys(grants, search.rules, rules.size + at) == meets(grants[..rules.size], demands[at])
   }
-
-  prove every wish in 0..rules.size {
-    obeys(grants, search.rules, wish) == obeys(grants[..rules.size], rules, wish)
-  }
-
-  prove search.allows(grants, range_list(0, known.size), known)
-    == every wish in 0..known.size { obeys(grants, search.rules, wish) }
-  prove every wish in rules.size..known.size {
-    obeys(grants, search.rules, wish) == meets(grants[..rules.size], demands[wish - rules.size])
-  }
 }
 
 proof fn padding_loses_nothing(grants: [Bool], earlier: [Bool], size: Int) {
@@ -54,8 +44,6 @@ proof fn padding_loses_nothing(grants: [Bool], earlier: [Bool], size: Int) {
   claim disturbance(grants, earlier) == disturbance(grants[..size], earlier)
 
   prove loss_among(range_list(size, grants.size), grants, earlier) == 0
-  prove loss_among(range_list(0, size), grants, earlier)
-    == loss_among(range_list(0, size), grants[..size], earlier)
 }
 
 // A scope that's divided in two. `inner` is what's known while the inside is searched, and `outer`
@@ -188,7 +176,6 @@ proof fn covers_the_whole(
     }
 
     covers_in_turn(cutoff, firsts, row)
-    prove cutoff.covers(row, grants)
   } else if not outsides.has(second) {
     spec row = outsides.map(each => blend(insides[0], each, halves.outside))
     prove every at in 0..row.size {
@@ -198,6 +185,5 @@ proof fn covers_the_whole(
     }
 
     covers_in_turn(cutoff, firsts, row)
-    prove cutoff.covers(row, grants)
   }
 }
