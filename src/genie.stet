@@ -109,12 +109,8 @@ spec fn keeps_faith(before: Genie, command: Command, after: Genie) -> Bool {
         after == before
     // "The first" could as well be the first that he has listed, or offered.
     :withdraw_by_place(_) if before.haggle is not none => after == before
-    :withdraw(wishes) | :withdraw_this(wishes) | :withdraw_by_place(wishes) => if is_all_active(
-      was, wishes,
-    ) {
-      has_lost_only(was, wishes, now)
-    } else {
-      after == before
+    :withdraw(wishes) | :withdraw_this(wishes) | :withdraw_by_place(wishes) => {
+      if is_all_active(was, wishes) { has_lost_only(was, wishes, now) } else { after == before }
     }
     :yes => if before.haggle is some(haggle) {
       has_lost_only(was, [haggle.proposed()], now) and match haggle.price() {

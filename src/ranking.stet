@@ -3,60 +3,7 @@
 // newest wish on which they differ.
 part of search
 
-// A list is cut off after `count` outcomes, and at the first whose loss in `scope` reaches `limit`.
-spec data Cutoff { scope: [Int], earlier: [Bool], count: Int, limit: Int }
-
-spec fn Cutoff.loss(self, grants: [Bool]) -> Int { loss_among(@scope, grants, @earlier) }
-
-// The list has each outcome once, in order of loss, and doesn't run past the cutoff.
-spec fn Cutoff.fits(self, list: [List<Bool>]) -> Bool {
-  list.size <= @count
-    and list.all_distinct(each => each)
-    and (every each in list { @loss(each) < @limit })
-    and every later in 0..list.size {
-      every at in 0..later { @loss(list[at]) <= @loss(list[later]) }
-    }
-}
-
-// The outcome is on the list, or past the cutoff.
-spec fn Cutoff.covers(self, list: [List<Bool>], grants: List<Bool>) -> Bool {
-  list.has(grants)
-    or @loss(grants) >= @limit
-    or (list.size == @count and every each in list { @loss(each) <= @loss(grants) })
-}
-
-spec fn Search.are_firsts(self, list: [List<Bool>], known: [Bool?], cutoff: Cutoff) -> Bool {
-  cutoff.fits(list)
-    and (every each in list { @allows(each, cutoff.scope, known) })
-    and every other: List<Bool> {
-      if @allows(other, cutoff.scope, known) { cutoff.covers(list, other) }
-    }
-}
-
-// Each wish that's undecided is in `scope`.
-spec fn Search.is_whole(self, scope: [Int], known: [Bool?]) -> Bool {
-  @is_in_range(scope, known)
-    and every wish in 0..known.size { known[wish] is not none or scope.has(wish) }
-}
-
-// Whether a wish in `scope` obeys its rule depends only on the verdicts on its own side.
-spec fn Search.is_divided(self, scope: [Int], known: [Bool?], is_inside: [Bool]) -> Bool {
-  is_inside.size == known.size and every wish in scope {
-    every one: List<Bool> {
-      every other: List<Bool> {
-        if agrees(one, known)
-            and agrees(other, known)
-            and is_alike(one, other, is_inside, is_inside.get(wish) == true) {
-          obeys(one, @rules, wish) == obeys(other, @rules, wish)
-        }
-      }
-    }
-  }
-}
-
-spec fn is_alike(one: [Bool], other: [Bool], is_inside: [Bool], side: Bool) -> Bool {
-  every wish in 0..is_inside.size { is_inside[wish] != side or one.get(wish) == other.get(wish) }
-}
+pub type Count = Int where it >= 1
 
 // Returns the first `count` outcomes that meet the condition, or all of them if there are no more.
 pub fn ranked(rules: [Rule], earlier: [Bool], condition: Rule, count: Count) -> List<List<Bool>> {
@@ -76,12 +23,14 @@ pub fn ranked(rules: [Rule], earlier: [Bool], condition: Rule, count: Count) -> 
     }
   }
 
-  // The search is far quicker when it may only lose a little, and that's usually enough.
   ways = condition.ways()
+
+  // The search is far quicker when it may only lose a little, and that's usually enough.
   var limit = 1
   loop {
     found = ways.flat_map(demands => ranked_with(rules, earlier, demands, count, limit))
     firsts = shortlist(all_wishes(rules), earlier, found, count, limit)
+
     spec cutoff = Cutoff { scope: range_list(0, rules.size), earlier, count, limit }
     prove every demands in ways {
       every each in ranked_with(rules, earlier, demands, count, limit) { found.has(each) }
@@ -149,8 +98,6 @@ fn ranked_with(
 
   outcomes
 }
-
-pub type Count = Int where it >= 1
 
 // Lists the first outcomes that lose less than `limit`.
 fn Search.firsts(self, scope: [Int], given: [Bool?], count: Count, limit: Int) -> List<List<Bool>> {
@@ -237,8 +184,9 @@ fn Search.firsts_of_halves(
 
   inside = scope.filter(wish => is_inside[wish])
   outside = scope.filter(wish => not is_inside[wish])
-  (inner, outer) = (set_aside(known, outside), set_aside(known, inside))
 
+  // While one half is searched, the other is set aside, and taken to lose as little as it could.
+  (inner, outer) = (set_aside(known, outside), set_aside(known, inside))
   spent = @loss(outside, @draft(outside, known))
   insides = @firsts(inside, inner, count, limit - spent)
 
@@ -288,12 +236,7 @@ fn set_aside(known: [Bool?], wishes: [Int]) -> List<Bool?> {
   decided
 }
 
-spec fn is_set_aside(decided: [Bool?], known: [Bool?], wishes: [Int]) -> Bool {
-  decided.size == known.size and every wish in 0..known.size {
-    decided[wish] == if wishes.has(wish) { some(known[wish] else true) } else { known[wish] }
-  }
-}
-
+// Joins each of the `firsts` with each of the `seconds`.
 fn pairings(firsts: [List<Bool>], seconds: [List<Bool>], wishes: [Int]) -> List<List<Bool>> {
   claim every grants: List<Bool> {
     result.has(grants) == any first in firsts {
@@ -311,11 +254,6 @@ fn joined(first: [Bool], second: [Bool], wishes: [Int]) -> List<Bool> {
   var grants = copy first
   for wish in wishes { grants[wish] = second[wish] }
   grants
-}
-
-spec fn blend(first: [Bool], second: [Bool], wishes: [Int]) -> List<Bool> {
-  range_list(0, first.size)
-    .map(wish => if wishes.has(wish) { second.get(wish) == true } else { first[wish] })
 }
 
 // Puts outcomes that only differ within `scope` in order, and keeps the first of them, each once.

@@ -1,5 +1,71 @@
-// The lemmas behind the claims in ranking.stet.
+// The terms and lemmas behind the claims in ranking.stet.
 part of search
+
+// A list is cut off after `count` outcomes, and at the first whose loss in `scope` reaches `limit`.
+spec data Cutoff { scope: [Int], earlier: [Bool], count: Int, limit: Int }
+
+spec fn Cutoff.loss(self, grants: [Bool]) -> Int { loss_among(@scope, grants, @earlier) }
+
+// The list has each outcome once, in order of loss, and doesn't run past the cutoff.
+spec fn Cutoff.fits(self, list: [List<Bool>]) -> Bool {
+  list.size <= @count
+    and list.all_distinct(each => each)
+    and (every each in list { @loss(each) < @limit })
+    and every later in 0..list.size {
+      every at in 0..later { @loss(list[at]) <= @loss(list[later]) }
+    }
+}
+
+// The outcome is on the list, or past the cutoff.
+spec fn Cutoff.covers(self, list: [List<Bool>], grants: List<Bool>) -> Bool {
+  list.has(grants)
+    or @loss(grants) >= @limit
+    or (list.size == @count and every each in list { @loss(each) <= @loss(grants) })
+}
+
+spec fn Search.are_firsts(self, list: [List<Bool>], known: [Bool?], cutoff: Cutoff) -> Bool {
+  cutoff.fits(list)
+    and (every each in list { @allows(each, cutoff.scope, known) })
+    and every other: List<Bool> {
+      if @allows(other, cutoff.scope, known) { cutoff.covers(list, other) }
+    }
+}
+
+// Each wish that's undecided is in `scope`.
+spec fn Search.is_whole(self, scope: [Int], known: [Bool?]) -> Bool {
+  @is_in_range(scope, known)
+    and every wish in 0..known.size { known[wish] is not none or scope.has(wish) }
+}
+
+// Whether a wish in `scope` obeys its rule depends only on the verdicts on its own side.
+spec fn Search.is_divided(self, scope: [Int], known: [Bool?], is_inside: [Bool]) -> Bool {
+  is_inside.size == known.size and every wish in scope {
+    every one: List<Bool> {
+      every other: List<Bool> {
+        if agrees(one, known)
+            and agrees(other, known)
+            and is_alike(one, other, is_inside, is_inside.get(wish) == true) {
+          obeys(one, @rules, wish) == obeys(other, @rules, wish)
+        }
+      }
+    }
+  }
+}
+
+spec fn is_alike(one: [Bool], other: [Bool], is_inside: [Bool], side: Bool) -> Bool {
+  every wish in 0..is_inside.size { is_inside[wish] != side or one.get(wish) == other.get(wish) }
+}
+
+spec fn is_set_aside(decided: [Bool?], known: [Bool?], wishes: [Int]) -> Bool {
+  decided.size == known.size and every wish in 0..known.size {
+    decided[wish] == if wishes.has(wish) { some(known[wish] else true) } else { known[wish] }
+  }
+}
+
+spec fn blend(first: [Bool], second: [Bool], wishes: [Int]) -> List<Bool> {
+  range_list(0, first.size)
+    .map(wish => if wishes.has(wish) { second.get(wish) == true } else { first[wish] })
+}
 
 // A list that covers the whole of another also covers whatever that one does.
 proof fn covers_in_turn(cutoff: Cutoff, list: [List<Bool>], other: [List<Bool>]) {
