@@ -30,6 +30,28 @@ Some pairs to try, each on a fresh ledger:
 | `I wish for a cat unless there is a mouse` | `I wish for a mouse if there is a cat` | Another, with fur |
 | `Refuse this wish` | `Cancel wish 1` | A paradox, and a wish that gets you out of it |
 
+## The other outcomes
+After `I wish for a cat unless there is a dog` and `I wish for a dog unless there is a cat`, you have
+the cat. You can have the dog without changing a wish.
+
+    outcomes
+      There are 2 consistent outcomes.
+        A: As things stand. Around you: a cat.
+        B: I would grant wish 2, and take back wish 1. Around you: a dog.
+      (Say "choose" and a letter.)
+
+| Say | And he |
+|-|-|
+| `outcomes` | Lists up to eight: the present one, and then those that take back the fewest grants |
+| `outcomes where there is a dog` | Lists only those that meet the condition |
+| `choose B` | Moves to that outcome of his latest list |
+| `choose a world where there is a dog` | Moves to the first that `outcomes where` would list |
+
+None of these uses a number, or changes anything in a haggle. A condition is anything that may follow
+"if", but it belongs to no wish, so it can't speak of this wish, the next, or earlier, later or other
+wishes. Letters lapse once a wish is made or withdrawn, or a choice changes the grants. He treats the
+grants that you choose as his own, and disturbs them as little as he can.
+
 ## His rules
 - A wish is granted exactly when its condition is met and no granted wish cancels it. A wish for
   no palace and no camel cancels every wish for either, earlier or later.
@@ -85,7 +107,8 @@ follows them. For every ledger, it's **proved** that:
   cancels aren't, whether by number or as "all earlier wishes" and the like. A withdrawn wish is
   never granted. A wish for things is granted if its condition is met and no granted wish cancels
   it.
-- No consistent outcome takes back fewer earlier grants than the one that he picks.
+- No consistent outcome takes back fewer earlier grants than the one that he picks. One that you
+  choose may take back more.
 - The wishes that he finds could go either way are exactly the ones that could.
 - The wishes that he finds for a paradox are one with all the others withdrawn, and stop being one
   if any one of them is withdrawn too.
@@ -111,6 +134,16 @@ For every conversation, it's **proved** that:
 - If any names in a new banishment fit nothing that a wish in play asks for, he follows the
   read-back with a line about just those names. Its wording is only tested, and so is his leaving it
   out at other times.
+- He lists only consistent outcomes that meet your condition, each once, and finds that there are
+  more exactly when he leaves any out. Then he lists eight. The present outcome comes first if it
+  qualifies, the rest are in order of how many grants they take back, and none that's left out takes
+  back fewer.
+- `choose B` gives you exactly the second outcome of his latest list, or changes nothing if there's
+  none or the letters have lapsed. They do lapse when a wish or a grant changes.
+- `choose a world where` gives you an outcome that meets your condition, and none that does takes
+  back fewer grants. It changes no grant if there's no such outcome, or you already have one.
+- `outcomes` and `choose` change no wish, and `outcomes` changes no grant. They change nothing at all
+  in a haggle, or if their condition names a wish that you haven't made.
 - A line that he can't read changes nothing and uses no number.
 
 The proofs begin once a line has been read, and end before his answer is put into words. These are
@@ -119,18 +152,23 @@ only **tested**:
   one` or `withdraw the first one`, which wish is "the previous" one, and which things answer to a
   name.
 - His words: that he reads a wish back as it was meant, and tells you the verdicts, the world, the
-  paradox and the offer that he has worked out.
+  paradox, the offer and the outcomes that he has worked out, each under its own letter.
 - That each reason is true and is enough for its verdict, and that each step of a walk around a
   paradox follows, with a contradiction at the end of every road.
 - That he never blames wishes that stand together and have nothing to do with the rest.
-- That a tie goes to the new wish.
+- That a tie goes to the new wish, and in a list to the outcome that grants the newest wish.
+- That letters don't lapse sooner than they should.
 - That he also offers a new wish that set a paradox loose, and that `no` goes through every offer.
 
 Thousands of random conversations, of up to seven wishes, are compared with a model that tries every
-set of grants. They take up each offer, and check each reason and each step of each walk. Names,
-rarer wordings and reading a wish back have tests of their own.
+set of grants. They take up each offer, and check each reason, each step of each walk, each list and
+each choice. Names, rarer wordings and reading a wish back have tests of their own.
 
 It isn't proved that he always answers, or how soon. Ledgers of a thousand wishes in chains, circles
 and pairs take under a second for each answer, or a few if they hold two paradoxes at once. But the
 problem is as hard as satisfiability, so fifty wishes that are tied into a single knot, with several
 conditions each, can make him think for minutes or more.
+
+With 500 pairs of wishes that cancel each other, `outcomes` and `choose` take a few hundredths of a
+second, or a few seconds if the condition has hundreds of parts. A condition can tie wishes into a
+knot too, if it has many "or"s that share them.
