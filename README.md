@@ -31,8 +31,8 @@ Some pairs to try, each on a fresh ledger:
 | `Refuse this wish` | `Cancel wish 1` | A paradox, and a wish that gets you out of it |
 
 ## The other outcomes
-After `I wish for a cat unless there is a dog` and `I wish for a dog unless there is a cat`, you have
-the cat. You can have the dog without changing a wish.
+After `I wish for a cat unless there is a dog` and `I wish for a dog unless there is a cat`, you
+have the cat. You can have the dog without changing a wish.
 
     outcomes
       There are 2 consistent outcomes.
@@ -42,15 +42,15 @@ the cat. You can have the dog without changing a wish.
 
 | Say | And he |
 |-|-|
-| `outcomes` | Lists up to eight: the present one, and then those that take back the fewest grants |
+| `outcomes` | Lists up to eight: the present one, then those that take back the fewest grants |
 | `outcomes where there is a dog` | Lists only those that meet the condition |
 | `choose B` | Moves to that outcome of his latest list |
 | `choose a world where there is a dog` | Moves to the first that `outcomes where` would list |
 
-None of these uses a number, or changes anything in a haggle. A condition is anything that may follow
-"if", but it belongs to no wish, so it can't speak of this wish, the next, or earlier, later or other
-wishes. Letters lapse once a wish is made or withdrawn, or a choice changes the grants. He treats the
-grants that you choose as his own, and disturbs them as little as he can.
+None of these uses a number, or changes anything in a haggle. A condition is anything that may
+follow "if", but it belongs to no wish, so it can't speak of this wish, the next, or earlier, later
+or other wishes. Letters lapse once a wish is made or withdrawn, or a choice changes the grants. He
+treats the grants that you choose as his own, and disturbs them as little as he can.
 
 ## His rules
 - A wish is granted exactly when its condition is met and no granted wish cancels it. A wish for
@@ -142,8 +142,8 @@ For every conversation, it's **proved** that:
   none or the letters have lapsed. They do lapse when a wish or a grant changes.
 - `choose a world where` gives you an outcome that meets your condition, and none that does takes
   back fewer grants. It changes no grant if there's no such outcome, or you already have one.
-- `outcomes` and `choose` change no wish, and `outcomes` changes no grant. They change nothing at all
-  in a haggle, or if their condition names a wish that you haven't made.
+- `outcomes` and `choose` change no wish, and `outcomes` changes no grant. They change nothing at
+  all in a haggle, or if their condition names a wish that you haven't made.
 - A line that he can't read changes nothing and uses no number.
 
 The proofs begin once a line has been read, and end before his answer is put into words. These are
