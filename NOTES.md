@@ -1,11 +1,13 @@
 # Notes
 
 ## Open questions about the spec
-- **Is "There is no consistent outcome where ..." a list?** He takes it not to be, so the letters of
-  the list before it can still be chosen.
-- **In a haggle, what does a condition that names an unmade wish get?** He can read it, so he says
-  that there's no consistent outcome until we're rid of the paradox, and not "You haven't made wish
-  9 yet."
+- **Should a restored wish get its last verdict even at the cost of other grants?** The ticket says
+  that it comes back with that verdict, but rules 1 and 4 outrank the ticket. So it does only if
+  some consistent outcome gives it that verdict, and takes back no more grants than any other. Its
+  own old grant isn't counted, since I gave that up. After "a cat unless there is a dog", "a dog
+  unless there is a cat", `withdraw 1` and `restore 1`, I keep the dog, and can `choose` the cat.
+- **Just after `restore 1`, is "this wish" wish 1?** He takes it still to be the one with the
+  highest number, in `withdraw` and `why`, since a restored wish has its old place.
 
 ## Rules that must always hold
 1. The granted wishes satisfy every condition in the active ledger, even while we haggle.
@@ -25,6 +27,9 @@
     he says that there are more.
 13. A choice gives me exactly the outcome that he showed under that letter, or one that meets my
     condition at the cost of the fewest grants. It changes no wish.
+14. A restored wish keeps its number and its words, and no other wish is restored, withdrawn or
+    rewritten.
+15. In a haggle, or for a wish that isn't withdrawn, `restore` changes nothing.
 
 ## Other rules
 - A set of grants is consistent when it follows "His rules" in README.md. He can't refuse a wish at
@@ -34,7 +39,14 @@
   a group that's consistent and has nothing to do with the rest.
 - Only taking a grant back "disturbs" it. Granting a wish that had been refused disturbs nothing.
 - The ledger isn't saved, and lasts for one run.
-- Among outcomes that take back equally few grants, he prefers one that grants the new wish.
+- Among outcomes that take back equally few grants, he prefers one that gives a restored wish its
+  last verdict, and then one that grants the new wish. A restored wish that never had a verdict
+  counts as new, but gives way to the newest wish if that was made since.
+- A wish's last verdict is the one in the last consistent ledger that had it in play, even if I
+  chose that outcome. A haggle gives no verdicts.
+- `restore` reads a number as `withdraw` does, so "restore #2" works, and "restore 0" is told that
+  no wish will have that number. "I wish to restore the palace" is a wish for a license.
+- A restored wish that makes a paradox is on the table, with no verdict, as a new one would be.
 - "The previous wish" is the latest one that hasn't been withdrawn. In `withdraw` and `why`, "this
   wish" is the newest.
 - While his offer is for any wish but the newest, a `withdraw` that has "this", "this one", "this
@@ -79,19 +91,22 @@
   as in "I wish the palace didn't exist anymore". A name that has nothing else is turned away.
 - "Please", "thanks" and ", genie" are ignored at the end of a line, or just before a condition.
 - His offers start with the one that ends the paradox at the cost of the fewest grants, and then the
-  newest wish. They may include a new wish that set the paradox loose but isn't needed for it.
+  newest wish, by number. They may include a new or restored wish that set the paradox loose but
+  isn't needed for it.
 - An offer's price is every grant that I'd be without, compared with the last consistent ledger. So
   it includes any that I've already withdrawn during the haggle. An offer that's only "a start"
   names no price, since `never mind` can still undo it.
 - While we haggle, `why 1` gives the reason as it stood when the ledger was last consistent, and
   says so.
-- `never mind` undoes every wish and withdrawal since the ledger was last consistent, and frees
-  those wishes' numbers.
+- `never mind` undoes every wish, withdrawal and `restore` since the ledger was last consistent, and
+  frees the new wishes' numbers. Of a restored wish he says "I rule a neat line through wish 2."
 - `outcomes` lists the present outcome first, and then those that take back the fewest of its
   grants. In a tie, the one that grants the newest wish on which they differ comes first. He lists
   at most eight, and gives the hint about `choose` only if one of them isn't the present one.
-- Letters lapse once a wish is made or withdrawn, even if `never mind` undoes that, or once a choice
-  changes the grants. Any one letter from A to Z is read as a letter, and "choose 2" is turned away.
+- Letters lapse once a wish is made, withdrawn or restored, even if `never mind` undoes that, or
+  once a choice changes the grants. "There is no consistent outcome where ..." isn't a list, so the
+  letters of the list before it can still be chosen.
+- Any one letter from A to Z is read as a letter, and "choose 2" is turned away.
 - A choice is told as a withdrawal's changes are, but without "I have picked". The chosen grants are
   then the earlier ones, for my next wish, his offers and `never mind`.
 - After "where" comes anything that may follow "if", including further clauses such as "unless there
@@ -99,7 +114,7 @@
   "the previous wish", "every wish" and "this palace" aren't. If it names wishes that haven't been
   made, he tells me only of the one that it names first.
 - In a haggle, `outcomes` and `choose` change nothing. He says that there's no consistent outcome,
-  and repeats the offer.
+  even if the condition names a wish that I haven't made, and repeats the offer.
 - With 500 pairs of wishes that cancel each other, `outcomes` and `choose` answer within a few
   seconds.
 - Lines are wrapped on a terminal, and never in a pipe or a file. There's no prompt.
