@@ -9,6 +9,7 @@ pub type Command =
   | withdraw(List<Size>)
   | withdraw_this(List<Size>)      // The same, where the newest wish was called "this".
   | withdraw_by_place(List<Size>)  // The same, where one was "the first", "the last" or the like.
+  | restore(Size)
   | yes
   | no
   | never_mind
@@ -35,6 +36,11 @@ pub fn read_command(line: Str, book: Book) -> Command {
     if words.contains(place_words) { return :withdraw_by_place(wishes) }
     has_this = words.contains(own_names + ["this"])
     return if has_this { :withdraw_this(wishes) } else { :withdraw(wishes) }
+  }
+
+  if words.eat(["restore"]) {
+    wish = parse.parse_numbered(edit words) else fail Problem.unclear
+    return if words.is_finished() { :restore(wish) } else { fail Problem.unclear }
   }
 
   if words.eat(["why is", "why was", "why not", "why", "explain"]) {

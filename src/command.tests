@@ -63,3 +63,18 @@ test "a choice is one letter, in either case" {
   expect heard("choose a") == :choose(0) and heard("choose Z") == :choose(25)
   expect heard("choose {each("", "2", "AB", "A or B", "é", "@", "a world", "the first")}") is none
 }
+
+test "restore takes one wish, by number" {
+  expect heard(each("restore 2", "Restore wish 2, please", "kindly restore #2.")) == :restore(1)
+  expect heard("restore wish number 9") == :restore(8)
+  for rest in ["", "it", "wish", "this wish", "the first", "the palace", "1 and 2", "1,2", "2 2"] {
+    expect heard("restore {rest}") is none
+  }
+
+  for hedge in hedges {
+    expect heard("restore 2 {hedge}") is none and heard("{hedge} restore 2") is none
+  }
+
+  expect read_command("restore 0", Book()) fails Problem.bad_number
+  expect heard("I wish to restore the palace") is some(:wish(_))
+}

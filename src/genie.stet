@@ -4,7 +4,7 @@ import ./haggle { Haggle, is_loss }
 import ./ledger { Book, Ledger, Survey }
 import ./meaning { is_fair }
 import ./parse { Problem }
-import ./phrases { name, names }
+import ./phrases { capitalized, name, names }
 import ./report
 import ./search { disturbance }
 import ./wish { Condition, Wish }
@@ -37,6 +37,7 @@ const help = """
     outcomes     lists the consistent outcomes (or: outcomes where there is a dog)
     choose B     moves to one of them (or: choose a world where there is a dog)
     withdraw 2   strikes a wish out
+    restore 2    brings a withdrawn wish back, under its old number
     never mind   backs out of a paradox
     quit         sends me home
   """
@@ -55,6 +56,7 @@ pub type Genie {
 
 const nothing_to_haggle = "We aren't haggling over anything just now. What do you wish?"
 const no_outcome_yet = "There is no consistent outcome until we're rid of the paradox."
+const paradox_first = "Let's be rid of the paradox first."
 const no_such_letter = "No outcome has that letter just now. Say \"outcomes\" for a list."
 const which_one = "Which one? Tell me its number."
 
@@ -111,6 +113,13 @@ spec fn keeps_faith(before: Genie, command: Command, after: Genie) -> Bool {
     :withdraw_by_place(_) if before.haggle is not none => after == before
     :withdraw(wishes) | :withdraw_this(wishes) | :withdraw_by_place(wishes) => {
       if is_all_active(was, wishes) { has_lost_only(was, wishes, now) } else { after == before }
+    }
+    :restore(wish) => {
+      if before.haggle is none and wish < was.wishes.size and not was.active.has(wish) {
+        now.active.has(wish) and has_lost_only(now, [wish], was)
+      } else {
+        after == before
+      }
     }
     :yes => if before.haggle is some(haggle) {
       has_lost_only(was, [haggle.proposed()], now) and match haggle.price() {
@@ -213,6 +222,8 @@ fn Genie.obey(edit self, command: Command) -> List<Text> {
     :withdraw_this(_) if @is_offering_older_wish() => [which_one] + @reminder()
     :withdraw_by_place(_) if @haggle is not none => [which_one] + @reminder()
     :withdraw(wishes) | :withdraw_this(wishes) | :withdraw_by_place(wishes) => @withdraw(wishes)
+    :restore(_) if @haggle is not none => [paradox_first] + @reminder()
+    :restore(wish) => @restore(wish)
     :yes => if @haggle is some(haggle) {
       @withdraw([haggle.proposed()])
     } else {
@@ -244,8 +255,22 @@ fn Genie.is_offering_older_wish(self) -> Bool {
 fn Genie.enter(edit self, wish: Wish) -> List<Text> {
   var book = copy @book()
   book.add(wish)
-  var lines: List<Text> = [report.entry(book, book.wishes.size - 1)]
-  if wish.ask is :banish(kinds) {
+  @admit(book, book.wishes.size - 1)
+}
+
+fn Genie.restore(edit self, wish: Size) -> List<Text> {
+  if wish >= @book().wishes.size { return [not_made(wish)] }
+  if @book().active.has(wish) { return ["{capitalized(name(wish))} is already in play."] }
+
+  var book = copy @book()
+  book.restore(wish)
+  ["I rub out the line through {name(wish)}."] + @admit(book, wish)
+}
+
+// Reads back the wish that `book` brings into play, and then judges it.
+fn Genie.admit(edit self, book: Book, wish: Size) -> List<Text> {
+  var lines: List<Text> = [report.entry(book, wish)]
+  if book.wishes[wish].ask is :banish(kinds) {
     unasked = @book().unasked_for(kinds)
     if not unasked.is_empty() { lines.push(report.none_to_banish(unasked)) }
   }

@@ -30,6 +30,13 @@ pub fn Book.add(edit self, take wish: Wish) {
 // The wish keeps its number, since others may refer to it.
 pub fn Book.withdraw(edit self, wish: Int) { @active.retain(each => each != wish) }
 
+// Puts a withdrawn wish back in its old place.
+pub fn Book.restore(edit self, wish: Size) {
+  proved require wish < @wishes.size and not @active.has(wish)
+
+  @active.insert(@active.partition_point(each => each < wish), wish)
+}
+
 pub fn Book.without(self, wish: Int) -> Book {
   var rest = copy self
   rest.withdraw(wish)
@@ -68,6 +75,12 @@ pub fn Ledger.settle(self, book: Book) -> Ledger? {
   }
 
   Ledger { book, grants: try search.gentlest(book.rules(), @grants) }
+}
+
+// The wishes that are in play in `book`, and aren't here: those that are new or restored.
+pub fn Ledger.newcomers(self, book: Book) -> List<Size> {
+  in_play = Set.of(@book.active)
+  book.active.filter(wish => not in_play.has(wish))
 }
 
 // The wishes whose verdict is different in some other consistent outcome.

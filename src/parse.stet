@@ -360,14 +360,18 @@ fn parse_group(edit words: Words) -> Subject? {
   if words.eat(["wish", "wishes"]) { Subject { targets: [:span(span)], amount } } else { none }
 }
 
-// Reads a reference to one wish, such as "wish 3", "this wish" or "the next one".
-pub fn parse_target(edit words: Words, place: Place) -> Size? {
+// Reads "3", "wish 3" or "wish number 3". It passes those words even if no number follows.
+pub fn parse_numbered(edit words: Words) -> Size? {
   words.eat(["wish", "wishes"])
   words.eat(["number"])
-  if words.eat_digits() is some(digits) {
-    number = digits.to_int() else fail Problem.bad_number
-    return Size.of(number - 1) else fail Problem.bad_number
-  }
+  digits = try words.eat_digits()
+  number = digits.to_int() else fail Problem.bad_number
+  Size.of(number - 1) else fail Problem.bad_number
+}
+
+// Reads a reference to one wish, such as "wish 3", "this wish" or "the next one".
+pub fn parse_target(edit words: Words, place: Place) -> Size? {
+  if parse_numbered(edit words) is some(wish) { return wish }
 
   if words.eat(own_names) { return place.this_wish() }
   if words.eat(["this"]) {

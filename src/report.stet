@@ -38,7 +38,7 @@ pub fn none_to_banish(kinds: [Thing]) -> Text {
 
 // Tells what has changed, and how things now stand. `is_chosen` says that I picked the outcome.
 pub fn outcome(before: Ledger, after: Ledger, is_chosen: Bool = false) -> List<Text> {
-  new = after.book.active.filter(wish => wish >= before.grants.size)
+  new = before.newcomers(after.book)
   gained = after.granted().filter(wish => not before.is_granted(wish))
   lost = before.granted().filter(wish => not after.is_granted(wish))
   taken_back = lost.filter(wish => after.book.active.has(wish))
@@ -55,7 +55,7 @@ pub fn outcome(before: Ledger, after: Ledger, is_chosen: Bool = false) -> List<T
   }
 
   lines.append(changes(after, "I take back", taken_back))
-  lines.append(changes(after, "I now grant", gained.filter(wish => wish < before.grants.size)))
+  lines.append(changes(after, "I now grant", gained.filter(wish => not new.has(wish))))
   lines.append(choice(after, taken_back.size, is_chosen))
   lines.push(standing(after))
   lines.append(flourish(departures, after.book.things_of(lost), after.grants.size))

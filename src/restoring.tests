@@ -1,0 +1,279 @@
+// Conversations in which I restore a wish, with the genie's whole answer to each line.
+import ./genie { Genie }
+import ./helpers { turned_away }
+
+fn Genie.answer(edit self, line: Str) -> Text { @hear(line).join("\n") }
+
+expect Genie().hear("help").any(line => line.starts_with("  restore 2 "))
+
+test "a restored wish has its old number, so the wishes that name it find it" {
+  var genie = Genie()
+  expect genie.answer("I wish for a palace") == """
+    Wish 1: you wish for a palace.
+    Wish 1 is granted.
+    Wish 1 stands alone.
+    I raise a palace out of the sand.
+    Around you: a palace.
+    """
+  expect genie.answer("I wish for a moat if wish 1 is granted") == """
+    Wish 2: you wish for a moat, if wish 1 is granted.
+    Wish 2 is granted.
+    Wishes 1 and 2 stand together.
+    I clap twice, and the smoke clears to reveal a moat.
+    Around you: a palace and a moat.
+    """
+  expect genie.answer("withdraw 1") == """
+    I rule a neat line through wish 1.
+    I take back wish 2, because wish 1 is out of play.
+    No wish stands.
+    With my apologies, I let the wind have a palace and a moat.
+    Around you: nothing but sand.
+    """
+  expect genie.answer("restore 1") == """
+    I rub out the line through wish 1.
+    Wish 1: you wish for a palace.
+    Wish 1 is granted.
+    I now grant wish 2, because wish 1 is granted.
+    Wishes 1 and 2 stand together.
+    I clap twice, and the smoke clears to reveal a palace and a moat.
+    Around you: a palace and a moat.
+    """
+  expect genie.answer("I wish for a camel") == """
+    Wish 3: you wish for a camel.
+    Wish 3 is granted.
+    Wishes 1, 2 and 3 stand together.
+    I rummage in my sleeve and produce a camel.
+    Around you: a palace, a moat and a camel.
+    """
+  expect genie.answer("ledger") == """
+    Wish 1: you wish for a palace. [granted]
+    Wish 2: you wish for a moat, if wish 1 is granted. [granted]
+    Wish 3: you wish for a camel. [granted]
+    """
+}
+
+test "a restored cancellation cancels again" {
+  var genie = Genie()
+  expect genie.answer("I wish for a palace") == """
+    Wish 1: you wish for a palace.
+    Wish 1 is granted.
+    Wish 1 stands alone.
+    I raise a palace out of the sand.
+    Around you: a palace.
+    """
+  expect genie.answer("Cancel wish 1") == """
+    Wish 2: you wish that wish 1 be refused.
+    Wish 2 is granted.
+    I take back wish 1, because wish 2 cancels it.
+    Wish 2 stands alone.
+    With my apologies, I let the wind have a palace.
+    Around you: nothing but sand.
+    """
+  expect genie.answer("withdraw 2") == """
+    I rule a neat line through wish 2.
+    I now grant wish 1, because nothing stands in its way.
+    Wish 1 stands alone.
+    I clap twice, and the smoke clears to reveal a palace.
+    Around you: a palace.
+    """
+  expect genie.answer("I wish for a camel") == """
+    Wish 3: you wish for a camel.
+    Wish 3 is granted.
+    Wishes 1 and 3 stand together.
+    I rummage in my sleeve and produce a camel.
+    Around you: a palace and a camel.
+    """
+  expect genie.answer("Restore wish 2, please") == """
+    I rub out the line through wish 2.
+    Wish 2: you wish that wish 1 be refused.
+    Wish 2 is granted.
+    I take back wish 1, because wish 2 cancels it.
+    Wishes 2 and 3 stand together.
+    I reclassify a palace as a mirage.
+    Around you: a camel.
+    """
+  expect genie.answer("why 1") == """
+    Wish 1: you wish for a palace.
+    It is refused, because wish 2 cancels it.
+    No consistent outcome has it otherwise.
+    """
+}
+
+test "a restored wish has its old place" {
+  var genie = Genie()
+  expect genie.answer("I wish for a palace") == """
+    Wish 1: you wish for a palace.
+    Wish 1 is granted.
+    Wish 1 stands alone.
+    I raise a palace out of the sand.
+    Around you: a palace.
+    """
+  expect genie.answer("Refuse all earlier wishes") == """
+    Wish 2: you wish that every earlier wish be refused.
+    Wish 2 is granted.
+    I take back wish 1, because wish 2 cancels it.
+    Wish 2 stands alone.
+    With my apologies, I let the wind have a palace.
+    Around you: nothing but sand.
+    """
+  expect genie.answer("withdraw 1") == """
+    I rule a neat line through wish 1.
+    Wish 2 stands alone.
+    Around you: nothing but sand.
+    """
+  expect genie.answer("I wish for a camel") == """
+    Wish 3: you wish for a camel.
+    Wish 3 is granted.
+    Wishes 2 and 3 stand together.
+    I rummage in my sleeve and produce a camel.
+    Around you: a camel.
+    """
+  expect genie.answer("restore 1") == """
+    I rub out the line through wish 1.
+    Wish 1: you wish for a palace.
+    Wish 1 is refused for now, because wish 2 cancels it.
+    Wishes 2 and 3 stand together.
+    Around you: a camel.
+    """
+  expect genie.answer("Cancel the previous wish") == """
+    Wish 4: you wish that wish 3 be refused.
+    Wish 4 is granted.
+    I take back wish 3, because wish 4 cancels it.
+    Wishes 2 and 4 stand together.
+    I sigh, and the dunes close over a camel.
+    Around you: nothing but sand.
+    """
+}
+
+test "only a withdrawn wish is restored, and only by its number" {
+  var genie = Genie()
+  expect genie.answer("restore 1") == "You haven't made wish 1 yet."
+  expect genie.answer("I wish for a palace") == """
+    Wish 1: you wish for a palace.
+    Wish 1 is granted.
+    Wish 1 stands alone.
+    I raise a palace out of the sand.
+    Around you: a palace.
+    """
+  expect genie.answer("I wish for a camel") == """
+    Wish 2: you wish for a camel.
+    Wish 2 is granted.
+    Wishes 1 and 2 stand together.
+    I clap twice, and the smoke clears to reveal a camel.
+    Around you: a palace and a camel.
+    """
+  expect genie.answer("withdraw 2") == """
+    I rule a neat line through wish 2.
+    Wish 1 stands alone.
+    With my apologies, I let the wind have a camel.
+    Around you: a palace.
+    """
+  expect genie.answer("outcomes") == """
+    There is 1 consistent outcome.
+      A: As things stand. Around you: a palace.
+    """
+  expect genie.answer("restore 1") == "Wish 1 is already in play."
+  expect genie.answer("restore wish 9") == "You haven't made wish 9 yet."
+  expect genie.answer("restore") == turned_away
+  expect genie.answer("Restore it") == turned_away
+  expect genie.answer("restore the camel") == turned_away
+  expect genie.answer("restore the last wish") == turned_away
+  expect genie.answer("restore 1 and 2") == turned_away
+  expect genie.answer("choose A") == "Things already stand that way."
+  expect genie.answer("ledger") == """
+    Wish 1: you wish for a palace. [granted]
+    Wish 2: you wish for a camel. [withdrawn]
+    """
+}
+
+test "nothing is restored in a haggle" {
+  var genie = Genie()
+  expect genie.answer("I wish for a palace") == """
+    Wish 1: you wish for a palace.
+    Wish 1 is granted.
+    Wish 1 stands alone.
+    I raise a palace out of the sand.
+    Around you: a palace.
+    """
+  expect genie.answer("withdraw 1") == """
+    I rule a neat line through wish 1.
+    No wish stands.
+    I fold a palace back into the lamp.
+    Around you: nothing but sand.
+    """
+  expect genie.answer("Refuse this wish") == """
+    Wish 2: you wish that this wish be refused.
+    A paradox! No set of grants is consistent: wish 2 chases its own tail.
+      Wish 2: you wish that this wish be refused.
+    Walk around it with me.
+      Suppose I grant wish 2.
+        But then wish 2 must be refused, because it demands its own refusal.
+      So suppose I refuse wish 2.
+        But then wish 2 must be granted, because its refusal is just what it asked for.
+    Every road ends in a contradiction, so the world stays as it was until we agree.
+    Will you withdraw wish 2? It would cost you nothing that I've granted.
+    (Say "yes" or "no", withdraw another, wish your way out, or say "never mind".)
+    """
+  expect genie.answer("restore 1") == """
+    Let's be rid of the paradox first.
+    Will you withdraw wish 2? It would cost you nothing that I've granted.
+    """
+  expect genie.answer("restore 9") == """
+    Let's be rid of the paradox first.
+    Will you withdraw wish 2? It would cost you nothing that I've granted.
+    """
+  expect genie.answer("yes") == """
+    I rule a neat line through wish 2.
+    The paradox is gone. I can breathe.
+    No wish stands.
+    Around you: nothing but sand.
+    """
+  expect genie.answer("Cancel wish 2") == """
+    Wish 3: you wish that wish 2 be refused.
+    Wish 3 is granted.
+    Wish 3 stands alone.
+    Around you: nothing but sand.
+    """
+  expect genie.answer("restore 2") == """
+    I rub out the line through wish 2.
+    Wish 2: you wish that this wish be refused.
+    Wish 2 is refused for now, because wish 3 cancels it.
+    Wish 3 stands alone.
+    Around you: nothing but sand.
+    """
+  expect genie.answer("ledger") == """
+    Wish 1: you wish for a palace. [withdrawn]
+    Wish 2: you wish that this wish be refused. [refused]
+    Wish 3: you wish that wish 2 be refused. [granted]
+    """
+}
+
+test "he tells me again that a banishment fits nothing" {
+  var genie = Genie()
+  expect genie.answer("Banish the camel") == """
+    Wish 1: you wish for no camel.
+    No wish in play asks for "camel", so there is none to banish yet.
+    Wish 1 is granted.
+    Wish 1 stands alone.
+    Around you: nothing but sand.
+    """
+  expect genie.answer("withdraw 1") == """
+    I rule a neat line through wish 1.
+    No wish stands.
+    Around you: nothing but sand.
+    """
+  expect genie.answer("restore 1") == """
+    I rub out the line through wish 1.
+    Wish 1: you wish for no camel.
+    No wish in play asks for "camel", so there is none to banish yet.
+    Wish 1 is granted.
+    Wish 1 stands alone.
+    Around you: nothing but sand.
+    """
+  expect genie.answer("I wish for a camel") == """
+    Wish 2: you wish for a camel.
+    Wish 2 is refused for now, because wish 1 allows no camel.
+    Wish 1 stands alone.
+    Around you: nothing but sand.
+    """
+}
