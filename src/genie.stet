@@ -311,7 +311,7 @@ fn Genie.explain(self, asked: [Size]) -> List<Text> {
   for wish in wishes {
     if absence(@book(), wish) is some(excuse) { return [excuse] }
     lines.push(report.entry(@book(), wish))
-    if wish < @ledger.grants.size {
+    if @ledger.book.active.has(wish) {
       if @haggle is not none {
         lines.push("Until we agree, I can only read you what I wrote before the paradox:")
       }
@@ -404,11 +404,13 @@ fn Genie.consider(edit self, book: Book) -> List<Text> {
 fn Genie.back_out(edit self) -> List<Text> {
   haggle = @haggle.take() else return [nothing_to_haggle]
   unmade = List.filled_by(haggle.book.wishes.size, wish => wish)[@ledger.grants.size..].list()
-  restored = @ledger.book.active.filter(wish => not haggle.book.active.has(wish))
+  withdrawn = @ledger.book.active.filter(wish => not haggle.book.active.has(wish))
+  restored = @ledger.newcomers(haggle.book).filter(wish => wish < @ledger.grants.size)
 
   var lines = List<Text>()
   if not unmade.is_empty() { lines.push("We'll say that you never made {names(unmade)}.") }
-  if not restored.is_empty() { lines.push("I rub out the line through {names(restored)}.") }
+  if not withdrawn.is_empty() { lines.push("I rub out the line through {names(withdrawn)}.") }
+  if not restored.is_empty() { lines.push("I rule a neat line through {names(restored)}.") }
   lines + [report.world(@ledger)]
 }
 

@@ -57,9 +57,9 @@ pub fn Haggle.new(ledger: Ledger, take book: Book) -> Haggle {
   needed = circle.find(book, ledger.grants)
   var offers = needed.map(wish => offer(ledger, book, wish))
 
-  // A new wish can set an old paradox loose without being part of it.
-  for wish in book.active {
-    if wish < ledger.grants.size or needed.has(wish) { continue }
+  // A new or restored wish can set an old paradox loose without being part of it.
+  for wish in ledger.newcomers(book) {
+    if needed.has(wish) { continue }
     extra = offer(ledger, book, wish)
     if extra.lost is not none { offers.push(extra) }
   }

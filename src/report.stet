@@ -71,7 +71,7 @@ pub fn listing(ledger: Ledger, book: Book) -> List<Text> {
   List.filled_by(book.wishes.size, wish => {
     status: Text = if not book.active.has(wish) {
       "withdrawn"
-    } else if wish >= ledger.grants.size {
+    } else if not ledger.book.active.has(wish) {
       "on the table"
     } else {
       "{phrases.verdict(ledger.grants[wish])}{if open.has(wish) { ", but could go either way" } else { "" }}"

@@ -277,3 +277,52 @@ test "he tells me again that a banishment fits nothing" {
     Around you: nothing but sand.
     """
 }
+
+fn genie_after(lines: [Str]) -> Genie {
+  var genie = Genie()
+  for line in lines { _ = genie.hear(line) }
+  genie
+}
+
+test "a restored wish that makes a paradox is on the table, until I back out" {
+  var genie = genie_after(["I wish for tea", "Refuse this wish", "yes", "restore 2"])
+  offer = "Will you withdraw wish 2? It would cost you nothing that I've granted."
+  expect genie.answer("ledger") == """
+    Wish 1: you wish for tea. [granted]
+    Wish 2: you wish that this wish be refused. [on the table]
+    {offer}
+    """
+  expect genie.answer("why 2") == """
+    Wish 2: you wish that this wish be refused.
+    It has no verdict until we're rid of the paradox.
+    {offer}
+    """
+
+  for line in ["withdraw 1", "I wish for jam"] { _ = genie.hear(line) }
+  expect genie.answer("never mind") == """
+    We'll say that you never made wish 3.
+    I rub out the line through wish 1.
+    I rule a neat line through wish 2.
+    Around you: tea.
+    """
+  expect genie.book().active == [0]
+}
+
+test "a restored wish gets its verdict once the paradox is gone" {
+  var genie = genie_after(["Refuse this wish", "yes", "restore 1"])
+  expect genie.answer("Cancel wish 1") == """
+    Wish 2: you wish that wish 1 be refused.
+    The paradox is gone. I can breathe.
+    Wish 1 is refused for now, because wish 2 cancels it.
+    Wish 2 is granted.
+    Wish 2 stands alone.
+    Around you: nothing but sand.
+    """
+}
+
+test "a restored wish that sets a liar loose is on offer too" {
+  var genie = genie_after(["Cancel 2", "withdraw 1", "Cancel 3", "Refuse this wish"])
+  expect genie.answer("restore 1").contains("wish 3 chases its own tail")
+  expect genie.answer("no").ends_with("wish 3? It would cost you wish 2.")
+  expect genie.answer("no").ends_with("wish 1? It would cost you nothing that I've granted.")
+}
