@@ -405,7 +405,7 @@ fn Genie.back_out(edit self) -> List<Text> {
   haggle = @haggle.take() else return [nothing_to_haggle]
   unmade = List.filled_by(haggle.book.wishes.size, wish => wish)[@ledger.grants.size..].list()
   withdrawn = @ledger.book.active.filter(wish => not haggle.book.active.has(wish))
-  restored = @ledger.newcomers(haggle.book).filter(wish => wish < @ledger.grants.size)
+  restored = @ledger.restored_in(haggle.book)
 
   var lines = List<Text>()
   if not unmade.is_empty() { lines.push("We'll say that you never made {names(unmade)}.") }

@@ -58,11 +58,17 @@ pub fn Book.unasked_for(self, kinds: [Thing]) -> List<Thing> {
 }
 
 // A book whose grants have been worked out. One that holds a paradox can't become a Ledger.
-pub type Ledger { pub readonly book: Book, pub readonly grants: List<Bool> }
+// `past` has the verdict that each wish last had in play, before this book was settled.
+pub type Ledger {
+  pub readonly book: Book,
+  pub readonly grants: List<Bool>,
+  pub readonly past: List<Bool?>,
+}
+  claim @past.size == @book.wishes.size
   claim is_consistent(@grants, @book.rules())
   claim is_fair(@grants, @book.wishes, @book.active)
 
-pub fn Ledger.new() -> Ledger { Ledger { book: Book(), grants: [] } }
+pub fn Ledger.new() -> Ledger { Ledger { book: Book(), grants: [], past: [] } }
 
 // Works out the grants for a changed book, or returns none if it holds a paradox.
 pub fn Ledger.settle(self, book: Book) -> Ledger? {
@@ -74,13 +80,29 @@ pub fn Ledger.settle(self, book: Book) -> Ledger? {
     }
   }
 
-  Ledger { book, grants: try search.gentlest(book.rules(), @grants) }
+  grants = try search.gentlest(book.rules(), @grants, @favored_in(book))
+  var past = List.filled_by(book.wishes.size, wish => try @past.get(wish))
+  for wish in @book.active { past[wish] = @grants[wish] }
+  Ledger { book, grants, past }
+}
+
+// The verdicts that ties go to, if `book` restores a wish. Its last verdict comes before a new
+// wish's grant. If it never had one, it's like a new wish that was made before any others.
+fn Ledger.favored_in(self, book: Book) -> List<(Int, Bool)> {
+  wish: Int = @restored_in(book).first() else return []
+  newest = book.wishes.size - 1
+  new: List<(Int, Bool)> = if newest >= @grants.size { [(newest, true)] } else { [] }
+  if @past[wish] is some(verdict) { [(wish, verdict)].list() + new } else { new + [(wish, true)] }
 }
 
 // The wishes that are in play in `book`, and aren't here: those that are new or restored.
 pub fn Ledger.newcomers(self, book: Book) -> List<Size> {
   in_play = Set.of(@book.active)
   book.active.filter(wish => not in_play.has(wish))
+}
+
+pub fn Ledger.restored_in(self, book: Book) -> List<Size> {
+  @newcomers(book).filter(wish => wish < @grants.size)
 }
 
 // The wishes whose verdict is different in some other consistent outcome.
@@ -170,7 +192,7 @@ pub fn Ledger.survey(self, condition: Condition) -> Survey {
     invariant listed.size == done
       and every at in 0..done { listed[at].book == @book and listed[at].grants == found[at] }
 
-    listed.push(Ledger { book: @book, grants })
+    listed.push(Ledger { book: @book, grants, past: @past })
   }
 
   survey = Survey { listed, has_more: found.size > max_listed }

@@ -326,3 +326,130 @@ test "a restored wish that sets a liar loose is on offer too" {
   expect genie.answer("no").ends_with("wish 3? It would cost you wish 2.")
   expect genie.answer("no").ends_with("wish 1? It would cost you nothing that I've granted.")
 }
+
+test "a restored wish has the verdict that it last had, even one that I chose" {
+  var genie = Genie()
+  expect genie.answer("I wish for a cat if there is a cat") == """
+    Wish 1: you wish for a cat, if you have a cat.
+    Wish 1 is granted.
+    More than one outcome is consistent: wish 1 could go either way.
+    I have picked one that disturbs no earlier grant. Say "outcomes" to see the rest.
+    Wish 1 stands alone.
+    I raise a cat out of the sand.
+    Around you: a cat.
+    """
+  expect genie.answer("withdraw 1") == """
+    I rule a neat line through wish 1.
+    No wish stands.
+    I fold a cat back into the lamp.
+    Around you: nothing but sand.
+    """
+  expect genie.answer("outcomes") == """
+    There is 1 consistent outcome.
+      A: As things stand. Around you: nothing but sand.
+    """
+  expect genie.answer("restore 1") == """
+    I rub out the line through wish 1.
+    Wish 1: you wish for a cat, if you have a cat.
+    Wish 1 is granted.
+    More than one outcome is consistent: wish 1 could go either way.
+    I have picked one that disturbs no earlier grant. Say "outcomes" to see the rest.
+    Wish 1 stands alone.
+    I raise a cat out of the sand.
+    Around you: a cat.
+    """
+  expect genie.answer("choose A")
+    == "No outcome has that letter just now. Say \"outcomes\" for a list."
+  expect genie.answer("choose a world where there is no cat") == """
+    As you prefer.
+    I take back wish 1, because you have no cat.
+    More than one outcome is consistent: wish 1 could go either way.
+    No wish stands.
+    I fold a cat back into the lamp.
+    Around you: nothing but sand.
+    """
+  expect genie.answer("withdraw 1") == """
+    I rule a neat line through wish 1.
+    No wish stands.
+    Around you: nothing but sand.
+    """
+  expect genie.answer("restore 1") == """
+    I rub out the line through wish 1.
+    Wish 1: you wish for a cat, if you have a cat.
+    Wish 1 is refused for now, because you have no cat.
+    More than one outcome is consistent: wish 1 could go either way.
+    I have picked one that disturbs no earlier grant. Say "outcomes" to see the rest.
+    No wish stands.
+    Around you: nothing but sand.
+    """
+}
+
+const cat: Str = "I wish for a cat if there is a cat"
+const dog: Str = "I wish for a dog if there is a dog"
+
+test "he remembers a verdict through other wishes, choices and haggles" {
+  has_cat = each(true, false)
+  var genie = genie_after([
+    cat,
+    "choose a world where there is {if has_cat { "a" } else { "no" }} cat",
+    "withdraw 1",
+    dog,
+    "choose a world where there is no dog",
+    "withdraw 2",
+    "Refuse this wish if any other wish is granted or any other wish is refused",
+  ])
+  expect genie.answer("restore 1").contains("A paradox!")
+
+  for line in [each("never mind", "withdraw 1"), "withdraw 3", "restore 1"] { _ = genie.hear(line) }
+  expect genie.ledger.grants == [has_cat, false, false]
+}
+
+test "a wish that never had a verdict is granted if it can be, as a new one is" {
+  var genie = genie_after(["Refuse this wish", cat, "withdraw 1 and 2", "I wish for tea"])
+  expect genie.answer("restore 2").contains("Wish 2 is granted.")
+}
+
+test "a last verdict gives way if it's no longer consistent" {
+  var genie = genie_after(["I wish for tea", "withdraw 1", "Banish the tea"])
+  expect genie.answer("restore 1").contains("Wish 1 is refused for now, because wish 2 allows no")
+
+  for line in ["withdraw 1 and 2", "restore 1"] { _ = genie.hear(line) }
+  expect genie.ledger.grants == [true, false]
+}
+
+test "a last verdict gives way if it would cost a grant, but I can still choose it" {
+  var genie = genie_after([
+    "I wish for a cat unless there is a dog",
+    "I wish for a dog unless there is a cat",
+    "withdraw 1",
+  ])
+  expect genie.answer("restore 1") == """
+    I rub out the line through wish 1.
+    Wish 1: you wish for a cat, if you have no dog.
+    Wish 1 is refused for now, because you have a dog.
+    More than one outcome is consistent: wishes 1 and 2 could go either way.
+    I have picked one that disturbs no earlier grant. Say "outcomes" to see the rest.
+    Wish 2 stands alone.
+    Around you: a dog.
+    """
+  expect genie.answer("choose a world where there is a cat").ends_with("Around you: a cat.")
+}
+
+test "after a haggle, a last verdict beats a new wish, but a wish that never had one doesn't" {
+  rival: Str = "I wish for a cat unless there is a dog"
+  has_had_verdict = each(true, false)
+  var genie = genie_after(
+    if has_had_verdict { [rival, "Refuse this wish"] } else { ["Refuse this wish", rival] }
+  )
+  restored = if has_had_verdict { 1 } else { 2 }
+  for line in [
+    "withdraw 1 and 2",
+    "Refuse this wish if any other wish is granted or any other wish is refused",
+    "restore {restored}",
+    "I wish for a dog unless there is a cat",
+  ] {
+    _ = genie.hear(line)
+  }
+
+  expect genie.answer("withdraw 3").ends_with(if has_had_verdict { "a cat." } else { "a dog." })
+}

@@ -15,8 +15,10 @@ spec fn loss_among(scope: [Int], grants: [Bool], earlier: [Bool]) -> Int {
 }
 
 // Returns a consistent outcome that takes back the fewest of the `earlier` grants, or none if the
-// rules are a paradox. A new wish is one that's beyond the end of `earlier`.
-pub fn gentlest(rules: [Rule], earlier: [Bool]) -> List<Bool>? {
+// rules are a paradox. A new wish is one that's beyond the end of `earlier`. Ties go to the
+// `favored` verdicts, and most of all to the first.
+pub fn gentlest(rules: [Rule], earlier: [Bool], favored: [(Int, Bool)] = []) -> List<Bool>? {
+  require every each in favored { 0 <= each.0 < rules.size }
   claim (result is none) == is_paradox(rules)
   claim if result is some(grants) { is_consistent(grants, rules) }
   claim every other: List<Bool> {
@@ -31,9 +33,10 @@ pub fn gentlest(rules: [Rule], earlier: [Bool]) -> List<Bool>? {
   search = Search { rules, hoped, earlier }
   known = List<Bool?>.filled(rules.size, none)
 
-  // A tie goes to the first guess, so this grants a new wish unless that costs something.
+  // With nothing else to favor, this grants a new wish unless that costs something.
   newest = rules.size - 1
-  search.guess(all_wishes(rules), known, rules.size + 1, newest, hoped[newest])
+  hunches = if favored.is_empty() { [(newest, hoped[newest])].list() } else { favored.list() }
+  search.guess(all_wishes(rules), known, rules.size + 1, hunches)
 }
 
 pub spec fn could_differ(grants: [Bool], rules: [Rule], wish: Int) -> Bool {
@@ -151,7 +154,7 @@ fn Search.best(self, scope: [Int], given: [Bool?], limit: Int) -> List<Bool>? {
   }
 
   wish = @busiest(inside, known)
-  @guess(scope, known, limit, wish, @rules[wish].is_met(draft))
+  @guess(scope, known, limit, [(wish, @rules[wish].is_met(draft))])
 }
 
 spec fn Search.splits(
@@ -189,25 +192,28 @@ fn Search.tangle_labels(self, scope: [Int], known: [Bool?]) -> List<Size> {
   tangles.labels(known.size)
 }
 
-// Tries both verdicts on one wish. The second has to do better than the first.
+// Tries both verdicts on each wish in `hunches`. The one that's given goes first, and the other has
+// to do better.
 fn Search.guess(
   self,
   scope: [Int],
   known: [Bool?],
   limit: Int,
-  wish: Int,
-  first: Bool,
+  hunches: [(Int, Bool)],
 ) -> List<Bool>? {
-  proved require @is_in_range(scope, known) and 0 <= wish < known.size and known[wish] is none
+  proved require @is_in_range(scope, known) and every each in hunches { 0 <= each.0 < known.size }
   claim @is_best(result, scope, known, limit)
+
+  (wish, first) = hunches.first() else return @best(scope, known, limit)
+  if known[wish] is not none { return @guess(scope, known, limit, hunches[1..]) }
 
   var supposed = copy known
   supposed[wish] = first
-  found = @best(scope, supposed, limit)
+  found = @guess(scope, supposed, limit, hunches[1..])
 
   supposed[wish] = not first
   to_beat = if found is some(grants) { @loss(scope, grants) } else { limit }
-  @best(scope, supposed, to_beat) else found
+  @guess(scope, supposed, to_beat, hunches[1..]) else found
 }
 
 spec fn Search.follows(self, known: [Bool?], given: [Bool?], scope: [Int]) -> Bool {

@@ -22,6 +22,14 @@ test "a new wish is granted when that costs nothing" {
   expect gentlest([granted(1), granted(0)], [false]) == [true, true]
 }
 
+test "ties go to the favored verdicts in order, but never at a cost" {
+  rivals = [refused(1), refused(0)]
+  expect gentlest(rivals, [], [(0, true), (1, true)]) == [true, false]
+  expect gentlest(rivals, [], [(1, true), (0, true)]) == [false, true]
+  expect gentlest(rivals, [false, true], [(0, true)]) == [false, true]
+  expect gentlest([always_met(), granted(1)], [], [(0, false), (1, false)]) == [true, false]
+}
+
 // Adds two wishes that are each granted when the other is refused.
 fn add_rivals(edit rules: List<Rule>) {
   first = rules.size
