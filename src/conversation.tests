@@ -2,11 +2,11 @@
 import random
 import ./argument { check_walk }
 import ./because { check_because, check_reasons }
-import ./draw { draw_choosy_move, draw_move }
+import ./draw { draw_choosy_move, draw_fickle_move, draw_move }
 import ./genie { Genie }
 import ./helpers { turned_away }
 import ./lists { check_list, in_order }
-import ./model { Item, Model, Move, Plan, Request, Whom }
+import ./model { Item, Model, Move, Number, Plan, Request, Whom }
 import ./offers { check_offers, quote_in }
 import ./transcript { count_items, wishes_after, wishes_before }
 
@@ -19,14 +19,6 @@ fn check_outcome(model: Model, before: [Bool], grants: [Bool], reply: Str) {
   outcomes = model.outcomes()
   expect outcomes.has(copy grants)
   expect outcomes.all(other => taken_back(before, grants) <= taken_back(before, other))
-
-  // A tie goes to the new wish.
-  newest = grants.size - 1
-  if newest >= before.size and not grants[newest] {
-    expect outcomes.all(
-      other => not other[newest] or taken_back(before, grants) < taken_back(before, other)
-    )
-  }
 
   open = model.active().filter(wish => outcomes.any(other => other[wish] != grants[wish]))
   expect reply.contains("More than one outcome") == (outcomes.size > 1)
@@ -47,6 +39,22 @@ fn check_outcome(model: Model, before: [Bool], grants: [Bool], reply: Str) {
   for wish in model.active() {
     expect not grants[wish]
       or not model.active().any(other => grants[other] and model.cancels(wish, other))
+  }
+}
+
+// A tie goes to a restored wish's last verdict, then to the new wish, and then to a restored wish
+// that never had a verdict. `last` has each wish's latest verdict in play.
+fn check_ties(settled: Model, model: Model, last: Map<Int, Bool>, before: [Bool], grants: [Bool]) {
+  var tied =
+    model.outcomes().filter(other => taken_back(before, other) <= taken_back(before, grants))
+  restored = model.active().filter(wish => wish < before.size and not settled.has(wish))
+  new: List<Int> = if grants.size > before.size { [grants.size - 1] } else { [] }
+  for wish in restored.filter(each => last.has(each))
+      + new
+      + restored.filter(each => not last.has(each)) {
+    wanted = last.get(wish) else true
+    expect grants[wish] == wanted or tied.all(other => other[wish] != wanted)
+    tied.retain(other => other[wish] == grants[wish])
   }
 }
 
@@ -71,8 +79,8 @@ fn listed_in(opening: Str) -> List<Int> {
 // Checks that he tells me of each change, and of nothing that didn't happen.
 fn check_news(settled: Model, model: Model, before: [Bool], grants: [Bool], reply: Str) {
   (known, new) = (
-    model.active().filter(wish => wish < before.size),
-    model.active().filter(wish => wish >= before.size),
+    model.active().filter(wish => settled.has(wish)),
+    model.active().filter(wish => not settled.has(wish)),
   )
   lost = known.filter(wish => before[wish] and not grants[wish])
   expect wishes_after(reply, "I take back ") == lost
@@ -96,8 +104,9 @@ fn check_news(settled: Model, model: Model, before: [Bool], grants: [Bool], repl
 }
 
 // Checks that he tells me of just the banished things that no wish in play asks for.
-fn check_hint(model: Model, move: Move, reply: Str) {
-  unasked = if move is :wish(plan) and plan.desire is :no_items(items, _) {
+// `entered` is the wish that has just been made or restored.
+fn check_hint(model: Model, entered: Plan?, reply: Str) {
+  unasked = if entered is some(plan) and plan.desire is :no_items(items, _) {
     items.filter(item => not model.active().any(wish => model.asks_for(wish, item)))
   } else {
     []
@@ -121,7 +130,7 @@ fn check_listing(settled: Model, model: Model, grants: [Bool], lines: [Text]) {
   for wish, plan in model.plans {
     status = if plan is none {
       "withdrawn"
-    } else if wish >= settled.plans.size {
+    } else if not settled.has(wish) {
       "on the table"
     } else if outcomes.all(other => other[wish] == grants[wish]) {
       verdict(grants[wish])
@@ -143,11 +152,13 @@ fn check_retreat(settled: Model, abandoned: Model, reply: Str) {
   expect wishes_after(reply, "you never made ") == made[settled.plans.size..]
   expect wishes_after(reply, "I rub out the line through ")
     == settled.active().filter(wish => abandoned.plans[wish] is none)
+  expect wishes_after(reply, "I rule a neat line through ")
+    == abandoned.active().filter(wish => wish < settled.plans.size and not settled.has(wish))
 }
 
 // Checks his answer to "why". While we haggle, it's about the ledger as it was last `settled`.
 fn check_explanation(settled: Model, grants: [Bool], wish: Int, lines: [Text]) {
-  if wish >= grants.size {
+  if not settled.has(wish) {
     expect lines[1] == "It has no verdict until we're rid of the paradox."
     return
   }
@@ -219,11 +230,34 @@ fn check_request(
   reply
 }
 
+// Checks that he won't restore a wish in a haggle, or one that isn't withdrawn.
+fn check_no_restoring(edit genie: Genie, model: Model, offer: Int?, wish: Number) -> Text {
+  untouched = genie
+  lines = genie.hear(Move.restore(wish).line())
+  expect genie == untouched
+
+  if offer is not none {
+    expect lines[0] == "Let's be rid of the paradox first."
+    expect lines.size == 2 and quote_in(lines[1])?.wish == offer
+  } else if model.has(wish) {
+    expect lines == ["Wish {wish + 1} is already in play."]
+  } else {
+    expect lines == ["You haven't made wish {wish + 1} yet."]
+  }
+
+  lines[0]
+}
+
 // Returns the genie's replies to the lines that he could read.
 fn play(moves: [Move]) -> ignorable List<Text> {
   var replies = List<Text>(), lettered = List<List<Bool>>()
   var genie = Genie(), settled = Model {}, model = Model {}, offer: Int? = none
+
+  // Each wish as it was made and read back, and its latest verdict in play.
+  var made = Map<Int, (Plan, Text)>(), last = Map<Int, Bool>()
   for move in moves {
+    for wish in settled.active() { last[wish] = genie.ledger.grants[wish] }
+
     // The model tries 2^n sets of grants.
     if move is :wish(_) and model.plans.size == 7 { continue }
 
@@ -236,6 +270,12 @@ fn play(moves: [Move]) -> ignorable List<Text> {
 
     if move is :request(request) {
       replies.push(check_request(edit genie, model, offer, request, edit lettered))
+      continue
+    }
+
+    if move is :restore(wish)
+        and (offer is not none or wish >= model.plans.size or model.has(wish)) {
+      replies.push(check_no_restoring(edit genie, model, offer, wish))
       continue
     }
 
@@ -254,11 +294,24 @@ fn play(moves: [Move]) -> ignorable List<Text> {
     }
 
     before = genie.ledger.grants
-    reply = genie.hear(move.line()).join("\n")
+    var reply = genie.hear(move.line()).join("\n"), entered: Plan? = none
     replies.push(reply)
     earlier = model
     match move {
-      :wish(plan) => model.plans.push(plan)
+      :wish(plan) => {
+        made[model.plans.size] = (plan, reply.lines()[0])
+        model.plans.push(plan)
+        entered = plan
+      }
+      :restore(wish) => {
+        (plan, read_back) = made.get(wish) else panic("it was made")
+        model.plans[wish] = plan
+        entered = plan
+
+        // The rest is checked as the answer to a new wish is.
+        expect reply.lines()[..2] == ["I rub out the line through wish {wish + 1}.", read_back]
+        reply = reply.lines()[1..].join("\n")
+      }
       :withdraw(wish) => if wish < model.plans.size { model.plans[wish] = none }
       :withdraw_this(_, other) => {
         meant = [newest, other else newest]
@@ -279,7 +332,7 @@ fn play(moves: [Move]) -> ignorable List<Text> {
 
     expect genie.book().active == model.active()
     expect genie.book().wishes.size == model.plans.size
-    check_hint(earlier, move, reply)
+    check_hint(earlier, entered, reply)
     if move is :never_mind { check_retreat(settled, earlier, reply) }
     if model == earlier or move is :never_mind {
       expect genie.ledger.grants == before
@@ -296,6 +349,7 @@ fn play(moves: [Move]) -> ignorable List<Text> {
       expect genie.ledger.grants == before
     } else {
       check_outcome(model, before, genie.ledger.grants, reply)
+      check_ties(settled, model, last, before, genie.ledger.grants)
       check_news(settled, model, before, genie.ledger.grants, reply)
       check_reasons(model, genie.ledger.grants, reply)
       settled = model
@@ -325,7 +379,7 @@ fn play(moves: [Move]) -> ignorable List<Text> {
 
       // He says so exactly when his reason is about a ledger that isn't the one on the table.
       is_dated = explanation[1].ends_with("before the paradox:")
-      expect is_dated == (model != settled and wish < settled.plans.size)
+      expect is_dated == (model != settled and settled.has(wish))
       if is_dated { _ = explanation.remove(1) }
       check_explanation(settled, genie.ledger.grants, wish, explanation)
     }
@@ -417,6 +471,61 @@ const choosy_remarks: [Str] = [
   "You haven't made",
 ]
 
+test "fickle conversations agree with the model" {
+  set_time_limit(120s)
+  var rng = random.new(1), replies = List<Text>()
+  for _ in 0..2000 {
+    replies.append(play(List.filled_by(20, _ => draw_fickle_move(edit rng))))
+  }
+
+  restorations =
+    replies.filter(reply => reply.starts_with("I rub out") and reply.contains("you wish"))
+  for remark in restoring_remarks {
+    expect restorations.count(each => each.contains(remark)) >= 5
+  }
+
+  for remark in fickle_remarks { expect replies.count(reply => reply.contains(remark)) >= 5 }
+}
+
+const restoring_remarks: [Str] = [
+  "A paradox!",
+  "none to banish yet",
+  "is refused for now",
+  "I take back",
+  "I now grant",
+  "disturbs no earlier grant",
+  "the fewest earlier grants",
+]
+
+const fickle_remarks: [Str] = ["is already in play", "rid of the paradox first"]
+
+// The model allows any circle that's needed, and any outcome that ties. This allows just one.
+test "a wish that never had a verdict gets the very answer that a new one would" {
+  var rng = random.new(1), compared = 0
+  for _ in 0..3000 {
+    var genie = Genie()
+    for _ in 0..12 { _ = genie.hear(draw_move(edit rng).line()) }
+    _ = genie.hear("never mind")
+
+    // It's made and withdrawn in a haggle, so it gets no verdict.
+    number = genie.book().wishes.size + 2
+    _ = genie.hear("Refuse this wish")
+    move = draw_move(edit rng)
+    var waiting = copy genie
+    _ = waiting.hear(move.line())
+    if move is not :wish(_) or waiting.haggle is none { continue }
+    _ = waiting.hear("withdraw {number - 1} and {number}")
+    _ = genie.hear("withdraw {number - 1}")
+    if genie.haggle is not none or waiting.haggle is not none { continue }
+    if waiting.ledger.grants != genie.ledger.grants + [false] { continue }
+
+    compared += 1
+    expect waiting.hear("restore {number}")[1..] == genie.hear(move.line())
+  }
+
+  expect compared >= 500
+}
+
 const vocabulary: [Str] = [
   "I wish", "for", "that", "a", "no", "the", "palace", "wish", "wishes", "1", "2", "0", "this wish",
   "next", "last", "all", "other", "cancel", "grant", "is", "not", "granted", "refused", "if",
@@ -432,6 +541,7 @@ test "no jumble of words upsets him" (lines: List<List<u8>>, noise: Text) {
       "I wish for ",
       "Cancel 1 if ",
       "outcomes where ",
+      "restore ",
       "choose ",
       "choose a world where ",
     ] {

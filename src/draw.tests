@@ -29,6 +29,16 @@ pub fn draw_choosy_move(edit rng: Rng) -> Move {
   }
 }
 
+// These often withdraw a wish that could go either way, and then restore it.
+pub fn draw_fickle_move(edit rng: Rng) -> Move {
+  match rng.below(10) {
+    0 | 1 => :withdraw(rng.below(3))
+    2..=4 => :restore(rng.below(4))
+    5 | 6 => draw_move(edit rng)
+    else => draw_choosy_move(edit rng)
+  }
+}
+
 fn draw_request(edit rng: Rng) -> Request {
   match rng.below(6) {
     0 => :outcomes(none)

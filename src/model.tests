@@ -96,6 +96,7 @@ pub type Move =
   | withdraw(Number)
   | withdraw_this(Pointer, Number?)  // It may name a second wish too.
   | withdraw_by_place(Position)
+  | restore(Number)
   | yes
   | no
   | never_mind
@@ -130,6 +131,7 @@ pub fn Move.line(self) -> Text {
     :withdraw_this(pointer, none) => "withdraw {pointer.text}"
     :withdraw_this(pointer, some(wish)) => "No, withdraw {wish + 1} and {pointer.text}"
     :withdraw_by_place(position) => "withdraw {position.text}"
+    :restore(wish) => "restore {wish + 1}"
     :yes => "yes"
     :no => "no"
     :never_mind => "never mind"
@@ -195,6 +197,8 @@ pub data Model { plans: List<Plan?> = [] }
 pub fn Model.active(self) -> List<Int> {
   List.filled_by(@plans.size, wish => wish).filter(wish => @plans[wish] is not none)
 }
+
+pub fn Model.has(self, wish: Int) -> Bool { @active().has(wish) }
 
 pub fn Model.meant(self, whom: Whom, own: Int) -> List<Int> {
   match whom {

@@ -33,8 +33,8 @@ pub fn check_offers(genie: Genie, settled: Model, model: Model, circle: [Int], r
 
   expect quote_in(said) == quotes[0]
 
-  // He offers the circle's wishes, and each new one that would end the paradox.
-  is_new = model.active().filter(wish => wish >= genie.ledger.grants.size)
+  // He offers the circle's wishes, and each new or restored one that would end the paradox.
+  is_new = model.active().filter(wish => not settled.has(wish))
   expect quotes.map(quote => quote.wish).sorted() == model.active().filter(
     wish => circle.has(wish) or (is_new.has(wish) and not model.without(wish).outcomes().is_empty())
   )
