@@ -1,7 +1,7 @@
 // The conversation: the genie hears a line, and answers with some.
 import ./command { Command, read_command }
 import ./haggle { Haggle, is_loss }
-import ./ledger { Book, Ledger, Survey }
+import ./ledger { Book, Ledger, Survey, honors_past }
 import ./meaning { is_fair }
 import ./parse { Problem }
 import ./phrases { capitalized, name, names }
@@ -51,7 +51,8 @@ pub type Genie {
   pub readonly is_dismissed: Bool = false,
 }
   claim if @haggle is some(haggle) { haggle.is_priced_for(@ledger) }
-  claim every other in @lettered { other.book == @ledger.book }
+  claim every other in @lettered { other.book == @ledger.book and other.past == @ledger.past }
+  claim if @haggle is some(haggle) { @ledger.can_lead_to(haggle.book) }
   claim @haggle is none or @lettered.is_empty()
 
 const nothing_to_haggle = "We aren't haggling over anything just now. What do you wish?"
@@ -77,13 +78,17 @@ pub fn Genie.hear(edit self, line: Str) -> List<Text> {
   // No wish is withdrawn unless I agree, and I can always back out of a paradox.
   claim every read_command(_, _) returned command { keeps_faith(old self, command, self) }
 
-  // Each name in a new banishment fits something that a wish in play asks for, or he tells me.
-  claim every read_command(_, _) returned command { is_candid((old self).book(), command, result) }
+  // Each name in a new or restored banishment fits something that a wish in play asks for, or he
+  // tells me.
+  claim every read_command(_, _) returned command { is_candid(old self, command, result) }
 
   // His lists are true and complete, and I get the outcome that I choose.
   claim every read_command(_, _) returned command {
     honors_choices(old self, command, self, result)
   }
+
+  // A restored wish has the verdict that it last had, unless that's impossible or costs a grant.
+  claim honors_past((old self).ledger, @ledger)
 
   // Unless I choose the outcome, he takes back no more grants than he has to. A new haggle starts
   // with his best offer.
@@ -114,13 +119,9 @@ spec fn keeps_faith(before: Genie, command: Command, after: Genie) -> Bool {
     :withdraw(wishes) | :withdraw_this(wishes) | :withdraw_by_place(wishes) => {
       if is_all_active(was, wishes) { has_lost_only(was, wishes, now) } else { after == before }
     }
-    :restore(wish) => {
-      if before.haggle is none and wish < was.wishes.size and not was.active.has(wish) {
-        now.active.has(wish) and has_lost_only(now, [wish], was)
-      } else {
-        after == before
-      }
-    }
+    :restore(wish) if can_restore(before, wish) =>
+      now.active.has(wish) and has_lost_only(now, [wish], was)
+    :restore(_) => after == before
     :yes => if before.haggle is some(haggle) {
       has_lost_only(was, [haggle.proposed()], now) and match haggle.price() {
         none => after.haggle is not none
@@ -137,6 +138,10 @@ spec fn keeps_faith(before: Genie, command: Command, after: Genie) -> Bool {
   }
 }
 
+spec fn can_restore(genie: Genie, wish: Size) -> Bool {
+  genie.haggle is none and wish < genie.book().wishes.size and not genie.book().active.has(wish)
+}
+
 spec fn is_all_active(book: Book, wishes: [Size]) -> Bool {
   every at, wish in wishes {
     wish < book.wishes.size and book.active.has(wish) and not wishes[..at].has(wish)
@@ -150,10 +155,20 @@ spec fn has_lost_only(was: Book, wishes: [Size], now: Book) -> Bool {
 }
 
 // The line after the read-back tells of just the names that fit nothing.
-spec fn is_candid(book: Book, command: Command, reply: [Text]) -> Bool {
-  if command is :wish(wish) and wish.ask is :banish(kinds) {
+spec fn is_candid(before: Genie, command: Command, reply: [Text]) -> Bool {
+  book = before.book()
+  match command {
+    :wish(wish) => tells_of_unasked(book, wish, reply.get(1))
+    :restore(wish) if can_restore(before, wish) =>
+      tells_of_unasked(book, book.wishes[wish], reply.get(2))
+    else => true
+  }
+}
+
+spec fn tells_of_unasked(book: Book, wish: Wish, line: Text?) -> Bool {
+  if wish.ask is :banish(kinds) {
     unasked = book.unasked_for(kinds)
-    unasked.is_empty() or reply.get(1) == report.none_to_banish(unasked)
+    unasked.is_empty() or line == report.none_to_banish(unasked)
   }
 }
 
@@ -214,8 +229,9 @@ spec fn is_considerate(before: Genie, after: Genie) -> Bool {
 fn Genie.obey(edit self, command: Command) -> List<Text> {
   claim keeps_faith(old self, command, self)
   claim command is :choose(_) | :choose_where(_) or is_considerate(old self, self)
-  claim is_candid((old self).book(), command, result)
+  claim is_candid(old self, command, result)
   claim honors_choices(old self, command, self, result)
+  claim honors_past((old self).ledger, @ledger)
 
   match command {
     :wish(wish) => @enter(wish)
@@ -259,6 +275,8 @@ fn Genie.enter(edit self, wish: Wish) -> List<Text> {
 }
 
 fn Genie.restore(edit self, wish: Size) -> List<Text> {
+  proved require @haggle is none
+
   if wish >= @book().wishes.size { return [not_made(wish)] }
   if @book().active.has(wish) { return ["{capitalized(name(wish))} is already in play."] }
 
@@ -269,6 +287,8 @@ fn Genie.restore(edit self, wish: Size) -> List<Text> {
 
 // Reads back the wish that `book` brings into play, and then judges it.
 fn Genie.admit(edit self, book: Book, wish: Size) -> List<Text> {
+  proved require @ledger.can_lead_to(book)
+
   var lines: List<Text> = [report.entry(book, wish)]
   if book.wishes[wish].ask is :banish(kinds) {
     unasked = @book().unasked_for(kinds)
@@ -280,7 +300,7 @@ fn Genie.admit(edit self, book: Book, wish: Size) -> List<Text> {
 
 fn Genie.withdraw(edit self, wishes: [Size]) -> List<Text> {
   claim keeps_faith(old self, :withdraw(wishes), self) and is_considerate(old self, self)
-  claim has_fresh_letters(old self, self)
+  claim has_fresh_letters(old self, self) and honors_past((old self).ledger, @ledger)
 
   // It's the very book that an offer was priced with, so it settles in the same way.
   claim if wishes is [wish] and (old self).book().active.has(wish) {
@@ -345,7 +365,7 @@ fn Genie.choose_where(edit self, condition: Condition) -> List<Text> {
 }
 
 fn Genie.move_to(edit self, take chosen: Ledger) -> List<Text> {
-  proved require @haggle is none and chosen.book == @ledger.book
+  proved require @haggle is none and chosen.book == @ledger.book and chosen.past == @ledger.past
 
   if chosen.grants == @ledger.grants { return ["Things already stand that way."] }
 
@@ -378,8 +398,9 @@ spec fn has_settled(before: Genie, after: Genie) -> Bool {
 
 // Adopts a changed book if it can be settled, and otherwise haggles over it.
 fn Genie.consider(edit self, book: Book) -> List<Text> {
+  proved require @ledger.can_lead_to(book)
   claim @book() == book and has_settled(old self, self) and is_considerate(old self, self)
-  claim @lettered.is_empty()
+  claim @lettered.is_empty() and honors_past((old self).ledger, @ledger)
 
   @lettered = []
   earlier = @haggle.take()

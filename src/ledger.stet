@@ -80,15 +80,72 @@ pub fn Ledger.settle(self, book: Book) -> Ledger? {
     }
   }
 
+  claim if result is some(next) and @can_lead_to(book) { honors_past(self, next) }
+
   grants = try search.gentlest(book.rules(), @grants, @favored_in(book))
-  var past = List.filled_by(book.wishes.size, wish => try @past.get(wish))
-  for wish in @book.active { past[wish] = @grants[wish] }
-  Ledger { book, grants, past }
+  Ledger { book, grants, past: @last_verdicts(book.wishes.size) }
+}
+
+fn Ledger.last_verdicts(self, count: Size) -> List<Bool?> {
+  claim result.size == count and every wish in 0..count { result[wish] == @last_verdict(wish) }
+
+  var verdicts = List.filled_by(count, wish => try @past.get(wish))
+  for at, wish in @book.active {
+    invariant verdicts.size == count and every each in 0..count {
+      verdicts[each]
+        == if @book.active[..at].has(each) { @grants.get(each) } else { @past.get(each) else none }
+    }
+
+    verdicts[wish] = @grants[wish]
+  }
+
+  verdicts
+}
+
+// The verdict that a wish has, or else that it last had in play.
+pub spec fn Ledger.last_verdict(self, wish: Size) -> Bool? {
+  if @book.active.has(wish) { @grants.get(wish) } else { try @past.get(wish) }
+}
+
+pub spec fn Ledger.restores(self, book: Book, wish: Size) -> Bool {
+  wish < @grants.size and book.active.has(wish) and not @book.active.has(wish)
+}
+
+// Before he settles the ledger again, I can make or withdraw any wishes, but restore only one.
+pub spec fn Ledger.can_lead_to(self, book: Book) -> Bool {
+  book.wishes.size >= @grants.size and every wish: Size {
+    every other: Size {
+      if @restores(book, wish) and @restores(book, other) { wish == other }
+    }
+  }
+}
+
+// A wish that's out of play keeps its last verdict. One that's restored has that verdict again,
+// unless every consistent outcome that gives it back would take back more grants.
+pub spec fn honors_past(before: Ledger, after: Ledger) -> Bool {
+  every wish: Size {
+    last = before.last_verdict(wish)
+    if not after.book.active.has(wish) {
+      after.last_verdict(wish) == last
+    } else if before.restores(after.book, wish) and last is some(verdict) {
+      after.grants.get(wish) == verdict or every other: List<Bool> {
+        if is_fair(other, after.book.wishes, after.book.active) and other.get(wish) == verdict {
+          disturbance(after.grants, before.grants) < disturbance(other, before.grants)
+        }
+      }
+    }
+  }
 }
 
 // The verdicts that ties go to, if `book` restores a wish. Its last verdict comes before a new
 // wish's grant. If it never had one, it's like a new wish that was made before any others.
 fn Ledger.favored_in(self, book: Book) -> List<(Int, Bool)> {
+  claim every wish: Size {
+    if @can_lead_to(book) and @restores(book, wish) and @last_verdict(wish) is some(verdict) {
+      result.first() is some(first) and first.0 == wish and first.1 == verdict
+    }
+  }
+
   wish: Int = @restored_in(book).first() else return []
   newest = book.wishes.size - 1
   new: List<(Int, Bool)> = if newest >= @grants.size { [(newest, true)] } else { [] }
@@ -102,6 +159,8 @@ pub fn Ledger.newcomers(self, book: Book) -> List<Size> {
 }
 
 pub fn Ledger.restored_in(self, book: Book) -> List<Size> {
+  claim every wish: Size { result.has(wish) == @restores(book, wish) }
+
   @newcomers(book).filter(wish => wish < @grants.size)
 }
 
@@ -135,7 +194,9 @@ pub spec fn Survey.has(self, grants: [Bool]) -> Bool {
 pub spec fn Survey.is_true_of(self, ledger: Ledger, condition: Condition) -> Bool {
   // He lists only consistent outcomes that meet my condition, each once, and the gentlest first.
   (every each in @listed {
-    each.book == ledger.book and ledger.book.allows(each.grants, condition)
+    each.book == ledger.book
+      and each.past == ledger.past
+      and ledger.book.allows(each.grants, condition)
   })
     and (every later in 0..@listed.size {
       every at in 0..later {
@@ -189,8 +250,9 @@ pub fn Ledger.survey(self, condition: Condition) -> Survey {
 
   var listed = List<Ledger>()
   for done, grants in found.first_items(max_listed) {
-    invariant listed.size == done
-      and every at in 0..done { listed[at].book == @book and listed[at].grants == found[at] }
+    invariant listed.size == done and every at in 0..done {
+      listed[at].book == @book and listed[at].past == @past and listed[at].grants == found[at]
+    }
 
     listed.push(Ledger { book: @book, grants, past: @past })
   }

@@ -27,6 +27,14 @@ pub fn gentlest(rules: [Rule], earlier: [Bool], favored: [(Int, Bool)] = []) -> 
     }
   }
 
+  claim every other: List<Bool> {
+    if result is some(grants)
+        and is_consistent(other, rules)
+        and is_preferred(other, grants, favored) {
+      disturbance(grants, earlier) < disturbance(other, earlier)
+    }
+  }
+
   if rules.is_empty() { return [] }
 
   hoped = List.filled_by(rules.size, wish => earlier.get(wish) else true)
@@ -37,6 +45,13 @@ pub fn gentlest(rules: [Rule], earlier: [Bool], favored: [(Int, Bool)] = []) -> 
   newest = rules.size - 1
   hunches = if favored.is_empty() { [(newest, hoped[newest])].list() } else { favored.list() }
   search.guess(all_wishes(rules), known, rules.size + 1, hunches)
+}
+
+// Of the two outcomes, only `other` has the first of the favored verdicts.
+pub spec fn is_preferred(other: [Bool], grants: [Bool], favored: [(Int, Bool)]) -> Bool {
+  favored.first() is some((wish, verdict))
+    and other.get(wish) == verdict
+    and grants.get(wish) != verdict
 }
 
 pub spec fn could_differ(grants: [Bool], rules: [Rule], wish: Int) -> Bool {
@@ -203,6 +218,13 @@ fn Search.guess(
 ) -> List<Bool>? {
   proved require @is_in_range(scope, known) and every each in hunches { 0 <= each.0 < known.size }
   claim @is_best(result, scope, known, limit)
+  claim every other: List<Bool> {
+    if result is some(grants)
+        and @allows(other, scope, known)
+        and is_preferred(other, grants, hunches) {
+      loss_among(scope, grants, @earlier) < loss_among(scope, other, @earlier)
+    }
+  }
 
   (wish, first) = hunches.first() else return @best(scope, known, limit)
   if known[wish] is not none { return @guess(scope, known, limit, hunches[1..]) }
