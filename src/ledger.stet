@@ -90,14 +90,7 @@ fn Ledger.last_verdicts(self, count: Size) -> List<Bool?> {
   claim result.size == count and every wish in 0..count { result[wish] == @last_verdict(wish) }
 
   var verdicts = List.filled_by(count, wish => try @past.get(wish))
-  for at, wish in @book.active {
-    invariant verdicts.size == count and every each in 0..count {
-      verdicts[each]
-        == if @book.active[..at].has(each) { @grants.get(each) } else { @past.get(each) else none }
-    }
-
-    verdicts[wish] = @grants[wish]
-  }
+  for wish in @book.active { verdicts[wish] = @grants[wish] }
 
   verdicts
 }
