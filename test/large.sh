@@ -78,3 +78,17 @@ has 'I now grant wish 4, because'
 { echo 'cancel 2'; repeat 499 'cancel the next wish and the previous wish'; echo outcomes; } |
   timeout 60 "$PROGRAM" > out
 has 'B: I would grant wish 500, and take back wish 499.'
+
+# Wishes are restored among 500 pairs, and one closes an odd circle of 1,001.
+{
+  repeat 1000 "$(printf 'cancel the next wish\ncancel the previous wish')"
+  printf 'withdraw 1 and 2\nrestore 1\nrestore 2\nwithdraw 501\nrestore 501\n'
+} | timeout 60 "$PROGRAM" > out
+[ "$(grep -c 'Wish 1 is granted' out)" = 2 ]
+[ "$(grep -c 'Wish 2 is refused for now' out)" = 2 ]
+has 'Wish 501 is refused for now, because wish 502 cancels it.'
+
+{ repeat 1000 'cancel the next wish'; printf 'withdraw 500\ncancel 1\nrestore 500\nnever mind\n'; } |
+  timeout 60 "$PROGRAM" > out
+has 'wishes 1 to 1001 chase their own tails'
+[ "$(grep -c 'I rule a neat line through wish 500\.' out)" = 2 ]
