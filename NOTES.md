@@ -21,8 +21,8 @@
 8. While a wish to banish things is granted, none of those things is around me.
 9. A line that he turns away changes nothing and uses no number.
 10. He never withdraws a wish when my words could as well mean another.
-11. Each name in a new banishment either fits something that a wish in play asks for, or he tells me
-    that it doesn't.
+11. Each name in a new or restored banishment either fits something that a wish in play asks for, or
+    he tells me that it doesn't.
 12. He lists only consistent outcomes that meet my condition, each once, and leaves none out unless
     he says that there are more.
 13. A choice gives me exactly the outcome that he showed under that letter, or one that meets my

@@ -49,8 +49,24 @@ have the cat. You can have the dog without changing a wish.
 
 None of these uses a number, or changes anything in a haggle. A condition is anything that may
 follow "if", but it belongs to no wish, so it can't speak of this wish, the next, or earlier, later
-or other wishes. Letters lapse once a wish is made or withdrawn, or a choice changes the grants. He
-treats the grants that you choose as his own, and disturbs them as little as he can.
+or other wishes. Letters lapse once a wish is made, withdrawn or restored, or a choice changes the
+grants. He treats the grants that you choose as his own, and disturbs them as little as he can.
+
+## Restoring a wish
+`withdraw 2` strikes a wish out, and `restore 2` (or `restore wish 2`) brings it back. It has its
+old number and its old place, so the wishes that named it find it again.
+
+    restore 1
+      I rub out the line through wish 1.
+      Wish 1: you wish for a palace.
+      Wish 1 is granted.
+      ...
+
+It has the verdict that it last had in play, unless that's no longer consistent, or would make him
+take back more grants than he has to. One that never had a verdict is judged as a new wish would be.
+If it makes a paradox, you haggle, and `never mind` strikes it out again.
+
+`restore` takes one wish, by number. It changes nothing in a haggle, or if the wish isn't withdrawn.
 
 ## His rules
 - A wish is granted exactly when its condition is met and no granted wish cancels it. A wish for
@@ -122,7 +138,14 @@ follows them. For every ledger, it's **proved** that:
 
 For every conversation, it's **proved** that:
 - `withdraw` takes out just the wishes that you name, or changes nothing if one isn't in play. `yes`
-  takes out just the wish on offer. Nothing else withdraws or rewrites a wish.
+  takes out just the wish on offer. Nothing else withdraws or rewrites a wish, except that `never
+  mind` undoes a `restore` that made a paradox.
+- `restore` brings back the withdrawn wish that you name, with its number, its words and its place,
+  and no other wish is restored, withdrawn or rewritten. In a haggle, or for a wish that isn't
+  withdrawn, it changes nothing.
+- A withdrawn wish's last verdict is remembered, whatever you say meanwhile. When it's restored, at
+  once or after a haggle, it has that verdict again, unless each consistent outcome that would give
+  it that verdict takes back more grants than the one that he picks.
 - `withdraw this one` changes nothing while his offer is for any wish but the newest. In a
   haggle, `withdraw the first one` and the like never change anything.
 - The ledger and its grants stay as they were throughout a haggle. `never mind` always ends the
@@ -131,9 +154,9 @@ For every conversation, it's **proved** that:
   that the offer lists. An offer that's only "a start" lists none, though its wish may be one.
 - He has an offer for each wish of a paradox, and starts with the best that he has. Those that end
   it come first, then the cheapest, then the newest.
-- If any names in a new banishment fit nothing that a wish in play asks for, he follows the
-  read-back with a line about just those names. Its wording is only tested, and so is his leaving it
-  out at other times.
+- If any names in a new or restored banishment fit nothing that a wish in play asks for, he follows
+  the read-back with a line about just those names. Its wording is only tested, and so is his
+  leaving it out at other times.
 - He lists only consistent outcomes that meet your condition, each once, and finds that there are
   more exactly when he leaves any out. Then he lists eight. The present outcome comes first if it
   qualifies, the rest are in order of how many grants they take back, and none that's left out takes
@@ -148,17 +171,19 @@ For every conversation, it's **proved** that:
 
 The proofs begin once a line has been read, and end before his answer is put into words. These are
 only **tested**:
-- Reading your English: which lines he turns away, which mean `yes`, `withdraw`, `withdraw this
-  one` or `withdraw the first one`, which wish is "the previous" one, and which things answer to a
-  name.
+- Reading your English: which lines he turns away, which mean `yes`, `restore`, `withdraw`,
+  `withdraw this one` or `withdraw the first one`, which wish is "the previous" one, and which
+  things answer to a name.
 - His words: that he reads a wish back as it was meant, and tells you the verdicts, the world, the
   paradox, the offer and the outcomes that he has worked out, each under its own letter.
 - That each reason is true and is enough for its verdict, and that each step of a walk around a
   paradox follows, with a contradiction at the end of every road.
 - That he never blames wishes that stand together and have nothing to do with the rest.
 - That a tie goes to the new wish, and in a list to the outcome that grants the newest wish.
+- That a restored wish that never had a verdict is judged as a new one.
 - That letters don't lapse sooner than they should.
-- That he also offers a new wish that set a paradox loose, and that `no` goes through every offer.
+- That he also offers a new or restored wish that set a paradox loose, and that `no` goes through
+  every offer.
 
 Thousands of random conversations, of up to seven wishes, are compared with a model that tries every
 set of grants. They take up each offer, and check each reason, each step of each walk, each list and
