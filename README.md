@@ -116,7 +116,10 @@ in play asks for, he says so, which is how you learn that he took "the palace fo
 
 ## How sure he is
 src/meaning.stet states "His rules" of the wishes themselves, and an outcome is consistent when it
-follows them. For every ledger, it's **proved** that:
+follows them. The proofs are about each line as he has read it, which may not be as you meant it, so
+check his read-back.
+
+For every ledger, it's **proved** that:
 - The grants are always consistent, even while you haggle, and he finds a paradox only when no set
   of grants would be.
 - So a granted wish's condition is met, the wishes that it endorses are granted, and those that it
@@ -126,15 +129,15 @@ follows them. For every ledger, it's **proved** that:
 - No consistent outcome takes back fewer earlier grants than the one that he picks. One that you
   choose may take back more.
 - The wishes that he finds could go either way are exactly the ones that could.
-- The wishes that he finds for a paradox are one with all the others withdrawn, and stop being one
-  if any one of them is withdrawn too.
-- Take the wishes whose withdrawal would each end a paradox. If they're a paradox by themselves, as
-  they usually are, he blames no others. Otherwise he may blame a wish that would only be trouble
-  with the rest withdrawn.
+- The wishes that he blames for a paradox would still be a paradox if all the others were withdrawn.
+  Withdrawing any one of them as well would end it.
+- Call a wish a way out if withdrawing it alone would end the paradox. If the ways out are a paradox
+  by themselves, as they usually are, he blames only ways out. Otherwise he may blame a wish that
+  would only be trouble with the rest withdrawn.
 - The world holds just the things that the granted wishes ask for.
 - While a wish to banish things is granted, nothing in the world answers to any of their names.
-- A condition and its opposite, which is what "unless" asks for, are never both met. One of them is,
-  once the wishes that they're about have been made.
+- "If" and "unless" with the same condition are never both met. One of them is, once the wishes that
+  the condition names have been made.
 
 For every conversation, it's **proved** that:
 - `withdraw` takes out just the wishes that you name, or changes nothing if one isn't in play. `yes`
@@ -144,21 +147,22 @@ For every conversation, it's **proved** that:
   and no other wish is restored, withdrawn or rewritten. In a haggle, or for a wish that isn't
   withdrawn, it changes nothing.
 - A withdrawn wish's last verdict is remembered, whatever you say meanwhile. When it's restored, at
-  once or after a haggle, it has that verdict again, unless each consistent outcome that would give
-  it that verdict takes back more grants than the one that he picks.
+  once or after a haggle, it has that verdict again, unless that would be inconsistent or would take
+  back more grants.
 - `withdraw this one` changes nothing while his offer is for any wish but the newest. In a
   haggle, `withdraw the first one` and the like never change anything.
 - The ledger and its grants stay as they were throughout a haggle. `never mind` always ends the
-  haggle and goes back to them, which forgets any wishes that you made in it.
+  haggle and goes back to them. So it forgets any wishes that you made in the haggle, and brings
+  back any older ones that you withdrew.
 - `yes` ends the paradox exactly when the offer says that it will, and then costs just the grants
   that the offer lists. An offer that's only "a start" lists none, though its wish may be one.
-- He has an offer for each wish of a paradox, and starts with the best that he has. Those that end
-  it come first, then the cheapest, then the newest.
+- He has an offer for each wish that he blames. Those that end the paradox come first, then the
+  cheapest, then the newest. Withdrawing a wish that he doesn't offer may cost you less.
 - If any names in a new or restored banishment fit nothing that a wish in play asks for, he follows
   the read-back with a line about just those names. Its wording is only tested, and so is his
   leaving it out at other times.
-- He lists only consistent outcomes that meet your condition, each once, and finds that there are
-  more exactly when he leaves any out. Then he lists eight. The present outcome comes first if it
+- `outcomes` lists the consistent outcomes that meet your condition, each once. If there are more
+  than eight, he lists eight and knows that there are more. The present outcome comes first if it
   qualifies, the rest are in order of how many grants they take back, and none that's left out takes
   back fewer.
 - `choose B` gives you exactly the second outcome of his latest list, or changes nothing if there's
@@ -171,9 +175,8 @@ For every conversation, it's **proved** that:
 
 The proofs begin once a line has been read, and end before his answer is put into words. These are
 only **tested**:
-- Reading your English: which lines he turns away, which mean `yes`, `restore`, `withdraw`,
-  `withdraw this one` or `withdraw the first one`, which wish is "the previous" one, and which
-  things answer to a name.
+- Reading your English: which lines he turns away, which command a line is, what a wish asks for and
+  on what condition, which wish or letter you mean, and which things answer to a name.
 - His words: that he reads a wish back as it was meant, and tells you the verdicts, the world, the
   paradox, the offer and the outcomes that he has worked out, each under its own letter.
 - That each reason is true and is enough for its verdict, and that each step of a walk around a
