@@ -70,3 +70,81 @@ Each of these follows a rule or a gap that README.md or NOTES.md gives, but coul
   withdraw 2` withdraws it.
 - **`never mind` forgets every wish that was made in a haggle,** even a camel that had nothing to do
   with the paradox. He says so only afterwards, and they can't be restored.
+
+## 2027-01-09, of commit 2cc7665
+The code is the same as in the review above, so its findings still stand, and aren't repeated.
+
+### What I tried
+- Everyday sentences that come close to a form that he knows: words after a verb that banishes,
+  other ways to say "except", regrets, capitals, pronouns, punctuation and two sentences on a line.
+  All four bugs came from these.
+- 120,000 lines in 4,000 conversations, most of them with his own keywords dropped in at random.
+  Nothing panicked. Nor did very large wish numbers, or names made of invisible characters.
+- 1,500 ledgers of up to 77 wishes, in which a small group of wishes is repeated and tied together
+  by a shared thing or by "any earlier wish". No answer took 4 s, or ran to 1,000 lines.
+- `outcomes`, `choose`, `why`, `restore` and haggles in chains, circles, rows and pairs of 1,000
+  wishes, linked by number. The slowest answer took 2 s, in a ring of wishes that each cancel both
+  neighbors. Also 100 wishes that each speak of all earlier, later or other wishes. Those were
+  quick, except when each is a paradox: the 77th `cancel everything` in one haggle took 2.6 s.
+- A folder as input, a full disk as output and a stray argument. Each gets a message and an exit
+  code that isn't 0. The 28 given cases print just what they should.
+
+### Bugs, worst first
+**4. Asking for a thing to vanish "forever" gives me another one.**
+- Input: `I wish for a palace`, and then `I want the palace to vanish forever`.
+- Right: the palace goes, or the line is turned away, as `I wish the palace would vanish forever`
+  is. NOTES.md says that "to" before "vanish" banishes if an active wish asks for the thing, and
+  that otherwise the line is turned away. Without "forever", the palace goes.
+- Seen: it's granted as a thing. "Around you: a palace and the palace to vanish forever." That
+  counts as a palace, so after `withdraw 1`, `I wish for a moat if there is a palace` is granted.
+- `I wish for the palace to disappear right now`, `I want the palace to go away and a camel` and `I
+  want the palace gone forever` are granted as things too.
+
+**5. "Except for when" is read as "if", which is its opposite.**
+- Input: `I wish for a cup of tea except for when there is a storm`, and then `I wish for a storm`.
+- Right: I have the tea until the storm comes, as I do with "except when". Or the line is turned
+  away, as `I wish for a fig except for when there is a storm` is.
+- Seen: "you wish for a cup of tea except for, if you have a storm." It's refused while there's no
+  storm, and then "I now grant wish 1, because you have a storm."
+- So is `I wish to fly except for when there is a storm`. "Apart from when" and "other than when"
+  are reversed even after a plain name, as in `I wish for a cat apart from when there is a storm`.
+
+**6. After "I wish there were" or "I wish I had", "never" and a verb are granted as a thing.**
+- Input: `I wish there were never any camels`, and then `I wish for a saddle if there is a camel`.
+- Right: camels are banished, or the line is turned away, as `I wish there were never a palace` is.
+  Either way there's no camel, and so no saddle.
+- Seen: "I raise never any camels out of the sand." They count as camels, and the saddle is granted.
+- Input: `I wish for a palace`, and then `I wish I had never wished for a palace`.
+- Right: it's turned away. NOTES.md says so of a sentence whose verb he doesn't know, and README.md
+  of a name that has talk of wishes.
+- Seen: it uses a number. "Around you: a palace and never wished for a palace." `I wish I had
+  listened to my mother` is granted as "listened to your mother".
+
+**7. "My" and "me" in a name's trimmings make it fit the wrong things.**
+- Input: `I wish for a Portrait of My Cat`, `I wish for a dog unless there is a portrait of my cat`
+  and `Banish the portrait of my cat`.
+- Right: the dog is refused, and then the portrait goes. README.md says that case doesn't matter.
+- Seen: the dog is granted beside the portrait, with no notice. The banishment gets `No wish in play
+  asks for "portrait of your cat"`, and the portrait stays. `Banish the portrait of your cat` takes
+  it. A first line that's all in capitals does the same.
+- Input: `I wish for a statue of me`, `I wish for a statue of you` and `Banish the statue of you`.
+- Right: my statue stays, since its trimmings are different.
+- Seen: "a statue of you (twice over)", and then he takes back both.
+
+### For the owner to decide
+Each of these follows a rule that README.md or NOTES.md gives, but could hurt a user.
+- **`withdraw this wish and the previous one` strikes out only one wish.** Both phrases mean the
+  newest. So `withdraw the previous wish` takes the newest too, though I may mean the one before
+  "this wish". That sits badly with rule 10.
+- **`I want a camel and the palace gone` banishes the camel too,** if I already have one, since
+  each name goes by the next verb. It could as well ask for another camel.
+- **A thing can answer to the wrong word,** where its trimmings begin with a word that he doesn't
+  know. The read-back looks right, so nothing warns me.
+  - `I wish for tea rather than coffee` meets "if there is coffee", and not "if there is tea".
+  - "A palace next to the sea" and "a palace bigger than the moon" aren't palaces, and `banish the
+    moon` takes the second.
+- **A condition can be lost in a name's trimmings.** `I wish for a cup of tea (if I have a dog)` and
+  `I wish for a pot of gold until I have a palace` are granted outright, each as one thing.
+- **Only ".", "!" and "?" are trimmed from words, and they don't end a sentence.** After `I wish for
+  a palace;` or `I wish for a palace. I want gold.`, he says that I have no palace. After `I wish
+  for "a camel"`, with its quotation marks, I have no camel.
