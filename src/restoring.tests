@@ -453,3 +453,166 @@ test "after a haggle, a last verdict beats a new wish, but a wish that never had
 
   expect genie.answer("withdraw 3").ends_with(if has_had_verdict { "a cat." } else { "a dog." })
 }
+
+test "this wish is the one that I last made or restored" {
+  var genie = Genie()
+  expect genie.answer("I wish for a palace") == """
+    Wish 1: you wish for a palace.
+    Wish 1 is granted.
+    Wish 1 stands alone.
+    I raise a palace out of the sand.
+    Around you: a palace.
+    """
+  expect genie.answer("I wish for a camel") == """
+    Wish 2: you wish for a camel.
+    Wish 2 is granted.
+    Wishes 1 and 2 stand together.
+    I clap twice, and the smoke clears to reveal a camel.
+    Around you: a palace and a camel.
+    """
+  expect genie.answer("withdraw 1") == """
+    I rule a neat line through wish 1.
+    Wish 2 stands alone.
+    With my apologies, I let the wind have a palace.
+    Around you: a camel.
+    """
+  expect genie.answer("restore 1") == """
+    I rub out the line through wish 1.
+    Wish 1: you wish for a palace.
+    Wish 1 is granted.
+    Wishes 1 and 2 stand together.
+    I clap twice, and the smoke clears to reveal a palace.
+    Around you: a palace and a camel.
+    """
+  expect genie.answer("why this wish") == """
+    Wish 1: you wish for a palace.
+    It is granted, because nothing stands in its way.
+    No consistent outcome has it otherwise.
+    """
+  expect genie.answer("why") == """
+    Wish 1: you wish for a palace.
+    It is granted, because nothing stands in its way.
+    No consistent outcome has it otherwise.
+    """
+  expect genie.answer("withdraw this one") == """
+    I rule a neat line through wish 1.
+    Wish 2 stands alone.
+    With my apologies, I let the wind have a palace.
+    Around you: a camel.
+    """
+  expect genie.answer("restore 1") == """
+    I rub out the line through wish 1.
+    Wish 1: you wish for a palace.
+    Wish 1 is granted.
+    Wishes 1 and 2 stand together.
+    I clap twice, and the smoke clears to reveal a palace.
+    Around you: a palace and a camel.
+    """
+  expect genie.answer("I wish for a fig") == """
+    Wish 3: you wish for a fig.
+    Wish 3 is granted.
+    Wishes 1, 2 and 3 stand together.
+    I rummage in my sleeve and produce a fig.
+    Around you: a palace, a camel and a fig.
+    """
+  expect genie.answer("withdraw this wish") == """
+    I rule a neat line through wish 3.
+    Wishes 1 and 2 stand together.
+    I reclassify a fig as a mirage.
+    Around you: a palace and a camel.
+    """
+  expect genie.answer("ledger") == """
+    Wish 1: you wish for a palace. [granted]
+    Wish 2: you wish for a camel. [granted]
+    Wish 3: you wish for a fig. [withdrawn]
+    """
+}
+
+test "in a haggle, he asks which one unless his offer is for the restored wish" {
+  var genie = Genie()
+  expect genie.answer("I wish the next wish were granted") == """
+    Wish 1: you wish that wish 2 be granted.
+    Wish 1 is refused for now, because wish 2 hasn't been made yet.
+    No wish stands.
+    Around you: nothing but sand.
+    """
+  expect genie.answer("I wish the previous wish were refused") == """
+    Wish 2: you wish that wish 1 be refused.
+    A paradox! No set of grants is consistent: wishes 1 and 2 chase their own tails, and it takes both of them.
+      Wish 1: you wish that wish 2 be granted.
+      Wish 2: you wish that wish 1 be refused.
+    Walk around it with me.
+      Suppose I grant wish 2.
+        Then wish 1 must be granted, because wish 2 is granted.
+        But then wish 2 must be refused, because wish 1 has come true, and is past canceling.
+      So suppose I refuse wish 2.
+        Then wish 1 must be refused, because wish 2 is refused.
+        But then wish 2 must be granted, because wish 1 is refused, just as it asked.
+    Every road ends in a contradiction, so the world stays as it was until we agree.
+    Will you withdraw wish 2? It would cost you nothing that I've granted.
+    (Say "yes" or "no", withdraw another, wish your way out, or say "never mind".)
+    """
+  expect genie.answer("withdraw 1") == """
+    I rule a neat line through wish 1.
+    The paradox is gone. I can breathe.
+    Wish 2 is granted.
+    Wish 2 stands alone.
+    Around you: nothing but sand.
+    """
+  expect genie.answer("restore 1") == """
+    I rub out the line through wish 1.
+    Wish 1: you wish that wish 2 be granted.
+    A paradox! No set of grants is consistent: wishes 1 and 2 chase their own tails, and it takes both of them.
+      Wish 1: you wish that wish 2 be granted.
+      Wish 2: you wish that wish 1 be refused.
+    Walk around it with me.
+      Suppose I grant wish 2.
+        Then wish 1 must be granted, because wish 2 is granted.
+        But then wish 2 must be refused, because wish 1 has come true, and is past canceling.
+      So suppose I refuse wish 2.
+        Then wish 1 must be refused, because wish 2 is refused.
+        But then wish 2 must be granted, because wish 1 is refused, just as it asked.
+    Every road ends in a contradiction, so the world stays as it was until we agree.
+    Will you withdraw wish 1? It would cost you nothing that I've granted.
+    (Say "yes" or "no", withdraw another, wish your way out, or say "never mind".)
+    """
+  expect genie.answer("withdraw this one") == """
+    I rule a neat line through wish 1.
+    The paradox is gone. I can breathe.
+    Wish 2 stands alone.
+    Around you: nothing but sand.
+    """
+  expect genie.answer("restore 1") == """
+    I rub out the line through wish 1.
+    Wish 1: you wish that wish 2 be granted.
+    A paradox! No set of grants is consistent: wishes 1 and 2 chase their own tails, and it takes both of them.
+      Wish 1: you wish that wish 2 be granted.
+      Wish 2: you wish that wish 1 be refused.
+    Walk around it with me.
+      Suppose I grant wish 2.
+        Then wish 1 must be granted, because wish 2 is granted.
+        But then wish 2 must be refused, because wish 1 has come true, and is past canceling.
+      So suppose I refuse wish 2.
+        Then wish 1 must be refused, because wish 2 is refused.
+        But then wish 2 must be granted, because wish 1 is refused, just as it asked.
+    Every road ends in a contradiction, so the world stays as it was until we agree.
+    Will you withdraw wish 1? It would cost you nothing that I've granted.
+    (Say "yes" or "no", withdraw another, wish your way out, or say "never mind".)
+    """
+  expect genie.answer("no") == """
+    You drive a hard bargain.
+    Will you withdraw wish 2? It would cost you wish 2.
+    """
+  expect genie.answer("withdraw this one") == """
+    Which one? Tell me its number.
+    Will you withdraw wish 2? It would cost you wish 2.
+    """
+  expect genie.answer("never mind") == """
+    I rule a neat line through wish 1.
+    Around you: nothing but sand.
+    """
+  expect genie.answer("ledger") == """
+    Wish 1: you wish that wish 2 be granted. [withdrawn]
+    Wish 2: you wish that wish 1 be refused. [granted]
+    """
+}
