@@ -248,6 +248,15 @@ fn check_no_restoring(edit genie: Genie, model: Model, offer: Int?, wish: Number
   lines[0]
 }
 
+// Whatever the rules say, "withdraw this wish" strikes out no wish but the one in the `read_back`
+// that he has just given. A copy of him is asked.
+fn check_this_wish(genie: Genie, read_back: Str) {
+  [wish] = wishes_before(read_back, ": you wish") else panic("he reads back one wish")
+  var asked = copy genie
+  _ = asked.hear("withdraw this wish")
+  expect genie.book().active.all(each => each == wish or asked.book().active.has(each))
+}
+
 // Returns the genie's replies to the lines that he could read.
 fn play(moves: [Move]) -> ignorable List<Text> {
   var replies = List<Text>(), lettered = List<List<Bool>>()
@@ -255,6 +264,9 @@ fn play(moves: [Move]) -> ignorable List<Text> {
 
   // Each wish as it was made and read back, and its latest verdict in play.
   var made = Map<Int, (Plan, Text)>(), last = Map<Int, Bool>()
+
+  // The wishes that I've made or restored, in that order, and how many of them "never mind" keeps.
+  var entries = List<Int>(), settled_entries = 0
   for move in moves {
     for wish in settled.active() { last[wish] = genie.ledger.grants[wish] }
 
@@ -279,12 +291,11 @@ fn play(moves: [Move]) -> ignorable List<Text> {
       continue
     }
 
-    // "This" could be the newest wish or the one on offer, so he asks unless they're the same.
+    // "This" could be my latest wish or the one on offer, so he asks unless they're the same.
     // In a haggle, he always asks about a place.
-    newest = model.plans.size - 1
     if offer is some(offered)
         and (move is :withdraw_by_place(_)
-          or (move is :withdraw_this(_, _) and offered != newest)) {
+          or (move is :withdraw_this(_, _) and offered != entries.last())) {
       untouched = genie
       [question, reminder] = genie.hear(move.line()) else panic("he doesn't ask which one")
       expect question == "Which one? Tell me its number." and quote_in(reminder)?.wish == offered
@@ -300,11 +311,13 @@ fn play(moves: [Move]) -> ignorable List<Text> {
     match move {
       :wish(plan) => {
         made[model.plans.size] = (plan, reply.lines()[0])
+        entries.push(model.plans.size)
         model.plans.push(plan)
         entered = plan
       }
       :restore(wish) => {
         (plan, read_back) = made.get(wish) else panic("it was made")
+        entries.push(wish)
         model.plans[wish] = plan
         entered = plan
 
@@ -313,8 +326,8 @@ fn play(moves: [Move]) -> ignorable List<Text> {
         reply = reply.lines()[1..].join("\n")
       }
       :withdraw(wish) => if wish < model.plans.size { model.plans[wish] = none }
-      :withdraw_this(_, other) => {
-        meant = [newest, other else newest]
+      :withdraw_this(_, other) => if entries.last() is some(latest) {
+        meant = [latest, other else latest]
         if meant.all(wish => model.active().has(wish)) {
           for wish in meant { model.plans[wish] = none }
         }
@@ -325,7 +338,10 @@ fn play(moves: [Move]) -> ignorable List<Text> {
       }
       :yes => if offer is some(wish) { model.plans[wish] = none }
       :no | :request(_) => {}
-      :never_mind => model = settled
+      :never_mind => {
+        model = settled
+        entries.truncate(settled_entries)
+      }
     }
 
     if model != earlier { lettered = [] }
@@ -333,6 +349,7 @@ fn play(moves: [Move]) -> ignorable List<Text> {
     expect genie.book().active == model.active()
     expect genie.book().wishes.size == model.plans.size
     check_hint(earlier, entered, reply)
+    if entered is not none { check_this_wish(genie, reply.lines()[0]) }
     if move is :never_mind { check_retreat(settled, earlier, reply) }
     if model == earlier or move is :never_mind {
       expect genie.ledger.grants == before
@@ -353,6 +370,7 @@ fn play(moves: [Move]) -> ignorable List<Text> {
       check_news(settled, model, before, genie.ledger.grants, reply)
       check_reasons(model, genie.ledger.grants, reply)
       settled = model
+      settled_entries = entries.size
 
       // A copy of him is asked, since a list would renew the letters.
       var asked = copy genie
@@ -384,9 +402,13 @@ fn play(moves: [Move]) -> ignorable List<Text> {
       check_explanation(settled, genie.ledger.grants, wish, explanation)
     }
 
-    // Asking does no harm, so here "this" is the newest wish whatever he has offered.
-    if not model.plans.is_empty() {
-      expect genie.hear("why this one") == genie.hear("why {model.plans.size}")
+    // Asking does no harm, so here "this" is my latest wish whatever he has offered.
+    latest = entries.last() else continue
+    expect genie.hear("why this one") == genie.hear("why {latest + 1}")
+
+    explained = if model.has(latest) { some(latest) } else { model.active().last() }
+    if offer is none and explained is some(wish) {
+      expect genie.hear("why") == genie.hear("why {wish + 1}")
     }
   }
 
