@@ -1,13 +1,8 @@
 # Notes
 
 ## Open questions about the spec
-- **Should a restored wish get its last verdict even at the cost of other grants?** The ticket says
-  that it comes back with that verdict, but rules 1 and 4 outrank the ticket. So it does only if
-  some consistent outcome gives it that verdict, and takes back no more grants than any other. Its
-  own old grant isn't counted, since I gave that up. After "a cat unless there is a dog", "a dog
-  unless there is a cat", `withdraw 1` and `restore 1`, I keep the dog, and can `choose` the cat.
-- **Just after `restore 1`, is "this wish" wish 1?** He takes it still to be the one with the
-  highest number, in `withdraw` and `why`, since a restored wish has its old place.
+- **In a haggle, should `why this wish` get "Which one?" too?** He asks that only of `withdraw`,
+  since an explanation changes nothing, and begins with the wish's number.
 
 ## Rules that must always hold
 1. The granted wishes satisfy every condition in the active ledger, even while we haggle.
@@ -30,6 +25,7 @@
 14. A restored wish keeps its number and its words, and no other wish is restored, withdrawn or
     rewritten.
 15. In a haggle, or for a wish that isn't withdrawn, `restore` changes nothing.
+16. Just after he reads back a new or restored wish, "withdraw this wish" never strikes out another.
 
 ## Other rules
 - A set of grants is consistent when it follows "His rules" in README.md. He can't refuse a wish at
@@ -42,17 +38,22 @@
 - Among outcomes that take back equally few grants, he prefers one that gives a restored wish its
   last verdict, and then one that grants the new wish. A restored wish that never had a verdict
   counts as new, but gives way to the newest wish if that was made since.
+- A restored wish's own old grant isn't counted as one to keep, since I gave that up. After "a cat
+  unless there is a dog", "a dog unless there is a cat", `withdraw 1` and `restore 1`, I keep the
+  dog, and can `choose` the cat.
 - A wish's last verdict is the one in the last consistent ledger that had it in play, even if I
   chose that outcome. A haggle gives no verdicts.
 - `restore` reads a number as `withdraw` does, so "restore #2" works, and "restore 0" is told that
   no wish will have that number. "I wish to restore the palace" is a wish for a license.
 - A restored wish that makes a paradox is on the table, with no verdict, as a new one would be.
-- "The previous wish" is the latest one that hasn't been withdrawn. In `withdraw` and `why`, "this
-  wish" is the newest.
-- While his offer is for any wish but the newest, a `withdraw` that has "this", "this one", "this
-  wish", "this very wish" or "itself" changes nothing. He asks for its number, and repeats the
-  offer. One that he can't read, such as "withdraw this or 2", is turned away. "Withdraw it" means
-  yes.
+- "The previous wish" is the newest one, by number, that hasn't been withdrawn. In `withdraw` and
+  `why`, "the next wish" is the one that I haven't made yet.
+- In `withdraw` and `why`, "this wish" is the one that was last made or restored, leaving out what
+  `never mind` undid, even if it has since been withdrawn. Outside a haggle, a bare `why` explains
+  that wish while it's in play, and otherwise the newest that is.
+- While his offer is for any other wish, a `withdraw` that has "this", "this one", "this wish",
+  "this very wish" or "itself" changes nothing. He asks for its number, and repeats the offer. One
+  that he can't read, such as "withdraw this or 2", is turned away. "Withdraw it" means yes.
 - In a haggle, a `withdraw` that names any wish by its place, as "the first one", "the last", "the
   next" and "the previous wish" do, gets that question whatever he has offered, and changes nothing.
 - A bare "this" means "this wish", so it's never the name of a thing.

@@ -67,6 +67,7 @@ take back more grants than he has to. One that never had a verdict is judged as 
 If it makes a paradox, you haggle, and `never mind` strikes it out again.
 
 `restore` takes one wish, by number. It changes nothing in a haggle, or if the wish isn't withdrawn.
+In `withdraw` and `why`, "this wish" is the one that you last made or restored.
 
 ## His rules
 - A wish is granted exactly when its condition is met and no granted wish cancels it. A wish for
@@ -149,8 +150,10 @@ For every conversation, it's **proved** that:
 - A withdrawn wish's last verdict is remembered, whatever you say meanwhile. When it's restored, at
   once or after a haggle, it has that verdict again, unless that would be inconsistent or would take
   back more grants.
-- `withdraw this one` changes nothing while his offer is for any wish but the newest. In a
-  haggle, `withdraw the first one` and the like never change anything.
+- He keeps track of the wish that you last made or restored, leaving out what `never mind` undid.
+  `withdraw this one` changes nothing while his offer is for any other. That he reads "this one" as
+  that wish is only tested.
+- In a haggle, `withdraw the first one` and the like never change anything.
 - The ledger and its grants stay as they were throughout a haggle. `never mind` always ends the
   haggle and goes back to them. So it forgets any wishes that you made in the haggle, and brings
   back any older ones that you withdrew.

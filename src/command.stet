@@ -7,7 +7,7 @@ import ./words { Words }
 pub type Command =
   | wish(Wish)
   | withdraw(List<Size>)
-  | withdraw_this(List<Size>)      // The same, where the newest wish was called "this".
+  | withdraw_this(List<Size>)      // The same, where the latest wish was called "this".
   | withdraw_by_place(List<Size>)  // The same, where one was "the first", "the last" or the like.
   | restore(Size)
   | yes
@@ -62,6 +62,7 @@ pub fn read_command(line: Str, book: Book) -> Command {
 pub fn next_place(book: Book) -> Place {
   Place {
     own: book.wishes.size,
+    next: book.wishes.size + 1,
     previous: book.active.last(),
     asked_for: book.things_of(book.active),
   }
@@ -87,10 +88,11 @@ fn where_clause(take words: Words, book: Book) -> Condition {
   parse.parse_where(words, book.active.last())
 }
 
-// Reads "1, 2 and the last". No new wish is being made, so "this wish" is the newest.
+// Reads "1, 2 and the last". No new wish is being made, so "this wish" is the one that was last
+// made or restored.
 fn existing_wishes(take words: Words, book: Book) -> List<Size> {
-  newest = Size.of(book.wishes.size - 1) else fail Problem.no_previous
-  place = Place { own: newest, previous: book.active.last() }
+  latest = book.latest else fail Problem.no_previous
+  place = Place { own: latest, next: book.wishes.size, previous: book.active.last() }
 
   var wishes = List<Size>()
   loop {

@@ -325,7 +325,7 @@ test "a plane isn't a plan, and flies are more than one fly" {
   expect genie.answer("Banish the plan, the fly and the buses").ends_with("Around you: a plane.")
 }
 
-test "he asks which wish this one is, unless he has offered the newest" {
+test "he asks which wish this one is, unless he has offered my latest" {
   var genie = Genie()
   expect genie.answer("I wish the next wish were granted") == """
     Wish 1: you wish that wish 2 be granted.

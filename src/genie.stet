@@ -78,6 +78,9 @@ pub fn Genie.hear(edit self, line: Str) -> List<Text> {
   // No wish is withdrawn unless I agree, and I can always back out of a paradox.
   claim every read_command(_, _) returned command { keeps_faith(old self, command, self) }
 
+  // The wish that "this wish" stands for is the one that I last made or restored.
+  claim every read_command(_, _) returned command { tracks_latest(old self, command, self) }
+
   // Each name in a new or restored banishment fits something that a wish in play asks for, or he
   // tells me.
   claim every read_command(_, _) returned command { is_candid(old self, command, result) }
@@ -111,9 +114,8 @@ spec fn keeps_faith(before: Genie, command: Command, after: Genie) -> Bool {
     :wish(wish) =>
       now.wishes == was.wishes + [wish] and now.active == was.active + [was.wishes.size]
     // "This" could as well be the wish that he has just asked about.
-    :withdraw_this(_)
-      if before.haggle is some(haggle) and haggle.proposed() + 1 != was.wishes.size =>
-        after == before
+    :withdraw_this(_) if before.haggle is some(haggle) and haggle.proposed() != was.latest =>
+      after == before
     // "The first" could as well be the first that he has listed, or offered.
     :withdraw_by_place(_) if before.haggle is not none => after == before
     :withdraw(wishes) | :withdraw_this(wishes) | :withdraw_by_place(wishes) => {
@@ -135,6 +137,16 @@ spec fn keeps_faith(before: Genie, command: Command, after: Genie) -> Bool {
     :outcomes(_) => now == was and after.ledger == before.ledger
     :choose(_) | :choose_where(_) => now == was
     :why(_) | :ledger | :world | :help | :silence => after == before
+  }
+}
+
+spec fn tracks_latest(before: Genie, command: Command, after: Genie) -> Bool {
+  latest = after.book().latest
+  match command {
+    :wish(_) => latest == before.book().wishes.size
+    :restore(wish) if can_restore(before, wish) => latest == wish
+    :never_mind => latest == before.ledger.book.latest
+    else => latest == before.book().latest
   }
 }
 
@@ -228,6 +240,7 @@ spec fn is_considerate(before: Genie, after: Genie) -> Bool {
 
 fn Genie.obey(edit self, command: Command) -> List<Text> {
   claim keeps_faith(old self, command, self)
+  claim tracks_latest(old self, command, self)
   claim command is :choose(_) | :choose_where(_) or is_considerate(old self, self)
   claim is_candid(old self, command, result)
   claim honors_choices(old self, command, self, result)
@@ -235,7 +248,7 @@ fn Genie.obey(edit self, command: Command) -> List<Text> {
 
   match command {
     :wish(wish) => @enter(wish)
-    :withdraw_this(_) if @is_offering_older_wish() => [which_one] + @reminder()
+    :withdraw_this(_) if @is_offering_another_wish() => [which_one] + @reminder()
     :withdraw_by_place(_) if @haggle is not none => [which_one] + @reminder()
     :withdraw(wishes) | :withdraw_this(wishes) | :withdraw_by_place(wishes) => @withdraw(wishes)
     :restore(_) if @haggle is not none => [paradox_first] + @reminder()
@@ -264,8 +277,8 @@ fn Genie.obey(edit self, command: Command) -> List<Text> {
   }
 }
 
-fn Genie.is_offering_older_wish(self) -> Bool {
-  @haggle is some(haggle) and haggle.proposed() < haggle.book.wishes.size - 1
+fn Genie.is_offering_another_wish(self) -> Bool {
+  @haggle is some(haggle) and haggle.proposed() != haggle.book.latest
 }
 
 fn Genie.enter(edit self, wish: Wish) -> List<Text> {
@@ -301,6 +314,7 @@ fn Genie.admit(edit self, book: Book, wish: Size) -> List<Text> {
 fn Genie.withdraw(edit self, wishes: [Size]) -> List<Text> {
   claim keeps_faith(old self, :withdraw(wishes), self) and is_considerate(old self, self)
   claim has_fresh_letters(old self, self) and honors_past((old self).ledger, @ledger)
+  claim @book().latest == (old self).book().latest
 
   // It's the very book that an offer was priced with, so it settles in the same way.
   claim if wishes is [wish] and (old self).book().active.has(wish) {
@@ -322,7 +336,7 @@ fn Genie.withdraw(edit self, wishes: [Size]) -> List<Text> {
 
 fn Genie.explain(self, asked: [Size]) -> List<Text> {
   if asked.is_empty() and @haggle is some(haggle) { return haggle.opening() }
-  wishes = if asked.is_empty() { @book().active.last_items(1) } else { asked }
+  wishes = if asked.is_empty() { explained_by_default(@book()) } else { asked.list() }
   if wishes.is_empty() {
     return ["With no wish in play, that is a question for a philosopher."]
   }
@@ -376,6 +390,12 @@ fn Genie.move_to(edit self, take chosen: Ledger) -> List<Text> {
 
 fn Genie.reminder(self) -> List<Text> {
   if @haggle is some(haggle) { [haggle.question()] } else { [] }
+}
+
+// What a bare "why" is about: the latest wish while it's in play, or else the newest that is.
+fn explained_by_default(book: Book) -> List<Size> {
+  if book.latest is some(wish) and book.active.has(wish) { return [wish] }
+  book.active.last_items(1).list()
 }
 
 fn absence(book: Book, wish: Size) -> Text? {

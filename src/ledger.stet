@@ -7,7 +7,12 @@ import ./thing { Thing, unanswered }
 import ./wish { Condition, Span, Target, Wish }
 
 // Every wish that was made, and in order the indexes of those that haven't been withdrawn.
-pub type Book { pub readonly wishes: List<Wish> = [], pub readonly active: List<Size> = [] }
+// `latest` is the wish that was last made or restored, even if it has since been withdrawn.
+pub type Book {
+  pub readonly wishes: List<Wish> = [],
+  pub readonly active: List<Size> = [],
+  pub readonly latest: Size? = none,
+}
   claim every wish in @active { wish < @wishes.size }
   claim is_ascending(@active)
 
@@ -23,6 +28,7 @@ pub fn Book.terms(self) -> Terms { Terms(@wishes, @active) }
 pub fn Book.rules(self) -> List<Rule> { terms.rules_among(@wishes, @active) }
 
 pub fn Book.add(edit self, take wish: Wish) {
+  @latest = @wishes.size
   @active.push(@wishes.size)
   @wishes.push(wish)
 }
@@ -34,6 +40,7 @@ pub fn Book.withdraw(edit self, wish: Int) { @active.retain(each => each != wish
 pub fn Book.restore(edit self, wish: Size) {
   proved require wish < @wishes.size and not @active.has(wish)
 
+  @latest = wish
   @active.insert(@active.partition_point(each => each < wish), wish)
 }
 

@@ -3,10 +3,10 @@ import ./thing { Thing, unanswered }
 import ./wish { Ask, Condition, Span, Target, Wish }
 import ./words { Words }
 
-// Where the new wish will stand. `own` is none for a condition that belongs to no wish. `previous`
-// is the latest wish that hasn't been withdrawn, and `asked_for` has the things that the active
-// wishes ask for.
-pub data Place { own: Size?, previous: Size?, asked_for: List<Thing> = [] }
+// What "this wish", "the next wish" and "the previous wish" mean. `own` and `next` are none for a
+// condition that belongs to no wish. `previous` is the newest wish that hasn't been withdrawn, and
+// `asked_for` has the things that the active wishes ask for.
+pub data Place { own: Size?, next: Size?, previous: Size?, asked_for: List<Thing> = [] }
 
 pub type Problem = unclear | no_previous | bad_number | more_wishes
 
@@ -88,7 +88,7 @@ pub fn parse(take words: Words, place: Place) -> Wish {
 
 // Reads what follows "where", which is anything that could follow a wish's "if".
 pub fn parse_where(take words: Words, previous: Size?) -> Condition {
-  place = Place { own: none, previous }
+  place = Place { own: none, next: none, previous }
   var conditions: List<Condition> = [parse_condition(edit words, place, is_unless: false)]
   while words.eat([",", "but"]) {}
 
@@ -384,7 +384,7 @@ pub fn parse_target(edit words: Words, place: Place) -> Size? {
 
   words.eat(["the", "my"])
   found: Size? = if words.eat(["next"]) {
-    place.this_wish() + 1
+    place.next else fail Problem.unclear
   } else if words.eat(["previous", "last"]) {
     place.previous
   } else {

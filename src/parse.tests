@@ -2,11 +2,11 @@ import ./model { Ban }
 import ./phrases
 
 // Reads the line as wish 5, where wish 4 has been withdrawn.
-fn wish_in(line: Str) -> Wish { parse(Words(line), Place { own: 4, previous: 2 }) }
+fn wish_in(line: Str) -> Wish { parse(Words(line), Place { own: 4, next: 5, previous: 2 }) }
 
 // The same, where a wish in play asks for each of the nouns.
 fn wish_among(nouns: [Str], line: Str) -> Wish {
-  parse(Words(line), Place { own: 4, previous: 2, asked_for: nouns.map(a) })
+  parse(Words(line), Place { own: 4, next: 5, previous: 2, asked_for: nouns.map(a) })
 }
 
 fn ask_in(line: Str) -> Ask { wish_in(line).ask }
@@ -280,6 +280,7 @@ test "what isn't understood isn't guessed at" {
   expect wish_in("I wish for more wishes") fails Problem.more_wishes
   expect parse(Words("cancel the last wish"), Place {
     own: 0,
+    next: 1,
     previous: none,
   }) fails Problem.no_previous
 }

@@ -7,7 +7,7 @@ expect names([0, 2, 3, 4, 5, 9]) == "wishes 1, 3 to 6 and 10"
 expect capitalized("wish") == "Wish" and capitalized("élan") == "élan"
 
 fn read_back(line: Str) -> Text {
-  reading(parse.parse(Words(line), Place { own: 2, previous: 1 }), 2)
+  reading(parse.parse(Words(line), Place { own: 2, next: 3, previous: 1 }), 2)
 }
 
 test "a wish is read back as the genie understood it" {

@@ -616,3 +616,10 @@ test "in a haggle, he asks which one unless his offer is for the restored wish" 
     Wish 2: you wish that wish 1 be refused. [granted]
     """
 }
+
+test "restoring a wish doesn't move the previous, the last or the next" {
+  var genie = genie_after(["I wish for tea", "I wish for jam", "withdraw 1", "restore 1"])
+  expect genie.answer("withdraw the next wish") == "You haven't made wish 3 yet."
+  expect genie.answer("withdraw the {each("previous", "last")} wish")
+    .starts_with("I rule a neat line through wish 2.")
+}
