@@ -576,3 +576,45 @@ test "in a haggle, he asks for the number of a wish that I name by its place" {
     Wish 3: you wish that wish 2 be refused. [granted]
     """
 }
+
+test "except for, apart from and other than mean except, before a condition" {
+  var genie = Genie()
+  expect genie.answer("I wish for a cup of tea except for when there is a storm") == """
+    Wish 1: you wish for a cup of tea, if you have no storm.
+    Wish 1 is granted.
+    Wish 1 stands alone.
+    I raise a cup of tea out of the sand.
+    Around you: a cup of tea.
+    """
+  expect genie.answer("I wish for a fig, except for if there is a storm") == """
+    Wish 2: you wish for a fig, if you have no storm.
+    Wish 2 is granted.
+    Wishes 1 and 2 stand together.
+    I clap twice, and the smoke clears to reveal a fig.
+    Around you: a cup of tea and a fig.
+    """
+  expect genie.answer("I wish to fly apart from when there is a storm") == """
+    Wish 3: you wish for a license to fly, if you have no storm.
+    Wish 3 is granted.
+    Wishes 1, 2 and 3 stand together.
+    I rummage in my sleeve and produce a license to fly.
+    Around you: a cup of tea, a fig and a license to fly.
+    """
+  expect genie.answer("I wish for a storm") == """
+    Wish 4: you wish for a storm.
+    Wish 4 is granted.
+    I take back wish 1, because you have a storm.
+    I take back wish 2, because you have a storm.
+    I take back wish 3, because you have a storm.
+    Wish 4 stands alone.
+    I sigh, and the dunes close over a cup of tea, a fig and a license to fly.
+    I pour a storm from the spout of the lamp.
+    Around you: a storm.
+    """
+  expect genie.answer("I wish for a cat other than while there is a storm") == """
+    Wish 5: you wish for a cat, if you have no storm.
+    Wish 5 is refused for now, because you have a storm.
+    Wish 4 stands alone.
+    Around you: a storm.
+    """
+}
