@@ -42,21 +42,24 @@ pub table Ban  | opening: Str               | each: Str | closing: Str     | nee
 }
 
 // The ways to bring in a condition, and what each means.
-pub table Hinge | text: Str         | sense: Sense {
-  plain_if      | " if"             | :only_if
-  plain_when    | " when"           | :only_if
-  only_if       | ", but only if"   | :only_if
-  only_when     | " only when"      | :only_if
-  but_only_when | ", but only when" | :only_if
-  unless        | " unless"         | :unless
-  not_if        | ", but not if"    | :unless
-  not_when      | " but not when"   | :unless
-  except_if     | ", except if"     | :unless
-  except_when   | " except when"    | :unless
-  even_if       | " even if"        | :unclear
-  even_when     | ", even when"     | :unclear
-  just_if       | ", but just if"   | :unclear
-  just_when     | " just when"      | :unclear
+pub table Hinge | text: Str           | sense: Sense {
+  plain_if      | " if"               | :only_if
+  plain_when    | " when"             | :only_if
+  only_if       | ", but only if"     | :only_if
+  only_when     | " only when"        | :only_if
+  but_only_when | ", but only when"   | :only_if
+  unless        | " unless"           | :unless
+  not_if        | ", but not if"      | :unless
+  not_when      | " but not when"     | :unless
+  except_if     | ", except if"       | :unless
+  except_when   | " except when"      | :unless
+  except_for    | " except for when"  | :unless
+  apart_from    | ", apart from if"   | :unless
+  other_than    | " other than while" | :unless
+  even_if       | " even if"          | :unclear
+  even_when     | ", even when"       | :unclear
+  just_if       | ", but just if"     | :unclear
+  just_when     | " just when"        | :unclear
 }
 
 // The ways to point at a wish without saying which it is.

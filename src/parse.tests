@@ -477,6 +477,29 @@ test "the word before a condition means the same, however the condition begins" 
   }
 }
 
+test "every way to make an exception works as except does, whatever is around it" {
+  (before, after) = clause_places[each(0..clause_places.size)]
+  exception = each("except for", "apart from", "other than", "Apart From")
+  for hinge in plain_hinges + ["if and only if"] {
+    clause = "{hinge} there is a palace{after}"
+    expect wish_in("{before}{exception} {clause}") == wish_in("{before}except {clause}")
+
+    for word in ["not", "only", "even", "except", exception] {
+      for words in ["{word} {exception}", "{exception} {word}"] {
+        expect wish_in("{before}{words} {clause}") fails Problem.unclear
+      }
+    }
+  }
+
+  expect wish_in("{before}{exception} unless there is a palace{after}") fails Problem.unclear
+}
+
+test "those words stay in a name when no condition comes just after them" {
+  name = each("house apart from the rest", "pet other than cats", "cup of all tea except for mint")
+  expect wish_in("I wish for a {name} if 1 is granted")
+    == Wish { ask: :things([a(name)]), condition: :verdict(0, true) }
+}
+
 test "conditions on several wishes" {
   expect condition_in("if wishes 1 and 2 are refused")
     == :all_of([:verdict(0, false), :verdict(1, false)])
