@@ -64,8 +64,9 @@
 - "There is" can be left out only right after another thing, as in "if there is a cat or a dog".
   "If there isn't a cat or a dog" is turned away. So is "and if" or "only when" inside an "unless".
 - "When", "whenever", "while", "provided" and "as long as" mean "if", with or without "only" before
-  them. After "not", "never" or "except", they and "if" mean "unless". After "even", "just" or
-  "especially" they're turned away, and so is "unless" after any of those words.
+  them. After "not", "never", "except", "except for", "apart from" or "other than", they and "if"
+  mean "unless". After "even", "just" or "especially" they're turned away, and so is "unless" after
+  any of those words.
 - A comma between digits divides nothing, so "1,000 camels" is one name, and "cancel 1,2" is turned
   away.
 - "A palace and nothing" and "nothing else" are each granted as one thing.

@@ -48,7 +48,11 @@ const clause_starts: [Str] = [
 ]
 
 // Just before the start of a clause, these belong to it, as in "except while there is a palace".
-const lead_ins: [Str] = ["only", "not", "never", "except", "even", "just", "especially"]
+// A phrase comes before any that it begins with.
+const lead_ins: [Str] = [
+  "only", "not", "never", "except for", "except", "apart from", "other than", "even", "just",
+  "especially",
+]
 
 // What can follow a reference to a wish. Before any other word, "this" begins a name.
 const after_a_wish: List<Str> = linking_verbs
@@ -136,16 +140,16 @@ table sense_of(lead_in: Str, start: Str) -> Sense? {
   ""                           | "depending on"             => :depending_on
   _                            | "unless" or "depending on" => none
   "" or "only"                 | _                          => :only_if
-  "not" or "never" or "except" | _                          => :unless
+  "not" or "never"             | _                          => :unless
+  "except" or "except for"     | _                          => :unless
+  "apart from" or "other than" | _                          => :unless
   _                            | _                          => none
 }
 
 // Reads up to the next clause or one of the `stops`, and returns what it passed.
 fn take_until_clause(edit words: Words, stops: [Str]) -> Words {
   var passed = words.take_until(stops + clause_starts)
-  if words.starts_with(clause_starts) {
-    while passed.drop_last(lead_ins) { words.step_back() }
-  }
+  if words.starts_with(clause_starts) { words.take_back(edit passed, lead_ins) }
 
   passed
 }

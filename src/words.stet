@@ -112,8 +112,13 @@ pub fn Words.split_at_and<E>(self, divides: fn(Words) -> Bool fails E) -> List<W
   parts + [@between(start, @typed.size)]
 }
 
-// Leaves the last word that was read to be read again.
-pub fn Words.step_back(edit self) { @at -= 1 }
+// Removes any of the phrases from the end of the words that were just `passed`, and leaves them to
+// be read again.
+pub fn Words.take_back(edit self, edit passed: Words, phrases: [Str]) {
+  size = passed.typed.size
+  while passed.drop_last(phrases) {}
+  @at -= size - passed.typed.size
+}
 
 // Runs `parse`, and goes back to where it started if that finds nothing.
 pub fn Words.attempt<T, E>(edit self, parse: fn(edit Words) -> T? fails E) -> T? {
