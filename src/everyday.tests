@@ -618,3 +618,41 @@ test "except for, apart from and other than mean except, before a condition" {
     Around you: a storm.
     """
 }
+
+test "asking for the palace to vanish forever doesn't give me another" {
+  var genie = Genie()
+  expect genie.answer("I wish for a palace") == """
+    Wish 1: you wish for a palace.
+    Wish 1 is granted.
+    Wish 1 stands alone.
+    I raise a palace out of the sand.
+    Around you: a palace.
+    """
+  expect genie.answer("I want the palace to vanish forever") == turned_away
+  expect genie.answer("I wish for the palace to disappear right now") == turned_away
+  expect genie.answer("I want the palace to go away and a camel") == turned_away
+  expect genie.answer("I want the palace gone forever") == turned_away
+  expect genie.answer("I want the moat to be gone forever") == turned_away
+  expect genie.answer("I want a love gone wrong") == """
+    Wish 2: you wish for a love gone wrong.
+    Wish 2 is granted.
+    Wishes 1 and 2 stand together.
+    I clap twice, and the smoke clears to reveal a love gone wrong.
+    Around you: a palace and a love gone wrong.
+    """
+  expect genie.answer("I wish to disappear forever") == """
+    Wish 3: you wish for a license to disappear forever.
+    Wish 3 is granted.
+    Wishes 1, 2 and 3 stand together.
+    I rummage in my sleeve and produce a license to disappear forever.
+    Around you: a palace, a love gone wrong and a license to disappear forever.
+    """
+  expect genie.answer("I want the palace to vanish") == """
+    Wish 4: you wish for no palace.
+    Wish 4 is granted.
+    I take back wish 1, because wish 4 allows no palace.
+    Wishes 2, 3 and 4 stand together.
+    I sigh, and the dunes close over a palace.
+    Around you: a love gone wrong and a license to disappear forever.
+    """
+}
