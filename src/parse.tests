@@ -129,6 +129,50 @@ test "gone isn't a verb by itself anywhere else" {
   expect ask_in("I wish for a camel {each("be", "were", "would be")} gone") == :banish([a("camel")])
 }
 
+// Words that he doesn't know, or that don't end a banishment.
+table Sequel  | text: Str {
+  forever     | " forever"
+  right_now   | " right now"
+  for_good    | " for good"
+  from_sight  | " from my sight"
+  and_tea     | " and tea"
+  and_a_fig   | " and a fig"
+  comma_a_fig | ", a fig"
+}
+
+type Sequels = List<Sequel> where 1 <= it.size <= 3
+
+test "what I want rid of is never granted as a thing, whatever follows the verb" (
+  sequels: Sequels,
+) {
+  nouns: [Str] = ["golden palace", "camel", "moat of ice", "love gone wrong", "cat and full moon"]
+  rest = sequels.map(sequel => sequel.text).join("")
+  for opening in ["I want the", "I wish for a", "If 1 is granted, I want a fig and my"] {
+    for name in nouns + ["Palaces", "moat", "camel now", "camel and moat of ice"] {
+      for verb in ["to vanish", "to disappear", "to go away", "to be gone", "gone", "GONE"] {
+        expect wish_among(nouns, "{opening} {name} {verb}{rest}") fails Problem.unclear
+      }
+    }
+  }
+}
+
+test "gone is part of a name when no wish in play asks for what comes before it" {
+  name = each("love gone wrong", "gone palace", "palace guard gone mad", "fig and palace gone cold")
+  expect wish_beside_palace("I want a {name}") == Wish { ask: :things([a(name)]) }
+  expect wish_among(["love"], "I wish I had a love gone wrong").ask
+    == :things([a("love gone wrong")])
+}
+
+test "a thing with such a verb in its name can still be had, asked after and banished" {
+  name = "license to {each("vanish", "disappear", "go away")} forever"
+  expect ask_in("I wish {name.trim_prefix("license ")}") == :things([a(name)])
+  expect ask_in("{each("I wish I had", "Grant me")} a {name}") == :things([a(name)])
+  expect condition_in("if there is a {name}") == :exists(a(name), true)
+  for line in ["I want the {name} gone", "I wish for no {name}", "Banish the {name}"] {
+    expect banished(wish_among([name], line)) == [name]
+  }
+}
+
 test "each name in a list goes by the next verb" {
   line = each(
     "I wish for the hat and the power to disappear, and the moat and the camel would vanish",
