@@ -85,6 +85,8 @@
   Otherwise the line is turned away. In a list with several verbs, each name goes by the next one.
 - After "I want" or "I wish for", a final "gone" means "to be gone". Each name in that list may have
   its own, as in "I want the palace gone and the camel gone".
+- A name with a "gone" inside it, after "I want" or "I wish for", is also turned away if wishes in
+  play ask for each of the things before that "gone", as in "the palace and camel gone forever".
 - After "I wish" with no "for", a sentence is turned away unless he knows its verb. So is "I wish a
   palace", which has none.
 - A wish to do or be something is granted as a license to. It keeps its words, as in "a license to

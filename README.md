@@ -106,6 +106,9 @@ He knows no more English than these rules.
   verb such as "is" or "cancel", or talk of wishes.
 - He turns away a name that's only "nothing", "anything" or "everything", with or without an
   article. `Banish everything` and `Cancel everything` are about wishes, and refuse them all.
+- After "I want" or "I wish for", he won't grant a name with "to vanish", "to disappear", "to go
+  away" or "to be gone" inside it. Nor will he grant one with "gone" inside it, if a wish in play
+  asks for what comes before "gone". Otherwise a love gone wrong is a thing.
 - A thing answers to the last words of its kind, with all of its trimmings or none. A golden palace
   near the sea is a palace and a golden palace, but it isn't a sea.
 - Case and regular plurals don't matter. He doesn't know irregular ones, so mice aren't a mouse.

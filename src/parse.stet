@@ -27,7 +27,8 @@ const vanishing_words: [Str] = [
 ]
 
 // These might just be the end of a name, as in "the power to disappear".
-const doubtful_verbs: [Str] = ["to vanish", "to disappear", "to go away", "to be gone", "gone"]
+const verbs_with_to: [Str] = ["to vanish", "to disappear", "to go away", "to be gone"]
+const doubtful_verbs: List<Str> = verbs_with_to + ["gone"]
 
 // A name may begin with one of each, as "all of my camels" does.
 const amounts: [Str] = ["all", "both", "each", "some", "any"]
@@ -246,7 +247,19 @@ fn parse_ask(take words: Words, place: Place) -> Ask {
   if not is_for and not is_for_thing { fail Problem.unclear }
 
   if words.eat(["no more", "no", "not"]) { return :banish(parse_absences(words)) }
-  :things(parse_things(words))
+  things = parse_things(words)
+  if (is_want or is_for) and may_mean_to_banish(words, things, place) { fail Problem.unclear }
+  :things(things)
+}
+
+// "The palace to vanish forever" isn't a thing. Nor is "the palace gone forever", if a wish in play
+// asks for a palace, but "a love gone wrong" may be.
+fn may_mean_to_banish(words: Words, things: [Thing], place: Place) -> Bool {
+  if words.contains(verbs_with_to) { return true }
+  if not words.contains(["gone"]) { return false }
+
+  asked_for = place.asked_for.map(thing => thing.outline())
+  things.any(thing => thing.is_among_before("gone", asked_for))
 }
 
 // Reads "cancel wish 2", "grant the next wish" or "banish the palace".

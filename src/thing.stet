@@ -23,12 +23,18 @@ pub fn Thing.text(self) -> Text {
 // afterthought when it's read back, but a name for it never has one, so that's left out here.
 pub fn Thing.key(self) -> List<Text> {
   var words = unicode.name_key(@noun).words().map(word => Text(word.trim_suffix(",")))
-  while idle_endings.first_where(ending => words.size > ending.size and words.ends_with(ending))
+  words.truncate(without_afterthoughts(words).size)
+  words
+}
+
+fn without_afterthoughts(words: [Text]) -> [Text] {
+  var rest = words
+  while idle_endings.first_where(ending => rest.size > ending.size and rest.ends_with(ending))
       is some(ending) {
-    words.truncate(words.size - ending.size)
+    rest = rest[..rest.size - ending.size]
   }
 
-  words
+  rest
 }
 
 // The words that come before any trimmings.
@@ -76,6 +82,30 @@ pub spec fn Thing.is_a(self, kind: Thing) -> Bool { @outline().answers_to(kind.k
 pub fn Thing.is_among(self, others: [Outline]) -> Bool {
   key = @key()
   others.any(other => other.answers_to(key))
+}
+
+// Says the same of the words before any `verb` in this thing's name. In "palace and camel gone",
+// one of the others may answer to the palace and another to the camel.
+pub fn Thing.is_among_before(self, verb: Str, others: [Outline]) -> Bool {
+  words = @key()
+  head_size = size_of_head(words)
+
+  var start = 0
+  for at, word in words {
+    if word == verb {
+      if is_answered(words[..at], others) or is_answered(words[start..at], others) { return true }
+    } else if word == "and" and at < head_size {
+      if not is_answered(words[start..at], others) { return false }
+      start = at + 1
+    }
+  }
+
+  false
+}
+
+fn is_answered(words: [Text], others: [Outline]) -> Bool {
+  key = without_afterthoughts(words)
+  not key.is_empty() and others.any(other => other.answers_to(key))
 }
 
 // The names that none of the things answers to.
