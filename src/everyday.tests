@@ -656,3 +656,37 @@ test "asking for the palace to vanish forever doesn't give me another" {
     Around you: a love gone wrong and a license to disappear forever.
     """
 }
+
+test "never any camels isn't camels, and a regret isn't a thing" {
+  var genie = Genie()
+  expect genie.answer("I wish there were never any camels") == turned_away
+  expect genie.answer("I wish for a saddle if there is a camel") == """
+    Wish 1: you wish for a saddle, if you have a camel.
+    Wish 1 is refused for now, because you have no camel.
+    No wish stands.
+    Around you: nothing but sand.
+    """
+  expect genie.answer("I wish I had never wished for a palace") == turned_away
+  expect genie.answer("I wish I had wished for a palace") == turned_away
+  expect genie.answer("I wish for a purse that never empties") == """
+    Wish 2: you wish for a purse that never empties.
+    Wish 2 is granted.
+    Wish 2 stands alone.
+    I clap twice, and the smoke clears to reveal a purse that never empties.
+    Around you: a purse that never empties.
+    """
+  expect genie.answer("I wish for a never-ending story") == """
+    Wish 3: you wish for a never-ending story.
+    Wish 3 is granted.
+    Wishes 2 and 3 stand together.
+    I rummage in my sleeve and produce a never-ending story.
+    Around you: a purse that never empties and a never-ending story.
+    """
+  expect genie.answer("I wish I had fried eggs") == """
+    Wish 4: you wish for fried eggs.
+    Wish 4 is granted.
+    Wishes 2, 3 and 4 stand together.
+    I pour fried eggs from the spout of the lamp.
+    Around you: a purse that never empties, a never-ending story and fried eggs.
+    """
+}
