@@ -405,6 +405,36 @@ test "a word that makes more than a name is turned away anywhere before the trim
   }
 }
 
+// The words before and after each place where a name can stand with no article.
+const bare_places: [(Str, Str)] = [
+  ("I wish for ", ""),
+  ("I wish there were ", ""),
+  ("I wish I had ", ""),
+  ("I wish I had tea and ", ""),
+  ("Grant me a camel, ", ""),
+  ("I wish for tea if there are ", ""),
+]
+
+test "a denial or a regret is turned away anywhere before the trimmings" (kind: Kind?) {
+  filler = kind?.noun else ""
+  for (before, after) in name_places + bare_places {
+    for word in ["never", "NEVER", "wished", "Wished"] {
+      for rest in ["", "any camels", "for a palace", "seen the sea"] {
+        expect wish_in("{before}{filler} {word} {rest}{after}") fails Problem.unclear
+      }
+    }
+  }
+}
+
+test "never and wished may be in trimmings, in a longer word or in a deed" {
+  (before, after) = name_places[each(0..name_places.size)]
+  for name in ["purse that never empties", "never-ending story", "hat that I wished on"] {
+    expect phrases.reading(wish_in("{before}{name}{after}"), 4).contains(name)
+  }
+
+  expect ask_in("I wish to never grow old") == :things([a("license to never grow old")])
+}
+
 const vague_words: [Str] = ["nothing", "anything", "everything", "Nothing", "EVERYTHING"]
 
 test "nothing, anything or everything is never a whole name, but may be part of one" {
