@@ -101,9 +101,9 @@ He knows no more English than these rules.
   below, behind, beside, beneath, inside, outside, around, beyond, without or like, but never at the
   first word of the kind. So an inside joke is a joke, and a full moon is a moon.
 - "Too", "again", "now", "anymore", "as well" and "please" are dropped from the end of a name.
-- He turns a name away if its kind has "a", "an", "not", "nor", "but", "instead", "except" or
-  "until", as "a moat but not a palace" does. He does the same if any part of it has "no", "or", a
-  verb such as "is" or "cancel", or talk of wishes.
+- He turns a name away if its kind has "a", "an", "not", "never", "nor", "but", "instead", "except",
+  "until" or "wished", as "a moat but not a palace" does. He does the same if any part of it has
+  "no", "or", a verb such as "is" or "cancel", or talk of wishes.
 - He turns away a name that's only "nothing", "anything" or "everything", with or without an
   article. `Banish everything` and `Cancel everything` are about wishes, and refuse them all.
 - After "I want" or "I wish for", he won't grant a name with "to vanish", "to disappear", "to go
@@ -117,6 +117,8 @@ He knows no more English than these rules.
 So "a big, red palace" is two things. And `I wish for the power to disappear` is turned away, unless
 you've wished for some power, in which case it banishes that. If you banish something that no wish
 in play asks for, he says so, which is how you learn that he took "the palace forever" for a name.
+
+He can't tell `I wish I had listened` from `I wish I had fried eggs`, so he grants both as things.
 
 ## How sure he is
 src/meaning.stet states "His rules" of the wishes themselves, and an outcome is consistent when it

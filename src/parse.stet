@@ -38,7 +38,9 @@ const articles: List<Str> = amounts + pointers + ["a", "an", "every", "another"]
 
 // Before a name's trimmings, these show that it's more than a name, as "a moat but not a palace"
 // is.
-const stray_words: List<Text> = ["a", "an", "not", "nor", "but", "instead", "except", "until"]
+const stray_words: List<Text> = [
+  "a", "an", "not", "never", "nor", "but", "instead", "except", "until", "wished",
+]
 
 // None of these is a name by itself, though "an everything bagel" is.
 const not_names: List<Text> = ["nothing", "anything", "everything"]

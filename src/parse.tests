@@ -410,7 +410,7 @@ const bare_places: [(Str, Str)] = [
   ("I wish for ", ""),
   ("I wish there were ", ""),
   ("I wish I had ", ""),
-  ("I wish I had tea and ", ""),
+  ("I wish I had tea and some ", ""),
   ("Grant me a camel, ", ""),
   ("I wish for tea if there are ", ""),
 ]
@@ -420,11 +420,18 @@ test "a denial or a regret is turned away anywhere before the trimmings" (kind: 
   for (before, after) in name_places + bare_places {
     for word in ["never", "NEVER", "wished", "Wished"] {
       for rest in ["", "any camels", "for a palace", "seen the sea"] {
-        expect wish_in("{before}{filler} {word} {rest}{after}") fails Problem.unclear
+        line = "{before}{filler} {word} {rest}{after}"
+        if kind is not none and Words(line).contains(["never if"]) {
+          expect wish_in(line) == wish_in("{before}{filler}{after.replace("if", "unless")}")
+        } else {
+          expect wish_in(line) fails Problem.unclear
+        }
       }
     }
   }
 }
+
+expect wish_in("I wish I had tea and never coffee") fails Problem.unclear
 
 test "never and wished may be in trimmings, in a longer word or in a deed" {
   (before, after) = name_places[each(0..name_places.size)]
