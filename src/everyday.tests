@@ -690,3 +690,77 @@ test "never any camels isn't camels, and a regret isn't a thing" {
     Around you: a purse that never empties, a never-ending story and fried eggs.
     """
 }
+
+test "the portrait of my cat is mine in any case, and isn't the portrait of yours" {
+  var genie = Genie()
+  expect genie.answer("I wish for a Portrait of My Cat") == """
+    Wish 1: you wish for a Portrait of Your Cat.
+    Wish 1 is granted.
+    Wish 1 stands alone.
+    I raise a Portrait of Your Cat out of the sand.
+    Around you: a Portrait of Your Cat.
+    """
+  expect genie.answer("I wish for a dog unless there is a portrait of my cat") == """
+    Wish 2: you wish for a dog, if you have no portrait of your cat.
+    Wish 2 is refused for now, because you have a portrait of your cat.
+    Wish 1 stands alone.
+    Around you: a Portrait of Your Cat.
+    """
+  expect genie.answer("Banish the portrait of your cat") == """
+    Wish 3: you wish for no portrait of my cat.
+    No wish in play asks for "portrait of my cat", so there is none to banish yet.
+    Wish 3 is granted.
+    Wishes 1 and 3 stand together.
+    Around you: a Portrait of Your Cat.
+    """
+  expect genie.answer("BANISH THE PORTRAIT OF MY CAT") == """
+    Wish 4: you wish for no PORTRAIT OF YOUR CAT.
+    Wish 4 is granted.
+    I take back wish 1, because wish 4 allows no PORTRAIT OF YOUR CAT.
+    I now grant wish 2, because you have no portrait of your cat.
+    Wishes 2, 3 and 4 stand together.
+    I sigh, and the dunes close over a Portrait of Your Cat.
+    I pour a dog from the spout of the lamp.
+    Around you: a dog.
+    """
+}
+
+test "a statue of you isn't a statue of me" {
+  var genie = Genie()
+  expect genie.answer("I wish for a statue of me") == """
+    Wish 1: you wish for a statue of you.
+    Wish 1 is granted.
+    Wish 1 stands alone.
+    I raise a statue of you out of the sand.
+    Around you: a statue of you.
+    """
+  expect genie.answer("I wish for a statue of you") == """
+    Wish 2: you wish for a statue of me.
+    Wish 2 is granted.
+    Wishes 1 and 2 stand together.
+    I clap twice, and the smoke clears to reveal a statue of me.
+    Around you: a statue of you and a statue of me.
+    """
+  expect genie.answer("Banish the statue of you") == """
+    Wish 3: you wish for no statue of me.
+    Wish 3 is granted.
+    I take back wish 2, because wish 3 allows no statue of me.
+    Wishes 1 and 3 stand together.
+    I reclassify a statue of me as a mirage.
+    Around you: a statue of you.
+    """
+  expect genie.answer("I wish for a plinth if there is a statue of me") == """
+    Wish 4: you wish for a plinth, if you have a statue of you.
+    Wish 4 is granted.
+    Wishes 1, 3 and 4 stand together.
+    I pour a plinth from the spout of the lamp.
+    Around you: a statue of you and a plinth.
+    """
+  expect genie.answer("I wish for a cake that you baked") == """
+    Wish 5: you wish for a cake that you baked.
+    Wish 5 is granted.
+    Wishes 1, 3, 4 and 5 stand together.
+    I find a mirage of a cake that you baked, and have it notarized.
+    Around you: a statue of you, a plinth and a cake that you baked.
+    """
+}
