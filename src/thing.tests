@@ -88,3 +88,13 @@ expect not answers_to("princess", "princes") and not answers_to("tease", "tea")
 test "an accent is the same whether it's typed as one character or two" {
   expect answers_to("caf\u{e9}", "CAFE\u{301}") and not answers_to("caf\u{e9}", "cafe")
 }
+
+test "no letter's case changes a key" {
+  for code in 0..0x20000 {
+    letter = Char.of(u32(code)) else continue
+    noun = "{letter}"
+    for other in [unicode.upper(noun), unicode.lower(noun)] {
+      expect other == noun or answers_to(noun, other)
+    }
+  }
+}
