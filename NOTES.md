@@ -26,6 +26,7 @@
     rewritten.
 15. In a haggle, or for a wish that isn't withdrawn, `restore` changes nothing.
 16. Just after he reads back a new or restored wish, "withdraw this wish" never strikes out another.
+17. The case of my letters never changes which things a name fits.
 
 ## Other rules
 - A set of grants is consistent when it follows "His rules" in README.md. He can't refuse a wish at
@@ -67,6 +68,10 @@
   them. After "not", "never", "except", "except for", "apart from" or "other than", they and "if"
   mean "unless". After "even", "just" or "especially" they're turned away, and so is "unless" after
   any of those words.
+- He reads back "my" as "your", "me" as "you", "myself" as "yourself" and "your" as "my", in the
+  case that I typed, even in an article. A "you" that's the last word of a name or a license reads
+  back as "me". Other articles read back in lower case.
+- In a name, Turkish's dotted and dotless i count as one letter, since "I" is the capital of both.
 - A comma between digits divides nothing, so "1,000 camels" is one name, and "cancel 1,2" is turned
   away.
 - "A palace and nothing" and "nothing else" are each granted as one thing.

@@ -111,6 +111,8 @@ He knows no more English than these rules.
   asks for what comes before "gone". Otherwise a love gone wrong is a thing.
 - A thing answers to the last words of its kind, with all of its trimmings or none. A golden palace
   near the sea is a palace and a golden palace, but it isn't a sea.
+- Names are compared by the words that you typed, and not as he reads them back. So a statue of me
+  isn't a statue of you.
 - Case and regular plurals don't matter. He doesn't know irregular ones, so mice aren't a mouse.
 - He doesn't count things. Three camels are camels, and banishing a camel takes them all.
 

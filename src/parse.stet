@@ -1,5 +1,5 @@
 // Reads a wish from plain English.
-import ./thing { Thing, unanswered }
+import ./thing { Thing, turned_around, unanswered }
 import ./wish { Ask, Condition, Span, Target, Wish }
 import ./words { Words }
 
@@ -508,11 +508,12 @@ fn parse_thing(take words: Words) -> Thing {
 // Reads "a", "my" or "all of the", and returns it as the genie would say it back.
 fn parse_article(edit words: Words) -> Text {
   article = articles[words.choose(articles) else return ""]
-  if not amounts.has(article) { return in_second_person(article) }
+  if not amounts.has(article) { return turned_around(words.last_read()) else article }
 
   longer = words.attempt(rest => {
     link = if rest.eat(["of"]) { " of " } else { " " }
-    some("{article}{link}{in_second_person(pointers[try rest.choose(pointers)])}")
+    pointer = pointers[try rest.choose(pointers)]
+    some("{article}{link}{turned_around(rest.last_read()) else pointer}")
   })
 
   longer else article
@@ -523,18 +524,9 @@ fn license_to(words: Words, verb: Str) -> Ask {
   :things([Thing { article: "a", noun: "license to {verb}{plain_text(words)}" }])
 }
 
-// Returns the words as the genie would say them back. A sentence about wishes that wasn't
-// understood mustn't be granted as an oddly named thing.
+// A sentence about wishes that wasn't understood mustn't be granted as an oddly named thing.
 fn plain_text(words: Words) -> Text {
   is_about_wishes = words.contains(["wish", "wishes"] + refused_words + granted_words)
   if words.is_finished() or is_about_wishes { fail Problem.unclear }
-  words.text().words().map(in_second_person).join(" ")
-}
-
-table in_second_person(word: Str) -> Str {
-  "my"     => "your"
-  "me"     => "you"
-  "myself" => "yourself"
-  "your"   => "my"
-  else     => word
+  words.text()
 }

@@ -27,8 +27,9 @@ test "a wish for things" {
   expect ask_in("I wish for the last unicorn")
     == :things([Thing { article: "the", noun: "last unicorn" }])
   expect ask_in("I wish for 3 camels") == :things([Thing { article: "", noun: "3 camels" }])
-  expect ask_in("I wish for my portrait of me")
-    == :things([Thing { article: "your", noun: "portrait of you" }])
+  expect ask_in("I wish for my portrait of me") is :things([portrait])
+    and portrait == Thing { article: "your", noun: "portrait of me" }
+    and portrait.text() == "your portrait of you"
   expect ask_in("I wish I could fly") == :things([a("license to fly")])
   expect ask_in("I wish I were king") == :things([a("license to be king")])
 }

@@ -46,7 +46,7 @@ pub fn verdict(is_granted: Bool) -> Str {
 pub fn reading(wish: Wish, own: Int) -> Text {
   ask = match wish.ask {
     :things(things) => "for {series(things.map(thing => thing.text()))}"
-    :banish(things) => "for {series(things.map(thing => "no {thing.noun}"))}"
+    :banish(things) => "for {series(things.map(thing => "no {thing.spoken_noun()}"))}"
     :cancel(targets) => "that {series(targets.map(target => target_name(target, own)))} be refused"
     :endorse(targets) => "that {series(targets.map(target => target_name(target, own)))} be granted"
   }
@@ -68,9 +68,8 @@ pub fn statement(condition: Condition, own: Int?) -> Text {
       "{if wish == own { "this wish" } else { name(wish) }} is {verdict(wanted)}"
     :each_in(span, wanted) => "every {span.noun} is {verdict(wanted)}"
     :some_in(span, wanted) => "some {span.noun} is {verdict(wanted)}"
-    :exists(thing, true) =>
-      "you have {if thing.article is "a" | "an" { thing.text() } else { "some {thing.noun}" }}"
-    :exists(thing, false) => "you have no {thing.noun}"
+    :exists(thing, true) => "you have {if thing.article is "a" | "an" { thing.text() } else { "some {thing.spoken_noun()}" }}"
+    :exists(thing, false) => "you have no {thing.spoken_noun()}"
     :all_of(parts) => parts.map(part => grouped(part, own)).join(" and ")
     :any_of(parts) => parts.map(part => grouped(part, own)).join(" or ")
   }

@@ -12,7 +12,7 @@ pub fn reason(terms: Terms, wish: Size, known: [Bool?]) -> Text {
     return match terms.wishes[blocker].ask {
       :endorse(_) => "{name(blocker)} has come true, and is past canceling"
       :banish(things) =>
-        "{name(blocker)} allows no {first_asked_for(terms.wishes[wish], things).noun}"
+        "{name(blocker)} allows no {first_asked_for(terms.wishes[wish], things).spoken_noun()}"
       :cancel(_) | :things(_) => "{name(blocker)} cancels it"
     }
   }

@@ -32,7 +32,7 @@ pub fn entry(book: Book, wish: Size) -> Text {
 
 // Tells me of the names in a new banishment that fit nothing.
 pub fn none_to_banish(kinds: [Thing]) -> Text {
-  quoted = kinds.map(kind => "\"{kind.noun}\"")
+  quoted = kinds.map(kind => "\"{kind.spoken_noun()}\"")
   "No wish in play asks for {series(quoted, "or")}, so there is none to banish yet."
 }
 

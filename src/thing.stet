@@ -1,8 +1,10 @@
 // The things that people wish for, and how one wish refers to another's thing.
 import unicode
+import ./phrases { capitalized }
 import ./words { afterthoughts }
 
-// `article` is "a", "the" or the like, and may be empty. `noun` is the rest, as it was typed.
+// `article` is "a", "the" or the like, as the genie says it, and may be empty. `noun` is the rest,
+// as it was typed. That's what things are compared by, but he only ever says `spoken_noun`.
 pub data Thing { article: Text, noun: Text }
 
 // In "palace of ice", these end the part that says what kind of thing it is.
@@ -16,13 +18,45 @@ const idle_endings: List<List<Text>> =
   afterthoughts.map(phrase => phrase.words().map(word => Text(word)))
 
 pub fn Thing.text(self) -> Text {
-  if @article.is_empty() { @noun } else { "{@article} {@noun}" }
+  if @article.is_empty() { @spoken_noun() } else { "{@article} {@spoken_noun()}" }
+}
+
+// The noun as the genie says it back, so that "statue of me" is "statue of you".
+pub fn Thing.spoken_noun(self) -> Text {
+  var spoken = "", rest = @noun[..]
+  while rest.cut(' ') is (word, some(after)) {
+    spoken.add(turned_around(word) else word)
+    spoken.push(' ')
+    rest = after
+  }
+
+  // Elsewhere, as in "a cake that you baked", "you" might have to become "I".
+  if rest.equals_no_case_ascii("you") { return spoken + in_case_of(rest, "me") }
+  spoken + (turned_around(rest) else rest)
+}
+
+// What the genie says for "my" and the like, in the case that it was typed in.
+pub fn turned_around(word: Str) -> Text? { in_case_of(word, try other_person(word.lower_ascii())) }
+
+table other_person(word: Str) -> Str? {
+  "my"     => "your"
+  "me"     => "you"
+  "myself" => "yourself"
+  "your"   => "my"
+  else     => none
+}
+
+fn in_case_of(typed: Str, word: Str) -> Text {
+  if typed == typed.upper_ascii() { return word.upper_ascii() }
+  if typed[0] is 'A'..='Z' { capitalized(word) } else { word }
 }
 
 // The words by which things are compared, in lower case. A license to fly again keeps its
 // afterthought when it's read back, but a name for it never has one, so that's left out here.
 pub fn Thing.key(self) -> List<Text> {
-  var words = unicode.name_key(@noun).words().map(word => Text(word.trim_suffix(",")))
+  // Turkish pairs ı with I and i with İ, so case can be ignored only if all four are one letter.
+  folded = unicode.name_key(@noun).replace("ı", "i").replace("i\u{307}", "i")
+  var words = folded.words().map(word => Text(word.trim_suffix(",")))
   words.truncate(without_afterthoughts(words).size)
   words
 }

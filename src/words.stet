@@ -48,6 +48,9 @@ pub fn Words.is_finished(self) -> Bool { @at == @typed.size }
 // The words that are left, as they were typed.
 pub fn Words.text(self) -> Text { @typed[@at..].join(" ").replace(" ,", ",") }
 
+// The last word that was read, as it was typed.
+pub fn Words.last_read(self) -> Str { @typed[@at - 1] }
+
 pub fn Words.starts_with(self, phrases: [Str]) -> Bool { @match_at(@at, phrases) is not none }
 
 pub fn Words.ends_with(self, phrases: [Str]) -> Bool { @find_ending(phrases) is not none }
