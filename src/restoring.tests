@@ -623,3 +623,23 @@ test "restoring a wish doesn't move the previous, the last or the next" {
   expect genie.answer("withdraw the {each("previous", "last")} wish")
     .starts_with("I rule a neat line through wish 2.")
 }
+
+test "I can wish to restore a wish, though restoring paintings takes a license" {
+  var genie = genie_after(["I wish for a palace", "I wish for a camel", "I wish to withdraw 2"])
+  expect genie.answer("I wish to restore 2") == """
+    I rub out the line through wish 2.
+    Wish 2: you wish for a camel.
+    Wish 2 is granted.
+    Wishes 1 and 2 stand together.
+    I clap twice, and the smoke clears to reveal a camel.
+    Around you: a palace and a camel.
+    """
+  expect genie.answer("I wish to restore wish 2") == "Wish 2 is already in play."
+  expect genie.answer("I wish to restore 3 paintings") == """
+    Wish 3: you wish for a license to restore 3 paintings.
+    Wish 3 is granted.
+    Wishes 1, 2 and 3 stand together.
+    I rummage in my sleeve and produce a license to restore 3 paintings.
+    Around you: a palace, a camel and a license to restore 3 paintings.
+    """
+}
