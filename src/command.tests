@@ -78,3 +78,23 @@ test "restore takes one wish, by number" {
   expect read_command("restore 0", Book()) fails Problem.bad_number
   expect heard("I wish to restore the palace") is some(:wish(_))
 }
+
+test "wishing to withdraw or restore a wish is the same as telling him to" (wish: Size) {
+  for verb in ["withdraw", "restore", "RESTORE"] {
+    for form in ["", "#", "wish ", "wish number "] {
+      for ending in ["", ".", ", please"] {
+        order = "{verb} {form}{wish + 1}{ending}"
+        expect heard(order) is not none and heard("I wish to {order}") == heard(order)
+      }
+    }
+  }
+}
+
+expect read_command("I wish to restore 0", Book()) fails Problem.bad_number
+
+test "a number that counts things is no wish's, however large" {
+  count = each("0", "3", "99999999999999999999")
+  expect heard("I wish to restore {count} paintings") is some(:wish(wish))
+    and wish.ask is :things([license])
+    and license.noun == "license to restore {count} paintings"
+}
