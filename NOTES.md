@@ -45,7 +45,8 @@
 - A wish's last verdict is the one in the last consistent ledger that had it in play, even if I
   chose that outcome. A haggle gives no verdicts.
 - `restore` reads a number as `withdraw` does, so "restore #2" works, and "restore 0" is told that
-  no wish will have that number. "I wish to restore the palace" is a wish for a license.
+  no wish will have that number. "I wish to restore" means `restore` if just a wish's number
+  follows. Otherwise, as with "the palace" or "3 paintings", it's a wish for a license.
 - A restored wish that makes a paradox is on the table, with no verdict, as a new one would be.
 - "The previous wish" is the newest one, by number, that hasn't been withdrawn. In `withdraw` and
   `why`, "the next wish" is the one that I haven't made yet.

@@ -38,6 +38,7 @@ pub fn read_command(line: Str, book: Book) -> Command {
     return if has_this { :withdraw_this(wishes) } else { :withdraw(wishes) }
   }
 
+  if is_wish_to_restore(words) { words.eat(["i wish to"]) }
   if words.eat(["restore"]) {
     wish = parse.parse_numbered(edit words) else fail Problem.unclear
     return if words.is_finished() { :restore(wish) } else { fail Problem.unclear }
@@ -79,6 +80,13 @@ table fixed_command(text: Str) -> Command? {
   "help"                                 => :help
   "quit" or "exit" or "bye" or "goodbye" => :quit
   else                                   => none
+}
+
+// "I wish to restore 2" is about wish 2, but "I wish to restore 2 paintings" asks for a license.
+fn is_wish_to_restore(take words: Words) -> Bool {
+  words.eat(["i wish to restore"])
+    and parse.eat_number(edit words) is not none
+    and words.is_finished()
 }
 
 // Reads "where there is a dog".

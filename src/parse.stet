@@ -379,11 +379,17 @@ fn parse_group(edit words: Words) -> Subject? {
   if words.eat(["wish", "wishes"]) { Subject { targets: [:span(span)], amount } } else { none }
 }
 
-// Reads "3", "wish 3" or "wish number 3". It passes those words even if no number follows.
-pub fn parse_numbered(edit words: Words) -> Size? {
+// Reads "3", "wish 3" or "wish number 3", and returns the digits. It passes those words even if no
+// number follows.
+pub fn eat_number(edit words: Words) -> Text? {
   words.eat(["wish", "wishes"])
   words.eat(["number"])
-  digits = try words.eat_digits()
+  words.eat_digits()
+}
+
+// Reads the same, and returns the wish that has that number.
+pub fn parse_numbered(edit words: Words) -> Size? {
+  digits = try eat_number(edit words)
   number = digits.to_int() else fail Problem.bad_number
   Size.of(number - 1) else fail Problem.bad_number
 }
