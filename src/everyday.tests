@@ -764,3 +764,9 @@ test "a statue of you isn't a statue of me" {
     Around you: a statue of you, a plinth and a cake that you baked.
     """
 }
+
+test "on a blank ledger, wish 1 hasn't been made yet" {
+  var genie = Genie()
+  expect genie.answer("withdraw 1") == "You haven't made wish 1 yet."
+  expect genie.answer("why 1") == "You haven't made wish 1 yet."
+}
