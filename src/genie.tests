@@ -146,3 +146,25 @@ test "a banished name either takes its thing, or is said to fit nothing" {
     }
   }
 }
+
+test "he tells me that a wish hasn't been made, however few there are" (ahead: u32) {
+  for made in 0..3 {
+    var genie = genie_after(List.filled(made, "I wish for tea"[..]))
+    for verb in ["withdraw", "why", "explain", "restore"] {
+      number = made + 1 + ahead
+      expect genie.answer("{verb} {number}") == "You haven't made wish {number} yet."
+    }
+
+    for verb in ["withdraw", "why"] {
+      expect genie.answer("{verb} the third wish") == "You haven't made wish 3 yet."
+      expect genie.answer("{verb} the next wish") == "You haven't made wish {made + 1} yet."
+      expect genie.answer("{verb} the palace") == turned_away
+      expect genie.answer("{verb} 0").starts_with("No wish will ever have that number.")
+    }
+  }
+}
+
+test "he speaks of a previous wish when my words need one" {
+  line = "{each("withdraw", "why")} {each("this", "this wish", "itself", "the previous wish")}"
+  expect Genie().hear(line) == ["There is no previous wish in the ledger."]
+}
