@@ -34,8 +34,7 @@ pub fn read_command(line: Str, book: Book) -> Command {
   if words.eat(["withdraw", "i withdraw", "i wish to withdraw", "no , withdraw"]) {
     wishes = existing_wishes(words, book)
     if words.contains(place_words) { return :withdraw_by_place(wishes) }
-    has_this = words.contains(own_names + ["this"])
-    return if has_this { :withdraw_this(wishes) } else { :withdraw(wishes) }
+    return if has_this(words) { :withdraw_this(wishes) } else { :withdraw(wishes) }
   }
 
   if is_wish_to_restore(words) { words.eat(["i wish to"]) }
@@ -99,8 +98,8 @@ fn where_clause(take words: Words, book: Book) -> Condition {
 // Reads "1, 2 and the last". No new wish is being made, so "this wish" is the one that was last
 // made or restored.
 fn existing_wishes(take words: Words, book: Book) -> List<Size> {
-  latest = book.latest else fail Problem.no_previous
-  place = Place { own: latest, next: book.wishes.size, previous: book.active.last() }
+  if book.latest is none and has_this(words) { fail Problem.no_previous }
+  place = Place { own: book.latest, next: book.wishes.size, previous: book.active.last() }
 
   var wishes = List<Size>()
   loop {
@@ -109,3 +108,5 @@ fn existing_wishes(take words: Words, book: Book) -> List<Size> {
     if not words.eat([", and", ",", "and"]) { fail Problem.unclear }
   }
 }
+
+fn has_this(words: Words) -> Bool { words.contains(own_names + ["this"]) }

@@ -3,9 +3,9 @@ import ./thing { Thing, turned_around, unanswered }
 import ./wish { Ask, Condition, Span, Target, Wish }
 import ./words { Words }
 
-// What "this wish", "the next wish" and "the previous wish" mean. `own` and `next` are none for a
-// condition that belongs to no wish. `previous` is the newest wish that hasn't been withdrawn, and
-// `asked_for` has the things that the active wishes ask for.
+// What "this wish", "the next wish" and "the previous wish" mean. Each is none where it means
+// nothing, as the first two do in a condition that belongs to no wish. `previous` is the newest
+// wish that hasn't been withdrawn, and `asked_for` has the things that the active wishes ask for.
 pub data Place { own: Size?, next: Size?, previous: Size?, asked_for: List<Thing> = [] }
 
 pub type Problem = unclear | no_previous | bad_number | more_wishes
