@@ -92,3 +92,12 @@ has 'Wish 501 is refused for now, because wish 502 cancels it.'
   timeout 60 "$PROGRAM" > out
 has 'wishes 1 to 1001 chase their own tails'
 [ "$(grep -c 'I rule a neat line through wish 500\.' out)" = 2 ]
+
+# The same circle, linked by things.
+{
+  seq 1001 | awk '{ print "I wish for a cat" $1 " unless there is a cat" ($1 % 1001 + 1) }'
+  printf 'yes\nrestore 1001\n'
+} | timeout 30 "$PROGRAM" > out
+[ "$(grep -c 'wishes 1 to 1001 chase their own tails' out)" = 2 ]
+[ "$(grep -c 'Will you withdraw wish 1001? It would cost you nothing' out)" = 2 ]
+has 'The paradox is gone.'
