@@ -125,6 +125,8 @@
   made, he tells me only of the one that it names first.
 - In a haggle, `outcomes` and `choose` change nothing. He says that there's no consistent outcome,
   even if the condition names a wish that I haven't made, and repeats the offer.
+- In a circle of 1,001 wishes, linked by number or by things, each answer takes a few seconds at
+  most.
 - With 500 pairs of wishes that cancel each other, `outcomes` and `choose` answer within a few
   seconds.
 - Lines are wrapped on a terminal, and never in a pipe or a file. There's no prompt.

@@ -203,9 +203,10 @@ set of grants. They take up each offer, and check each reason, each step of each
 each choice. Names, rarer wordings and reading a wish back have tests of their own.
 
 It isn't proved that he always answers, or how soon. Ledgers of a thousand wishes in chains, circles
-and pairs take under a second for each answer, or a few if they hold two paradoxes at once. But the
-problem is as hard as satisfiability, so fifty wishes that are tied into a single knot, with several
-conditions each, can make him think for minutes or more.
+and pairs take a few seconds at most for each answer, whether they're linked by number or by things.
+A paradox can take longer if its wishes each depend on hundreds of others. And the problem is as
+hard as satisfiability, so fifty wishes that are tied into a single knot, with several conditions
+each, can make him think for minutes or more.
 
 With 500 pairs of wishes that cancel each other, `outcomes` and `choose` take a few hundredths of a
 second, or a few seconds if the condition has hundreds of parts. A condition can tie wishes into a

@@ -79,7 +79,7 @@ test "wishes that stand together, and have nothing to do with a paradox, are nev
       is_pet.map(each => draw_wish(edit rng, if each { ["cat", "dog"] } else { ["fig", "yam"] }))
     book = book_of(lines.map(line => line[..]))
     pets = book.active.filter(wish => is_pet[wish])
-    if is_stuck(book.wishes, pets) or not is_stuck(book.wishes, book.active) { continue }
+    if is_stuck(book, pets) or not is_stuck(book, book.active) { continue }
 
     paradoxes += 1
     expect not find(book, []).any(wish => is_pet[wish])

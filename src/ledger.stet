@@ -1,4 +1,5 @@
 // The numbered ledger, and the grants that go with it.
+import ./index { Index }
 import ./logic { Rule, is_consistent }
 import ./meaning { Outcome, asks_for, cancels, has_fair_outcome, is_fair, is_within }
 import ./search { disturbance }
@@ -12,7 +13,9 @@ pub type Book {
   pub readonly wishes: List<Wish> = [],
   pub readonly active: List<Size> = [],
   pub readonly latest: Size? = none,
+  pub readonly index: Frozen<Index> = Frozen.of(Index()),
 }
+  claim @index.is_of(@wishes)
   claim every wish in @active { wish < @wishes.size }
   claim is_ascending(@active)
 
@@ -24,10 +27,11 @@ pub spec fn is_ascending(wishes: [Size]) -> Bool {
 
 pub fn Book.new() -> Book { Book {} }
 
-pub fn Book.terms(self) -> Terms { Terms(@wishes, @active) }
-pub fn Book.rules(self) -> List<Rule> { terms.rules_among(@wishes, @active) }
+pub fn Book.terms(self) -> Terms { Terms(self, @active) }
+pub fn Book.rules(self) -> List<Rule> { terms.rules_among(self, @active) }
 
 pub fn Book.add(edit self, take wish: Wish) {
+  @index = Frozen.of(@index.plus(wish, @wishes.size))
   @latest = @wishes.size
   @active.push(@wishes.size)
   @wishes.push(wish)

@@ -1,33 +1,24 @@
 // Turns the wishes into rules. A wish is granted exactly when all that it needs is so, and no wish
 // that blocks it is granted.
+import ./index { Index }
+import ./ledger { Book }
 import ./logic { Rule, is_consistent, is_paradox, meets }
 import ./meaning { Outcome, asks_for, cancels, has_fair_outcome, is_fair, is_within }
-import ./thing { Outline, Thing }
+import ./thing { Thing }
 import ./wish { Condition, Span, Wish }
 
 // The terms on which the `active` wishes would be granted, if all the others were withdrawn.
 pub type Terms {
   pub readonly wishes: [Wish],
   pub readonly active: [Size],
-  // Each thing that's asked for, with the wish that asks.
-  gifts: List<(Size, Outline)>,
+  is_active: List<Bool>,
+  index: Frozen<Index>,
   // For each wish, those that stop it from being granted when they are.
   pub readonly blockers: List<List<Size>>,
 }
-  claim every wish in @active { wish < @wishes.size and has_gifts_of(@gifts, @wishes, wish) }
-  claim every gift in @gifts { @active.has(gift.0) and is_gift_of(@wishes, gift.0, gift.1) }
-
-spec fn has_gifts_of(gifts: [(Size, Outline)], wishes: [Wish], wish: Size) -> Bool {
-  if wish < wishes.size and wishes[wish].ask is :things(things) {
-    every thing in things { gifts.has((wish, thing.outline())) }
-  }
-}
-
-spec fn is_gift_of(wishes: [Wish], wish: Size, outline: Outline) -> Bool {
-  wish < wishes.size
-    and wishes[wish].ask is :things(things)
-    and any thing in things { thing.outline() == outline }
-}
+  claim every wish in @active { wish < @wishes.size }
+  claim every wish: Size { @active.has(wish) == (@is_active.get(wish) == true) }
+  claim @index.is_of(@wishes)
 
 // `wish` gives way to `blocker`, because one of the `owners` cancels the other of the two.
 spec fn blocks(wishes: [Wish], active: [Size], owners: [Size], blocker: Size, wish: Size) -> Bool {
@@ -52,17 +43,22 @@ spec fn lists_blockers(
   }
 }
 
-pub fn Terms.new(wishes: [Wish], active: [Size]) -> Terms {
-  claim result.wishes == wishes and result.active == active
-  claim lists_blockers(result.blockers, wishes, active, active)
+pub fn Terms.new(book: Book, active: [Size]) -> Terms {
+  claim result.wishes == book.wishes and result.active == active
+  claim lists_blockers(result.blockers, book.wishes, active, active)
 
-  var gifts = List<(Size, Outline)>()
-  for wish in active {
-    :things(things) = wishes[wish].ask else continue
-    for thing in things { gifts.push((wish, thing.outline())) }
+  wishes = book.wishes[..]
+  var is_active = List.filled(wishes.size, false)
+  for wish in active { is_active[wish] = true }
+
+  var terms = Terms {
+    wishes,
+    active,
+    is_active,
+    index: book.index,
+    blockers: List.filled(wishes.size, []),
   }
 
-  var terms = Terms { wishes, active, gifts, blockers: List.filled(wishes.size, []) }
   for at, wish in active {
     invariant lists_blockers(terms.blockers, wishes, active, active[..at])
 
@@ -109,25 +105,25 @@ spec fn banishes(wishes: [Wish], owner: Int, victim: Size) -> Bool {
 }
 
 // Returns a rule for each wish. A withdrawn wish has one that's never met.
-pub fn rules_among(wishes: [Wish], active: [Size]) -> List<Rule> {
-  claim result.size == wishes.size
+pub fn rules_among(book: Book, active: [Size]) -> List<Rule> {
+  claim result.size == book.wishes.size
 
   // The rules allow every outcome that the wishes do, and no other.
   claim every grants: List<Bool> {
-    is_consistent(grants, result) == is_fair(grants, wishes, active)
+    is_consistent(grants, result) == is_fair(grants, book.wishes, active)
   }
 
-  claim is_paradox(result) == not has_fair_outcome(wishes, active) by {
-    same_paradoxes(result, wishes, active)
+  claim is_paradox(result) == not has_fair_outcome(book.wishes, active) by {
+    same_paradoxes(result, book.wishes, active)
   }
 
   // Whatever else the rules say, a withdrawn wish is never granted, and nor is one that a granted
   // wish names for refusal.
   claim every grants: List<Bool> {
-    every wish in 0..wishes.size {
+    every wish in 0..book.wishes.size {
       if is_consistent(grants, result) and grants[wish] {
         active.has(wish) and every victim: Size {
-          if names_for_refusal(wishes, wish, victim) { not grants[victim] }
+          if names_for_refusal(book.wishes, wish, victim) { not grants[victim] }
         }
       }
     }
@@ -137,21 +133,22 @@ pub fn rules_among(wishes: [Wish], active: [Size]) -> List<Rule> {
   claim every grants: List<Bool> {
     every wish in active {
       every victim in active {
-        if is_consistent(grants, result) and banishes(wishes, wish, victim) {
+        if is_consistent(grants, result) and banishes(book.wishes, wish, victim) {
           not (grants[wish] and grants[victim])
         }
       }
     }
   }
 
-  terms = Terms(wishes, active)
-  var rules = List.filled(wishes.size, Rule.any_of([]))
+  terms = Terms(book, active)
+  var rules = List.filled(book.wishes.size, Rule.any_of([]))
   for at, wish in active {
     invariant every grants: List<Bool> {
-      every each in 0..wishes.size {
-        if grants.size == wishes.size {
+      every each in 0..book.wishes.size {
+        if grants.size == book.wishes.size {
           meets(grants, rules[each])
-            == (active[..at].has(each) and Outcome { wishes, active, grants }.deserves(each))
+            == (active[..at].has(each)
+              and Outcome { wishes: book.wishes, active, grants }.deserves(each))
         }
       }
     }
@@ -198,7 +195,7 @@ pub fn Terms.rule_for(self, condition: Condition, owner: Size) -> Rule {
     :each_in(span, wanted) => :all_of(verdicts(@members(span, owner), wanted))
     :some_in(span, wanted) => :any_of(verdicts(@members(span, owner), wanted))
     :exists(thing, wanted) => {
-      givers = @givers_of([thing])
+      givers = @givers_of([thing], owner)
       prove every wish: Size {
         givers.has(wish) == (@active.has(wish) and asks_for(@wishes, wish, thing))
       }
@@ -218,7 +215,7 @@ fn Terms.victims(self, owner: Size) -> List<Size> {
 
   match @wishes[owner].ask {
     :things(_) | :endorse(_) => []
-    :banish(things) => @givers_of(things)
+    :banish(things) => @givers_of(things, owner)
     :cancel(targets) => targets.flat_map(target => match target {
       :one(wish) => if wish < @wishes.size { [wish] } else { [] }
       :span(span) => @members(span, owner)
@@ -234,18 +231,13 @@ pub fn Terms.members(self, span: Span, owner: Size) -> List<Size> {
   @active.filter(wish => span.covers(owner, wish))
 }
 
-// The active wishes that ask for any of the things.
-fn Terms.givers_of(self, things: [Thing]) -> List<Size> {
+// The active wishes that ask for any of the things, which the wish `owner` names.
+fn Terms.givers_of(self, things: [Thing], owner: Size) -> List<Size> {
   claim every wish: Size {
     result.has(wish) == (@active.has(wish) and any kind in things { asks_for(@wishes, wish, kind) })
   }
 
-  keys = things.map(thing => thing.key())
-  @gifts.filter_map(((wish, outline)) => if keys.any(key => outline.answers_to(key)) {
-    some(wish)
-  } else {
-    none
-  })
+  @index.givers_of(things, owner).filter(wish => @is_active[wish])
 }
 
 fn verdicts(wishes: [Size], wanted: Bool) -> List<Rule> {

@@ -6,8 +6,9 @@ fn cancel(wish: Size) -> Wish { Wish { ask: :cancel([:one(wish)]) } }
 fn endorse(wish: Size) -> Wish { Wish { ask: :endorse([:one(wish)]) } }
 
 fn outcome(wishes: [Wish], withdrawn: [Int] = []) -> List<Bool>? {
-  active = List.filled_by(wishes.size, wish => Size(wish)).filter(wish => not withdrawn.has(wish))
-  search.gentlest(rules_among(wishes, active), [])
+  var book = Book()
+  for wish in wishes { book.add(wish) }
+  search.gentlest(rules_among(book, book.active.filter(wish => not withdrawn.has(wish))), [])
 }
 
 test "a cancellation holds until it's canceled or withdrawn" {

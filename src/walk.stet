@@ -8,10 +8,7 @@ import ./terms { Terms }
 // Returns the argument a line at a time, indented under each supposition. `circle` has to be a
 // paradox by itself.
 pub fn walk(book: Book, circle: [Size]) -> List<Text> {
-  walker = Walker {
-    terms: Terms(book.wishes, circle),
-    rules: terms.rules_among(book.wishes, circle),
-  }
+  walker = Walker { terms: Terms(book, circle), rules: terms.rules_among(book, circle) }
 
   var known = List<Bool?>.filled(book.wishes.size, false)
   for wish in circle { known[wish] = none }

@@ -74,6 +74,22 @@ pub fn Condition.named_wishes(self) -> List<Size> {
   }
 }
 
+// The things that the condition asks after.
+fn Condition.named_things(self) -> List<Thing> {
+  match self {
+    :exists(thing, _) => [thing]
+    :verdict(_, _) | :each_in(_, _) | :some_in(_, _) => []
+    :all_of(parts) | :any_of(parts) => parts.flat_map(part => part.named_things())
+  }
+}
+
+// The names by which the wish refers to other wishes' things: each one in its condition by itself,
+// and all that it banishes together.
+pub fn Wish.mentions(self) -> List<List<Thing>> {
+  asked_after = @condition.named_things().map(thing => [thing].list())
+  if @ask is :banish(things) { asked_after + [things] } else { asked_after }
+}
+
 pub fn Wish.is_endorsement(self) -> Bool { @ask is :endorse(_) }
 
 // All that the wish depends on: its condition, and the wishes that it endorses.

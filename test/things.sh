@@ -33,4 +33,9 @@ cats='I wish for a cat%d unless there is a cat%d'
   echo 'Refuse this wish if any earlier wish is granted'
 } | answers 'A paradox!'
 
-{ circle "$cats" 1 501; circle "$cats" 502 1002; } | answers "It won't end the matter"
+# Two circles, which are both closed at the end.
+{
+  circle "$cats" 1 501 | sed '$d'
+  circle "$cats" 502 1002
+  echo 'I wish for a cat501 unless there is a cat1'
+} | answers "It won't end the matter"
