@@ -68,7 +68,8 @@ pub fn statement(condition: Condition, own: Int?) -> Text {
       "{if wish == own { "this wish" } else { name(wish) }} is {verdict(wanted)}"
     :each_in(span, wanted) => "every {span.noun} is {verdict(wanted)}"
     :some_in(span, wanted) => "some {span.noun} is {verdict(wanted)}"
-    :exists(thing, true) => "you have {if thing.article is "a" | "an" { thing.text() } else { "some {thing.spoken_noun()}" }}"
+    :exists(thing, true) if thing.article is "a" | "an" => "you have {thing.text()}"
+    :exists(thing, true) => "you have some {thing.spoken_noun()}"
     :exists(thing, false) => "you have no {thing.spoken_noun()}"
     :all_of(parts) => parts.map(part => grouped(part, own)).join(" and ")
     :any_of(parts) => parts.map(part => grouped(part, own)).join(" or ")
