@@ -8,6 +8,7 @@ to withdraw.
     tmp/main
 
 Type a wish on each line. `help` shows the forms that he knows, and `quit` sends him home.
+There's no prompt. The ledger isn't saved, so it lasts for one run.
 
     I wish for a palace
       ...
@@ -192,7 +193,8 @@ only **tested**:
 - That each reason is true and is enough for its verdict, and that each step of a walk around a
   paradox follows, with a contradiction at the end of every road.
 - That he never blames wishes that stand together and have nothing to do with the rest.
-- That a tie goes to the new wish, and in a list to the outcome that grants the newest wish.
+- That a tie goes to the new wish, and in a list to the outcome that grants the newest wish on
+  which they differ.
 - That a restored wish that never had a verdict is judged as a new one.
 - That letters don't lapse sooner than they should.
 - That he also offers a new or restored wish that set a paradox loose, and that `no` goes through
