@@ -770,3 +770,99 @@ test "on a blank ledger, wish 1 hasn't been made yet" {
   expect genie.answer("withdraw 1") == "You haven't made wish 1 yet."
   expect genie.answer("why 1") == "You haven't made wish 1 yet."
 }
+
+test "one barn meets every wording of a condition, and no more wishes refuses the rest" {
+  var genie = Genie()
+  expect genie.answer("I wish for a cat if there is a barn") == """
+    Wish 1: you wish for a cat, if you have a barn.
+    Wish 1 is refused for now, because you have no barn.
+    No wish stands.
+    Around you: nothing but sand.
+    """
+  expect genie.answer("I wish for a cat provided there is a barn") == """
+    Wish 2: you wish for a cat, if you have a barn.
+    Wish 2 is refused for now, because you have no barn.
+    No wish stands.
+    Around you: nothing but sand.
+    """
+  expect genie.answer("I wish for a cat as long as there is a barn") == """
+    Wish 3: you wish for a cat, if you have a barn.
+    Wish 3 is refused for now, because you have no barn.
+    No wish stands.
+    Around you: nothing but sand.
+    """
+  expect genie.answer("I wish for a dog, depending on wish 5") == """
+    Wish 4: you wish for a dog, if wish 5 is granted.
+    Wish 4 is refused for now, because wish 5 hasn't been made yet.
+    No wish stands.
+    Around you: nothing but sand.
+    """
+  expect genie.answer("I wish for a barn") == """
+    Wish 5: you wish for a barn.
+    Wish 5 is granted.
+    I now grant wishes 1 to 4.
+    Wishes 1 to 5 stand together.
+    I find a mirage of a cat (3 times over), a dog and a barn, and have it notarized.
+    Around you: a cat (3 times over), a dog and a barn.
+    """
+  expect genie.answer("I wish for no more wishes") == """
+    Wish 6: you wish that every later wish be refused.
+    Wish 6 is granted.
+    Wishes 1 to 6 stand together.
+    Around you: a cat (3 times over), a dog and a barn.
+    """
+  expect genie.answer("I wish for tea") == """
+    Wish 7: you wish for tea.
+    Wish 7 is refused for now, because wish 6 cancels it.
+    Wishes 1 to 6 stand together.
+    Around you: a cat (3 times over), a dog and a barn.
+    """
+  expect genie.answer("Banish the barn") == """
+    Wish 8: you wish for no barn.
+    Wish 8 is refused for now, because wish 6 cancels it.
+    Wishes 1 to 6 stand together.
+    Around you: a cat (3 times over), a dog and a barn.
+    """
+}
+
+test "gone banishes names in any case, but not with forever after it" {
+  var genie = Genie()
+  expect genie.answer("I wish for a palace") == """
+    Wish 1: you wish for a palace.
+    Wish 1 is granted.
+    Wish 1 stands alone.
+    I raise a palace out of the sand.
+    Around you: a palace.
+    """
+  expect genie.answer("I wish for a camel") == """
+    Wish 2: you wish for a camel.
+    Wish 2 is granted.
+    Wishes 1 and 2 stand together.
+    I clap twice, and the smoke clears to reveal a camel.
+    Around you: a palace and a camel.
+    """
+  expect genie.answer("I want the palace and camel gone forever") == turned_away
+  expect genie.answer("I wish for My Cat") == """
+    Wish 3: you wish for Your Cat.
+    Wish 3 is granted.
+    Wishes 1, 2 and 3 stand together.
+    I rummage in my sleeve and produce Your Cat.
+    Around you: a palace, a camel and Your Cat.
+    """
+  expect genie.answer("I wish for IŞIK") == """
+    Wish 4: you wish for IŞIK.
+    Wish 4 is granted.
+    Wishes 1 to 4 stand together.
+    I pour IŞIK from the spout of the lamp.
+    Around you: a palace, a camel, Your Cat and IŞIK.
+    """
+  expect genie.answer("I want the ışık gone and the cat gone, too") == """
+    Wish 5: you wish for no ışık and no cat.
+    Wish 5 is granted.
+    I take back wish 3, because wish 5 allows no cat.
+    I take back wish 4, because wish 5 allows no ışık.
+    Wishes 1, 2 and 5 stand together.
+    I fold Your Cat and IŞIK back into the lamp.
+    Around you: a palace and a camel.
+    """
+}

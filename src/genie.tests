@@ -168,3 +168,170 @@ test "he speaks of a previous wish when my words need one" {
   line = "{each("withdraw", "why")} {each("this", "this wish", "itself", "the previous wish")}"
   expect Genie().hear(line) == ["There is no previous wish in the ledger."]
 }
+
+test "an offer that's only a start leads to another paradox, and never mind undoes it" {
+  var genie = Genie()
+  expect genie.answer("I wish for a cat") == """
+    Wish 1: you wish for a cat.
+    Wish 1 is granted.
+    Wish 1 stands alone.
+    I raise a cat out of the sand.
+    Around you: a cat.
+    """
+  expect genie.answer("I wish for a cat") == """
+    Wish 2: you wish for a cat.
+    Wish 2 is granted.
+    Wishes 1 and 2 stand together.
+    I clap twice, and the smoke clears to reveal a cat.
+    Around you: a cat (twice over).
+    """
+  expect genie.answer("Refuse this wish if there is a cat") == """
+    Wish 3: you wish that this wish be refused, if you have a cat.
+    A paradox! No set of grants is consistent: wishes 2 and 3 chase their own tails, and it takes both of them.
+      Wish 2: you wish for a cat.
+      Wish 3: you wish that this wish be refused, if you have a cat.
+    Put the other wishes out of play, and walk around it with me.
+      We know wish 2 must be granted, because nothing stands in its way.
+      Suppose I grant wish 3.
+        But then wish 3 must be refused, because it demands its own refusal.
+      So suppose I refuse wish 3.
+        But then wish 3 must be granted, because you have a cat and its refusal is just what it asked for.
+    Every road ends in a contradiction, so the world stays as it was until we agree.
+    Will you withdraw wish 3? It would cost you nothing that I've granted.
+    (Say "yes" or "no", withdraw another, wish your way out, or say "never mind".)
+    """
+  expect genie.answer("no") == """
+    You drive a hard bargain.
+    Will you withdraw wish 2? It won't end the matter, but it's a start.
+    """
+  expect genie.answer("why this wish") == """
+    Wish 3: you wish that this wish be refused, if you have a cat.
+    It has no verdict until we're rid of the paradox.
+    Will you withdraw wish 2? It won't end the matter, but it's a start.
+    """
+  expect genie.answer("why 1") == """
+    Wish 1: you wish for a cat.
+    Until we agree, I can only read you what I wrote before the paradox:
+    It is granted, because nothing stands in its way.
+    No consistent outcome has it otherwise.
+    Will you withdraw wish 2? It won't end the matter, but it's a start.
+    """
+  expect genie.answer("yes") == """
+    I rule a neat line through wish 2.
+    A paradox! No set of grants is consistent: wishes 1 and 3 chase their own tails, and it takes both of them.
+      Wish 1: you wish for a cat.
+      Wish 3: you wish that this wish be refused, if you have a cat.
+    Walk around it with me.
+      We know wish 1 must be granted, because nothing stands in its way.
+      Suppose I grant wish 3.
+        But then wish 3 must be refused, because it demands its own refusal.
+      So suppose I refuse wish 3.
+        But then wish 3 must be granted, because you have a cat and its refusal is just what it asked for.
+    Every road ends in a contradiction, so the world stays as it was until we agree.
+    Will you withdraw wish 3? It would cost you wish 2, and so a cat.
+    (Say "yes" or "no", withdraw another, wish your way out, or say "never mind".)
+    """
+  expect genie.answer("look") == """
+    Around you: a cat (twice over).
+    Will you withdraw wish 3? It would cost you wish 2, and so a cat.
+    """
+  expect genie.answer("never mind") == """
+    We'll say that you never made wish 3.
+    I rub out the line through wish 2.
+    Around you: a cat (twice over).
+    """
+}
+
+test "a circle of three ends with the second offer" {
+  var genie = Genie()
+  expect genie.answer("Cancel wish 2") == """
+    Wish 1: you wish that wish 2 be refused.
+    Wish 1 is granted.
+    Wish 1 stands alone.
+    Around you: nothing but sand.
+    """
+  expect genie.answer("Cancel wish 3") == """
+    Wish 2: you wish that wish 3 be refused.
+    Wish 2 is refused for now, because wish 1 cancels it.
+    Wish 1 stands alone.
+    Around you: nothing but sand.
+    """
+  expect genie.answer("Cancel wish 1") == """
+    Wish 3: you wish that wish 1 be refused.
+    A paradox! No set of grants is consistent: wishes 1, 2 and 3 chase their own tails, and it takes all of them.
+      Wish 1: you wish that wish 2 be refused.
+      Wish 2: you wish that wish 3 be refused.
+      Wish 3: you wish that wish 1 be refused.
+    Walk around it with me.
+      Suppose I grant wish 3.
+        Then wish 1 must be refused, because wish 3 cancels it.
+        Then wish 2 must be granted, because wish 1, which would cancel it, is refused.
+        But then wish 3 must be refused, because wish 2 cancels it.
+      So suppose I refuse wish 3.
+        Then wish 1 must be granted, because wish 3, which would cancel it, is refused.
+        Then wish 2 must be refused, because wish 1 cancels it.
+        But then wish 3 must be granted, because wish 2, which would cancel it, is refused.
+    Every road ends in a contradiction, so the world stays as it was until we agree.
+    Will you withdraw wish 3? It would cost you nothing that I've granted.
+    (Say "yes" or "no", withdraw another, wish your way out, or say "never mind".)
+    """
+  expect genie.answer("no") == """
+    You drive a hard bargain.
+    Will you withdraw wish 2? It would cost you wish 1.
+    """
+  expect genie.answer("yes") == """
+    I rule a neat line through wish 2.
+    The paradox is gone. I can breathe.
+    Wish 3 is granted.
+    I take back wish 1, because wish 3 cancels it.
+    Wish 3 stands alone.
+    Around you: nothing but sand.
+    """
+  expect genie.answer("withdraw 2") == "You have already withdrawn wish 2."
+  expect genie.answer("why") == """
+    Wish 3: you wish that wish 1 be refused.
+    It is granted, because nothing stands in its way.
+    No consistent outcome has it otherwise.
+    """
+}
+
+test "a wish can end a paradox, and the outcomes are open again" {
+  var genie = Genie()
+  expect genie.answer("I wish for a cat if there is a cat") == """
+    Wish 1: you wish for a cat, if you have a cat.
+    Wish 1 is granted.
+    More than one outcome is consistent: wish 1 could go either way.
+    I have picked one that disturbs no earlier grant. Say "outcomes" to see the rest.
+    Wish 1 stands alone.
+    I raise a cat out of the sand.
+    Around you: a cat.
+    """
+  expect genie.answer("Refuse this wish if wish 1 is granted or wish 1 is refused") == """
+    Wish 2: you wish that this wish be refused, if wish 1 is granted or wish 1 is refused.
+    A paradox! No set of grants is consistent: wish 2 chases its own tail.
+      Wish 2: you wish that this wish be refused, if wish 1 is granted or wish 1 is refused.
+    Put the other wishes out of play, and walk around it with me.
+      Suppose I grant wish 2.
+        But then wish 2 must be refused, because it demands its own refusal.
+      So suppose I refuse wish 2.
+        But then wish 2 must be granted, because wish 1 is out of play and its refusal is just what it asked for.
+    Every road ends in a contradiction, so the world stays as it was until we agree.
+    Will you withdraw wish 2? It would cost you nothing that I've granted.
+    (Say "yes" or "no", withdraw another, wish your way out, or say "never mind".)
+    """
+  expect genie.answer("Cancel wish 2") == """
+    Wish 3: you wish that wish 2 be refused.
+    The paradox is gone. I can breathe.
+    Wish 2 is refused for now, because wish 3 cancels it.
+    Wish 3 is granted.
+    More than one outcome is consistent: wish 1 could go either way.
+    I have picked one that disturbs no earlier grant. Say "outcomes" to see the rest.
+    Wishes 1 and 3 stand together.
+    Around you: a cat.
+    """
+  expect genie.answer("Outcomes, please, where there is no cat") == """
+    There is 1 consistent outcome where you have no cat.
+      A: I would take back wish 1. Around you: nothing but sand.
+    (Say "choose" and a letter.)
+    """
+}

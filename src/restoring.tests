@@ -643,3 +643,69 @@ test "I can wish to restore a wish, though restoring paintings takes a license" 
     Around you: a palace, a camel and a license to restore 3 paintings.
     """
 }
+
+test "after never mind, this wish is the restored one again, even once it's withdrawn" {
+  var genie = Genie()
+  expect genie.answer("I wish for a palace") == """
+    Wish 1: you wish for a palace.
+    Wish 1 is granted.
+    Wish 1 stands alone.
+    I raise a palace out of the sand.
+    Around you: a palace.
+    """
+  expect genie.answer("I wish for a camel") == """
+    Wish 2: you wish for a camel.
+    Wish 2 is granted.
+    Wishes 1 and 2 stand together.
+    I clap twice, and the smoke clears to reveal a camel.
+    Around you: a palace and a camel.
+    """
+  expect genie.answer("withdraw 1") == """
+    I rule a neat line through wish 1.
+    Wish 2 stands alone.
+    With my apologies, I let the wind have a palace.
+    Around you: a camel.
+    """
+  expect genie.answer("restore 1") == """
+    I rub out the line through wish 1.
+    Wish 1: you wish for a palace.
+    Wish 1 is granted.
+    Wishes 1 and 2 stand together.
+    I clap twice, and the smoke clears to reveal a palace.
+    Around you: a palace and a camel.
+    """
+  expect genie.answer("Refuse this wish") == """
+    Wish 3: you wish that this wish be refused.
+    A paradox! No set of grants is consistent: wish 3 chases its own tail.
+      Wish 3: you wish that this wish be refused.
+    Put the other wishes out of play, and walk around it with me.
+      Suppose I grant wish 3.
+        But then wish 3 must be refused, because it demands its own refusal.
+      So suppose I refuse wish 3.
+        But then wish 3 must be granted, because its refusal is just what it asked for.
+    Every road ends in a contradiction, so the world stays as it was until we agree.
+    Will you withdraw wish 3? It would cost you nothing that I've granted.
+    (Say "yes" or "no", withdraw another, wish your way out, or say "never mind".)
+    """
+  expect genie.answer("never mind") == """
+    We'll say that you never made wish 3.
+    Around you: a palace and a camel.
+    """
+  expect genie.answer("why") == """
+    Wish 1: you wish for a palace.
+    It is granted, because nothing stands in its way.
+    No consistent outcome has it otherwise.
+    """
+  expect genie.answer("withdraw this wish") == """
+    I rule a neat line through wish 1.
+    Wish 2 stands alone.
+    With my apologies, I let the wind have a palace.
+    Around you: a camel.
+    """
+  expect genie.answer("withdraw this wish") == "You have already withdrawn wish 1."
+  expect genie.answer("why") == """
+    Wish 2: you wish for a camel.
+    It is granted, because nothing stands in its way.
+    No consistent outcome has it otherwise.
+    """
+}
