@@ -6,7 +6,7 @@ import ./draw { draw_choosy_move, draw_fickle_move, draw_move }
 import ./genie { Genie }
 import ./helpers { turned_away }
 import ./lists { check_list, in_order }
-import ./model { Item, Model, Move, Number, Plan, Request, Whom }
+import ./model { Item, Model, Move, Plan, Position, Request, Whom }
 import ./offers { check_offers, quote_in }
 import ./transcript { count_items, wishes_after, wishes_before }
 
@@ -176,78 +176,6 @@ fn check_explanation(settled: Model, grants: [Bool], wish: Int, lines: [Text]) {
   expect others.is_empty() or others.has(swapped)
 }
 
-// Checks his answer to "outcomes" or "choose". `lettered` has the outcomes that I may choose by
-// letter, and `offer` is the wish that he has asked me to withdraw.
-fn check_request(
-  edit genie: Genie,
-  model: Model,
-  offer: Int?,
-  request: Request,
-  edit lettered: List<List<Bool>>,
-) -> Text {
-  untouched = genie
-  present = untouched.ledger.grants
-  lines = genie.hear(Move.request(request).line())
-  reply = lines.join("\n")
-  expect genie.book() == untouched.book()
-
-  unmade = request.subjects().first_where(whom => whom is :one(wish) and wish >= model.plans.size)
-  if request.subjects().any(whom => whom is not :one(_) | :whole) {
-    expect reply == turned_away
-  } else if offer is not none {
-    expect lines[0] == "There is no consistent outcome until we're rid of the paradox."
-    expect lines.size == 2 and quote_in(lines[1])?.wish == offer
-  } else if unmade is some(:one(wish)) {
-    expect reply == "You haven't made wish {wish + 1} yet."
-  } else {
-    outcomes = in_order(model, present, request.condition())
-    chosen = if request is :choose(letter) { lettered.get(letter) } else { outcomes.first() }
-    if request is :outcomes(_) or outcomes.is_empty() {
-      check_list(model, present, outcomes, lines)
-      expect genie.ledger.grants == present
-      if not outcomes.is_empty() { lettered = outcomes.first_items(8) }
-      return reply
-    }
-
-    if chosen is some(grants) and grants != present {
-      expect genie.ledger.grants == grants
-      expect lines[0] == "As you prefer." and not reply.contains("I have picked")
-      check_news(model, model, present, grants, reply)
-      check_reasons(model, grants, reply)
-      lettered = []
-      return reply
-    }
-
-    expect reply
-      == if chosen is none {
-        "No outcome has that letter just now. Say \"outcomes\" for a list."
-      } else {
-        "Things already stand that way."
-      }
-  }
-
-  expect genie == untouched
-  reply
-}
-
-// Checks that he won't restore a wish in a haggle, or one that isn't withdrawn.
-fn check_no_restoring(edit genie: Genie, model: Model, offer: Int?, wish: Number) -> Text {
-  untouched = genie
-  lines = genie.hear(Move.restore(wish).line())
-  expect genie == untouched
-
-  if offer is not none {
-    expect lines[0] == "Let's be rid of the paradox first."
-    expect lines.size == 2 and quote_in(lines[1])?.wish == offer
-  } else if model.has(wish) {
-    expect lines == ["Wish {wish + 1} is already in play."]
-  } else {
-    expect lines == ["You haven't made wish {wish + 1} yet."]
-  }
-
-  lines[0]
-}
-
 // Whatever the rules say, "withdraw this wish" strikes out no wish but the one in the `read_back`
 // that he has just given. A copy of him is asked.
 fn check_this_wish(genie: Genie, read_back: Str) {
@@ -257,162 +185,297 @@ fn check_this_wish(genie: Genie, read_back: Str) {
   expect genie.book().active.all(each => each == wish or asked.book().active.has(each))
 }
 
-// Returns the genie's replies to the lines that he could read.
+// A genie, beside what the model knows of my conversation with him.
+type Session {
+  genie: Genie = Genie(),
+
+  // The wishes as they stand, and the one that I last made or restored.
+  model: Model = Model {},
+  latest: Int? = none,
+
+  // The same when they were last consistent, which is what "never mind" goes back to.
+  settled: Model = Model {},
+  settled_latest: Int? = none,
+
+  offer: Int? = none,                    // The wish that he has asked me to withdraw.
+  lettered: List<List<Bool>> = [],       // The outcomes that I may choose by letter.
+  made: Map<Int, (Plan, Text)> = Map(),  // Each wish as it was made and read back.
+  last_verdicts: Map<Int, Bool> = Map(),
+}
+
+// His reply to a line, with the wishes and the grants as they were before it.
+data Turn { earlier: Model, before: List<Bool>, reply: Text }
+
+// Returns the genie's replies, without the offer that he repeats when he puts me off.
 fn play(moves: [Move]) -> ignorable List<Text> {
-  var replies = List<Text>(), lettered = List<List<Bool>>()
-  var genie = Genie(), settled = Model {}, model = Model {}, offer: Int? = none
-
-  // Each wish as it was made and read back, and its latest verdict in play.
-  var made = Map<Int, (Plan, Text)>(), last = Map<Int, Bool>()
-
-  // The wishes that I've made or restored, in that order, and how many of them "never mind" keeps.
-  var entries = List<Int>(), settled_entries = 0
+  var session = Session {}, replies = List<Text>()
   for move in moves {
-    for wish in settled.active() { last[wish] = genie.ledger.grants[wish] }
-
     // The model tries 2^n sets of grants.
-    if move is :wish(_) and model.plans.size == 7 { continue }
-
-    if move is :wish(plan) and model.turns_away(plan) {
-      untouched = genie
-      expect genie.hear(move.line()) == [turned_away]
-      expect genie == untouched
-      continue
-    }
-
-    if move is :request(request) {
-      replies.push(check_request(edit genie, model, offer, request, edit lettered))
-      continue
-    }
-
-    if move is :restore(wish)
-        and (offer is not none or wish >= model.plans.size or model.has(wish)) {
-      replies.push(check_no_restoring(edit genie, model, offer, wish))
-      continue
-    }
-
-    // "This" could be my latest wish or the one on offer, so he asks unless they're the same.
-    // In a haggle, he always asks about a place.
-    if offer is some(offered)
-        and (move is :withdraw_by_place(_)
-          or (move is :withdraw_this(_, _) and offered != entries.last())) {
-      untouched = genie
-      [question, reminder] = genie.hear(move.line()) else panic("he doesn't ask which one")
-      expect question == "Which one? Tell me its number." and quote_in(reminder)?.wish == offered
-      expect genie == untouched
-      replies.push(question)
-      continue
-    }
-
-    before = genie.ledger.grants
-    var reply = genie.hear(move.line()).join("\n"), entered: Plan? = none
-    replies.push(reply)
-    earlier = model
-    match move {
-      :wish(plan) => {
-        made[model.plans.size] = (plan, reply.lines()[0])
-        entries.push(model.plans.size)
-        model.plans.push(plan)
-        entered = plan
-      }
-      :restore(wish) => {
-        (plan, read_back) = made.get(wish) else panic("it was made")
-        entries.push(wish)
-        model.plans[wish] = plan
-        entered = plan
-
-        // The rest is checked as the answer to a new wish is.
-        expect reply.lines()[..2] == ["I rub out the line through wish {wish + 1}.", read_back]
-        reply = reply.lines()[1..].join("\n")
-      }
-      :withdraw(wish) => if wish < model.plans.size { model.plans[wish] = none }
-      :withdraw_this(_, other) => if entries.last() is some(latest) {
-        meant = [latest, other else latest]
-        if meant.all(wish => model.active().has(wish)) {
-          for wish in meant { model.plans[wish] = none }
-        }
-      }
-      :withdraw_by_place(position) => if model.wish_at(position) is some(wish)
-          and wish < model.plans.size {
-        model.plans[wish] = none
-      }
-      :yes => if offer is some(wish) { model.plans[wish] = none }
-      :no | :request(_) => {}
-      :never_mind => {
-        model = settled
-        entries.truncate(settled_entries)
-      }
-    }
-
-    if model != earlier { lettered = [] }
-
-    expect genie.book().active == model.active()
-    expect genie.book().wishes.size == model.plans.size
-    check_hint(earlier, entered, reply)
-    if entered is not none { check_this_wish(genie, reply.lines()[0]) }
-    if move is :never_mind { check_retreat(settled, earlier, reply) }
-    if model == earlier or move is :never_mind {
-      expect genie.ledger.grants == before
-    } else if genie.haggle is some(haggle) {
-      circle = copy haggle.circle
-      check_paradox(model, circle, reply)
-
-      // If the circle is the same as before, he only walks around it again when he's asked.
-      opening = if reply.contains("A paradox!") { copy reply } else { genie.hear("why").join("\n") }
-      expect listed_in(opening) == circle
-      expect opening.contains("Put the other wishes out of play") == (circle != model.active())
-      check_walk(model.keeping(circle), opening)
-      check_offers(genie, settled, model, circle, reply)
-      expect genie.ledger.grants == before
-    } else {
-      check_outcome(model, before, genie.ledger.grants, reply)
-      check_ties(settled, model, last, before, genie.ledger.grants)
-      check_news(settled, model, before, genie.ledger.grants, reply)
-      check_reasons(model, genie.ledger.grants, reply)
-      settled = model
-      settled_entries = entries.size
-
-      // A copy of him is asked, since a list would renew the letters.
-      var asked = copy genie
-      check_list(
-        model,
-        genie.ledger.grants,
-        in_order(model, genie.ledger.grants, none),
-        asked.hear("outcomes"),
-      )
-    }
-
-    expect (genie.haggle is none) == not model.outcomes().is_empty()
-    offer = if genie.haggle is none { none } else { quote_in(reply)?.wish else offer }
-
-    // These all tell of the settled ledger, and remind me of the offer that "yes" would take.
-    (listing, look) = (genie.hear("ledger"), genie.hear("look"))
-    granted = settled.active().filter(wish => genie.ledger.grants[wish])
-    expect count_items(look[0]) == settled.items_of(granted)
-    expect move is not :never_mind or earlier == settled or reply.ends_with(look[0])
-    expect [listing, look].all(lines => quote_in(lines.join("\n"))?.wish == offer)
-    check_listing(settled, model, genie.ledger.grants, listing)
-    for wish in model.active() {
-      var explanation = genie.hear("why {wish + 1}")
-
-      // He says so exactly when his reason is about a ledger that isn't the one on the table.
-      is_dated = explanation[1].ends_with("before the paradox:")
-      expect is_dated == (model != settled and settled.has(wish))
-      if is_dated { _ = explanation.remove(1) }
-      check_explanation(settled, genie.ledger.grants, wish, explanation)
-    }
-
-    // Asking does no harm, so here "this" is my latest wish whatever he has offered.
-    latest = entries.last() else continue
-    expect genie.hear("why this one") == genie.hear("why {latest + 1}")
-
-    explained = if model.has(latest) { some(latest) } else { model.active().last() }
-    if offer is none and explained is some(wish) {
-      expect genie.hear("why") == genie.hear("why {wish + 1}")
-    }
+    if move is :wish(_) and session.model.plans.size == 7 { continue }
+    replies.push(session.make(move))
   }
 
   replies
+}
+
+// Each kind of move has a method below, which says the line, makes the same move in the model and
+// checks his reply.
+fn Session.make(edit self, move: Move) -> Text {
+  for wish in @settled.active() { @last_verdicts[wish] = @genie.ledger.grants[wish] }
+
+  line = move.line()
+  match move {
+    :wish(plan) => @wish(line, plan)
+    :restore(wish) => @restore(line, wish)
+    :withdraw(wish) => @withdraw(line, [wish])
+    :withdraw_this(_, other) => @withdraw_this(line, other)
+    :withdraw_by_place(position) => @withdraw_by_place(line, position)
+    :yes => if @offer is some(wish) { @withdraw(line, [wish]) } else { @change_no_wish(line) }
+    :no => @change_no_wish(line)
+    :never_mind => @back_out(line)
+    :request(request) => @request(line, request)
+  }
+}
+
+fn Session.wish(edit self, line: Str, plan: Plan) -> Text {
+  if @model.turns_away(plan) { return @be_told(line, turned_away) }
+
+  turn = @say(line)
+  wish = @model.plans.size
+  @made[wish] = (plan, turn.reply.lines()[0])
+  @model.plans.push(plan)
+  @latest = wish
+  @check_entry(turn, plan)
+  turn.reply
+}
+
+fn Session.restore(edit self, line: Str, wish: Int) -> Text {
+  if @offer is not none {
+    return @be_put_off(line, "Let's be rid of the paradox first.")
+  }
+
+  if wish >= @model.plans.size {
+    return @be_told(line, "You haven't made wish {wish + 1} yet.")
+  }
+
+  if @model.has(wish) { return @be_told(line, "Wish {wish + 1} is already in play.") }
+
+  turn = @say(line)
+  (plan, read_back) = @made.get(wish) else panic("it was made")
+  @model.plans[wish] = plan
+  @latest = wish
+
+  // After its first line, the reply is checked as the answer to a new wish is.
+  lines = turn.reply.lines()
+  expect lines[..2] == ["I rub out the line through wish {wish + 1}.", read_back]
+  @check_entry(Turn { ..turn, reply: lines[1..].join("\n") }, plan)
+  turn.reply
+}
+
+// He strikes out all of the wishes, or else none.
+fn Session.withdraw(edit self, line: Str, wishes: [Int]) -> Text {
+  if not wishes.all(wish => @model.has(wish)) { return @change_no_wish(line) }
+
+  turn = @say(line)
+  for wish in wishes { @model.plans[wish] = none }
+  check_hint(turn.earlier, none, turn.reply)
+  @check_change(turn)
+  turn.reply
+}
+
+const which_one = "Which one? Tell me its number."
+
+// "This" could be my latest wish or the one on offer, so he asks unless they're the same.
+fn Session.withdraw_this(edit self, line: Str, other: Int?) -> Text {
+  if @offer is not none and @offer != @latest { return @be_put_off(line, which_one) }
+  latest = @latest else return @change_no_wish(line)
+  @withdraw(line, [latest, other else latest])
+}
+
+// In a haggle, he always asks about a place.
+fn Session.withdraw_by_place(edit self, line: Str, position: Position) -> Text {
+  if @offer is not none { return @be_put_off(line, which_one) }
+  wish = @model.wish_at(position) else return @change_no_wish(line)
+  @withdraw(line, [wish])
+}
+
+fn Session.change_no_wish(edit self, line: Str) -> Text {
+  turn = @say(line)
+  @check_same_grants(turn)
+  turn.reply
+}
+
+fn Session.back_out(edit self, line: Str) -> Text {
+  turn = @say(line)
+  @model = @settled
+  @latest = @settled_latest
+  check_retreat(@settled, turn.earlier, turn.reply)
+  expect turn.earlier == @settled or turn.reply.ends_with(@genie.hear("look")[0])
+  @check_same_grants(turn)
+  turn.reply
+}
+
+// This is "outcomes" or "choose".
+fn Session.request(edit self, line: Str, request: Request) -> Text {
+  subjects = request.subjects()
+  if subjects.any(whom => whom is not :one(_) | :whole) { return @be_told(line, turned_away) }
+  if @offer is not none {
+    return @be_put_off(line, "There is no consistent outcome until we're rid of the paradox.")
+  }
+
+  unmade = subjects.first_where(whom => whom is :one(wish) and wish >= @model.plans.size)
+  if unmade is some(:one(wish)) {
+    return @be_told(line, "You haven't made wish {wish + 1} yet.")
+  }
+
+  outcomes = in_order(@model, @genie.ledger.grants, request.condition())
+  match request {
+    :choose(letter) => @choose(line, @lettered.get(letter))
+    :choose_where(_) if not outcomes.is_empty() => @choose(line, outcomes[0])
+    :choose_where(_) | :outcomes(_) => @list(line, outcomes)
+  }
+}
+
+fn Session.list(edit self, line: Str, outcomes: [List<Bool>]) -> Text {
+  book = copy @genie.book()
+  present = @genie.ledger.grants
+  lines = @genie.hear(line)
+  expect @genie.book() == book and @genie.ledger.grants == present
+  check_list(@model, present, outcomes, lines)
+  if not outcomes.is_empty() { @lettered = outcomes.first_items(8) }
+  lines.join("\n")
+}
+
+fn Session.choose(edit self, line: Str, chosen: List<Bool>?) -> Text {
+  book = copy @genie.book()
+  present = @genie.ledger.grants
+  grants = chosen
+    else return @be_told(line, "No outcome has that letter just now. Say \"outcomes\" for a list.")
+  if grants == present { return @be_told(line, "Things already stand that way.") }
+
+  reply = @genie.hear(line).join("\n")
+  expect @genie.book() == book and @genie.ledger.grants == grants
+  expect reply.lines()[0] == "As you prefer." and not reply.contains("I have picked")
+  check_news(@model, @model, present, grants, reply)
+  check_reasons(@model, grants, reply)
+  @lettered = []
+  reply
+}
+
+fn Session.say(edit self, line: Str) -> Turn {
+  before = @genie.ledger.grants
+  Turn { earlier: @model, before, reply: @genie.hear(line).join("\n") }
+}
+
+// The line changes nothing at all, and this is his whole answer.
+fn Session.be_told(edit self, line: Str, answer: Str) -> Text {
+  untouched = @genie
+  expect @genie.hear(line) == [answer]
+  expect @genie == untouched
+  answer
+}
+
+// The line changes nothing at all. He gives this answer, and then repeats his offer.
+fn Session.be_put_off(edit self, line: Str, answer: Str) -> Text {
+  untouched = @genie
+  [first, reminder] = @genie.hear(line) else panic("he doesn't put me off")
+  expect first == answer and quote_in(reminder)?.wish == @offer
+  expect @genie == untouched
+  answer
+}
+
+// Checks his reply to a new or restored wish, from its read-back on.
+fn Session.check_entry(edit self, turn: Turn, plan: Plan) {
+  check_hint(turn.earlier, plan, turn.reply)
+  check_this_wish(@genie, turn.reply.lines()[0])
+  @check_change(turn)
+}
+
+// Once the wishes have changed, he either settles them or haggles over them.
+fn Session.check_change(edit self, turn: Turn) {
+  @lettered = []
+  if @genie.haggle is some(haggle) {
+    circle = copy haggle.circle
+    @check_haggle(turn, circle)
+  } else {
+    @check_settlement(turn)
+    @settled = @model
+    @settled_latest = @latest
+  }
+
+  @take_stock(turn.reply)
+}
+
+fn Session.check_same_grants(edit self, turn: Turn) {
+  expect @genie.ledger.grants == turn.before
+  check_hint(turn.earlier, none, turn.reply)
+  @take_stock(turn.reply)
+}
+
+fn Session.check_haggle(edit self, turn: Turn, circle: [Int]) {
+  reply = turn.reply
+  check_paradox(@model, circle, reply)
+
+  // If the circle is the same as before, he only walks around it again when he's asked.
+  opening = if reply.contains("A paradox!") { copy reply } else { @genie.hear("why").join("\n") }
+  expect listed_in(opening) == circle
+  expect opening.contains("Put the other wishes out of play") == (circle != @model.active())
+  check_walk(@model.keeping(circle), opening)
+  check_offers(@genie, @settled, @model, circle, reply)
+  expect @genie.ledger.grants == turn.before
+}
+
+fn Session.check_settlement(self, turn: Turn) {
+  grants = @genie.ledger.grants
+  check_outcome(@model, turn.before, grants, turn.reply)
+  check_ties(@settled, @model, @last_verdicts, turn.before, grants)
+  check_news(@settled, @model, turn.before, grants, turn.reply)
+  check_reasons(@model, grants, turn.reply)
+
+  // A copy of him is asked, since a list would renew the letters.
+  var asked = copy @genie
+  check_list(@model, grants, in_order(@model, grants, none), asked.hear("outcomes"))
+}
+
+// Checks that he has the model's wishes, notes any offer in his reply, and then questions him.
+fn Session.take_stock(edit self, reply: Str) {
+  expect @genie.book().active == @model.active()
+  expect @genie.book().wishes.size == @model.plans.size
+  expect (@genie.haggle is none) == not @model.outcomes().is_empty()
+  @offer = if @genie.haggle is none { none } else { quote_in(reply)?.wish else @offer }
+
+  @ask_to_look()
+  for wish in @model.active() { @ask_why(wish) }
+  if @latest is some(latest) { @ask_about_latest(latest) }
+}
+
+// "Ledger" and "look" tell of the settled ledger, and remind me of the offer that "yes" would take.
+fn Session.ask_to_look(edit self) {
+  (listing, look) = (@genie.hear("ledger"), @genie.hear("look"))
+  granted = @settled.active().filter(wish => @genie.ledger.grants[wish])
+  expect count_items(look[0]) == @settled.items_of(granted)
+  expect [listing, look].all(lines => quote_in(lines.join("\n"))?.wish == @offer)
+  check_listing(@settled, @model, @genie.ledger.grants, listing)
+}
+
+fn Session.ask_why(edit self, wish: Int) {
+  var explanation = @genie.hear("why {wish + 1}")
+
+  // He says so exactly when his reason is about a ledger that isn't the one on the table.
+  is_dated = explanation[1].ends_with("before the paradox:")
+  expect is_dated == (@model != @settled and @settled.has(wish))
+  if is_dated { _ = explanation.remove(1) }
+  check_explanation(@settled, @genie.ledger.grants, wish, explanation)
+}
+
+fn Session.ask_about_latest(edit self, latest: Int) {
+  // Asking does no harm, so here "this" is my latest wish whatever he has offered.
+  expect @genie.hear("why this one") == @genie.hear("why {latest + 1}")
+
+  explained = if @model.has(latest) { some(latest) } else { @model.active().last() }
+  if @offer is none and explained is some(wish) {
+    expect @genie.hear("why") == @genie.hear("why {wish + 1}")
+  }
 }
 
 test "any conversation agrees with the model" (moves: List<Move>) { play(moves) }
