@@ -34,42 +34,56 @@ pub fn parse(take words: Words, place: Place) -> Wish {
   Wish { ask, condition: all_of(conditions) }
 }
 
+// Reads what a wish asks for, without its conditions.
 fn parse_ask(take words: Words, place: Place) -> Ask {
-  is_want = words.eat(["i want"])
-  if not is_want and not words.eat(["i wish", "wish"]) {
+  opening = parse_opening(edit words) else {
     return parse_order(edit words, place) else fail Problem.unclear
   }
 
-  is_for = words.eat(["for"])
-  if not is_for { words.eat(["that"]) }
   if words.attempt(rest => parse_verdict_ask(edit rest, place)) is some(ask) { return ask }
-
   if words.text().equals_no_case_ascii("no more wishes") { return :cancel([:span(:later)]) }
+  parse_deed(edit words, place) else parse_thing_ask(words, opening, place)
+}
 
-  is_for_deed = words.eat(["to", "i could"])
-  if is_for_deed or words.eat(["you would", "you to", "you"]) {
-    if parse_order(edit words, place) is some(ask) { return ask }
-    return if is_for_deed { license_to(words, "") } else { fail Problem.unclear }
+// "I want", "I wish for", or "I wish" with no "for".
+type Opening = want | wish_for | bare_wish
+
+fn parse_opening(edit words: Words) -> Opening? {
+  is_want = words.eat(["i want"])
+  if not is_want and not words.eat(["i wish", "wish"]) { return none }
+  if words.eat(["for"]) { return :wish_for }
+
+  words.eat(["that"])
+  if is_want { :want } else { :bare_wish }
+}
+
+// Reads "to fly", "I were king" or "you would cancel wish 2".
+fn parse_deed(edit words: Words, place: Place) -> Ask? {
+  if words.eat(["to", "i could"]) {
+    return parse_order(edit words, place) else license_to(words, "")
   }
 
-  if words.eat(["i were", "i was"]) { return license_to(words, "be ") }
+  if words.eat(["you would", "you to", "you"]) {
+    return parse_order(edit words, place) else fail Problem.unclear
+  }
 
-  // "I want the palace gone" leaves out "to be".
-  var verbs = vanishing_words.list()
-  if is_want or is_for { verbs.push("gone") }
+  if words.eat(["i were", "i was"]) { license_to(words, "be ") } else { none }
+}
+
+// Reads "a palace", "there were no palace" or "the palace would vanish".
+fn parse_thing_ask(take words: Words, opening: Opening, place: Place) -> Ask {
   words.drop_afterthoughts()
-  if words.ends_with(verbs) { return :banish(parse_vanishing(words, verbs, place)) }
+  if final_verb(words, opening) is not none { return parse_vanishing(words, opening, place) }
 
   // A thing follows "I want", but a whole sentence follows a bare "I wish", so it needs a known
   // verb.
   is_for_thing = words.eat(["there were", "there was", "there be", "there to be", "i had"])
-    or (is_want and words.starts_with(articles))
-  if not is_for and not is_for_thing { fail Problem.unclear }
+    or opening is :wish_for
+    or (opening is :want and words.starts_with(articles))
+  if not is_for_thing { fail Problem.unclear }
 
   if words.eat(["no more", "no", "not"]) { return :banish(parse_absences(words)) }
-  things = parse_things(words)
-  if (is_want or is_for) and may_mean_to_banish(words, things, place) { fail Problem.unclear }
-  :things(things)
+  if opening is :bare_wish { :things(parse_things(words)) } else { grant_if_meant(words, place) }
 }
 
 // Reads "cancel wish 2", "grant the next wish" or "banish the palace".
@@ -86,11 +100,7 @@ fn parse_order(edit words: Words, place: Place) -> Ask? {
 
   if is_grant { fail Problem.unclear }
   things = split_names(words).flat_map(parse_banished)
-  if is_banish { return :banish(things) }
-
-  // The "both" of "cancel both" looks like any other name, but nobody has wished for one.
-  if not unanswered(things, place.asked_for).is_empty() { fail Problem.unclear }
-  :banish(things)
+  if is_banish { :banish(things) } else { banish_if_meant(things, doubtful: things, place) }
 }
 
 // Reads "wish 2 were refused".

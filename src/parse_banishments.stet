@@ -1,25 +1,55 @@
 // Reads wishes to be rid of things, such as "no palace" and "the camel would vanish".
 part of parse
 
-// A phrase comes before any that it ends with.
-const vanishing_words: [Str] = [
-  "would vanish", "to vanish", "would disappear", "to disappear", "would go away", "to go away",
-  "would be gone", "to be gone", "be gone", "were gone", "was gone", "didn't exist",
-  "did not exist",
-]
+// The verbs that follow what they banish. A phrase comes before any that it ends with.
+table Vanishing   | text: Str         | form: VerbForm {
+  would_vanish    | "would vanish"    | :certain
+  to_vanish       | "to vanish"       | :with_to
+  would_disappear | "would disappear" | :certain
+  to_disappear    | "to disappear"    | :with_to
+  would_go_away   | "would go away"   | :certain
+  to_go_away      | "to go away"      | :with_to
+  would_be_gone   | "would be gone"   | :certain
+  to_be_gone      | "to be gone"      | :with_to
+  be_gone         | "be gone"         | :certain
+  were_gone       | "were gone"       | :certain
+  was_gone        | "was gone"        | :certain
+  didnt_exist     | "didn't exist"    | :certain
+  did_not_exist   | "did not exist"   | :certain
+  gone            | "gone"            | :bare
+}
 
-// These might just be the end of a name, as in "the power to disappear".
-const verbs_with_to: [Str] = ["to vanish", "to disappear", "to go away", "to be gone"]
-const doubtful_verbs: List<Str> = verbs_with_to + ["gone"]
+type VerbForm =
+  | certain
+  | with_to  // It might just be the end of a name, as in "the power to disappear".
+  | bare     // So might this. It leaves out "to be", which takes "I want" or "I wish for".
 
-// "The palace to vanish forever" isn't a thing. Nor is "the palace gone forever", if a wish in play
-// asks for a palace, but "a love gone wrong" may be.
-fn may_mean_to_banish(words: Words, things: [Thing], place: Place) -> Bool {
-  if words.contains(verbs_with_to) { return true }
-  if not words.contains(["gone"]) { return false }
+// This and the next are the rule for doubtful words, and nothing else looks at what's asked for.
+// Such words are about banishing only if a wish in play asks for what they'd banish, and he turns a
+// line away rather than guess.
+//
+// The `doubtful` things come after "cancel" or the like, or before a verb that isn't certain. So
+// "cancel both" and "the power to disappear" are turned away, unless I've wished for such a thing.
+fn banish_if_meant(take things: List<Thing>, doubtful: [Thing], place: Place) -> Ask {
+  if not unanswered(doubtful, place.asked_for).is_empty() { fail Problem.unclear }
+  :banish(things)
+}
 
-  asked_for = place.asked_for.map(thing => thing.outline())
-  things.any(thing => thing.is_among_before("gone", asked_for))
+// Here a verb may be inside a name. "The palace to vanish forever" is never a thing. Nor is "the
+// palace gone forever", if a wish in play asks for a palace, but "a love gone wrong" may be.
+fn grant_if_meant(words: Words, place: Place) -> Ask {
+  things = parse_things(words)
+  may_banish = Vanishing.all.any(verb => match verb.form {
+    :certain => false
+    :with_to => words.contains([verb.text])
+    :bare => words.contains([verb.text]) and {
+      asked_for = place.asked_for.map(thing => thing.outline())
+      things.any(thing => thing.is_among_before(verb.text, asked_for))
+    }
+  })
+
+  if may_banish { fail Problem.unclear }
+  :things(things)
 }
 
 // Reads one name of a list that banishes. There "fish and chips" is two things, though "the
@@ -47,32 +77,40 @@ fn parse_absences(take words: Words) -> List<Thing> {
 
 // Reads "the palace and the camel would vanish". The palace may have a verb of its own, and
 // otherwise goes by the next one.
-fn parse_vanishing(take words: Words, verbs: [Str], place: Place) -> List<Thing> {
-  var names =
-    split_names(words).flat_map(name => name.split_at_and(before => ends_with_verb(before, verbs)))
+fn parse_vanishing(take words: Words, opening: Opening, place: Place) -> Ask {
+  var names = split_names(words)
+    .flat_map(name => name.split_at_and(before => ends_with_verb(before, opening)))
   var things = List<Thing>(), doubtful = List<Thing>(), first_without_verb = 0
   for edit name in names {
     name.drop_afterthoughts()
-    is_doubtful =
-      verbs.first_where(each => name.ends_with([each])) is some(verb) and doubtful_verbs.has(verb)
-    has_verb = name.drop_last(verbs)
+    verb = final_verb(name, opening)
+    if verb is some(found) {
+      name.drop_last([found.text])
 
-    // "The palace never to vanish" and "a ring that would vanish" banish nothing.
-    if has_verb and name.ends_with(["not", "never", "that", "which", "will", "should", "could"]) {
-      fail Problem.unclear
+      // "The palace never to vanish" and "a ring that would vanish" banish nothing.
+      if name.ends_with(["not", "never", "that", "which", "will", "should", "could"]) {
+        fail Problem.unclear
+      }
     }
 
     things.append(parse_banished(name))
-    if is_doubtful { doubtful.extend(things[first_without_verb..]) }
-    if has_verb { first_without_verb = things.size }
+    form = verb?.form else continue
+    if form is not :certain { doubtful.extend(things[first_without_verb..]) }
+    first_without_verb = things.size
   }
 
-  if not unanswered(doubtful, place.asked_for).is_empty() { fail Problem.unclear }
-  things
+  banish_if_meant(things, doubtful, place)
 }
 
-fn ends_with_verb(words: Words, verbs: [Str]) -> Bool {
+fn final_verb(words: Words, opening: Opening) -> Vanishing? {
+  Vanishing.all.first_where(
+    verb => words.ends_with([verb.text]) and not (verb.form is :bare and opening is :bare_wish)
+  )
+}
+
+// The verb may have afterthoughts, as in "the palace gone too".
+fn ends_with_verb(words: Words, opening: Opening) -> Bool {
   var name = copy words
   name.drop_afterthoughts()
-  name.ends_with(verbs)
+  final_verb(name, opening) is not none
 }
