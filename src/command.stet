@@ -90,7 +90,7 @@ fn is_wish_to_restore(take words: Words) -> Bool {
 
 // Reads "where there is a dog".
 fn where_clause(take words: Words, book: Book) -> Condition {
-  while words.eat([", genie", ",", "please", "thanks", "thank you"]) {}
+  words.eat_courtesies()
   if not words.eat(["where"]) { fail Problem.unclear }
   parse.parse_where(words, book.active.last())
 }

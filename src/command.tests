@@ -64,6 +64,12 @@ test "a choice is one letter, in either case" {
   expect heard("choose {each("", "2", "AB", "A or B", "é", "@", "a world", "the first")}") is none
 }
 
+test "any courtesy that may end a line may come before where" {
+  courtesy = each(",", " please", ", thanks,", " thank you", ", genie", ", genie, please,")
+  expect heard("outcomes{courtesy}") == :outcomes(:all_of([]))
+  expect heard("outcomes{courtesy} where 1 is granted") == :outcomes(:verdict(0, true))
+}
+
 test "restore takes one wish, by number" {
   expect heard(each("restore 2", "Restore wish 2, please", "kindly restore #2.")) == :restore(1)
   expect heard("restore wish number 9") == :restore(8)

@@ -51,23 +51,28 @@ fn parse_subject(edit words: Words, place: Place) -> Subject? {
   }
 
   var targets: List<Target> = [:one(try parse_target(edit words, place))]
-  var has_and = false, has_or = false
+  var joiners = List<Joiner>()
   loop {
     next = words.attempt(rest => {
-      has_comma = rest.eat([","])
-      joiner = rest.choose(["and", "or"])
-      if joiner is none and not has_comma { return none }
+      joiner = try parse_joiner(edit rest)
       some((joiner, try parse_target(edit rest, place)))
     })
 
     (joiner, wish) = next else break
-    has_and = has_and or joiner == 0
-    has_or = has_or or joiner == 1
+    joiners.push_unique(joiner)
     targets.push(:one(wish))
   }
 
-  if has_and and has_or { fail Problem.unclear }
-  Subject { targets, amount: if has_or { :at_least_one } else { :each } }
+  if joiners.has(:both) and joiners.has(:either) { fail Problem.unclear }
+  Subject { targets, amount: if joiners.has(:either) { :at_least_one } else { :each } }
+}
+
+type Joiner = both | either | bare_comma
+
+fn parse_joiner(edit words: Words) -> Joiner? {
+  if words.eat(["and", ", and"]) { return :both }
+  if words.eat(["or", ", or"]) { return :either }
+  if words.eat([","]) { :bare_comma } else { none }
 }
 
 fn parse_group(edit words: Words) -> Subject? {

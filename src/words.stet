@@ -6,6 +6,9 @@ pub type Words { typed: List<Text>, at: Size = 0 }
 
 pub const afterthoughts: [Str] = ["too", "again", "now", "anymore", "as well", "please"]
 
+// These may follow a request. A phrase comes before any that it begins with.
+const closing_courtesies: [Str] = ["please", "thanks", "thank you", ", genie", ","]
+
 const final_marks = ascii_set(".!?")
 
 // A comma is a word of its own, and contractions are spelled out.
@@ -83,7 +86,12 @@ pub fn Words.drop_last(edit self, phrases: [Str]) -> ignorable Bool {
 
 pub fn Words.drop_courtesies(edit self) {
   while @eat(["please", "kindly", "genie", ","]) {}
-  while @drop_last(["please", "thanks", "thank you", ", genie", ","]) {}
+  while @drop_last(closing_courtesies) {}
+}
+
+// Reads any that follow a request in the middle of a line, as in "Outcomes, please, where".
+pub fn Words.eat_courtesies(edit self) {
+  while @eat(closing_courtesies) {}
 }
 
 pub fn Words.drop_afterthoughts(edit self) {
