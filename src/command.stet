@@ -1,14 +1,12 @@
 // Tells the things that can be said to the genie apart.
 import ./ledger { Book }
-import ./parse { Place, Problem, own_names, place_words }
+import ./parse { Naming, Place, Problem, Reference }
 import ./wish { Condition, Wish }
 import ./words { Words }
 
 pub type Command =
   | wish(Wish)
-  | withdraw(List<Size>)
-  | withdraw_this(List<Size>)      // The same, where the latest wish was called "this".
-  | withdraw_by_place(List<Size>)  // The same, where one was "the first", "the last" or the like.
+  | withdraw(List<Size>, Naming)  // With the vaguest way in which any of them was named.
   | restore(Size)
   | yes
   | no
@@ -32,9 +30,8 @@ pub fn read_command(line: Str, book: Book) -> Command {
   if fixed_command(words.text().lower_ascii()) is some(command) { return command }
 
   if words.eat(["withdraw", "i withdraw", "i wish to withdraw", "no , withdraw"]) {
-    wishes = existing_wishes(words, book)
-    if words.contains(place_words) { return :withdraw_by_place(wishes) }
-    return if has_this(words) { :withdraw_this(wishes) } else { :withdraw(wishes) }
+    references = read_references(words, book)
+    return :withdraw(wishes_in(references), vaguest_naming(references))
   }
 
   if is_wish_to_restore(words) { words.eat(["i wish to"]) }
@@ -45,7 +42,7 @@ pub fn read_command(line: Str, book: Book) -> Command {
 
   if words.eat(["why is", "why was", "why not", "why", "explain"]) {
     words.drop_last(["granted", "refused"])
-    return :why(existing_wishes(words, book))
+    return :why(wishes_in(read_references(words, book)))
   }
 
   if words.eat(["outcomes"]) { return :outcomes(where_clause(words, book)) }
@@ -97,16 +94,27 @@ fn where_clause(take words: Words, book: Book) -> Condition {
 
 // Reads "1, 2 and the last". No new wish is being made, so "this wish" is the one that was last
 // made or restored.
-fn existing_wishes(take words: Words, book: Book) -> List<Size> {
-  if book.latest is none and has_this(words) { fail Problem.no_previous }
+fn read_references(take words: Words, book: Book) -> List<Reference> {
+  if book.latest is none and parse.has_this(words) { fail Problem.no_previous }
   place = Place { own: book.latest, next: book.wishes.size, previous: book.active.last() }
 
-  var wishes = List<Size>()
+  var references = List<Reference>()
   loop {
-    wishes.push_unique(parse.parse_target(edit words, place) else fail Problem.unclear)
-    if words.is_finished() { return wishes.sorted() }
+    references.push(parse.parse_reference(edit words, place) else fail Problem.unclear)
+    if words.is_finished() { return references }
     if not words.eat([", and", ",", "and"]) { fail Problem.unclear }
   }
 }
 
-fn has_this(words: Words) -> Bool { words.contains(own_names + ["this"]) }
+// They're in order, and each comes once.
+fn wishes_in(references: [Reference]) -> List<Size> {
+  var wishes = references.map(reference => reference.wish).sorted()
+  wishes.dedup()
+  wishes
+}
+
+// A place is in doubt throughout a haggle, and "this" only at times.
+fn vaguest_naming(references: [Reference]) -> Naming {
+  if references.any(each => each.naming is :by_place) { return :by_place }
+  if references.any(each => each.naming is :as_this) { :as_this } else { :by_number }
+}

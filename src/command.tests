@@ -18,15 +18,15 @@ test "the ways to agree, to decline and to back out" {
 }
 
 test heard {
-  "withdraw 2, 1 and 2"               => :withdraw([0, 1])
-  "I wish to withdraw the first wish" => :withdraw_by_place([0])
-  "No, withdraw wish 2"               => :withdraw([1])
-  "withdraw this wish"                => :withdraw_this([2])
-  "I withdraw THIS ONE and wish 1"    => :withdraw_this([0, 2])
-  "I wish to withdraw this, please"   => :withdraw_this([2])
-  "withdraw the previous wish"        => :withdraw_by_place([1])
-  "withdraw this and the LAST"        => :withdraw_by_place([1, 2])
-  "withdraw 1 and the next one"       => :withdraw_by_place([0, 3])
+  "withdraw 2, 1 and 2"               => :withdraw([0, 1], :by_number)
+  "I wish to withdraw the first wish" => :withdraw([0], :by_place)
+  "No, withdraw wish 2"               => :withdraw([1], :by_number)
+  "withdraw this wish"                => :withdraw([2], :as_this)
+  "I withdraw THIS ONE and wish 1"    => :withdraw([0, 2], :as_this)
+  "I wish to withdraw this, please"   => :withdraw([2], :as_this)
+  "withdraw the previous wish"        => :withdraw([1], :by_place)
+  "withdraw this and the LAST"        => :withdraw([1, 2], :by_place)
+  "withdraw 1 and the next one"       => :withdraw([0, 3], :by_place)
   "why 2 and 1"                       => :why([0, 1])
   "cancel the previous wish"          => :wish(Wish { ask: :cancel([:one(1)]), condition: :all_of([]) })
 }
@@ -51,8 +51,7 @@ test "a consent that's denied or hedged isn't one" {
       + ["withdraw 1", "I withdraw wish 1", "withdraw this one", "withdraw the last"] {
     for hedge in hedges {
       for line in ["{hedge} {consent}", "{consent} {hedge}", "{consent}, {hedge}"] {
-        expect heard(line)
-          is not some(:yes | :withdraw(_) | :withdraw_this(_) | :withdraw_by_place(_))
+        expect heard(line) is not some(:yes | :withdraw(_, _))
       }
     }
   }

@@ -6,7 +6,7 @@ import ./command { Command, read_command }
 import ./haggle { Haggle, is_loss }
 import ./ledger { Book, Ledger, Survey, honors_past }
 import ./meaning { is_fair }
-import ./parse { Problem }
+import ./parse { Naming, Problem }
 import ./phrases { capitalized, name, names }
 import ./report
 import ./search { disturbance }
@@ -116,9 +116,8 @@ fn Genie.obey(edit self, command: Command) -> List<Text> {
 
   match command {
     :wish(wish) => @enter(wish)
-    :withdraw_this(_) if @is_offering_another_wish() => [which_one] + @reminder()
-    :withdraw_by_place(_) if @haggle is not none => [which_one] + @reminder()
-    :withdraw(wishes) | :withdraw_this(wishes) | :withdraw_by_place(wishes) => @withdraw(wishes)
+    :withdraw(_, naming) if @is_in_doubt(naming) => [which_one] + @reminder()
+    :withdraw(wishes, _) => @withdraw(wishes)
     :restore(_) if @haggle is not none => [paradox_first] + @reminder()
     :restore(wish) => @restore(wish)
     :yes => if @haggle is some(haggle) {
@@ -145,8 +144,14 @@ fn Genie.obey(edit self, command: Command) -> List<Text> {
   }
 }
 
-fn Genie.is_offering_another_wish(self) -> Bool {
-  @haggle is some(haggle) and haggle.proposed() != haggle.book.latest
+// In a haggle, "this" or "the first" might be about his offer or his list.
+fn Genie.is_in_doubt(self, naming: Naming) -> Bool {
+  some(haggle) = @haggle else return false
+  match naming {
+    :by_number => false
+    :as_this => haggle.proposed() != haggle.book.latest
+    :by_place => true
+  }
 }
 
 fn Genie.enter(edit self, wish: Wish) -> List<Text> {
@@ -180,7 +185,8 @@ fn Genie.admit(edit self, book: Book, wish: Size) -> List<Text> {
 }
 
 fn Genie.withdraw(edit self, wishes: [Size]) -> List<Text> {
-  claim keeps_faith(old self, :withdraw(wishes), self) and is_considerate(old self, self)
+  claim keeps_faith(old self, :withdraw(wishes, :by_number), self)
+    and is_considerate(old self, self)
   claim has_fresh_letters(old self, self) and honors_past((old self).ledger, @ledger)
   claim @book().latest == (old self).book().latest
 

@@ -169,6 +169,11 @@ test "he speaks of a previous wish when my words need one" {
   expect Genie().hear(line) == ["There is no previous wish in the ledger."]
 }
 
+test "on a blank ledger, he says so of any this, even among words that he can't read" {
+  line = "{each("withdraw", "why")} {each("this palace", "0 and this", "tea and itself")}"
+  expect Genie().hear(line) == ["There is no previous wish in the ledger."]
+}
+
 test "an offer that's only a start leads to another paradox, and never mind undoes it" {
   var genie = Genie()
   expect genie.answer("I wish for a cat") == """

@@ -13,11 +13,11 @@ spec fn keeps_faith(before: Genie, command: Command, after: Genie) -> Bool {
     :wish(wish) =>
       now.wishes == was.wishes + [wish] and now.active == was.active + [was.wishes.size]
     // "This" could as well be the wish that he has just asked about.
-    :withdraw_this(_) if before.haggle is some(haggle) and haggle.proposed() != was.latest =>
+    :withdraw(_, :as_this) if before.haggle is some(haggle) and haggle.proposed() != was.latest =>
       after == before
     // "The first" could as well be the first that he has listed, or offered.
-    :withdraw_by_place(_) if before.haggle is not none => after == before
-    :withdraw(wishes) | :withdraw_this(wishes) | :withdraw_by_place(wishes) => {
+    :withdraw(_, :by_place) if before.haggle is not none => after == before
+    :withdraw(wishes, _) => {
       if is_all_active(was, wishes) { has_lost_only(was, wishes, now) } else { after == before }
     }
     :restore(wish) if can_restore(before, wish) =>

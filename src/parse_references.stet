@@ -16,14 +16,11 @@ const after_a_wish: List<Str> = linking_verbs
   + [",", "and", "or", "but", "then", "i wish"]
 
 // The ways for a wish to name itself, besides a bare "this".
-pub const own_names: [Str] = ["this very wish", "this wish", "this one", "itself"]
+const own_names: [Str] = ["this very wish", "this wish", "this one", "itself"]
 
 const ordinals: [Str] = [
   "first", "second", "third", "fourth", "fifth", "sixth", "seventh", "eighth", "ninth", "tenth",
 ]
-
-// The words that name a wish by its place.
-pub const place_words: List<Str> = ordinals + ["next", "previous", "last"]
 
 // Reads "is granted" as true, and "is refused" or "isn't granted" as false.
 fn parse_verdict(edit words: Words) -> Bool? {
@@ -50,17 +47,17 @@ fn parse_subject(edit words: Words, place: Place) -> Subject? {
     return group
   }
 
-  var targets: List<Target> = [:one(try parse_target(edit words, place))]
+  var targets: List<Target> = [:one((try parse_reference(edit words, place)).wish)]
   var joiners = List<Joiner>()
   loop {
     next = words.attempt(rest => {
       joiner = try parse_joiner(edit rest)
-      some((joiner, try parse_target(edit rest, place)))
+      some((joiner, try parse_reference(edit rest, place)))
     })
 
-    (joiner, wish) = next else break
+    (joiner, reference) = next else break
     joiners.push_unique(joiner)
-    targets.push(:one(wish))
+    targets.push(:one(reference.wish))
   }
 
   if joiners.has(:both) and joiners.has(:either) { fail Problem.unclear }
@@ -121,9 +118,14 @@ pub fn parse_numbered(edit words: Words) -> Size? {
   Size.of(number - 1) else fail Problem.bad_number
 }
 
+// How a wish is named: as "wish 3", as "this wish", or as "the first", "the last" or the like.
+pub type Naming = by_number | as_this | by_place
+
+pub data Reference { wish: Size, naming: Naming }
+
 // Reads a reference to one wish, such as "wish 3", "this wish" or "the next one".
-pub fn parse_target(edit words: Words, place: Place) -> Size? {
-  if parse_numbered(edit words) is some(wish) { return wish }
+pub fn parse_reference(edit words: Words, place: Place) -> Reference? {
+  if parse_numbered(edit words) is some(wish) { return Reference { wish, naming: :by_number } }
 
   if words.eat(own_names) { return place.this_wish() }
   if words.eat(["this"]) {
@@ -149,7 +151,12 @@ pub fn parse_target(edit words: Words, place: Place) -> Size? {
     or words.starts_with(linking_verbs)
     or words.starts_with(["and", "or", ","])
   if not is_wish { return none }
-  found else fail Problem.no_previous
+  Reference { wish: found else fail Problem.no_previous, naming: :by_place }
 }
 
-fn Place.this_wish(self) -> Size { @own else fail Problem.unclear }
+fn Place.this_wish(self) -> Reference {
+  Reference { wish: @own else fail Problem.unclear, naming: :as_this }
+}
+
+// Says whether any of the words might mean "this wish", even if they can't all be read.
+pub fn has_this(words: Words) -> Bool { words.contains(own_names + ["this"]) }
