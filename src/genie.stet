@@ -130,6 +130,8 @@ fn Genie.obey(edit self, command: Command) -> List<Text> {
     :why(wishes) => @explain(wishes)
     :outcomes(_) | :choose(_) | :choose_where(_) if @haggle is not none =>
       [no_outcome_yet] + @reminder()
+    :outcomes(condition) | :choose_where(condition)
+      if first_unmade(@ledger.book, condition) is some(wish) => [not_made(wish)]
     :outcomes(condition) => @list_outcomes(condition)
     :choose(letter) => @move_to(@lettered.get(letter) else return [no_such_letter])
     :choose_where(condition) => @choose_where(condition)
@@ -236,8 +238,6 @@ fn Genie.explain(self, asked: [Size]) -> List<Text> {
 fn Genie.list_outcomes(edit self, condition: Condition) -> List<Text> {
   proved require @haggle is none
 
-  if first_unmade(@ledger.book, condition) is some(wish) { return [not_made(wish)] }
-
   survey = @ledger.survey(condition)
   if not survey.listed.is_empty() { @lettered = survey.listed }
   report.outcomes(@ledger, condition, survey)
@@ -245,8 +245,6 @@ fn Genie.list_outcomes(edit self, condition: Condition) -> List<Text> {
 
 fn Genie.choose_where(edit self, condition: Condition) -> List<Text> {
   proved require @haggle is none
-
-  if first_unmade(@ledger.book, condition) is some(wish) { return [not_made(wish)] }
 
   survey = @ledger.survey(condition)
   @move_to(survey.listed.first() else return report.outcomes(@ledger, condition, survey))
