@@ -1,13 +1,11 @@
 // Conversations about the other outcomes, with the genie's whole answer to each line.
 import ./genie { Genie }
-import ./helpers { turned_away }
-
-fn Genie.answer(edit self, line: Str) -> Text { @hear(line).join("\n") }
+import ./helpers { answer, genie_after, turned_away }
 
 test "he shows the cat and the dog, and I may have either" {
   var genie = Genie()
   _ = genie.hear("I wish for a cat unless there is a dog")
-  expect genie.answer("I wish for a dog unless there is a cat") == """
+  expect answer(edit genie, "I wish for a dog unless there is a cat") == """
     Wish 2: you wish for a dog, if you have no cat.
     Wish 2 is refused for now, because you have a cat.
     More than one outcome is consistent: wishes 1 and 2 could go either way.
@@ -15,13 +13,13 @@ test "he shows the cat and the dog, and I may have either" {
     Wish 1 stands alone.
     Around you: a cat.
     """
-  expect genie.answer("outcomes") == """
+  expect answer(edit genie, "outcomes") == """
     There are 2 consistent outcomes.
       A: As things stand. Around you: a cat.
       B: I would grant wish 2, and take back wish 1. Around you: a dog.
     (Say "choose" and a letter.)
     """
-  expect genie.answer("choose B") == """
+  expect answer(edit genie, "choose B") == """
     As you prefer.
     I take back wish 1, because you have a dog.
     I now grant wish 2, because you have no cat.
@@ -31,11 +29,11 @@ test "he shows the cat and the dog, and I may have either" {
     I clap twice, and the smoke clears to reveal a dog.
     Around you: a dog.
     """
-  expect genie.answer("ledger") == """
+  expect answer(edit genie, "ledger") == """
     Wish 1: you wish for a cat, if you have no dog. [refused, but could go either way]
     Wish 2: you wish for a dog, if you have no cat. [granted, but could go either way]
     """
-  expect genie.answer("I wish for a kennel if there is a dog") == """
+  expect answer(edit genie, "I wish for a kennel if there is a dog") == """
     Wish 3: you wish for a kennel, if you have a dog.
     Wish 3 is granted.
     More than one outcome is consistent: wishes 1, 2 and 3 could go either way.
@@ -44,14 +42,14 @@ test "he shows the cat and the dog, and I may have either" {
     I rummage in my sleeve and produce a kennel.
     Around you: a dog and a kennel.
     """
-  expect genie.answer("outcomes") == """
+  expect answer(edit genie, "outcomes") == """
     There are 2 consistent outcomes.
       A: As things stand. Around you: a dog and a kennel.
       B: I would grant wish 1, and take back wishes 2 and 3. Around you: a cat.
     (Say "choose" and a letter.)
     """
-  expect genie.answer("choose a") == "Things already stand that way."
-  expect genie.answer("choose b") == """
+  expect answer(edit genie, "choose a") == "Things already stand that way."
+  expect answer(edit genie, "choose b") == """
     As you prefer.
     I take back wish 2, because you have a cat.
     I take back wish 3, because you have no dog.
@@ -70,7 +68,7 @@ test "he lists at most eight, and a tie goes to the newest wish" {
   _ = genie.hear("I wish for a plum if there is a plum")
   _ = genie.hear("I wish for a pear if there is a pear")
   _ = genie.hear("I wish for a lime if there is a lime")
-  expect genie.answer("outcomes") == """
+  expect answer(edit genie, "outcomes") == """
     There are more than 8 consistent outcomes.
       A: As things stand. Around you: a fig, a plum, a pear and a lime.
       B: I would take back wish 1. Around you: a plum, a pear and a lime.
@@ -82,7 +80,7 @@ test "he lists at most eight, and a tie goes to the newest wish" {
       H: I would take back wishes 2 and 3. Around you: a fig and a lime.
     (Say "choose" and a letter.)
     """
-  expect genie.answer("choose H") == """
+  expect answer(edit genie, "choose H") == """
     As you prefer.
     I take back wish 2, because you have no plum.
     I take back wish 3, because you have no pear.
@@ -91,7 +89,7 @@ test "he lists at most eight, and a tie goes to the newest wish" {
     I sigh, and the dunes close over a plum and a pear.
     Around you: a fig and a lime.
     """
-  expect genie.answer("outcomes where wish 4 is granted") == """
+  expect answer(edit genie, "outcomes where wish 4 is granted") == """
     There are 8 consistent outcomes where wish 4 is granted.
       A: As things stand. Around you: a fig and a lime.
       B: I would grant wishes 2 and 3. Around you: a fig, a plum, a pear and a lime.
@@ -103,7 +101,7 @@ test "he lists at most eight, and a tie goes to the newest wish" {
       H: I would take back wish 1. Around you: a lime.
     (Say "choose" and a letter.)
     """
-  expect genie.answer("choose a world where every wish is refused") == """
+  expect answer(edit genie, "choose a world where every wish is refused") == """
     As you prefer.
     I take back wish 1, because you have no fig.
     I take back wish 4, because you have no lime.
@@ -120,7 +118,7 @@ test "a condition narrows the list, or chooses from it" {
   _ = genie.hear("I wish for a dog unless there is a cat")
   _ = genie.hear("I wish for tea unless there is coffee")
   _ = genie.hear("I wish for coffee unless there is tea")
-  expect genie.answer("outcomes") == """
+  expect answer(edit genie, "outcomes") == """
     There are 4 consistent outcomes.
       A: As things stand. Around you: a cat and tea.
       B: I would grant wish 4, and take back wish 3. Around you: a cat and coffee.
@@ -128,13 +126,13 @@ test "a condition narrows the list, or chooses from it" {
       D: I would grant wishes 2 and 4, and take back wishes 1 and 3. Around you: a dog and coffee.
     (Say "choose" and a letter.)
     """
-  expect genie.answer("outcomes where there is a dog") == """
+  expect answer(edit genie, "outcomes where there is a dog") == """
     There are 2 consistent outcomes where you have a dog.
       A: I would grant wish 2, and take back wish 1. Around you: a dog and tea.
       B: I would grant wishes 2 and 4, and take back wishes 1 and 3. Around you: a dog and coffee.
     (Say "choose" and a letter.)
     """
-  expect genie.answer("choose B") == """
+  expect answer(edit genie, "choose B") == """
     As you prefer.
     I take back wish 1, because you have a dog.
     I take back wish 3, because you have some coffee.
@@ -146,11 +144,11 @@ test "a condition narrows the list, or chooses from it" {
     I pour a dog and coffee from the spout of the lamp.
     Around you: a dog and coffee.
     """
-  expect genie.answer("outcomes where wishes 1 and 2 are granted")
+  expect answer(edit genie, "outcomes where wishes 1 and 2 are granted")
     == "There is no consistent outcome where wish 1 is granted and wish 2 is granted."
-  expect genie.answer("choose a world where there is a cat and there is a dog")
+  expect answer(edit genie, "choose a world where there is a cat and there is a dog")
     == "There is no consistent outcome where you have a cat and you have a dog."
-  expect genie.answer("choose a world where there is a cat or there is no coffee") == """
+  expect answer(edit genie, "choose a world where there is a cat or there is no coffee") == """
     As you prefer.
     I take back wish 2, because you have a cat.
     I now grant wish 1, because you have no dog.
@@ -160,7 +158,7 @@ test "a condition narrows the list, or chooses from it" {
     I pour a cat from the spout of the lamp.
     Around you: a cat and coffee.
     """
-  expect genie.answer("choose a world where wish 3 is granted") == """
+  expect answer(edit genie, "choose a world where wish 3 is granted") == """
     As you prefer.
     I take back wish 4, because you have some tea.
     I now grant wish 3, because you have no coffee.
@@ -174,20 +172,20 @@ test "a condition narrows the list, or chooses from it" {
 
 test "letters lapse, and a condition belongs to no wish" {
   var genie = Genie()
-  expect genie.answer("choose A")
+  expect answer(edit genie, "choose A")
     == "No outcome has that letter just now. Say \"outcomes\" for a list."
-  expect genie.answer("outcomes") == """
+  expect answer(edit genie, "outcomes") == """
     There is 1 consistent outcome.
       A: As things stand. Around you: nothing but sand.
     """
-  expect genie.answer("choose A") == "Things already stand that way."
-  expect genie.answer("Cancel the next wish") == """
+  expect answer(edit genie, "choose A") == "Things already stand that way."
+  expect answer(edit genie, "Cancel the next wish") == """
     Wish 1: you wish that wish 2 be refused.
     Wish 1 is granted.
     Wish 1 stands alone.
     Around you: nothing but sand.
     """
-  expect genie.answer("Cancel the previous wish") == """
+  expect answer(edit genie, "Cancel the previous wish") == """
     Wish 2: you wish that wish 1 be refused.
     Wish 2 is refused for now, because wish 1 cancels it.
     More than one outcome is consistent: wishes 1 and 2 could go either way.
@@ -195,13 +193,13 @@ test "letters lapse, and a condition belongs to no wish" {
     Wish 1 stands alone.
     Around you: nothing but sand.
     """
-  expect genie.answer("outcomes") == """
+  expect answer(edit genie, "outcomes") == """
     There are 2 consistent outcomes.
       A: As things stand. Around you: nothing but sand.
       B: I would grant wish 2, and take back wish 1. Around you: nothing but sand.
     (Say "choose" and a letter.)
     """
-  expect genie.answer("I wish for a palace if wish 1 is granted") == """
+  expect answer(edit genie, "I wish for a palace if wish 1 is granted") == """
     Wish 3: you wish for a palace, if wish 1 is granted.
     Wish 3 is granted.
     More than one outcome is consistent: wishes 1, 2 and 3 could go either way.
@@ -210,22 +208,22 @@ test "letters lapse, and a condition belongs to no wish" {
     I rummage in my sleeve and produce a palace.
     Around you: a palace.
     """
-  expect genie.answer("choose B")
+  expect answer(edit genie, "choose B")
     == "No outcome has that letter just now. Say \"outcomes\" for a list."
-  expect genie.answer("outcomes") == """
+  expect answer(edit genie, "outcomes") == """
     There are 2 consistent outcomes.
       A: As things stand. Around you: a palace.
       B: I would grant wish 2, and take back wishes 1 and 3. Around you: nothing but sand.
     (Say "choose" and a letter.)
     """
-  expect genie.answer("choose C")
+  expect answer(edit genie, "choose C")
     == "No outcome has that letter just now. Say \"outcomes\" for a list."
-  expect genie.answer("choose 2") == turned_away
-  expect genie.answer("outcomes where this wish is granted") == turned_away
-  expect genie.answer("choose a world where every earlier wish is granted") == turned_away
-  expect genie.answer("choose a world where wish 2 is granted or wish 9 is granted")
+  expect answer(edit genie, "choose 2") == turned_away
+  expect answer(edit genie, "outcomes where this wish is granted") == turned_away
+  expect answer(edit genie, "choose a world where every earlier wish is granted") == turned_away
+  expect answer(edit genie, "choose a world where wish 2 is granted or wish 9 is granted")
     == "You haven't made wish 9 yet."
-  expect genie.answer("choose B") == """
+  expect answer(edit genie, "choose B") == """
     As you prefer.
     I take back wish 1, because wish 2 cancels it.
     I take back wish 3, because wish 1 is refused.
@@ -235,24 +233,24 @@ test "letters lapse, and a condition belongs to no wish" {
     I reclassify a palace as a mirage.
     Around you: nothing but sand.
     """
-  expect genie.answer("choose B")
+  expect answer(edit genie, "choose B")
     == "No outcome has that letter just now. Say \"outcomes\" for a list."
-  expect genie.answer("outcomes") == """
+  expect answer(edit genie, "outcomes") == """
     There are 2 consistent outcomes.
       A: As things stand. Around you: nothing but sand.
       B: I would grant wishes 1 and 3, and take back wish 2. Around you: a palace.
     (Say "choose" and a letter.)
     """
-  expect genie.answer("withdraw 3") == """
+  expect answer(edit genie, "withdraw 3") == """
     I rule a neat line through wish 3.
     More than one outcome is consistent: wishes 1 and 2 could go either way.
     I have picked one that disturbs no earlier grant. Say "outcomes" to see the rest.
     Wish 2 stands alone.
     Around you: nothing but sand.
     """
-  expect genie.answer("choose B")
+  expect answer(edit genie, "choose B")
     == "No outcome has that letter just now. Say \"outcomes\" for a list."
-  expect genie.answer("outcomes where wish 3 is refused and wish 2 is granted") == """
+  expect answer(edit genie, "outcomes where wish 3 is refused and wish 2 is granted") == """
     There is 1 consistent outcome where wish 3 is refused and wish 2 is granted.
       A: As things stand. Around you: nothing but sand.
     """
@@ -260,14 +258,14 @@ test "letters lapse, and a condition belongs to no wish" {
 
 test "a haggle has no outcomes, and goes back to the one that I chose" {
   var genie = Genie()
-  expect genie.answer("I wish for a cat unless there is a dog") == """
+  expect answer(edit genie, "I wish for a cat unless there is a dog") == """
     Wish 1: you wish for a cat, if you have no dog.
     Wish 1 is granted.
     Wish 1 stands alone.
     I raise a cat out of the sand.
     Around you: a cat.
     """
-  expect genie.answer("I wish for a dog unless there is a cat") == """
+  expect answer(edit genie, "I wish for a dog unless there is a cat") == """
     Wish 2: you wish for a dog, if you have no cat.
     Wish 2 is refused for now, because you have a cat.
     More than one outcome is consistent: wishes 1 and 2 could go either way.
@@ -275,7 +273,7 @@ test "a haggle has no outcomes, and goes back to the one that I chose" {
     Wish 1 stands alone.
     Around you: a cat.
     """
-  expect genie.answer("choose a world where there is a dog") == """
+  expect answer(edit genie, "choose a world where there is a dog") == """
     As you prefer.
     I take back wish 1, because you have a dog.
     I now grant wish 2, because you have no cat.
@@ -285,13 +283,13 @@ test "a haggle has no outcomes, and goes back to the one that I chose" {
     I clap twice, and the smoke clears to reveal a dog.
     Around you: a dog.
     """
-  expect genie.answer("outcomes") == """
+  expect answer(edit genie, "outcomes") == """
     There are 2 consistent outcomes.
       A: As things stand. Around you: a dog.
       B: I would grant wish 1, and take back wish 2. Around you: a cat.
     (Say "choose" and a letter.)
     """
-  expect genie.answer("Kindly refuse this wish") == """
+  expect answer(edit genie, "Kindly refuse this wish") == """
     Wish 3: you wish that this wish be refused.
     A paradox! No set of grants is consistent: wish 3 chases its own tail.
       Wish 3: you wish that this wish be refused.
@@ -304,31 +302,31 @@ test "a haggle has no outcomes, and goes back to the one that I chose" {
     Will you withdraw wish 3? It would cost you nothing that I've granted.
     (Say "yes" or "no", withdraw another, wish your way out, or say "never mind".)
     """
-  expect genie.answer("outcomes") == """
+  expect answer(edit genie, "outcomes") == """
     There is no consistent outcome until we're rid of the paradox.
     Will you withdraw wish 3? It would cost you nothing that I've granted.
     """
-  expect genie.answer("choose B") == """
+  expect answer(edit genie, "choose B") == """
     There is no consistent outcome until we're rid of the paradox.
     Will you withdraw wish 3? It would cost you nothing that I've granted.
     """
-  expect genie.answer("choose a world where there is a cat") == """
+  expect answer(edit genie, "choose a world where there is a cat") == """
     There is no consistent outcome until we're rid of the paradox.
     Will you withdraw wish 3? It would cost you nothing that I've granted.
     """
-  expect genie.answer("withdraw 2") == """
+  expect answer(edit genie, "withdraw 2") == """
     I rule a neat line through wish 2.
     That doesn't get us out. It's still so that wish 3 chases its own tail.
     Will you withdraw wish 3? It would cost you wish 2, and so a dog.
     """
-  expect genie.answer("never mind") == """
+  expect answer(edit genie, "never mind") == """
     We'll say that you never made wish 3.
     I rub out the line through wish 2.
     Around you: a dog.
     """
-  expect genie.answer("choose B")
+  expect answer(edit genie, "choose B")
     == "No outcome has that letter just now. Say \"outcomes\" for a list."
-  expect genie.answer("ledger") == """
+  expect answer(edit genie, "ledger") == """
     Wish 1: you wish for a cat, if you have no dog. [refused, but could go either way]
     Wish 2: you wish for a dog, if you have no cat. [granted, but could go either way]
     """
@@ -341,9 +339,9 @@ test "a chosen world lasts through why and a withdrawal" {
   _ = genie.hear("I wish for a palace")
   _ = genie.hear("Banish the palace if there is a dog")
   _ = genie.hear("I wish wish 2 were granted")
-  expect genie.answer("outcomes where there is a dog and there is a palace")
+  expect answer(edit genie, "outcomes where there is a dog and there is a palace")
     == "There is no consistent outcome where you have a dog and you have a palace."
-  expect genie.answer("choose a world where wish 5 is granted") == """
+  expect answer(edit genie, "choose a world where wish 5 is granted") == """
     As you prefer.
     I take back wish 1, because you have a dog.
     I take back wish 3, because wish 4 allows no palace.
@@ -356,12 +354,12 @@ test "a chosen world lasts through why and a withdrawal" {
     I find a mirage of a dog, and have it notarized.
     Around you: a dog.
     """
-  expect genie.answer("why 3") == """
+  expect answer(edit genie, "why 3") == """
     Wish 3: you wish for a palace.
     It is refused, because wish 4 allows no palace.
     It could go either way: it would be just as consistent to grant wishes 1 and 3, and refuse wishes 2, 4 and 5.
     """
-  expect genie.answer("withdraw 4") == """
+  expect answer(edit genie, "withdraw 4") == """
     I rule a neat line through wish 4.
     I now grant wish 3, because nothing stands in its way.
     More than one outcome is consistent: wishes 1, 2 and 5 could go either way.
@@ -374,31 +372,26 @@ test "a chosen world lasts through why and a withdrawal" {
 
 test "there is one outcome until there's a choice, and none in a haggle" {
   var genie = Genie()
-  expect genie.answer("Outcomes, please") == """
+  expect answer(edit genie, "Outcomes, please") == """
     There is 1 consistent outcome.
       A: As things stand. Around you: nothing but sand.
     """
   _ = genie.hear("Kindly refuse this wish")
-  expect genie.answer("outcomes") == """
+  expect answer(edit genie, "outcomes") == """
     There is no consistent outcome until we're rid of the paradox.
     Will you withdraw wish 1? It would cost you nothing that I've granted.
     """
 }
 
 fn genie_with_a_list() -> Genie {
-  var genie = Genie()
-  for line in ["Cancel the next wish", "Cancel the previous wish", "I wish for tea", "outcomes"] {
-    _ = genie.hear(line)
-  }
-
-  genie
+  genie_after(["Cancel the next wish", "Cancel the previous wish", "I wish for tea", "outcomes"])
 }
 
 test "letters lapse once a wish is made or withdrawn, or a choice changes the grants" {
   var genie = genie_with_a_list()
   _ = genie.hear(each("I wish for jam", "withdraw 3", "choose B", "refuse this wish"))
   _ = genie.hear("never mind")
-  expect genie.answer(each("choose A", "choose B"))
+  expect answer(edit genie, each("choose A", "choose B"))
     == "No outcome has that letter just now. Say \"outcomes\" for a list."
 }
 
@@ -407,8 +400,8 @@ test "letters outlast a line that changes nothing" {
   _ = genie.hear(each("choose A", "choose Z", "withdraw 9", "why", "never mind", "what?"))
   condition = each("there is jam", "wish 9 is granted")
   _ = genie.hear(each("outcomes where {condition}", "choose a world where {condition}"))
-  expect genie.answer("choose a world where there is tea") == "Things already stand that way."
-  expect genie.answer("choose B").starts_with("As you prefer.")
+  expect answer(edit genie, "choose a world where there is tea") == "Things already stand that way."
+  expect answer(edit genie, "choose B").starts_with("As you prefer.")
 }
 
 const conditions: [Str] = [
@@ -449,19 +442,19 @@ test "a condition that only a wish could have is turned away" {
   var genie = genie_with_a_list()
   untouched = genie
   command = each("outcomes", "choose a world")
-  expect genie.answer("{command} where {opening}{subject} is granted") == turned_away
+  expect answer(edit genie, "{command} where {opening}{subject} is granted") == turned_away
   expect genie == untouched
 }
 
 test "so is one that's missing, or has more after it" {
   var genie = genie_with_a_list()
   rest = each("where", "where a dog", "if there is tea", "where there is tea, I wish for jam")
-  expect genie.answer("{each("outcomes", "choose a world")} {rest}") == turned_away
+  expect answer(edit genie, "{each("outcomes", "choose a world")} {rest}") == turned_away
 }
 
 test "he tells me of the first wish that I name and haven't made" {
   var genie = genie_with_a_list()
-  expect genie.answer("outcomes where wish 4 is refused") == "You haven't made wish 4 yet."
-  expect genie.answer("outcomes where there is tea or wishes 1, 9 and 5 are granted")
+  expect answer(edit genie, "outcomes where wish 4 is refused") == "You haven't made wish 4 yet."
+  expect answer(edit genie, "outcomes where there is tea or wishes 1, 9 and 5 are granted")
     == "You haven't made wish 9 yet."
 }

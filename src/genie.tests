@@ -1,16 +1,8 @@
-import ./helpers { turned_away }
-
-fn genie_after(lines: [Str]) -> Genie {
-  var genie = Genie()
-  for line in lines { _ = genie.hear(line) }
-  genie
-}
-
-fn Genie.answer(edit self, line: Str) -> Text { @hear(line).join("\n") }
+import ./helpers { answer, genie_after, turned_away }
 
 test "the card paradox, haggled over and withdrawn" {
   var genie = genie_after(["I wish for tea", "I wish the next wish were granted"])
-  expect genie.answer("I wish the previous wish were refused") == """
+  expect answer(edit genie, "I wish the previous wish were refused") == """
     Wish 3: you wish that wish 2 be refused.
     A paradox! No set of grants is consistent: wishes 2 and 3 chase their own tails, and it takes both of them.
       Wish 2: you wish that wish 3 be granted.
@@ -26,8 +18,8 @@ test "the card paradox, haggled over and withdrawn" {
     Will you withdraw wish 3? It would cost you nothing that I've granted.
     (Say "yes" or "no", withdraw another, wish your way out, or say "never mind".)
     """
-  expect genie.answer("No, thank you.").contains("Will you withdraw wish 2?")
-  expect genie.answer("yes") == """
+  expect answer(edit genie, "No, thank you.").contains("Will you withdraw wish 2?")
+  expect answer(edit genie, "yes") == """
     I rule a neat line through wish 2.
     The paradox is gone. I can breathe.
     Wish 3 is granted.
@@ -38,15 +30,15 @@ test "the card paradox, haggled over and withdrawn" {
 
 test "the world waits while we haggle, and a new wish can end the paradox" {
   var genie = genie_after(["refuse this wish"])
-  expect genie.answer("I wish for tea").contains("That doesn't get us out")
+  expect answer(edit genie, "I wish for tea").contains("That doesn't get us out")
   expect genie.ledger.grants == []
-  expect genie.answer("cancel wish 1").ends_with("Around you: tea.")
+  expect answer(edit genie, "cancel wish 1").ends_with("Around you: tea.")
   expect genie.haggle is none and genie.ledger.grants == [false, true, true]
 }
 
 test "never mind undoes both wishes and withdrawals" {
   var genie = genie_after(["cancel 2", "refuse this wish", "withdraw 1", "I wish for tea"])
-  expect genie.answer("never mind") == """
+  expect answer(edit genie, "never mind") == """
     We'll say that you never made wish 3.
     I rub out the line through wish 1.
     Around you: nothing but sand.
@@ -56,9 +48,9 @@ test "never mind undoes both wishes and withdrawals" {
 
 test "a withdrawal that can't be made changes nothing" {
   var genie = genie_after(["I wish for tea", "I wish for jam", "withdraw the last wish"])
-  expect genie.answer("withdraw 1 and 2") == "You have already withdrawn wish 2."
-  expect genie.answer("withdraw 1, 3") == "You haven't made wish 3 yet."
-  expect genie.answer(each("yes", "no", "never mind")) == nothing_to_haggle
+  expect answer(edit genie, "withdraw 1 and 2") == "You have already withdrawn wish 2."
+  expect answer(edit genie, "withdraw 1, 3") == "You haven't made wish 3 yet."
+  expect answer(edit genie, each("yes", "no", "never mind")) == nothing_to_haggle
   expect genie.book().active == [0]
 }
 
@@ -71,45 +63,46 @@ test "a thing can be canceled while an active wish asks for it, whatever its ver
     "refuse this",
     "I wish for jam",
   ])
-  expect genie.answer("cancel the {each("camel", "tea", "moat", "fig and the tea")}") == turned_away
-  expect genie.answer("cancel the fig and the jam")
+  expect answer(edit genie, "cancel the {each("camel", "tea", "moat", "fig and the tea")}")
+    == turned_away
+  expect answer(edit genie, "cancel the fig and the jam")
     .starts_with("Wish 6: you wish for no fig and no jam.")
-  expect genie.answer("withdraw this").starts_with("Which one?")
-  expect genie.answer("withdraw 6").starts_with("I rule a neat line through wish 6.")
+  expect answer(edit genie, "withdraw this").starts_with("Which one?")
+  expect answer(edit genie, "withdraw 6").starts_with("I rule a neat line through wish 6.")
 }
 
 test "the ledger shows where each wish stands" {
   var genie =
     genie_after(["I wish for tea", "withdraw 1", "cancel 3", "cancel 2", "refuse this wish"])
-  expect genie.answer("ledger") == """
+  expect answer(edit genie, "ledger") == """
     Wish 1: you wish for tea. [withdrawn]
     Wish 2: you wish that wish 3 be refused. [granted, but could go either way]
     Wish 3: you wish that wish 2 be refused. [refused, but could go either way]
     Wish 4: you wish that this wish be refused. [on the table]
     Will you withdraw wish 4? It would cost you nothing that I've granted.
     """
-  expect genie.answer("why").starts_with("A paradox!")
-  expect genie.answer("why 4").contains("no verdict")
+  expect answer(edit genie, "why").starts_with("A paradox!")
+  expect answer(edit genie, "why 4").contains("no verdict")
 }
 
 test "why gives a reason, and the other way that it could go" {
   var genie = genie_after(["cancel 2", "cancel 1", "I wish for tea"])
-  expect genie.answer(each("Why wish 2?", "why not 2", "Why is wish 2 refused?")) == """
+  expect answer(edit genie, each("Why wish 2?", "why not 2", "Why is wish 2 refused?")) == """
     Wish 2: you wish that wish 1 be refused.
     It is refused, because wish 1 cancels it.
     It could go either way: it would be just as consistent to grant wish 2, and refuse wish 1.
     """
-  expect genie.answer("why") == """
+  expect answer(edit genie, "why") == """
     Wish 3: you wish for tea.
     It is granted, because nothing stands in its way.
     No consistent outcome has it otherwise.
     """
-  expect genie.answer("look") == "Around you: tea."
+  expect answer(edit genie, "look") == "Around you: tea."
 }
 
 test "while we haggle, why says that its reason is from before the paradox" {
   var genie = genie_after(["I wish the next wish were granted", "cancel the previous wish"])
-  expect genie.answer("why 1") == """
+  expect answer(edit genie, "why 1") == """
     Wish 1: you wish that wish 2 be granted.
     Until we agree, I can only read you what I wrote before the paradox:
     It is refused, because wish 2 hasn't been made yet.
@@ -123,7 +116,7 @@ test "every example in the help is understood" {
   expect examples.size == 9
 
   var genie = Genie()
-  expect genie.answer(examples[each(0..9)].cut('(').0).starts_with("Wish 1: you wish")
+  expect answer(edit genie, examples[each(0..9)].cut('(').0).starts_with("Wish 1: you wish")
 }
 
 test "a banished name either takes its thing, or is said to fit nothing" {
@@ -141,7 +134,7 @@ test "a banished name either takes its thing, or is said to fit nothing" {
   for noun in nouns {
     for banished in nouns {
       var genie = genie_after(["I wish for a {noun}"])
-      reply = genie.answer("Banish the {banished}")
+      reply = answer(edit genie, "Banish the {banished}")
       expect reply.contains("asks for \"{banished}\", so") != reply.ends_with("nothing but sand.")
     }
   }
@@ -152,14 +145,14 @@ test "he tells me that a wish hasn't been made, however few there are" (ahead: u
     var genie = genie_after(List.filled(made, "I wish for tea"[..]))
     for verb in ["withdraw", "why", "explain", "restore"] {
       number = made + 1 + ahead
-      expect genie.answer("{verb} {number}") == "You haven't made wish {number} yet."
+      expect answer(edit genie, "{verb} {number}") == "You haven't made wish {number} yet."
     }
 
     for verb in ["withdraw", "why"] {
-      expect genie.answer("{verb} the third wish") == "You haven't made wish 3 yet."
-      expect genie.answer("{verb} the next wish") == "You haven't made wish {made + 1} yet."
-      expect genie.answer("{verb} the palace") == turned_away
-      expect genie.answer("{verb} 0").starts_with("No wish will ever have that number.")
+      expect answer(edit genie, "{verb} the third wish") == "You haven't made wish 3 yet."
+      expect answer(edit genie, "{verb} the next wish") == "You haven't made wish {made + 1} yet."
+      expect answer(edit genie, "{verb} the palace") == turned_away
+      expect answer(edit genie, "{verb} 0").starts_with("No wish will ever have that number.")
     }
   }
 }
@@ -176,21 +169,21 @@ test "on a blank ledger, he says so of any this, even among words that he can't 
 
 test "an offer that's only a start leads to another paradox, and never mind undoes it" {
   var genie = Genie()
-  expect genie.answer("I wish for a cat") == """
+  expect answer(edit genie, "I wish for a cat") == """
     Wish 1: you wish for a cat.
     Wish 1 is granted.
     Wish 1 stands alone.
     I raise a cat out of the sand.
     Around you: a cat.
     """
-  expect genie.answer("I wish for a cat") == """
+  expect answer(edit genie, "I wish for a cat") == """
     Wish 2: you wish for a cat.
     Wish 2 is granted.
     Wishes 1 and 2 stand together.
     I clap twice, and the smoke clears to reveal a cat.
     Around you: a cat (twice over).
     """
-  expect genie.answer("Refuse this wish if there is a cat") == """
+  expect answer(edit genie, "Refuse this wish if there is a cat") == """
     Wish 3: you wish that this wish be refused, if you have a cat.
     A paradox! No set of grants is consistent: wishes 2 and 3 chase their own tails, and it takes both of them.
       Wish 2: you wish for a cat.
@@ -205,23 +198,23 @@ test "an offer that's only a start leads to another paradox, and never mind undo
     Will you withdraw wish 3? It would cost you nothing that I've granted.
     (Say "yes" or "no", withdraw another, wish your way out, or say "never mind".)
     """
-  expect genie.answer("no") == """
+  expect answer(edit genie, "no") == """
     You drive a hard bargain.
     Will you withdraw wish 2? It won't end the matter, but it's a start.
     """
-  expect genie.answer("why this wish") == """
+  expect answer(edit genie, "why this wish") == """
     Wish 3: you wish that this wish be refused, if you have a cat.
     It has no verdict until we're rid of the paradox.
     Will you withdraw wish 2? It won't end the matter, but it's a start.
     """
-  expect genie.answer("why 1") == """
+  expect answer(edit genie, "why 1") == """
     Wish 1: you wish for a cat.
     Until we agree, I can only read you what I wrote before the paradox:
     It is granted, because nothing stands in its way.
     No consistent outcome has it otherwise.
     Will you withdraw wish 2? It won't end the matter, but it's a start.
     """
-  expect genie.answer("yes") == """
+  expect answer(edit genie, "yes") == """
     I rule a neat line through wish 2.
     A paradox! No set of grants is consistent: wishes 1 and 3 chase their own tails, and it takes both of them.
       Wish 1: you wish for a cat.
@@ -236,11 +229,11 @@ test "an offer that's only a start leads to another paradox, and never mind undo
     Will you withdraw wish 3? It would cost you wish 2, and so a cat.
     (Say "yes" or "no", withdraw another, wish your way out, or say "never mind".)
     """
-  expect genie.answer("look") == """
+  expect answer(edit genie, "look") == """
     Around you: a cat (twice over).
     Will you withdraw wish 3? It would cost you wish 2, and so a cat.
     """
-  expect genie.answer("never mind") == """
+  expect answer(edit genie, "never mind") == """
     We'll say that you never made wish 3.
     I rub out the line through wish 2.
     Around you: a cat (twice over).
@@ -249,19 +242,19 @@ test "an offer that's only a start leads to another paradox, and never mind undo
 
 test "a circle of three ends with the second offer" {
   var genie = Genie()
-  expect genie.answer("Cancel wish 2") == """
+  expect answer(edit genie, "Cancel wish 2") == """
     Wish 1: you wish that wish 2 be refused.
     Wish 1 is granted.
     Wish 1 stands alone.
     Around you: nothing but sand.
     """
-  expect genie.answer("Cancel wish 3") == """
+  expect answer(edit genie, "Cancel wish 3") == """
     Wish 2: you wish that wish 3 be refused.
     Wish 2 is refused for now, because wish 1 cancels it.
     Wish 1 stands alone.
     Around you: nothing but sand.
     """
-  expect genie.answer("Cancel wish 1") == """
+  expect answer(edit genie, "Cancel wish 1") == """
     Wish 3: you wish that wish 1 be refused.
     A paradox! No set of grants is consistent: wishes 1, 2 and 3 chase their own tails, and it takes all of them.
       Wish 1: you wish that wish 2 be refused.
@@ -280,11 +273,11 @@ test "a circle of three ends with the second offer" {
     Will you withdraw wish 3? It would cost you nothing that I've granted.
     (Say "yes" or "no", withdraw another, wish your way out, or say "never mind".)
     """
-  expect genie.answer("no") == """
+  expect answer(edit genie, "no") == """
     You drive a hard bargain.
     Will you withdraw wish 2? It would cost you wish 1.
     """
-  expect genie.answer("yes") == """
+  expect answer(edit genie, "yes") == """
     I rule a neat line through wish 2.
     The paradox is gone. I can breathe.
     Wish 3 is granted.
@@ -292,8 +285,8 @@ test "a circle of three ends with the second offer" {
     Wish 3 stands alone.
     Around you: nothing but sand.
     """
-  expect genie.answer("withdraw 2") == "You have already withdrawn wish 2."
-  expect genie.answer("why") == """
+  expect answer(edit genie, "withdraw 2") == "You have already withdrawn wish 2."
+  expect answer(edit genie, "why") == """
     Wish 3: you wish that wish 1 be refused.
     It is granted, because nothing stands in its way.
     No consistent outcome has it otherwise.
@@ -302,7 +295,7 @@ test "a circle of three ends with the second offer" {
 
 test "a wish can end a paradox, and the outcomes are open again" {
   var genie = Genie()
-  expect genie.answer("I wish for a cat if there is a cat") == """
+  expect answer(edit genie, "I wish for a cat if there is a cat") == """
     Wish 1: you wish for a cat, if you have a cat.
     Wish 1 is granted.
     More than one outcome is consistent: wish 1 could go either way.
@@ -311,7 +304,7 @@ test "a wish can end a paradox, and the outcomes are open again" {
     I raise a cat out of the sand.
     Around you: a cat.
     """
-  expect genie.answer("Refuse this wish if wish 1 is granted or wish 1 is refused") == """
+  expect answer(edit genie, "Refuse this wish if wish 1 is granted or wish 1 is refused") == """
     Wish 2: you wish that this wish be refused, if wish 1 is granted or wish 1 is refused.
     A paradox! No set of grants is consistent: wish 2 chases its own tail.
       Wish 2: you wish that this wish be refused, if wish 1 is granted or wish 1 is refused.
@@ -324,7 +317,7 @@ test "a wish can end a paradox, and the outcomes are open again" {
     Will you withdraw wish 2? It would cost you nothing that I've granted.
     (Say "yes" or "no", withdraw another, wish your way out, or say "never mind".)
     """
-  expect genie.answer("Cancel wish 2") == """
+  expect answer(edit genie, "Cancel wish 2") == """
     Wish 3: you wish that wish 2 be refused.
     The paradox is gone. I can breathe.
     Wish 2 is refused for now, because wish 3 cancels it.
@@ -334,7 +327,7 @@ test "a wish can end a paradox, and the outcomes are open again" {
     Wishes 1 and 3 stand together.
     Around you: a cat.
     """
-  expect genie.answer("Outcomes, please, where there is no cat") == """
+  expect answer(edit genie, "Outcomes, please, where there is no cat") == """
     There is 1 consistent outcome where you have no cat.
       A: I would take back wish 1. Around you: nothing but sand.
     (Say "choose" and a letter.)

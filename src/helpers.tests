@@ -1,10 +1,21 @@
+// Helpers that tests of several modules share.
 import ./command { next_place }
+import ./genie { Genie }
 import ./ledger { Book, Ledger }
 import ./parse
 import ./words { Words }
 
 pub const turned_away =
   "I don't follow, and I never guess at a wish. Say \"help\" for the forms I know."
+
+// His whole answer to a line.
+pub fn answer(edit genie: Genie, line: Str) -> Text { genie.hear(line).join("\n") }
+
+pub fn genie_after(lines: [Str]) -> Genie {
+  var genie = Genie()
+  for line in lines { _ = genie.hear(line) }
+  genie
+}
 
 pub fn book_of(lines: [Str]) -> Book {
   var book = Book()

@@ -1,4 +1,4 @@
-// Checks the genie's lists of outcomes, against an order that's written from the ticket's words.
+// Checks the genie's lists of outcomes, against an order that's written from README.md's rules.
 import ./model { Model, Where }
 import ./transcript { count_items, wishes_after }
 

@@ -1,8 +1,7 @@
 // Checks which things a name fits, and how it's read back, through whole conversations.
 import unicode
 import ./genie { Genie }
-
-fn Genie.answer(edit self, line: Str) -> Text { @hear(line).join("\n") }
+import ./helpers { answer }
 
 // How a word is typed, and how he reads it back in the middle of a name and at its end.
 table Word | text: Str  | inside: Str | at_end: Str {
@@ -35,10 +34,11 @@ fn statue_of(typed: Typed) -> Text {
 fn fits(noun: Str, name: Str) -> Bool {
   var genie = Genie()
   _ = genie.hear("I wish for a {noun}")
-  is_met = genie.answer("I wish for tea if there is a {name}").contains("Wish 2 is granted.")
-  expect (copy genie).answer("Cancel the {name}").contains("I take back wish 1") == is_met
+  is_met = answer(edit genie, "I wish for tea if there is a {name}").contains("Wish 2 is granted.")
+  var other = copy genie
+  expect answer(edit other, "Cancel the {name}").contains("I take back wish 1") == is_met
 
-  reply = genie.answer("Banish the {name}")
+  reply = answer(edit genie, "Banish the {name}")
   expect reply.contains("I take back wish 1") == is_met
   expect reply.contains("none to banish") != is_met
   is_met
@@ -73,7 +73,7 @@ test "he turns my words around in the case that I typed, wherever he says the na
     "withdraw 3",
     "ledger",
   ] {
-    reply = genie.answer(line)
+    reply = answer(edit genie, line)
     expect reply.contains(said) and reply.count(said) == reply.count("statue")
   }
 }

@@ -1,12 +1,5 @@
 import random { Rng }
 
-fn is_granted(wish: Size, wanted: Bool = true) -> Rule { :verdict(wish, wanted) }
-
-// Pairs of wishes that are each granted when the other is refused.
-fn rivals(pairs: Int) -> List<Rule> {
-  List.filled_by(2 * pairs, wish => is_granted(wish ^ 1, false))
-}
-
 // The wishes on which each outcome differs from `earlier`.
 fn changes(outcomes: [List<Bool>], earlier: [Bool]) -> List<List<Int>> {
   wishes = List.filled_by(earlier.size, wish => wish)
@@ -14,7 +7,7 @@ fn changes(outcomes: [List<Bool>], earlier: [Bool]) -> List<List<Int>> {
 }
 
 expect ranked([], [], :all_of([]), 9) == [[]]
-expect ranked([is_granted(0, false)], [], :all_of([]), 9) == []
+expect ranked([refused(0)], [], :all_of([]), 9) == []
 
 test "among a hundred open choices, a tie goes to the newest wish" {
   older = [true, false].repeat(100)
@@ -26,26 +19,27 @@ test "among a hundred open choices, a tie goes to the newest wish" {
 
 test "fifty demands are met separately, and so are fifty alternatives" {
   older = [true, false].repeat(100)
-  demands = List.filled_by(50, at => Rule.any_of([is_granted(4 * at + 1), is_granted(4 * at + 3)]))
+  demands = List.filled_by(50, at => Rule.any_of([granted(4 * at + 1), granted(4 * at + 3)]))
   expect ranked(rivals(100), older, :all_of(demands), 1) == [[true, false, false, true].repeat(50)]
 
-  absurd = List.filled_by(50, at => Rule.all_of([is_granted(2 * at), is_granted(2 * at + 1)]))
+  absurd = List.filled_by(50, at => Rule.all_of([granted(2 * at), granted(2 * at + 1)]))
   expect ranked(rivals(100), older, :any_of(absurd), 1) == []
-  expect ranked(rivals(100), older, :all_of([is_granted(199), :any_of(absurd)]), 1) == []
+  expect ranked(rivals(100), older, :all_of([granted(199), :any_of(absurd)]), 1) == []
 }
 
 test "a long chain of demands is met, and each tie still goes to the newest wish" {
   older = [true, false].repeat(100)
-  demands = List.filled_by(99, at => Rule.any_of([is_granted(2 * at + 1), is_granted(2 * at + 3)]))
+  demands = List.filled_by(99, at => Rule.any_of([granted(2 * at + 1), granted(2 * at + 3)]))
   first = [true, false, false, true].repeat(50)
   expect ranked(rivals(100), older, :all_of(demands), 1) == [first]
 }
 
 test "a demand isn't taken for the wish that hasn't been made yet" {
-  expect ranked([is_granted(1)], [false], is_granted(0, false), 9) == [[false]]
+  expect ranked([granted(1)], [false], refused(0), 9) == [[false]]
 }
 
-// Tries every set of grants, and compares them in the ticket's words.
+// Tries every set of grants, and sorts them by the grants that they take back. In a tie, the
+// first is the one that grants the newest wish on which they differ.
 fn plainly_ranked(rules: [Rule], earlier: [Bool]) -> List<List<Bool>> {
   wishes = List.filled_by(rules.size, wish => wish)
   var outcomes = List
@@ -66,7 +60,7 @@ fn plainly_ranked(rules: [Rule], earlier: [Bool]) -> List<List<Bool>> {
 
 // It may be about a wish that hasn't been made.
 fn draw_rule(edit rng: Rng, wishes: Int, depth: Int) -> Rule {
-  if depth == 0 or rng.chance(0.3) { return is_granted(rng.below(wishes + 1), rng.chance(0.5)) }
+  if depth == 0 or rng.chance(0.3) { return Rule.verdict(rng.below(wishes + 1), rng.chance(0.5)) }
   parts = List.filled_by(rng.below(4), _ => draw_rule(edit rng, wishes, depth - 1))
   if rng.chance(0.5) { :all_of(parts) } else { :any_of(parts) }
 }
@@ -74,21 +68,21 @@ fn draw_rule(edit rng: Rng, wishes: Int, depth: Int) -> Rule {
 // Ties each wish to the next.
 fn draw_chain(edit rng: Rng, wishes: Int) -> Rule {
   :all_of(List.filled_by(wishes - 1, wish => Rule.any_of([
-    is_granted(wish, rng.chance(0.5)),
-    is_granted(wish + 1, rng.chance(0.5)),
+    Rule.verdict(wish, rng.chance(0.5)),
+    Rule.verdict(wish + 1, rng.chance(0.5)),
   ])))
 }
 
 // Most of these leave their wish a choice, so there are often many outcomes, in several tangles.
 fn draw_rules(edit rng: Rng) -> List<Rule> {
   wishes = rng.between(1, 9)
-  if rng.chance(0.1) { return List.filled_by(wishes, wish => is_granted(wish)) }
+  if rng.chance(0.1) { return List.filled_by(wishes, wish => granted(wish)) }
   List.filled_by(wishes, wish => match rng.below(6) {
     0 => draw_rule(edit rng, wishes, 2)
-    1 => :all_of([is_granted(wish), draw_rule(edit rng, wishes, 1)])
-    2 => :any_of([is_granted(wish), draw_rule(edit rng, wishes, 1)])
-    3 => is_granted(wish)
-    else => is_granted(wish ^ 1, false)
+    1 => :all_of([granted(wish), draw_rule(edit rng, wishes, 1)])
+    2 => :any_of([granted(wish), draw_rule(edit rng, wishes, 1)])
+    3 => granted(wish)
+    else => refused(wish ^ 1)
   })
 }
 

@@ -1,6 +1,12 @@
+// ranking.tests shares these helpers, since ranking.stet is a part of this module.
 fn always_met() -> Rule { :all_of([]) }
 fn granted(wish: Size) -> Rule { :verdict(wish, true) }
 fn refused(wish: Size) -> Rule { :verdict(wish, false) }
+
+// Pairs of wishes that are each granted when the other is refused. They begin at the wish `first`.
+fn rivals(pairs: Int, first: Int = 0) -> List<Rule> {
+  List.filled_by(2 * pairs, at => refused(first + (at ^ 1)))
+}
 
 expect gentlest([], []) == []
 expect gentlest([refused(0)], []) is none
@@ -23,22 +29,14 @@ test "a new wish is granted when that costs nothing" {
 }
 
 test "ties go to the favored verdicts in order, but never at a cost" {
-  rivals = [refused(1), refused(0)]
-  expect gentlest(rivals, [], [(0, true), (1, true)]) == [true, false]
-  expect gentlest(rivals, [], [(1, true), (0, true)]) == [false, true]
-  expect gentlest(rivals, [false, true], [(0, true)]) == [false, true]
+  expect gentlest(rivals(1), [], [(0, true), (1, true)]) == [true, false]
+  expect gentlest(rivals(1), [], [(1, true), (0, true)]) == [false, true]
+  expect gentlest(rivals(1), [false, true], [(0, true)]) == [false, true]
   expect gentlest([always_met(), granted(1)], [], [(0, false), (1, false)]) == [true, false]
 }
 
-// Adds two wishes that are each granted when the other is refused.
-fn add_rivals(edit rules: List<Rule>) {
-  first = rules.size
-  rules.extend([refused(first + 1), refused(first)])
-}
-
 test "a paradox is found behind a hundred open choices" {
-  var rules = List<Rule>()
-  for _ in 0..100 { add_rivals(edit rules) }
+  var rules = rivals(100)
   rules.extend([refused(rules.size), always_met()])
 
   expect gentlest(rules, List.filled(201, false)) is none
@@ -48,7 +46,7 @@ test "a hundred separate losses are each kept to the least" {
   var rules = List<Rule>(), earlier = List<Bool>()
   for _ in 0..100 {
     first = rules.size
-    add_rivals(edit rules)
+    rules.append(rivals(1, first))
     rules.extend([refused(first), refused(first + 1), refused(first + 1)])
     earlier.extend([false, false, true, true, true])
   }
