@@ -250,20 +250,20 @@ test "too and now aren't part of a name, and nor is but not" {
 }
 
 // What he says that I wish, when the line is the first on his ledger.
-fn read_back(line: Str) -> Text {
+fn understood_as(line: Str) -> Text {
   var genie = Genie()
   genie.hear(line)[0].trim_prefix("Wish 1: you wish ")
 }
 
 test "a word before while or whenever is part of the condition" {
-  expect read_back("I wish for tea except while there is a palace")
+  expect understood_as("I wish for tea except while there is a palace")
     == "for tea, if you have no palace."
-  expect read_back("I wish to fly, but not while there is a palace")
+  expect understood_as("I wish to fly, but not while there is a palace")
     == "for a license to fly, if you have no palace."
-  expect read_back("I wish for tea only as long as there is a palace")
+  expect understood_as("I wish for tea only as long as there is a palace")
     == "for tea, if you have a palace."
-  expect read_back("I wish for tea even while there is a palace") == turned_away
-  expect read_back("I wish for a cup of tea but not unless there is a palace") == turned_away
+  expect understood_as("I wish for tea even while there is a palace") == turned_away
+  expect understood_as("I wish for a cup of tea but not unless there is a palace") == turned_away
 }
 
 test "the second half of a condition isn't read backward" {
@@ -272,7 +272,7 @@ test "the second half of a condition isn't read backward" {
     "I wish for tea unless there is a cat, and only when there is a dog",
     "I wish for tea if wish 2 is granted, and a palace",
   )
-  expect read_back(line) == turned_away
+  expect understood_as(line) == turned_away
 }
 
 test "there is no more gold only when there is no gold" {
@@ -297,7 +297,7 @@ test "what I banish goes, however I point at it" {
 
 test "a banishment that he can't carry out isn't granted" {
   line = each("Banish all camels except the white one", "I wish for the palace never to vanish")
-  expect read_back(line) == turned_away
+  expect understood_as(line) == turned_away
 }
 
 test "a comma or a mark isn't part of a name, however it's spaced" {
@@ -309,11 +309,11 @@ test "a comma or a mark isn't part of a name, however it's spaced" {
 }
 
 test "good manners aren't granted as a thing" {
-  expect read_back("I wish for a palace, please, if there is a camel")
+  expect understood_as("I wish for a palace, please, if there is a camel")
     == "for a palace, if you have a camel."
-  expect read_back("Banish the palace please unless there is a camel")
+  expect understood_as("Banish the palace please unless there is a camel")
     == "for no palace, if you have no camel."
-  expect read_back("I wish for a palace, genie") == "for a palace."
+  expect understood_as("I wish for a palace, genie") == "for a palace."
 }
 
 test "a plane isn't a plan, and flies are more than one fly" {
@@ -424,7 +424,7 @@ test "and divides neither trimmings nor a wish for things" {
 
 test "the power to disappear isn't a wish for no power" {
   line = each("I wish for the power to disappear", "I wish for a chance to go away")
-  expect read_back(line) == turned_away
+  expect understood_as(line) == turned_away
 }
 
 test "I want the palace gone banishes it, if a wish in play asks for one" {

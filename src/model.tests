@@ -16,29 +16,34 @@ pub table Divider | text: Str {
 
 // The ways to word a banishment. `each` comes before each thing. Some only reach things that an
 // active wish asks for.
-pub table Ban  | opening: Str               | each: Str | closing: Str     | needs_a_wish: Bool {
-  banish       | "Banish "                  | "the"     | ""               | false
-  you_would    | "I wish you would banish " | "a"       | ""               | false
-  for_no       | "I wish for "              | "no"      | ""               | false
-  were_no      | "I wish there were "       | "no"      | ""               | false
-  no_more      | "I wish I had "            | "no more" | ""               | false
-  vanish       | "I wish "                  | "the"     | " would vanish"  | false
-  disappear    | "I want "                  | "the"     | " to disappear"  | true
-  to_vanish    | "I wish for "              | "a"       | " to vanish"     | true
-  to_go_away   | "I wish for "              | "the"     | " to go away"    | true
-  to_be_gone   | "I want "                  | "my"      | " to be gone"    | true
-  be_gone      | "I wish that "             | "the"     | " be gone"       | false
-  want_gone    | "I want "                  | "the"     | " gone"          | true
-  for_gone     | "I wish for "              | "the"     | " gone"          | true
-  go_away      | "I wish that "             | "the"     | " would go away" | false
-  not_exist    | "I wish "                  | "the"     | " didn't exist"  | false
-  did_not      | "I wish "                  | "the"     | " did not exist" | false
-  cancel       | "Cancel "                  | "the"     | ""               | true
-  refuse       | "Kindly refuse "           | "the"     | ""               | true
-  revoke       | "I wish to revoke "        | "the"     | ""               | true
-  deny         | "Deny me "                 | "a"       | ""               | true
-  undo         | "I wish you would undo "   | "the"     | ""               | true
-  do_not_grant | "Don't grant "             | "the"     | ""               | true
+pub table Ban  | opening: Str               | each: Str | closing: Str       | needs_a_wish: Bool {
+  banish       | "Banish "                  | "the"     | ""                 | false
+  you_would    | "I wish you would banish " | "a"       | ""                 | false
+  for_no       | "I wish for "              | "no"      | ""                 | false
+  were_no      | "I wish there were "       | "no"      | ""                 | false
+  no_more      | "I wish I had "            | "no more" | ""                 | false
+  vanish       | "I wish "                  | "the"     | " would vanish"    | false
+  disappear    | "I want "                  | "the"     | " to disappear"    | true
+  to_vanish    | "I wish for "              | "a"       | " to vanish"       | true
+  to_go_away   | "I wish for "              | "the"     | " to go away"      | true
+  to_be_gone   | "I want "                  | "my"      | " to be gone"      | true
+  be_gone      | "I wish that "             | "the"     | " be gone"         | false
+  want_gone    | "I want "                  | "the"     | " gone"            | true
+  for_gone     | "I wish for "              | "the"     | " gone"            | true
+  go_away      | "I wish that "             | "the"     | " would go away"   | false
+  would_leave  | "I wish "                  | "the"     | " would go away"   | false
+  would_fade   | "I wish "                  | "the"     | " would disappear" | false
+  to_disappear | "I wish for "              | "the"     | " to disappear"    | true
+  would_go     | "I wish "                  | "the"     | " would be gone"   | false
+  were_gone    | "I wish "                  | "the"     | " were gone"       | false
+  not_exist    | "I wish "                  | "the"     | " didn't exist"    | false
+  did_not      | "I wish "                  | "the"     | " did not exist"   | false
+  cancel       | "Cancel "                  | "the"     | ""                 | true
+  refuse       | "Kindly refuse "           | "the"     | ""                 | true
+  revoke       | "I wish to revoke "        | "the"     | ""                 | true
+  deny         | "Deny me "                 | "a"       | ""                 | true
+  undo         | "I wish you would undo "   | "the"     | ""                 | true
+  do_not_grant | "Don't grant "             | "the"     | ""                 | true
 }
 
 // The ways to bring in a condition, and what each means.

@@ -49,6 +49,9 @@ fn banished(wish: Wish) -> List<Text> {
   if wish.ask is :banish(things) { things.map(thing => thing.noun) } else { [] }
 }
 
+// The ways to banish that end with a verb.
+const bans_with_verbs: List<Ban> = Ban.all.filter(ban => not ban.closing.is_empty())
+
 // "Full" and "inside" begin trimmings, but not as the first word of a name.
 table Kind     | noun: Str {
   fish         | "fish"
@@ -70,10 +73,10 @@ test "every and before the trimmings divides a banishment, and none after" (kind
 }
 
 test "and divides after a verb that banishes, whatever came before the verb" {
-  (before, after) = ways_to_banish[each(1..ways_to_banish.size)]
+  ban = bans_with_verbs[each(0..bans_with_verbs.size)]
   for name in ["palace", "palace of gold and silver"] {
     for ending in ["", " too"] {
-      line = "{before} the {name} {after}{ending} and camels {after}"
+      line = "{ban.opening}the {name}{ban.closing}{ending} and camels{ban.closing}"
       expect banished(wish_among([name, "camel"], line)) == [name, "camels"]
     }
   }
@@ -206,28 +209,12 @@ const ways_to_point: [Str] = [
   "each of the", "some of my", "any of these",
 ]
 
-// The words before and after the things, in each way to banish them.
-const ways_to_banish: [(Str, Str)] = [
-  ("Banish", ""),
-  ("I wish", "would vanish"),
-  ("I wish", "would disappear"),
-  ("I wish", "would go away"),
-  ("I wish", "would be gone"),
-  ("I wish", "were gone"),
-  ("I wish that", "be gone"),
-  ("I wish for", "to vanish"),
-  ("I wish for", "to disappear"),
-  ("I wish for", "to go away"),
-  ("I want", "to be gone"),
-  ("I want", "gone"),
-  ("I wish for", "gone"),
-]
-
 test "a banishment names just its things, whatever points at them" {
-  (before, after) = ways_to_banish[each(0..ways_to_banish.size)]
+  bans = Ban.all.filter(ban => not ban.each.starts_with("no"))
+  ban = bans[each(0..bans.size)]
   for article in ways_to_point {
     for joiner in [",", " and", ", and"] {
-      line = "{before} {article} palace{joiner} {article} camel {after}"
+      line = "{ban.opening}{article} palace{joiner} {article} camel{ban.closing}"
       expect banished(wish_among(["palace", "camel"], line)) == ["palace", "camel"]
     }
   }
@@ -243,12 +230,12 @@ test "a thing is wished for, and asked after, with the same words" {
 }
 
 test "a verb that banishes doesn't, when it's denied or only describes the thing" {
-  (before, after) = ways_to_banish[each(1..ways_to_banish.size)]
+  ban = bans_with_verbs[each(0..bans_with_verbs.size)]
   for name in ["the palace", "a palace of ice"] {
     for word in ["not", "never", "that", "which", "will", "should", "could"] {
       // It's turned away for its wording, and not because nobody has asked for such a thing.
       noun = "{name} {word}"
-      expect wish_among([noun], "{before} {name} {word} {after}") fails Problem.unclear
+      expect wish_among([noun], "{ban.opening}{noun}{ban.closing}") fails Problem.unclear
     }
   }
 }
