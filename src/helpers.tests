@@ -17,6 +17,12 @@ pub fn genie_after(lines: [Str]) -> Genie {
   genie
 }
 
+// What he says that I wish, when the line is the first on his ledger.
+pub fn understood_as(line: Str) -> Text {
+  var genie = Genie()
+  genie.hear(line)[0].trim_prefix("Wish 1: you wish ")
+}
+
 pub fn book_of(lines: [Str]) -> Book {
   var book = Book()
   for line in lines { book.add(parse.parse(Words(line), next_place(book))) }
