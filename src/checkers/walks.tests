@@ -1,7 +1,7 @@
 // Follows the genie's walk around a paradox, as a proof that has to have no gaps.
-import ./because { check_because }
-import ./model { Model }
-import ./transcript { read_wishes }
+import ../model { Model }
+import ../transcript { read_wishes }
+import ./reasons { check_because }
 
 // `circle` has just the wishes of the paradox, and `opening` is the reply that lists them.
 pub fn check_walk(circle: Model, opening: Str) {

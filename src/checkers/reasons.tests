@@ -1,6 +1,6 @@
 // Checks a reason that the genie gives, by reading it back into remarks that the model can judge.
-import ./model { Fact, Item, Model, Whom }
-import ./transcript { read_wishes }
+import ../model { Fact, Item, Model, Whom }
+import ../transcript { read_wishes }
 
 // One part of a reason for the verdict on a wish.
 type Remark =

@@ -1,6 +1,6 @@
 // Checks the genie's lists of outcomes, against an order that's written from README.md's rules.
-import ./model { Model, Where }
-import ./transcript { count_items, wishes_after }
+import ../model { Model, Where }
+import ../transcript { count_items, wishes_after }
 
 // Every consistent outcome that meets the condition, in the order that he should list them.
 pub fn in_order(model: Model, present: [Bool], condition: Where?) -> List<List<Bool>> {

@@ -1,7 +1,7 @@
 // Checks the genie's offers, by taking each one up with a copy of him.
-import ./genie { Genie }
-import ./model { Model }
-import ./transcript { count_items, read_wishes }
+import ../genie { Genie }
+import ../model { Model }
+import ../transcript { count_items, read_wishes }
 
 // An offer as he worded it. `lost` is none if it won't end the paradox.
 pub data Quote { wish: Int, lost: List<Int>?, items: List<Int> }
