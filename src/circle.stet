@@ -1,6 +1,6 @@
 // Cuts a paradox down to the wishes that are needed to produce it.
 import graph
-import ./ledger { Book }
+import ./book { Book }
 import ./meaning { has_fair_outcome, no_wishes_no_paradox }
 import ./search
 import ./terms { rules_among }

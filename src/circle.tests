@@ -3,7 +3,8 @@ import ./helpers { book_of }
 
 // The circle that the last line closes, when the lines before it were consistent.
 fn circle_in(lines: [Str]) -> List<Size> {
-  earlier = search.gentlest(book_of(lines[..lines.size - 1]).rules(), []) else panic("a paradox")
+  earlier =
+    search.gentlest(terms.rules_in(book_of(lines[..lines.size - 1])), []) else panic("a paradox")
   find(book_of(lines), earlier)
 }
 

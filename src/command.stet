@@ -1,5 +1,5 @@
 // Tells the things that can be said to the genie apart.
-import ./ledger { Book }
+import ./book { Book }
 import ./parse { Naming, Place, Problem, Reference }
 import ./wish { Condition, Wish }
 import ./words { Words }

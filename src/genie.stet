@@ -2,9 +2,10 @@
 // are in genie_promises.stet.
 part genie_promises
 
+import ./book { Book }
 import ./command { Command, read_command }
 import ./haggle { Haggle, is_loss }
-import ./ledger { Book, Ledger, Survey, honors_past }
+import ./ledger { Ledger, Survey, honors_past }
 import ./meaning { is_fair }
 import ./parse { Naming, Problem }
 import ./phrases { capitalized, name, names }

@@ -1,6 +1,7 @@
 // A paradox that's on the table, and the genie's offers for getting rid of it.
+import ./book { Book, is_ascending }
 import ./circle
-import ./ledger { Book, Ledger, is_ascending }
+import ./ledger { Ledger }
 import ./meaning { has_fair_outcome }
 import ./phrases { name, names }
 import ./report

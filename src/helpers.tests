@@ -1,7 +1,8 @@
 // Helpers that tests of several modules share.
+import ./book { Book }
 import ./command { next_place }
 import ./genie { Genie }
-import ./ledger { Book, Ledger }
+import ./ledger { Ledger }
 import ./parse
 import ./words { Words }
 

@@ -1,72 +1,11 @@
-// The numbered ledger, and the grants that go with it.
-import ./index { Index }
-import ./logic { Rule, is_consistent }
-import ./meaning { Outcome, asks_for, cancels, has_fair_outcome, is_fair, is_within }
+// A book of wishes, and the grants that go with it.
+import ./book { Book, is_ascending }
+import ./logic { is_consistent }
+import ./meaning { Outcome, cancels, has_fair_outcome, is_fair, is_within }
 import ./search { disturbance }
-import ./terms { Terms }
-import ./thing { Thing, unanswered }
-import ./wish { Condition, Span, Target, Wish }
-
-// Every wish that was made, and in order the indexes of those that haven't been withdrawn.
-// `latest` is the wish that was last made or restored, even if it has since been withdrawn.
-pub type Book {
-  pub readonly wishes: List<Wish> = [],
-  pub readonly active: List<Size> = [],
-  pub readonly latest: Size? = none,
-  pub readonly index: Frozen<Index> = Frozen.of(Index()),
-}
-  claim @index.is_of(@wishes)
-  claim every wish in @active { wish < @wishes.size }
-  claim is_ascending(@active)
-
-pub spec fn is_ascending(wishes: [Size]) -> Bool {
-  every later in 0..wishes.size {
-    every earlier in 0..later { wishes[earlier] < wishes[later] }
-  }
-}
-
-pub fn Book.new() -> Book { Book {} }
-
-pub fn Book.terms(self) -> Terms { Terms(self, @active) }
-pub fn Book.rules(self) -> List<Rule> { terms.rules_among(self, @active) }
-
-pub fn Book.add(edit self, take wish: Wish) {
-  @index = Frozen.of(@index.plus(wish, @wishes.size))
-  @latest = @wishes.size
-  @active.push(@wishes.size)
-  @wishes.push(wish)
-}
-
-// The wish keeps its number, since others may refer to it.
-pub fn Book.withdraw(edit self, wish: Int) { @active.retain(each => each != wish) }
-
-// Puts a withdrawn wish back in its old place.
-pub fn Book.restore(edit self, wish: Size) {
-  proved require wish < @wishes.size and not @active.has(wish)
-
-  @latest = wish
-  @active.insert(@active.partition_point(each => each < wish), wish)
-}
-
-pub fn Book.without(self, wish: Int) -> Book {
-  var rest = copy self
-  rest.withdraw(wish)
-  rest
-}
-
-pub fn Book.things_of(self, wishes: [Size]) -> List<Thing> {
-  wishes.flat_map(wish => if @wishes[wish].ask is :things(things) { things } else { [] })
-}
-
-// The names that fit nothing that an active wish asks for.
-pub fn Book.unasked_for(self, kinds: [Thing]) -> List<Thing> {
-  claim every kind: Thing {
-    result.has(kind)
-      == (kinds.has(kind) and not any wish in @active { asks_for(@wishes, wish, kind) })
-  }
-
-  unanswered(kinds, @things_of(@active))
-}
+import ./terms { rules_in, terms_in }
+import ./thing { Thing }
+import ./wish { Condition, Span, Target }
 
 // A book whose grants have been worked out. One that holds a paradox can't become a Ledger.
 // `past` has the verdict that each wish last had in play, before this book was settled.
@@ -76,7 +15,7 @@ pub type Ledger {
   pub readonly past: List<Bool?>,
 }
   claim @past.size == @book.wishes.size
-  claim is_consistent(@grants, @book.rules())
+  claim is_consistent(@grants, rules_in(@book))
   claim is_fair(@grants, @book.wishes, @book.active)
 
 pub fn Ledger.new() -> Ledger { Ledger { book: Book(), grants: [], past: [] } }
@@ -93,7 +32,7 @@ pub fn Ledger.settle(self, book: Book) -> Ledger? {
 
   claim if result is some(next) and @can_lead_to(book) { honors_past(self, next) }
 
-  grants = try search.gentlest(book.rules(), @grants, @favored_in(book))
+  grants = try search.gentlest(rules_in(book), @grants, @favored_in(book))
   Ledger { book, grants, past: @last_verdicts(book.wishes.size) }
 }
 
@@ -176,7 +115,7 @@ pub fn Ledger.either_way(self) -> List<Size> {
     }
   }
 
-  is_open = search.either_way(@book.rules(), @grants)
+  is_open = search.either_way(rules_in(@book), @grants)
   @book.active.filter(wish => is_open[wish])
 }
 
@@ -184,12 +123,6 @@ pub const max_listed = 8
 
 // The first few consistent outcomes, each as the ledger that it would make.
 pub data Survey { listed: List<Ledger>, has_more: Bool }
-
-// These grants are consistent, and meet the condition. It's no wish's own, so it stands after them.
-pub spec fn Book.allows(self, grants: [Bool], condition: Condition) -> Bool {
-  is_fair(grants, @wishes, @active)
-    and Outcome { wishes: @wishes, active: @active, grants }.is_so(condition, @wishes.size)
-}
 
 pub spec fn Survey.has(self, grants: [Bool]) -> Bool {
   any each in @listed { each.grants == grants }
@@ -228,14 +161,14 @@ pub spec fn Survey.is_true_of(self, ledger: Ledger, condition: Condition) -> Boo
 pub fn Ledger.survey(self, condition: Condition) -> Survey {
   claim result.is_true_of(self, condition)
 
-  wanted = @book.terms().rule_for(condition, @book.wishes.size)
-  ranked = search.ranked(@book.rules(), @grants, wanted, max_listed + 1)
+  wanted = terms_in(@book).rule_for(condition, @book.wishes.size)
+  ranked = search.ranked(rules_in(@book), @grants, wanted, max_listed + 1)
   others = ranked.filter(grants => grants != @grants)
   found = if wanted.is_met(@grants) { [copy @grants].list() + others } else { copy others }
 
   prove every grants: List<Bool> {
     @book.allows(grants, condition)
-      == (is_consistent(grants, @book.rules()) and logic.meets(grants, wanted))
+      == (is_consistent(grants, rules_in(@book)) and logic.meets(grants, wanted))
   }
 
   prove disturbance(@grants, @grants) == 0

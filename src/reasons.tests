@@ -3,8 +3,8 @@ import ./search
 
 fn reasons_in(lines: [Str]) -> List<Text> {
   book = book_of(lines)
-  grants = search.gentlest(book.rules(), []) else panic("a paradox")
-  book.active.map(wish => reason(book.terms(), wish, grants.map(grant => some(grant))))
+  grants = search.gentlest(terms.rules_in(book), []) else panic("a paradox")
+  book.active.map(wish => reason(terms.terms_in(book), wish, grants.map(grant => some(grant))))
 }
 
 test "reasons that come from other wishes" {

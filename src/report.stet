@@ -1,8 +1,10 @@
 // What the genie says about a ledger that's settled.
-import ./ledger { Book, Ledger, Survey }
+import ./book { Book }
+import ./ledger { Ledger, Survey }
 import ./phrases { capitalized, name, names, series }
 import ./reasons
 import ./search
+import ./terms { rules_in, terms_in }
 import ./thing { Thing }
 import ./wish { Condition }
 
@@ -84,7 +86,7 @@ pub fn listing(ledger: Ledger, book: Book) -> List<Text> {
 // Gives the reason for an active wish's verdict, and shows another outcome if there is one.
 pub fn explanation(ledger: Ledger, wish: Size) -> List<Text> {
   verdict = "It is {phrases.verdict(ledger.grants[wish])}, because {reason(ledger, wish)}."
-  other = search.alternative(ledger.book.rules(), ledger.grants, wish)
+  other = search.alternative(rules_in(ledger.book), ledger.grants, wish)
     else return [verdict, "No consistent outcome has it otherwise."]
 
   [
@@ -137,7 +139,7 @@ fn swaps(ledger: Ledger, other: [Bool], refusing_verb: Str) -> Text {
 }
 
 fn reason(ledger: Ledger, wish: Size) -> Text {
-  reasons.reason(ledger.book.terms(), wish, ledger.grants.map(grant => some(grant)))
+  reasons.reason(terms_in(ledger.book), wish, ledger.grants.map(grant => some(grant)))
 }
 
 fn changes(ledger: Ledger, opening: Str, wishes: [Size]) -> List<Text> {

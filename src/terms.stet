@@ -1,7 +1,7 @@
 // Turns the wishes into rules. A wish is granted exactly when all that it needs is so, and no wish
 // that blocks it is granted.
+import ./book { Book }
 import ./index { Index }
-import ./ledger { Book }
 import ./logic { Rule, is_consistent, is_paradox, meets }
 import ./meaning { Outcome, asks_for, cancels, has_fair_outcome, is_fair, is_within }
 import ./thing { Thing }
@@ -88,6 +88,9 @@ pub fn Terms.new(book: Book, active: [Size]) -> Terms {
 
   terms
 }
+
+pub fn terms_in(book: Book) -> Terms { Terms(book, book.active) }
+pub fn rules_in(book: Book) -> List<Rule> { rules_among(book, book.active) }
 
 // The wish `owner` asks, by number or as "this" or "the next", that `victim` be refused.
 spec fn names_for_refusal(wishes: [Wish], owner: Int, victim: Size) -> Bool {

@@ -1,5 +1,5 @@
 // Walks around a paradox: tries each verdict in turn, and follows it until it contradicts itself.
-import ./ledger { Book }
+import ./book { Book }
 import ./logic { Rule }
 import ./phrases { name, verdict }
 import ./reasons { reason }
