@@ -34,8 +34,9 @@ pub fn Ledger.settle(self, book: Book) -> Ledger? {
 
   claim if result is some(next) and @can_lead_to(book) { honors_past(self, next) }
 
-  grants = try search.gentlest(rules_in(book), @grants, @favored_in(book))
-  Ledger { book, grants, past: @last_verdicts(book.wishes.size) }
+  past = @last_verdicts(book.wishes.size)
+  grants = try search.gentlest(rules_in(book), @grants, @favored_in(book, past))
+  Ledger { book, grants, past }
 }
 
 // The wishes that are in play in `book`, and aren't here: those that are new or restored.

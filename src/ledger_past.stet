@@ -1,16 +1,8 @@
 // Remembers the verdicts of withdrawn wishes, so that a restored one can have its own again.
 part of ledger
 
-fn Ledger.last_verdicts(self, count: Size) -> List<Bool?> {
-  claim result.size == count and every wish in 0..count { result[wish] == @last_verdict(wish) }
-
-  var verdicts = List.filled_by(count, wish => try @past.get(wish))
-  for wish in @book.active { verdicts[wish] = @grants[wish] }
-
-  verdicts
-}
-
-// The verdict that a wish has, or else that it last had in play.
+// The verdict that a wish has, or else that it last had in play. This is the claims' own term, and
+// is kept apart from `last_verdicts`, which they check.
 pub spec fn Ledger.last_verdict(self, wish: Size) -> Bool? {
   if @book.active.has(wish) { @grants.get(wish) } else { try @past.get(wish) }
 }
@@ -45,11 +37,23 @@ pub spec fn honors_past(before: Ledger, after: Ledger) -> Bool {
   }
 }
 
+// The last verdict of each of the first `count` wishes. No other code reads `past` for a verdict.
+fn Ledger.last_verdicts(self, count: Size) -> List<Bool?> {
+  claim result.size == count and every wish in 0..count { result[wish] == @last_verdict(wish) }
+
+  var verdicts = List.filled_by(count, wish => try @past.get(wish))
+  for wish in @book.active { verdicts[wish] = @grants[wish] }
+
+  verdicts
+}
+
 // The verdicts that ties go to, if `book` restores a wish. Its last verdict comes before a new
 // wish's grant. If it never had one, it's like a new wish that was made before any others.
-fn Ledger.favored_in(self, book: Book) -> List<(Int, Bool)> {
+fn Ledger.favored_in(self, book: Book, last_verdicts: [Bool?]) -> List<(Int, Bool)> {
   claim every wish: Size {
-    if @can_lead_to(book) and @restores(book, wish) and @last_verdict(wish) is some(verdict) {
+    if @can_lead_to(book)
+        and @restores(book, wish)
+        and last_verdicts.get(wish) is some(some(verdict)) {
       result.first() is some(first) and first.0 == wish and first.1 == verdict
     }
   }
@@ -57,7 +61,11 @@ fn Ledger.favored_in(self, book: Book) -> List<(Int, Bool)> {
   wish: Int = @restored_in(book).first() else return []
   newest = book.wishes.size - 1
   new: List<(Int, Bool)> = if newest >= @grants.size { [(newest, true)] } else { [] }
-  if @past[wish] is some(verdict) { [(wish, verdict)].list() + new } else { new + [(wish, true)] }
+  if last_verdicts[wish] is some(verdict) {
+    [(wish, verdict)].list() + new
+  } else {
+    new + [(wish, true)]
+  }
 }
 
 pub fn Ledger.restored_in(self, book: Book) -> List<Size> {
