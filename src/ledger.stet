@@ -74,7 +74,8 @@ pub fn Ledger.world(self) -> List<Thing> {
     }
   }
 
-  // Nothing that a granted wish banishes is around me.
+  // Nothing that a granted wish banishes is around me. With the claim above, no wish for such a
+  // thing is granted. `no_grant_is_hollow` leaves banishments to this.
   claim every wish in @book.active {
     if @grants[wish] and @book.wishes[wish].ask is :banish(kinds) {
       every thing in result {

@@ -1,9 +1,17 @@
 // What must never happen to the wisher, in any ledger. None of this runs.
+//
+// The other claims trust `deserves` to say what the wishes mean. These two don't use it, and nor
+// does the claim about banishments on `Ledger.world`, so they'd catch a mistake in it. Each of the
+// three catches its own kind:
+// - `no_grant_is_hollow`: a wish is granted against its condition, or against a wish about wishes.
+//   It says nothing of banishments.
+// - `Ledger.world`: a thing is around me though it's banished.
+// - `no_thing_is_withheld`: a wish for things is refused for no reason. A genie who refused every
+//   wish would pass the other two.
 part of ledger
 
-// This and the next rule out what would wrong the wisher. They don't use `deserves`, so they'd
-// catch a mistake in it. Here, a granted wish has come true: its condition is met, what it endorses
-// is granted, and what it cancels isn't.
+// A granted wish is in play, and has come true: its condition is met, what it endorses is granted,
+// and what it cancels isn't.
 pub proof fn no_grant_is_hollow(ledger: Ledger, wish: Size) {
   require ledger.grants.get(wish) == true
 

@@ -92,55 +92,18 @@ pub fn Terms.new(book: Book, active: [Size]) -> Terms {
 pub fn terms_in(book: Book) -> Terms { Terms(book, book.active) }
 pub fn rules_in(book: Book) -> List<Rule> { rules_among(book, book.active) }
 
-// The wish `owner` asks, by number or as "this" or "the next", that `victim` be refused.
-spec fn names_for_refusal(wishes: [Wish], owner: Int, victim: Size) -> Bool {
-  0 <= owner < wishes.size
-    and victim < wishes.size
-    and wishes[owner].ask is :cancel(targets)
-    and targets.has(:one(victim))
-}
-
-// The wish `owner` banishes something that `victim` asks for.
-spec fn banishes(wishes: [Wish], owner: Int, victim: Size) -> Bool {
-  0 <= owner < wishes.size
-    and wishes[owner].ask is :banish(kinds)
-    and any kind in kinds { asks_for(wishes, victim, kind) }
-}
-
 // Returns a rule for each wish. A withdrawn wish has one that's never met.
 pub fn rules_among(book: Book, active: [Size]) -> List<Rule> {
   claim result.size == book.wishes.size
 
-  // The rules allow every outcome that the wishes do, and no other.
+  // The rules allow every outcome that the wishes do, and no other. That trusts `deserves`, which
+  // ledger_proofs.stet checks in turn.
   claim every grants: List<Bool> {
     is_consistent(grants, result) == is_fair(grants, book.wishes, active)
   }
 
   claim is_paradox(result) == not has_fair_outcome(book.wishes, active) by {
     same_paradoxes(result, book.wishes, active)
-  }
-
-  // Whatever else the rules say, a withdrawn wish is never granted, and nor is one that a granted
-  // wish names for refusal.
-  claim every grants: List<Bool> {
-    every wish in 0..book.wishes.size {
-      if is_consistent(grants, result) and grants[wish] {
-        active.has(wish) and every victim: Size {
-          if names_for_refusal(book.wishes, wish, victim) { not grants[victim] }
-        }
-      }
-    }
-  }
-
-  // Nor is a wish for anything that a granted wish banishes.
-  claim every grants: List<Bool> {
-    every wish in active {
-      every victim in active {
-        if is_consistent(grants, result) and banishes(book.wishes, wish, victim) {
-          not (grants[wish] and grants[victim])
-        }
-      }
-    }
   }
 
   terms = Terms(book, active)
