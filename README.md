@@ -1,74 +1,122 @@
 # Kindly Refuse This Wish
 
-A genie who grants wishes about wishes. After each one he works out a consistent set of grants and
-describes the world. If there is none, he walks you around the paradox and haggles over which wish
-to withdraw.
+This is a terminal game for lovers of paradox. A genie keeps a numbered ledger of your wishes, which
+may ask for things or be about other wishes. After each one he works out a consistent set of grants
+and describes the world that results. If there is no such set, he walks you around the paradox and
+haggles over which wish to withdraw.
 
-    stet build
-    tmp/main
+## Running it
+Build the program with `stet build`, and start it with `tmp/main`. There's no prompt, so just type
+one wish on each line. `help` shows the forms that he knows, and `quit` sends him home. The ledger
+isn't saved, so it lasts for one run.
 
-Type a wish on each line. `help` shows the forms that he knows, and `quit` sends him home.
-There's no prompt. The ledger isn't saved, so it lasts for one run.
+He also reads from a pipe. This command makes two wishes:
 
-    I wish for a palace
-      ...
-      I raise a palace out of the sand.
-    Cancel wish 1
-      ...
-      With my apologies, I let the wind have a palace.
-    Kindly refuse this wish
-      ...
-      A paradox! No set of grants is consistent: wish 3 chases its own tail.
-      ...
-      Will you withdraw wish 3? It would cost you nothing that I've granted.
+    printf '%s\n' 'I wish for a palace' 'Cancel wish 1' | tmp/main
 
-Some pairs to try, each on a fresh ledger:
+This is all that he says to them:
+
+    The lamp coughs, and out comes a genie with a ledger under his arm.
+    "Your wishes are unlimited. I ask only that they be consistent.
+    Try: I wish for a palace. Then: cancel wish 1. Or ask me for help."
+
+    Wish 1: you wish for a palace.
+    Wish 1 is granted.
+    Wish 1 stands alone.
+    I raise a palace out of the sand.
+    Around you: a palace.
+
+    Wish 2: you wish that wish 1 be refused.
+    Wish 2 is granted.
+    I take back wish 1, because wish 2 cancels it.
+    Wish 2 stands alone.
+    With my apologies, I let the wind have a palace.
+    Around you: nothing but sand.
+
+    He blots the ledger, bows, and pours himself back into the lamp.
+
+## Talking to him
+A wish may ask for things (`I wish for a palace and a camel`), banish them (`Banish the palace`),
+cancel other wishes (`Cancel wish 2`) or endorse them (`I wish the next wish were granted`). Any
+wish may have a condition, as in `I wish for a moat if there is a palace`. He gives each wish a
+number, and reads it back as he has understood it. If he can't read a line, he turns it away.
+
+These commands aren't wishes, and use no number.
+
+| Say | What he does |
+|-|-|
+| `ledger` | He lists every wish with its verdict. |
+| `look` | He describes the world. |
+| `why 2` | He gives the reason for wish 2's verdict, and says whether it could go the other way. |
+| `withdraw 2` | He strikes wish 2 out, and judges the rest again. You may name several wishes. |
+| `restore 2` | He brings a withdrawn wish back. |
+
+In `withdraw` and `why`, "this wish" is the one that you last made or restored.
+
+### Haggling
+A paradox is a ledger for which no set of grants is consistent. If your first wish is `Kindly refuse
+this wish`, he answers:
+
+    Wish 1: you wish that this wish be refused.
+    A paradox! No set of grants is consistent: wish 1 chases its own tail.
+      Wish 1: you wish that this wish be refused.
+    Walk around it with me.
+      Suppose I grant wish 1.
+        But then wish 1 must be refused, because it demands its own refusal.
+      So suppose I refuse wish 1.
+        But then wish 1 must be granted, because its refusal is just what it asked for.
+    Every road ends in a contradiction, so the world stays as it was until we agree.
+    Will you withdraw wish 1? It would cost you nothing that I've granted.
+    (Say "yes" or "no", withdraw another, wish your way out, or say "never mind".)
+
+You're then in a haggle, which lasts until the paradox is gone.
+
+| Say | What he does |
+|-|-|
+| `yes` | He withdraws the wish that he has offered. |
+| `no` | He makes his next offer. |
+| `withdraw 2` | He withdraws that wish instead. |
+| Any wish | He adds it to the ledger, where it may end the paradox, as `Cancel wish 1` would here. |
+| `why` | He walks around the paradox again. |
+| `never mind` | He undoes every change since the ledger was last consistent. |
+
+Here are some pairs of wishes to try, each on a fresh ledger.
 
 | First | Then | What comes of it |
 |-|-|-|
-| `Cancel the next wish` | `Cancel the previous wish` | It could go either way |
-| `I wish the next wish were granted` | `I wish the previous wish were refused` | A paradox of two |
-| `I wish for a cat unless there is a mouse` | `I wish for a mouse if there is a cat` | Another, with fur |
-| `Refuse this wish` | `Cancel wish 1` | A paradox, and a wish that gets you out of it |
+| `Cancel the next wish` | `Cancel the previous wish` | It could go either way. |
+| `I wish the next wish were granted` | `I wish the previous wish were refused` | The two make a paradox. |
+| `I wish for a cat unless there is a mouse` | `I wish for a mouse if there is a cat` | So do these. |
 
-## The other outcomes
+### The other outcomes
 After `I wish for a cat unless there is a dog` and `I wish for a dog unless there is a cat`, you
-have the cat. You can have the dog without changing a wish.
+have the cat. You can have the dog without changing a wish. If you say `outcomes`, he answers:
 
-    outcomes
-      There are 2 consistent outcomes.
-        A: As things stand. Around you: a cat.
-        B: I would grant wish 2, and take back wish 1. Around you: a dog.
-      (Say "choose" and a letter.)
+    There are 2 consistent outcomes.
+      A: As things stand. Around you: a cat.
+      B: I would grant wish 2, and take back wish 1. Around you: a dog.
+    (Say "choose" and a letter.)
 
-| Say | And he |
+| Say | What he does |
 |-|-|
-| `outcomes` | Lists up to eight: the present one, then those that take back the fewest grants |
-| `outcomes where there is a dog` | Lists only those that meet the condition |
-| `choose B` | Moves to that outcome of his latest list |
-| `choose a world where there is a dog` | Moves to the first that `outcomes where` would list |
+| `outcomes` | He lists up to eight: the present one, then those that take back the fewest grants. |
+| `outcomes where there is a dog` | He lists only those that meet the condition. |
+| `choose B` | He moves to that outcome of his latest list. |
+| `choose a world where there is a dog` | He moves to the first that `outcomes where` would list. |
 
 None of these uses a number, or changes anything in a haggle. A condition is anything that may
 follow "if", but it belongs to no wish, so it can't speak of this wish, the next, or earlier, later
 or other wishes. Letters lapse once a wish is made, withdrawn or restored, or a choice changes the
 grants. He treats the grants that you choose as his own, and disturbs them as little as he can.
 
-## Restoring a wish
-`withdraw 2` strikes a wish out, and `restore 2` (or `restore wish 2`) brings it back. It has its
-old number and its old place, so the wishes that named it find it again.
+### Restoring a wish
+A restored wish has its old number and its old place, so the wishes that named it find it again. It
+has the verdict that it last had in play, unless that's no longer consistent, or would make him take
+back more grants than he has to. One that never had a verdict is judged as a new wish would be. If
+it makes a paradox, you haggle, and `never mind` strikes it out again.
 
-    restore 1
-      I rub out the line through wish 1.
-      Wish 1: you wish for a palace.
-      Wish 1 is granted.
-      ...
-
-It has the verdict that it last had in play, unless that's no longer consistent, or would make him
-take back more grants than he has to. One that never had a verdict is judged as a new wish would be.
-If it makes a paradox, you haggle, and `never mind` strikes it out again.
-
-`restore` takes one wish, by number. It changes nothing in a haggle, or if the wish isn't withdrawn.
-In `withdraw` and `why`, "this wish" is the one that you last made or restored.
+`restore` takes one wish, by number, as in `restore 2` or `restore wish 2`. It changes nothing in a
+haggle, or if the wish isn't withdrawn.
 
 ## His rules
 - A wish is granted exactly when its condition is met and no granted wish cancels it. A wish for
@@ -121,9 +169,23 @@ So "a big, red palace" is two things. And `I wish for the power to disappear` is
 you've wished for some power, in which case it banishes that. If you banish something that no wish
 in play asks for, he says so, which is how you learn that he took "the palace forever" for a name.
 
-He can't tell `I wish I had listened` from `I wish I had fried eggs`, so he grants both as things.
+## Limits of his English
+- `Banish 3 camels` is turned away, though `Banish the 3 camels` works. So is a wish for a name that
+  begins with a number of 18 digits or more. He takes both numbers for a wish's.
+- Words that he doesn't know stay in a name. That happens with "a palace already", "tea rather than
+  coffee", a condition in brackets, "until" in trimmings, quotation marks, and "thanks" before a
+  second condition. A name in a condition gets no notice when it fits nothing.
+- A second wish after a condition becomes part of that condition, as the dog does in `I wish for a
+  cat if there is a palace, and a dog if there is a camel`.
+- `I want a camel and the palace gone` banishes both, if both are asked for.
+- `withdraw this wish and the previous one` may name just one wish, since both can mean the newest.
+- `I want to restore 2` asks for a license, though `I wish to restore 2` restores the wish.
+- "Yourself", and a "you" inside a name, aren't turned around, so two things can read back alike.
+- He can't tell `I wish I had listened` from `I wish I had fried eggs`, so he grants both as things.
 
-## How sure he is
+## What is proved, and what is only tested
+`stet prove --thorough` checks the proofs, and `stet test --thorough --scripts` runs the tests.
+
 src/meaning.stet states "His rules" of the wishes themselves, and an outcome is consistent when it
 follows them. The proofs are about each line as he has read it, which may not be as you meant it, so
 check his read-back.
@@ -184,21 +246,21 @@ For every conversation, it's **proved** that:
   all in a haggle, or if their condition names a wish that you haven't made.
 - A line that he can't read changes nothing and uses no number.
 
-The proofs begin once a line has been read, and end before his answer is put into words. These are
-only **tested**:
-- Reading your English: which lines he turns away, which command a line is, what a wish asks for and
-  on what condition, which wish or letter you mean, and which things answer to a name.
-- His words: that he reads a wish back as it was meant, and tells you the verdicts, the world, the
-  paradox, the offer and the outcomes that he has worked out, each under its own letter.
-- That each reason is true and is enough for its verdict, and that each step of a walk around a
-  paradox follows, with a contradiction at the end of every road.
-- That he never blames wishes that stand together and have nothing to do with the rest.
-- That a tie goes to the new wish, and in a list to the outcome that grants the newest wish on
-  which they differ.
-- That a restored wish that never had a verdict is judged as a new one.
-- That letters don't lapse sooner than they should.
-- That he also offers a new or restored wish that set a paradox loose, and that `no` goes through
-  every offer.
+The proofs begin once a line has been read, and end before his answer is put into words. So it's
+only **tested** that:
+- He reads your English rightly. That covers which lines he turns away, which command a line is,
+  what a wish asks for and on what condition, which wish or letter you mean, and which things answer
+  to a name.
+- He reads a wish back as it was meant, and tells you the verdicts, the world, the paradox, the
+  offer and the outcomes that he has worked out, each under its own letter.
+- Each reason is true and is enough for its verdict, and each step of a walk around a paradox
+  follows, with a contradiction at the end of every road.
+- He never blames wishes that stand together and have nothing to do with the rest.
+- A tie goes to the new wish, and in a list to the outcome that grants the newest wish on which they
+  differ.
+- A restored wish that never had a verdict is judged as a new one.
+- Letters don't lapse sooner than they should.
+- He also offers a new or restored wish that set a paradox loose, and `no` goes through every offer.
 
 Thousands of random conversations, of up to seven wishes, are compared with a model that tries every
 set of grants. They take up each offer, and check each reason, each step of each walk, each list and
