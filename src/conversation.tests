@@ -26,10 +26,10 @@ type Session {
   settled: Model = Model {},
   settled_latest: Int? = none,
 
-  offer: Int? = none,                    // The wish that he has asked me to withdraw.
-  lettered: List<List<Bool>> = [],       // The outcomes that I may choose by letter.
-  made: Map<Int, (Plan, Text)> = Map(),  // Each wish as it was made and read back.
-  last_verdicts: Map<Int, Bool> = Map(),
+  offer: Int? = none,                     // The wish that he has asked me to withdraw.
+  lettered: List<List<Bool>> = [],        // The outcomes that I may choose by letter.
+  made: Map<Int, (Plan, Text)> = Map(),   // Each wish as it was made and read back.
+  last_verdicts: Map<Int, Bool> = Map(),  // Each wish's latest verdict in play.
 }
 
 // His reply to a line, with the wishes and the grants as they were before it.

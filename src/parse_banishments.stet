@@ -22,7 +22,7 @@ table Vanishing   | text: Str         | form: VerbForm {
 type VerbForm =
   | certain
   | with_to  // It might just be the end of a name, as in "the power to disappear".
-  | bare     // So might this. It leaves out "to be", which takes "I want" or "I wish for".
+  | bare     // So might this, which is a verb only after "I want" or "I wish for".
 
 // This and the next are the rule for doubtful words, and nothing else looks at what's asked for.
 // Such words are about banishing only if a wish in play asks for what they'd banish, and he turns a
