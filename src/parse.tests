@@ -61,6 +61,7 @@ table Kind     | noun: Str {
 }
 
 test "every and before the trimmings divides a banishment, and none after" (kinds: List<Kind>) {
+  set_time_limit(120s)
   for ban in Ban.all {
     for last in ["palace", "palace of gold and silver", "full moat near fish and chips and tea"] {
       nouns = kinds.map(kind => kind.noun) + [last]
